@@ -1,0 +1,82 @@
+// Reads what a row found from the words that people typed. Anything doubtful is read as unvisited,
+// so that it shows as unconfirmed and never as closed.
+import ../rules/rows { Finding, Places }
+import ./words { mentions, words_of }
+
+const no_visit_phrases: List<Str> = [
+  "not visited", "unvisited", "no visit", "never visited", "not yet visited", "nobody visited",
+  "did not visit", "didnt visit", "not surveyed", "not inspected", "not seen", "no access",
+  "no answer", "by phone", "unconfirmed", "unverified",
+]
+
+const waiting_statuses: List<Str> = ["pending", "scheduled", "locked", "unknown", "tbd", "n a"]
+
+// These have to be the whole status, since "road closed" and "closed for lunch" aren't closures.
+const closed_statuses: List<Str> = [
+  "closed", "permanently closed", "closed permanently", "demolished", "condemned", "sold",
+  "destroyed", "torn down", "decommissioned",
+]
+
+const open_statuses: List<Str> = [
+  "", "ok", "open", "visited", "revisited", "surveyed", "inspected", "verified", "confirmed",
+  "complete", "completed", "done", "usable", "ready", "active", "available", "new", "reduced",
+  "yes", "y",
+]
+
+// `doubt` is a sentence for the planner, if the row couldn't be taken at its word.
+pub data Verdict { finding: Finding, doubt: Text? = none }
+
+// Reads a whole number such as "1,200", "~350" or "80 cots". A range or a sum isn't one.
+pub fn read_places(cell: Str) -> Places? {
+  var text = cell.lower_ascii()
+  for filler in ["approx.", "approx", "about", "est.", "~", "cots", "places", "people", "beds"] {
+    text = text.replace(filler, " ")
+  }
+
+  groups = text.trim().split(',').list()
+  if groups[1..].any(group => group.size != 3) { return none }
+  Places.of(try groups.join("").parse_digits(10))
+}
+
+pub fn read_promise(places_cell: Str) -> Verdict {
+  if read_places(places_cell) is some(places) { return Verdict { finding: :promised(places) } }
+  Verdict { finding: :promised(0), doubt: "{no_number(places_cell)}, so it promises none." }
+}
+
+fn no_number(cell: Str) -> Text {
+  if cell.is_blank() { "It has no number of places" } else { "“{cell}” isn’t a number of places" }
+}
+
+pub fn read_visit(places_cell: Str, status_cell: Str, note: Str) -> Verdict {
+  places = read_places(places_cell)
+
+  // People often write the status where the number would go.
+  status = if status_cell.is_blank() and places is none { places_cell } else { status_cell }
+  if mentions(status, no_visit_phrases) or is_one_of(status, waiting_statuses) {
+    return Verdict { finding: :unvisited }
+  }
+
+  if is_one_of(status, closed_statuses) {
+    if mentions("{places_cell} {note}", no_visit_phrases) {
+      return doubted("It says “{status}”, but also that nobody went")
+    }
+
+    return Verdict { finding: :closed }
+  }
+
+  if not is_one_of(status, open_statuses) { return doubted("“{status}” isn’t a clear finding") }
+  count = places else return doubted(no_number(places_cell))
+  if status.is_blank() and mentions(note, no_visit_phrases) {
+    return doubted("Its note says that nobody went")
+  }
+
+  Verdict { finding: :counted(count) }
+}
+
+fn is_one_of(status: Str, statuses: [Str]) -> Bool {
+  not status.has('?') and statuses.has(words_of(status).join(" "))
+}
+
+fn doubted(why: Str) -> Verdict {
+  Verdict { finding: :unvisited, doubt: "{why}, so it’s read as not visited." }
+}

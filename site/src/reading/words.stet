@@ -1,0 +1,26 @@
+import text_search
+
+// Splits text into words, without case, accents or punctuation. "St. Brigid's" is "st" and
+// "brigids", and "H.S." is "hs".
+pub fn words_of(text: Str) -> List<Text> {
+  var spaced = ""
+  for letter in text_search.fold(text).chars {
+    match letter {
+      '.' | '\'' | '’' => {}
+      '–' | '—' | '“' | '”' | '\u{a0}' => spaced.push(' ')
+      'a'..='z' | '0'..='9' => spaced.push_char(letter)
+      else => spaced.push_char(if letter > '~' { letter } else { ' ' })
+    }
+  }
+
+  spaced.words().list().map(word => "{word}")
+}
+
+// Whether any of the phrases is in the text, as whole words.
+pub fn mentions(text: Str, phrases: [Str]) -> Bool {
+  padded = " {words_of(text).join(" ")} "
+  phrases.any(phrase => padded.contains(" {phrase} "))
+}
+
+expect words_of(" St. Brigid’s H.S.–CAFÉ #2").join("|") == "st|brigids|hs|cafe|2"
+expect mentions("Not-visited", ["not visited"]) and not mentions("enclosed", ["closed"])
