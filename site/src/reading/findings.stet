@@ -49,9 +49,7 @@ fn no_number(cell: Str) -> Text {
 
 pub fn read_visit(places_cell: Str, status_cell: Str, note: Str) -> Verdict {
   places = read_places(places_cell)
-
-  // People often write the status where the number would go.
-  status = if status_cell.is_blank() and places is none { places_cell } else { status_cell }
+  status = if status_cell.is_blank() { stray_status(places_cell, note) } else { status_cell }
   if mentions(status, no_visit_phrases) or is_one_of(status, waiting_statuses) {
     return Verdict { finding: :unvisited }
   }
@@ -71,6 +69,13 @@ pub fn read_visit(places_cell: Str, status_cell: Str, note: Str) -> Verdict {
   }
 
   Verdict { finding: :counted(count) }
+}
+
+// People often write the status where the number would go, or explain a zero in the notes.
+fn stray_status(places_cell: Str, note: Str) -> Str {
+  places = read_places(places_cell)
+  if (places == 0 or places_cell.is_blank()) and mentions(note, closed_statuses) { return note }
+  if places is none { places_cell } else { "" }
 }
 
 fn is_one_of(status: Str, statuses: [Str]) -> Bool {

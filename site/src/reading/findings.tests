@@ -20,6 +20,8 @@ test "a visit finds a number or a closure" {
   expect finding("0", "ok") == :counted(0)
   expect finding(each("", "0", "250"), each("CLOSED", "Demolished.")) == :closed
   expect finding("closed", "") == :closed
+  expect finding(each("", "0"), "", note: "Demolished") == :closed
+  expect finding("80", "", note: "East wing closed") == :counted(80)
 }
 
 test "hearsay, a locked door and a closed road are never closures" {

@@ -1,0 +1,151 @@
+// Turns a pasted list into rows. A line is never dropped or second-guessed without a remark.
+import csv
+import unicode
+import ../rules/rows { Row }
+import ./columns { Column, Columns }
+import ./findings
+import ./words { words_of }
+
+pub table Source | letter: Str | title: Str {
+  plan           | "P"         | "The county plan"
+  survey         | "S"         | "The site survey"
+}
+
+pub data Remark { line: Int, text: Text }
+
+// `headings` are those of the columns that were used.
+pub data Reading { rows: List<Row> = [], remarks: List<Remark> = [], headings: List<Text> = [] }
+
+pub data Unreadable { why: Text }
+
+type Line { number: Int, cells: List<Text> }
+
+pub fn read_list(source: Source, text: Str) -> Reading fails Unreadable {
+  if text.is_blank() { fail Unreadable { why: "Paste a list here." } }
+  separator = csv.guess_separator(text)
+  lines = split_lines(text, separator)
+
+  // A title may come before the headings.
+  for at, heading in lines {
+    columns = Columns.of(heading.cells) else continue
+    var reading = Reading {
+      headings: columns.positions.values().sorted().map(i => heading.cells[i]),
+    }
+
+    for line in lines[..at] {
+      reading.remark(line, "It’s above the headings, so it’s left out.")
+    }
+
+    for line in lines[at + 1..] {
+      if separator == ',' and has_stray_comma(line, heading, columns) {
+        fail Unreadable {
+          why: "Line {line.number} seems to have a comma inside a cell. Put that cell in quotes.",
+        }
+      }
+
+      reading.add(source, line, columns)
+    }
+
+    if reading.rows.is_empty() {
+      fail Unreadable { why: "There are no rows under the headings." }
+    }
+
+    return reading
+  }
+
+  fail Unreadable { why: "Include the row of headings. It needs at least “Name” and “Capacity”." }
+}
+
+fn split_lines(text: Str, separator: csv.Separator) -> List<Line> fails Unreadable {
+  leniency = csv.Leniency { quotes: :allow_bare, trim_around_quotes: true }
+  repaired = csv.repair(text, separator, leniency)
+  var reader = csv.reader(repaired, separator), lines = List<Line>()
+  loop {
+    has_row = reader.next() catch error {
+      fail Unreadable { why: "Line {error.line} can’t be read. Check its quotation marks." }
+    }
+
+    if not has_row { return lines }
+    cells = reader.row.map(cell => "{unicode.trim(cell)}")
+    if cells.any(cell => not cell.is_empty()) { lines.push(Line { number: reader.line, cells }) }
+  }
+}
+
+// Without this, a capacity of 1,200 that has no quotes would be read as 1.
+fn has_stray_comma(line: Line, heading: Line, columns: Columns) -> Bool {
+  if line.cells[min(heading.cells.size, line.cells.size)..].any(cell => not cell.is_empty()) {
+    return true
+  }
+
+  after_places = (columns.positions.get(:places) else return false) + 1
+  cell = line.cells.get(after_places) else return false
+  holds_words =
+    [Column.status, :note, :address].any(column => columns.positions.get(column) == after_places)
+  holds_words and cell.size == 3 and cell.parse_digits(10) is not none
+}
+
+fn Reading.remark(edit self, line: Line, text: Str) {
+  @remarks.push(Remark { line: line.number, text })
+}
+
+fn Reading.add(edit self, source: Source, line: Line, columns: Columns) {
+  if is_total(line) { return @remark(line, "It’s a total, so it’s left out.") }
+  if Columns.of(line.cells) == columns
+      and findings.read_places(columns.cell(line.cells, :places)) is none {
+    return @remark(line, "It repeats the headings, so it’s left out.")
+  }
+
+  var (row, doubt) = read_row(source, line, columns)
+  if row.name.is_empty() { @name_after_last(edit row, line) }
+
+  // The plan's repeats stay, since they're part of the total that it promised.
+  if source == :survey
+      and @rows.first_where(other => other.is_same_but_for_id(row)) is some(first) {
+    return @remark(
+      line,
+      "It repeats {first.id} word for word, so it counts once. If it’s another room, name it differently.",
+    )
+  }
+
+  if doubt is some(text) { @remark(line, text) }
+  @rows.push(row)
+}
+
+// A spreadsheet often names a campus once, and leaves the name blank beside its other rooms.
+fn Reading.name_after_last(edit self, edit row: Row, line: Line) {
+  row.name = "Unnamed site"
+  if @rows.last() is some(above)
+      and not row.room.is_empty()
+      and (row.address.is_empty() or row.address == above.address) {
+    (row.name, row.address) = (above.name, above.address)
+  }
+
+  @remark(line, "It has no name, so it’s listed under “{row.name}”.")
+}
+
+fn is_total(line: Line) -> Bool {
+  line.cells.any(
+    cell => words_of(cell).join(" ") is "total" | "totals" | "subtotal" | "grand total"
+      | "county total" | "total capacity"
+  )
+}
+
+fn read_row(source: Source, line: Line, columns: Columns) -> (Row, Text?) {
+  cells = line.cells
+  (places, note) = (columns.cell(cells, :places), columns.cell(cells, :note))
+  verdict = match source {
+    :plan => findings.read_promise(places)
+    :survey => findings.read_visit(places, columns.cell(cells, :status), note)
+  }
+
+  row = Row {
+    id: "{source.letter}{line.number}",
+    name: columns.cell(cells, :name),
+    room: columns.cell(cells, :room),
+    address: columns.cell(cells, :address),
+    note,
+    finding: verdict.finding,
+  }
+
+  (row, verdict.doubt)
+}

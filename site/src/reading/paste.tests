@@ -1,0 +1,54 @@
+fn remarks(reading: Reading) -> List<Text> {
+  reading.remarks.map(remark => "{remark.line}: {remark.text}")
+}
+
+test "cells from a spreadsheet are found by their headings, in any order" {
+  text = "Shelter roster\nSite ID\tRoom capacity\tSite address\tContact name\tFacility\n\n7\t1,200\t1 Elm St, Ayr\tJo\t Elm High \n\t1,200\t\t\tTOTAL"
+  reading = read_list(:plan, text)
+  expect reading.rows
+    == [Row { id: "P4", name: "Elm High", address: "1 Elm St, Ayr", finding: :promised(1200) }]
+  expect reading.headings == ["Room capacity", "Site address", "Facility"]
+  expect remarks(reading)
+    == ["1: It’s above the headings, so it’s left out.", "5: It’s a total, so it’s left out."]
+}
+
+test "a survey that's pasted twice counts once, but the plan keeps what it promised" {
+  text = "Name,Cots\r\nElm High,80 cots\r\n".repeat(2)
+  expect read_list(:survey, text).rows.map(row => row.id) == ["S2"]
+  expect read_list(:survey, text).remarks.map(remark => remark.line) == [3, 4]
+  expect read_list(:plan, text).rows.map(row => row.id) == ["P2", "P4"]
+}
+
+test "a room with no name belongs to the campus above it, unless it's somewhere else" {
+  text = "Site,Room,Address,Cots\nElm High,Gym,1 Elm St,80\n,Library,,30\n,Hall,9 Oak St,20"
+  rows = read_list(:survey, text).rows
+  expect rows.map(row => row.title())
+    == ["Elm High, Gym", "Elm High, Library", "Unnamed site, Hall"]
+  expect rows[1].address == "1 Elm St"
+}
+
+test "a thousands comma needs quotes" {
+  why = "Line 2 seems to have a comma inside a cell. Put that cell in quotes."
+  expect complaint("Name,Capacity\nElm High,1,200") == why
+  expect complaint("Name,Capacity,Notes\nElm High,1,200") == why
+  expect read_list(:plan, "Name,Capacity\nElm High, \"1,200\"").rows[0].promised() == 1200
+}
+
+fn complaint(text: Str) -> Text {
+  _ = read_list(:plan, text) catch problem { return problem.why }
+  ""
+}
+
+test "a list that can't be read says what to do" {
+  expect complaint(" \n") == "Paste a list here."
+  expect complaint("Elm High,80").starts_with("Include the row of headings.")
+  expect complaint("Name,Capacity") == "There are no rows under the headings."
+  expect complaint("Name,Capacity\n\"Elm High,80")
+    == "Line 2 can’t be read. Check its quotation marks."
+}
+
+test "whatever is pasted, no two rows get the same id" (source: Source, cells: List<(Text, Text)>) {
+  text = "Name,Cots\n" + cells.map(((name, cots)) => "{name},{cots}").join("\n")
+  rows = (read_list(source, text) catch _ { return }).rows
+  expect Set.of(rows.map(row => row.id)).size == rows.size
+}
