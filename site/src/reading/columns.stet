@@ -3,13 +3,14 @@ import ./words { mentions }
 
 // A heading goes to the first of these that it fits, so "Room capacity" is a number of places and
 // "Site address" is an address.
-pub type Column = places | address | status | note | room | name
+pub type Column = places | address | status | visit | note | room | name
 
 // The best words come first, in case several headings fit.
 table heading_words(column: Column) -> Str {
   :places  => "cots places capacity spaces beds occupancy cap people"
   :address => "address street addr"
-  :status  => "status finding result condition visited"
+  :status  => "status finding result condition"
+  :visit   => "visited inspected surveyed visit"
   :note    => "notes note comments comment remarks"
   :room    => "room space"
   :name    => "name facility site shelter building school location"
@@ -20,6 +21,8 @@ const other_words: List<Str> = [
   "id", "type", "code", "number", "no", "contact", "manager", "surveyor", "date", "by", "on",
 ]
 
+const found_words: List<Str> = ["surveyed", "actual", "usable", "verified", "counted", "measured"]
+
 pub type Columns { pub readonly positions: Map<Column, Size> }
 
 // Returns none unless the cells are headings, with a name and a number of places among them.
@@ -29,13 +32,32 @@ pub fn Columns.of(headings: [Text]) -> Columns? {
     if find_heading(headings, column, positions.values()) is some(at) { positions[column] = at }
   }
 
+  // Beside a campus's name, a "Building" column tells its rows apart as a "Room" column would.
+  building = headings.find_where(heading => heading.lower_ascii() is "building" | "area")
+  if building is some(at) and not positions.has(:room) and not positions.values().has(at) {
+    positions[:room] = at
+  }
+
   if positions.has(:name) and positions.has(:places) { Columns { positions } } else { none }
 }
 
+pub fn could_be_places(heading: Str) -> Bool {
+  mentions(heading, heading_words(:places).words().list())
+}
+
 fn find_heading(headings: [Text], column: Column, taken: [Size]) -> Size? {
+  // A survey may give the planned capacity beside the one that it found.
+  if column == :places
+      and headings.find_where(
+        heading => could_be_places(heading) and mentions(heading, found_words)
+      ) is some(at) {
+    return at
+  }
+
   for word in heading_words(column).words() {
     for at, heading in headings {
-      is_other = column != :places and (heading.has('#') or mentions(heading, other_words))
+      is_other =
+        column is not :places | :visit and (heading.has('#') or mentions(heading, other_words))
       if mentions(heading, [word]) and not is_other and not taken.has(at) { return at }
     }
   }

@@ -50,9 +50,7 @@ fn no_number(cell: Str) -> Text {
 pub fn read_visit(places_cell: Str, status_cell: Str, note: Str) -> Verdict {
   places = read_places(places_cell)
   status = if status_cell.is_blank() { stray_status(places_cell, note) } else { status_cell }
-  if mentions(status, no_visit_phrases) or is_one_of(status, waiting_statuses) {
-    return Verdict { finding: :unvisited }
-  }
+  if is_no_visit(status) { return Verdict { finding: :unvisited } }
 
   if is_one_of(status, closed_statuses) {
     if mentions("{places_cell} {note}", no_visit_phrases) {
@@ -69,6 +67,28 @@ pub fn read_visit(places_cell: Str, status_cell: Str, note: Str) -> Verdict {
   }
 
   Verdict { finding: :counted(count) }
+}
+
+// A list may say in a column of its own whether anyone went, or when. That outranks the status.
+pub fn Verdict.given(self, visit_cell: Str) -> Verdict {
+  if is_no_visit(visit_cell)
+      or is_one_of(visit_cell, ["no", "n", "false", "0", "none", "never", "not yet"]) {
+    return if @finding == :closed {
+      doubted("It’s marked as closed, but nobody went")
+    } else {
+      Verdict { finding: :unvisited }
+    }
+  }
+
+  if @finding == :closed and words_of(visit_cell).is_empty() {
+    return doubted("It’s marked as closed, but no visit is recorded")
+  }
+
+  self
+}
+
+fn is_no_visit(status: Str) -> Bool {
+  mentions(status, no_visit_phrases) or is_one_of(status, waiting_statuses)
 }
 
 // People often write the status where the number would go, or explain a zero in the notes.

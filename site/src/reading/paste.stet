@@ -2,9 +2,11 @@
 import csv
 import unicode
 import ../rules/rows { Row }
-import ./columns { Column, Columns }
+import ./columns { Column, Columns, could_be_places }
 import ./findings
 import ./words { words_of }
+
+const max_title_lines = 10
 
 pub table Source | letter: Str | title: Str {
   plan           | "P"         | "The county plan"
@@ -14,7 +16,13 @@ pub table Source | letter: Str | title: Str {
 pub data Remark { line: Int, text: Text }
 
 // `headings` are those of the columns that were used.
-pub data Reading { rows: List<Row> = [], remarks: List<Remark> = [], headings: List<Text> = [] }
+pub type Reading {
+  pub readonly rows: List<Row> = [],
+  pub readonly remarks: List<Remark> = [],
+  pub readonly headings: List<Text>,
+  // The line on which each building was first given with just these cells.
+  first_lines: Map<(Text, List<Text>), Int> = Map(),
+}
 
 pub data Unreadable { why: Text }
 
@@ -24,36 +32,45 @@ pub fn read_list(source: Source, text: Str) -> Reading fails Unreadable {
   if text.is_blank() { fail Unreadable { why: "Paste a list here." } }
   separator = csv.guess_separator(text)
   lines = split_lines(text, separator)
-
-  // A title may come before the headings.
-  for at, heading in lines {
-    columns = Columns.of(heading.cells) else continue
-    var reading = Reading {
-      headings: columns.positions.values().sorted().map(i => heading.cells[i]),
-    }
-
-    for line in lines[..at] {
-      reading.remark(line, "It’s above the headings, so it’s left out.")
-    }
-
-    for line in lines[at + 1..] {
-      if separator == ',' and has_stray_comma(line, heading, columns) {
-        fail Unreadable {
-          why: "Line {line.number} seems to have a comma inside a cell. Put that cell in quotes.",
-        }
-      }
-
-      reading.add(source, line, columns)
-    }
-
-    if reading.rows.is_empty() {
-      fail Unreadable { why: "There are no rows under the headings." }
-    }
-
-    return reading
+  (at, columns) = find_headings(lines) else fail Unreadable {
+    why: "Include the row of headings. It needs at least “Name” and “Capacity”.",
   }
 
-  fail Unreadable { why: "Include the row of headings. It needs at least “Name” and “Capacity”." }
+  (heading, body) = (lines[at], lines[at + 1..])
+  if separator == ','
+      and body.first_where(line => has_stray_comma(line, heading, columns)) is some(broken) {
+    fail Unreadable {
+      why: "Line {broken.number} seems to have a comma inside a cell. Put that cell in quotes.",
+    }
+  }
+
+  var reading = Reading { headings: columns.positions.values().sorted().map(i => heading.cells[i]) }
+  for line in lines[..at] {
+    reading.remark(line, "It’s above the headings, so it’s left out.")
+  }
+
+  if heading.cells.count(cell => could_be_places(cell)) > 1 {
+    used = columns.cell(heading.cells, :places)
+    reading.remark(heading, "Several columns could hold the places, and “{used}” is the one used.")
+  }
+
+  for line in body { reading.add(source, line, columns) }
+  if reading.rows.is_empty() {
+    fail Unreadable { why: "There are no rows under the headings." }
+  }
+
+  reading
+}
+
+// A title may come first, and may have words like "site" and "capacity" in it. So the headings are
+// the earliest of the lines that name the most columns.
+fn find_headings(lines: [Line]) -> (Size, Columns)? {
+  var candidates = List<(Size, Columns)>()
+  for at, line in lines[..min(lines.size, max_title_lines + 1)] {
+    if Columns.of(line.cells) is some(columns) { candidates.push((at, columns)) }
+  }
+
+  candidates.min_by(((at, columns)) => (-columns.positions.size, at))
 }
 
 fn split_lines(text: Str, separator: csv.Separator) -> List<Line> fails Unreadable {
@@ -90,8 +107,8 @@ fn Reading.remark(edit self, line: Line, text: Str) {
 
 fn Reading.add(edit self, source: Source, line: Line, columns: Columns) {
   if is_total(line) { return @remark(line, "It’s a total, so it’s left out.") }
-  if Columns.of(line.cells) == columns
-      and findings.read_places(columns.cell(line.cells, :places)) is none {
+  has_number = findings.read_places(columns.cell(line.cells, :places)) is not none
+  if not has_number and Columns.of(line.cells) == columns {
     return @remark(line, "It repeats the headings, so it’s left out.")
   }
 
@@ -99,11 +116,11 @@ fn Reading.add(edit self, source: Source, line: Line, columns: Columns) {
   if row.name.is_empty() { @name_after_last(edit row, line) }
 
   // The plan's repeats stay, since they're part of the total that it promised.
-  if source == :survey
-      and @rows.first_where(other => other.is_same_but_for_id(row)) is some(first) {
+  first = copy @first_lines.get_or_insert((row.name, line.cells), line.number)
+  if source == :survey and first != line.number {
     return @remark(
       line,
-      "It repeats {first.id} word for word, so it counts once. If it’s another room, name it differently.",
+      "It repeats line {first} word for word, so it counts once. If it’s another room, name it differently.",
     )
   }
 
@@ -135,7 +152,10 @@ fn read_row(source: Source, line: Line, columns: Columns) -> (Row, Text?) {
   (places, note) = (columns.cell(cells, :places), columns.cell(cells, :note))
   verdict = match source {
     :plan => findings.read_promise(places)
-    :survey => findings.read_visit(places, columns.cell(cells, :status), note)
+    :survey => {
+      visit = findings.read_visit(places, columns.cell(cells, :status), note)
+      if columns.positions.has(:visit) { visit.given(columns.cell(cells, :visit)) } else { visit }
+    }
   }
 
   row = Row {

@@ -27,6 +27,23 @@ test "a room with no name belongs to the campus above it, unless it's somewhere 
   expect rows[1].address == "1 Elm St"
 }
 
+test "a survey's own count is used, and not the planned one beside it" {
+  reading = read_list(
+    :survey,
+    "Site survey,capacity\nSite,Building,Planned capacity,Usable capacity\nElm High,Gym,300,220",
+  )
+  expect reading.rows == [Row { id: "S3", name: "Elm High", room: "Gym", finding: :counted(220) }]
+  expect reading.remarks.map(remark => remark.line) == [1, 2]
+}
+
+test "a building isn't closed if the visit column says that nobody went" {
+  text = "Site,Cots,Status,Date visited\nA,0,Closed,3/14\nB,0,Closed,No\nC,0,Closed,\nD,80,,no\nE,70,,Yes"
+  reading = read_list(:survey, text)
+  expect reading.rows.map(row => row.finding)
+    == [:closed, :unvisited, :unvisited, :unvisited, :counted(70)]
+  expect reading.remarks.map(remark => remark.line) == [3, 4]
+}
+
 test "a thousands comma needs quotes" {
   why = "Line 2 seems to have a comma inside a cell. Put that cell in quotes."
   expect complaint("Name,Capacity\nElm High,1,200") == why

@@ -35,13 +35,3 @@ pub fn Row.counted(self) -> Places {
 pub fn Row.title(self) -> Text {
   if @room.is_empty() { @name } else { "{@name}, {@room}" }
 }
-
-pub fn Row.is_same_but_for_id(self, other: Row) -> Bool {
-  claim result == (Row { ..self, id: other.id } == other)
-
-  @name == other.name
-    and @room == other.room
-    and @address == other.address
-    and @note == other.note
-    and @finding == other.finding
-}
