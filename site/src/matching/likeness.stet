@@ -1,0 +1,95 @@
+// Says whether two rows look like the same site, and why.
+import ./profile { Profile }
+
+pub type Strength = strong | fair | weak
+
+pub table Clue             | strength: Strength | words: Str {
+  name_and_address         | :strong            | "have the same name and address"
+  similar_name_and_address | :strong            | "have the same address and similar names"
+  old_name                 | :fair              | "are linked by a note about a change of name"
+  name_and_street          | :fair              | "have matching names on the same street, but different numbers"
+  name_only                | :fair              | "have the same name, with no address to check it by"
+  address_only             | :fair              | "have the same address under different names, so one name may be old"
+  similar_name_only        | :weak              | "have similar names, with no address to check them by"
+  shared_grounds           | :weak              | "have the same address, but look like two different schools"
+  name_elsewhere           | :weak              | "have matching names, but are on different streets"
+}
+
+type Names = same | similar | other_school | different
+type Addresses = same | same_street | unknown | different
+
+table clue_from(names: Names, addresses: Addresses) -> Clue? {
+  :same             | :same        => :name_and_address
+  :similar          | :same        => :similar_name_and_address
+  :other_school     | :same        => :shared_grounds
+  :different        | :same        => :address_only
+  :same or :similar | :same_street => :name_and_street
+  :same             | :unknown     => :name_only
+  :similar          | :unknown     => :similar_name_only
+  :same or :similar | :different   => :name_elsewhere
+  _                 | _            => none
+}
+
+pub fn clue_between(a: Profile, b: Profile) -> Clue? {
+  clue = clue_from(compare_names(a.name, b.name), compare_addresses(a, b))
+  if clue?.strength == :strong { return clue }
+  if is_old_name(a, b) or is_old_name(b, a) { :old_name } else { clue }
+}
+
+fn is_old_name(current: Profile, earlier: Profile) -> Bool {
+  compare_names(current.old_name, earlier.name) is :same | :similar
+}
+
+const school_levels: List<Str> = ["elementary", "middle", "high"]
+
+const common_words: List<Str> = [
+  "community", "recreation", "senior", "civic", "memorial", "hall", "building", "library",
+  "academy", "first", "saint", "baptist", "methodist", "lutheran", "north", "south", "east", "west",
+]
+
+// Many unrelated buildings share a word that isn't distinctive.
+pub fn is_distinctive(word: Str) -> Bool {
+  not common_words.has(word) and not school_levels.has(word)
+}
+
+fn compare_names(a: [Text], b: [Text]) -> Names {
+  if a.is_empty() or b.is_empty() { return :different }
+  if a == b { return :same }
+  if level_of(a) is some(level) and level_of(b) is some(other) and level != other {
+    return :other_school
+  }
+
+  shared = a.filter(word => b.any(other => is_same_word(word, other)))
+  is_most_of_both = shared.size * 4 > a.size + b.size
+  if is_most_of_both
+      and (shared.size >= min(a.size, b.size) or shared.size > 2)
+      and shared.any(word => is_distinctive(word)) {
+    :similar
+  } else {
+    :different
+  }
+}
+
+fn level_of(name: [Text]) -> Size? {
+  school_levels.find_where(level => name.any(word => word == level))
+}
+
+// A long word may have one letter changed, added or dropped, or two letters swapped.
+fn is_same_word(a: [u8], b: [u8]) -> Bool {
+  shorter = min(a.size, b.size)
+  if shorter < 5 { return a == b }
+  var at = 0
+  while at < shorter and a[at] == b[at] { at += 1 }
+  if at == shorter { return (a.size - b.size).abs() <= 1 }
+
+  is_swap =
+    at + 1 < shorter and a[at] == b[at + 1] and a[at + 1] == b[at] and a[at + 2..] == b[at + 2..]
+  is_swap or a[at + 1..] == b[at + 1..] or a[at + 1..] == b[at..] or a[at..] == b[at + 1..]
+}
+
+fn compare_addresses(a: Profile, b: Profile) -> Addresses {
+  here = a.address else return :unknown
+  there = b.address else return :unknown
+  if not is_same_word(here.street, there.street) { return :different }
+  if here.number == there.number { :same } else { :same_street }
+}

@@ -1,0 +1,104 @@
+// Boils a row down to what it can be recognized by, however it was typed.
+import ../reading/words { words_of }
+import ../rules/rows { Row }
+
+pub data Address { number: Text, street: Text }
+
+pub data Profile {
+  row: Row,
+  name: List<Text>,
+  old_name: List<Text>,
+  room: List<Text>,
+  address: Address?,
+}
+
+table spelled_out(word: Str) -> Str? {
+  "hs"                           => "high"
+  "ms"                           => "middle"
+  "es" or "elem"                 => "elementary"
+  "rec"                          => "recreation"
+  "comm" or "cmty"               => "community"
+  "umc"                          => "methodist"
+  "natl"                         => "national"
+  "mem"                          => "memorial"
+  "sr"                           => "senior"
+  "st"                           => "saint"
+  "mt"                           => "mount"
+  "1st"                          => "first"
+  "gymnasium"                    => "gym"
+  "caf" or "cafe" or "lunchroom" => "cafeteria"
+  "aux"                          => "auxiliary"
+  "bldg"                         => "building"
+  "rm"                           => "room"
+  else                           => none
+}
+
+const filler_words: List<Str> = [
+  "the", "of", "and", "at", "school", "sch", "center", "centre", "ctr", "church", "ch", "united",
+  "county", "co",
+]
+
+// In "Harbor High Gym", the building's name ends where one of these comes.
+const room_words: List<Str> = [
+  "gym", "cafeteria", "annex", "auditorium", "auxiliary", "commons", "basement", "fellowship",
+  "exhibit", "multipurpose", "room", "wing",
+]
+
+const old_name_words: List<Str> = ["formerly", "former", "was", "fka", "aka", "renamed", "now"]
+
+const directions: List<Str> = ["n", "s", "e", "w", "north", "south", "east", "west"]
+
+pub fn Profile.new(row: Row) -> Profile {
+  (before, aside) = split_aside(row.name)
+  words = key_words(before)
+  room_at = words[min(1, words.size)..].find_where(word => room_words.has(word)).map(at => at + 1)
+    else words.size
+
+  renamed = old_name_in(aside)
+  room =
+    words[room_at..] + key_words(if renamed.is_empty() { "{aside} {row.room}" } else { row.room })
+  Profile {
+    row,
+    name: words[..room_at],
+    old_name: if renamed.is_empty() { old_name_in(row.note) } else { renamed },
+    room: room.sorted(),
+    address: read_address(row.address),
+  }
+}
+
+// Splits "Fairgrounds - Hall B" or "Bayview Academy (was Dock Street)" in two.
+fn split_aside(name: Str) -> (Str, Str) {
+  for mark in ["(", " - ", "–", "—", ":"] {
+    if name.cut_text(mark) is (before, some(after)) { return (before, after) }
+  }
+
+  (name, "")
+}
+
+fn key_words(text: Str) -> List<Text> {
+  words_of(text)
+    .map(word => "{spelled_out(word) else word}")
+    .filter(word => not filler_words.has(word))
+}
+
+fn old_name_in(text: Str) -> List<Text> {
+  for clause in text.replace(",", ";").split(';') {
+    words = key_words(clause)
+    if words.find_where(word => old_name_words.has(word)) is some(at) { return words[at + 1..] }
+  }
+
+  []
+}
+
+// Only the number and the street's first word are kept, since the rest is written in too many
+// ways. A direction goes with the number, because 10 N Main and 10 S Main are on the same street.
+fn read_address(text: Str) -> Address? {
+  words = words_of(text)
+  [number, first, ..] = words else return none
+  if not number[0].is_digit() { return none }
+  if words.size > 2 and directions.has(first) {
+    return Address { number: "{number} {first.first_bytes(1)}", street: words[2] }
+  }
+
+  Address { number, street: if first is "hwy" | "rte" | "route" { "highway" } else { first } }
+}
