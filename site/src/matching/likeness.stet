@@ -1,5 +1,5 @@
 // Says whether two rows look like the same site, and why.
-import ./profile { Profile }
+import ./profile { Profile, school_levels }
 
 pub type Strength = strong | fair | weak
 
@@ -39,8 +39,6 @@ pub fn clue_between(a: Profile, b: Profile) -> Clue? {
 fn is_old_name(current: Profile, earlier: Profile) -> Bool {
   compare_names(current.old_name, earlier.name) is :same | :similar
 }
-
-const school_levels: List<Str> = ["elementary", "middle", "high"]
 
 const common_words: List<Str> = [
   "community", "recreation", "senior", "civic", "memorial", "hall", "building", "library",

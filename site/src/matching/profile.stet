@@ -34,8 +34,8 @@ table spelled_out(word: Str) -> Str? {
 }
 
 const filler_words: List<Str> = [
-  "the", "of", "and", "at", "school", "sch", "center", "centre", "ctr", "church", "ch", "united",
-  "county", "co",
+  "the", "main", "of", "and", "at", "school", "sch", "center", "centre", "ctr", "church", "ch",
+  "united", "county", "co",
 ]
 
 // In "Harbor High Gym", the building's name ends where one of these comes.
@@ -44,6 +44,8 @@ const room_words: List<Str> = [
   "exhibit", "multipurpose", "room", "wing",
 ]
 
+pub const school_levels: List<Str> = ["elementary", "middle", "high"]
+
 const old_name_words: List<Str> = ["formerly", "former", "was", "fka", "aka", "renamed", "now"]
 
 const directions: List<Str> = ["n", "s", "e", "w", "north", "south", "east", "west"]
@@ -51,8 +53,7 @@ const directions: List<Str> = ["n", "s", "e", "w", "north", "south", "east", "we
 pub fn Profile.new(row: Row) -> Profile {
   (before, aside) = split_aside(row.name)
   words = key_words(before)
-  room_at = words[min(1, words.size)..].find_where(word => room_words.has(word)).map(at => at + 1)
-    else words.size
+  room_at = room_start(words)
 
   renamed = old_name_in(aside)
   room =
@@ -64,6 +65,16 @@ pub fn Profile.new(row: Row) -> Profile {
     room: room.sorted(),
     address: read_address(row.address),
   }
+}
+
+// In "Harbor High Library", whatever follows the kind of school is a room.
+fn room_start(words: [Text]) -> Int {
+  for at in 1..words.size {
+    follows_level = at > 1 and school_levels.has(words[at - 1]) and not school_levels.has(words[at])
+    if follows_level or room_words.has(words[at]) { return at }
+  }
+
+  words.size
 }
 
 // Splits "Fairgrounds - Hall B" or "Bayview Academy (was Dock Street)" in two.

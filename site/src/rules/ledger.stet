@@ -10,7 +10,7 @@ pub type Match = Map<Text, Role>
 pub table Refusal | message: Str {
   no_rows         | "Add a row first."
   already_decided | "One of these rows is already tied to a site."
-  nothing_counts  | "One row from each list here has to count."
+  nothing_counts  | "A repeat needs another row from the same list that counts."
 }
 
 pub type Ledger { pub readonly entries: List<Entry>, next_site: Int }
@@ -50,8 +50,8 @@ pub fn Ledger.refusal(self, chosen: Match) -> Refusal? {
   if entries.is_empty() { return :no_rows }
   if entries.any(entry => entry.site is not none) { return :already_decided }
 
-  // A row can only be set aside in favor of another from its own list.
-  counting = entries.filter(entry => chosen.get(entry.row.id) == :counts)
+  // A row can only repeat another from its own list.
+  counting = entries.filter(entry => chosen.get(entry.row.id) != :repeat)
   if not entries.all(entry => counting.any(other => other.row.is_plan() == entry.row.is_plan())) {
     return :nothing_counts
   }

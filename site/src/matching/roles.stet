@@ -1,0 +1,95 @@
+// Guesses the part that each row of a site plays. Where it's unsure, it leans toward counting a
+// room once, and toward leaving a building unconfirmed.
+import ../rules/sites { Role }
+import ./likeness { clue_between }
+import ./profile { Profile }
+
+// `doubt` says what the planner should check, if there's anything.
+pub data Guess { id: Text, role: Role = :counts, doubt: Text? = none }
+
+pub fn guess_roles(members: [Profile]) -> List<Guess> {
+  survey = members.filter(member => not member.row.is_plan())
+  guess_plan(members.filter(member => member.row.is_plan()), survey) + guess_survey(survey)
+}
+
+// Of two rows for one room, a visit beats no visit, and then the lower count is the safer one.
+fn guess_survey(survey: [Profile]) -> List<Guess> {
+  var kept = List<Profile>(), guesses = List<Guess>()
+  for room in survey.sorted_by(it => (not it.row.was_visited(), it.row.counted())) {
+    id = room.row.id
+    if kept.first_where(other => is_same_room(room, other)) is some(first) {
+      guesses.push(Guess {
+        id,
+        role: :repeat,
+        doubt: "{id} looks like the same room as {first.row.id}, which should count only once.",
+      })
+
+      continue
+    }
+
+    overlapping = kept.first_where(other => is_within(room, other) or is_within(other, room))
+    guesses.push(Guess {
+      id,
+      doubt: overlapping.map(other => "Check that {id} and {other.row.id} aren’t the same room."),
+    })
+
+    kept.push(room)
+  }
+
+  guesses
+}
+
+// Of two rows for one building, the one that the survey knows by name is the current one.
+fn guess_plan(plan: [Profile], survey: [Profile]) -> List<Guess> {
+  var kept = List<Profile>(), guesses = List<Guess>()
+  for building in plan.sorted_by(it => (it.room.size, distance(it, survey))) {
+    id = building.row.id
+    if kept.first_where(other => is_same_room(building, other) or is_part_of(building, other))
+        is some(first) {
+      guesses.push(Guess {
+        id,
+        role: :repeat,
+        doubt: "{id} looks like a second listing of {first.row.id}, so the plan may count it twice.",
+      })
+
+      continue
+    }
+
+    if survey.is_empty() or is_covered(building, survey, is_first: kept.is_empty()) {
+      guesses.push(Guess { id })
+    } else {
+      guesses.push(Guess {
+        id,
+        role: :unseen,
+        doubt: "No survey row here names the building in {id}, so it may not have been visited.",
+      })
+    }
+
+    kept.push(building)
+  }
+
+  guesses
+}
+
+// How unlike the building the closest of the survey's rows is. The best clues are listed first.
+fn distance(building: Profile, survey: [Profile]) -> Int {
+  survey.filter_map(room => clue_between(building, room)).map(clue => Int(clue)).min()
+    else Int.max_value()
+}
+
+// A survey row that names no room can speak for one of the plan's buildings, but not for several.
+fn is_covered(building: Profile, survey: [Profile], is_first: Bool = false) -> Bool {
+  survey.any(room => is_same_room(building, room))
+    or (is_first and (building.room.is_empty() or survey.any(it => is_part_of(building, it))))
+}
+
+fn is_same_room(a: Profile, b: Profile) -> Bool {
+  a.room == b.room and clue_between(a, b) != :shared_grounds
+}
+
+fn is_within(a: Profile, b: Profile) -> Bool { a.room.all(word => b.room.has(word)) }
+
+// A row for a whole building takes in its rooms, but an annex stands apart.
+fn is_part_of(room: Profile, whole: Profile) -> Bool {
+  whole.room.is_empty() and not room.room.is_empty() and not room.room.has("annex")
+}

@@ -1,0 +1,90 @@
+// The matches that the planner is offered. They only propose, and the ledger has the last word.
+import ../rules/ledger { Match }
+import ../rules/rows { Row }
+import ./groups { Group, gather }
+import ./profile { Profile }
+import ./roles { guess_roles }
+
+pub table Confidence | label: Str {
+  clear              | "Clear match"
+  needs_a_look       | "Needs a look"
+  doubtful           | "Doubtful"
+  plan_only          | "Only in the plan"
+  survey_only        | "Only in the survey"
+}
+
+pub data Reason { text: Text, is_doubt: Bool }
+
+// `id` is that of its leading row.
+pub data Suggestion {
+  key id: Text,
+  title: Text,
+  rows: List<Row>,
+  chosen: Match,
+  reasons: List<Reason>,
+  confidence: Confidence,
+}
+
+// Each row is in one suggestion, and those with the most places at stake come first.
+pub fn suggest(undecided: [Profile]) -> List<Suggestion> {
+  gather(undecided)
+    .map(group => describe(group))
+    .sorted_by(suggestion => -max(suggestion.promised(), suggestion.counted()))
+}
+
+pub fn Suggestion.promised(self) -> Int { @rows.sum(row => row.promised()) }
+
+pub fn Suggestion.counted(self) -> Int {
+  @rows.sum(row => if @chosen.get(row.id) == :repeat { 0 } else { row.counted() })
+}
+
+// What there is to say for and against rows that the planner has put together herself.
+pub fn appraise(members: [Profile]) -> Suggestion {
+  require not members.is_empty()
+
+  describe(Group { members, links: gather(members).flat_map(group => group.links) })
+}
+
+fn describe(group: Group) -> Suggestion {
+  guesses = guess_roles(group.members)
+  rows = group.members.map(member => member.row)
+  leader =
+    rows.first_where(row => row.id == guesses[0].id) else panic("each guess is about a member")
+
+  var reasons = group.links.map(link => Reason {
+    text: "{link.first} and {link.second} {link.clue.words}.",
+    is_doubt: link.clue.strength != :strong,
+  })
+
+  if not is_connected(group) {
+    reasons.push(Reason {
+      text: "Names and addresses don’t link all of these rows.",
+      is_doubt: true,
+    })
+  }
+
+  for guess in guesses {
+    if guess.doubt is some(text) { reasons.push(Reason { text, is_doubt: true }) }
+  }
+
+  Suggestion {
+    id: leader.id,
+    title: leader.name,
+    rows,
+    chosen: Map.of(guesses, guess => (guess.id, guess.role)),
+    reasons,
+    confidence: confidence(group, reasons),
+  }
+}
+
+fn is_connected(group: Group) -> Bool { group.links.size == group.members.size - 1 }
+
+fn confidence(group: Group, reasons: [Reason]) -> Confidence {
+  if group.members.all(member => member.row.is_plan()) { return :plan_only }
+  if group.members.all(member => not member.row.is_plan()) { return :survey_only }
+  if not is_connected(group) or group.links.any(link => link.clue.strength == :weak) {
+    return :doubtful
+  }
+
+  if reasons.any(reason => reason.is_doubt) { :needs_a_look } else { :clear }
+}

@@ -1,0 +1,52 @@
+import ./fixtures { planned, surveyed }
+
+fn summary(profiles: [Profile]) -> Text {
+  [only] = suggest(profiles) else return "not one suggestion"
+  roles = only.chosen.map((id, role) => "{id} {role.name}").sorted()
+  "{only.confidence.name}: {roles.join(", ")}"
+}
+
+test "a school and its rooms are a clear match" {
+  campus = [planned(1, "Elm High School"), surveyed(1, "Elm HS Gym"), surveyed(2, "Elm HS Library")]
+  expect summary(campus) == "clear: P1 counts, S1 counts, S2 counts"
+}
+
+test "the name that the survey doesn't use is the double count, wherever it's listed" {
+  campus = [planned(1, "Ayr Consolidated"), planned(2, "Elm High"), surveyed(1, "Elm HS Gym")]
+  expect summary(campus) == "needs_a_look: P1 repeat, P2 counts, S1 counts"
+  expect suggest(campus)[0].title == "Elm High"
+}
+
+test "of two rows for one room, the lower count from a real visit is kept" {
+  rooms = [
+    planned(1, "Elm High"),
+    surveyed(1, "Elm HS Gym", finding: :unvisited),
+    surveyed(2, "Elm HS Main Gym", finding: :counted(90)),
+    surveyed(3, "Elm High Gymnasium", finding: :counted(70)),
+  ]
+
+  expect summary(rooms) == "needs_a_look: P1 counts, S1 repeat, S2 repeat, S3 counts"
+}
+
+test "a whole building beside one of its rooms isn't clear" {
+  rooms = [planned(1, "Elm High"), surveyed(1, "Elm High"), surveyed(2, "Elm High Gym")]
+  expect summary(rooms) == "needs_a_look: P1 counts, S1 counts, S2 counts"
+}
+
+test "an annex doesn't share the fate of the building beside it" {
+  closure = surveyed(1, each("Elm High", "Elm High Gym"), finding: :closed)
+  annex = planned(1, "Elm High Annex")
+  expect summary([annex, planned(2, "Elm High"), closure])
+    == "needs_a_look: P1 unseen, P2 counts, S1 counts"
+  expect summary([annex, closure]) == "needs_a_look: P1 unseen, S1 counts"
+}
+
+test "a row with no partner is offered by itself" {
+  expect summary([planned(1, "Elks Lodge")]) == "plan_only: P1 counts"
+  expect summary([surveyed(1, "Elks Lodge")]) == "survey_only: S1 counts"
+}
+
+test "rows that nothing links are doubtful" {
+  expect appraise([planned(1, "Elks Lodge"), surveyed(1, "Grange", "5 Oak St")]).confidence
+    == :doubtful
+}
