@@ -24,6 +24,7 @@ table spelled_out(word: Str) -> Str? {
   "sr"                           => "senior"
   "st"                           => "saint"
   "mt"                           => "mount"
+  "pt"                           => "point"
   "1st"                          => "first"
   "gymnasium"                    => "gym"
   "caf" or "cafe" or "lunchroom" => "cafeteria"

@@ -27,11 +27,11 @@ fn guess_survey(survey: [Profile]) -> List<Guess> {
       continue
     }
 
-    overlapping = kept.first_where(other => is_within(room, other) or is_within(other, room))
-    guesses.push(Guess {
-      id,
-      doubt: overlapping.map(other => "Check that {id} and {other.row.id} aren’t the same room."),
-    })
+    if kept.first_where(other => is_within(room, other) or is_within(other, room)) is some(other) {
+      guesses.push(Guess { id, doubt: "Check that {id} and {other.row.id} aren’t the same room." })
+    } else {
+      guesses.push(Guess { id })
+    }
 
     kept.push(room)
   }

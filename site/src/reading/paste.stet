@@ -116,7 +116,7 @@ fn Reading.add(edit self, source: Source, line: Line, columns: Columns) {
   if row.name.is_empty() { @name_after_last(edit row, line) }
 
   // The plan's repeats stay, since they're part of the total that it promised.
-  first = copy @first_lines.get_or_insert((row.name, line.cells), line.number)
+  first = copy @first_lines.get_or_insert((row.name, copy line.cells), line.number)
   if source == :survey and first != line.number {
     return @remark(
       line,

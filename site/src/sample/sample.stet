@@ -1,0 +1,24 @@
+// An invented county, for a first visit.
+import ../matching/profile { Profile }
+import ../matching/suggestions { suggest }
+import ../project { Lists, Project }
+import ../rules/ledger { Ledger }
+
+const plan: Str = embed "plan.csv"
+const survey: Str = embed "survey.tsv"
+
+pub const lists = Lists { county: "Sable County", plan, survey }
+
+// The example opens partway through, so that the chart already has something to say.
+const head_start: List<Str> = ["P6", "P7", "P11", "P15", "P17", "P18", "P21", "S24"]
+
+pub fn example() -> Project {
+  rows = lists.rows() catch _ { panic("the example's lists can be read") }
+  var ledger = Ledger(rows)
+  for suggestion in suggest(rows.map(row => Profile(row))) {
+    if not head_start.has(suggestion.id) { continue }
+    _ = ledger.decide(suggestion.chosen) catch _ { panic("no two suggestions share a row") }
+  }
+
+  Project { lists, ledger }
+}
