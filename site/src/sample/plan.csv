@@ -3,7 +3,7 @@ Port Ellis High School,410 North Bay Road,Port Ellis,900,Primary hub
 Sable County Fairgrounds - Exhibit Hall,2200 Highway 9,Dunmore,600,
 Sable County Fairgrounds - Livestock Pavilion,2200 Highway 9,Dunmore,250,Pets allowed
 Dunmore Middle School,88 Schoolhouse Lane,Dunmore,450,
-NATIONAL GUARD ARMORY,15 DEPOT ST,PORT ELLIS,500,Agreement signed 2004
+National Guard Armory,15 DEPOT ST,PORT ELLIS,500,Agreement signed 2004
 Whitcomb Elementary,31 Live Oak Ave.,Dunmore,300,
 First Baptist Church,12 Church Street,Port Ellis,180,Pastor has the key
 Ellis Consolidated School,410 N. Bay Rd,Pt Ellis,750,Carried over from the 1998 plan

@@ -1,7 +1,7 @@
 Site	Room	Street address	Usable cots	Status	Team	Comments
 Port Ellis HS	Gym	410 N Bay Rd	410	OK	A	Bleachers no longer retract
 Port Ellis H.S. Cafeteria		410 N Bay Rd	190	ok	A	Fixed tables
-Natl Guard Armory		15 Depot Street		Sold	A	Self-storage since 2022
+NATL GUARD ARMORY		15 Depot Street		Sold	A	Self-storage since 2022
 Bayview Academy	Multipurpose room	70 Marina Way	280	OK	A	
 VFW 4417		264 Gulf Avenue	0	Demolished	A	Empty lot
 Tidewater YMCA			260	OK	A	

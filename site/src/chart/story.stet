@@ -1,0 +1,109 @@
+// The chart's headline and annotations, which are rewritten after each decision.
+import ../matching/suggestions { Suggestion }
+import ../rules/ledger { Ledger }
+import ../rules/sites { Step }
+import ../rules/waterfall { Bar, Part }
+import ../wording { count_of, site_name }
+
+pub fn headline(county: Str, ledger: Ledger) -> Text {
+  "{county} promises {count_of(ledger.promised(), "shelter place")}. The survey found {ledger.surveyed().with_commas()}."
+}
+
+pub fn standfirst(ledger: Ledger, bars: [Bar]) -> Text {
+  gap = ledger.promised() - ledger.surveyed()
+  var text = if gap > 0 {
+    "That leaves a gap of {gap.with_commas()}."
+  } else if gap < 0 {
+    "That’s {(-gap).with_commas()} more than promised."
+  } else {
+    "The totals agree."
+  }
+
+  if bars.filter(bar => bar.step != :undecided).min_by(bar => bar.change()) is some(worst)
+      and worst.change() < 0 {
+    text.add(
+      " The largest drop, of {(-worst.change()).with_commas()}, is from {cause(worst.step)}."
+    )
+  }
+
+  undecided = ledger.entries.count(entry => entry.site is none)
+  text
+    + if undecided == 0 {
+      " Every row is accounted for."
+    } else {
+      " With {count_of(undecided, "row")} still undecided, the picture may change."
+    }
+}
+
+table cause(step: Step) -> Str {
+  :closures      => "buildings that a surveyor found closed"
+  :double_counts => "buildings that the plan lists more than once"
+  :smaller_rooms => "sites that hold fewer cots than promised"
+  :unconfirmed   => "buildings and rooms that nobody visited"
+  :larger_rooms  => "sites that hold more cots than promised"
+  :new_sites     => "sites that aren’t in the plan"
+  :undecided     => "rows that are waiting for a decision"
+}
+
+pub fn promised_note(ledger: Ledger) -> Text {
+  "The plan’s total, from {count_of(ledger.entries.count(entry => entry.row.is_plan()), "row")}."
+}
+
+pub fn surveyed_note(ledger: Ledger, suggestions: [Suggestion]) -> Text {
+  rooms = ledger.entries.count(entry => entry.surveyed() > 0)
+  repeated = ledger.entries.sum(entry => entry.row.counted() - entry.surveyed())
+  suspected = suggestions.sum(it => it.rows.sum(row => row.counted()) - it.counted())
+  var text = "Counted in {count_of(rooms, "room")}."
+  if repeated > 0 {
+    text.add(" Leaves out {count_of(repeated, "place")} surveyed twice.")
+  }
+
+  if suspected > 0 {
+    text.add(
+      " Until you decide, it includes {suspected.with_commas()} that may have been surveyed twice."
+    )
+  }
+
+  text
+}
+
+pub fn step_note(bar: Bar) -> Text {
+  top = bar.parts.first() else {
+    return if bar.step == :undecided { "No rows are left." } else { "For {cause(bar.step)}." }
+  }
+
+  sites = count_of(bar.parts.size, "site")
+  name = site_name(top.entries)
+  places = top.places.abs().with_commas()
+  match bar.step {
+    :closures => "Surveyors found {sites} closed.{example(top, "{name} was to hold {places}")}"
+    :double_counts => "The plan lists {sites} more than once. {second_listing(top)}"
+    :smaller_rooms => "Fewer cots fit at {sites}. {name} is {places} short."
+    :unconfirmed => "Rooms at {sites} went unvisited, and may still be usable.{example(top, "{name} has {places} in doubt")}"
+    :larger_rooms => "More cots fit at {sites}. {name} gains {places}."
+    :new_sites => "The survey adds {sites} to the plan. {name} brings {places}."
+    :undecided => undecided_note(bar)
+  }
+}
+
+// A building that was never in the plan moves nothing, and makes a poor example.
+fn example(part: Part, sentence: Str) -> Text {
+  if part.places == 0 { "" } else { " {sentence}." }
+}
+
+fn second_listing(part: Part) -> Text {
+  repeat = part.entries.first_where(entry => entry.row.is_plan() and entry.role == :repeat)
+    else panic("a double count has a repeat")
+  name = site_name(part.entries)
+  if repeat.row.title() == name {
+    "One is {name}."
+  } else {
+    "{repeat.row.title()} is {name} again."
+  }
+}
+
+fn undecided_note(bar: Bar) -> Text {
+  promised = bar.parts.sum(part => max(-part.places, 0))
+  counted = bar.parts.sum(part => max(part.places, 0))
+  "{count_of(bar.parts.size, "row")} still to match, with {count_of(promised, "place")} promised and {counted.with_commas()} surveyed."
+}

@@ -1,0 +1,40 @@
+import ../rules/fixtures { plan_row, small_county, survey_row, tie }
+import ../rules/waterfall { bars }
+import ../sample/sample
+
+fn summary(ledger: Ledger) -> Text { standfirst(ledger, bars(ledger)) }
+
+test "each step's note names its largest site" {
+  expect bars(sample.example().ledger).map(bar => step_note(bar)) == [
+    "Surveyors found 2 sites closed. National Guard Armory was to hold 500.",
+    "The plan lists 1 site more than once. Bayou Clair Rec Ctr is Bayou Clair Recreation Center again.",
+    "Fewer cots fit at 3 sites. Whitcomb Elementary is 90 short.",
+    "Rooms at 1 site went unvisited, and may still be usable. Magnolia Ridge High School has 320 in doubt.",
+    "More cots fit at 1 site. Cypress Gap Community Center gains 90.",
+    "The survey adds 1 site to the plan. Gulf Technical College brings 340.",
+    "30 rows still to match, with 4,680 places promised and 2,690 surveyed.",
+  ]
+}
+
+test "the standfirst blames nothing until something is decided" {
+  var ledger = small_county()
+  expect summary(ledger)
+    == "That leaves a gap of 310. With 7 rows still undecided, the picture may change."
+  _ = ledger.decide(tie(["P3", "S3"]))
+  _ = ledger.decide(tie(["P1", "P2", "S1", "S2", "S4"]))
+  expect summary(ledger)
+    == "That leaves a gap of 310. The largest drop, of 200, is from buildings that a surveyor found closed. Every row is accounted for."
+}
+
+test "a survey may find as much as was promised, or more" {
+  expect summary(Ledger([plan_row(1, 50), survey_row(1, :counted(50))]))
+    .starts_with("The totals agree.")
+  expect summary(Ledger([plan_row(1, 50), survey_row(1, :counted(80))]))
+    .starts_with("That’s 30 more")
+}
+
+test "a closed building that was never in the plan isn't said to have held anyone" {
+  var ledger = small_county()
+  _ = ledger.decide(tie(["S3"]))
+  expect step_note(bars(ledger)[0]) == "Surveyors found 1 site closed."
+}

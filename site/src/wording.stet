@@ -1,0 +1,32 @@
+// Words and numbers that several parts of the page write in the same way.
+import ./rules/rows { Row }
+import ./rules/sites { Entry }
+
+pub fn signed(number: Int) -> Text {
+  sign = if number < 0 { "−" } else if number > 0 { "+" } else { "" }
+  "{sign}{number.abs().with_commas()}"
+}
+
+pub fn count_of(count: Int, noun: Str) -> Text {
+  "{count.with_commas()} {noun}{if count == 1 { "" } else { "s" }}"
+}
+
+pub fn finding_text(row: Row) -> Text {
+  match row.finding {
+    :promised(places) | :counted(places) => places.with_commas()
+    :closed => "Closed"
+    :unvisited => "Not visited"
+  }
+}
+
+// A site goes by the name in its first row that isn't a repeat. The plan's rows come first.
+pub fn site_name(entries: [Entry]) -> Text {
+  for entry in entries {
+    if entry.role != :repeat { return entry.row.name }
+  }
+
+  "Unnamed site"
+}
+
+expect [signed(-1200), signed(0), signed(5)] == ["−1,200", "0", "+5"]
+expect [count_of(1, "row"), count_of(1200, "place")] == ["1 row", "1,200 places"]
