@@ -1,4 +1,5 @@
-// The chart's headline and annotations, which are rewritten after each decision.
+// The chart's headline and annotations, which are rewritten after each decision. A step's note
+// has the finding on its first line, and the building that best shows it on the second.
 import ../matching/suggestions { Suggestion }
 import ../rules/ledger { Ledger }
 import ../rules/sites { Step }
@@ -6,7 +7,7 @@ import ../rules/waterfall { Bar, Part }
 import ../wording { count_of, site_name }
 
 pub fn headline(county: Str, ledger: Ledger) -> Text {
-  "{county} promises {count_of(ledger.promised(), "shelter place")}. The survey found {ledger.surveyed().with_commas()}."
+  "{county} promises {count_of(ledger.promised(), "shelter place")}.\nThe survey found {ledger.surveyed().with_commas()}."
 }
 
 pub fn standfirst(ledger: Ledger, bars: [Bar]) -> Text {
@@ -55,13 +56,11 @@ pub fn surveyed_note(ledger: Ledger, suggestions: [Suggestion]) -> Text {
   suspected = suggestions.sum(it => it.rows.sum(row => row.counted()) - it.counted())
   var text = "Counted in {count_of(rooms, "room")}."
   if repeated > 0 {
-    text.add(" Leaves out {count_of(repeated, "place")} surveyed twice.")
+    text.add("\nLeaves out {count_of(repeated, "place")} surveyed twice.")
   }
 
   if suspected > 0 {
-    text.add(
-      " Until you decide, it includes {suspected.with_commas()} that may have been surveyed twice."
-    )
+    text.add("\nStill includes {suspected.with_commas()} that may be surveyed twice.")
   }
 
   text
@@ -77,18 +76,19 @@ pub fn step_note(bar: Bar) -> Text {
   places = top.places.abs().with_commas()
   match bar.step {
     :closures => "Surveyors found {sites} closed.{example(top, "{name} was to hold {places}")}"
-    :double_counts => "The plan lists {sites} more than once. {second_listing(top)}"
-    :smaller_rooms => "Fewer cots fit at {sites}. {name} is {places} short."
-    :unconfirmed => "Rooms at {sites} went unvisited, and may still be usable.{example(top, "{name} has {places} in doubt")}"
-    :larger_rooms => "More cots fit at {sites}. {name} gains {places}."
-    :new_sites => "The survey adds {sites} to the plan. {name} brings {places}."
+    :double_counts => "The plan lists {sites} more than once.\n{second_listing(top)}"
+    :smaller_rooms => "Fewer cots fit at {sites}.\n{name} is {places} short."
+    :unconfirmed =>
+      "Rooms at {sites} went unvisited.{example(top, "{name} has {places} left to check")}"
+    :larger_rooms => "More cots fit at {sites}.\n{name} gains {places}."
+    :new_sites => "The survey adds {sites} to the plan.\n{name} brings {places}."
     :undecided => undecided_note(bar)
   }
 }
 
 // A building that was never in the plan moves nothing, and makes a poor example.
 fn example(part: Part, sentence: Str) -> Text {
-  if part.places == 0 { "" } else { " {sentence}." }
+  if part.places == 0 { "" } else { "\n{sentence}." }
 }
 
 fn second_listing(part: Part) -> Text {
@@ -105,5 +105,5 @@ fn second_listing(part: Part) -> Text {
 fn undecided_note(bar: Bar) -> Text {
   promised = bar.parts.sum(part => max(-part.places, 0))
   counted = bar.parts.sum(part => max(part.places, 0))
-  "{count_of(bar.parts.size, "row")} still to match, with {count_of(promised, "place")} promised and {counted.with_commas()} surveyed."
+  "{count_of(bar.parts.size, "row")} still to match.\nThe plan gives {promised.with_commas()}, and the survey {counted.with_commas()}."
 }

@@ -6,13 +6,13 @@ fn summary(ledger: Ledger) -> Text { standfirst(ledger, bars(ledger)) }
 
 test "each step's note names its largest site" {
   expect bars(sample.example().ledger).map(bar => step_note(bar)) == [
-    "Surveyors found 2 sites closed. National Guard Armory was to hold 500.",
-    "The plan lists 1 site more than once. Bayou Clair Rec Ctr is Bayou Clair Recreation Center again.",
-    "Fewer cots fit at 3 sites. Whitcomb Elementary is 90 short.",
-    "Rooms at 1 site went unvisited, and may still be usable. Magnolia Ridge High School has 320 in doubt.",
-    "More cots fit at 1 site. Cypress Gap Community Center gains 90.",
-    "The survey adds 1 site to the plan. Gulf Technical College brings 340.",
-    "30 rows still to match, with 4,680 places promised and 2,690 surveyed.",
+    "Surveyors found 2 sites closed.\nNational Guard Armory was to hold 500.",
+    "The plan lists 1 site more than once.\nBayou Clair Rec Ctr is Bayou Clair Recreation Center again.",
+    "Fewer cots fit at 3 sites.\nWhitcomb Elementary is 90 short.",
+    "Rooms at 1 site went unvisited.\nMagnolia Ridge High School has 320 left to check.",
+    "More cots fit at 1 site.\nCypress Gap Community Center gains 90.",
+    "The survey adds 1 site to the plan.\nGulf Technical College brings 340.",
+    "30 rows still to match.\nThe plan gives 4,680, and the survey 2,690.",
   ]
 }
 

@@ -1,0 +1,94 @@
+// Lays the chart out as bands, one for each total and one for each step between them.
+import ../matching/suggestions { Suggestion }
+import ../rules/ledger { Ledger }
+import ../rules/sites { Entry, Step }
+import ../rules/waterfall { Bar }
+import ../wording { signed }
+import ./story
+
+pub type Subject = promised | step(Step) | surveyed
+
+pub fn Subject.name(self) -> Literal {
+  match self {
+    :promised => "promised"
+    :step(step) => step.name
+    :surveyed => "surveyed"
+  }
+}
+
+pub fn Subject.title(self) -> Str {
+  match self {
+    :promised => "Promised"
+    :step(step) => step.title
+    :surveyed => "Surveyed"
+  }
+}
+
+pub fn Subject.figure(self, places: Int) -> Text {
+  if self is :step(_) { signed(places) } else { places.with_commas() }
+}
+
+// What one site or one row adds to a band. It has the id of its first row.
+pub data Piece { key id: Text, from: Int, to: Int, entries: List<Entry> }
+
+pub fn Piece.places(self) -> Int { @to - @from }
+
+pub data Band { key subject: Subject, from: Int, to: Int, pieces: List<Piece>, note: Text }
+
+pub fn Band.figure(self) -> Text { @subject.figure(@to - @from) }
+
+pub fn lay_out(ledger: Ledger, bars: [Bar], suggestions: [Suggestion]) -> List<Band> {
+  plan = ledger.entries.filter(entry => entry.row.is_plan())
+  survey = ledger.entries.filter(entry => not entry.row.is_plan())
+  var bands: List<Band> = [
+    Band {
+      subject: :promised,
+      from: 0,
+      to: ledger.promised(),
+      pieces: row_pieces(plan),
+      note: story.promised_note(ledger),
+    },
+  ]
+
+  for bar in bars {
+    pieces = end_to_end(bar.from, bar.parts.map(part => (part.places, part.entries)))
+    bands.push(Band {
+      subject: :step(bar.step),
+      from: bar.from,
+      to: bar.to,
+      pieces,
+      note: story.step_note(bar),
+    })
+  }
+
+  note = story.surveyed_note(ledger, suggestions)
+  bands.push(Band {
+    subject: :surveyed,
+    from: 0,
+    to: ledger.surveyed(),
+    pieces: row_pieces(survey),
+    note,
+  })
+
+  bands
+}
+
+// The decided rows come first, so that a total fills in from the left as the work goes on.
+fn row_pieces(entries: [Entry]) -> List<Piece> {
+  var sizes = List<(Int, List<Entry>)>()
+  for entry in entries.sorted_by(entry => (entry.site is none, -entry.change().abs())) {
+    sizes.push((entry.change().abs(), [entry]))
+  }
+
+  end_to_end(0, sizes)
+}
+
+fn end_to_end(start: Int, sizes: [(Int, List<Entry>)]) -> List<Piece> {
+  var pieces = List<Piece>(), from = start
+  for (places, entries) in sizes {
+    pieces.push(Piece { id: entries[0].row.id, from, to: from + places, entries })
+    from += places
+  }
+
+  pieces
+}

@@ -1,0 +1,25 @@
+// The county that's open, which is saved in the browser, and all that follows from it.
+import storage
+import ./chart/bands { lay_out }
+import ./matching/profile { Profile }
+import ./matching/suggestions { suggest }
+import ./rules/waterfall
+import ./sample/sample
+
+live store = storage.slot("county", sample.example())
+
+pub live lists = @store.value.lists
+pub live ledger = @store.value.ledger
+pub live is_example = @lists.plan == sample.lists.plan and @lists.survey == sample.lists.survey
+
+live rows = @ledger.rows()
+pub live profiles = @rows.map(row => Profile(row))
+
+live undecided_ids =
+  Set.of(@ledger.entries.filter(entry => entry.site is none).map(entry => entry.row.id))
+
+pub live undecided = @profiles.filter(profile => @undecided_ids.has(profile.row.id))
+pub live queue = suggest(@undecided)
+
+pub live bars = waterfall.bars(@ledger)
+pub live chart = lay_out(@ledger, @bars, @queue)
