@@ -29,3 +29,23 @@
 .tone-unconfirmed, .tone-undecided {
   --fill: repeating-linear-gradient(135deg, var(--tone) 0 1.5px, color-mix(in srgb, var(--tone) 22%, var(--background)) 1.5px 4.5px);
 }
+
+.row-id {
+  min-width: 2.1rem;
+  padding: 0.05rem 0.25rem;
+  display: inline-block;
+  border: 1px solid var(--hairline);
+  border-radius: var(--radius);
+  color: var(--muted-foreground);
+  font-size: 0.7rem;
+  font-weight: 600;
+  text-align: center;
+}
+
+.kicker {
+  margin: 0;
+  color: var(--muted-foreground);
+  font: 700 0.7rem var(--font-sans);
+  letter-spacing: 0.07em;
+  text-transform: uppercase;
+}

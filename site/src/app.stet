@@ -3,12 +3,15 @@ import ./chart/bands { Subject }
 import ./chart/chart { Chart }
 import ./chart/story
 import ./county
+import ./desk/desk { Desk }
+import ./desk/draft
 
 view Page() {
   <div class="paper">
     <header class="masthead"><p class="nameplate">"Where the Cots Went"</p></header>
     <main>
       <Graphic/>
+      <Desk/>
     </main>
     <tooltips.Tooltips/>
   </div>
@@ -24,11 +27,11 @@ view Graphic() {
       <Chart
         bands={county.chart}
         selected={@selected}
-        spotlight={[]}
+        spotlight={draft.chosen.keys()}
         on.select={@selected = value}
       />
       <figcaption>
-        "Shelter places. Each block is a building or a room, and the pale ones are undecided."
+        "Each block is a building or a room. In the totals, gray ones are undecided, and yellow ones are in the current match."
       </figcaption>
     </figure>
   </article>

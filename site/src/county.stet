@@ -3,6 +3,7 @@ import storage
 import ./chart/bands { lay_out }
 import ./matching/profile { Profile }
 import ./matching/suggestions { suggest }
+import ./rules/ledger { Match }
 import ./rules/waterfall
 import ./sample/sample
 
@@ -23,3 +24,11 @@ pub live queue = suggest(@undecided)
 
 pub live bars = waterfall.bars(@ledger)
 pub live chart = lay_out(@ledger, @bars, @queue)
+pub live sites = @ledger.sites()
+
+// Returns the new site's number, or none if another tab has just decided one of these rows.
+pub fn decide(chosen: Match) -> Int? {
+  @store.change(project => project.ledger.decide(chosen)) catch _ { return none }
+}
+
+pub fn undo(site: Int) { @store.change(project => project.ledger.undo(site)) }

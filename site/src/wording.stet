@@ -19,6 +19,11 @@ pub fn finding_text(row: Row) -> Text {
   }
 }
 
+pub fn details_text(row: Row) -> Text {
+  address = if row.address.is_empty() { "No address" } else { row.address }
+  if row.note.is_empty() { address } else { "{address} · “{row.note}”" }
+}
+
 // A site goes by the name in its first row that isn't a repeat. The plan's rows come first.
 pub fn site_name(entries: [Entry]) -> Text {
   for entry in entries {

@@ -1,0 +1,96 @@
+import icons { Icon }
+import ../county
+import ../matching/suggestions { Confidence, Suggestion }
+import ../rules/sites { Entry, Site }
+import ../wording { details_text, finding_text }
+import ./draft
+import ./effects { Effects }
+
+pub view MatchCard(suggestion: Suggestion) {
+  live site = county.ledger.preview(draft.chosen)
+
+  <div class="match">
+    <header>
+      <h2>{suggestion.title}</h2>
+      <span class="badge {badge_tone(suggestion.confidence)}">{suggestion.confidence.label}</span>
+    </header>
+    <Rows
+      title="The plan says"
+      entries={@site.entries.filter(entry => entry.row.is_plan())}
+      if_empty="Nothing here is from the plan."
+    />
+    <Rows
+      title="The survey found"
+      entries={@site.entries.filter(entry => not entry.row.is_plan())}
+      if_empty="Nothing here shows a visit, so it’s unconfirmed. It may well be open."
+    />
+    if not suggestion.reasons.is_empty() { <Reasons suggestion={suggestion}/> }
+    <Verdict site={@site} confirm_label={confirm_label(suggestion.confidence)}/>
+  </div>
+}
+
+table badge_tone(confidence: Confidence) -> Literal {
+  :clear                     => "success"
+  :needs_a_look              => "warning"
+  :doubtful                  => "danger"
+  :plan_only or :survey_only => ""
+}
+
+table confirm_label(confidence: Confidence) -> Str {
+  :clear or :needs_a_look or :doubtful => "Tie to one site"
+  :plan_only                           => "Record as unconfirmed"
+  :survey_only                         => "Record as not in the plan"
+}
+
+view Rows(title: Str, entries: [Entry], if_empty: Str) {
+  <section>
+    <h3 class="kicker">{title}</h3>
+    if entries.is_empty() { <p class="nothing">{if_empty}</p> }
+    <ul class="rows" tabindex="-1">
+      for entry in entries key entry.row.id { <RowItem entry={entry}/> }
+    </ul>
+  </section>
+}
+
+view RowItem(entry: Entry) {
+  row = entry.row
+
+  <li class.repeat={entry.role == :repeat}>
+    <span class="row-id">{row.id}</span>
+    <span class="name">{row.title()}</span>
+    <span class="finding">{finding_text(row)}</span>
+    <small>{details_text(row)}</small>
+  </li>
+}
+
+view Reasons(suggestion: Suggestion) {
+  <section>
+    <h3 class="kicker">"Why"</h3>
+    <ul class="reasons">
+      for i, reason in suggestion.reasons key i {
+        <li>
+          <span class={if reason.is_doubt { "warning" } else { "success" }}>
+            <Icon name={if reason.is_doubt { icons.triangle_alert } else { icons.check }}/>
+          </span>
+          {reason.text}
+        </li>
+      }
+    </ul>
+  </section>
+}
+
+view Verdict(site: Site, confirm_label: Str) {
+  <footer>
+    <Effects site={site}/>
+    <div class="row">
+      // The second half of a double click would confirm the next match unseen.
+      <button class="primary" on.click={if event.click_count <= 1 { draft.confirm() }}>
+        {confirm_label}
+      </button>
+      <button class="ghost" disabled={county.queue.size < 2} on.click={draft.skip()}>
+        "Skip for now"
+      </button>
+      <small class="muted end">"{draft.position + 1} of {county.queue.size}"</small>
+    </div>
+  </footer>
+}

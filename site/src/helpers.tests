@@ -1,0 +1,11 @@
+// Steps and questions that the page tests share.
+import test_tabs { BrowserTab, css }
+
+// Promised, closures, double counts, smaller, unconfirmed, larger, new, undecided and surveyed.
+pub fn figures(tab: BrowserTab) -> Text { tab.texts(css(".band .figure")).join(" ") }
+
+pub const opening_figures = "7,370 −850 −240 −190 −320 +90 +340 −1,990 4,210"
+
+pub fn rows_on_desk(tab: BrowserTab) -> Text { tab.texts(css(".rows .row-id")).join(" ") }
+
+pub fn preview(tab: BrowserTab) -> List<Text> { tab.texts(css(".match .effect")) }
