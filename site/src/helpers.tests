@@ -9,3 +9,8 @@ pub const opening_figures = "7,370 −850 −240 −190 −320 +90 +340 −1,990
 pub fn rows_on_desk(tab: BrowserTab) -> Text { tab.texts(css(".rows .row-id")).join(" ") }
 
 pub fn preview(tab: BrowserTab) -> List<Text> { tab.texts(css(".match .effect")) }
+
+pub fn add_row(tab: BrowserTab, query: Str) {
+  tab.type("Tie another row to this site", query)
+  tab.press("enter")
+}

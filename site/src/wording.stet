@@ -24,6 +24,10 @@ pub fn details_text(row: Row) -> Text {
   if row.note.is_empty() { address } else { "{address} · “{row.note}”" }
 }
 
+pub fn repeat_text(row: Row) -> Text {
+  if row.is_plan() { "Double count" } else { "Surveyed twice" }
+}
+
 // A site goes by the name in its first row that isn't a repeat. The plan's rows come first.
 pub fn site_name(entries: [Entry]) -> Text {
   for entry in entries {

@@ -1,5 +1,5 @@
 import test_tabs { css, open_tab }
-import ../helpers { figures, opening_figures, preview, rows_on_desk }
+import ../helpers { figures, opening_figures, preview, add_row, rows_on_desk }
 
 with test_tabs
 
@@ -35,4 +35,56 @@ test "a skipped match stays undecided, and the work goes on from the next" {
   expect rows_on_desk(tab) == "P12 P16 S5"
   for _ in 0..11 { tab.click("Skip for now") }
   expect rows_on_desk(tab) == "P2 P9 S2 S3"
+}
+
+test "a row that's taken out stays undecided, and comes up next" {
+  tab = open_tab("/")
+  tab.click("Take P9 out")
+  expect preview(tab) == ["Smaller rooms −300"] and figures(tab) == opening_figures
+  tab.click("Tie to one site")
+  expect figures(tab) == "7,370 −850 −240 −490 −320 +90 +340 −1,690 4,210"
+  expect rows_on_desk(tab) == "P9"
+  expect preview(tab) == ["Unconfirmed −750"]
+}
+
+test "any undecided row can be tied to the site, but no decided one" {
+  tab = open_tab("/")
+  add_row(tab, "library dunmore")
+  expect rows_on_desk(tab) == "P2 P9 S2 S3 S15"
+  expect tab.is_visible("Doubtful")
+  expect preview(tab) == ["Double counts −750", "Smaller rooms −240"]
+  add_row(tab, each("library", "armory"))
+  expect rows_on_desk(tab) == "P2 P9 S2 S3 S15"
+  tab.click("Discard changes")
+  expect rows_on_desk(tab) == "P2 P9 S2 S3"
+}
+
+test "the planner can say which of two listings is the double count, but not that both are" {
+  tab = open_tab("/")
+  tab.type("How P2 counts", "Double count")
+  expect tab.is_disabled("Tie to one site")
+  expect tab.is_visible("A repeat needs another row from the same list that counts.")
+  tab.type("How P9 counts", "Counts")
+  tab.click("Tie to one site")
+  expect figures(tab) == "7,370 −850 −1,140 −340 −320 +90 +340 −940 4,210"
+}
+
+test "a role that's set by hand outlasts a change of rows" {
+  tab = open_tab("/")
+  tab.type("How P9 counts", "Not visited")
+  tab.click("Take S3 out")
+  expect preview(tab) == ["Smaller rooms −490", "Unconfirmed −750"]
+}
+
+test "two tabs can't tie the same room to two sites" {
+  (first, second) = (open_tab("/"), open_tab("/"))
+  first.click("Skip for now")
+  add_row(first, "bleachers")
+  expect rows_on_desk(first) == "P3 P4 S2 S11"
+  second.click("Tie to one site")
+  expect rows_on_desk(first) == "P3 P4 S11"
+  first.click("Tie to one site")
+  second.reload()
+  expect figures(second) == "7,370 −850 −990 −570 −570 +90 +340 −610 4,210"
+  expect figures(first) == figures(second)
 }

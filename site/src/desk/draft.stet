@@ -1,19 +1,68 @@
 // The match that's on the desk, which counts for nothing until it's confirmed.
 import ../county
+import ../matching/suggestions { Suggestion, appraise }
 import ../rules/ledger { Match }
+import ../rules/sites { Role }
 
-// The queue is rebuilt after each decision, so the planner's place in it is kept by a row's id.
+// The planner's own version of a suggestion: its rows, and the roles that she has set by hand.
+// The other roles are guessed afresh whenever a row comes or goes.
+type Edits { ids: List<Text>, roles: Match = Map() }
+
+// The queue is rebuilt after each decision, so her place in it is kept by a row's id.
 var anchor = ""
+var edits: Edits? = none
 
 pub live position = county.queue.find_where(suggestion => suggestion.chosen.has(@anchor)) else 0
-pub live current = county.queue.get(@position)
+live edited = if @edits is some(edits) { edits.suggestion() } else { none }
+pub live is_edited = @edited is not none
+pub live current: Suggestion? = if @is_edited { @edited } else { county.queue.get(@position) }
 pub live chosen = @current?.chosen else Match()
 
-pub fn skip() { @anchor = next_id() }
+// Returns none if another tab has decided all of the rows.
+fn Edits.suggestion(self) -> Suggestion? {
+  members = county.undecided.filter(profile => @ids.has(profile.row.id))
+  if members.is_empty() { return none }
+  var suggestion = appraise(members)
+  for id, role in @roles {
+    if suggestion.chosen.has(id) { suggestion.chosen[id] = role }
+  }
 
-fn next_id() -> Text { county.queue.get(@position + 1)?.id else "" }
+  suggestion
+}
+
+fn roles_set() -> Match { @edits?.roles else Match() }
+
+pub fn add_row(id: Str) {
+  if not @chosen.has(id) {
+    @edits = Edits { ids: @chosen.keys() + ["{id}"], roles: roles_set() }
+  }
+}
+
+pub fn remove_row(id: Str) {
+  var roles = roles_set()
+  roles.retain((other, _) => other != id)
+  @edits = Edits { ids: @chosen.keys().filter(other => other != id), roles }
+}
+
+pub fn set_role(id: Str, role: Role) {
+  var roles = roles_set()
+  roles[id] = role
+  @edits = Edits { ids: @chosen.keys(), roles }
+}
+
+pub fn discard_edits() { @edits = none }
+
+// Puts the suggestion that has this row on the desk, or else the first.
+pub fn open(id: Str) {
+  @anchor = id
+  @edits = none
+}
+
+pub fn skip() { open(county.queue.get(@position + 1)?.id else "") }
 
 pub fn confirm() {
-  next = next_id()
-  if county.decide(@chosen) is not none { @anchor = next }
+  // A row that she took out of this suggestion comes up next.
+  ahead = county.queue[@position..].flat_map(suggestion => suggestion.chosen.keys())
+  next = ahead.first_where(id => not @chosen.has(id)) else ""
+  if county.decide(@chosen) is not none { open(next) }
 }

@@ -20,6 +20,17 @@ ul { margin: 0; padding: 0; list-style: none; outline: none; }
 .finding { font-weight: 700; font-variant-numeric: tabular-nums; text-align: right; }
 .repeat .finding { color: var(--muted-foreground); font-weight: 400; text-decoration: line-through; }
 .rows small { grid-area: 2 / 2; color: var(--muted-foreground); font-size: 0.76rem; overflow-wrap: anywhere; }
+.rows button { grid-area: 1 / 4 / 3; align-self: center; margin-right: -0.4rem; }
+
+.rows select {
+  grid-area: 2 / 3;
+  width: 7.4rem;
+  height: 1.5rem;
+  min-height: 0;
+  padding-block: 0;
+  padding-left: 0.4rem;
+  font-size: 0.76rem;
+}
 
 .reasons li { display: flex; gap: 0.45rem; margin-top: 0.25rem; font-size: 0.82rem; line-height: 1.3; }
 

@@ -2,9 +2,10 @@ import icons { Icon }
 import ../county
 import ../matching/suggestions { Confidence, Suggestion }
 import ../rules/sites { Entry, Site }
-import ../wording { details_text, finding_text }
+import ../wording { details_text, finding_text, repeat_text }
 import ./draft
 import ./effects { Effects }
+import ./row_finder { RowFinder }
 
 pub view MatchCard(suggestion: Suggestion) {
   live site = county.ledger.preview(draft.chosen)
@@ -24,6 +25,7 @@ pub view MatchCard(suggestion: Suggestion) {
       entries={@site.entries.filter(entry => not entry.row.is_plan())}
       if_empty="Nothing here shows a visit, so it’s unconfirmed. It may well be open."
     />
+    <RowFinder key={suggestion.id}/>
     if not suggestion.reasons.is_empty() { <Reasons suggestion={suggestion}/> }
     <Verdict site={@site} confirm_label={confirm_label(suggestion.confidence)}/>
   </div>
@@ -47,12 +49,13 @@ view Rows(title: Str, entries: [Entry], if_empty: Str) {
     <h3 class="kicker">{title}</h3>
     if entries.is_empty() { <p class="nothing">{if_empty}</p> }
     <ul class="rows" tabindex="-1">
-      for entry in entries key entry.row.id { <RowItem entry={entry}/> }
+      for entry in entries key entry.row.id { <RowItem entry={entry} has_twin={entries.size > 1}/> }
     </ul>
   </section>
 }
 
-view RowItem(entry: Entry) {
+// `has_twin` says that the site has another row from the same list, which this one could repeat.
+view RowItem(entry: Entry, has_twin: Bool) {
   row = entry.row
 
   <li class.repeat={entry.role == :repeat}>
@@ -60,6 +63,27 @@ view RowItem(entry: Entry) {
     <span class="name">{row.title()}</span>
     <span class="finding">{finding_text(row)}</span>
     <small>{details_text(row)}</small>
+    if has_twin or entry.role != :counts or (row.is_plan() and draft.chosen.size > 1) {
+      <select
+        aria-label="How {row.id} counts"
+        value={entry.role}
+        on.change={draft.set_role(row.id, value)}
+      >
+        <option value="counts">"Counts"</option>
+        <option value="repeat" disabled={not has_twin}>{repeat_text(row)}</option>
+        if row.is_plan() { <option value="unseen">"Not visited"</option> }
+      </select>
+    }
+    if draft.chosen.size > 1 {
+      <button
+        class="ghost icon small"
+        aria-label="Take {row.id} out"
+        data-tip="Not this site"
+        on.click={if event.click_count <= 1 { draft.remove_row(row.id) }}
+      >
+        <Icon name={icons.x}/>
+      </button>
+    }
   </li>
 }
 
@@ -80,17 +104,31 @@ view Reasons(suggestion: Suggestion) {
 }
 
 view Verdict(site: Site, confirm_label: Str) {
+  live refusal = county.ledger.refusal(draft.chosen)
+
   <footer>
-    <Effects site={site}/>
+    if @refusal is some(refusal) {
+      <small class="danger" role="alert">{refusal.message}</small>
+    } else {
+      <Effects site={site}/>
+    }
     <div class="row">
       // The second half of a double click would confirm the next match unseen.
-      <button class="primary" on.click={if event.click_count <= 1 { draft.confirm() }}>
+      <button
+        class="primary"
+        disabled={@refusal is not none}
+        on.click={if event.click_count <= 1 { draft.confirm() }}
+      >
         {confirm_label}
       </button>
-      <button class="ghost" disabled={county.queue.size < 2} on.click={draft.skip()}>
-        "Skip for now"
-      </button>
-      <small class="muted end">"{draft.position + 1} of {county.queue.size}"</small>
+      if draft.is_edited {
+        <button class="ghost" on.click={draft.discard_edits()}>"Discard changes"</button>
+      } else {
+        <button class="ghost" disabled={county.queue.size < 2} on.click={draft.skip()}>
+          "Skip for now"
+        </button>
+        <small class="muted end">"{draft.position + 1} of {county.queue.size}"</small>
+      }
     </div>
   </footer>
 }
