@@ -19,7 +19,7 @@ main {
   padding-top: 1.1rem;
 }
 
-h1 { margin: 0; font: 700 clamp(1.55rem, 2.6vw, 2.15rem)/1.1 var(--font-heading); letter-spacing: -0.01em; text-wrap: balance; }
+h1 { margin: 0; font: 700 clamp(1.55rem, 2.6vw, 2.15rem)/1.1 var(--font-heading); letter-spacing: -0.01em; white-space: pre-line; }
 .standfirst { min-height: 2lh; margin: 0.5rem 0 0.9rem; color: var(--muted-foreground); font: 1.1rem/1.3 var(--font-heading); }
 figure { margin: 0; }
 figcaption { padding-top: 0.5rem; border-top: 1px solid var(--foreground); color: var(--muted-foreground); font-size: 0.78rem; }

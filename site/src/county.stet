@@ -31,4 +31,13 @@ pub fn decide(chosen: Match) -> Int? {
   @store.change(project => project.ledger.decide(chosen)) catch _ { return none }
 }
 
+// Leaves out any match that another tab has just decided a row of.
+pub fn decide_all(matches: [Match]) {
+  @store.change(project => {
+    for chosen in matches {
+      _ = project.ledger.decide(chosen) catch _ { continue }
+    }
+  })
+}
+
 pub fn undo(site: Int) { @store.change(project => project.ledger.undo(site)) }

@@ -14,3 +14,15 @@ pub fn add_row(tab: BrowserTab, query: Str) {
   tab.type("Tie another row to this site", query)
   tab.press("enter")
 }
+
+fn open_tray(tab: BrowserTab, position: Int) { tab.click(css("[role=tab]:nth-child({position})")) }
+
+pub fn bring_up(tab: BrowserTab, title: Str) {
+  open_tray(tab, 2)
+  tab.click("Review {title}")
+}
+
+pub fn decided_sites(tab: BrowserTab) -> List<Text> {
+  open_tray(tab, 3)
+  tab.texts(css(".sites b"))
+}

@@ -3,7 +3,26 @@ aside {
   border: 1px solid var(--hairline);
   border-top: 4px solid var(--spotlight);
   background: var(--card);
+  outline: none;
 }
+
+.tray { padding: 0.75rem 0 0; }
+small { display: block; color: var(--muted-foreground); font-size: 0.78rem; }
+
+.latest, .shortcut-offer, .sites li, .sites .plain {
+  display: flex;
+  justify-content: space-between;
+  align-items: center;
+  gap: 0.75rem;
+}
+
+.latest, .shortcut-offer { margin: 0 0 0.6rem; padding: 0.3rem 0.6rem; background: var(--wash); font-size: 0.82rem; }
+.link, .shortcut-offer button { flex: none; }
+.sites { margin: 0 0 0.5rem; padding: 0; list-style: none; outline: none; font-size: 0.88rem; }
+.sites li { padding-block: 0.45rem; overflow-wrap: anywhere; }
+.sites li + li { border-top: 1px solid var(--hairline); }
+.sites .plain { width: 100%; text-align: left; white-space: normal; }
+.sites .plain:hover b { text-decoration: underline; }
 
 .finished { display: grid; justify-items: start; gap: 0.6rem; padding-block: 0.5rem 1.25rem; }
 .finished h2 { margin: 0; font: 700 1.35rem var(--font-heading); }

@@ -1,15 +1,52 @@
 // Where the planner works through the suggested matches.
-import ./draft
-import ./match_card { MatchCard }
+import widgets/tabs
+import ../county
+import ../rules/sites { Site }
+import ../wording { count_of, site_name }
+import ./draft { Tray }
+import ./effects { Effects }
+import ./match_card { ConfidenceBadge, MatchCard }
 
 pub view Desk() {
-  <aside id="desk" aria-label="Matches">
-    if draft.current is some(suggestion) {
-      <MatchCard suggestion={suggestion}/>
-    } else {
-      <Finished/>
-    }
+  <aside id="desk" aria-label="Matches" tabindex="-1">
+    <tabs.Tabs
+      id="trays"
+      aria-label="Trays"
+      items={Tray.all}
+      selected={draft.tray}
+      on.select={draft.show_tray(value)}
+    >
+      view label(tray) {
+        match tray {
+          :current => "This match"
+          :waiting => "To do ({county.queue.size})"
+          :decided => "Decided ({county.sites.size})"
+        }
+      }
+    </tabs.Tabs>
+    <tabs.Panel id="trays" class="tray">
+      match draft.tray {
+        :current => <Current/>
+        :waiting => <Waiting/>
+        :decided => <Decided/>
+      }
+    </tabs.Panel>
   </aside>
+}
+
+view Current() {
+  <div role="status">
+    if county.sites.first_where(site => site.id == draft.just_decided) is some(site) {
+      <p class="latest">
+        <span>"Decided: {site_name(site.entries)}"</span> <UndoButton site={site}/>
+      </p>
+    }
+  </div>
+  if draft.current is some(suggestion) {
+    <MatchCard suggestion={suggestion}/>
+  } else {
+    <Finished/>
+  }
 }
 
 view Finished() {
@@ -17,4 +54,58 @@ view Finished() {
     <h2>"Every row is decided"</h2>
     <p>"The chart now explains the whole gap."</p>
   </div>
+}
+
+view Waiting() {
+  if county.queue.is_empty() { <p class="empty">"Nothing is waiting."</p> }
+  if not draft.clear_matches.is_empty() {
+    <div class="shortcut-offer">
+      <small>"A clear match agrees on name and address."</small>
+      <button class="small" on.click={draft.accept_clear_matches()}>
+        "Accept the {draft.clear_matches.size} clear"
+      </button>
+    </div>
+  }
+  <ul class="sites">
+    for suggestion in county.queue {
+      <li>
+        <button
+          class="plain"
+          aria-label="Review {suggestion.title}"
+          on.click={draft.review(suggestion.id)}
+        >
+          <span>
+            <b>{suggestion.title}</b>
+            <small>
+              "{count_of(suggestion.rows.size, "row")} · {suggestion.promised().with_commas()} promised · {suggestion.counted().with_commas()} surveyed"
+            </small>
+          </span>
+          <ConfidenceBadge confidence={suggestion.confidence}/>
+        </button>
+      </li>
+    }
+  </ul>
+}
+
+view Decided() {
+  if county.sites.is_empty() { <p class="empty">"Nothing is decided yet."</p> }
+  <ul class="sites" tabindex="-1">
+    for site in county.sites {
+      <li>
+        <span><b>{site_name(site.entries)}</b> <Effects site={site}/></span>
+        <UndoButton site={site}/>
+      </li>
+    }
+  </ul>
+}
+
+// The second half of a double click would undo the site that moves up into this one's place.
+view UndoButton(site: Site) {
+  <button
+    class="link"
+    aria-label="Undo {site_name(site.entries)}"
+    on.click={if event.click_count <= 1 { draft.undo(site.id) }}
+  >
+    "Undo"
+  </button>
 }

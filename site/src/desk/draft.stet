@@ -8,6 +8,11 @@ import ../rules/sites { Role }
 // The other roles are guessed afresh whenever a row comes or goes.
 type Edits { ids: List<Text>, roles: Match = Map() }
 
+pub type Tray = current | waiting | decided
+
+pub var tray = Tray.current
+pub var just_decided: Int? = none
+
 // The queue is rebuilt after each decision, so her place in it is kept by a row's id.
 var anchor = ""
 var edits: Edits? = none
@@ -17,6 +22,12 @@ live edited = if @edits is some(edits) { edits.suggestion() } else { none }
 pub live is_edited = @edited is not none
 pub live current: Suggestion? = if @is_edited { @edited } else { county.queue.get(@position) }
 pub live chosen = @current?.chosen else Match()
+
+// A suggestion that she has begun to rearrange is no longer clear.
+pub live clear_matches = county.queue.filter(
+  suggestion => suggestion.confidence == :clear
+    and not (@is_edited and suggestion.rows.any(row => @chosen.has(row.id)))
+)
 
 // Returns none if another tab has decided all of the rows.
 fn Edits.suggestion(self) -> Suggestion? {
@@ -53,9 +64,17 @@ pub fn set_role(id: Str, role: Role) {
 pub fn discard_edits() { @edits = none }
 
 // Puts the suggestion that has this row on the desk, or else the first.
-pub fn open(id: Str) {
+fn open(id: Str) {
   @anchor = id
   @edits = none
+}
+
+pub fn show_tray(wanted: Tray) { @tray = wanted }
+
+pub fn review(id: Str) {
+  open(id)
+  @tray = :current
+  Window.focus("desk")
 }
 
 pub fn skip() { open(county.queue.get(@position + 1)?.id else "") }
@@ -64,5 +83,27 @@ pub fn confirm() {
   // A row that she took out of this suggestion comes up next.
   ahead = county.queue[@position..].flat_map(suggestion => suggestion.chosen.keys())
   next = ahead.first_where(id => not @chosen.has(id)) else ""
-  if county.decide(@chosen) is not none { open(next) }
+  @just_decided = county.decide(@chosen)
+  if @just_decided is not none { open(next) }
+}
+
+pub fn accept_clear_matches() {
+  county.decide_all(@clear_matches.map(suggestion => suggestion.chosen))
+}
+
+// The site comes back to the desk as she had it, unless she's in the middle of another.
+pub fn undo(site: Int) {
+  roles = roles_at(site)
+  is_busy = @is_edited
+  county.undo(site)
+  if is_busy { return }
+  open(roles.keys().first() else return)
+  if @chosen != roles { @edits = Edits { ids: roles.keys(), roles } }
+}
+
+fn roles_at(site: Int) -> Match {
+  Map.of(
+    county.ledger.entries.filter(entry => entry.site == site),
+    entry => (entry.row.id, entry.role),
+  )
 }

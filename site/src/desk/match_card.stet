@@ -13,7 +13,7 @@ pub view MatchCard(suggestion: Suggestion) {
   <div class="match">
     <header>
       <h2>{suggestion.title}</h2>
-      <span class="badge {badge_tone(suggestion.confidence)}">{suggestion.confidence.label}</span>
+      <ConfidenceBadge confidence={suggestion.confidence}/>
     </header>
     <Rows
       title="The plan says"
@@ -29,6 +29,10 @@ pub view MatchCard(suggestion: Suggestion) {
     if not suggestion.reasons.is_empty() { <Reasons suggestion={suggestion}/> }
     <Verdict site={@site} confirm_label={confirm_label(suggestion.confidence)}/>
   </div>
+}
+
+pub view ConfidenceBadge(confidence: Confidence) {
+  <span class="badge {badge_tone(confidence)}">{confidence.label}</span>
 }
 
 table badge_tone(confidence: Confidence) -> Literal {

@@ -1,0 +1,71 @@
+import test_tabs { css, open_tab }
+import ../helpers { decided_sites, figures, opening_figures, preview, bring_up, rows_on_desk }
+
+with test_tabs
+
+test "the latest decision can be undone at once" {
+  tab = open_tab("/")
+  tab.click("Tie to one site")
+  tab.click("Undo Port Ellis High School")
+  expect figures(tab) == opening_figures and rows_on_desk(tab) == "P2 P9 S2 S3"
+  expect not tab.is_visible("Undo Port Ellis High School")
+}
+
+test "undoing an early match leaves the others alone, even on a double click" {
+  tab = open_tab("/")
+  tab.click("Tie to one site")
+  before = decided_sites(tab)
+  tab.double_click("Undo National Guard Armory")
+  expect figures(tab) == "7,370 −350 −990 −490 −320 +90 +340 −1,440 4,210"
+  tab.reload()
+  expect before.size == 9
+  expect decided_sites(tab) == before.filter(name => name != "National Guard Armory")
+}
+
+test "an undone match comes back as the planner had arranged it" {
+  tab = open_tab("/")
+  tab.click("Take S3 out")
+  tab.type("How P9 counts", "Not visited")
+  tab.click("Tie to one site")
+  tab.click("Undo Port Ellis High School")
+  expect rows_on_desk(tab) == "P2 P9 S2"
+  expect preview(tab) == ["Smaller rooms −490", "Unconfirmed −750"]
+}
+
+test "an undo doesn't disturb a match that's half arranged" {
+  tab = open_tab("/")
+  tab.click("Take P9 out")
+  tab.click("Decided (8)")
+  tab.click("Undo Whitcomb Elementary")
+  tab.click("This match")
+  expect rows_on_desk(tab) == "P2 S2 S3"
+}
+
+test "accepting the clear matches leaves the hard ones, and hearsay isn't a closure" {
+  tab = open_tab("/")
+  tab.click("To do (13)")
+  expect tab.texts(css(".sites small"))[0] == "4 rows · 1,650 promised · 600 surveyed"
+  tab.click("Accept the 4 clear")
+  expect tab.is_visible("To do (9)")
+  expect figures(tab) == "7,370 −970 −240 −190 −530 +90 +340 −1,660 4,210"
+}
+
+test "a clear match that's being rearranged isn't accepted with the rest" {
+  tab = open_tab("/")
+  bring_up(tab, "VFW Post 4417")
+  tab.click("Take S6 out")
+  tab.click("To do (13)")
+  tab.click("Accept the 3 clear")
+  tab.click("This match")
+  expect rows_on_desk(tab) == "P13"
+}
+
+test "a gym that two teams measured counts once" {
+  tab = open_tab("/")
+  note = css(".tone-surveyed .note")
+  expect tab.texts(note) == ["Counted in 18 rooms. Still includes 275 that may be surveyed twice."]
+  bring_up(tab, "Dunmore Middle School")
+  tab.click("Tie to one site")
+  expect figures(tab) == "7,370 −850 −240 −260 −320 +90 +340 −2,195 3,935"
+  expect tab.texts(note) == ["Counted in 17 rooms. Leaves out 275 places surveyed twice."]
+}
