@@ -101,6 +101,13 @@ pub fn undo(site: Int) {
   if @chosen != roles { @edits = Edits { ids: roles.keys(), roles } }
 }
 
+// The roles are guessed afresh, since a row on the desk may well repeat one of the site's.
+pub fn reopen_and_join(site: Int) {
+  ids = @chosen.keys() + roles_at(site).keys()
+  county.undo(site)
+  @edits = Edits { ids }
+}
+
 fn roles_at(site: Int) -> Match {
   Map.of(
     county.ledger.entries.filter(entry => entry.site == site),

@@ -69,3 +69,18 @@ test "a gym that two teams measured counts once" {
   expect figures(tab) == "7,370 −850 −240 −260 −320 +90 +340 −2,195 3,935"
   expect tab.texts(note) == ["Counted in 17 rooms. Leaves out 275 places surveyed twice."]
 }
+
+test "a room that was left out of its site is pointed back to it" {
+  tab = open_tab("/")
+  bring_up(tab, "Dunmore Middle School")
+  tab.click("Take S25 out")
+  expect tab.count(css(".lookalike")) == 0
+  tab.click("Tie to one site")
+  expect tab.texts(css(".lookalike p")) == [
+    "This may belong to Dunmore Middle School, which is already decided. S25 and P5 have the same name and address.",
+  ]
+  tab.click("Reopen it and combine")
+  expect rows_on_desk(tab) == "P5 S9 S10 S25"
+  tab.click("Tie to one site")
+  expect figures(tab) == "7,370 −850 −240 −260 −320 +90 +340 −2,195 3,935"
+}

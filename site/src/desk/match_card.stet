@@ -5,6 +5,7 @@ import ../rules/sites { Entry, Site }
 import ../wording { details_text, finding_text, repeat_text }
 import ./draft
 import ./effects { Effects }
+import ./lookalikes { Lookalikes }
 import ./row_finder { RowFinder }
 
 pub view MatchCard(suggestion: Suggestion) {
@@ -27,6 +28,7 @@ pub view MatchCard(suggestion: Suggestion) {
     />
     <RowFinder key={suggestion.id}/>
     if not suggestion.reasons.is_empty() { <Reasons suggestion={suggestion}/> }
+    <Lookalikes/>
     <Verdict site={@site} confirm_label={confirm_label(suggestion.confidence)}/>
   </div>
 }
