@@ -1,6 +1,7 @@
 import widgets/tooltips
 import ./chart/bands { Subject }
 import ./chart/chart { Chart }
+import ./chart/rows_behind { RowsBehind }
 import ./chart/story
 import ./county
 import ./desk/desk { Desk }
@@ -20,6 +21,11 @@ view Page() {
 view Graphic() {
   var selected: Subject? = none
 
+  fn select(subject: Subject) {
+    @selected = if @selected == subject { none } else { subject }
+    if @selected is not none { Window.scroll_into_view("behind") }
+  }
+
   <article>
     <h1>{story.headline(county.lists.county, county.ledger)}</h1>
     <p class="standfirst">{story.standfirst(county.ledger, county.bars)}</p>
@@ -28,11 +34,17 @@ view Graphic() {
         bands={county.chart}
         selected={@selected}
         spotlight={draft.chosen.keys()}
-        on.select={@selected = value}
+        on.select={select(value)}
       />
       <figcaption>
+        <b>"Select a step to see the rows behind it. "</b>
         "Each block is a building or a room. In the totals, gray ones are undecided, and yellow ones are in the current match."
       </figcaption>
     </figure>
+    for band in county.chart {
+      if band.subject == @selected {
+        <RowsBehind band={band} on.review={draft.review(value)} on.undo={draft.undo(value)}/>
+      }
+    }
   </article>
 }

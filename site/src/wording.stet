@@ -1,6 +1,6 @@
 // Words and numbers that several parts of the page write in the same way.
 import ./rules/rows { Row }
-import ./rules/sites { Entry }
+import ./rules/sites { Entry, Role }
 
 pub fn signed(number: Int) -> Text {
   sign = if number < 0 { "−" } else if number > 0 { "+" } else { "" }
@@ -24,8 +24,12 @@ pub fn details_text(row: Row) -> Text {
   if row.note.is_empty() { address } else { "{address} · “{row.note}”" }
 }
 
-pub fn repeat_text(row: Row) -> Text {
-  if row.is_plan() { "Double count" } else { "Surveyed twice" }
+pub fn role_text(row: Row, role: Role) -> Text {
+  match role {
+    :counts => "Counts"
+    :repeat => if row.is_plan() { "Double count" } else { "Surveyed twice" }
+    :unseen => "Not visited"
+  }
 }
 
 // A site goes by the name in its first row that isn't a repeat. The plan's rows come first.

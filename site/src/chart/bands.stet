@@ -3,7 +3,7 @@ import ../matching/suggestions { Suggestion }
 import ../rules/ledger { Ledger }
 import ../rules/sites { Entry, Step }
 import ../rules/waterfall { Bar }
-import ../wording { signed }
+import ../wording { signed, site_name }
 import ./story
 
 pub type Subject = promised | step(Step) | surveyed
@@ -36,6 +36,13 @@ pub fn Piece.places(self) -> Int { @to - @from }
 pub data Band { key subject: Subject, from: Int, to: Int, pieces: List<Piece>, note: Text }
 
 pub fn Band.figure(self) -> Text { @subject.figure(@to - @from) }
+
+// The other bands have a piece for each row.
+pub fn Band.is_by_site(self) -> Bool { @subject is :step(step) and step != :undecided }
+
+pub fn Band.name_of(self, piece: Piece) -> Text {
+  if @is_by_site() { site_name(piece.entries) } else { piece.entries[0].row.title() }
+}
 
 pub fn lay_out(ledger: Ledger, bars: [Bar], suggestions: [Suggestion]) -> List<Band> {
   plan = ledger.entries.filter(entry => entry.row.is_plan())

@@ -1,4 +1,3 @@
-import ../wording { site_name }
 import ./axis { Axis }
 import ./bands { Band, Subject }
 
@@ -63,17 +62,12 @@ view Track(band: Band, axis: Axis, spotlight: [Text]) {
 view Pieces(band: Band, spotlight: [Text]) {
   for piece in band.pieces {
     if piece.places() == 0 { continue }
-    name = if band.subject is :step(_) {
-      site_name(piece.entries)
-    } else {
-      piece.entries[0].row.title()
-    }
     <span
       class="piece"
       class.waiting={piece.entries[0].site is none}
       class.spotlit={spotlight.has(piece.id)}
       style.flex-grow={piece.places().abs()}
-      data-tip="{name}: {band.subject.figure(piece.places())}"
+      data-tip="{band.name_of(piece)}: {band.subject.figure(piece.places())}"
     ></span>
   }
 }

@@ -1,8 +1,8 @@
 import icons { Icon }
 import ../county
 import ../matching/suggestions { Confidence, Suggestion }
-import ../rules/sites { Entry, Site }
-import ../wording { details_text, finding_text, repeat_text }
+import ../rules/sites { Entry, Role, Site }
+import ../wording { details_text, finding_text, role_text }
 import ./draft
 import ./effects { Effects }
 import ./lookalikes { Lookalikes }
@@ -75,9 +75,12 @@ view RowItem(entry: Entry, has_twin: Bool) {
         value={entry.role}
         on.change={draft.set_role(row.id, value)}
       >
-        <option value="counts">"Counts"</option>
-        <option value="repeat" disabled={not has_twin}>{repeat_text(row)}</option>
-        if row.is_plan() { <option value="unseen">"Not visited"</option> }
+        for role in Role.all {
+          if role == :unseen and not row.is_plan() { continue }
+          <option value={role.name} disabled={role == :repeat and not has_twin}>
+            {role_text(row, role)}
+          </option>
+        }
       </select>
     }
     if draft.chosen.size > 1 {

@@ -1,0 +1,59 @@
+import test_tabs { BrowserTab, becomes_true, css, open_tab }
+import ../helpers { figures, rows_on_desk }
+
+with test_tabs
+
+fn select(tab: BrowserTab, name: Str) { tab.click(css(".band.tone-{name}")) }
+
+fn heading(tab: BrowserTab) -> Text { tab.texts(css("#behind h2")).join("") }
+
+test "selecting a step shows its sites and their rows, and selecting it again hides them" {
+  tab = open_tab("/")
+  select(tab, "smaller_rooms")
+  expect heading(tab) == "Smaller rooms: −190 from 3 sites"
+  expect tab.texts(css(".places")) == ["−90", "−55", "−45"]
+  expect tab.texts(css(".says")) == [
+    "Whitcomb Elementary: 300",
+    "Whitcombe Elem.: 210",
+    "Bayou Clair Recreation Center: 240",
+    "Bayou Clair Rec Ctr: 240 (double count)",
+    "Bayou Clair Rec Center: 185",
+    "Grace United Methodist Church: 140",
+    "Grace UMC, Fellowship hall: 95",
+  ]
+
+  select(tab, "smaller_rooms")
+  expect heading(tab) == ""
+}
+
+test "the rows follow each decision and each undo" {
+  tab = open_tab("/")
+  select(tab, "double_counts")
+  tab.click("Tie to one site")
+  expect tab.texts(css(".places")) == ["−750", "−240"]
+  tab.click("Undo the match of Bayou Clair Recreation Center")
+  expect tab.texts(css(".site")) == ["Port Ellis High School"]
+  expect figures(tab) == "7,370 −850 −750 −435 −320 +90 +340 −1,235 4,210"
+  tab.click("Undo the match of Port Ellis High School")
+  expect tab.is_visible("No rows are in this step.")
+}
+
+test "an undecided row can be found and brought to the desk" {
+  tab = open_tab("/")
+  select(tab, "undecided")
+  expect heading(tab) == "Undecided: −1,990 from 30 rows"
+  tab.type("Search these rows", "grange")
+  expect becomes_true(2s, () => tab.texts(css(".places")) == ["−90", "+75"])
+  tab.click("Decide S14")
+  expect rows_on_desk(tab) == "P24 S14"
+}
+
+test "each total lists every row of its list" {
+  tab = open_tab("/")
+  select(tab, "promised")
+  expect heading(tab) == "Promised: 7,370 from 23 rows"
+  expect tab.texts(css(".places")).sum(text => text.to_int() else 0) == 7370
+  select(tab, "surveyed")
+  expect heading(tab) == "Surveyed: 4,210 from 24 rows"
+  expect tab.texts(css(".places")).sum(text => text.to_int() else 0) == 4210
+}
