@@ -89,11 +89,7 @@ view SiteCell(name: Str, piece: Piece, on.review: Text, on.undo: Int) {
   <div>
     <b class="site">{name}</b>
     if piece.entries[0].site is some(site) {
-      <button
-        class="link"
-        aria-label="Undo the match of {name}"
-        on.click={if event.click_count <= 1 { on.undo(site) }}
-      >
+      <button class="link" aria-label="Undo the match of {name}" on.click={on.undo(site)}>
         "Undo match"
       </button>
     } else {

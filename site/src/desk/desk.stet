@@ -99,13 +99,8 @@ view Decided() {
   </ul>
 }
 
-// The second half of a double click would undo the site that moves up into this one's place.
 view UndoButton(site: Site) {
-  <button
-    class="link"
-    aria-label="Undo {site_name(site.entries)}"
-    on.click={if event.click_count <= 1 { draft.undo(site.id) }}
-  >
+  <button class="link" aria-label="Undo {site_name(site.entries)}" on.click={draft.undo(site.id)}>
     "Undo"
   </button>
 }

@@ -88,7 +88,7 @@ view RowItem(entry: Entry, has_twin: Bool) {
         class="ghost icon small"
         aria-label="Take {row.id} out"
         data-tip="Not this site"
-        on.click={if event.click_count <= 1 { draft.remove_row(row.id) }}
+        on.click={draft.remove_row(row.id)}
       >
         <Icon name={icons.x}/>
       </button>
