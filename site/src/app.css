@@ -10,6 +10,7 @@
 }
 
 .nameplate { margin: 0; font: italic 700 1.45rem var(--font-heading); }
+.tools { display: flex; flex-wrap: wrap; gap: 0.25rem; margin-left: auto; }
 
 main {
   display: grid;

@@ -6,16 +6,31 @@ import ./chart/story
 import ./county
 import ./desk/desk { Desk }
 import ./desk/draft
+import ./lists/lists_dialog { ListsDialog }
+import ./lists/small_print { SmallPrint }
 
 view Page() {
   <div class="paper">
-    <header class="masthead"><p class="nameplate">"Where the Cots Went"</p></header>
+    <Masthead/>
     <main>
       <Graphic/>
       <Desk/>
     </main>
+    <ListsDialog/>
     <tooltips.Tooltips/>
   </div>
+}
+
+view Masthead() {
+  <header class="masthead">
+    <p class="nameplate">"Where the Cots Went"</p>
+    if county.is_example { <p class="kicker">"An invented example"</p> }
+    <div class="tools">
+      <button on.click={lists_dialog.open()}>
+        if county.is_example { "Paste your lists" } else { "Edit the lists" }
+      </button>
+    </div>
+  </header>
 }
 
 view Graphic() {
@@ -27,7 +42,7 @@ view Graphic() {
   }
 
   <article>
-    <h1>{story.headline(county.lists.county, county.ledger)}</h1>
+    <h1>{story.headline(county.name, county.ledger)}</h1>
     <p class="standfirst">{story.standfirst(county.ledger, county.bars)}</p>
     <figure>
       <Chart
@@ -39,6 +54,7 @@ view Graphic() {
       <figcaption>
         <b>"Select a step to see the rows behind it. "</b>
         "Each block is a building or a room. In the totals, gray ones are undecided, and yellow ones are in the current match."
+        <SmallPrint/>
       </figcaption>
     </figure>
     for band in county.chart {

@@ -3,7 +3,10 @@ import storage
 import ./chart/bands { lay_out }
 import ./matching/profile { Profile }
 import ./matching/suggestions { suggest }
+import ./project { Lists, Project }
+import ./rules/carry_over { carry_over }
 import ./rules/ledger { Match }
+import ./rules/rows { Row }
 import ./rules/waterfall
 import ./sample/sample
 
@@ -11,6 +14,7 @@ live store = storage.slot("county", sample.example())
 
 pub live lists = @store.value.lists
 pub live ledger = @store.value.ledger
+pub live name = if @lists.county.is_blank() { "The county" } else { "{@lists.county.trim()}" }
 pub live is_example = @lists.plan == sample.lists.plan and @lists.survey == sample.lists.survey
 
 live rows = @ledger.rows()
@@ -41,3 +45,10 @@ pub fn decide_all(matches: [Match]) {
 }
 
 pub fn undo(site: Int) { @store.change(project => project.ledger.undo(site)) }
+
+pub fn replace_lists(new_lists: Lists, new_rows: [Row]) {
+  @store.change(project => project = Project {
+    lists: new_lists,
+    ledger: carry_over(project.ledger, new_rows),
+  })
+}

@@ -26,3 +26,10 @@ pub fn decided_sites(tab: BrowserTab) -> List<Text> {
   open_tray(tab, 3)
   tab.texts(css(".sites b"))
 }
+
+pub fn paste_lists(tab: BrowserTab, plan: Str, survey: Str) {
+  tab.click("Paste your lists")
+  tab.type("The county plan", plan)
+  tab.type("The site survey", survey)
+  tab.click("Use these lists")
+}

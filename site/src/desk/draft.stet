@@ -69,6 +69,18 @@ fn open(id: Str) {
   @edits = none
 }
 
+// The same ids mean other rows once the lists have changed, in this tab or in another.
+task follow_lists {
+  restart on county.lists
+
+  reset()
+}
+
+pub fn reset() {
+  open("")
+  (@tray, @just_decided) = (:current, none)
+}
+
 pub fn show_tray(wanted: Tray) { @tray = wanted }
 
 pub fn review(id: Str) {

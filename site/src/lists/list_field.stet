@@ -1,0 +1,77 @@
+import uploads
+import ../reading/paste { Reading, Remark, Source, read_list }
+import ../wording { count_of }
+
+type Attempt = readable(Reading) | unreadable(Text)
+
+fn attempt(source: Source, text: Str) -> Attempt {
+  :readable(read_list(source, text) catch problem { return :unreadable(problem.why) })
+}
+
+table example_text(source: Source) -> Str {
+  :plan   => "Name, Address, Capacity\nElm High School, 12 Elm Street, 600"
+  :survey => "Name, Room, Address, Cots, Status\nElm HS, Gym, 12 Elm St, 310, OK\nElm HS, Cafeteria, 12 Elm St, , Not visited"
+}
+
+// A box to paste one list into, which says at once how that was read.
+pub view ListField(source: Source, edit text: Text) {
+  var is_file_unreadable = false
+  live outcome = attempt(source, @text)
+
+  action open_file(file: File) {
+    queue if running
+
+    contents = await Files.read_text(file)
+    @is_file_unreadable = contents is none
+    @text = contents else return
+  }
+
+  <div class="list-field {source.name}">
+    <div class="row">
+      <h3>{source.title}</h3>
+      <uploads.FileButton
+        class="ghost small end"
+        aria-label="Open a file for the {source.name}"
+        accept=".csv,.tsv,.txt"
+        multiple={false}
+        on.files={for file in value { open_file(file) }}
+      >
+        "Open a file"
+      </uploads.FileButton>
+    </div>
+    <textarea
+      aria-label={source.title}
+      placeholder={example_text(source)}
+      spellcheck="false"
+      value={edit @text}
+      on.input={@is_file_unreadable = false}
+    ></textarea>
+    if @is_file_unreadable {
+      <p class="danger" role="alert">
+        "That file isn’t UTF-8 text. Copy its cells and paste them instead."
+      </p>
+    }
+    match @outcome {
+      :readable(reading) => <Receipt reading={reading}/>
+      :unreadable(why) => <p class={if @text.is_blank() { "muted" } else { "danger" }}>
+        {why}
+      </p>
+    }
+  </div>
+}
+
+view Receipt(reading: Reading) {
+  places = reading.rows.sum(row => row.promised() + row.counted())
+
+  <p>
+    <b>"{count_of(reading.rows.size, "row")}, {count_of(places, "place")}."</b>
+    " Columns used: {reading.headings.join(", ")}."
+  </p>
+  <Remarks remarks={reading.remarks}/>
+}
+
+pub view Remarks(remarks: [Remark], prefix: Str = "Line") {
+  <ul class="remarks">
+    for i, remark in remarks key i { <li><b>"{prefix} {remark.line}."</b> " {remark.text}"</li> }
+  </ul>
+}

@@ -1,0 +1,82 @@
+import widgets/dialog
+import ../county
+import ../desk/draft
+import ../project { Lists }
+import ../rules/carry_over { carry_over }
+import ../rules/rows { Row }
+import ../sample/sample
+import ../wording { count_of }
+import ./list_field { ListField }
+
+const blank = Lists { county: "", plan: "", survey: "" }
+
+var is_open = false
+var typed = blank
+
+// What the dialog began with. As long as that's still right, Escape doesn't lose what was typed.
+var begun_from: Lists? = none
+
+pub fn open() {
+  start = if county.is_example { blank } else { county.lists }
+  if @begun_from != start { (@typed, @begun_from) = (start, start) }
+  @is_open = true
+}
+
+fn close_and_forget() { (@is_open, @begun_from) = (false, none) }
+
+fn readable_rows(lists: Lists) -> List<Row>? {
+  lists.rows() catch _ { return none }
+}
+
+fn apply() {
+  county.replace_lists(@typed, readable_rows(@typed) else return)
+  close_and_forget()
+}
+
+pub view ListsDialog() {
+  if @is_open {
+    <dialog.AlertDialog class="lists" aria-label="The two lists" on.close={@is_open = false}>
+      <Form/>
+    </dialog.AlertDialog>
+  }
+}
+
+view Form() {
+  live rows = readable_rows(@typed)
+
+  <form on.submit={apply()}>
+    <h2>"The two lists"</h2>
+    <p>
+      "Copy each from its spreadsheet, headings included. A building counts as closed only if its status plainly says so, as in “Closed”, “Demolished” or “Sold”. Nothing leaves this browser."
+    </p>
+    <label class="county">
+      "County" <input placeholder="Elm County" value={edit @typed.county}/>
+    </label>
+    <div class="pair">
+      <ListField source={:plan} text={edit @typed.plan}/>
+      <ListField source={:survey} text={edit @typed.survey}/>
+    </div>
+    if @rows is some(rows) and not county.sites.is_empty() { <Consequence rows={rows}/> }
+    <footer>
+      <button class="primary" disabled={@rows is none}>"Use these lists"</button>
+      <button type="button" class="ghost" on.click={close_and_forget()}>"Cancel"</button>
+      if @typed.plan.is_blank() and @typed.survey.is_blank() {
+        <button type="button" class="ghost" on.click={@typed = sample.lists}>
+          "Fill in the example"
+        </button>
+      }
+    </footer>
+  </form>
+}
+
+view Consequence(rows: [Row]) {
+  live kept = carry_over(county.ledger, rows).sites().size
+  live lost = county.sites.size - @kept
+
+  <p class="consequence" class.warning={@lost > 0}>
+    "This keeps {@kept} of the {count_of(county.sites.size, "decision")} made so far."
+    if @lost > 0 {
+      " A decision is dropped when any of its rows has changed or gone."
+    }
+  </p>
+}

@@ -1,0 +1,3 @@
+p { margin: 0; }
+details { padding: 0; border: 0; }
+summary { width: fit-content; min-height: 0; padding-block: 0; font-size: inherit; font-weight: 400; }
