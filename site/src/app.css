@@ -1,17 +1,5 @@
 .paper { max-width: 88rem; margin-inline: auto; padding: 0 clamp(0.9rem, 2.5vw, 2rem) 4rem; }
 
-.masthead {
-  display: flex;
-  flex-wrap: wrap;
-  align-items: center;
-  gap: 0.25rem 1rem;
-  padding-block: 0.6rem;
-  border-bottom: 3px double var(--foreground);
-}
-
-.nameplate { margin: 0; font: italic 700 1.45rem var(--font-heading); }
-.tools { display: flex; flex-wrap: wrap; gap: 0.25rem; margin-left: auto; }
-
 main {
   display: grid;
   grid-template-columns: minmax(0, 1fr) 27rem;
@@ -25,6 +13,6 @@ h1 { margin: 0; font: 700 clamp(1.55rem, 2.6vw, 2.15rem)/1.1 var(--font-heading)
 figure { margin: 0; }
 figcaption { padding-top: 0.5rem; border-top: 1px solid var(--foreground); color: var(--muted-foreground); font-size: 0.78rem; }
 
-@media (max-width: 68rem) {
+@media print, (max-width: 68rem) {
   main { grid-template-columns: minmax(0, 1fr); }
 }

@@ -1,3 +1,4 @@
+import widgets/dialog
 import widgets/tooltips
 import ./chart/bands { Subject }
 import ./chart/chart { Chart }
@@ -8,6 +9,7 @@ import ./desk/desk { Desk }
 import ./desk/draft
 import ./lists/lists_dialog { ListsDialog }
 import ./lists/small_print { SmallPrint }
+import ./masthead { Masthead }
 
 view Page() {
   <div class="paper">
@@ -17,20 +19,9 @@ view Page() {
       <Desk/>
     </main>
     <ListsDialog/>
+    <dialog.ConfirmDialog/>
     <tooltips.Tooltips/>
   </div>
-}
-
-view Masthead() {
-  <header class="masthead">
-    <p class="nameplate">"Where the Cots Went"</p>
-    if county.is_example { <p class="kicker">"An invented example"</p> }
-    <div class="tools">
-      <button on.click={lists_dialog.open()}>
-        if county.is_example { "Paste your lists" } else { "Edit the lists" }
-      </button>
-    </div>
-  </header>
 }
 
 view Graphic() {

@@ -5,7 +5,7 @@ import ./matching/profile { Profile }
 import ./matching/suggestions { suggest }
 import ./project { Lists, Project }
 import ./rules/carry_over { carry_over }
-import ./rules/ledger { Match }
+import ./rules/ledger { Ledger, Match }
 import ./rules/rows { Row }
 import ./rules/waterfall
 import ./sample/sample
@@ -45,6 +45,12 @@ pub fn decide_all(matches: [Match]) {
 }
 
 pub fn undo(site: Int) { @store.change(project => project.ledger.undo(site)) }
+
+pub fn undo_all() {
+  @store.change(project => project.ledger = Ledger(project.ledger.rows()))
+}
+
+pub fn load_example() { @store.set(sample.example()) }
 
 pub fn replace_lists(new_lists: Lists, new_rows: [Row]) {
   @store.change(project => project = Project {

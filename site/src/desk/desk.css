@@ -28,6 +28,14 @@ small { display: block; color: var(--muted-foreground); font-size: 0.78rem; }
 .finished h2 { margin: 0; font: 700 1.35rem var(--font-heading); }
 .finished p { margin: 0; }
 
+/* The desk keeps its height, so that its buttons stay under the pointer from one match to the next. */
 @media (min-width: 68.01rem) {
-  aside { position: sticky; top: 0.75rem; max-height: calc(100dvh - 5.5rem); overflow-y: auto; }
+  aside { position: sticky; top: 0.75rem; height: min(100dvh - 5.5rem, 46rem); }
+  aside, .tray { display: flex; flex-direction: column; }
+  aside > :global([role="tablist"]) { flex: none; }
+  .tray { flex: 1; margin-inline: -1rem; padding-inline: 1rem; overflow-y: auto; }
+}
+
+@media print {
+  aside { display: none; }
 }

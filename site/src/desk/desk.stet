@@ -52,7 +52,10 @@ view Current() {
 view Finished() {
   <div class="finished">
     <h2>"Every row is decided"</h2>
-    <p>"The chart now explains the whole gap."</p>
+    <p>
+      "The chart now accounts for every place. For a list of what the surveyors still have to see, select Unconfirmed before you print."
+    </p>
+    <button class="primary" on.click={Window.print()}>"Print the chart"</button>
   </div>
 }
 

@@ -1,4 +1,4 @@
-.match { display: grid; grid-template-columns: minmax(0, 1fr); gap: 0.75rem; }
+.match { display: flex; flex: 1; flex-direction: column; gap: 0.75rem; }
 
 header { display: flex; justify-content: space-between; align-items: baseline; gap: 0.75rem; }
 h2 { margin: 0; font: 700 1.35rem/1.15 var(--font-heading); overflow-wrap: anywhere; }
@@ -40,6 +40,7 @@ footer {
   bottom: 0;
   display: grid;
   gap: 0.6rem;
+  margin-top: auto;
   padding-block: 0.65rem 0.9rem;
   border-top: 1px solid var(--foreground);
   background: var(--card);
