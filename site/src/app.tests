@@ -1,4 +1,5 @@
 import test_tabs { BrowserTab, css, open_tab }
+import ./helpers { figures, paste_lists }
 
 with test_tabs
 
@@ -31,4 +32,15 @@ test "each bar is drawn from where the last one ended, with a block for each bui
   expect drawn_span(tab, ".tone-undecided .bar") == (4210.0, 6200.0)
   expect drawn_span(tab, ".tone-surveyed .bar") == (0.0, 4210.0)
   expect drawn_span(tab, "[data-tip='National Guard Armory: −500']") == (6870.0, 7370.0)
+}
+
+test "an annex that nobody saw is never named as the building that closed" {
+  tab = open_tab("/")
+  paste_lists(tab, "Name,Cots\nElm High Annex,120\nElm High,300", "Name,Cots\nElm HS,closed")
+  tab.click("Tie to one site")
+  expect figures(tab) == "420 −300 0 0 −120 0 0 0 0"
+  expect tab.texts(css(".tone-closures .note"))
+    == ["Surveyors found 1 site closed. Elm High was to hold 300."]
+  expect tab.texts(css(".tone-unconfirmed .note"))
+    == ["Rooms at 1 site went unvisited. Elm High Annex has 120 left to check."]
 }

@@ -1,6 +1,6 @@
 // Words and numbers that several parts of the page write in the same way.
 import ./rules/rows { Row }
-import ./rules/sites { Entry, Role }
+import ./rules/sites { Entry, Role, Step }
 
 pub fn signed(number: Int) -> Text {
   sign = if number < 0 { "−" } else if number > 0 { "+" } else { "" }
@@ -32,13 +32,21 @@ pub fn role_text(row: Row, role: Role) -> Text {
   }
 }
 
-// A site goes by the name in its first row that isn't a repeat. The plan's rows come first.
+// A site goes by the name in its first row that counts. The plan's rows come first.
 pub fn site_name(entries: [Entry]) -> Text {
-  for entry in entries {
-    if entry.role != :repeat { return entry.row.name }
-  }
+  name_in(entries, :counts) else name_in(entries, :unseen) else "Unnamed site"
+}
 
-  "Unnamed site"
+// When a school has closed and nobody saw its annex, each step has to name its own building.
+pub fn name_in_step(entries: [Entry], step: Step) -> Text {
+  unseen = entries.filter(entry => entry.role == :unseen)
+  has_other_doubts = entries.any(entry => entry.role == :counts and entry.row.finding == :unvisited)
+  if step != :unconfirmed or unseen.is_empty() or has_other_doubts { return site_name(entries) }
+  unseen.map(entry => entry.row.title()).join(" with ")
+}
+
+fn name_in(entries: [Entry], role: Role) -> Text? {
+  entries[try entries.find_where(entry => entry.role == role)].row.name
 }
 
 expect [signed(-1200), signed(0), signed(5)] == ["−1,200", "0", "+5"]

@@ -3,7 +3,7 @@ import ../matching/suggestions { Suggestion }
 import ../rules/ledger { Ledger }
 import ../rules/sites { Entry, Step }
 import ../rules/waterfall { Bar }
-import ../wording { signed, site_name }
+import ../wording { name_in_step, signed }
 import ./story
 
 pub type Subject = promised | step(Step) | surveyed
@@ -41,7 +41,11 @@ pub fn Band.figure(self) -> Text { @subject.figure(@to - @from) }
 pub fn Band.is_by_site(self) -> Bool { @subject is :step(step) and step != :undecided }
 
 pub fn Band.name_of(self, piece: Piece) -> Text {
-  if @is_by_site() { site_name(piece.entries) } else { piece.entries[0].row.title() }
+  if @subject is :step(step) and @is_by_site() {
+    name_in_step(piece.entries, step)
+  } else {
+    piece.entries[0].row.title()
+  }
 }
 
 pub fn lay_out(ledger: Ledger, bars: [Bar], suggestions: [Suggestion]) -> List<Band> {

@@ -4,7 +4,7 @@ import ../matching/suggestions { Suggestion }
 import ../rules/ledger { Ledger }
 import ../rules/sites { Step }
 import ../rules/waterfall { Bar, Part }
-import ../wording { count_of, site_name }
+import ../wording { count_of, name_in_step, site_name }
 
 pub fn headline(county: Str, ledger: Ledger) -> Text {
   "{county} promises {count_of(ledger.promised(), "shelter place")}.\nThe survey found {ledger.surveyed().with_commas()}."
@@ -72,7 +72,7 @@ pub fn step_note(bar: Bar) -> Text {
   }
 
   sites = count_of(bar.parts.size, "site")
-  name = site_name(top.entries)
+  name = name_in_step(top.entries, bar.step)
   places = top.places.abs().with_commas()
   match bar.step {
     :closures => "Surveyors found {sites} closed.{example(top, "{name} was to hold {places}")}"

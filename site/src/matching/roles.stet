@@ -56,7 +56,7 @@ fn guess_plan(plan: [Profile], survey: [Profile]) -> List<Guess> {
     }
 
     if survey.is_empty() or is_covered(building, survey, is_first: kept.is_empty()) {
-      guesses.push(Guess { id })
+      guesses.push(Guess { id, doubt: partial_closure(building, survey) })
     } else {
       guesses.push(Guess {
         id,
@@ -69,6 +69,13 @@ fn guess_plan(plan: [Profile], survey: [Profile]) -> List<Guess> {
   }
 
   guesses
+}
+
+// A closed gym doesn't always mean a closed school.
+fn partial_closure(building: Profile, survey: [Profile]) -> Text? {
+  if survey.is_empty() or not building.room.is_empty() { return none }
+  if not survey.all(it => it.row.finding == :closed and not it.room.is_empty()) { return none }
+  "Only some rooms were found closed. Check that {building.row.id} promised no others."
 }
 
 // How unlike the building the closest of the survey's rows is. The best clues are listed first.

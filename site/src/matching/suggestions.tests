@@ -41,6 +41,11 @@ test "an annex doesn't share the fate of the building beside it" {
   expect summary([annex, closure]) == "needs_a_look: P1 unseen, S1 counts"
 }
 
+test "a closed gym doesn't close its school without a look" {
+  expect summary([planned(1, "Elm High"), surveyed(1, "Elm High Gym", finding: :closed)])
+    == "needs_a_look: P1 counts, S1 counts"
+}
+
 test "a row with no partner is offered by itself" {
   expect summary([planned(1, "Elks Lodge")]) == "plan_only: P1 counts"
   expect summary([surveyed(1, "Elks Lodge")]) == "survey_only: S1 counts"

@@ -9,6 +9,12 @@ const no_visit_phrases: List<Str> = [
   "no answer", "by phone", "unconfirmed", "unverified",
 ]
 
+// Beside a closure, these suggest that the surveyor didn't see it.
+const hearsay_phrases: List<Str> = [
+  "reported", "reportedly", "presumed", "assumed", "rumor", "rumored", "told", "says", "phone",
+  "phoned", "website", "nobody", "no one", "could not", "couldnt", "unable", "inaccessible",
+]
+
 const waiting_statuses: List<Str> = ["pending", "scheduled", "locked", "unknown", "tbd", "n a"]
 
 // These have to be the whole status, since "road closed" and "closed for lunch" aren't closures.
@@ -53,8 +59,8 @@ pub fn read_visit(places_cell: Str, status_cell: Str, note: Str) -> Verdict {
   if is_no_visit(status) { return Verdict { finding: :unvisited } }
 
   if is_one_of(status, closed_statuses) {
-    if mentions("{places_cell} {note}", no_visit_phrases) {
-      return doubted("It says “{status}”, but also that nobody went")
+    if mentions("{places_cell} {note}", no_visit_phrases + hearsay_phrases) {
+      return doubted("It says “{status}”, but suggests that nobody saw that")
     }
 
     return Verdict { finding: :closed }

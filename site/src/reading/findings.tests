@@ -36,7 +36,11 @@ test "hearsay, a locked door and a closed road are never closures" {
     "No",
   )
   expect finding(each("", "0", "250"), status) == :unvisited
-  expect finding("", "Closed", note: "Told by phone") == :unvisited
+  expect finding(
+    "",
+    "Closed",
+    note: each("Told by phone", "neighbor says so", "Couldn’t get there"),
+  ) == :unvisited
   expect finding("not visited", "Closed") == :unvisited
 }
 
