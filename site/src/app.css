@@ -2,7 +2,7 @@
 
 main {
   display: grid;
-  grid-template-columns: minmax(0, 1fr) 27rem;
+  grid-template-columns: minmax(0, 1fr) clamp(24rem, 32vw, 28rem);
   align-items: start;
   gap: 2rem;
   padding-top: 1.1rem;
@@ -15,4 +15,14 @@ figcaption { padding-top: 0.5rem; border-top: 1px solid var(--foreground); color
 
 @media print, (max-width: 68rem) {
   main { grid-template-columns: minmax(0, 1fr); }
+}
+
+.to-desk { margin-bottom: 1rem; }
+
+@media (min-width: 68.01rem) {
+  .to-desk { display: none; }
+}
+
+@media print {
+  .on-screen { display: none; }
 }

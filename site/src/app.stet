@@ -35,6 +35,11 @@ view Graphic() {
   <article>
     <h1>{story.headline(county.name, county.ledger)}</h1>
     <p class="standfirst">{story.standfirst(county.ledger, county.bars)}</p>
+    if not county.queue.is_empty() {
+      <button class="to-desk on-screen" on.click={Window.scroll_to("desk")}>
+        "Go to the matches"
+      </button>
+    }
     <figure>
       <Chart
         bands={county.chart}
@@ -43,8 +48,10 @@ view Graphic() {
         on.select={select(value)}
       />
       <figcaption>
-        <b>"Select a step to see the rows behind it. "</b>
-        "Each block is a building or a room. In the totals, gray ones are undecided, and yellow ones are in the current match."
+        <b class="on-screen">"Select a step to see the rows behind it. "</b>
+        "Each block is a building or a room. Gray is undecided"
+        <span class="on-screen">", and yellow is this match"</span>
+        "."
         <SmallPrint/>
       </figcaption>
     </figure>

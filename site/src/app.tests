@@ -44,3 +44,12 @@ test "an annex that nobody saw is never named as the building that closed" {
   expect tab.texts(css(".tone-unconfirmed .note"))
     == ["Rooms at 1 site went unvisited. Elm High Annex has 120 left to check."]
 }
+
+test "the page fits a phone" {
+  tab = open_tab("/")
+  tab.resize(360, 740)
+  tab.click(css(".band.tone-double_counts"))
+  expect not tab.overflows_horizontally(css("html"))
+  tab.click("Go to the matches")
+  expect tab.bounding_box(css("#desk")).y < 100.0
+}

@@ -26,8 +26,8 @@ pub type Side = before | after | below
 
 // Where a bar has room for its note.
 pub fn Axis.note_side(self, low: Int, high: Int) -> Side {
-  if @percent(low) >= room_for_note { return :before }
-  if @percent(@end - high) >= room_for_note { :after } else { :below }
+  if @percent(max(low, @end - high)) < room_for_note { return :below }
+  if low >= @end - high { :before } else { :after }
 }
 
 expect Axis(7370).ticks() == [0, 2000, 4000, 6000]
@@ -36,3 +36,5 @@ expect Axis(200).percent(50) == 25.0
 
 expect [Axis(100).note_side(50, 90), Axis(100).note_side(0, 50), Axis(100).note_side(20, 90)]
   == [:before, :after, :below]
+
+expect Axis(100).note_side(40, 45) == :after

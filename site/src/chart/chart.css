@@ -33,8 +33,8 @@
   white-space: normal;
 }
 
-.band:hover, .band[aria-pressed="true"] { --behind: var(--wash); background: var(--wash); }
-.band[aria-pressed="true"] { box-shadow: inset 3px 0 var(--tone); }
+.band:hover .title { text-decoration: underline; }
+.band[aria-pressed="true"] { --behind: var(--wash); background: var(--wash); box-shadow: inset 3px 0 var(--tone); }
 
 .label {
   display: flex;
@@ -87,9 +87,8 @@
   white-space: pre-line;
 }
 
-.band:not(.vacant) .note::first-line { color: var(--foreground); font-weight: 700; }
-
-.vacant .note { font-style: italic; }
+.note b { display: block; color: var(--foreground); font-weight: 700; }
+.vacant .note b { color: inherit; font-style: italic; font-weight: 400; }
 .note-before .note { margin: 0 calc(100% - var(--low) + 0.7rem) 0 auto; text-align: right; }
 .note-after .note { margin: 0.3rem 0 0.3rem calc(var(--high) + 0.6rem); }
 .note-below .note { margin: calc(var(--bar-top) + var(--bar-height) + 0.15rem) 0.5rem 0.1rem 1px; }
@@ -107,8 +106,11 @@
 
   .track .note {
     margin: calc(var(--bar-top) + var(--bar-height) + 0.3rem) 0.5rem 0.5rem -0.25rem;
+    background: none;
     text-align: left;
   }
+
+  .thread { opacity: 0.4; }
 }
 
 @media print {

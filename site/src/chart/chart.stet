@@ -55,7 +55,8 @@ view Track(band: Band, axis: Axis, spotlight: [Text]) {
       // Undecided rows pull both ways, so they don't fit side by side in their bar.
       if band.subject != :step(:undecided) { <Pieces band={band} spotlight={spotlight}/> }
     </span>
-    <span class="note">" {band.note}"</span>
+    (lead, rest) = band.note.cut('\n')
+    <span class="note">" " <b>{lead}</b> " {rest else ""}"</span>
   </span>
 }
 

@@ -25,6 +25,9 @@ small { display: block; color: var(--muted-foreground); font-size: 0.74rem; }
 .places { display: inline-grid; justify-items: end; gap: 0.2rem; width: 4.5rem; }
 .places span { height: 0.55rem; background: var(--fill); print-color-adjust: exact; }
 
+/* On a phone each site is a card, in which the two lists need the whole width. */
+section :global(td:has(.sources)) { flex-basis: 100%; grid-column: 1 / -1; }
+
 @media print {
   .link, header > :global(:not(h2)) { display: none; }
 }

@@ -49,7 +49,7 @@ pub view RowsBehind(band: Band, on.review: Text, on.undo: Int) {
       hidden: band.subject == :promised,
       cell_class: "wrap",
     ),
-    data_table.column("places", "Places"),
+    data_table.column("places", "Places", cell_class: "card-top"),
   ]
   live table = data_table.table(@lines, line => "{line.position}", @columns)
 

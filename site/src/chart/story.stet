@@ -60,7 +60,7 @@ pub fn surveyed_note(ledger: Ledger, suggestions: [Suggestion]) -> Text {
   }
 
   if suspected > 0 {
-    text.add("\nStill includes {suspected.with_commas()} that may be surveyed twice.")
+    text.add("\nIncludes {suspected.with_commas()} that may be repeats.")
   }
 
   text
@@ -81,7 +81,7 @@ pub fn step_note(bar: Bar) -> Text {
     :unconfirmed =>
       "Rooms at {sites} went unvisited.{example(top, "{name} has {places} left to check")}"
     :larger_rooms => "More cots fit at {sites}.\n{name} gains {places}."
-    :new_sites => "The survey adds {sites} to the plan.\n{name} brings {places}."
+    :new_sites => "The survey adds {sites}.\n{name} brings {places}."
     :undecided => undecided_note(bar)
   }
 }

@@ -11,7 +11,7 @@ test "each step's note names its largest site" {
     "Fewer cots fit at 3 sites.\nWhitcomb Elementary is 90 short.",
     "Rooms at 1 site went unvisited.\nMagnolia Ridge High School has 320 left to check.",
     "More cots fit at 1 site.\nCypress Gap Community Center gains 90.",
-    "The survey adds 1 site to the plan.\nGulf Technical College brings 340.",
+    "The survey adds 1 site.\nGulf Technical College brings 340.",
     "30 rows still to match.\nThe plan gives 4,680, and the survey 2,690.",
   ]
 }

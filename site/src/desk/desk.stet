@@ -1,6 +1,7 @@
 // Where the planner works through the suggested matches.
 import widgets/tabs
 import ../county
+import ../matching/suggestions { Suggestion }
 import ../rules/sites { Site }
 import ../wording { count_of, site_name }
 import ./draft { Tray }
@@ -79,15 +80,19 @@ view Waiting() {
         >
           <span>
             <b>{suggestion.title}</b>
-            <small>
-              "{count_of(suggestion.rows.size, "row")} · {suggestion.promised().with_commas()} promised · {suggestion.counted().with_commas()} surveyed"
-            </small>
+            <small>{stakes(suggestion)}</small>
           </span>
           <ConfidenceBadge confidence={suggestion.confidence}/>
         </button>
       </li>
     }
   </ul>
+}
+
+fn stakes(suggestion: Suggestion) -> Text {
+  was_visited = suggestion.rows.any(row => row.was_visited())
+  found = if was_visited { "{suggestion.counted().with_commas()} surveyed" } else { "no visit" }
+  "{count_of(suggestion.rows.size, "row")} · {suggestion.promised().with_commas()} promised · {found}"
 }
 
 view Decided() {

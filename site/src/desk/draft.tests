@@ -63,7 +63,7 @@ test "a clear match that's being rearranged isn't accepted with the rest" {
 test "a gym that two teams measured counts once" {
   tab = open_tab("/")
   note = css(".tone-surveyed .note")
-  expect tab.texts(note) == ["Counted in 18 rooms. Still includes 275 that may be surveyed twice."]
+  expect tab.texts(note) == ["Counted in 18 rooms. Includes 275 that may be repeats."]
   bring_up(tab, "Dunmore Middle School")
   tab.click("Tie to one site")
   expect figures(tab) == "7,370 −850 −240 −260 −320 +90 +340 −2,195 3,935"

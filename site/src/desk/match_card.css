@@ -34,14 +34,16 @@ ul { margin: 0; padding: 0; list-style: none; outline: none; }
 
 .reasons li { display: flex; gap: 0.45rem; margin-top: 0.25rem; font-size: 0.82rem; line-height: 1.3; }
 
-/* The buttons stay in reach, however many rows the match has. */
 footer {
-  position: sticky;
-  bottom: 0;
   display: grid;
   gap: 0.6rem;
   margin-top: auto;
   padding-block: 0.65rem 0.9rem;
   border-top: 1px solid var(--foreground);
   background: var(--card);
+}
+
+/* The buttons stay in reach, however many rows the match has. */
+@media (min-width: 68.01rem) {
+  footer { position: sticky; bottom: 0; }
 }

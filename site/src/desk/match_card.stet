@@ -28,6 +28,9 @@ pub view MatchCard(suggestion: Suggestion) {
     />
     <RowFinder key={suggestion.id}/>
     if not suggestion.reasons.is_empty() { <Reasons suggestion={suggestion}/> }
+    if suggestion.confidence == :doubtful {
+      <p class="nothing">"If these are different places, take one out with its ×."</p>
+    }
     <Lookalikes/>
     <Verdict site={@site} confirm_label={confirm_label(suggestion.confidence)}/>
   </div>

@@ -6,6 +6,7 @@ textarea {
   height: min(17rem, 32dvh);
   field-sizing: fixed;
   font: 0.76rem/1.5 ui-monospace, monospace;
+  text-overflow: clip;
   white-space: pre;
 }
 
