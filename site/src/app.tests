@@ -1,5 +1,5 @@
 import test_tabs { BrowserTab, css, open_tab }
-import ./helpers { figures, paste_lists }
+import ./helpers { bring_up, figures, paste_lists }
 
 with test_tabs
 
@@ -52,4 +52,25 @@ test "the page fits a phone" {
   expect not tab.overflows_horizontally(css("html"))
   tab.click("Go to the matches")
   expect tab.bounding_box(css("#desk")).y < 100.0
+}
+
+test "the example can be worked to the end, which leaves a list of visits to make" {
+  tab = open_tab("/")
+  bring_up(tab, "First Baptist Church")
+  tab.click("Take S21 out")
+  tab.click("Record as unconfirmed")
+  tab.click("Record as not in the plan")
+  for _ in 0..12 { tab.click(css(".match .primary")) }
+  expect figures(tab) == "7,370 −970 −1,310 −695 −1,040 +90 +490 0 3,935"
+  expect tab.is_visible(
+    "Visits here could confirm 1,040 more places, which would bring the total to 4,975."
+  )
+  expect tab.texts(css(".finished li")) == [
+    "Magnolia Ridge High School 320",
+    "Sable County Fairgrounds - Livestock Pavilion 250",
+    "First Baptist Church 180",
+    "Mt. Olive AME Church 110",
+    "Lakeside Senior Center 100",
+    "Odd Fellows Hall 80",
+  ]
 }

@@ -6,6 +6,7 @@ import ../rules/sites { Site }
 import ../wording { count_of, site_name }
 import ./draft { Tray }
 import ./effects { Effects }
+import ./finished { Finished }
 import ./match_card { ConfidenceBadge, MatchCard }
 
 pub view Desk() {
@@ -48,16 +49,6 @@ view Current() {
   } else {
     <Finished/>
   }
-}
-
-view Finished() {
-  <div class="finished">
-    <h2>"Every row is decided"</h2>
-    <p>
-      "The chart now accounts for every place. For a list of what the surveyors still have to see, select Unconfirmed before you print."
-    </p>
-    <button class="primary" on.click={Window.print()}>"Print the chart"</button>
-  </div>
 }
 
 view Waiting() {
