@@ -24,10 +24,6 @@ small { display: block; color: var(--muted-foreground); font-size: 0.78rem; }
 .sites .plain { width: 100%; text-align: left; white-space: normal; }
 .sites .plain:hover b { text-decoration: underline; }
 
-.finished { display: grid; justify-items: start; gap: 0.6rem; padding-block: 0.5rem 1.25rem; }
-.finished h2 { margin: 0; font: 700 1.35rem var(--font-heading); }
-.finished p { margin: 0; }
-
 /* The desk keeps its height, so that its buttons stay under the pointer from one match to the next. */
 @media (min-width: 68.01rem) {
   aside { position: sticky; top: 0.75rem; height: min(100dvh - 5.5rem, 46rem); }
