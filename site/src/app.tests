@@ -74,3 +74,39 @@ test "the example can be worked to the end, which leaves a list of visits to mak
     "Odd Fellows Hall 80",
   ]
 }
+
+fn adds_up(tab: BrowserTab) -> Bool {
+  text = figures(tab).replace(",", "").replace("−", "-")
+  numbers = text.words().list().map(word => word.to_int() else panic("a figure is a number"))
+  numbers[..8].sum() == numbers[8]
+}
+
+test "the figures on the page add up, whatever is clicked" {
+  set_time_limit(120s)
+  tab = open_tab("/")
+  for _ in 0..10 {
+    tab.run_random_steps(5)
+    expect adds_up(tab)
+  }
+}
+
+// Gives each number below 400 a made-up name that's unlike the others.
+fn town(number: Int) -> Text {
+  letters = "bcdfghjklmnpqrstvwxz"
+  (first, second) = (Char(letters[number / 20]), Char(letters[number % 20]))
+  "{first}a{second}o{first}e{second}"
+}
+
+test "a county of 400 schools and 800 rooms is reconciled" {
+  set_time_limit(120s)
+  var plan = "Name,Address,Capacity", survey = "Site,Room,Address,Cots"
+  for n in 0..400 {
+    plan.add("\n{town(n)} High School,{n + 1} Main Street,500")
+    survey.add("\n{town(n)} HS,Gym,{n + 1} Main St,300\n{town(n)} HS,Cafeteria,{n + 1} Main St,120")
+  }
+
+  tab = open_tab("/")
+  paste_lists(tab, plan, survey)
+  for button in ["Tie to one site", "To do (399)", "Accept the 399 clear"] { tab.click(button) }
+  expect figures(tab) == "200,000 0 0 −32,000 0 0 0 0 168,000"
+}

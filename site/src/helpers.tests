@@ -29,7 +29,7 @@ pub fn decided_sites(tab: BrowserTab) -> List<Text> {
 
 pub fn paste_lists(tab: BrowserTab, plan: Str, survey: Str) {
   tab.click("Paste your lists")
-  tab.type("The county plan", plan)
-  tab.type("The site survey", survey)
+  tab.paste("The county plan", plan)
+  tab.paste("The site survey", survey)
   tab.click("Use these lists")
 }

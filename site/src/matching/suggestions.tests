@@ -1,3 +1,5 @@
+import ../rules/ledger { Ledger }
+import ../rules/rows { Finding }
 import ./fixtures { planned, surveyed }
 
 fn summary(profiles: [Profile]) -> Text {
@@ -54,4 +56,21 @@ test "a row with no partner is offered by itself" {
 test "rows that nothing links are doubtful" {
   expect appraise([planned(1, "Elks Lodge"), surveyed(1, "Grange", "5 Oak St")]).confidence
     == :doubtful
+}
+
+type Pick = Int where 0 <= it < 6
+
+test "the ledger accepts every suggestion, and then nothing is undecided" (
+  picks: List<(Pick, Pick, Finding)>,
+) {
+  names = ["Elm High", "Elm Middle", "Elm HS Gym", "Elm High Annex", "Oak (was Elm High)", "Grange"]
+  addresses = ["", "1 Elm St", "1 Elm Street", "2 Elm St", "1 Oak St", "PO Box 4"]
+  var rows = List<Row>()
+  for line, (name, address, finding) in picks {
+    rows.push(Row { id: "{line}", name: names[name], address: addresses[address], finding })
+  }
+
+  var ledger = Ledger(rows)
+  for suggestion in suggest(rows.map(row => Profile(row))) { _ = ledger.decide(suggestion.chosen) }
+  expect ledger.entries.all(entry => entry.site is not none)
 }
