@@ -3,7 +3,7 @@ import ./words { mentions }
 
 // A heading goes to the first of these that it fits, so "Room capacity" is a number of places and
 // "Site address" is an address.
-pub type Column = places | address | status | visit | note | room | name
+pub type Column = places | address | note | status | visit | room | name
 
 // The best words come first, in case several headings fit.
 table heading_words(column: Column) -> Str {
@@ -14,6 +14,13 @@ table heading_words(column: Column) -> Str {
   :note    => "notes note comments comment remarks"
   :room    => "room space"
   :name    => "name facility site shelter building school location"
+}
+
+// What a heading means if some other column has the name.
+table second_meaning(heading: Str) -> Column? {
+  "building" or "area" => :room
+  "location"           => :address
+  else                 => none
 }
 
 // Such a column is about a building, but doesn't name it.
@@ -32,10 +39,9 @@ pub fn Columns.of(headings: [Text]) -> Columns? {
     if find_heading(headings, column, positions.values()) is some(at) { positions[column] = at }
   }
 
-  // Beside a campus's name, a "Building" column tells its rows apart as a "Room" column would.
-  building = headings.find_where(heading => heading.lower_ascii() is "building" | "area")
-  if building is some(at) and not positions.has(:room) and not positions.values().has(at) {
-    positions[:room] = at
+  for at, heading in headings {
+    column = second_meaning(heading.lower_ascii()) else continue
+    if not positions.has(column) and not positions.values().has(at) { positions[column] = at }
   }
 
   if positions.has(:name) and positions.has(:places) { Columns { positions } } else { none }

@@ -26,7 +26,7 @@ const closed_statuses: List<Str> = [
 const open_statuses: List<Str> = [
   "", "ok", "open", "visited", "revisited", "surveyed", "inspected", "verified", "confirmed",
   "complete", "completed", "done", "usable", "ready", "active", "available", "new", "reduced",
-  "yes", "y",
+  "good", "fair", "yes", "y",
 ]
 
 // `doubt` is a sentence for the planner, if the row couldn't be taken at its word.

@@ -4,9 +4,10 @@ import unicode
 import ../rules/rows { Row }
 import ./columns { Column, Columns, could_be_places }
 import ./findings
-import ./words { words_of }
+import ./words { mentions, words_of }
 
 const max_title_lines = 10
+const total_words: List<Str> = ["total", "totals", "subtotal", "grand total"]
 
 pub table Source | letter: Str | title: Str {
   plan           | "P"         | "The county plan"
@@ -44,7 +45,7 @@ pub fn read_list(source: Source, text: Str) -> Reading fails Unreadable {
     }
   }
 
-  var reading = Reading { headings: columns.positions.values().sorted().map(i => heading.cells[i]) }
+  var reading = Reading { headings: headings_used(source, heading, columns) }
   for line in lines[..at] {
     reading.remark(line, "It’s above the headings, so it’s left out.")
   }
@@ -71,6 +72,12 @@ fn find_headings(lines: [Line]) -> (Size, Columns)? {
   }
 
   candidates.min_by(((at, columns)) => (-columns.positions.size, at))
+}
+
+fn headings_used(source: Source, heading: Line, columns: Columns) -> List<Text> {
+  used =
+    columns.positions.filter((column, _) => source == :survey or column is not :status | :visit)
+  used.values().sorted().map(at => heading.cells[at])
 }
 
 fn split_lines(text: Str, separator: csv.Separator) -> List<Line> fails Unreadable {
@@ -106,7 +113,7 @@ fn Reading.remark(edit self, line: Line, text: Str) {
 }
 
 fn Reading.add(edit self, source: Source, line: Line, columns: Columns) {
-  if is_total(line) { return @remark(line, "It’s a total, so it’s left out.") }
+  if is_total(line, columns) { return @remark(line, "It’s a total, so it’s left out.") }
   has_number = findings.read_places(columns.cell(line.cells, :places)) is not none
   if not has_number and Columns.of(line.cells) == columns {
     return @remark(line, "It repeats the headings, so it’s left out.")
@@ -140,11 +147,14 @@ fn Reading.name_after_last(edit self, edit row: Row, line: Line) {
   @remark(line, "It has no name, so it’s listed under “{row.name}”.")
 }
 
-fn is_total(line: Line) -> Bool {
-  line.cells.any(
-    cell => words_of(cell).join(" ") is "total" | "totals" | "subtotal" | "grand total"
-      | "county total" | "total capacity"
-  )
+// A building such as "Total Fitness" is told from a total by having an address.
+fn is_total(line: Line, columns: Columns) -> Bool {
+  name = columns.cell(line.cells, :name)
+  if name.is_empty() {
+    return line.cells.any(cell => total_words.has(words_of(cell).join(" ")))
+  }
+
+  mentions(name, total_words) and columns.cell(line.cells, :address).is_empty()
 }
 
 fn read_row(source: Source, line: Line, columns: Columns) -> (Row, Text?) {

@@ -44,6 +44,17 @@ test "a building isn't closed if the visit column says that nobody went" {
   expect reading.remarks.map(remark => remark.line) == [3, 4]
 }
 
+test "a total is left out whatever it's called, but a building with an address isn't" {
+  text = "Name,Location,Cots,Status\nTotal Fitness,1 Elm St,80\nNorth subtotal,,80\nTotal (1 site),,80\n,Total,80"
+  reading = read_list(:plan, text)
+  expect reading.rows.map(row => row.name) == ["Total Fitness"]
+  expect reading.headings == ["Name", "Location", "Cots"]
+}
+
+test "notes on a visit aren't taken for its date" {
+  expect read_list(:survey, "Site,Cots,Visit notes\nGrange,closed,").rows[0].finding == :closed
+}
+
 test "a thousands comma needs quotes" {
   why = "Line 2 seems to have a comma inside a cell. Put that cell in quotes."
   expect complaint("Name,Capacity\nElm High,1,200") == why
