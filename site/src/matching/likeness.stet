@@ -10,8 +10,8 @@ pub table Clue             | strength: Strength | words: Str {
   name_and_street          | :fair              | "have matching names on the same street, but different numbers"
   name_only                | :fair              | "have the same name, with no address to check it by"
   address_only             | :fair              | "have the same address under different names, so one name may be old"
+  shared_grounds           | :fair              | "have the same address, but may be two different schools"
   similar_name_only        | :weak              | "have similar names, with no address to check them by"
-  shared_grounds           | :weak              | "have the same address, but look like two different schools"
   name_elsewhere           | :weak              | "have matching names, but are on different streets"
 }
 

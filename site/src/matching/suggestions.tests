@@ -48,6 +48,15 @@ test "a closed gym doesn't close its school without a look" {
     == "needs_a_look: P1 counts, S1 counts"
 }
 
+test "another kind of school at the same address is raised, but isn't assumed to be a repeat" {
+  campus = [
+    planned(1, "Elm Junior High"),
+    planned(2, "Elm Middle"),
+    surveyed(1, "Elm MS", finding: :closed),
+  ]
+  expect summary(campus) == "needs_a_look: P1 unseen, P2 counts, S1 counts"
+}
+
 test "a row with no partner is offered by itself" {
   expect summary([planned(1, "Elks Lodge")]) == "plan_only: P1 counts"
   expect summary([surveyed(1, "Elks Lodge")]) == "survey_only: S1 counts"
