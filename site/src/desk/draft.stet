@@ -84,7 +84,7 @@ pub fn reset() {
 pub fn show_tray(wanted: Tray) { @tray = wanted }
 
 pub fn review(id: Str) {
-  open(id)
+  if not @chosen.has(id) { open(id) }
   @tray = :current
   Window.focus("desk")
 }
@@ -113,11 +113,13 @@ pub fn undo(site: Int) {
   if @chosen != roles { @edits = Edits { ids: roles.keys(), roles } }
 }
 
-// The roles are guessed afresh, since a row on the desk may well repeat one of the site's.
+// The repeats are guessed afresh, since a row on the desk may well repeat one of the site's. But a
+// building that nobody saw stays that way.
 pub fn reopen_and_join(site: Int) {
-  ids = @chosen.keys() + roles_at(site).keys()
+  roles = roles_at(site)
+  ids = @chosen.keys() + roles.keys()
   county.undo(site)
-  @edits = Edits { ids }
+  @edits = Edits { ids, roles: roles.filter((_, role) => role == :unseen) }
 }
 
 fn roles_at(site: Int) -> Match {

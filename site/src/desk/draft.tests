@@ -84,3 +84,13 @@ test "a room that was left out of its site is pointed back to it" {
   tab.click("Tie to one site")
   expect figures(tab) == "7,370 −850 −240 −260 −320 +90 +340 −2,195 3,935"
 }
+
+test "a building that she marked as not visited stays so, through the list and a reopening" {
+  tab = open_tab("/")
+  tab.type("How P9 counts", "Not visited")
+  tab.click("Take S3 out")
+  bring_up(tab, "Port Ellis High School")
+  tab.click("Tie to one site")
+  tab.click("Reopen it and combine")
+  expect preview(tab) == ["Smaller rooms −300", "Unconfirmed −750"]
+}

@@ -4,6 +4,7 @@
   align-items: baseline;
   gap: 0.5rem;
   width: 100%;
+  padding-block: 0.2rem;
   font-size: 0.85rem;
 }
 
