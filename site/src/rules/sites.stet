@@ -38,6 +38,8 @@ pub fn Entry.surveyed(self) -> Int {
 pub fn Entry.change(self) -> Int { @surveyed() - @row.promised() }
 
 fn Entry.promised_as(self, role: Role) -> Int {
+  claim result == if @role == role and @row.finding is :promised(places) { places } else { 0 }
+
   if @role == role { @row.promised() } else { 0 }
 }
 
@@ -45,9 +47,7 @@ fn Entry.is_evidence(self) -> Bool { @role != :repeat and not @row.is_plan() }
 
 pub data Site { key id: Int, entries: List<Entry> }
 
-pub fn Site.promised(self) -> Int { @entries.sum(entry => entry.row.promised()) }
-
-pub fn Site.surveyed(self) -> Int { @entries.sum(entry => entry.surveyed()) }
+fn Site.surveyed(self) -> Int { @entries.sum(entry => entry.surveyed()) }
 
 fn Site.promised_as(self, role: Role) -> Int { @entries.sum(entry => entry.promised_as(role)) }
 
@@ -86,12 +86,22 @@ pub fn Site.shares(self) -> List<Share> {
 
   claim every share in result { share.step != :undecided }
 
+  // The double counts are just the plan's rows that are marked as repeats.
+  claim result.sum(share => if share.step == :double_counts { share.places } else { 0 })
+    == -@entries.sum(entry => entry.promised_as(:repeat))
+
   // A site is closed only if a surveyor found it closed, in every room that the survey lists.
   claim every share in result { share.step != :closures or was_found_closed(@entries) }
 
   // A closure never takes the places of a building that the survey didn't cover.
   claim every share in result {
     share.step != :closures or -share.places <= @entries.sum(entry => entry.promised_as(:counts))
+  }
+
+  // While one of its rooms is unvisited, a site is unconfirmed, and is neither closed nor smaller.
+  claim if any entry in @entries { entry.role == :counts and entry.row.finding == :unvisited } {
+    (any share in result { share.step == :unconfirmed })
+      and every share in result { share.step is not :closures | :smaller_rooms }
   }
 
   // A site that nobody visited is unconfirmed, apart from what the plan counted twice.
