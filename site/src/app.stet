@@ -14,6 +14,11 @@ import ./masthead { Masthead }
 view Page() {
   <div class="paper">
     <Masthead/>
+    if county.is_unreadable {
+      <p class="alert warning" role="alert">
+        "The work saved in this browser can’t be read, so this is the example."
+      </p>
+    }
     <main>
       <Graphic/>
       <Desk/>

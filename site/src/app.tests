@@ -110,3 +110,11 @@ test "a county of 400 schools and 800 rooms is reconciled" {
   for button in ["Tie to one site", "To do (399)", "Accept the 399 clear"] { tab.click(button) }
   expect figures(tab) == "200,000 0 0 −32,000 0 0 0 0 168,000"
 }
+
+test "saved work that sets an undecided row aside is refused, and the page says so" {
+  tab = open_tab("/")
+  tab.click("Tie to one site")
+  saved = tab.stored(:local, "county") else panic("the decision was saved")
+  tab.store(:local, "county", saved.replace(`"role":"counts"}`, `"role":"repeat"}`))
+  expect tab.is_visible("The work saved in this browser can’t be read, so this is the example.")
+}

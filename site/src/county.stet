@@ -12,6 +12,7 @@ import ./sample/sample
 
 live store = storage.slot("county", sample.example())
 
+pub live is_unreadable = @store.is_unreadable
 pub live lists = @store.value.lists
 pub live ledger = @store.value.ledger
 pub live name = if @lists.county.is_blank() { "The county" } else { "{@lists.county.trim()}" }
