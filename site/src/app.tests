@@ -34,6 +34,14 @@ test "each bar is drawn from where the last one ended, with a block for each bui
   expect drawn_span(tab, "[data-tip='National Guard Armory: −500']") == (6870.0, 7370.0)
 }
 
+test "the grid is at its numbers, and the undecided rows are gray" {
+  tab = open_tab("/")
+  expect tab.texts(css(".grid span")) == ["0", "2,000", "4,000", "6,000"]
+  expect drawn_span(tab, ".grid span:last-child").0 == 6000.0
+  expect tab.texts(css(".tone-promised .note")) == ["The plan’s total, from 23 rows."]
+  expect tab.count(css(".tone-promised .waiting")) == 15
+}
+
 test "an annex that nobody saw is never named as the building that closed" {
   tab = open_tab("/")
   paste_lists(tab, "Name,Cots\nElm High Annex,120\nElm High,300", "Name,Cots\nElm HS,closed")

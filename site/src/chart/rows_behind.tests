@@ -1,4 +1,4 @@
-import test_tabs { BrowserTab, becomes_true, css, open_tab }
+import test_tabs { BrowserTab, becomes_true, css, in_row, open_tab }
 import ../helpers { figures, rows_on_desk }
 
 with test_tabs
@@ -56,4 +56,12 @@ test "each total lists every row of its list" {
   select(tab, "surveyed")
   expect heading(tab) == "Surveyed: 4,210 from 24 rows"
   expect tab.texts(css(".places")).sum(text => text.to_int() else 0) == 4210
+}
+
+test "each site's small bar is in proportion to the largest" {
+  tab = open_tab("/")
+  select(tab, "closures")
+  armory = tab.bounding_box(in_row("National Guard Armory", css(".places span")))
+  school = tab.bounding_box(in_row("Pelican Point Elementary School", css(".places span")))
+  expect (school.width / armory.width * 500.0).round() == 350.0
 }

@@ -26,6 +26,13 @@ test "a double click confirms just one match" {
   expect tab.is_visible("1 of 12")
 }
 
+test "Enter works through the queue" {
+  tab = open_tab("/")
+  tab.focus("Tie to one site")
+  for _ in 0..2 { tab.press("enter") }
+  expect tab.is_visible("1 of 11")
+}
+
 test "a skipped match stays undecided, and the work goes on from the next" {
   tab = open_tab("/")
   tab.click("Skip for now")

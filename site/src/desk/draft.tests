@@ -45,6 +45,7 @@ test "accepting the clear matches leaves the hard ones, and hearsay isn't a clos
   tab = open_tab("/")
   tab.click("To do (13)")
   expect tab.texts(css(".sites small"))[0] == "4 rows · 1,650 promised · 600 surveyed"
+  expect tab.is_visible("2 rows · 110 promised · no visit")
   tab.click("Accept the 4 clear")
   expect tab.is_visible("To do (9)")
   expect figures(tab) == "7,370 −970 −240 −190 −530 +90 +340 −1,660 4,210"
