@@ -42,15 +42,15 @@ The brief left these open:
 
 The proofs are in site/src/rules. They cover any rows and any decisions, for calls that return.
 
-**The steps add up exactly to the gap.** Proved: they start at the promised total, each begins where the last ended, and they end at the surveyed total. Each is the sum of the sites or rows listed behind it. Undecided rows are in no step but their own, which has no decided ones. That the page draws and prints these numbers is only tested, and so is the choice between larger rooms and new sites.
+**The steps add up exactly to the gap.** Proved: they start at the promised total, each begins where the last ended, and they end at the surveyed total. Each is the sum of the sites or rows listed behind it. Undecided rows are in no step but their own, which has no decided ones. That the page draws and downloads these numbers is only tested, and so is the choice between larger rooms and new sites.
 
 **No room counts twice.** A row is stored once, with one site or none. Proved: a decision never takes a row from another site, a survey row that's marked as a repeat adds nothing, and a site's double count is exactly its plan rows that are so marked. Whether two rows are the same room is the planner's call. Spotting them for her, even when one is already decided, is guesswork that's only tested.
 
-**A building nobody visited is unconfirmed, and never closed.** Proved: a site is a closure only if it has a survey row that says closed, and so do all its others but for repeats. A site with no visit is unconfirmed, apart from its double counts. One with an unvisited room is unconfirmed, and is neither closed nor smaller. A closure never takes the places of a plan row that's marked as not visited. Reading "closed" or "not visited" from pasted text is only tested, and nothing stops the planner from tying a building to the wrong survey row.
+**A building nobody visited is unconfirmed, and never closed.** Proved: a site is a closure only if it has a survey row that says closed, and so do all its others but for repeats. A site with no visit is unconfirmed, apart from its double counts. One with an unvisited room is unconfirmed, and is neither closed nor smaller. A closure is never more than the site's promise, less its plan rows that are marked as repeats or as not visited. Reading "closed" or "not visited" from pasted text is only tested, and nothing stops the planner from tying a building to the wrong survey row.
 
 **Undoing one match leaves the others alone.** Proved: that site's rows become undecided, and every other row keeps its site and its marks. That each button undoes the right site is only tested, as is carrying decisions over to edited lists.
 
-The page tests read back the figures, the notes and the rows, and measure the bars. They also cover reloads, two tabs, double clicks, random clicks, a phone's width and a county of 1,200 rows.
+The page tests read back the figures, the notes and the rows, and measure the bars. They also cover reloads, two tabs, double clicks, random clicks, a phone's width and a county of 1,200 rows. The printout has only been looked at.
 
 ## The code
 

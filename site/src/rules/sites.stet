@@ -105,7 +105,7 @@ pub fn Site.shares(self) -> List<Share> {
   }
 
   // A site that nobody visited is unconfirmed, apart from what the plan counted twice.
-  claim if every entry in @entries { not entry.row.was_visited() } {
+  claim if every entry in @entries { entry.row.finding is :promised(_) | :unvisited } {
     (any share in result { share.step == :unconfirmed })
       and every share in result { share.step is :unconfirmed | :double_counts }
   }
