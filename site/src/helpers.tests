@@ -33,3 +33,9 @@ pub fn paste_lists(tab: BrowserTab, plan: Str, survey: Str) {
   tab.paste("The site survey", survey)
   tab.click("Use these lists")
 }
+
+// Opens the notes under the chart, if there are any, and reads them.
+pub fn notes_on_lists(tab: BrowserTab) -> List<Text> {
+  if tab.is_visible(css("figcaption details:not([open])")) { tab.click(css("figcaption summary")) }
+  tab.texts(css("figcaption .remarks li"))
+}
