@@ -1,0 +1,125 @@
+// Draws surveys with visit columns, whose right answer is known from how they were made.
+import time
+import ../rules/rows { Finding }
+import ./paste { Reading, read_list }
+
+// A survey of one building, from each column's heading and cell.
+fn survey(columns: [(Text, Text)]) -> Reading {
+  headings = columns.map(column => column.0).join("\t")
+  read_list(:survey, "Name\t{headings}\nGrange\t{columns.map(column => column.1).join("\t")}")
+}
+
+fn one_of(choices: [Str], number: u8) -> Text { choices[Int(number) % choices.size] }
+
+const yeses: List<Str> = ["Yes", "y", "X", "TRUE", "Done.", "Visited", "✓", "✔️", "1", "4/3"]
+
+const others: List<Str> = [
+  "", "-", "?", "No", "N/A", "✗", "0", "90", "2026", "May", "Cancelled", "Yes?", "Y/N", "Not done",
+  "4/3?", "13/13", "2/30", "2/29/2026", "0/0", "4/3-4/5", "4/3 25:00", "10:15", "4/3/2026 10",
+]
+
+// Whether, when and who, in the order in which they're believed.
+const headings_by_kind: List<List<Str>> = [
+  ["Visited", "Visited (yes/no)", "Site visit", "Inspected?", "Surveyed", "Survey completed"],
+  ["Date visited", "Survey date", "Inspection date", "Visited on", "Date of survey", "Last visit"],
+  ["Visited by", "Inspected by", "Who visited?", "Visit team"],
+]
+
+// These say nothing of whether anyone went.
+const bystanders: List<Str> = [
+  "Visit notes", "Survey comments", "Next visit date", "Visit needed?", "Visit ID", "Date built",
+  "Sq ft surveyed",
+]
+
+type Drawn { heading: u8, cell: u8, is_yes: Bool, position: u8 }
+
+test "the first of whether and when decides, wherever it stands and whatever the rest say" (
+  is_whether: Bool,
+  decider: Drawn,
+  rest: List<Drawn>,
+  is_closed: Bool,
+) {
+  kind = if is_whether { 0 } else { 1 }
+  outranked = headings_by_kind[kind + 1..].flat_map(headings => headings) + bystanders
+  var columns: List<(u8, (Text, Text))> = [
+    (1, ("Capacity", "90")),
+    (2, ("Status", if is_closed { "Closed" } else { "OK" })),
+    (3, ("Notes", "")),
+  ]
+  for i, drawn in [decider] + rest {
+    heading = one_of(if i == 0 { headings_by_kind[kind] } else { outranked }, drawn.heading)
+    cell = one_of(if drawn.is_yes { yeses } else { others }, drawn.cell)
+    columns.push((drawn.position, (heading, cell)))
+  }
+
+  reading = survey(columns.sorted_by(column => column.0).map(column => column.1))
+  found: Finding = if is_closed { :closed } else { :counted(90) }
+  expect reading.rows[0].finding == if decider.is_yes { found } else { :unvisited }
+  expect reading.remarks.count(remark => remark.line == 2) == if decider.is_yes { 0 } else { 1 }
+}
+
+fn was_visited(cell: Str, heading: Str = "Visited") -> Bool {
+  survey([("Capacity", "90"), ("{heading}", "{cell}")]).rows[0].was_visited()
+}
+
+test "each such heading takes a yes or a date, and nothing else" {
+  for heading in headings_by_kind[0] + headings_by_kind[1] {
+    expect yeses.filter(cell => not was_visited(cell, heading)) == []
+    expect others.filter(cell => was_visited(cell, heading)) == []
+  }
+}
+
+test "a yes or a date with anything more to say isn't a visit" (yes: u8, word: u8, joint: u8) {
+  more = one_of(["no", "not", "scheduled", "by phone", "maybe", "at", "of", "tbc", "✗"], word)
+  (plain, between) = (one_of(yeses, yes), one_of([" ", " - ", ", ", "/"], joint))
+  expect not was_visited("{plain}{between}{more}")
+  expect not was_visited("{more}{between}{plain}")
+}
+
+const months: List<Str> = [
+  "January", "February", "March", "April", "May", "June", "July", "August", "September", "October",
+  "November", "December",
+]
+
+test "any day is a visit, however it's written" (days: u16, form: u8, clock: u8) {
+  first = time.Date.of(2000, 1, 1) else panic("that's a date")
+  date = first.plus_days(days % 36_500) else panic("that's in the same century")
+  (year, month, day) = (date.year, date.month, date.day)
+  (name, short_year) = (months[month - 1], Int(year % 100).zero_pad(2))
+  forms: List<Text> = [
+    "{date}",
+    "{year}/{month}/{day}",
+    "{month}/{day}",
+    "{day}/{month}",
+    "{month}/{day}/{year}",
+    "{month}-{day}-{short_year}",
+    "{day}.{month}.{year}",
+    "{name} {day}",
+    "{name} {day}, {year}",
+    "{day} {name} {year}",
+    "{day}-{name[..3]}-{short_year}",
+    "{day}-{name[..3]}",
+    "{name[..3]}. {day}th",
+    "{day}th of {name}",
+    "Friday, {name} {day}, {year}",
+    "Tue {month}/{day}",
+  ]
+  times: List<Str> = [
+    "", " 10:15", " 9:05:30 AM", ", 2pm", " at 12:30 p.m.", "T23:59:00.000Z", "T08:00:00-05:00",
+    " 10:15 AM EST",
+  ]
+  expect was_visited(forms[Int(form) % forms.size] + one_of(times, clock))
+}
+
+test "a yes overrules no status or note" {
+  (places, status, note) = each(
+    ("90", "Not visited", ""),
+    ("90", "", "No access"),
+    ("", "Closed", "Told by phone"),
+    ("", "closed?", ""),
+  )
+  columns: List<(Text, Text)> = [("Capacity", places), ("Status", status), ("Notes", note)]
+  reading = survey(columns + [("Visited", "Yes")])
+  expect reading.rows[0].finding == :unvisited
+  expect reading.remarks == survey(columns).remarks
+}
