@@ -38,6 +38,17 @@ The brief left these open:
 - A survey line that's repeated word for word counts once from the start.
 - A status has to say plainly that a building is closed. "Closed?", "road closed" and anything else that's unclear are read as not visited, with a note under the chart. Only English words are known.
 
+## Whether a row was visited
+
+Where the survey has a column that says whether or when someone went, a row is visited only if that cell is a plain yes or just a date. Anything else, a blank included, is not visited, whatever the status and the number say. When that sets aside a closure or a number, a note under the chart gives the line and what the cell said.
+
+- **A plain yes** is Yes, Y, X, True, 1, Done, Complete, Completed, Visited, Revisited, Surveyed, Inspected or a check mark. It doesn't overrule a status or a note that makes the row not visited.
+- **A date** is a real day and month, with or without a year or a time, such as 3/14, 2026-04-03 or April 3, 2026. It isn't compared with today's.
+- **Such columns** have headings like "Visited", "Inspected?", "Survey date" and "Inspection date". A column of places or notes is never one, and nor is "Next visit", "Fire inspection date" or a bare "Date". "Visit status" is the status, unless there's another.
+- **With several,** whether comes before when, and when before who. A who column that stands alone, such as "Visited by", sets a row aside only if it plainly says no, or is blank beside a closure.
+
+Without such a column, only certain phrases are known, such as "not visited" and "no access". A closure whose note puts that another way is still charted as closed.
+
 ## The rules, and how they're checked
 
 The proofs are in site/src/rules. They cover any rows and any decisions, for calls that return.
@@ -46,7 +57,7 @@ The proofs are in site/src/rules. They cover any rows and any decisions, for cal
 
 **No room counts twice.** A row is stored once, with one site or none. Proved: a decision never takes a row from another site, a survey row that's marked as a repeat adds nothing, and a site's double count is exactly its plan rows that are so marked. Whether two rows are the same room is the planner's call. Spotting them for her, even when one is already decided, is guesswork that's only tested.
 
-**A building nobody visited is unconfirmed, and never closed.** Proved: a site is a closure only if it has a survey row that says closed, and so do all its others but for repeats. A site with no visit is unconfirmed, apart from its double counts. One with an unvisited room is unconfirmed, and is neither closed nor smaller. A closure is never more than the site's promise, less its plan rows that are marked as repeats or as not visited. Reading "closed" or "not visited" from pasted text is only tested, and nothing stops the planner from tying a building to the wrong survey row.
+**A building nobody visited is unconfirmed, and never closed.** Proved: a site is a closure only if it has a survey row that says closed, and so do all its others but for repeats. A site with no visit is unconfirmed, apart from its double counts. One with an unvisited room is unconfirmed, and is neither closed nor smaller. A closure is never more than the site's promise, less its plan rows that are marked as repeats or as not visited. Once a visit cell is judged not to show a visit, its row is read as neither a closure nor a count. Finding that column, judging its cell, and reading "closed" or "not visited" from pasted text are only tested, and nothing stops the planner from tying a building to the wrong survey row.
 
 **Undoing one match leaves the others alone.** Proved: that site's rows become undecided, and every other row keeps its site and its marks. That each button undoes the right site is only tested, as is carrying decisions over to edited lists.
 

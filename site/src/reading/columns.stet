@@ -1,16 +1,19 @@
 // Works out what each column of a pasted list holds, from its heading.
+import ./visits { question_in, visit_words }
 import ./words { mentions }
 
 // A heading goes to the first of these that it fits, so "Room capacity" is a number of places and
-// "Site address" is an address.
-pub type Column = places | address | note | status | visit | room | name
+// "Site address" is an address. `visit` says whether or when someone went. Failing that, `visitor`
+// is any other column about the visit, which most often says who went.
+pub type Column = places | address | note | visit | status | visitor | room | name
 
 // The best words come first, in case several headings fit.
 table heading_words(column: Column) -> Str {
   :places  => "cots places capacity spaces beds occupancy cap people"
   :address => "address street addr"
   :status  => "status finding result condition"
-  :visit   => "visited inspected surveyed visit"
+  :visit   => ""  // See find_visit.
+  :visitor => "visited inspected surveyed visit"
   :note    => "notes note comments comment remarks"
   :room    => "room space"
   :name    => "name facility site shelter building school location"
@@ -36,6 +39,7 @@ pub type Columns { pub readonly positions: Map<Column, Size> }
 pub fn Columns.of(headings: [Text]) -> Columns? {
   var positions = Map<Column, Size>()
   for column in Column.all {
+    if column == :visitor and positions.has(:visit) { continue }
     if find_heading(headings, column, positions.values()) is some(at) { positions[column] = at }
   }
 
@@ -47,11 +51,15 @@ pub fn Columns.of(headings: [Text]) -> Columns? {
   if positions.has(:name) and positions.has(:places) { Columns { positions } } else { none }
 }
 
-pub fn could_be_places(heading: Str) -> Bool {
-  mentions(heading, heading_words(:places).words().list())
-}
+pub fn could_be_places(heading: Str) -> Bool { has_any(heading, heading_words(:places)) }
+
+fn has_any(heading: Str, words: Str) -> Bool { mentions(heading, words.words().list()) }
+
+fn is_detail(heading: Str) -> Bool { heading.has('#') or mentions(heading, other_words) }
 
 fn find_heading(headings: [Text], column: Column, taken: [Size]) -> Size? {
+  if column == :visit { return find_visit(headings, taken) }
+
   // A survey may give the planned capacity beside the one that it found.
   if column == :places
       and headings.find_where(
@@ -62,13 +70,34 @@ fn find_heading(headings: [Text], column: Column, taken: [Size]) -> Size? {
 
   for word in heading_words(column).words() {
     for at, heading in headings {
-      is_other =
-        column is not :places | :visit and (heading.has('#') or mentions(heading, other_words))
+      is_other = column is not :places | :visitor and is_detail(heading)
       if mentions(heading, [word]) and not is_other and not taken.has(at) { return at }
     }
   }
 
   none
+}
+
+fn find_visit(headings: [Text], taken: [Size]) -> Size? {
+  var ranked = List<(Int, Size, Size)>()
+  for at, heading in headings {
+    question = question_in(heading) else continue
+    if taken.has(at) or holds_something_else(heading, headings) { continue }
+    word = visit_words.find_where(it => mentions(heading, [it])) else panic("it asks about a visit")
+    ranked.push((Int(question), word, at))
+  }
+
+  ranked.min().map(best => best.2)
+}
+
+fn holds_something_else(heading: Str, headings: [Text]) -> Bool {
+  if could_be_places(heading) or has_any(heading, heading_words(:note)) { return true }
+
+  // "Site surveyed" names the site, and "Visit status" is the status, if no other column does that.
+  plain = headings.filter(other => not is_detail(other) and not other.has('?'))
+  [heading_words(:name), heading_words(:room), "status"].any(
+    words => plain.filter(other => has_any(other, words)) == ["{heading}"]
+  )
 }
 
 // A column that the list doesn't have, or that the row leaves off, is blank.

@@ -1,7 +1,9 @@
 // Reads what a row found from the words that people typed. Anything doubtful is read as unvisited,
 // so that it shows as unconfirmed and never as closed.
 import ../rules/rows { Finding, Places }
-import ./words { mentions, words_of }
+import ../wording { count_of }
+import ./visits { shows_visit }
+import ./words { is_one_of, mentions, words_of }
 
 const no_visit_phrases: List<Str> = [
   "not visited", "unvisited", "no visit", "never visited", "not yet visited", "nobody visited",
@@ -55,7 +57,7 @@ fn no_number(cell: Str) -> Text {
 
 pub fn read_visit(places_cell: Str, status_cell: Str, note: Str) -> Verdict {
   places = read_places(places_cell)
-  status = if status_cell.is_blank() { stray_status(places_cell, note) } else { status_cell }
+  status = status_in(places_cell, status_cell, note)
   if is_no_visit(status) { return Verdict { finding: :unvisited } }
 
   if is_one_of(status, closed_statuses) {
@@ -75,10 +77,41 @@ pub fn read_visit(places_cell: Str, status_cell: Str, note: Str) -> Verdict {
   Verdict { finding: :counted(count) }
 }
 
-// A list may say in a column of its own whether anyone went, or when. That outranks the status.
-pub fn Verdict.given(self, visit_cell: Str) -> Verdict {
-  if is_no_visit(visit_cell)
-      or is_one_of(visit_cell, ["no", "n", "false", "0", "none", "never", "not yet"]) {
+// For a survey that says in a column of its own whether anyone went, or when.
+pub fn read_recorded_visit(
+  places_cell: Str,
+  status_cell: Str,
+  note: Str,
+  visit_cell: Str,
+) -> Verdict {
+  // Without a visit, a row is neither a closure nor a count, whatever else it says.
+  claim if not shows_visit(visit_cell) { result.finding == :unvisited }
+
+  // A number is never set aside in silence.
+  claim if not shows_visit(visit_cell) and read_places(places_cell) is not none {
+    result.doubt is not none
+  }
+
+  // A visit overrules nothing.
+  claim if shows_visit(visit_cell) { result == read_visit(places_cell, status_cell, note) }
+
+  verdict = read_visit(places_cell, status_cell, note)
+  if shows_visit(visit_cell) { return verdict }
+  said = if visit_cell.is_blank() { "is blank" } else { "says “{visit_cell}”" }
+  if is_one_of(status_in(places_cell, status_cell, note), closed_statuses) {
+    return doubted("It’s marked as closed, but its visit column {said}")
+  }
+
+  if read_places(places_cell) is some(places) {
+    return doubted("It gives {count_of(places, "place")}, but its visit column {said}")
+  }
+
+  Verdict { finding: :unvisited, doubt: if is_plain_no(visit_cell) { none } else { verdict.doubt } }
+}
+
+// For a survey that only says who went. Any name will do, so the cell has to deny the visit.
+pub fn Verdict.given_visitor(self, visitor_cell: Str) -> Verdict {
+  if is_plain_no(visitor_cell) {
     return if @finding == :closed {
       doubted("It’s marked as closed, but nobody went")
     } else {
@@ -86,11 +119,15 @@ pub fn Verdict.given(self, visit_cell: Str) -> Verdict {
     }
   }
 
-  if @finding == :closed and words_of(visit_cell).is_empty() {
+  if @finding == :closed and words_of(visitor_cell).is_empty() {
     return doubted("It’s marked as closed, but no visit is recorded")
   }
 
   self
+}
+
+fn is_plain_no(cell: Str) -> Bool {
+  is_no_visit(cell) or is_one_of(cell, ["no", "n", "false", "0", "none", "never", "not yet"])
 }
 
 fn is_no_visit(status: Str) -> Bool {
@@ -98,14 +135,11 @@ fn is_no_visit(status: Str) -> Bool {
 }
 
 // People often write the status where the number would go, or explain a zero in the notes.
-fn stray_status(places_cell: Str, note: Str) -> Str {
+fn status_in(places_cell: Str, status_cell: Str, note: Str) -> Str {
+  if not status_cell.is_blank() { return status_cell }
   places = read_places(places_cell)
   if (places == 0 or places_cell.is_blank()) and mentions(note, closed_statuses) { return note }
   if places is none { places_cell } else { "" }
-}
-
-fn is_one_of(status: Str, statuses: [Str]) -> Bool {
-  not status.has('?') and statuses.has(words_of(status).join(" "))
 }
 
 fn doubted(why: Str) -> Verdict {

@@ -75,8 +75,9 @@ fn find_headings(lines: [Line]) -> (Size, Columns)? {
 }
 
 fn headings_used(source: Source, heading: Line, columns: Columns) -> List<Text> {
-  used =
-    columns.positions.filter((column, _) => source == :survey or column is not :status | :visit)
+  used = columns.positions.filter(
+    (column, _) => source == :survey or column is not :status | :visit | :visitor
+  )
   used.values().sorted().map(at => heading.cells[at])
 }
 
@@ -160,12 +161,14 @@ fn is_total(line: Line, columns: Columns) -> Bool {
 fn read_row(source: Source, line: Line, columns: Columns) -> (Row, Text?) {
   cells = line.cells
   (places, note) = (columns.cell(cells, :places), columns.cell(cells, :note))
+  status = columns.cell(cells, :status)
   verdict = match source {
     :plan => findings.read_promise(places)
-    :survey => {
-      visit = findings.read_visit(places, columns.cell(cells, :status), note)
-      if columns.positions.has(:visit) { visit.given(columns.cell(cells, :visit)) } else { visit }
-    }
+    :survey if columns.positions.has(:visit) =>
+      findings.read_recorded_visit(places, status, note, columns.cell(cells, :visit))
+    :survey if columns.positions.has(:visitor) =>
+      findings.read_visit(places, status, note).given_visitor(columns.cell(cells, :visitor))
+    :survey => findings.read_visit(places, status, note)
   }
 
   row = Row {

@@ -41,7 +41,7 @@ test "a building isn't closed if the visit column says that nobody went" {
   reading = read_list(:survey, text)
   expect reading.rows.map(row => row.finding)
     == [:closed, :unvisited, :unvisited, :unvisited, :counted(70)]
-  expect reading.remarks.map(remark => remark.line) == [3, 4]
+  expect reading.remarks.map(remark => remark.line) == [3, 4, 5]
 }
 
 test "a total is left out whatever it's called, but a building with an address isn't" {

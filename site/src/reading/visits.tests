@@ -20,7 +20,16 @@ const others: List<Str> = [
 
 // Whether, when and who, in the order in which they're believed.
 const headings_by_kind: List<List<Str>> = [
-  ["Visited", "Visited (yes/no)", "Site visit", "Inspected?", "Surveyed", "Survey completed"],
+  [
+    "Visited",
+    "Visited (yes/no)",
+    "Site visit",
+    "Inspected?",
+    "Surveyed",
+    "Survey completed",
+    "Visited or not",
+    "Visited? If not, why",
+  ],
   ["Date visited", "Survey date", "Inspection date", "Visited on", "Date of survey", "Last visit"],
   ["Visited by", "Inspected by", "Who visited?", "Visit team"],
 ]
@@ -108,7 +117,10 @@ test "any day is a visit, however it's written" (days: u16, form: u8, clock: u8)
     "", " 10:15", " 9:05:30 AM", ", 2pm", " at 12:30 p.m.", "T23:59:00.000Z", "T08:00:00-05:00",
     " 10:15 AM EST",
   ]
-  expect was_visited(forms[Int(form) % forms.size] + one_of(times, clock))
+
+  // Only a number runs straight into the "T".
+  (written, hour) = (forms[Int(form) % forms.size], one_of(times, clock))
+  expect was_visited(written + (if written[written.size - 1].is_digit() { "" } else { " " }) + hour)
 }
 
 test "a yes overrules no status or note" {
@@ -122,4 +134,27 @@ test "a yes overrules no status or note" {
   reading = survey(columns + [("Visited", "Yes")])
   expect reading.rows[0].finding == :unvisited
   expect reading.remarks == survey(columns).remarks
+}
+
+test "a column of who went, when it stands alone, only has to name someone for a closure" {
+  text = "Site,Cots,Visited by\nA,closed,Team A\nB,closed,\nC,40,Team A\nD,40,\nE,40,None"
+  reading = read_list(:survey, text)
+  expect reading.rows.map(row => row.finding)
+    == [:closed, :unvisited, :counted(40), :counted(40), :unvisited]
+  expect reading.remarks.map(remark => remark.line) == [3]
+}
+
+test "a column that asks something else sets no number aside" {
+  headings = bystanders + [
+    "Survey", "Survey no.", "Visit #", "Fire inspection date", "Kitchen inspected?",
+    "Reason not visited", "Room surveyed", "Visit status",
+  ]
+  expect headings.filter(heading => not was_visited("", heading)) == []
+}
+
+test "a heading may be the name or the status, unless another column is" {
+  expect read_list(:survey, "Site surveyed,Cots,Date visited\nGrange,90,4/3").rows[0].counted()
+    == 90
+  expect not survey([("Cots", "90"), ("Visit status", ""), ("Status", "OK")]).rows[0].was_visited()
+  expect not was_visited("No - road out", each("Site visited", "Room visited?"))
 }

@@ -22,5 +22,10 @@ pub fn mentions(text: Str, phrases: [Str]) -> Bool {
   phrases.any(phrase => padded.contains(" {phrase} "))
 }
 
+// Whether the whole text is one of the phrases, and isn't put as a question.
+pub fn is_one_of(text: Str, phrases: [Str]) -> Bool {
+  not text.has('?') and phrases.has(words_of(text).join(" "))
+}
+
 expect words_of(" St. Brigid’s H.S.–CAFÉ #2").join("|") == "st|brigids|hs|cafe|2"
 expect mentions("Not-visited", ["not visited"]) and not mentions("enclosed", ["closed"])

@@ -1,0 +1,93 @@
+// Tells a date, as people and spreadsheets write one, from anything else.
+import time
+
+const months: List<Str> = [
+  "january", "february", "march", "april", "may", "june", "july", "august", "september", "october",
+  "november", "december",
+]
+
+const weekdays: List<Str> = [
+  "monday", "tuesday", "wednesday", "thursday", "friday", "saturday", "sunday",
+]
+
+const zones: List<Str> = ["z", "utc", "gmt", "est", "edt", "cst", "cdt", "mst", "mdt", "pst", "pdt"]
+const leap_year = "2000"
+
+// Whether the text is just a day and a month, with or without a year or a time.
+pub fn is_date(text: Str) -> Bool {
+  tokens = tokens_of(text.lower_ascii().replace("a.m", "am").replace("p.m", "pm"))
+  after_hour = tokens.find_where(token => token is ":" | "am" | "pm") else return is_day(tokens)
+  if after_hour == 0 { return false }
+  (day, clock) = (tokens[..after_hour - 1], tokens[after_hour - 1..])
+  is_time(clock) and is_day(if day.last() is some("at" | "t") { day[..day.size - 1] } else { day })
+}
+
+// Splits text into numbers, words and single marks. It drops spaces, commas and a period that
+// follows a word or ends the text.
+fn tokens_of(text: Str) -> List<Text> {
+  var spaced = "", last: Char = ' '
+  for letter in (text.strip_suffix(".") else text).chars {
+    is_after_word = last is 'a'..='z'
+    if not (is_after_word and letter is 'a'..='z') and not (last.is_digit() and letter.is_digit()) {
+      spaced.push(' ')
+    }
+
+    if letter is not ',' | '\u{a0}' | '\u{202f}' and not (letter == '.' and is_after_word) {
+      spaced.push_char(letter)
+    }
+
+    last = letter
+  }
+
+  spaced.words().list().map(token => "{token}")
+}
+
+fn is_day(tokens: [Text]) -> Bool {
+  first = tokens.first() else return false
+  rest = if find_name(first, weekdays) is none { tokens } else { tokens[1..] }
+  marks = rest.filter(token => token is "/" | "-" | ".")
+  parts = rest.filter(token => token is not "/" | "-" | "." | "st" | "nd" | "rd" | "th" | "of")
+
+  // "4/3-14" and "April 3-14" are ranges.
+  is_joined = marks.size == parts.size - 1 and marks.all(mark => mark == marks[0])
+  is_spelled = marks.is_empty() and parts.any(part => find_name(part, months) is not none)
+  if not is_joined and not is_spelled { return false }
+  match parts {
+    [a, b] => is_real(leap_year, a, b) or is_real(leap_year, b, a)
+    [a, b, c] => is_real(c, a, b) or is_real(c, b, a) or (a.size == 4 and is_real(a, b, c))
+    else => false
+  }
+}
+
+fn is_real(year: Str, month: Str, day: Str) -> Bool {
+  year_number = year.parse_digits(10) else return false
+  month_number = find_name(month, months) else month.parse_digits(10) else return false
+  day_number = day.parse_digits(10) else return false
+  year.size is 2 | 4 and time.Date.of(year_number, month_number, day_number) is not none
+}
+
+// Counts from 1. A name may be cut short, as in "apr" or "thurs".
+fn find_name(word: Str, names: [Str]) -> Int? {
+  if word.size < 3 { none } else { (try names.find_where(name => name.starts_with(word))) + 1 }
+}
+
+// From "2 pm" to "14:00:00.000-05:00".
+fn is_time(tokens: [Text]) -> Bool {
+  var rest = tokens[1..]
+  while rest is [":", count, ..] and is_below(count, 60) { rest = rest[2..] }
+  if rest is [".", fraction, ..] and fraction.parse_digits(10) is not none { rest = rest[2..] }
+  if rest is ["am" | "pm", ..] { rest = rest[1..] }
+  if rest is [zone, ..] and zones.has(zone) { rest = rest[1..] }
+  is_offset = match rest {
+    ["+" | "-", hours, ":", minutes] =>
+      hours.size == 2 and is_below(hours, 15) and is_below(minutes, 60)
+    ["+" | "-", offset] => is_below(offset, 1500)
+    else => false
+  }
+
+  is_below(tokens[0], 24) and (rest.is_empty() or is_offset)
+}
+
+fn is_below(token: Str, limit: Int) -> Bool {
+  token.parse_digits(10) is some(number) and number < limit
+}

@@ -1,0 +1,63 @@
+// A survey's visit column says whether or when someone went.
+import ./dates { is_date }
+import ./words { is_one_of, mentions, words_of }
+
+const plain_yeses: List<Str> = [
+  "yes", "y", "x", "true", "1", "done", "complete", "completed", "visited", "revisited", "surveyed",
+  "inspected", "✓", "✔", "✔\u{fe0f}", "☑", "☑\u{fe0f}", "✅",
+]
+
+pub fn shows_visit(cell: Str) -> Bool { is_one_of(cell, plain_yeses) or is_date(cell) }
+
+// What a heading asks about a visit. The first of these outranks the others.
+pub type Question = whether | what_day | what_time
+
+// The best words come first, in case several headings ask the same question.
+pub const visit_words: List<Str> = [
+  "visited", "inspected", "surveyed", "visit", "assessed", "survey", "inspection", "assessment",
+]
+
+const day_words: List<Str> = ["date", "dates", "day", "when", "last", "latest", "recent"]
+const time_words: List<Str> = ["time", "timestamp"]
+
+const done_words: List<Str> = [
+  "done", "made", "complete", "completed", "completion", "conducted", "performed", "status",
+]
+
+const filler_words: List<Str> = [
+  "site", "building", "facility", "shelter", "school", "location", "room", "field", "on", "onsite",
+  "in", "person", "actual", "actually", "physical", "physically", "was", "has", "been", "yet", "of",
+  "and", "the", "it", "or", "not", "most", "this", "spring", "summer", "fall", "winter", "yes",
+  "no", "y", "n",
+]
+
+const who_words: List<Str> = ["by", "who", "with", "team", "initials", "name"]
+
+// As in "Rooms visited" and "Reason not visited".
+const other_questions: List<Str> = ["rooms", "area", "areas", "times", "number", "not", "reason"]
+
+// Returns none unless the heading asks whether or when someone went.
+pub fn question_in(heading: Str) -> Question? {
+  if not mentions(heading, visit_words) or heading.has('#') { return none }
+
+  // What comes after a bracket or a question mark is a hint, such as "(leave blank if not)".
+  words = words_of(heading.cut('(').0.cut('?').0)
+  is_yes_or_no = mentions(heading, ["yes", "y n", "or not"])
+  is_other = mentions(heading, who_words) or words.any(word => other_questions.has(word))
+  if is_other and not is_yes_or_no and words.first() != "date" { return none }
+
+  // "Next visit", "Fire inspection date" and "Kitchen inspected" are about something else.
+  known = visit_words + day_words + time_words + done_words + filler_words
+  if not words.has("visited")
+      and words.any(word => not known.has(word) and word.parse_digits(10) is none) {
+    return none
+  }
+
+  if mentions(heading, day_words) or words.last() == "on" { return :what_day }
+  if mentions(heading, time_words) { return :what_time }
+
+  // "Survey" alone may say which survey it was.
+  is_noun = mentions(heading, ["survey", "inspection", "assessment"]) and not words.has("visited")
+  is_asked = is_yes_or_no or heading.has('?') or mentions(heading, done_words)
+  if is_noun and not is_asked { none } else { :whether }
+}
