@@ -38,6 +38,10 @@ The brief left these open:
 - A survey line that's repeated word for word counts once from the start.
 - A status has to say plainly that a building is closed. "Closed?", "road closed" and anything else that's unclear are read as not visited, with a note under the chart. Only English words are known.
 
+## Which column holds the places
+
+A column could hold the places if its heading says cots, places, capacity, spaces, beds, occupancy, cap or people. When a list has several, their headings are shown under it with none chosen, and the lists are refused until the planner picks one. The notes under the chart name it. Her pick is saved, and lasts through edits for as long as that heading is there, wherever it moves. Columns that share a heading are numbered.
+
 ## Whether a row was visited
 
 Where the survey has a column that says whether or when someone went, a row is visited only if that cell is a plain yes or just a date. Anything else, a blank included, is not visited, whatever the status and the number say. When that sets aside a closure or a number, a note under the chart gives the line and what the cell said.
@@ -60,6 +64,8 @@ The proofs are in site/src/rules. They cover any rows and any decisions, for cal
 **A building nobody visited is unconfirmed, and never closed.** Proved: a site is a closure only if it has a survey row that says closed, and so do all its others but for repeats. A site with no visit is unconfirmed, apart from its double counts. One with an unvisited room is unconfirmed, and is neither closed nor smaller. A closure is never more than the site's promise, less its plan rows that are marked as repeats or as not visited. Once a visit cell is judged not to show a visit, its row is read as neither a closure nor a count. Finding that column, judging its cell, and reading "closed" or "not visited" from pasted text are only tested, and nothing stops the planner from tying a building to the wrong survey row.
 
 **Undoing one match leaves the others alone.** Proved: that site's rows become undecided, and every other row keeps its site and its marks. That each button undoes the right site is only tested, as is carrying decisions over to edited lists.
+
+**The totals come from the picked column.** Proved: of several columns that could hold the places, none is chosen but the one that was picked. Finding those columns, reading the numbers from the chosen one, and keeping the pick are only tested.
 
 The page tests read back the figures, the notes and the rows, and measure the bars. They also cover reloads, two tabs, double clicks, random clicks, a phone's width and a county of 1,200 rows. The printout has only been looked at.
 

@@ -1,14 +1,31 @@
 // Everything that's saved: the two lists as they were pasted, and what has been decided.
 import json { Json }
-import ./reading/paste { Unreadable, read_list }
+import ./reading/paste { Unreadable, places_choices, read_list }
 import ./rules/ledger { Ledger }
 import ./rules/rows { Row }
 
-pub data Lists { county: Text, plan: Text, survey: Text }
+// A pick is the heading of the column that the planner chose for a list's places.
+pub data Lists {
+  county: Text,
+  plan: Text,
+  survey: Text,
+  plan_pick: Text? = none,
+  survey_pick: Text? = none,
+}
+
 pub Lists is Json
 
 pub fn Lists.rows(self) -> List<Row> fails Unreadable {
-  read_list(:plan, @plan).rows + read_list(:survey, @survey).rows
+  read_list(:plan, @plan, pick: @plan_pick).rows + read_list(:survey, @survey, pick: @survey_pick).rows
+}
+
+// A pick lasts only as long as its heading does.
+pub fn Lists.without_stale_picks(self) -> Lists {
+  Lists {
+    ..self,
+    plan_pick: places_choices(@plan).first_where(choice => choice == @plan_pick),
+    survey_pick: places_choices(@survey).first_where(choice => choice == @survey_pick),
+  }
 }
 
 pub data Project { lists: Lists, ledger: Ledger }

@@ -10,5 +10,8 @@ textarea {
   white-space: pre;
 }
 
+.choices { margin-block: 0.3rem; overflow-wrap: anywhere; }
+legend { font-weight: 600; }
+
 .remarks { margin: 0; padding: 0; list-style: none; color: var(--muted-foreground); font-size: 0.78rem; }
 .list-field .remarks { max-height: 6rem; overflow-y: auto; color: var(--warning); }

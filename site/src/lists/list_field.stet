@@ -1,11 +1,11 @@
 import uploads
-import ../reading/paste { Reading, Remark, Source, read_list }
+import ../reading/paste { Reading, Remark, Source, places_choices, read_list }
 import ../wording { count_of }
 
 type Attempt = readable(Reading) | unreadable(Text)
 
-fn attempt(source: Source, text: Str) -> Attempt {
-  :readable(read_list(source, text) catch problem { return :unreadable(problem.why) })
+fn attempt(source: Source, text: Str, pick: Text?) -> Attempt {
+  :readable(read_list(source, text, pick: pick) catch problem { return :unreadable(problem.why) })
 }
 
 table example_text(source: Source) -> Str {
@@ -14,9 +14,10 @@ table example_text(source: Source) -> Str {
 }
 
 // A box to paste one list into, which says at once how that was read.
-pub view ListField(source: Source, edit text: Text) {
+pub view ListField(source: Source, edit text: Text, edit pick: Text?) {
   var is_file_unreadable = false
-  live outcome = attempt(source, @text)
+  live choices = places_choices(@text)
+  live outcome = attempt(source, @text, @pick)
 
   action open_file(file: File) {
     queue if running
@@ -50,6 +51,22 @@ pub view ListField(source: Source, edit text: Text) {
       <p class="danger" role="alert">
         "That file isn’t UTF-8 text. Copy its cells and paste them instead."
       </p>
+    }
+    if @choices.size > 1 {
+      <fieldset class="choices">
+        <legend>"Which column holds the {source.name}’s places?"</legend>
+        for choice in @choices {
+          <label>
+            <input
+              type="radio"
+              name="places-{source.name}"
+              checked={@pick == choice}
+              on.change={@pick = choice}
+            />
+            {choice}
+          </label>
+        }
+      </fieldset>
     }
     match @outcome {
       :readable(reading) => <Receipt reading={reading}/>

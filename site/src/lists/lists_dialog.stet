@@ -29,7 +29,7 @@ fn readable_rows(lists: Lists) -> List<Row>? {
 }
 
 fn apply() {
-  county.replace_lists(@typed, readable_rows(@typed) else return)
+  county.replace_lists(@typed.without_stale_picks(), readable_rows(@typed) else return)
   close_and_forget()
 }
 
@@ -53,8 +53,8 @@ view Form() {
       "County" <input placeholder="Elm County" value={edit @typed.county}/>
     </label>
     <div class="pair">
-      <ListField source={:plan} text={edit @typed.plan}/>
-      <ListField source={:survey} text={edit @typed.survey}/>
+      <ListField source={:plan} text={edit @typed.plan} pick={edit @typed.plan_pick}/>
+      <ListField source={:survey} text={edit @typed.survey} pick={edit @typed.survey_pick}/>
     </div>
     if @rows is some(rows) and not county.sites.is_empty() { <Consequence rows={rows}/> }
     <footer>

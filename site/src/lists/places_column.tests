@@ -53,3 +53,33 @@ test "only the list that has several such columns asks" {
   pick_and_tie(tab, "Capacity")
   expect figures(tab) == smaller
 }
+
+test "each list has its own pick, which can be changed" {
+  both = oak_grange("Capacity,Cots", "90,40")
+  tab = paste(both, both)
+  tab.click(css(".plan label", text: "Capacity"))
+  expect tab.is_disabled("Use these lists")
+  tab.click(css(".survey label", text: "Cots"))
+  tab.click("Use these lists")
+  expect figures(tab) == "90 0 0 0 0 0 0 −50 40"
+  tab.click("Edit the lists")
+  tab.click(css(".plan label", text: "Cots"))
+  tab.click("Use these lists")
+  expect figures(tab) == "40 0 0 0 0 0 0 0 40"
+}
+
+test "a pick ends with its heading, and isn't revived by a later edit" {
+  survey = oak_grange("Capacity,Cots", "60,40")
+  tab = paste(oak_grange("Capacity", "90"), survey)
+  pick_and_tie(tab, "Cots")
+  tab.click("Edit the lists")
+  tab.type("The site survey", oak_grange("Capacity,Beds", "60,40"))
+  expect tab.is_disabled("Use these lists") and tab.count(css(".choices input:checked")) == 0
+  tab.type("The site survey", oak_grange("Capacity", "60"))
+  tab.click("Use these lists")
+  expect (figures(tab), notes_on_lists(tab).size) == ("90 0 0 0 0 0 0 −30 60", 0)
+  tab.click("Edit the lists")
+  tab.type("The site survey", survey)
+  pick_and_tie(tab, "Cots")
+  expect figures(tab) == smaller
+}

@@ -31,15 +31,15 @@ const other_words: List<Str> = [
   "id", "type", "code", "number", "no", "contact", "manager", "surveyor", "date", "by", "on",
 ]
 
-const found_words: List<Str> = ["surveyed", "actual", "usable", "verified", "counted", "measured"]
-
 pub type Columns { pub readonly positions: Map<Column, Size> }
 
-// Returns none unless the cells are headings, with a name and a number of places among them.
-pub fn Columns.of(headings: [Text]) -> Columns? {
+// Returns none unless the cells are headings, with a name and a number of places among them. If
+// several could hold the places, `pick` has to say which.
+pub fn Columns.of(headings: [Text], pick: Text?) -> Columns? {
   var positions = Map<Column, Size>()
+  positions[:places] = try find_places(places_columns(headings), pick)
   for column in Column.all {
-    if column == :visitor and positions.has(:visit) { continue }
+    if column == :places or (column == :visitor and positions.has(:visit)) { continue }
     if find_heading(headings, column, positions.values()) is some(at) { positions[column] = at }
   }
 
@@ -48,10 +48,33 @@ pub fn Columns.of(headings: [Text]) -> Columns? {
     if not positions.has(column) and not positions.values().has(at) { positions[column] = at }
   }
 
-  if positions.has(:name) and positions.has(:places) { Columns { positions } } else { none }
+  if positions.has(:name) { Columns { positions } } else { none }
 }
 
-pub fn could_be_places(heading: Str) -> Bool { has_any(heading, heading_words(:places)) }
+// The position of each column that could hold the places, by its heading. Those that share a
+// heading are numbered, so that any of them can be picked.
+pub fn places_columns(headings: [Text]) -> Map<Text, Size> {
+  var found = Map<Text, Size>()
+  for at, heading in headings {
+    if not could_be_places(heading) { continue }
+    number = headings[..at].count(other => other == heading) + 1
+    alike = headings.count(other => other == heading)
+    found[if alike == 1 { heading } else { "{heading} ({number} of {alike})" }] = at
+  }
+
+  found
+}
+
+fn find_places(choices: Map<Text, Size>, pick: Text?) -> Size? {
+  // Of several columns, none is ever used but the one that was picked.
+  claim if choices.size > 1 and result is not none {
+    pick is some(heading) and choices.get(heading) == result
+  }
+
+  if choices.size == 1 { choices.values()[0] } else { choices.get(try pick) }
+}
+
+fn could_be_places(heading: Str) -> Bool { has_any(heading, heading_words(:places)) }
 
 fn has_any(heading: Str, words: Str) -> Bool { mentions(heading, words.words().list()) }
 
@@ -59,23 +82,19 @@ fn is_detail(heading: Str) -> Bool { heading.has('#') or mentions(heading, other
 
 fn find_heading(headings: [Text], column: Column, taken: [Size]) -> Size? {
   if column == :visit { return find_visit(headings, taken) }
-
-  // A survey may give the planned capacity beside the one that it found.
-  if column == :places
-      and headings.find_where(
-        heading => could_be_places(heading) and mentions(heading, found_words)
-      ) is some(at) {
-    return at
-  }
-
   for word in heading_words(column).words() {
     for at, heading in headings {
-      is_other = column is not :places | :visitor and is_detail(heading)
-      if mentions(heading, [word]) and not is_other and not taken.has(at) { return at }
+      if mentions(heading, [word]) and not taken.has(at) and may_hold(column, heading) { return at }
     }
   }
 
   none
+}
+
+// When it isn't picked, "Room capacity" is still no room, but "Capacity notes" are notes.
+fn may_hold(column: Column, heading: Str) -> Bool {
+  (column == :visitor or not is_detail(heading))
+    and (column is :note | :status or not could_be_places(heading))
 }
 
 fn find_visit(headings: [Text], taken: [Size]) -> Size? {

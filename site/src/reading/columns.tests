@@ -1,5 +1,5 @@
 // Draws lists that have any number of columns of places, in any order.
-import ./paste { Source, Unreadable, read_list }
+import ./paste { Source, Unreadable, places_choices, read_list }
 
 // Some of these also have the words for a visit, a room or a name.
 const places_headings: List<Str> = [
@@ -27,4 +27,26 @@ test "a list is read unasked only if just one column could hold the places" (
   } else {
     expect read_list(source, text) fails Unreadable { .. }
   }
+}
+
+test "a row has the picked column's number, and nothing from the other columns of places" (
+  source: Source,
+  first: Drawn,
+  rest: List<Drawn>,
+  picked: u8,
+) {
+  columns = [first] + rest
+  (text, at) = (list_with(columns), Int(picked) % columns.size)
+  choices = places_choices(text)
+  expect choices.size == columns.size and choices[at].starts_with(columns[at].title())
+  reading = read_list(source, text, pick: choices[at])
+  expect reading.headings == [columns[at].title(), "Shelter"]
+  expect reading.rows.map(row => (row.title(), row.promised() + row.counted()))
+    == [("Grange", Int(columns[at].places))]
+}
+
+test "headings that come again are left out, and a pick that's gone is no pick" {
+  text = "Name,Capacity,Cots\nGrange,90,10\n".repeat(2)
+  expect read_list(:plan, text, pick: "Cots").rows.map(row => row.promised()) == [10, 10]
+  expect read_list(:plan, text, pick: "Beds") fails Unreadable { .. }
 }

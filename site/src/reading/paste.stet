@@ -2,7 +2,7 @@
 import csv
 import unicode
 import ../rules/rows { Row }
-import ./columns { Column, Columns, could_be_places }
+import ./columns { Column, Columns, places_columns }
 import ./findings
 import ./words { mentions, words_of }
 
@@ -29,15 +29,26 @@ pub data Unreadable { why: Text }
 
 type Line { number: Int, cells: List<Text> }
 
-pub fn read_list(source: Source, text: Str) -> Reading fails Unreadable {
+// The columns of a list that could hold its places.
+pub fn places_choices(text: Str) -> List<Text> {
+  lines = split_lines(text, csv.guess_separator(text)) catch _ { return [] }
+  at = find_headings(lines) else return []
+  places_columns(lines[at].cells).keys()
+}
+
+// If the list has several `places_choices`, it's refused unless `pick` is one of them.
+pub fn read_list(source: Source, text: Str, pick: Text? = none) -> Reading fails Unreadable {
   if text.is_blank() { fail Unreadable { why: "Paste a list here." } }
   separator = csv.guess_separator(text)
   lines = split_lines(text, separator)
-  (at, columns) = find_headings(lines) else fail Unreadable {
+  at = find_headings(lines) else fail Unreadable {
     why: "Include the row of headings. It needs at least “Name” and “Capacity”.",
   }
 
   (heading, body) = (lines[at], lines[at + 1..])
+  columns = Columns.of(heading.cells, pick)
+    else fail Unreadable { why: "Pick one of these columns to use this list." }
+
   if separator == ','
       and body.first_where(line => has_stray_comma(line, heading, columns)) is some(broken) {
     fail Unreadable {
@@ -50,12 +61,11 @@ pub fn read_list(source: Source, text: Str) -> Reading fails Unreadable {
     reading.remark(line, "It’s above the headings, so it’s left out.")
   }
 
-  if heading.cells.count(cell => could_be_places(cell)) > 1 {
-    used = columns.cell(heading.cells, :places)
+  if places_columns(heading.cells).size > 1 and pick is some(used) {
     reading.remark(heading, "Several columns could hold the places, and “{used}” is the one used.")
   }
 
-  for line in body { reading.add(source, line, columns) }
+  for line in body { reading.add(source, line, columns, pick) }
   if reading.rows.is_empty() {
     fail Unreadable { why: "There are no rows under the headings." }
   }
@@ -65,13 +75,16 @@ pub fn read_list(source: Source, text: Str) -> Reading fails Unreadable {
 
 // A title may come first, and may have words like "site" and "capacity" in it. So the headings are
 // the earliest of the lines that name the most columns.
-fn find_headings(lines: [Line]) -> (Size, Columns)? {
-  var candidates = List<(Size, Columns)>()
+fn find_headings(lines: [Line]) -> Size? {
+  var candidates = List<(Int, Size)>()
   for at, line in lines[..min(lines.size, max_title_lines + 1)] {
-    if Columns.of(line.cells) is some(columns) { candidates.push((at, columns)) }
+    any_pick = places_columns(line.cells).keys().first()
+    if Columns.of(line.cells, any_pick) is some(columns) {
+      candidates.push((-columns.positions.size, at))
+    }
   }
 
-  candidates.min_by(((at, columns)) => (-columns.positions.size, at))
+  candidates.min().map(best => best.1)
 }
 
 fn headings_used(source: Source, heading: Line, columns: Columns) -> List<Text> {
@@ -113,10 +126,10 @@ fn Reading.remark(edit self, line: Line, text: Str) {
   @remarks.push(Remark { line: line.number, text })
 }
 
-fn Reading.add(edit self, source: Source, line: Line, columns: Columns) {
+fn Reading.add(edit self, source: Source, line: Line, columns: Columns, pick: Text?) {
   if is_total(line, columns) { return @remark(line, "It’s a total, so it’s left out.") }
   has_number = findings.read_places(columns.cell(line.cells, :places)) is not none
-  if not has_number and Columns.of(line.cells) == columns {
+  if not has_number and Columns.of(line.cells, pick) == columns {
     return @remark(line, "It repeats the headings, so it’s left out.")
   }
 

@@ -27,10 +27,11 @@ test "a room with no name belongs to the campus above it, unless it's somewhere 
   expect rows[1].address == "1 Elm St"
 }
 
-test "a survey's own count is used, and not the planned one beside it" {
+test "the picked count is used, and not the planned one beside it" {
   reading = read_list(
     :survey,
     "Site survey,capacity\nSite,Building,Planned capacity,Usable capacity\nElm High,Gym,300,220",
+    pick: "Usable capacity",
   )
   expect reading.rows == [Row { id: "S3", name: "Elm High", room: "Gym", finding: :counted(220) }]
   expect reading.remarks.map(remark => remark.line) == [1, 2]
