@@ -53,6 +53,10 @@ Where the survey has a column that says whether or when someone went, a row is v
 
 Without such a column, only certain phrases are known, such as "not visited" and "no access". A closure whose note puts that another way is still charted as closed.
 
+## Work that an earlier version saved
+
+It opens with the figures and the decisions that it had, since the lists are read again only when the planner edits them and uses them. Until then, a note points out each row that would now be read differently. If a list needs a pick, she's asked for it at that edit.
+
 ## The rules, and how they're checked
 
 The proofs are in site/src/rules. They cover any rows and any decisions, for calls that return.

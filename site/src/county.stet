@@ -18,7 +18,7 @@ pub live ledger = @store.value.ledger
 pub live name = if @lists.county.is_blank() { "The county" } else { "{@lists.county.trim()}" }
 pub live is_example = @lists.plan == sample.lists.plan and @lists.survey == sample.lists.survey
 
-live rows = @ledger.rows()
+pub live rows = @ledger.rows()
 pub live profiles = @rows.map(row => Profile(row))
 
 live undecided_ids =

@@ -16,7 +16,8 @@ pub data Lists {
 pub Lists is Json
 
 pub fn Lists.rows(self) -> List<Row> fails Unreadable {
-  read_list(:plan, @plan, pick: @plan_pick).rows + read_list(:survey, @survey, pick: @survey_pick).rows
+  read_list(:plan, @plan, pick: @plan_pick).rows
+    + read_list(:survey, @survey, pick: @survey_pick).rows
 }
 
 // A pick lasts only as long as its heading does.

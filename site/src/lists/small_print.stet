@@ -1,16 +1,12 @@
 import ../county
-import ../reading/paste { Remark, Source, read_list }
 import ../wording { count_of }
 import ./list_field { Remarks }
-
-fn remarks_on(source: Source, text: Str, pick: Text?) -> List<Remark> {
-  (read_list(source, text, pick: pick) catch _ { return [] }).remarks
-}
+import ./notes { notes_on }
 
 // Says where the chart's numbers come from, and which lines weren't taken at their word.
 pub view SmallPrint() {
-  live plan = remarks_on(:plan, county.lists.plan, county.lists.plan_pick)
-  live survey = remarks_on(:survey, county.lists.survey, county.lists.survey_pick)
+  live plan = notes_on(:plan, county.lists, county.rows)
+  live survey = notes_on(:survey, county.lists, county.rows)
 
   <p>"Sources: the county plan (rows P) and the site survey (rows S), numbered by line."</p>
   if @plan.size + @survey.size > 0 {

@@ -1,0 +1,52 @@
+// The notes on how a list was read, which have to be true of the rows that are charted. An earlier
+// version of the page may have saved those, with no pick and a looser rule for visits.
+import ../project { Lists }
+import ../reading/paste { Reading, Remark, Source, places_choices, read_list }
+import ../rules/rows { Finding, Row }
+import ../wording { finding_text }
+
+pub fn notes_on(source: Source, lists: Lists, charted_rows: [Row]) -> List<Remark> {
+  charted = Map.of(charted_rows, row => (row.id, row.finding))
+  readings = possible_readings(source, lists)
+  best = readings.min_by(reading => outdated(reading, charted).size) else return []
+  rows = outdated(best, charted)
+
+  // If several columns fit the chart equally well, none of them is named.
+  rivals = readings.filter(reading => outdated(reading, charted).size == rows.size)
+  lines = Set.of(rows.map(row => line_of(row)))
+  still_true = best.remarks.filter(
+    remark => not lines.has(remark.line) and rivals.all(rival => rival.remarks.has(remark))
+  )
+  warnings = rows.map(row => Remark {
+    line: line_of(row),
+    text: "It’s charted as it was saved, but would now be read as “{finding_text(row)}”. Edit the lists to read it again.",
+  })
+
+  (still_true + warnings).sorted_by(remark => remark.line)
+}
+
+// There's just one, unless the list was saved without the pick that it needs.
+fn possible_readings(source: Source, lists: Lists) -> List<Reading> {
+  (text, pick) = if source == :plan {
+    (lists.plan, lists.plan_pick)
+  } else {
+    (lists.survey, lists.survey_pick)
+  }
+
+  var readings = List<Reading>()
+  for choice in places_choices(text) {
+    if pick is none or pick == choice {
+      readings.push(read_list(source, text, pick: choice) catch _ { continue })
+    }
+  }
+
+  readings
+}
+
+fn outdated(reading: Reading, charted: Map<Text, Finding>) -> List<Row> {
+  reading.rows.filter(row => charted.get(row.id) != row.finding)
+}
+
+fn line_of(row: Row) -> Int {
+  row.id[1..].to_int() else panic("an id is a letter and a line")
+}
