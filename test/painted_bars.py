@@ -3,20 +3,30 @@
 
 A page test can measure a bar's box, but can't see what's painted in it.
 """
+import random
 import re
 import struct
 import subprocess
 import sys
 import zlib
+from multiprocessing import Pool
 from pathlib import Path
 
 WIDTHS = [1400, 390]
 BARS = ["promised", "smaller_rooms", "surveyed"]
+EXAMPLE_BLOCKS = {"promised": 23, "smaller_rooms": 3, "surveyed": 18}
 
-# What each building promises, and what it holds.
-COUNTIES = {
-    "even-400": [(500, 200)] * 400,
-}
+
+def mixed(count):
+    draw = random.Random(count)
+    promises = [round(40 * 50 ** draw.random()) for _ in range(count)]
+    return [(promise, draw.randrange(1, promise)) for promise in promises]
+
+
+# What each building promises, and what it holds. Their blocks run from wide to far under a pixel.
+COUNTIES = {f"even-{count}": [(500, 200)] * count for count in [30, 60, 110, 170, 400]}
+COUNTIES |= {f"mixed-{count}": mixed(count) for count in [25, 120, 900]}
+COUNTIES["one-giant"] = [(9000, 4000)] + [(70, 30)] * 40
 
 
 def steps_to_decide(buildings):
@@ -88,14 +98,28 @@ def painted_bars(name, steps):
 
 
 def is_whole(line):
-    """A bar may have hairlines between its blocks, over at most a quarter of its length."""
-    return line[0] == line[-1] == "#" and ".." not in line and line.count(".") * 4 <= len(line) + 1
+    """A bar may have hairlines between its blocks, but not enough to wash out any stretch of it."""
+    is_washed_out = any(line[at:at + 40].count(".") > 10 for at in range(len(line)))
+    return line[0] == line[-1] == "#" and ".." not in line and not is_washed_out
 
 
-faults = []
-for name, buildings in COUNTIES.items():
-    for width, bar, line in painted_bars(name, steps_to_decide(buildings)):
-        if not is_whole(line):
-            faults.append(f"{name} at {width}: {bar} is blank for {line.count('.')} of {len(line)} pixels")
+def faults_in(name):
+    return [
+        f"{name} at {width}: {bar} is blank for {line.count('.')} of {len(line)} pixels"
+        for width, bar, line in painted_bars(name, steps_to_decide(COUNTIES[name]))
+        if not is_whole(line)
+    ]
 
-sys.exit("\n".join(faults) or None)
+
+def faults_in_example():
+    return [
+        f"the example at {width}: {bar} doesn't show each block: {line}"
+        for width, bar, line in painted_bars("example", [])
+        if len(re.findall("#+", line)) != EXAMPLE_BLOCKS[bar]
+    ]
+
+
+if __name__ == "__main__":
+    with Pool(3) as pool:
+        faults = sum(pool.map(faults_in, COUNTIES), faults_in_example())
+    sys.exit("\n".join(faults) or None)

@@ -46,3 +46,22 @@ test "a large county's figures and axis labels are whole and apart" {
     expect tab.texts(css(".grid span")) == ["0", "50,000", "100,000", "150,000", "200,000"]
   }
 }
+
+// Each total ends on a grid line, just past one or just short of one.
+test "the labels are whole and apart, whatever the total and the window" {
+  set_time_limit(120s)
+  (buildings, promised) = each(
+    (1, 5),
+    (1, 100),
+    (1, 5000),
+    (1, 30_100),
+    (1, 59_999),
+    (1, 500_000),
+    (1, 599_999),
+    (1, 1_000_000),
+    (6, 999_999),
+    (100, 1_000_000),
+  )
+  tab = decided_county(buildings, promised, promised * 2 / 5)
+  for width in [1400, 1100, 650, 390, 320] { expect_clear_labels(tab, width) }
+}
