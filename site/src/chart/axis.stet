@@ -4,6 +4,10 @@ const most_gaps = 5
 // The least share of the chart's width, as a percentage, in which a note can be read.
 const room_for_note = 36.0
 
+// A block with less than this share is only a few pixels wide on a phone.
+const thin_block = 1.5
+const most_thin_blocks = 8
+
 pub type Axis { end: Int } where end >= 1
 
 pub fn Axis.new(highest: Int) -> Axis { Axis { end: max(highest, 1) } }
@@ -20,6 +24,11 @@ pub fn Axis.ticks(self) -> List<Int> {
 
     power *= 10
   }
+}
+
+// A few thin blocks can have gaps between them, but many would wash their bar out.
+pub fn Axis.is_crowded_by(self, blocks: [Int]) -> Bool {
+  blocks.count(places => 0.0 < @percent(places) < thin_block) > most_thin_blocks
 }
 
 pub type Side = before | after | below

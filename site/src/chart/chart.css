@@ -71,12 +71,21 @@
 .falling::after { right: 100%; border-right-color: var(--tone); }
 .rising::after { left: 100%; border-left-color: var(--tone); }
 
-/* The gap between two buildings shrinks with them, so that hundreds don't wash the bar out. */
-.piece { position: relative; flex-basis: 0; }
-.piece + .piece::before { content: ""; position: absolute; inset-block: 0; width: min(1px, 20%); background: var(--background); }
+.piece { --thinnest: 2px; position: relative; flex-basis: 0; }
+.crowded .piece { --thinnest: 6px; }
+
+/* A browser paints even a sliver as a whole pixel, so a block that's too thin gets no gap at all. */
+.piece + .piece::before {
+  content: "";
+  position: absolute;
+  inset-block: 0;
+  width: clamp(0px, (100% - var(--thinnest)) * 100, 1px);
+  background: var(--background);
+}
+
 .falling .piece::before { right: 0; }
 .waiting { background: var(--waiting); }
-.spotlit { background: var(--spotlight); }
+.spotlit { z-index: 1; background: var(--spotlight); }
 
 .note {
   position: relative;

@@ -49,6 +49,7 @@ view Track(band: Band, axis: Axis, spotlight: [Text]) {
     }
     <span
       class="bar"
+      class.crowded={axis.is_crowded_by(band.pieces.map(piece => piece.places().abs()))}
       class.falling={band.to < band.from}
       class.rising={band.subject is :step(_) and band.to > band.from}
     >
