@@ -7,6 +7,7 @@ It's written in Stet, whose pages are experimental. It has been tried only in Ch
     stet run --watch    # serves the page, and needs Node 22.15 or later
     stet prove          # proves the claims
     stet test           # runs the tests, some of which need Chromium
+    stet test --scripts # also checks the bars in screenshots, and needs Python 3.9 or later
     stet release        # writes the site to site/dist
 
 ## Using it
@@ -70,6 +71,8 @@ The proofs are in site/src/rules. They cover any rows and any decisions, for cal
 **Undoing one match leaves the others alone.** Proved: that site's rows become undecided, and every other row keeps its site and its marks. That each button undoes the right site is only tested, as is carrying decisions over to edited lists.
 
 **The totals come from the picked column.** Proved: of several columns that could hold the places, none is chosen but the one that was picked. Finding those columns, reading the numbers from the chosen one, and keeping the pick are only tested.
+
+**A bar looks as long as its figure says.** This is only tested. Blocks that are too thin to tell apart merge, and a script checks in screenshots that the bars show their color from end to end, for counties of up to 900 buildings. Page tests check that no figure or label touches another or is cut off, in windows from 320 to 1,400 wide.
 
 The page tests read back the figures, the notes and the rows, and measure the bars. They also cover reloads, two tabs, double clicks, random clicks, a phone's width and a county of 1,200 rows. The printout has only been looked at.
 

@@ -1,14 +1,17 @@
+/* The bands share a first column, which widens for the longest title and figure. */
 .chart {
-  --label-width: 11.5rem;
+  --label-width: minmax(11.5rem, max-content);
   --bar-height: 1.6rem;
   --bar-top: 0.85rem;
   --edge: 0.75rem;
   position: relative;
+  display: grid;
+  grid-template-columns: var(--label-width) minmax(0, 1fr);
   padding-top: 1.4rem;
   print-color-adjust: exact;
 }
 
-.grid { position: absolute; inset: 0 var(--edge) 0 var(--label-width); }
+.grid { position: absolute; grid-column: 2; inset: 0 var(--edge) 0 0; }
 
 .grid span {
   position: absolute;
@@ -19,11 +22,14 @@
   font-size: 0.72rem;
 }
 
+.labels-before span + span { padding: 0 0.3rem 0 0; border-right: 1px solid var(--hairline); border-left: 0; translate: calc(1px - 100%); }
+
 .band {
   --behind: var(--background);
   position: relative;
   display: grid;
-  grid-template-columns: var(--label-width) minmax(0, 1fr);
+  grid-column: 1 / -1;
+  grid-template-columns: subgrid;
   align-items: stretch;
   gap: 0;
   width: 100%;
@@ -40,6 +46,7 @@
   display: flex;
   justify-content: space-between;
   align-items: baseline;
+  gap: 0.5rem;
   padding: var(--bar-top) 0.8rem 0 0.6rem;
   line-height: var(--bar-height);
   white-space: nowrap;
@@ -110,7 +117,7 @@
 
 @media screen and (max-width: 40rem) {
   .chart { --label-width: 0.6rem; --bar-top: 2rem; --bar-height: 1.3rem; }
-  .label { position: absolute; z-index: 1; gap: 0.5rem; padding-top: 0.55rem; }
+  .label { position: absolute; z-index: 1; padding-top: 0.55rem; }
   .track { grid-column: 2; }
 
   .track .note {

@@ -6,7 +6,7 @@ pub view Chart(bands: [Band], selected: Subject?, spotlight: [Text], on.select: 
   live axis = Axis(bands.map(band => band.to).max() else 0)
 
   <div class="chart">
-    <div class="grid" aria-hidden="true">
+    <div class="grid" class.labels-before={not @axis.has_room_after_ticks()} aria-hidden="true">
       for tick in @axis.ticks() {
         <span style.left="{@axis.percent(tick)}%">{tick.with_commas()}</span>
       }

@@ -37,6 +37,13 @@ fn expect_clear_labels(tab: BrowserTab, width: Int) {
   expect not tab.overflows_horizontally(css("html, .chart :is(.label, .note, .grid span)"))
 }
 
+// As percentages of the promised bar.
+fn right_edges(tab: BrowserTab, selector: Str) -> List<F64> {
+  whole = tab.bounding_box(css(".tone-promised .bar"))
+  tab.bounding_boxes(css(selector))
+    .map(box => ((box.x + box.width - whole.x) * 100.0 / whole.width).round())
+}
+
 test "a large county's figures and axis labels are whole and apart" {
   set_time_limit(120s)
   tab = decided_county(400, 500, 200)
@@ -44,6 +51,10 @@ test "a large county's figures and axis labels are whole and apart" {
   for width in [1400, 390] {
     expect_clear_labels(tab, width)
     expect tab.texts(css(".grid span")) == ["0", "50,000", "100,000", "150,000", "200,000"]
+
+    // These labels end at their lines.
+    expect right_edges(tab, ".grid span + span") == [25.0, 50.0, 75.0, 100.0]
+    expect right_edges(tab, ".tone-surveyed :is(.bar, .piece:last-child)") == [40.0, 40.0]
   }
 }
 
