@@ -158,3 +158,10 @@ test "a heading may be the name or the status, unless another column is" {
   expect not survey([("Cots", "90"), ("Visit status", ""), ("Status", "OK")]).rows[0].was_visited()
   expect not was_visited("No - road out", each("Site visited", "Room visited?"))
 }
+
+test "notes on the visit are read as notes, even beside other notes" {
+  text =
+    "Site,Cots,Notes,Visit notes\nA,closed,,\nB,40,,None\nC,closed,,No access\nD,40,,Not visited"
+  expect read_list(:survey, text).rows.map(row => row.finding)
+    == [:closed, :counted(40), :unvisited, :unvisited]
+}
