@@ -4,19 +4,20 @@ import ./words { mentions }
 
 // A heading goes to the first of these that it fits, so "Room capacity" is a number of places and
 // "Site address" is an address. `visit` says whether or when someone went. Failing that, `visitor`
-// is any other column about the visit, which most often says who went.
-pub type Column = places | address | note | visit | status | visitor | room | name
+// is any other column about the visit, which most often says who went. `visit_note` is a second
+// column of notes, such as "Visit notes".
+pub type Column = places | address | note | visit_note | visit | status | visitor | room | name
 
 // The best words come first, in case several headings fit.
 table heading_words(column: Column) -> Str {
-  :places  => "cots places capacity spaces beds occupancy cap people"
-  :address => "address street addr"
-  :status  => "status finding result condition"
-  :visit   => ""  // See find_visit.
-  :visitor => "visited inspected surveyed visit"
-  :note    => "notes note comments comment remarks"
-  :room    => "room space"
-  :name    => "name facility site shelter building school location"
+  :places                 => "cots places capacity spaces beds occupancy cap people"
+  :address                => "address street addr"
+  :status                 => "status finding result condition"
+  :visit                  => ""  // See find_visit.
+  :visitor or :visit_note => "visited inspected surveyed visit"
+  :note                   => "notes note comments comment remarks"
+  :room                   => "room space"
+  :name                   => "name facility site shelter building school location"
 }
 
 // What a heading means if some other column has the name.
@@ -76,6 +77,8 @@ fn find_places(choices: Map<Text, Size>, pick: Text?) -> Size? {
 
 fn could_be_places(heading: Str) -> Bool { has_any(heading, heading_words(:places)) }
 
+fn is_notes(heading: Str) -> Bool { has_any(heading, heading_words(:note)) }
+
 fn has_any(heading: Str, words: Str) -> Bool { mentions(heading, words.words().list()) }
 
 fn is_detail(heading: Str) -> Bool { heading.has('#') or mentions(heading, other_words) }
@@ -93,8 +96,12 @@ fn find_heading(headings: [Text], column: Column, taken: [Size]) -> Size? {
 
 // When it isn't picked, "Room capacity" is still no room, but "Capacity notes" are notes.
 fn may_hold(column: Column, heading: Str) -> Bool {
-  (column == :visitor or not is_detail(heading))
-    and (column is :note | :status or not could_be_places(heading))
+  match column {
+    :note | :status => not is_detail(heading)
+    :visit_note => is_notes(heading)
+    :visitor => not is_notes(heading) and not could_be_places(heading)
+    else => not is_detail(heading) and not could_be_places(heading)
+  }
 }
 
 fn find_visit(headings: [Text], taken: [Size]) -> Size? {
@@ -110,7 +117,7 @@ fn find_visit(headings: [Text], taken: [Size]) -> Size? {
 }
 
 fn holds_something_else(heading: Str, headings: [Text]) -> Bool {
-  if could_be_places(heading) or has_any(heading, heading_words(:note)) { return true }
+  if could_be_places(heading) or is_notes(heading) { return true }
 
   // "Site surveyed" names the site, and "Visit status" is the status, if no other column does that.
   plain = headings.filter(other => not is_detail(other) and not other.has('?'))

@@ -70,11 +70,7 @@ pub fn read_visit(places_cell: Str, status_cell: Str, note: Str) -> Verdict {
 
   if not is_one_of(status, open_statuses) { return doubted("“{status}” isn’t a clear finding") }
   count = places else return doubted(no_number(places_cell))
-  if status.is_blank() and mentions(note, no_visit_phrases) {
-    return doubted("Its note says that nobody went")
-  }
-
-  Verdict { finding: :counted(count) }
+  Verdict { finding: :counted(count) }.given_note(status, note)
 }
 
 // For a survey that says in a column of its own whether anyone went, or when.
@@ -124,6 +120,18 @@ pub fn Verdict.given_visitor(self, visitor_cell: Str) -> Verdict {
   }
 
   self
+}
+
+// A note can deny a closure, or a number that has no status.
+pub fn Verdict.given_note(self, status_cell: Str, note: Str) -> Verdict {
+  claim result == self or result.finding == :unvisited
+
+  can_deny = @finding == :closed or (@finding is :counted(_) and status_cell.is_blank())
+  if can_deny and mentions(note, no_visit_phrases) {
+    doubted("Its note says that nobody went")
+  } else {
+    self
+  }
 }
 
 fn is_plain_no(cell: Str) -> Bool {

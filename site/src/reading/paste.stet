@@ -4,6 +4,7 @@ import unicode
 import ../rules/rows { Row }
 import ./columns { Column, Columns, places_columns }
 import ./findings
+import ./visits { shows_visit }
 import ./words { mentions, words_of }
 
 const max_title_lines = 10
@@ -89,7 +90,7 @@ fn find_headings(lines: [Line]) -> Size? {
 
 fn headings_used(source: Source, heading: Line, columns: Columns) -> List<Text> {
   used = columns.positions.filter(
-    (column, _) => source == :survey or column is not :status | :visit | :visitor
+    (column, _) => source == :survey or column is not :status | :visit | :visitor | :visit_note
   )
   used.values().sorted().map(at => heading.cells[at])
 }
@@ -173,15 +174,9 @@ fn is_total(line: Line, columns: Columns) -> Bool {
 
 fn read_row(source: Source, line: Line, columns: Columns) -> (Row, Text?) {
   cells = line.cells
-  (places, note) = (columns.cell(cells, :places), columns.cell(cells, :note))
-  status = columns.cell(cells, :status)
   verdict = match source {
-    :plan => findings.read_promise(places)
-    :survey if columns.positions.has(:visit) =>
-      findings.read_recorded_visit(places, status, note, columns.cell(cells, :visit))
-    :survey if columns.positions.has(:visitor) =>
-      findings.read_visit(places, status, note).given_visitor(columns.cell(cells, :visitor))
-    :survey => findings.read_visit(places, status, note)
+    :plan => findings.read_promise(columns.cell(cells, :places))
+    :survey => read_finding(cells, columns)
   }
 
   row = Row {
@@ -189,9 +184,28 @@ fn read_row(source: Source, line: Line, columns: Columns) -> (Row, Text?) {
     name: columns.cell(cells, :name),
     room: columns.cell(cells, :room),
     address: columns.cell(cells, :address),
-    note,
+    note: columns.cell(cells, :note),
     finding: verdict.finding,
   }
 
   (row, verdict.doubt)
+}
+
+fn read_finding(cells: [Text], columns: Columns) -> findings.Verdict {
+  // A row whose visit column doesn't show a visit is never a closure, and never a count.
+  claim if columns.positions.has(:visit) and not shows_visit(columns.cell(cells, :visit)) {
+    result.finding is not :closed | :counted(_)
+  }
+
+  (places, status) = (columns.cell(cells, :places), columns.cell(cells, :status))
+  note = columns.cell(cells, :note)
+  verdict = if columns.positions.has(:visit) {
+    findings.read_recorded_visit(places, status, note, columns.cell(cells, :visit))
+  } else if columns.positions.has(:visitor) {
+    findings.read_visit(places, status, note).given_visitor(columns.cell(cells, :visitor))
+  } else {
+    findings.read_visit(places, status, note)
+  }
+
+  verdict.given_note(status, columns.cell(cells, :visit_note))
 }
