@@ -43,10 +43,11 @@ fn tokens_of(text: Str) -> List<Text> {
 }
 
 fn is_day(tokens: [Text]) -> Bool {
-  first = tokens.first() else return false
-  rest = if find_name(first, weekdays) is none { tokens } else { tokens[1..] }
-  marks = rest.filter(token => token is "/" | "-" | ".")
-  parts = rest.filter(token => token is not "/" | "-" | "." | "st" | "nd" | "rd" | "th" | "of")
+  var marks = List<Text>(), parts = List<Text>()
+  for at, token in tokens {
+    if is_ornament(tokens, at) { continue }
+    if token is "/" | "-" | "." { marks.push(token) } else { parts.push(token) }
+  }
 
   // "4/3-14" and "April 3-14" are ranges.
   is_joined = marks.size == parts.size - 1 and marks.all(mark => mark == marks[0])
@@ -56,6 +57,15 @@ fn is_day(tokens: [Text]) -> Bool {
     [a, b] => is_real(leap_year, a, b) or is_real(leap_year, b, a)
     [a, b, c] => is_real(c, a, b) or is_real(c, b, a) or (a.size == 4 and is_real(a, b, c))
     else => false
+  }
+}
+
+// The extra words in "Friday, 3rd of April", each of which has to be in its place.
+fn is_ornament(tokens: [Text], at: Size) -> Bool {
+  match tokens[at] {
+    "st" | "nd" | "rd" | "th" => at > 0 and is_below(tokens[at - 1], 32)
+    "of" => at > 0 and tokens.get(at + 1) is some(next) and find_name(next, months) is not none
+    else => at == 0 and find_name(tokens[at], weekdays) is not none
   }
 }
 

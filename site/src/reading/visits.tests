@@ -16,6 +16,7 @@ const yeses: List<Str> = ["Yes", "y", "X", "TRUE", "Done.", "Visited", "✓", "�
 const others: List<Str> = [
   "", "-", "?", "No", "N/A", "✗", "0", "90", "2026", "May", "Cancelled", "Yes?", "Y/N", "Not done",
   "4/3?", "13/13", "2/30", "2/29/2026", "0/0", "4/3-4/5", "4/3 25:00", "10:15", "4/3/2026 10",
+  "4/3 of", "of April 3", "April 20-24",
 ]
 
 // Whether, when and who, in the order in which they're believed.
