@@ -54,6 +54,10 @@ fn Site.promised_as(self, role: Role) -> Int { @entries.sum(entry => entry.promi
 // How the survey's count differs from the promises that it can be compared with.
 fn Site.difference(self) -> Int { @surveyed() - @promised_as(:counts) }
 
+fn Site.has_plan_row(self, role: Role) -> Bool {
+  @entries.any(entry => entry.row.is_plan() and entry.role == role)
+}
+
 fn Site.has_unvisited_room(self) -> Bool {
   @entries.any(entry => entry.is_evidence() and entry.row.finding == :unvisited)
 }
@@ -78,6 +82,15 @@ fn Site.outcome(self) -> Step? {
 pub data Share { key step: Step, places: Int }
 
 pub fn Site.shares(self) -> List<Share> {
+  // It has one share in each step that its rows call for, and none in any other.
+  claim every step: Step {
+    result.count(share => share.step == step) == Int(belongs_in(@entries, step))
+  }
+
+  claim every share in result {
+    belongs_in(@entries, share.step) and share.places == places_in(@entries, share.step)
+  }
+
   // Each place that the site gains or loses is in exactly one step.
   claim result.sum(share => share.places) == @entries.sum(entry => entry.change())
   claim every share in result {
@@ -113,9 +126,8 @@ pub fn Site.shares(self) -> List<Share> {
   proof changes_by_role(@entries)
   outcome = @outcome()
   var shares = List<Share>()
-  repeated = @promised_as(:repeat)
-  if repeated > 0 {
-    shares.push(Share { step: :double_counts, places: -repeated })
+  if @has_plan_row(:repeat) {
+    shares.push(Share { step: :double_counts, places: -@promised_as(:repeat) })
   }
 
   if outcome is some(step) and step != :unconfirmed {
@@ -125,11 +137,63 @@ pub fn Site.shares(self) -> List<Share> {
   unseen = @promised_as(:unseen)
   if outcome == :unconfirmed {
     shares.push(Share { step: :unconfirmed, places: @difference() - unseen })
-  } else if unseen > 0 or @has_unvisited_room() {
+  } else if @has_plan_row(:unseen) or @has_unvisited_room() {
     shares.push(Share { step: :unconfirmed, places: -unseen })
   }
 
   shares
+}
+
+// README.md's table, "How a site's step is chosen". It shares no helper with the code above.
+pub spec fn belongs_in(entries: [Entry], step: Step) -> Bool {
+  has_plan_row = any entry in entries { entry.row.finding is :promised(_) }
+  match step {
+    :closures => was_found_closed(entries)
+    :double_counts => has_plan_row_marked(entries, :repeat)
+    :smaller_rooms =>
+      gain(entries) < 0 and was_fully_visited(entries) and not was_found_closed(entries)
+    :unconfirmed => has_plan_row_marked(entries, :unseen) or not was_fully_visited(entries)
+    :larger_rooms => gain(entries) > 0 and has_plan_row
+    :new_sites => gain(entries) > 0 and not has_plan_row
+    :undecided => false
+  }
+}
+
+// The places that a site adds to a step that it belongs in.
+pub spec fn places_in(entries: [Entry], step: Step) -> Int {
+  unconfirmed_shortfall = if was_fully_visited(entries) { 0 } else { min(gain(entries), 0) }
+  match step {
+    :double_counts => -promises_marked(entries, :repeat)
+    :unconfirmed => unconfirmed_shortfall - promises_marked(entries, :unseen)
+    :closures => -promises_marked(entries, :counts)
+    else => gain(entries)
+  }
+}
+
+pub spec fn promises_marked(entries: [Entry], role: Role) -> Int {
+  entries.sum(entry => if entry.role == role and entry.row.finding is :promised(places) {
+    places
+  } else {
+    0
+  })
+}
+
+spec fn gain(entries: [Entry]) -> Int {
+  entries.sum(entry => if entry.role != :repeat and entry.row.finding is :counted(places) {
+    places
+  } else {
+    0
+  }) - promises_marked(entries, :counts)
+}
+
+spec fn has_plan_row_marked(entries: [Entry], role: Role) -> Bool {
+  any entry in entries { entry.role == role and entry.row.finding is :promised(_) }
+}
+
+spec fn was_fully_visited(entries: [Entry]) -> Bool {
+  (any entry in entries {
+    entry.role != :repeat and entry.row.finding is :counted(_) | :closed
+  }) and every entry in entries { entry.role == :repeat or entry.row.finding != :unvisited }
 }
 
 pub spec fn was_found_closed(entries: [Entry]) -> Bool {

@@ -39,6 +39,12 @@ test "an annex that nobody saw doesn't close with the school" {
     == "closures -300, unconfirmed -120"
 }
 
+test "a marked plan row is in its step even if it promises nothing" {
+  expect steps([plan(300), plan(0, role: :unseen), survey(:closed)])
+    == "closures -300, unconfirmed 0"
+  expect steps([plan(300), plan(0, role: :repeat), survey(:counted(300))]) == "double_counts 0"
+}
+
 test "a campus that has lost one room is still open" {
   expect steps([plan(600), survey(:closed), survey(:counted(150))]) == "smaller_rooms -450"
 }
