@@ -32,7 +32,8 @@ const other_words: List<Str> = [
   "id", "type", "code", "number", "no", "contact", "manager", "surveyor", "date", "by", "on",
 ]
 
-pub type Columns { pub readonly positions: Map<Column, Size> }
+// `notes` has every column of notes. A row shows just one, but any of them may deny a visit.
+pub type Columns { pub readonly positions: Map<Column, Size>, pub readonly notes: List<Size> }
 
 // Returns none unless the cells are headings, with a name and a number of places among them. If
 // several could hold the places, `pick` has to say which.
@@ -49,7 +50,7 @@ pub fn Columns.of(headings: [Text], pick: Text?) -> Columns? {
     if not positions.has(column) and not positions.values().has(at) { positions[column] = at }
   }
 
-  if positions.has(:name) { Columns { positions } } else { none }
+  if positions.has(:name) { Columns { positions, notes: find_notes(headings) } } else { none }
 }
 
 // The position of each column that could hold the places, by its heading. Those that share a
@@ -73,6 +74,15 @@ fn find_places(choices: Map<Text, Size>, pick: Text?) -> Size? {
   }
 
   if choices.size == 1 { choices.values()[0] } else { choices.get(try pick) }
+}
+
+fn find_notes(headings: [Text]) -> List<Size> {
+  var found = List<Size>()
+  for at, heading in headings {
+    if is_notes(heading) { found.push(at) }
+  }
+
+  found
 }
 
 fn could_be_places(heading: Str) -> Bool { has_any(heading, heading_words(:places)) }

@@ -61,7 +61,7 @@ pub fn read_visit(places_cell: Str, status_cell: Str, note: Str) -> Verdict {
   if is_no_visit(status) { return Verdict { finding: :unvisited } }
 
   if is_one_of(status, closed_statuses) {
-    if mentions("{places_cell} {note}", no_visit_phrases + hearsay_phrases) {
+    if suggests_hearsay("{places_cell} {note}") {
       return doubted("It says “{status}”, but suggests that nobody saw that")
     }
 
@@ -129,9 +129,15 @@ pub fn Verdict.given_note(self, status_cell: Str, note: Str) -> Verdict {
   can_deny = @finding == :closed or (@finding is :counted(_) and status_cell.is_blank())
   if can_deny and mentions(note, no_visit_phrases) {
     doubted("Its note says that nobody went")
+  } else if @finding == :closed and suggests_hearsay(note) {
+    doubted("It’s marked as closed, but its note suggests that nobody saw that")
   } else {
     self
   }
+}
+
+fn suggests_hearsay(text: Str) -> Bool {
+  mentions(text, no_visit_phrases) or mentions(text, hearsay_phrases)
 }
 
 fn is_plain_no(cell: Str) -> Bool {

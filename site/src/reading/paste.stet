@@ -92,7 +92,8 @@ fn headings_used(source: Source, heading: Line, columns: Columns) -> List<Text> 
   used = columns.positions.filter(
     (column, _) => source == :survey or column is not :status | :visit | :visitor | :visit_note
   )
-  used.values().sorted().map(at => heading.cells[at])
+  other_notes = columns.notes.filter(at => source == :survey and not used.values().has(at))
+  (used.values() + other_notes).sorted().map(at => heading.cells[at])
 }
 
 fn split_lines(text: Str, separator: csv.Separator) -> List<Line> fails Unreadable {
@@ -199,7 +200,7 @@ fn read_finding(cells: [Text], columns: Columns) -> findings.Verdict {
 
   (places, status) = (columns.cell(cells, :places), columns.cell(cells, :status))
   note = columns.cell(cells, :note)
-  verdict = if columns.positions.has(:visit) {
+  var verdict = if columns.positions.has(:visit) {
     findings.read_recorded_visit(places, status, note, columns.cell(cells, :visit))
   } else if columns.positions.has(:visitor) {
     findings.read_visit(places, status, note).given_visitor(columns.cell(cells, :visitor))
@@ -207,5 +208,9 @@ fn read_finding(cells: [Text], columns: Columns) -> findings.Verdict {
     findings.read_visit(places, status, note)
   }
 
-  verdict.given_note(status, columns.cell(cells, :visit_note))
+  for at in columns.notes {
+    if cells.get(at) is some(cell) { verdict = verdict.given_note(status, cell) }
+  }
+
+  verdict
 }

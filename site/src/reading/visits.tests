@@ -166,3 +166,17 @@ test "notes on the visit are read as notes, even beside other notes" {
   expect read_list(:survey, text).rows.map(row => row.finding)
     == [:closed, :counted(40), :unvisited, :unvisited]
 }
+
+test "any column of notes can deny a closure, wherever it stands" {
+  headings: List<Text> = ["Notes", "Visit notes", "Comments"]
+  (denier, denial) = (headings[each(0..3)], each("Not visited", "Neighbor says so"))
+  var notes: List<(Text, Text)> =
+    headings.map(heading => (heading, if heading == denier { "{denial}" } else { "Roof gone" }))
+  if each(false, true) { notes.reverse() }
+  reading = survey(notes + [("Cots", "closed")])
+  expect reading.rows[0].finding == :unvisited
+  expect reading.remarks.map(remark => remark.line) == [2]
+  expect reading.headings.has(denier)
+  expect survey(notes.filter(note => note.0 != denier) + [("Cots", "closed")]).rows[0].finding
+    == :closed
+}
