@@ -38,6 +38,14 @@ pub type Columns { pub readonly positions: Map<Column, Size>, pub readonly notes
 // Returns none unless the cells are headings, with a name and a number of places among them. If
 // several could hold the places, `pick` has to say which.
 pub fn Columns.of(headings: [Text], pick: Text?) -> Columns? {
+  claim if result is some(columns) {
+    columns.positions.get(:places) is some(at) and holds_the_places(headings, pick, at)
+  }
+
+  claim if result is some(columns) {
+    every at, heading in headings { columns.notes.has(at) == is_notes(heading) }
+  }
+
   var positions = Map<Column, Size>()
   positions[:places] = try find_places(places_columns(headings), pick)
   for column in Column.all {
@@ -53,9 +61,19 @@ pub fn Columns.of(headings: [Text], pick: Text?) -> Columns? {
   if positions.has(:name) { Columns { positions, notes: find_notes(headings) } } else { none }
 }
 
+// It's the column that was picked, or else the only one that could hold the places.
+pub spec fn holds_the_places(headings: [Text], pick: Text?, at: Int) -> Bool {
+  choices = places_columns(headings)
+  any label, position in choices { position == at and (label == pick or choices.size == 1) }
+}
+
 // The position of each column that could hold the places, by its heading. Those that share a
 // heading are numbered, so that any of them can be picked.
 pub fn places_columns(headings: [Text]) -> Map<Text, Size> {
+  claim every label, at in result {
+    at < headings.size and could_be_places(headings[at]) and label.starts_with(headings[at])
+  }
+
   var found = Map<Text, Size>()
   for at, heading in headings {
     if not could_be_places(heading) { continue }
@@ -138,6 +156,12 @@ fn holds_something_else(heading: Str, headings: [Text]) -> Bool {
 
 // A column that the list doesn't have, or that the row leaves off, is blank.
 pub fn Columns.cell(self, cells: [Text], column: Column) -> Text {
+  claim if @positions.get(column) is some(at) and at < cells.size {
+    result == cells[at]
+  } else {
+    result == ""
+  }
+
   at = @positions.get(column) else return ""
   cells.get(at) else ""
 }

@@ -47,6 +47,9 @@ pub fn read_places(cell: Str) -> Places? {
 }
 
 pub fn read_promise(places_cell: Str) -> Verdict {
+  claim result.finding == :promised(read_places(places_cell) else 0)
+  claim (result.doubt is none) == (read_places(places_cell) is not none)
+
   if read_places(places_cell) is some(places) { return Verdict { finding: :promised(places) } }
   Verdict { finding: :promised(0), doubt: "{no_number(places_cell)}, so it promises none." }
 }
@@ -55,12 +58,38 @@ fn no_number(cell: Str) -> Text {
   if cell.is_blank() { "It has no number of places" } else { "“{cell}” isn’t a number of places" }
 }
 
+// A count is the number in its cell. A closure needs a status that says so and nothing more, or
+// else no status, and such a word in place of the number or as the note.
+pub spec fn is_borne_out(finding: Finding, places_cell: Str, status_cell: Str, note: Str) -> Bool {
+  match finding {
+    :promised(_) => false
+    :counted(places) => read_places(places_cell) == places
+    :closed if not status_cell.is_blank() => says_closed(status_cell)
+    :closed => says_closed(places_cell) or says_closed(note)
+    :unvisited => true
+  }
+}
+
+spec fn says_closed(cell: Str) -> Bool { is_one_of(cell, closed_statuses) }
+
+// The note says that nobody went, or that the surveyor only heard of it.
+pub spec fn casts_doubt(note: Str) -> Bool {
+  mentions(note, no_visit_phrases) or mentions(note, hearsay_phrases)
+}
+
 pub fn read_visit(places_cell: Str, status_cell: Str, note: Str) -> Verdict {
+  claim is_borne_out(result.finding, places_cell, status_cell, note)
+
+  // A status that says nobody went is believed, whatever the number is.
+  claim if not status_cell.is_blank() and mentions(status_cell, no_visit_phrases) {
+    result.finding == :unvisited
+  }
+
   places = read_places(places_cell)
   status = status_in(places_cell, status_cell, note)
   if is_no_visit(status) { return Verdict { finding: :unvisited } }
 
-  if is_one_of(status, closed_statuses) {
+  if not status.is_empty() and is_one_of(status, closed_statuses) {
     if suggests_hearsay("{places_cell} {note}") {
       return doubted("It says “{status}”, but suggests that nobody saw that")
     }
@@ -107,6 +136,8 @@ pub fn read_recorded_visit(
 
 // For a survey that only says who went. Any name will do, so the cell has to deny the visit.
 pub fn Verdict.given_visitor(self, visitor_cell: Str) -> Verdict {
+  claim result == self or result.finding == :unvisited
+
   if is_plain_no(visitor_cell) {
     return if @finding == :closed {
       doubted("It’s marked as closed, but nobody went")
@@ -125,6 +156,7 @@ pub fn Verdict.given_visitor(self, visitor_cell: Str) -> Verdict {
 // A note can deny a closure, or a number that has no status.
 pub fn Verdict.given_note(self, status_cell: Str, note: Str) -> Verdict {
   claim result == self or result.finding == :unvisited
+  claim if casts_doubt(note) { result.finding != :closed }
 
   can_deny = @finding == :closed or (@finding is :counted(_) and status_cell.is_blank())
   if can_deny and mentions(note, no_visit_phrases) {

@@ -50,3 +50,19 @@ test "a number isn't a count if nobody went" {
   expect read_visit("", "ok", "").doubt
     == "It has no number of places, so it’s read as not visited."
 }
+
+// The claims take these lists as they are, so they're written out again here.
+test "each word for a closure is one, but no word for an open or a waiting site is" {
+  for word in [
+    "Closed", "Permanently closed", "Closed permanently", "Demolished", "Condemned", "Sold",
+    "Destroyed", "Torn down", "Decommissioned",
+  ] {
+    expect [finding("80", word), finding(word, ""), finding("0", "", note: word)] == [:closed; 3]
+    expect finding("80", "OK", note: word) == :counted(80)
+  }
+
+  expect open_statuses.filter(status => finding("80", status) != :counted(80)) == []
+  for word in ["Pending", "Scheduled", "Locked", "Unknown", "TBD", "N/A"] {
+    expect finding("80", word) == :unvisited
+  }
+}

@@ -1,7 +1,7 @@
 // Turns a pasted list into rows. A line is never dropped or second-guessed without a remark.
 import csv
 import unicode
-import ../rules/rows { Row }
+import ../rules/rows { Finding, Row }
 import ./columns { Column, Columns, places_columns }
 import ./findings
 import ./visits { shows_visit }
@@ -173,7 +173,25 @@ fn is_total(line: Line, columns: Columns) -> Bool {
   mentions(name, total_words) and columns.cell(line.cells, :address).is_empty()
 }
 
+// What a line's cells have to say, for its row to have this finding.
+spec fn is_read_from(finding: Finding, source: Source, cells: [Text], columns: Columns) -> Bool {
+  places = columns.cell(cells, :places)
+  if source == :plan {
+    return finding == :promised(findings.read_places(places) else 0)
+  }
+
+  if columns.positions.has(:visit) and not shows_visit(columns.cell(cells, :visit)) {
+    return finding == :unvisited
+  }
+
+  findings.is_borne_out(finding, places, columns.cell(cells, :status), columns.cell(cells, :note))
+    and (finding != :closed
+      or every at in columns.notes { at >= cells.size or not findings.casts_doubt(cells[at]) })
+}
+
 fn read_row(source: Source, line: Line, columns: Columns) -> (Row, Text?) {
+  claim is_read_from(result.0.finding, source, line.cells, columns)
+
   cells = line.cells
   verdict = match source {
     :plan => findings.read_promise(columns.cell(cells, :places))
@@ -197,6 +215,8 @@ fn read_finding(cells: [Text], columns: Columns) -> findings.Verdict {
   claim if columns.positions.has(:visit) and not shows_visit(columns.cell(cells, :visit)) {
     result.finding is not :closed | :counted(_)
   }
+
+  claim is_read_from(result.finding, :survey, cells, columns)
 
   (places, status) = (columns.cell(cells, :places), columns.cell(cells, :status))
   note = columns.cell(cells, :note)
