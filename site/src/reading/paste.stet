@@ -2,7 +2,7 @@
 import csv
 import unicode
 import ../rules/rows { Finding, Row }
-import ./columns { Column, Columns, places_columns }
+import ./columns { Column, Columns, holds_the_places, places_columns }
 import ./findings
 import ./visits { shows_visit }
 import ./words { mentions, words_of }
@@ -39,6 +39,8 @@ pub fn places_choices(text: Str) -> List<Text> {
 
 // If the list has several `places_choices`, it's refused unless `pick` is one of them.
 pub fn read_list(source: Source, text: Str, pick: Text? = none) -> Reading fails Unreadable {
+  claim if succeeds { is_reading_of(result, source, text, pick) }
+
   if text.is_blank() { fail Unreadable { why: "Paste a list here." } }
   separator = csv.guess_separator(text)
   lines = split_lines(text, separator)
@@ -58,7 +60,10 @@ pub fn read_list(source: Source, text: Str, pick: Text? = none) -> Reading fails
   }
 
   var reading = Reading { headings: headings_used(source, heading, columns) }
-  for line in lines[..at] {
+  for done, line in lines[..at] {
+    invariant reading.rows.is_empty() and reading.first_lines.is_empty()
+    invariant every title in lines[..done] { has_remark(reading.remarks, title) }
+
     reading.remark(line, "It’s above the headings, so it’s left out.")
   }
 
@@ -66,13 +71,66 @@ pub fn read_list(source: Source, text: Str, pick: Text? = none) -> Reading fails
     reading.remark(heading, "Several columns could hold the places, and “{used}” is the one used.")
   }
 
-  for line in body { reading.add(source, line, columns, pick) }
+  reading.add_all(source, body, columns, pick)
   if reading.rows.is_empty() {
     fail Unreadable { why: "There are no rows under the headings." }
   }
 
   reading
 }
+
+// The places come from the picked column, and every line but the headings is accounted for.
+spec fn is_reading_of(reading: Reading, source: Source, text: Str, pick: Text?) -> Bool {
+  split_lines(text, csv.guess_separator(text)) returns lines
+    and find_headings(lines) is some(at)
+    and at < lines.size
+    and Columns.of(lines[at].cells, pick) is some(columns)
+    and columns.positions.get(:places) is some(places)
+    and holds_the_places(lines[at].cells, pick, places)
+    and (every line in lines[..at] { has_remark(reading.remarks, line) })
+    and comes_from(reading.rows, source, lines[at + 1..], columns)
+    and accounts_for(reading, source, lines[at + 1..], columns)
+}
+
+// No row is made up.
+spec fn comes_from(rows: [Row], source: Source, lines: [Line], columns: Columns) -> Bool {
+  every row in rows {
+    any line in lines { is_row_of(row, source, line, columns) }
+  }
+}
+
+// Each line becomes a row, unless there's a reason to leave it out, and then it has a remark.
+spec fn accounts_for(reading: Reading, source: Source, lines: [Line], columns: Columns) -> Bool {
+  every at, line in lines {
+    has_row(reading.rows, source, line)
+      or (has_remark(reading.remarks, line)
+        and (is_no_building(line, columns)
+          or (source == :survey and any earlier in 0..at { lines[earlier].cells == line.cells })))
+  }
+}
+
+// It's a total, or has a heading where its number would be.
+spec fn is_no_building(line: Line, columns: Columns) -> Bool {
+  opaque
+
+  is_total(line, columns)
+    or (findings.read_places(columns.cell(line.cells, :places)) is none
+      and any _, at in places_columns(line.cells) { columns.positions.get(:places) == at })
+}
+
+spec fn is_row_of(row: Row, source: Source, line: Line, columns: Columns) -> Bool {
+  row.id == id_of(source, line) and is_read_from(row.finding, source, line.cells, columns)
+}
+
+spec fn has_row(rows: [Row], source: Source, line: Line) -> Bool {
+  any row in rows { row.id == id_of(source, line) }
+}
+
+spec fn has_remark(remarks: [Remark], line: Line) -> Bool {
+  any remark in remarks { remark.line == line.number }
+}
+
+spec fn id_of(source: Source, line: Line) -> [u8] { source.letter + signed_decimal(line.number) }
 
 // A title may come first, and may have words like "site" and "capacity" in it. So the headings are
 // the earliest of the lines that name the most columns.
@@ -98,7 +156,9 @@ fn headings_used(source: Source, heading: Line, columns: Columns) -> List<Text> 
 
 fn split_lines(text: Str, separator: csv.Separator) -> List<Line> fails Unreadable {
   leniency = csv.Leniency { quotes: :allow_bare, trim_around_quotes: true }
-  repaired = csv.repair(text, separator, leniency)
+
+  // A file's lines are counted as the box shows them, where a CR ends one even inside quotes.
+  repaired = csv.repair(text.replace("\r\n", "\n").replace("\r", "\n"), separator, leniency)
   var reader = csv.reader(repaired, separator), lines = List<Line>()
   loop {
     has_row = reader.next() catch error {
@@ -128,7 +188,36 @@ fn Reading.remark(edit self, line: Line, text: Str) {
   @remarks.push(Remark { line: line.number, text })
 }
 
+fn Reading.add_all(edit self, source: Source, lines: [Line], columns: Columns, pick: Text?) {
+  proved require @rows.is_empty() and @first_lines.is_empty()
+  claim (old @remarks).is_prefix_of(@remarks)
+  claim comes_from(@rows, source, lines, columns)
+  claim accounts_for(self, source, lines, columns)
+
+  for at, line in lines {
+    invariant (old @remarks).is_prefix_of(@remarks)
+    invariant comes_from(@rows, source, lines[..at], columns)
+    invariant accounts_for(self, source, lines[..at], columns)
+    invariant every seen, _ in @first_lines {
+      any earlier in 0..at { lines[earlier].cells == seen.1 }
+    }
+
+    @add(source, line, columns, pick)
+  }
+}
+
 fn Reading.add(edit self, source: Source, line: Line, columns: Columns, pick: Text?) {
+  claim (old @rows).is_prefix_of(@rows) and (old @remarks).is_prefix_of(@remarks)
+  claim @rows.size <= (old @rows).size + 1
+  claim every row in @rows[(old @rows).size..] { is_row_of(row, source, line, columns) }
+  claim if @rows.size == (old @rows).size {
+    has_remark(@remarks, line)
+      and (is_no_building(line, columns)
+        or (source == :survey and any seen, _ in old @first_lines { seen.1 == line.cells }))
+  }
+
+  claim every seen, _ in @first_lines { (old @first_lines).has(seen) or seen.1 == line.cells }
+
   if is_total(line, columns) { return @remark(line, "It’s a total, so it’s left out.") }
   has_number = findings.read_places(columns.cell(line.cells, :places)) is not none
   if not has_number and Columns.of(line.cells, pick) == columns {
@@ -175,6 +264,8 @@ fn is_total(line: Line, columns: Columns) -> Bool {
 
 // What a line's cells have to say, for its row to have this finding.
 spec fn is_read_from(finding: Finding, source: Source, cells: [Text], columns: Columns) -> Bool {
+  opaque
+
   places = columns.cell(cells, :places)
   if source == :plan {
     return finding == :promised(findings.read_places(places) else 0)

@@ -81,3 +81,48 @@ test "whatever is pasted, no two rows get the same id" (source: Source, cells: L
   rows = (read_list(source, text) catch _ { return }).rows
   expect Set.of(rows.map(row => row.id)).size == rows.size
 }
+
+// With so few, lines often repeat.
+type Few = Int where 0 <= it < 3
+type Typed = building(Few, Few) | with_long_note(Few) | total | headings | blank | empty_cells
+type Ending = unix | windows | old_mac
+
+// The claims begin once the text is split into lines, so this one begins with the text.
+test "each pasted line is a row or has a remark, under its own number" (
+  source: Source,
+  typed: List<Typed>,
+  is_tabbed: Bool,
+  ending: Ending,
+) {
+  var lines: List<Text> = ["Name,Beds,Cots,Notes", "Grange,7,90,"]
+  var rows: List<(Text, Int)> = [("{source.letter}2", 90)], remarked: List<Int> = [1]
+  for kind in typed {
+    (line, places): (Text, Int?) = match kind {
+      :building(name, cots) => ("Hall {name},7,{cots},", cots)
+      :with_long_note(cots) => ("Gym,7,{cots},\"Wet\nfloor\"", cots)
+      :total => ("Total,7,90,", none)
+      :headings => (lines[0], none)
+      :blank => ("", none)
+      :empty_cells => (", ,,", none)
+    }
+
+    number = lines.sum(earlier => if earlier.has('\n') { 2 } else { 1 }) + 1
+    if places is some(cots) and (source == :plan or not lines.has(line)) {
+      rows.push(("{source.letter}{number}", cots))
+    } else if kind is not :blank | :empty_cells {
+      remarked.push(number)
+    }
+
+    lines.push(line)
+  }
+
+  text = lines.join("\n").replace("\n", ["\n", "\r\n", "\r"][Int(ending)])
+  reading = read_list(source, text.replace(",", if is_tabbed { "\t" } else { "," }), pick: "Cots")
+  expect reading.rows.map(row => (row.id, row.promised() + row.counted())) == rows
+  expect reading.remarks.map(remark => remark.line) == remarked
+}
+
+test "a note of two lines takes up two numbers in an old Mac's file too" {
+  rows = read_list(:plan, "Name,Cots,Notes\rGym,80,\"Wet\rfloor\"\rGrange,90").rows
+  expect rows.map(row => row.id) == ["P2", "P4"]
+}
