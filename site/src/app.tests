@@ -126,3 +126,11 @@ test "saved work that sets an undecided row aside is refused, and the page says 
   tab.store(:local, "county", saved.replace(`"role":"counts"}`, `"role":"repeat"}`))
   expect tab.is_visible("The work saved in this browser can’t be read, so this is the example.")
 }
+
+test "saved work in which two rows share an id is refused" {
+  tab = open_tab("/")
+  tab.click("Tie to one site")
+  saved = tab.stored(:local, "county") else panic("the decision was saved")
+  tab.store(:local, "county", saved.replace(`"id":"S20"`, `"id":"P6"`))
+  expect tab.is_visible("The work saved in this browser can’t be read, so this is the example.")
+}

@@ -4,9 +4,8 @@ import ./chart/bands { lay_out }
 import ./matching/profile { Profile }
 import ./matching/suggestions { suggest }
 import ./project { Lists, Project }
-import ./rules/carry_over { carry_over }
+import ./reading/paste { Unreadable }
 import ./rules/ledger { Ledger, Match }
-import ./rules/rows { Row }
 import ./rules/waterfall
 import ./sample/sample
 
@@ -53,9 +52,6 @@ pub fn undo_all() {
 
 pub fn load_example() { @store.set(sample.example()) }
 
-pub fn replace_lists(new_lists: Lists, new_rows: [Row]) {
-  @store.change(project => project = Project {
-    lists: new_lists,
-    ledger: carry_over(project.ledger, new_rows),
-  })
+pub fn replace_lists(typed: Lists) fails Unreadable {
+  @store.change(project => project.use_lists(typed))
 }

@@ -3,7 +3,7 @@ import ../county
 import ../desk/draft
 import ../project { Lists }
 import ../rules/carry_over { carry_over }
-import ../rules/rows { Row }
+import ../rules/ledger { Ledger }
 import ../sample/sample
 import ../wording { count_of }
 import ./list_field { ListField }
@@ -24,12 +24,14 @@ pub fn open() {
 
 fn close_and_forget() { (@is_open, @begun_from) = (false, none) }
 
-fn readable_rows(lists: Lists) -> List<Row>? {
-  lists.rows() catch _ { return none }
+// Returns none while a list can't be read.
+fn ledger_for(lists: Lists, earlier: Ledger) -> Ledger? {
+  rows = lists.rows() catch _ { return none }
+  carry_over(earlier, rows)
 }
 
 fn apply() {
-  county.replace_lists(@typed.without_stale_picks(), readable_rows(@typed) else return)
+  county.replace_lists(@typed) catch _ { return }
   close_and_forget()
 }
 
@@ -42,7 +44,7 @@ pub view ListsDialog() {
 }
 
 view Form() {
-  live rows = readable_rows(@typed)
+  live edited = ledger_for(@typed, county.ledger)
 
   <form on.submit={apply()}>
     <h2>"The two lists"</h2>
@@ -56,9 +58,11 @@ view Form() {
       <ListField source={:plan} text={edit @typed.plan} pick={edit @typed.plan_pick}/>
       <ListField source={:survey} text={edit @typed.survey} pick={edit @typed.survey_pick}/>
     </div>
-    if @rows is some(rows) and not county.sites.is_empty() { <Consequence rows={rows}/> }
+    if @edited is some(edited) and not county.sites.is_empty() {
+      <Consequence kept={edited.sites().size}/>
+    }
     <footer>
-      <button class="primary" disabled={@rows is none}>"Use these lists"</button>
+      <button class="primary" disabled={@edited is none}>"Use these lists"</button>
       <button type="button" class="ghost" on.click={close_and_forget()}>"Cancel"</button>
       if @typed.plan.is_blank() and @typed.survey.is_blank() {
         <button type="button" class="ghost" on.click={@typed = sample.lists}>
@@ -69,12 +73,11 @@ view Form() {
   </form>
 }
 
-view Consequence(rows: [Row]) {
-  live kept = carry_over(county.ledger, rows).sites().size
-  live lost = county.sites.size - @kept
+view Consequence(kept: Int) {
+  live lost = county.sites.size - kept
 
   <p class="consequence" class.warning={@lost > 0}>
-    "This keeps {@kept} of the {count_of(county.sites.size, "decision")} made so far."
+    "This keeps {kept} of the {count_of(county.sites.size, "decision")} made so far."
     if @lost > 0 {
       " A decision is dropped when any of its rows has changed or gone."
     }

@@ -1,7 +1,7 @@
 // Turns a pasted list into rows. A line is never dropped or second-guessed without a remark.
 import csv
 import unicode
-import ../rules/rows { Finding, Row }
+import ../rules/rows { Finding, Row, have_distinct_ids }
 import ./columns { Column, Columns, holds_the_places, places_columns }
 import ./findings
 import ./visits { shows_visit }
@@ -30,6 +30,25 @@ pub data Unreadable { why: Text }
 
 type Line { number: Int, cells: List<Text> }
 
+// The ids rely on this. The CSV reader claims nothing about its line numbers, so it's a guard.
+type Lines = List<Line> where are_in_order(it)
+
+fn are_in_order(lines: [Line]) -> Bool {
+  claim result == every later in 0..lines.size {
+    every earlier in 0..later { lines[earlier].number < lines[later].number }
+  }
+
+  for at in 1..lines.size {
+    invariant every later in 0..min(at, lines.size) {
+      every earlier in 0..later { lines[earlier].number < lines[later].number }
+    }
+
+    if lines[at - 1].number >= lines[at].number { return false }
+  }
+
+  true
+}
+
 // The columns of a list that could hold its places.
 pub fn places_choices(text: Str) -> List<Text> {
   lines = split_lines(text, csv.guess_separator(text)) catch _ { return [] }
@@ -40,6 +59,12 @@ pub fn places_choices(text: Str) -> List<Text> {
 // If the list has several `places_choices`, it's refused unless `pick` is one of them.
 pub fn read_list(source: Source, text: Str, pick: Text? = none) -> Reading fails Unreadable {
   claim if succeeds { is_reading_of(result, source, text, pick) }
+
+  // No line becomes two rows, and no id could be one of the other list's.
+  claim if succeeds { have_distinct_ids(result.rows) }
+  claim if succeeds {
+    every row in result.rows { row.id.starts_with(source.letter) }
+  }
 
   if text.is_blank() { fail Unreadable { why: "Paste a list here." } }
   separator = csv.guess_separator(text)
@@ -154,7 +179,7 @@ fn headings_used(source: Source, heading: Line, columns: Columns) -> List<Text> 
   (used.values() + other_notes).sorted().map(at => heading.cells[at])
 }
 
-fn split_lines(text: Str, separator: csv.Separator) -> List<Line> fails Unreadable {
+fn split_lines(text: Str, separator: csv.Separator) -> Lines fails Unreadable {
   leniency = csv.Leniency { quotes: :allow_bare, trim_around_quotes: true }
 
   // A file's lines are counted as the box shows them, where a CR ends one even inside quotes.
@@ -189,17 +214,21 @@ fn Reading.remark(edit self, line: Line, text: Str) {
 }
 
 fn Reading.add_all(edit self, source: Source, lines: [Line], columns: Columns, pick: Text?) {
-  proved require @rows.is_empty() and @first_lines.is_empty()
+  proved require are_in_order(lines) and @rows.is_empty() and @first_lines.is_empty()
   claim (old @remarks).is_prefix_of(@remarks)
-  claim comes_from(@rows, source, lines, columns)
+  claim comes_from(@rows, source, lines, columns) and have_distinct_ids(@rows)
   claim accounts_for(self, source, lines, columns)
 
   for at, line in lines {
     invariant (old @remarks).is_prefix_of(@remarks)
-    invariant comes_from(@rows, source, lines[..at], columns)
+    invariant comes_from(@rows, source, lines[..at], columns) and have_distinct_ids(@rows)
     invariant accounts_for(self, source, lines[..at], columns)
     invariant every seen, _ in @first_lines {
       any earlier in 0..at { lines[earlier].cells == seen.1 }
+    }
+
+    prove every earlier in lines[..at] { id_of(source, earlier) != id_of(source, line) } by {
+      distinct_ints_print_differently(earlier.number, line.number)
     }
 
     @add(source, line, columns, pick)

@@ -1,9 +1,11 @@
 // Surveyors go back, and lists get corrected. That mustn't cost the planner her other decisions.
 import ./ledger { Ledger, Match }
-import ./rows { Row }
+import ./rows { Row, have_distinct_ids }
 
 // Starts a ledger for new lists, and remakes each site whose rows are all still there, unchanged.
 pub fn carry_over(earlier: Ledger, rows: [Row]) -> Ledger {
+  proved require have_distinct_ids(rows)
+
   var ledger = Ledger(rows)
   var unclaimed = rows.reversed().group_by(row => wording(row))
   for site in earlier.sites().reversed() {

@@ -1,7 +1,7 @@
 // Both lists, and what has been decided about each row. A row is kept just once, with the number of
 // its site, so there's no way to write down a row that counts at two sites.
 import json { Json }
-import ./rows { Row }
+import ./rows { Row, have_distinct_ids }
 import ./sites { Entry, Role, Site }
 
 // The ids of the rows to tie to one site, with the part that each would play.
@@ -19,16 +19,25 @@ pub type Ledger { pub readonly entries: List<Entry>, next_site: Int }
   }
   // No row is left out of a total until someone has decided that.
   claim every entry in @entries { entry.site is not none or entry.role == :counts }
+  // A decision names its rows by id, so no two rows share one.
+  claim every later, entry in @entries {
+    every earlier in 0..later { @entries[earlier].row.id != entry.row.id }
+  }
 
 pub Ledger is Json
 
 pub fn Ledger.new(rows: [Row]) -> Ledger {
+  proved require have_distinct_ids(rows)
   claim result.entries == rows.map(row => Entry { row })
 
   Ledger { entries: rows.map(row => Entry { row }), next_site: 1 }
 }
 
-pub fn Ledger.rows(self) -> List<Row> { @entries.map(entry => entry.row) }
+pub fn Ledger.rows(self) -> List<Row> {
+  claim have_distinct_ids(result)
+
+  @entries.map(entry => entry.row)
+}
 
 // The plan's own total, double counts and all, since that's what the county promised.
 pub fn Ledger.promised(self) -> Int { @entries.sum(entry => entry.row.promised()) }

@@ -20,6 +20,8 @@ pub data Row {
 
 pub Row is Json
 
+pub spec fn have_distinct_ids(rows: [Row]) -> Bool { rows.all_distinct(row => row.id) }
+
 pub fn Row.is_plan(self) -> Bool { @finding is :promised(_) }
 
 pub fn Row.was_visited(self) -> Bool { @finding is :counted(_) | :closed }
