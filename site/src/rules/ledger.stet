@@ -20,6 +20,7 @@ pub type Ledger { pub readonly entries: List<Entry>, next_site: Int }
   // No row is left out of a total until someone has decided that.
   claim every entry in @entries { entry.site is not none or entry.role == :counts }
   // A decision names its rows by id, so no two rows share one.
+  // allow(slow-guard): at 1,200 rows, comparing every pair adds no time that could be measured.
   claim every later, entry in @entries {
     every earlier in 0..later { @entries[earlier].row.id != entry.row.id }
   }
@@ -55,6 +56,17 @@ fn tied(entry: Entry, chosen: Match, site: Int) -> Entry {
 }
 
 pub fn Ledger.refusal(self, chosen: Match) -> Refusal? {
+  // A match is taken if it has rows, none is decided, and each has a row of its list that counts.
+  claim (result is none)
+    == ((any entry in @entries { chosen.has(entry.row.id) }) and every entry in @entries {
+      if chosen.has(entry.row.id) {
+        entry.site is none and any other in @entries {
+          chosen.get(other.row.id) is some(:counts | :unseen)
+            and other.row.is_plan() == entry.row.is_plan()
+        }
+      }
+    })
+
   entries = @entries.filter(entry => chosen.has(entry.row.id))
   if entries.is_empty() { return :no_rows }
   if entries.any(entry => entry.site is not none) { return :already_decided }
@@ -109,8 +121,22 @@ pub fn Ledger.undo(edit self, site: Int) {
     @entries.map(entry => if entry.site == site { Entry { row: entry.row } } else { entry })
 }
 
+pub spec fn Ledger.tied_to(self, site: Int) -> [Entry] {
+  @entries.filter(entry => entry.site == site)
+}
+
 // The decided sites, with the latest first.
 pub fn Ledger.sites(self) -> List<Site> {
+  claim every site in result {
+    not site.entries.is_empty() and site.entries == @tied_to(site.id)
+  }
+
+  claim every entry in @entries {
+    entry.site is none or any site in result { entry.site == site.id }
+  }
+
+  claim result.all_distinct(site => site.id)
+
   var sites = List<Site>()
   for site, entries in @entries.group_by(entry => entry.site) {
     if site is some(id) { sites.push(Site { id, entries }) }
