@@ -103,6 +103,10 @@ pub fn Site.shares(self) -> List<Share> {
   claim result.sum(share => if share.step == :double_counts { share.places } else { 0 })
     == -@entries.sum(entry => entry.promised_as(:repeat))
 
+  // The places of a building that's marked as not visited are all unconfirmed.
+  claim result.sum(share => if share.step == :unconfirmed { share.places } else { 0 })
+    <= -promises_marked(@entries, :unseen)
+
   // A site is closed only if a surveyor found it closed, in every room that the survey lists.
   claim every share in result { share.step != :closures or was_found_closed(@entries) }
 
@@ -146,6 +150,8 @@ pub fn Site.shares(self) -> List<Share> {
 
 // README.md's table, "How a site's step is chosen". It shares no helper with the code above.
 pub spec fn belongs_in(entries: [Entry], step: Step) -> Bool {
+  opaque
+
   has_plan_row = any entry in entries { entry.row.finding is :promised(_) }
   match step {
     :closures => was_found_closed(entries)
@@ -161,6 +167,8 @@ pub spec fn belongs_in(entries: [Entry], step: Step) -> Bool {
 
 // The places that a site adds to a step that it belongs in.
 pub spec fn places_in(entries: [Entry], step: Step) -> Int {
+  opaque
+
   unconfirmed_shortfall = if was_fully_visited(entries) { 0 } else { min(gain(entries), 0) }
   match step {
     :double_counts => -promises_marked(entries, :repeat)
