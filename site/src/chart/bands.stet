@@ -49,6 +49,12 @@ pub fn Band.name_of(self, piece: Piece) -> Text {
 }
 
 pub fn lay_out(ledger: Ledger, bars: [Bar], suggestions: [Suggestion]) -> List<Band> {
+  // The bands, which are drawn and downloaded, are the two totals and each bar between them.
+  claim result.size == bars.size + 2
+  claim is_total(result[0], :promised, ledger.entries.sum(entry => entry.row.promised()))
+  claim every i, bar in bars { shows(result[i + 1], bar) }
+  claim is_total(result[bars.size + 1], :surveyed, ledger.entries.sum(entry => entry.surveyed()))
+
   plan = ledger.entries.filter(entry => entry.row.is_plan())
   survey = ledger.entries.filter(entry => not entry.row.is_plan())
   var bands: List<Band> = [
@@ -84,6 +90,20 @@ pub fn lay_out(ledger: Ledger, bars: [Bar], suggestions: [Suggestion]) -> List<B
   bands
 }
 
+spec fn is_total(band: Band, subject: Subject, places: Int) -> Bool {
+  band.subject == subject and band.from == 0 and band.to == places
+}
+
+spec fn shows(band: Band, bar: Bar) -> Bool {
+  band.subject == :step(bar.step)
+    and band.from == bar.from
+    and band.to == bar.to
+    and band.pieces.size == bar.parts.size
+    and every i, piece in band.pieces {
+      piece.to - piece.from == bar.parts[i].places and piece.entries == bar.parts[i].entries
+    }
+}
+
 // The decided rows come first, so that a total fills in from the left as the work goes on.
 fn row_pieces(entries: [Entry]) -> List<Piece> {
   var sizes = List<(Int, List<Entry>)>()
@@ -95,6 +115,11 @@ fn row_pieces(entries: [Entry]) -> List<Piece> {
 }
 
 fn end_to_end(start: Int, sizes: [(Int, List<Entry>)]) -> List<Piece> {
+  claim result.size == sizes.size
+  claim every i, piece in result {
+    piece.to - piece.from == sizes[i].0 and piece.entries == sizes[i].1
+  }
+
   var pieces = List<Piece>(), from = start
   for (places, entries) in sizes {
     pieces.push(Piece { id: entries[0].row.id, from, to: from + places, entries })
