@@ -34,6 +34,11 @@ pub fn Ledger.new(rows: [Row]) -> Ledger {
   Ledger { entries: rows.map(row => Entry { row }), next_site: 1 }
 }
 
+// A ledger for edited lists, in which the sites keep their numbers.
+pub fn Ledger.with_entries(self, take entries: List<Entry>) -> Ledger {
+  Ledger { entries, next_site: @next_site }
+}
+
 pub fn Ledger.rows(self) -> List<Row> {
   claim have_distinct_ids(result)
 
