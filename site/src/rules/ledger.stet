@@ -36,6 +36,17 @@ pub fn Ledger.new(rows: [Row]) -> Ledger {
 
 // A ledger for edited lists, in which the sites keep their numbers.
 pub fn Ledger.with_entries(self, take entries: List<Entry>) -> Ledger {
+  proved require entries.all_distinct(entry => entry.row.id)
+  proved require every entry in entries {
+    if entry.site is none {
+      entry.role == :counts
+    } else {
+      any before in @entries { before.site == entry.site }
+    }
+  }
+
+  claim result.entries == entries
+
   Ledger { entries, next_site: @next_site }
 }
 
