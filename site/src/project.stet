@@ -17,14 +17,31 @@ pub data Lists {
 pub Lists is Json
 
 pub fn Lists.rows(self) -> List<Row> fails Unreadable {
-  claim if succeeds { have_distinct_ids(result) }
+  claim if succeeds { have_distinct_ids(result) and are_read_from(result, self) }
 
   read_list(:plan, @plan, pick: @plan_pick).rows
     + read_list(:survey, @survey, pick: @survey_pick).rows
 }
 
+// Each list is read as what it is, and with its own pick.
+spec fn are_read_from(rows: [Row], lists: Lists) -> Bool {
+  read_list(:plan, lists.plan, pick: lists.plan_pick) returns plan
+    and read_list(:survey, lists.survey, pick: lists.survey_pick) returns survey
+    and rows == plan.rows + survey.rows
+}
+
 // A pick lasts only as long as its heading does.
 pub fn Lists.without_stale_picks(self) -> Lists {
+  claim result.county == @county and result.plan == @plan and result.survey == @survey
+  claim result.plan_pick
+    == if @plan_pick is some(pick) and places_choices(@plan).has(pick) { @plan_pick } else { none }
+  claim result.survey_pick
+    == if @survey_pick is some(pick) and places_choices(@survey).has(pick) {
+      @survey_pick
+    } else {
+      none
+    }
+
   Lists {
     ..self,
     plan_pick: places_choices(@plan).first_where(choice => choice == @plan_pick),
@@ -36,6 +53,16 @@ pub data Project { lists: Lists, ledger: Ledger }
 pub Project is Json
 
 pub fn Project.use_lists(edit self, typed: Lists) fails Unreadable {
+  // The rows that are charted are just those that are read from the lists that are saved.
+  claim if succeeds {
+    are_read_from(@ledger.entries.map(entry => entry.row), @lists)
+  }
+
+  claim if succeeds { @lists == typed.without_stale_picks() }
+  claim if succeeds {
+    @lists.rows() returns rows and @ledger == carry_over(old @ledger, rows)
+  }
+
   claim if fails { identical(self, old self) }
 
   lists = typed.without_stale_picks()
