@@ -1,5 +1,5 @@
 import test_tabs { BrowserTab, becomes_true, css, in_row, open_tab }
-import ../helpers { figures, rows_on_desk }
+import ../helpers { figures, paste_lists, rows_on_desk }
 
 with test_tabs
 
@@ -64,4 +64,16 @@ test "each site's small bar is in proportion to the largest" {
   armory = tab.bounding_box(in_row("National Guard Armory", css(".places span")))
   school = tab.bounding_box(in_row("Pelican Point Elementary School", css(".places span")))
   expect (school.width / armory.width * 500.0).round() == 350.0
+}
+
+test "a repeat and an unseen annex are behind their steps even if they promise nothing" {
+  tab = open_tab("/")
+  plan = "Name,Cots\nElm High,300\nElm High,TBD\nElm High Annex,TBD"
+  paste_lists(tab, plan, "Name,Cots\nElm HS,closed")
+  tab.click("Tie to one site")
+  expect figures(tab) == "300 −300 0 0 0 0 0 0 0"
+  select(tab, "unconfirmed")
+  expect tab.texts(css(".site")) == ["Elm High Annex"]
+  expect tab.texts(css(".tone-double_counts .note"))
+    == ["The plan lists 1 site more than once. One is Elm High."]
 }

@@ -68,3 +68,16 @@ test "a half-arranged match isn't applied to lists that another tab has pasted" 
   paste_lists(second, plan, survey)
   expect rows_on_desk(first) == "P2 S2"
 }
+
+test "an edit keeps what another tab decides while it's being typed" {
+  first = open_tab("/")
+  paste_lists(first, plan, survey)
+  first.click("Edit the lists")
+  first.type("The county plan", plan.replace("\nElm", "\nArmory,9 Fort St,70\nElm"))
+  second = open_tab("/")
+  second.click("Tie to one site")
+  expect first.has_text(css(".consequence"), "This keeps 1 of the 1 decision")
+  first.click("Use these lists")
+  expect figures(second) == "760 0 0 −290 0 0 0 −160 310"
+  expect decided_sites(second) == ["Elm High School"]
+}

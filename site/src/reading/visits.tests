@@ -180,3 +180,17 @@ test "any column of notes can deny a closure, wherever it stands" {
   expect survey(notes.filter(note => note.0 != denier) + [("Cots", "closed")]).rows[0].finding
     == :closed
 }
+
+test "a closure isn't one if the column of who went says that nobody did" {
+  reading = survey([("Cots", "closed"), ("Visited by", each("None", "No", "Not visited"))])
+  expect reading.rows[0].finding == :unvisited
+  expect reading.remarks.map(remark => remark.text)
+    == ["It’s marked as closed, but nobody went, so it’s read as not visited."]
+}
+
+test "a column of times needs a date too, and gives way to a column of days" {
+  expect was_visited("4/3/2026 10:15 -0500", "Visit timestamp")
+  expect not was_visited(each("", "10:15", "pm"), "Visit timestamp")
+  reading = survey([("Cots", "90"), ("Time visited", "10:15"), ("Date visited", "4/3")])
+  expect reading.rows[0].finding == :counted(90)
+}
