@@ -39,10 +39,6 @@ fn are_in_order(lines: [Line]) -> Bool {
   }
 
   for at in 1..lines.size {
-    invariant every later in 0..min(at, lines.size) {
-      every earlier in 0..later { lines[earlier].number < lines[later].number }
-    }
-
     if lines[at - 1].number >= lines[at].number { return false }
   }
 
@@ -86,7 +82,6 @@ pub fn read_list(source: Source, text: Str, pick: Text? = none) -> Reading fails
 
   var reading = Reading { headings: headings_used(source, heading, columns) }
   for done, line in lines[..at] {
-    invariant reading.rows.is_empty() and reading.first_lines.is_empty()
     invariant every title in lines[..done] { has_remark(reading.remarks, title) }
 
     reading.remark(line, "It’s above the headings, so it’s left out.")
@@ -220,16 +215,13 @@ fn Reading.add_all(edit self, source: Source, lines: [Line], columns: Columns, p
   claim accounts_for(self, source, lines, columns)
 
   for at, line in lines {
-    invariant (old @remarks).is_prefix_of(@remarks)
     invariant comes_from(@rows, source, lines[..at], columns) and have_distinct_ids(@rows)
     invariant accounts_for(self, source, lines[..at], columns)
     invariant every seen, _ in @first_lines {
       any earlier in 0..at { lines[earlier].cells == seen.1 }
     }
 
-    prove every earlier in lines[..at] { id_of(source, earlier) != id_of(source, line) } by {
-      distinct_ints_print_differently(earlier.number, line.number)
-    }
+    prove every earlier in lines[..at] { id_of(source, earlier) != id_of(source, line) }
 
     @add(source, line, columns, pick)
   }

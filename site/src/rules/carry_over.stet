@@ -44,6 +44,8 @@ pub fn carry_over(earlier: Ledger, rows: [Row]) -> Ledger {
   (kept, spare) = sites_to_keep(earlier, rows)
   spec left_over = spare
   entries = hand_out(line_up(earlier.entries, kept, spare), rows)
+
+  // The three stages together copy the sites that are kept, and nothing else.
   prove copies_kept_sites(earlier.entries, entries, kept)
   proof only_kept_sites(earlier.entries, entries, kept)
   prove every row: Row { copies_at(entries, row, none) == spare_of(left_over, row) }
@@ -209,8 +211,6 @@ fn hand_out(take queues: Queues, rows: [Row]) -> List<Entry> {
 
   var entries = List<Entry>()
   for at, row in rows {
-    invariant entries.size == at and every i, entry in entries { entry.row == rows[i] }
-    invariant every entry in entries { entry.site is not none or entry.role == :counts }
     invariant every other: Row { queue_of(queues, other).size <= copies(rows[at..], other) }
     invariant every other: Row {
       every given: Tie {

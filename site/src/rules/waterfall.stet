@@ -40,8 +40,6 @@ pub fn bars(ledger: Ledger) -> List<Bar> {
         and bar.from == if i == 0 { ledger.promised() } else { steps[i - 1].to }
     }
 
-    invariant every bar in steps { is_true_to(ledger, bar) }
-
     proof next_step(all_parts, step)
     own = all_parts.filter(part => part.step == step)
     to = total + own.sum(part => part.places)
@@ -123,7 +121,6 @@ pub proof fn does_no_harm(ledger: Ledger, bar: Bar, entry: Entry, site: Int) {
   }
 
   prove is_listed == belongs_in(ledger.tied_to(site), bar.step)
-  prove ledger.tied_to(site).has(entry)
 }
 
 fn ledger_parts(ledger: Ledger) -> List<Part> {

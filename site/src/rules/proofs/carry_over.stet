@@ -58,10 +58,6 @@ proof fn enough_of_each(entries: [Entry], spare: Spare) {
   require every entry in entries { spare_of(spare, entry.row) >= needs(entries, entry.row) }
   claim every row: Row {
     needs(entries, row) == 0 or spare_of(spare, row) >= needs(entries, row)
-  } by {
-    prove every entry in entries {
-      if reads_like(entry.row, row) { needs(entries, entry.row) == needs(entries, row) }
-    }
   }
 }
 
@@ -106,11 +102,6 @@ proof fn unchanged_sites_fit(entries: [Entry], rows: [Row], kept: Set<Int>, spar
         and not kept.has(site)
         and is_still_there(entry.row, entries, rows) {
       spare_of(spare, entry.row) >= copies_at(entries, entry.row, site)
-    }
-  } by {
-    prove if entry.site is some(own) and not kept.has(own) {
-      copies_kept(entries, entry.row, kept) + copies_at(entries, entry.row, own)
-        <= needs(entries, entry.row)
     }
   }
 }

@@ -88,15 +88,7 @@ proof fn own_parts_are_true(ledger: Ledger, parts: [Part], sorted: [Part], bar: 
   prove places_at(sorted, bar.step) == places_at(parts, bar.step)
   prove every entry in ledger.entries {
     bar.parts.count(part => part.entries.has(entry)) == times_listed(parts, entry, bar.step)
-  } by {
-    listed_in_step(sorted, entry, bar.step)
-    prove times_listed(sorted, entry, bar.step) == times_listed(parts, entry, bar.step)
   }
-}
-
-proof fn listed_in_step(parts: [Part], entry: Entry, step: Step) {
-  claim parts.filter(part => part.step == step).count(part => part.entries.has(entry))
-    == times_listed(parts, entry, step)
 }
 
 proof fn next_step(parts: [Part], step: Step) {
