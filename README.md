@@ -36,8 +36,11 @@ The brief left these open:
 
 - Larger rooms have a step of their own, so that gains don't hide losses.
 - The promised total keeps its double counts, since that's what the county promised. The surveyed total drops when a room is marked as surveyed twice. Until then, the chart says how many of its places look like repeats.
+- A plan row that's marked as a repeat or as not visited is listed behind that step, even if it promises nothing.
 - A survey line that's repeated word for word counts once from the start.
 - A status has to say plainly that a building is closed. "Closed?", "road closed" and anything else that's unclear are read as not visited, with a note under the chart. Only English words are known.
+- Any column of notes, comments or remarks can set a closure aside, by saying that nobody went or by sounding like hearsay. A row shows only one of them.
+- After an edit, rows that read the same are paired with the old ones in order. If too few are left for all of their sites, the older sites get them.
 
 ## Which column holds the places
 
@@ -60,17 +63,41 @@ It opens with the figures and the decisions that it had, since the lists are rea
 
 ## The rules, and how they're checked
 
-The proofs are in site/src/rules and site/src/reading. They cover any rows and any decisions, for calls that return.
+The claims are in site/src/rules, site/src/reading, chart/bands.stet and project.stet. They cover any lists and any decisions, for calls that return. No claim covers a view, or county.stet, which hands the saved work to these rules.
 
-**The steps add up exactly to the gap.** Proved: they start at the promised total, each begins where the last ended, and they end at the surveyed total. Each is the sum of the sites or rows listed behind it. Undecided rows are in no step but their own, which has no decided ones. That the page draws and downloads these numbers is only tested, and so is the choice between larger rooms and new sites.
+**The steps add up exactly to the gap.**
+- Proved: they start at the promised total, each begins where the last ended, and they end at the surveyed total. Each is the sum of what's listed behind it. A site is behind each of its steps exactly once, with all of its rows and its own share, and is behind no other. An undecided row is behind Undecided exactly once, and nowhere else. The bands that the page is given to draw have those same figures and rows.
+- Only tested: drawing and downloading them, the headline and the annotations, and the rows listed behind the two totals.
 
-**No room counts twice.** A row is stored once, with one site or none. Proved: a decision never takes a row from another site, a survey row that's marked as a repeat adds nothing, and a site's double count is exactly its plan rows that are so marked. Whether two rows are the same room is the planner's call. Spotting them for her, even when one is already decided, is guesswork that's only tested.
+**A site's steps follow from its rows.**
+- Proved: the whole table above, with each step's places. A site is in a step when the table says so, and only then.
+- Only tested: that the desk's preview is the site that confirming makes.
 
-**A building nobody visited is unconfirmed, and never closed.** Proved: a site is a closure only if it has a survey row that says closed, and so do all its others but for repeats. A site with no visit is unconfirmed, apart from its double counts. One with an unvisited room is unconfirmed, and is neither closed nor smaller. A closure is never more than the site's promise, less its plan rows that are marked as repeats or as not visited. Once a visit cell is judged not to show a visit, its row is read as neither a closure nor a count. Finding that column, judging its cell, and reading "closed" or "not visited" from pasted text are only tested, and nothing stops the planner from tying a building to the wrong survey row.
+**No room counts twice.**
+- Proved: no two rows share an id, and a row has one site or none. A decision never takes a row from another site. It's refused only if it has no rows, one of them is already decided, or a repeat has nothing to repeat. A survey row that's marked as a repeat adds nothing, and Double counts are exactly the places of the plan rows that are so marked.
+- Checked as the page runs: that a list's line numbers rise, which the proof about ids relies on. Saved work is refused if two rows share an id, an undecided row has a mark, or a site has a number that's yet to be given out.
+- Only tested: that a survey line that's repeated word for word counts once. Whether two other rows are the same room is the planner's call, and spotting them for her is guesswork that's only tested.
 
-**Undoing one match leaves the others alone.** Proved: that site's rows become undecided, and every other row keeps its site and its marks. That each button undoes the right site is only tested, as is carrying decisions over to edited lists.
+**A building nobody visited is unconfirmed, and never closed.**
+- Proved of the chart: a site is a closure just when it has a survey row that says closed, and so do all its others but for repeats. A site with no visit is unconfirmed, apart from its double counts. One with an unvisited room that isn't marked as a repeat is unconfirmed, and is neither closed nor smaller. All the places of a plan row that's marked as not visited are in Unconfirmed.
+- Proved of reading: a row is closed only if its whole status is a word for a closure, or it has no status and its number or its note is such a word. It isn't if any column of notes has a known phrase for no visit or for hearsay. Once a visit cell is judged not to show a visit, its row is not visited.
+- Only tested: finding those columns, the lists of words and matching a cell against them, judging a visit cell, a lone who column, and that a plain closure or count is taken at its word. Nothing stops the planner from tying a building to the wrong survey row.
 
-**The totals come from the picked column.** Proved: of several columns that could hold the places, none is chosen but the one that was picked. Finding those columns, reading the numbers from the chosen one, and keeping the pick are only tested.
+**Undoing one match leaves the others alone.**
+- Proved: that site's rows become undecided, and every other row keeps its site and its marks.
+- Only tested: that each button undoes the right site.
+
+**Editing the lists keeps the decisions whose rows are unchanged.**
+- Proved: a site keeps its rows and their marks if none of them has changed or gone, and nor has any row that reads the same as one of them. Otherwise it's dropped only if the rows that are left undecided couldn't make it again. No site is kept in part, and no other is made.
+- Only tested: which of several rows that read the same a site gets, which site wins when they're too few, and the dialog's count of what will be kept.
+
+**The totals come from the picked column.**
+- Proved: when she uses her lists, the rows that are charted are just those that are read from them. A plan row promises the number in the picked column, or nothing if that's no number, and a survey row that's counted has the number in that column. No pick is needed if only one column could hold the places. A pick is saved as long as its heading is among the choices.
+- Only tested: finding those choices, reading a cell as a number, and the buttons that pick one. Work that an earlier version saved isn't covered until it's edited.
+
+**No line is lost in silence.**
+- Proved: but for the headings and blank lines, each line becomes exactly one row or has a note, and no row is made up. A line is left out only if it's above the headings, is taken for a total or for headings, or repeats an earlier line of the survey.
+- Only tested: splitting the text into lines and cells, telling headings and totals from buildings, a row's name, room, address and note, that a good list isn't refused, what the notes say, and that the page shows them.
 
 **A bar looks as long as its figure says.** This is only tested. Blocks that are too thin to tell apart merge, and a script checks in screenshots that the bars show their color from end to end, for counties of up to 900 buildings. Page tests check that no figure or label touches another or is cut off, in windows from 320 to 1,400 wide.
 
@@ -80,7 +107,7 @@ The page tests read back the figures, the notes and the rows, and measure the ba
 
 | In site/src | |
 |-|-|
-| rules/ | Rows, sites, the ledger of decisions, and the chart's sums |
+| rules/ | Rows, sites, the ledger of decisions, and the chart's sums. The longer lemmas are in rules/proofs/ |
 | reading/ | From pasted text to rows |
 | matching/ | Suggestions, from names, addresses, rooms and notes about old names |
 | chart/, desk/, lists/ | The chart, the matching desk and the dialog for pasting |
