@@ -1,5 +1,7 @@
 import test_tabs { css, open_tab }
-import ../helpers { decided_sites, figures, opening_figures, preview, bring_up, rows_on_desk }
+import ../helpers {
+  decided_sites, figures, opening_figures, paste_lists, preview, bring_up, rows_on_desk,
+}
 
 with test_tabs
 
@@ -94,4 +96,16 @@ test "a building that she marked as not visited stays so, through the list and a
   tab.click("Tie to one site")
   tab.click("Reopen it and combine")
   expect preview(tab) == ["Smaller rooms −300", "Unconfirmed −750"]
+}
+
+test "a room that she marked as surveyed twice stays so through a reopening" {
+  tab = open_tab("/")
+  paste_lists(
+    tab,
+    "Name,Cots\nElm High,600",
+    "Name,Room,Cots\nElm HS,Gym,300\nElm HS,Sports hall,310\nElm HS,Cafeteria,100",
+  )
+  tab.type("How S3 counts", "Surveyed twice")
+  for button in ["Take S4 out", "Tie to one site", "Reopen it and combine"] { tab.click(button) }
+  expect preview(tab) == ["Smaller rooms −200"]
 }
