@@ -109,3 +109,25 @@ test "a room that she marked as surveyed twice stays so through a reopening" {
   for button in ["Take S4 out", "Tie to one site", "Reopen it and combine"] { tab.click(button) }
   expect preview(tab) == ["Smaller rooms −200"]
 }
+
+test "combining keeps every mark that she set, in the decided site and on the desk" {
+  marks = [
+    ("P3", each(("Counts", "counts"), ("Double count", "repeat"), ("Not visited", "unseen"))),
+    ("S3", each(("Counts", "counts"), ("Surveyed twice", "repeat"))),
+    ("P4", each(("Counts", "counts"), ("Not visited", "unseen"))),
+  ]
+  tab = open_tab("/")
+  paste_lists(
+    tab,
+    "Name,Cots\nElm High Gym,300\nElm High Annex,50\nElm High Library,70",
+    "Name,Room,Cots\nElm HS,Gym,300\nElm HS,Sports hall,310\nElm HS,Library,closed",
+  )
+  for button in ["Take P4 out", "Take S4 out"] { tab.click(button) }
+  for (id, (label, _)) in marks {
+    if id == "P4" { tab.click("Tie to one site") }
+    tab.type("How {id} counts", label)
+  }
+
+  tab.click("Reopen it and combine")
+  for (id, (_, role)) in marks { expect tab.value("How {id} counts") == role }
+}
