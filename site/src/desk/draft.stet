@@ -1,5 +1,6 @@
 // The match that's on the desk, which counts for nothing until it's confirmed.
 import ../county
+import ../matching/roles { guess_roles }
 import ../matching/suggestions { Suggestion, appraise }
 import ../rules/ledger { Match }
 import ../rules/sites { Role }
@@ -113,13 +114,20 @@ pub fn undo(site: Int) {
   if @chosen != roles { @edits = Edits { ids: roles.keys(), roles } }
 }
 
-// The repeats are guessed afresh, since a row on the desk may well repeat one of the site's. But a
-// building that nobody saw stays that way.
+// What was guessed is guessed afresh, since a row on the desk may well repeat one of the site's.
+// But her own marks stay, and so does a building that nobody saw.
 pub fn reopen_and_join(site: Int) {
-  roles = roles_at(site)
-  ids = @chosen.keys() + roles.keys()
+  decided = roles_at(site)
+  var roles = roles_set()
+  for guess in guess_roles(county.profiles.filter(profile => decided.has(profile.row.id))) {
+    if decided.get(guess.id) is some(role) and (role != guess.role or role == :unseen) {
+      roles[guess.id] = role
+    }
+  }
+
+  ids = @chosen.keys() + decided.keys()
   county.undo(site)
-  @edits = Edits { ids, roles: roles.filter((_, role) => role == :unseen) }
+  @edits = Edits { ids, roles }
 }
 
 fn roles_at(site: Int) -> Match {
