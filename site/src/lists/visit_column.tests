@@ -65,3 +65,22 @@ test "whether comes before when, and when before who" {
   )
   expect figures(tie_oak_grange("Capacity,Status,{headings}", ",Closed,{cells}")) == unconfirmed
 }
+
+test "an X under “Not visited” isn't a visit" {
+  heading = each("Not visited", "Not visited (Y/N)")
+  cells = each(",Closed,X", "40,OK,X")
+  expect figures(tie_oak_grange("Capacity,Status,{heading}", cells)) == unconfirmed
+}
+
+test "a visit column is found when it's put as a question, or has no spaces" {
+  heading = each("Did you visit?", "DateVisited")
+  expect figures(tie_oak_grange("Capacity,Status,{heading}", "40,OK,")) == unconfirmed
+}
+
+test "a column about the next visit says nothing of this one" {
+  (headings, cells, expected) = each(
+    ("Capacity,To be visited,Date visited", "Closed,Y,", unconfirmed),
+    ("Capacity,Next visit", "40,TBD", smaller),
+  )
+  expect figures(tie_oak_grange(headings, cells)) == expected
+}
