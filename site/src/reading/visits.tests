@@ -30,15 +30,27 @@ const headings_by_kind: List<List<Str>> = [
     "Survey completed",
     "Visited or not",
     "Visited? If not, why",
+    "Visited/Not visited",
+    "Did you visit?",
+    "SiteVisited",
   ],
-  ["Date visited", "Survey date", "Inspection date", "Visited on", "Date of survey", "Last visit"],
+  [
+    "Date visited",
+    "Survey date",
+    "Inspection date",
+    "Visited on",
+    "Date of survey",
+    "Last visit",
+    "SurveyDate",
+    "Survey date mm/dd/yy",
+  ],
   ["Visited by", "Inspected by", "Who visited?", "Visit team"],
 ]
 
 // These say nothing of whether anyone went.
 const bystanders: List<Str> = [
   "Visit notes", "Survey comments", "Next visit date", "Visit needed?", "Visit ID", "Date built",
-  "Sq ft surveyed",
+  "Sq ft surveyed", "To be visited", "Rooms not visited", "Follow-up visit",
 ]
 
 type Drawn { heading: u8, cell: u8, is_yes: Bool, position: u8 }
@@ -193,4 +205,47 @@ test "a column of times needs a date too, and gives way to a column of days" {
   expect not was_visited(each("", "10:15", "pm"), "Visit timestamp")
   reading = survey([("Cots", "90"), ("Time visited", "10:15"), ("Date visited", "4/3")])
   expect reading.rows[0].finding == :counted(90)
+}
+
+const opposite_headings: List<Str> = [
+  "Not visited",
+  "Not visited (Y/N)",
+  "NotVisited",
+  "No visit",
+  "Unvisited",
+  "Never visited",
+  "Site not surveyed?",
+  "Reason not visited",
+  "If not visited, why?",
+  "Unable to visit",
+  "No access",
+]
+
+test "a column that asks the opposite sets aside just the rows that it marks" {
+  (places, found) = each(("90", Finding.counted(90)), ("Closed", Finding.closed))
+  beside: (Text, Text) = each(("Town", "Ayr"), ("Visited by", "Team A"), ("Survey date", "4/3"))
+  for heading in opposite_headings {
+    for cell in ["X", "Yes", "TRUE", "Road out", "No answer", "4/3", "?"] {
+      reading = survey([(heading, cell), ("Cots", places), beside])
+      expect reading.rows[0].finding == :unvisited
+      expect reading.remarks.map(remark => remark.text.contains("“{cell}”")) == [true]
+    }
+
+    for cell in ["", "-", "No", "N", "FALSE", "N/A"] {
+      reading = survey([beside, ("Cots", places), (heading, cell)])
+      expect reading.rows[0].finding == found
+      expect reading.remarks.is_empty() and reading.headings.has(heading)
+    }
+  }
+}
+
+test "a no under another visit, or other rooms, sets no number aside" {
+  heading = each(
+    "Next visit date",
+    "Visit needed?",
+    "To be visited",
+    "Follow-up visit",
+    "Rooms not visited",
+  )
+  expect was_visited(each("No", "None", "TBD"), heading)
 }
