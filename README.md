@@ -53,7 +53,8 @@ Where the survey has a column that says whether or when someone went, a row is v
 - **A plain yes** is Yes, Y, X, True, 1, Done, Complete, Completed, Visited, Revisited, Surveyed, Inspected or a check mark. It doesn't overrule a status or a note that makes the row not visited.
 - **A date** is a real day and month, with or without a year or a time, such as 3/14, 2026-04-03 or April 3, 2026. It isn't compared with today's.
 - **Such columns** have headings like "Visited", "Inspected?", "Survey date" and "Inspection date". A column of places or notes is never one, and nor is "Next visit", "Fire inspection date" or a bare "Date". "Visit status" is one only if another column has the status, and "Room surveyed" only if another has the room.
-- **With several,** whether comes before when, and when before who. A who column that stands alone, such as "Visited by", sets a row aside only if it plainly says no, or is blank beside a closure. So does any other lone column about a visit, such as "Visit type".
+- **A column that asks the opposite,** such as "Not visited" or "Reason not visited", makes a row not visited unless its cell is blank or a plain no.
+- **With several,** whether comes before when, and when before who. A who column that stands alone, such as "Visited by", sets a row aside only if it plainly says no, or is blank beside a closure. So does any other lone column about this visit, such as "Visit type", but not one about the next.
 
 Without such a column, only certain phrases are known, such as "not visited" and "no access". A closure whose note puts that another way is still charted as closed.
 

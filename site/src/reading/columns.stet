@@ -1,6 +1,6 @@
 // Works out what each column of a pasted list holds, from its heading.
-import ./visits { question_in, visit_words }
-import ./words { mentions }
+import ./visits { asks_the_opposite, is_about_later_visit, no_visit_phrases, question_in, visit_words }
+import ./words { mentions, with_spaces }
 
 // A heading goes to the first of these that it fits, so "Room capacity" is a number of places and
 // "Site address" is an address. `visit` says whether or when someone went. Failing that, `visitor`
@@ -33,7 +33,8 @@ const other_words: List<Str> = [
 ]
 
 // `notes` has every column of notes. A row shows just one, but any of them may deny a visit.
-pub type Columns { pub readonly positions: Map<Column, Size>, pub readonly notes: List<Size> }
+// `opposites` has those that mark a row as missed, such as "Not visited".
+pub type Columns { pub readonly positions: Map<Column, Size>, pub readonly notes: List<Size>, pub readonly opposites: List<Size> }
 
 // Returns none unless the cells are headings, with a name and a number of places among them. If
 // several could hold the places, `pick` has to say which.
@@ -58,7 +59,8 @@ pub fn Columns.of(headings: [Text], pick: Text?) -> Columns? {
     if not positions.has(column) and not positions.values().has(at) { positions[column] = at }
   }
 
-  if positions.has(:name) { Columns { positions, notes: find_notes(headings) } } else { none }
+  if not positions.has(:name) { return none }
+  Columns { positions, notes: find_all(headings, is_notes), opposites: find_all(headings, asks_the_opposite) }
 }
 
 // It's the column that was picked, or else the only one that could hold the places.
@@ -94,10 +96,10 @@ fn find_places(choices: Map<Text, Size>, pick: Text?) -> Size? {
   if choices.size == 1 { choices.values()[0] } else { choices.get(try pick) }
 }
 
-fn find_notes(headings: [Text]) -> List<Size> {
+fn find_all(headings: [Text], fits: fn(Str) -> Bool) -> List<Size> {
   var found = List<Size>()
   for at, heading in headings {
-    if is_notes(heading) { found.push(at) }
+    if fits(heading) { found.push(at) }
   }
 
   found
@@ -124,10 +126,11 @@ fn find_heading(headings: [Text], column: Column, taken: [Size]) -> Size? {
 
 // When it isn't picked, "Room capacity" is still no room, but "Capacity notes" are notes.
 fn may_hold(column: Column, heading: Str) -> Bool {
+  if asks_the_opposite(heading) { return false }
   match column {
     :note | :status => not is_detail(heading)
     :visit_note => is_notes(heading)
-    :visitor => not is_notes(heading) and not could_be_places(heading)
+    :visitor => not is_notes(heading) and not could_be_places(heading) and not is_about_later_visit(heading) and not mentions(heading, no_visit_phrases)
     else => not is_detail(heading) and not could_be_places(heading)
   }
 }
@@ -137,7 +140,7 @@ fn find_visit(headings: [Text], taken: [Size]) -> Size? {
   for at, heading in headings {
     question = question_in(heading) else continue
     if taken.has(at) or holds_something_else(heading, headings) { continue }
-    word = visit_words.find_where(it => mentions(heading, [it])) else panic("it asks about a visit")
+    word = visit_words.find_where(it => mentions(with_spaces(heading), [it])) else panic("it asks about a visit")
     ranked.push((Int(question), word, at))
   }
 

@@ -2,14 +2,8 @@
 // so that it shows as unconfirmed and never as closed.
 import ../rules/rows { Finding, Places }
 import ../wording { count_of }
-import ./visits { shows_visit }
+import ./visits { is_marked, no_visit_phrases, shows_visit }
 import ./words { is_one_of, mentions, words_of }
-
-const no_visit_phrases: List<Str> = [
-  "not visited", "unvisited", "no visit", "never visited", "not yet visited", "nobody visited",
-  "did not visit", "didnt visit", "not surveyed", "not inspected", "not seen", "no access",
-  "no answer", "by phone", "unconfirmed", "unverified",
-]
 
 // Beside a closure, these suggest that the surveyor didn't see it.
 const hearsay_phrases: List<Str> = [
@@ -151,6 +145,14 @@ pub fn Verdict.given_visitor(self, visitor_cell: Str) -> Verdict {
   }
 
   self
+}
+
+// For a column that asks the opposite, such as "Not visited".
+pub fn Verdict.given_opposite(self, cell: Str) -> Verdict {
+  claim if is_marked(cell) { result.finding == :unvisited } else { result == self }
+
+  if @finding == :unvisited or not is_marked(cell) { return self }
+  doubted("It has “{cell}” in a column for missed visits")
 }
 
 // A note can deny a closure, or a number that has no status.

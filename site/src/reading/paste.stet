@@ -4,7 +4,7 @@ import unicode
 import ../rules/rows { Finding, Row, have_distinct_ids }
 import ./columns { Column, Columns, holds_the_places, places_columns }
 import ./findings
-import ./visits { shows_visit }
+import ./visits { is_marked, shows_visit }
 import ./words { mentions, words_of }
 
 const max_title_lines = 10
@@ -170,8 +170,8 @@ fn headings_used(source: Source, heading: Line, columns: Columns) -> List<Text> 
   used = columns.positions.filter(
     (column, _) => source == :survey or column is not :status | :visit | :visitor | :visit_note
   )
-  other_notes = columns.notes.filter(at => source == :survey and not used.values().has(at))
-  (used.values() + other_notes).sorted().map(at => heading.cells[at])
+  others = (columns.notes + columns.opposites).filter(at => source == :survey and not used.values().has(at))
+  (used.values() + others).sorted().map(at => heading.cells[at])
 }
 
 fn split_lines(text: Str, separator: csv.Separator) -> Lines fails Unreadable {
@@ -296,6 +296,10 @@ spec fn is_read_from(finding: Finding, source: Source, cells: [Text], columns: C
     return finding == :unvisited
   }
 
+  if any at in columns.opposites { at < cells.size and is_marked(cells[at]) } {
+    return finding == :unvisited
+  }
+
   findings.is_borne_out(finding, places, columns.cell(cells, :status), columns.cell(cells, :note))
     and (finding != :closed
       or every at in columns.notes { at >= cells.size or not findings.casts_doubt(cells[at]) })
@@ -338,6 +342,10 @@ fn read_finding(cells: [Text], columns: Columns) -> findings.Verdict {
     findings.read_visit(places, status, note).given_visitor(columns.cell(cells, :visitor))
   } else {
     findings.read_visit(places, status, note)
+  }
+
+  for at in columns.opposites {
+    if cells.get(at) is some(cell) { verdict = verdict.given_opposite(cell) }
   }
 
   for at in columns.notes {

@@ -1,6 +1,6 @@
 // A survey's visit column says whether or when someone went.
 import ./dates { is_date }
-import ./words { is_one_of, mentions, words_of }
+import ./words { is_one_of, mentions, with_spaces, words_of }
 
 const plain_yeses: List<Str> = [
   "yes", "y", "x", "true", "1", "done", "complete", "completed", "visited", "revisited", "surveyed",
@@ -8,6 +8,18 @@ const plain_yeses: List<Str> = [
 ]
 
 pub fn shows_visit(cell: Str) -> Bool { is_one_of(cell, plain_yeses) or is_date(cell) }
+
+pub const no_visit_phrases: List<Str> = [
+  "not visited", "unvisited", "no visit", "never visited", "not yet visited", "nobody visited",
+  "did not visit", "didnt visit", "unable to visit", "not surveyed", "not inspected", "not seen",
+  "no access", "no answer", "by phone", "unconfirmed", "unverified",
+]
+
+// Under a heading such as "Not visited", anything but a blank or a plain no says that nobody went.
+pub fn is_marked(cell: Str) -> Bool {
+  not is_one_of(cell, ["", "no", "n", "false", "0", "none", "n a", "na", "☐", "visited"])
+    or cell == "*"
+}
 
 // What a heading asks about a visit. The first of these outranks the others.
 pub type Question = whether | what_day | what_time
@@ -28,7 +40,7 @@ const filler_words: List<Str> = [
   "site", "building", "facility", "shelter", "school", "location", "room", "field", "on", "onsite",
   "in", "person", "actual", "actually", "physical", "physically", "was", "has", "been", "yet", "of",
   "and", "the", "it", "or", "not", "most", "this", "spring", "summer", "fall", "winter", "yes",
-  "no", "y", "n",
+  "no", "y", "n", "did", "you", "we", "anyone", "mm", "dd", "yy", "yyyy",
 ]
 
 const who_words: List<Str> = ["by", "who", "with", "team", "initials", "name"]
@@ -36,13 +48,29 @@ const who_words: List<Str> = ["by", "who", "with", "team", "initials", "name"]
 // As in "Rooms visited" and "Reason not visited".
 const other_questions: List<Str> = ["rooms", "area", "areas", "times", "number", "not", "reason"]
 
-// Returns none unless the heading asks whether or when someone went.
-pub fn question_in(heading: Str) -> Question? {
-  if not mentions(heading, visit_words) or heading.has('#') { return none }
+// What comes after a bracket or a question mark is a hint, such as "(leave blank if not)".
+fn without_hint(heading: Str) -> Str { heading.cut('(').0.cut('?').0 }
 
-  // What comes after a bracket or a question mark is a hint, such as "(leave blank if not)".
-  words = words_of(heading.cut('(').0.cut('?').0)
-  is_yes_or_no = mentions(heading, ["yes", "y n", "or not"])
+pub fn is_about_later_visit(heading: Str) -> Bool {
+  mentions(without_hint(heading), ["next", "needed", "required", "to be", "follow up", "followup"])
+}
+
+// "Not visited" and "If not visited, why?" do, but "Kitchen not visited" is about something else.
+pub fn asks_the_opposite(heading: Str) -> Bool {
+  padded = " {words_of(without_hint(with_spaces(heading))).join(" ")} "
+  phrase = no_visit_phrases.first_where(it => padded.contains(" {it} ")) else return false
+  words_of(padded.replace(" {phrase} ", " "))
+    .all(word => filler_words.has(word) or word is "reason" | "why" | "if" | "for")
+}
+
+// Returns none unless the heading asks whether or when someone went.
+pub fn question_in(written: Str) -> Question? {
+  heading = with_spaces(written)
+  if not mentions(heading, visit_words) or heading.has('#') { return none }
+  if asks_the_opposite(heading) or is_about_later_visit(heading) { return none }
+
+  words = words_of(without_hint(heading))
+  is_yes_or_no = mentions(heading, ["yes", "y n", "or not", "visited not"])
   is_other = mentions(heading, who_words) or words.any(word => other_questions.has(word))
   if is_other and not is_yes_or_no and words.first() != "date" { return none }
 

@@ -225,7 +225,7 @@ test "a column that asks the opposite sets aside just the rows that it marks" {
   (places, found) = each(("90", Finding.counted(90)), ("Closed", Finding.closed))
   beside: (Text, Text) = each(("Town", "Ayr"), ("Visited by", "Team A"), ("Survey date", "4/3"))
   for heading in opposite_headings {
-    for cell in ["X", "Yes", "TRUE", "Road out", "No answer", "4/3", "?"] {
+    for cell in ["X", "Yes", "TRUE", "Road out", "No answer", "4/3", "?", "*"] {
       reading = survey([(heading, cell), ("Cots", places), beside])
       expect reading.rows[0].finding == :unvisited
       expect reading.remarks.map(remark => remark.text.contains("“{cell}”")) == [true]

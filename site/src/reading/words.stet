@@ -16,6 +16,18 @@ pub fn words_of(text: Str) -> List<Text> {
   spaced.words().list().map(word => "{word}")
 }
 
+// A database writes "Date visited" as "DateVisited".
+pub fn with_spaces(heading: Str) -> Text {
+  var spaced = "", last: Char = ' '
+  for letter in heading.chars {
+    if last is 'a'..='z' and letter is 'A'..='Z' { spaced.push(' ') }
+    spaced.push_char(letter)
+    last = letter
+  }
+
+  spaced
+}
+
 // Whether any of the phrases is in the text, as whole words.
 pub fn mentions(text: Str, phrases: [Str]) -> Bool {
   padded = " {words_of(text).join(" ")} "
