@@ -84,3 +84,18 @@ test "a column about the next visit says nothing of this one" {
   )
   expect figures(tie_oak_grange(headings, cells)) == expected
 }
+
+test "a building is unconfirmed when its line says outright that nobody went" {
+  (heading, cells) = each(
+    ("Visited by", ",Closed,Nobody"),
+    ("Visited by", ",Closed,Cancelled"),
+    ("Result", ",Closed,Not visited"),
+    ("Notes", ",Closed,Has not been visited"),
+    ("Notes", "90,Active,Not visited - copied from the plan"),
+  )
+  expect figures(tie_oak_grange("Capacity,Status,{heading}", cells)) == unconfirmed
+}
+
+test "a number that a who column sets aside has a note" {
+  expect notes_on_lists(tie_oak_grange("Capacity,Visited by", "40,None")).size == 1
+}
