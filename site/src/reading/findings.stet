@@ -130,7 +130,9 @@ pub fn read_recorded_visit(
 
 // For a survey that only says who went. Any name will do, so the cell has to deny the visit.
 pub fn Verdict.given_visitor(self, visitor_cell: Str) -> Verdict {
-  claim result == self or result.finding == :unvisited
+  claim result == self or (result.finding == :unvisited and result.doubt is not none)
+  claim if is_plain_no(visitor_cell) { result.finding == :unvisited }
+  claim if casts_doubt(visitor_cell) { result.finding != :closed }
 
   if is_plain_no(visitor_cell) {
     return if @finding == :closed {

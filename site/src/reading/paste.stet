@@ -4,7 +4,7 @@ import unicode
 import ../rules/rows { Finding, Row, have_distinct_ids }
 import ./columns { Column, Columns, holds_the_places, places_columns }
 import ./findings
-import ./visits { is_marked, shows_visit }
+import ./visits { is_marked, no_visit_phrases, shows_visit }
 import ./words { mentions, words_of }
 
 const max_title_lines = 10
@@ -303,6 +303,9 @@ spec fn is_read_from(finding: Finding, source: Source, cells: [Text], columns: C
   findings.is_borne_out(finding, places, columns.cell(cells, :status), columns.cell(cells, :note))
     and (finding != :closed
       or every at in columns.notes { at >= cells.size or not findings.casts_doubt(cells[at]) })
+    and (finding != :closed
+      or columns.positions.has(:visit)
+      or every cell in cells { not mentions(cell, no_visit_phrases) })
 }
 
 fn read_row(source: Source, line: Line, columns: Columns) -> (Row, Text?) {

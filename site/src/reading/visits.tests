@@ -249,3 +249,42 @@ test "a no under another visit, or other rooms, sets no number aside" {
   )
   expect was_visited(each("No", "None", "TBD"), heading)
 }
+
+const denials: List<Str> = [
+  "Not visited", "UNVISITED", "Wasn’t visited", "Has not been visited", "Hasn't been surveyed",
+  "No site visit", "Not yet surveyed", "Visit cancelled", "Could not visit",
+]
+
+test "without a visit column, any cell can say that nobody went, and a note says so" (
+  heading: u8,
+  denial: u8,
+  reason: u8,
+) {
+  (places, status) = each(("", "Closed"), ("Sold", ""), ("90", ""), ("90", "Active"))
+  found: List<(Text, Text)> = [("Cots", places), ("Status", status)]
+  column =
+    one_of(["Notes", "Result", "Outcome", "Details", "", "Visited by", "Visit type"], heading)
+  why = one_of(["", ".", " - road out", ", no time", " (flood)", "; try May"], reason)
+  reading = survey(found + [(column, one_of(denials, denial) + why)])
+  expect reading.rows[0].finding == :unvisited and reading.remarks.size == 1
+  expect survey(found + [(column, "Team No. 2{why}")]).rows[0].was_visited()
+}
+
+test "a who column that names nobody sets a row aside, and a note says so" {
+  cell = each("Nobody", "No one", "None", "Cancelled", "Postponed", "No - road out")
+  for heading in headings_by_kind[2] {
+    for places in ["Closed", "90"] {
+      reading = survey([("Cots", places), (heading, cell)])
+      expect reading.rows[0].finding == :unvisited and reading.remarks.size == 1
+    }
+  }
+}
+
+test "what wasn't seen of a building doesn't undo a visit to it" {
+  part =
+    each("Kitchen not visited", "No access to the loft", "Not visited: loft", "Loft: not visited")
+  expect survey([("Cots", "90"), ("Status", "OK"), ("Notes", part)]).rows[0].counted() == 90
+  expect survey([("Cots", "90"), ("Details", part)]).rows[0].counted() == 90
+  expect survey([("Cots", "90"), ("Generator", "Not inspected")]).rows[0].counted() == 90
+  expect survey([("Cots", "Sold"), ("Details", part), ("Visited", "Yes")]).rows[0].was_visited()
+}
