@@ -54,9 +54,9 @@ Where the survey has a column that says whether or when someone went, a row is v
 - **A date** is a real day and month, with or without a year or a time, such as 3/14, 2026-04-03 or April 3, 2026. It isn't compared with today's.
 - **Such columns** have headings like "Visited", "Inspected?", "Survey date" and "Inspection date". A column of places or notes is never one, and nor is "Next visit", "Fire inspection date" or a bare "Date". "Visit status" is one only if another column has the status, and "Room surveyed" only if another has the room.
 - **A column that asks the opposite,** such as "Not visited" or "Reason not visited", makes a row not visited unless its cell is blank or a plain no.
-- **With several,** whether comes before when, and when before who. A who column that stands alone, such as "Visited by", sets a row aside only if it plainly says no, or is blank beside a closure. So does any other lone column about this visit, such as "Visit type", but not one about the next.
+- **With several,** whether comes before when, and when before who. A who column that stands alone, such as "Visited by", sets a row aside only if it plainly says no, as "Nobody" and "Cancelled" do, or is blank or hearsay beside a closure. So does any other lone column about this visit, such as "Visit type", but not one about the next.
 
-Without such a column, only certain phrases are known, such as "not visited" and "no access". A closure whose note puts that another way is still charted as closed.
+Without such a column, only certain phrases are known, such as "not visited" and "no access". In any cell of a line, they set its closure aside. Any cell that begins by saying it outright, as "Not visited - road out" does, sets a number aside too, whatever the status. A closure whose note puts it another way is still charted as closed.
 
 ## Work that an earlier version saved
 

@@ -2,13 +2,18 @@
 // so that it shows as unconfirmed and never as closed.
 import ../rules/rows { Finding, Places }
 import ../wording { count_of }
-import ./visits { is_marked, no_visit_phrases, shows_visit }
-import ./words { is_one_of, mentions, words_of }
+import ./visits { denies_outright, is_marked, no_visit_phrases, shows_visit }
+import ./words { first_clause, is_one_of, mentions, words_of }
 
 // Beside a closure, these suggest that the surveyor didn't see it.
 const hearsay_phrases: List<Str> = [
   "reported", "reportedly", "presumed", "assumed", "rumor", "rumored", "told", "says", "phone",
   "phoned", "website", "nobody", "no one", "could not", "couldnt", "unable", "inaccessible",
+]
+
+const plain_noes: List<Str> = [
+  "no", "n", "false", "0", "none", "never", "not yet", "nobody", "no one", "cancelled", "canceled",
+  "postponed", "skipped", "unassigned",
 ]
 
 const waiting_statuses: List<Str> = ["pending", "scheduled", "locked", "unknown", "tbd", "n a"]
@@ -131,22 +136,32 @@ pub fn read_recorded_visit(
 // For a survey that only says who went. Any name will do, so the cell has to deny the visit.
 pub fn Verdict.given_visitor(self, visitor_cell: Str) -> Verdict {
   claim result == self or (result.finding == :unvisited and result.doubt is not none)
-  claim if is_plain_no(visitor_cell) { result.finding == :unvisited }
+  claim if is_plain_no(visitor_cell) { result.finding is not :closed | :counted(_) }
   claim if casts_doubt(visitor_cell) { result.finding != :closed }
 
-  if is_plain_no(visitor_cell) {
-    return if @finding == :closed {
-      doubted("It’s marked as closed, but nobody went")
-    } else {
-      Verdict { finding: :unvisited }
-    }
+  match @finding {
+    :counted(places) if is_plain_no(visitor_cell) =>
+      doubted("It gives {count_of(places, "place")}, but nobody went")
+    :closed if is_plain_no(visitor_cell) => doubted("It’s marked as closed, but nobody went")
+    :closed if words_of(visitor_cell).is_empty() or suggests_hearsay(visitor_cell) =>
+      doubted("It’s marked as closed, but no visit is recorded")
+    else => self
+  }
+}
+
+// With no column for whether or when, any cell may say that nobody went.
+pub fn Verdict.given_cells(self, cells: [Text]) -> Verdict {
+  claim result == self or (result.finding == :unvisited and result.doubt is not none)
+  claim if any cell in cells { mentions(cell, no_visit_phrases) } { result.finding != :closed }
+  claim if any cell in cells { denies_outright(cell) } { result.finding is not :counted(_) }
+
+  denial = match @finding {
+    :closed => cells.first_where(cell => mentions(cell, no_visit_phrases))
+    :counted(_) => cells.first_where(cell => denies_outright(cell))
+    else => none
   }
 
-  if @finding == :closed and words_of(visitor_cell).is_empty() {
-    return doubted("It’s marked as closed, but no visit is recorded")
-  }
-
-  self
+  if denial is some(cell) { doubted("One of its cells says “{cell}”") } else { self }
 }
 
 // For a column that asks the opposite, such as "Not visited".
@@ -177,7 +192,7 @@ fn suggests_hearsay(text: Str) -> Bool {
 }
 
 fn is_plain_no(cell: Str) -> Bool {
-  is_no_visit(cell) or is_one_of(cell, ["no", "n", "false", "0", "none", "never", "not yet"])
+  is_no_visit(cell) or is_one_of(first_clause(cell), plain_noes)
 }
 
 fn is_no_visit(status: Str) -> Bool {

@@ -170,7 +170,9 @@ fn headings_used(source: Source, heading: Line, columns: Columns) -> List<Text> 
   used = columns.positions.filter(
     (column, _) => source == :survey or column is not :status | :visit | :visitor | :visit_note
   )
-  others = (columns.notes + columns.opposites).filter(at => source == :survey and not used.values().has(at))
+  others = (columns.notes + columns.opposites).filter(
+    at => source == :survey and not used.values().has(at)
+  )
   (used.values() + others).sorted().map(at => heading.cells[at])
 }
 
@@ -301,11 +303,12 @@ spec fn is_read_from(finding: Finding, source: Source, cells: [Text], columns: C
   }
 
   findings.is_borne_out(finding, places, columns.cell(cells, :status), columns.cell(cells, :note))
-    and (finding != :closed
-      or every at in columns.notes { at >= cells.size or not findings.casts_doubt(cells[at]) })
-    and (finding != :closed
-      or columns.positions.has(:visit)
-      or every cell in cells { not mentions(cell, no_visit_phrases) })
+    and (finding != :closed or not denies_closure(cells, columns))
+}
+
+spec fn denies_closure(cells: [Text], columns: Columns) -> Bool {
+  (any at in columns.notes { at < cells.size and findings.casts_doubt(cells[at]) })
+    or (not columns.positions.has(:visit) and any cell in cells { mentions(cell, no_visit_phrases) })
 }
 
 fn read_row(source: Source, line: Line, columns: Columns) -> (Row, Text?) {
@@ -339,7 +342,7 @@ fn read_finding(cells: [Text], columns: Columns) -> findings.Verdict {
 
   (places, status) = (columns.cell(cells, :places), columns.cell(cells, :status))
   note = columns.cell(cells, :note)
-  var verdict = if columns.positions.has(:visit) {
+  verdict = if columns.positions.has(:visit) {
     findings.read_recorded_visit(places, status, note, columns.cell(cells, :visit))
   } else if columns.positions.has(:visitor) {
     findings.read_visit(places, status, note).given_visitor(columns.cell(cells, :visitor))
@@ -347,6 +350,17 @@ fn read_finding(cells: [Text], columns: Columns) -> findings.Verdict {
     findings.read_visit(places, status, note)
   }
 
+  heed_denials(verdict, cells, columns)
+}
+
+// The line's other cells can set a finding aside, but can't make one.
+fn heed_denials(found: findings.Verdict, cells: [Text], columns: Columns) -> findings.Verdict {
+  claim result == found or result.finding == :unvisited
+  claim if any at in columns.opposites { at < cells.size and is_marked(cells[at]) } { result.finding == :unvisited }
+  claim result.finding != :closed or not denies_closure(cells, columns)
+
+  status = columns.cell(cells, :status)
+  var verdict = found
   for at in columns.opposites {
     if cells.get(at) is some(cell) { verdict = verdict.given_opposite(cell) }
   }
@@ -355,5 +369,6 @@ fn read_finding(cells: [Text], columns: Columns) -> findings.Verdict {
     if cells.get(at) is some(cell) { verdict = verdict.given_note(status, cell) }
   }
 
-  verdict
+  prove verdict.finding != :closed or every at in columns.notes { at >= cells.size or not findings.casts_doubt(cells[at]) }
+  if columns.positions.has(:visit) { verdict } else { verdict.given_cells(cells) }
 }

@@ -1,6 +1,6 @@
 // A survey's visit column says whether or when someone went.
 import ./dates { is_date }
-import ./words { is_one_of, mentions, with_spaces, words_of }
+import ./words { first_clause, is_one_of, mentions, with_spaces, words_of }
 
 const plain_yeses: List<Str> = [
   "yes", "y", "x", "true", "1", "done", "complete", "completed", "visited", "revisited", "surveyed",
@@ -9,11 +9,37 @@ const plain_yeses: List<Str> = [
 
 pub fn shows_visit(cell: Str) -> Bool { is_one_of(cell, plain_yeses) or is_date(cell) }
 
-pub const no_visit_phrases: List<Str> = [
-  "not visited", "unvisited", "no visit", "never visited", "not yet visited", "nobody visited",
-  "did not visit", "didnt visit", "unable to visit", "not surveyed", "not inspected", "not seen",
-  "no access", "no answer", "by phone", "unconfirmed", "unverified",
+const outright_denials: List<Str> = [
+  "not visited", "not yet visited", "not been visited", "not yet been visited", "never visited",
+  "never been visited", "wasnt visited", "hasnt been visited", "unvisited", "nobody visited",
+  "not surveyed", "not yet surveyed", "not been surveyed", "never surveyed", "wasnt surveyed",
+  "hasnt been surveyed", "no visit", "no site visit", "did not visit", "didnt visit",
+  "could not visit", "couldnt visit", "unable to visit", "visit cancelled", "visit canceled",
+  "visit postponed",
 ]
+
+// The rest of these are as often said of one part of a building.
+pub const no_visit_phrases: List<Str> = outright_denials + [
+  "not inspected",
+  "not yet inspected",
+  "not been inspected",
+  "never inspected",
+  "wasnt inspected",
+  "hasnt been inspected",
+  "not seen",
+  "no access",
+  "no answer",
+  "by phone",
+  "unconfirmed",
+  "unverified",
+]
+
+// "Has not been visited - road out" does, but "Kitchen not visited" doesn't.
+pub fn denies_outright(cell: Str) -> Bool {
+  words =
+    words_of(first_clause(cell)).filter(word => word is not "site" | "building" | "has" | "was")
+  outright_denials.has(words.join(" "))
+}
 
 // Under a heading such as "Not visited", anything but a blank or a plain no says that nobody went.
 pub fn is_marked(cell: Str) -> Bool {

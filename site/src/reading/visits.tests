@@ -154,7 +154,7 @@ test "a column of who went, when it stands alone, only has to name someone for a
   reading = read_list(:survey, text)
   expect reading.rows.map(row => row.finding)
     == [:closed, :unvisited, :counted(40), :counted(40), :unvisited]
-  expect reading.remarks.map(remark => remark.line) == [3]
+  expect reading.remarks.map(remark => remark.line) == [3, 6]
 }
 
 test "a column that asks something else sets no number aside" {

@@ -28,6 +28,13 @@ pub fn with_spaces(heading: Str) -> Text {
   spaced
 }
 
+// What a cell says before it gives a reason, as "No - road out" does.
+pub fn first_clause(cell: Str) -> Str {
+  var clause = cell
+  for mark in [" - ", "–", "—", ",", ";", "("] { clause = clause.cut_text(mark).0 }
+  clause
+}
+
 // Whether any of the phrases is in the text, as whole words.
 pub fn mentions(text: Str, phrases: [Str]) -> Bool {
   padded = " {words_of(text).join(" ")} "
