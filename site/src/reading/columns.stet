@@ -1,5 +1,7 @@
 // Works out what each column of a pasted list holds, from its heading.
-import ./visits { asks_the_opposite, is_about_later_visit, no_visit_phrases, question_in, visit_words }
+import ./visits {
+  asks_the_opposite, is_about_later_visit, no_visit_phrases, question_in, visit_words,
+}
 import ./words { mentions, with_spaces }
 
 // A heading goes to the first of these that it fits, so "Room capacity" is a number of places and
@@ -34,7 +36,11 @@ const other_words: List<Str> = [
 
 // `notes` has every column of notes. A row shows just one, but any of them may deny a visit.
 // `opposites` has those that mark a row as missed, such as "Not visited".
-pub type Columns { pub readonly positions: Map<Column, Size>, pub readonly notes: List<Size>, pub readonly opposites: List<Size> }
+pub type Columns {
+  pub readonly positions: Map<Column, Size>,
+  pub readonly notes: List<Size>,
+  pub readonly opposites: List<Size>,
+}
 
 // Returns none unless the cells are headings, with a name and a number of places among them. If
 // several could hold the places, `pick` has to say which.
@@ -60,7 +66,11 @@ pub fn Columns.of(headings: [Text], pick: Text?) -> Columns? {
   }
 
   if not positions.has(:name) { return none }
-  Columns { positions, notes: find_all(headings, is_notes), opposites: find_all(headings, asks_the_opposite) }
+  Columns {
+    positions,
+    notes: find_all(headings, is_notes),
+    opposites: find_all(headings, asks_the_opposite),
+  }
 }
 
 // It's the column that was picked, or else the only one that could hold the places.
@@ -130,7 +140,10 @@ fn may_hold(column: Column, heading: Str) -> Bool {
   match column {
     :note | :status => not is_detail(heading)
     :visit_note => is_notes(heading)
-    :visitor => not is_notes(heading) and not could_be_places(heading) and not is_about_later_visit(heading) and not mentions(heading, no_visit_phrases)
+    :visitor => not is_notes(heading)
+      and not could_be_places(heading)
+      and not is_about_later_visit(heading)
+      and not mentions(heading, no_visit_phrases)
     else => not is_detail(heading) and not could_be_places(heading)
   }
 }
@@ -140,7 +153,8 @@ fn find_visit(headings: [Text], taken: [Size]) -> Size? {
   for at, heading in headings {
     question = question_in(heading) else continue
     if taken.has(at) or holds_something_else(heading, headings) { continue }
-    word = visit_words.find_where(it => mentions(with_spaces(heading), [it])) else panic("it asks about a visit")
+    word = visit_words.find_where(it => mentions(with_spaces(heading), [it]))
+      else panic("it asks about a visit")
     ranked.push((Int(question), word, at))
   }
 

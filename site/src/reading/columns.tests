@@ -50,3 +50,15 @@ test "headings that come again are left out, and a pick that's gone is no pick" 
   expect read_list(:plan, text, pick: "Cots").rows.map(row => row.promised()) == [10, 10]
   expect read_list(:plan, text, pick: "Beds") fails Unreadable { .. }
 }
+
+test "a closed road isn't a closed building" {
+  text = each(
+    "Name,Cots,Road status,Status\nGrange,,Closed,Pending",
+    "Name,Cots,Road status\nGrange,,Closed",
+  )
+  expect read_list(:survey, text).rows[0].finding == :unvisited
+}
+
+test "a building isn't named after whoever surveyed it" {
+  expect read_list(:survey, "Facility,Inspector name,Cots\nGrange,Jo,90").rows[0].name == "Grange"
+}
