@@ -1,4 +1,5 @@
-// Draws lists that have any number of columns of places, in any order.
+// Draws lists whose columns could be taken for each other, in any order.
+import ../rules/rows { Row }
 import ./paste { Source, Unreadable, places_choices, read_list }
 
 // Some of these also have the words for a visit, a room or a name.
@@ -61,4 +62,53 @@ test "a closed road isn't a closed building" {
 
 test "a building isn't named after whoever surveyed it" {
   expect read_list(:survey, "Facility,Inspector name,Cots\nGrange,Jo,90").rows[0].name == "Grange"
+}
+
+const lookalikes: List<Str> = [
+  "Road status", "Kitchen status", "MOU status", "Generator condition", "Team name", "County name",
+  "Name of inspector", "School district", "Email address", "Room size", "Floor space (sq ft)",
+]
+
+// These are used when there's nothing plainer.
+const second_bests: List<Str> = [
+  "Former site name",
+  "Old room label",
+  "Status in 2019",
+  "Postal billing address",
+]
+
+type Placed { heading: u8, position: u16 }
+
+test "a row has its own name, room, address and status, whatever columns look like those" (
+  own: [Placed; 5],
+  others: List<Placed>,
+) {
+  wanted: List<(List<Str>, Str)> = [
+    (["Name", "Site name", "Name of facility"], "Grange"),
+    (["Room", "Room name"], "Gym"),
+    (["Address", "Street address", "Site address"], "4 Oak Rd"),
+    (["Status", "Building status", "Current status"], "OK"),
+    (["Cots"], "90"),
+  ]
+  var columns = List<(u16, Str, Str)>()
+  for drawn in others {
+    rivals = lookalikes + second_bests
+    columns.push((drawn.position, rivals[Int(drawn.heading) % rivals.size], "Closed"))
+  }
+
+  for i, (headings, cell) in wanted {
+    columns.push((own[i].position, headings[Int(own[i].heading) % headings.size], cell))
+  }
+
+  columns.sort_by(column => column.0)
+  text = "{columns.map(it => it.1).join("\t")}\n{columns.map(it => it.2).join("\t")}"
+  expect read_list(:survey, text).rows
+    == [Row { id: "S2", name: "Grange", room: "Gym", address: "4 Oak Rd", finding: :counted(90) }]
+}
+
+test "a column about something else isn't used, even for want of a better one" {
+  for heading in lookalikes {
+    expect read_list(:survey, "{heading},Shelter,Cots\nClosed,Grange,90").headings
+      == ["Shelter", "Cots"]
+  }
 }
