@@ -39,6 +39,7 @@ The brief left these open:
 - A plan row that's marked as a repeat or as not visited is listed behind that step, even if it promises nothing.
 - A survey line that's repeated word for word counts once from the start.
 - A status has to say plainly that a building is closed. "Closed?", "road closed" and anything else that's unclear are read as not visited, with a note under the chart. Only English words are known.
+- Of two headings with the same word, the plainer is used, so "Site name" beats "Former name". Some that are about something else, such as "Road status" and "Team name", are never used. The dialog lists the columns that are.
 - Any column of notes, comments or remarks can set a closure aside, by saying that nobody went or by sounding like hearsay. A row shows only one of them.
 - After an edit, rows that read the same are paired with the old ones in order. If too few are left for all of their sites, the older sites get them.
 

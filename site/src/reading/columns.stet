@@ -2,7 +2,7 @@
 import ./visits {
   asks_the_opposite, is_about_later_visit, no_visit_phrases, question_in, visit_words,
 }
-import ./words { mentions, with_spaces }
+import ./words { mentions, with_spaces, without_hint, words_of }
 
 // A heading goes to the first of these that it fits, so "Room capacity" is a number of places and
 // "Site address" is an address. `visit` says whether or when someone went. Failing that, `visitor`
@@ -20,6 +20,15 @@ table heading_words(column: Column) -> Str {
   :note                   => "notes note comments comment remarks"
   :room                   => "room space"
   :name                   => "name facility site shelter building school location"
+}
+
+// With one of these, a heading is about something else, as "Road status" and "Team name" are.
+table other_subjects(column: Column) -> List<Str> {
+  :address => ["email", "e mail", "web"]
+  :status  => ["road", "bridge", "kitchen", "generator", "power", "water", "roof", "agreement", "mou"]
+  :room    => ["size", "sq", "sqft"]
+  :name    => ["team", "inspector", "owner", "district", "county name", "town name", "city name"]
+  else     => []
 }
 
 // What a heading means if some other column has the name.
@@ -126,17 +135,27 @@ fn is_detail(heading: Str) -> Bool { heading.has('#') or mentions(heading, other
 fn find_heading(headings: [Text], column: Column, taken: [Size]) -> Size? {
   if column == :visit { return find_visit(headings, taken) }
   for word in heading_words(column).words() {
-    for at, heading in headings {
-      if mentions(heading, [word]) and not taken.has(at) and may_hold(column, heading) { return at }
-    }
+    fitting = find_all(headings, heading => mentions(heading, [word]) and may_hold(column, heading))
+    free = fitting.filter(at => not taken.has(at))
+
+    // Any notes will do, so a row shows the first.
+    best = free.min_by(at => if column == :note { 0 } else { stray_words(headings[at], column) })
+    if best is not none { return best }
   }
 
   none
 }
 
+// "Site name" has none, so it's a plainer heading than "Former site name".
+fn stray_words(heading: Str, column: Column) -> Int {
+  plain = words_of("{heading_words(column)} {heading_words(:name)} campus current of the")
+  words_of(without_hint(heading)).count(word => not plain.has(word))
+}
+
 // When it isn't picked, "Room capacity" is still no room, but "Capacity notes" are notes.
 fn may_hold(column: Column, heading: Str) -> Bool {
-  if asks_the_opposite(heading) { return false }
+  if asks_the_opposite(heading) or has_other_subject(column, heading) { return false }
+
   match column {
     :note | :status => not is_detail(heading)
     :visit_note => is_notes(heading)
@@ -146,6 +165,12 @@ fn may_hold(column: Column, heading: Str) -> Bool {
       and not mentions(heading, no_visit_phrases)
     else => not is_detail(heading) and not could_be_places(heading)
   }
+}
+
+// A hint that lists the answers, as in "Status (open/closed/road out)", names no subject.
+fn has_other_subject(column: Column, heading: Str) -> Bool {
+  lists_answers = heading.has('/') or heading.has(',')
+  mentions(if lists_answers { without_hint(heading) } else { heading }, other_subjects(column))
 }
 
 fn find_visit(headings: [Text], taken: [Size]) -> Size? {

@@ -87,7 +87,7 @@ test "a row has its own name, room, address and status, whatever columns look li
     (["Name", "Site name", "Name of facility"], "Grange"),
     (["Room", "Room name"], "Gym"),
     (["Address", "Street address", "Site address"], "4 Oak Rd"),
-    (["Status", "Building status", "Current status"], "OK"),
+    (["Status", "Building status", "Current status", "Status (OK/road out)"], "OK"),
     (["Cots"], "90"),
   ]
   var columns = List<(u16, Str, Str)>()

@@ -308,7 +308,8 @@ spec fn is_read_from(finding: Finding, source: Source, cells: [Text], columns: C
 
 spec fn denies_closure(cells: [Text], columns: Columns) -> Bool {
   (any at in columns.notes { at < cells.size and findings.casts_doubt(cells[at]) })
-    or (not columns.positions.has(:visit) and any cell in cells { mentions(cell, no_visit_phrases) })
+    or (not columns.positions.has(:visit)
+      and any cell in cells { mentions(cell, no_visit_phrases) })
 }
 
 fn read_row(source: Source, line: Line, columns: Columns) -> (Row, Text?) {
@@ -356,7 +357,10 @@ fn read_finding(cells: [Text], columns: Columns) -> findings.Verdict {
 // The line's other cells can set a finding aside, but can't make one.
 fn heed_denials(found: findings.Verdict, cells: [Text], columns: Columns) -> findings.Verdict {
   claim result == found or result.finding == :unvisited
-  claim if any at in columns.opposites { at < cells.size and is_marked(cells[at]) } { result.finding == :unvisited }
+  claim if any at in columns.opposites { at < cells.size and is_marked(cells[at]) } {
+    result.finding == :unvisited
+  }
+
   claim result.finding != :closed or not denies_closure(cells, columns)
 
   status = columns.cell(cells, :status)
@@ -369,6 +373,7 @@ fn heed_denials(found: findings.Verdict, cells: [Text], columns: Columns) -> fin
     if cells.get(at) is some(cell) { verdict = verdict.given_note(status, cell) }
   }
 
-  prove verdict.finding != :closed or every at in columns.notes { at >= cells.size or not findings.casts_doubt(cells[at]) }
+  prove verdict.finding != :closed
+    or every at in columns.notes { at >= cells.size or not findings.casts_doubt(cells[at]) }
   if columns.positions.has(:visit) { verdict } else { verdict.given_cells(cells) }
 }

@@ -1,6 +1,6 @@
 // A survey's visit column says whether or when someone went.
 import ./dates { is_date }
-import ./words { first_clause, is_one_of, mentions, with_spaces, words_of }
+import ./words { first_clause, is_one_of, mentions, with_spaces, without_hint, words_of }
 
 const plain_yeses: List<Str> = [
   "yes", "y", "x", "true", "1", "done", "complete", "completed", "visited", "revisited", "surveyed",
@@ -73,9 +73,6 @@ const who_words: List<Str> = ["by", "who", "with", "team", "initials", "name"]
 
 // As in "Rooms visited" and "Reason not visited".
 const other_questions: List<Str> = ["rooms", "area", "areas", "times", "number", "not", "reason"]
-
-// What comes after a bracket or a question mark is a hint, such as "(leave blank if not)".
-fn without_hint(heading: Str) -> Str { heading.cut('(').0.cut('?').0 }
 
 pub fn is_about_later_visit(heading: Str) -> Bool {
   mentions(without_hint(heading), ["next", "needed", "required", "to be", "follow up", "followup"])

@@ -28,6 +28,9 @@ pub fn with_spaces(heading: Str) -> Text {
   spaced
 }
 
+// What comes after a bracket or a question mark is a hint, such as "(leave blank if not)".
+pub fn without_hint(heading: Str) -> Str { heading.cut('(').0.cut('?').0 }
+
 // What a cell says before it gives a reason, as "No - road out" does.
 pub fn first_clause(cell: Str) -> Str {
   var clause = cell
