@@ -126,3 +126,17 @@ test "a note of two lines takes up two numbers in an old Mac's file too" {
   rows = read_list(:plan, "Name,Cots,Notes\rGym,80,\"Wet\rfloor\"\rGrange,90").rows
   expect rows.map(row => row.id) == ["P2", "P4"]
 }
+
+test "a building isn't taken for the headings" {
+  text = "Facility,Address,Capacity,Details\nGrange,4 Oak Rd,90,\nElm School,12 Elm Street,80 cots,Band room\nArmory,9 Fort St,70,"
+  expect read_list(:plan, text).rows.map(row => row.promised()) == [90, 80, 70]
+  expect complaint("Elm School,80 cots\nGrange,90 cots").starts_with("Include the row of headings.")
+  expect read_list(:plan, "Name,Cots\nElm School,80-100 cots\nGrange,90").rows.size == 2
+}
+
+test "a second sheet isn't read by the first one's columns" {
+  text = "Name,Plan capacity,Survey capacity\nGrange,90,40\nName,Survey capacity,Plan capacity\nArmory,30,80"
+  expect read_list(:survey, text, pick: "Survey capacity") fails Unreadable {
+    why: "Line 3 has headings for other columns. Give the whole list the same ones.",
+  }
+}
