@@ -140,3 +140,43 @@ test "a second sheet isn't read by the first one's columns" {
     why: "Line 3 has headings for other columns. Give the whole list the same ones.",
   }
 }
+
+type Wordy { places: u16, unit: Few, detail: Few }
+
+// Each of its cells has a word that a heading could have.
+fn Wordy.cells(self) -> List<Text> {
+  number = ["{@places} cots", "{@places}", "{@places} or more beds"][@unit]
+  ["Elm School", number, "12 Elm Street", ["Band room", "Shelter", "No cots here"][@detail]]
+}
+
+test "every building is a row, however much it sounds like headings" (
+  first: Wordy,
+  rest: List<Wordy>,
+) {
+  buildings = [first] + rest
+  top = each("", "Shelter roster,By capacity\n") + "Name,Capacity,Where,Details"
+  reading = read_list(:plan, ([top] + buildings.map(it => it.cells().join(","))).join("\n"))
+  expect reading.rows.map(row => row.promised())
+    == buildings.map(it => if it.unit == 2 { 0 } else { Int(it.places) })
+}
+
+test "two sheets are read if their columns are in the same order, and otherwise refused" (
+  order: [u8; 4],
+  is_reworded: Bool,
+) {
+  headings = if is_reworded {
+    ["Site", "Cots", "Beds", "Finding"]
+  } else {
+    ["Name", "Cots", "Beds", "Status"]
+  }
+
+  (same, cells) = ([0, 1, 2, 3], ["Armory", "30", "80", "OK"])
+  moved = same.sorted_by(at => order[at])
+  second = "{moved.map(at => headings[at]).join("\t")}\n{moved.map(at => cells[at]).join("\t")}"
+  text = "Name\tCots\tBeds\tStatus\nGrange\t40\t90\tOK\n{second}"
+  if moved == same {
+    expect read_list(:survey, text, pick: "Cots").rows.map(row => row.counted()) == [40, 30]
+  } else {
+    expect read_list(:survey, text, pick: "Cots") fails Unreadable { .. }
+  }
+}
