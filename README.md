@@ -37,6 +37,7 @@ The brief left these open:
 - Larger rooms have a step of their own, so that gains don't hide losses.
 - The promised total keeps its double counts, since that's what the county promised. The surveyed total drops when a room is marked as surveyed twice. Until then, the chart says how many of its places look like repeats.
 - A plan row that's marked as a repeat or as not visited is listed behind that step, even if it promises nothing.
+- Several sheets can be pasted as one list. It's refused if their headings put the columns in different places.
 - A survey line that's repeated word for word counts once from the start.
 - A status has to say plainly that a building is closed. "Closed?", "road closed" and anything else that's unclear are read as not visited, with a note under the chart. Only English words are known.
 - Of two headings with the same word, the plainer is used, so "Site name" beats "Former name". Some that are about something else, such as "Road status" and "Team name", are never used. The dialog lists the columns that are.
@@ -61,7 +62,7 @@ Without such a column, only certain phrases are known, such as "not visited" and
 
 ## Work that an earlier version saved
 
-It opens with the figures and the decisions that it had, since the lists are read again only when the planner edits them and uses them. Until then, a note points out each row that would now be read differently. If a list needs a pick, she's asked for it at that edit.
+It opens with the figures and the decisions that it had, since the lists are read again only when the planner edits them and uses them. Until then, a note points out each row that would now be read differently, and any list that would now be refused. If a list needs a pick, she's asked for it at that edit.
 
 ## The rules, and how they're checked
 

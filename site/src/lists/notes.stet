@@ -8,7 +8,12 @@ import ../wording { finding_text }
 pub fn notes_on(source: Source, lists: Lists, charted_rows: [Row]) -> List<Remark> {
   charted = Map.of(charted_rows, row => (row.id, row.finding))
   readings = possible_readings(source, lists)
-  best = readings.min_by(reading => outdated(reading, charted).size) else return []
+  best = readings.min_by(reading => outdated(reading, charted).size) else return [
+    Remark {
+      line: 1,
+      text: "It’s charted as it was saved, but this list would now be refused. Edit the lists to see why.",
+    },
+  ]
   rows = outdated(best, charted)
 
   // If several columns fit the chart equally well, none of them is named.

@@ -30,3 +30,10 @@ test "no column is named when the saved rows don't show which was used" {
   expect notes_on(:survey, Lists { county: "", plan: "", survey }, [saved]).map(note => note.line)
     == [2]
 }
+
+test "a saved list that would now be refused has a note that says so" {
+  survey = "Name,Cots\nGrange,90\nCots,Name\n40,Armory"
+  expect notes_on(:survey, Lists { county: "", plan: "", survey }, []).map(note => note.text) == [
+    "It’s charted as it was saved, but this list would now be refused. Edit the lists to see why.",
+  ]
+}

@@ -2,12 +2,17 @@
 import csv
 import unicode
 import ../rules/rows { Finding, Row, have_distinct_ids }
-import ./columns { Column, Columns, holds_the_places, places_columns }
+import ./columns { Column, Columns, are_headings, holds_the_places, places_columns }
 import ./findings
 import ./visits { is_marked, no_visit_phrases, shows_visit }
 import ./words { mentions, words_of }
 
 const max_title_lines = 10
+
+const quantity_words: List<Str> = [
+  "about", "approx", "est", "to", "or", "so", "more", "cots", "places", "spaces", "beds", "people",
+]
+
 const total_words: List<Str> = ["total", "totals", "subtotal", "grand total"]
 
 pub table Source | letter: Str | title: Str {
@@ -81,6 +86,15 @@ pub fn read_list(source: Source, text: Str, pick: Text? = none) -> Reading fails
   }
 
   var reading = Reading { headings: headings_used(source, heading, columns) }
+  if body.first_where(
+    line => starts_again(line, columns, reading.headings)
+      and Columns.of(line.cells, pick) != columns
+  ) is some(other) {
+    fail Unreadable {
+      why: "Line {other.number} has headings for other columns. Give the whole list the same ones.",
+    }
+  }
+
   for done, line in lines[..at] {
     invariant every title in lines[..done] { has_remark(reading.remarks, title) }
 
@@ -153,17 +167,37 @@ spec fn has_remark(remarks: [Remark], line: Line) -> Bool {
 spec fn id_of(source: Source, line: Line) -> [u8] { source.letter + signed_decimal(line.number) }
 
 // A title may come first, and may have words like "site" and "capacity" in it. So the headings are
-// the earliest of the lines that name the most columns.
+// the line that names the most columns, and then the fullest, before the numbers begin.
 fn find_headings(lines: [Line]) -> Size? {
-  var candidates = List<(Int, Size)>()
+  var candidates = List<(Int, Int, Size)>(), latest: (Columns, Int)? = none
   for at, line in lines[..min(lines.size, max_title_lines + 1)] {
-    any_pick = places_columns(line.cells).keys().first()
-    if Columns.of(line.cells, any_pick) is some(columns) {
-      candidates.push((-columns.positions.size, at))
+    filled = line.cells.count(cell => cell != "")
+    if latest is some((above, width))
+        and is_quantity(above.cell(line.cells, :places), may_be_year: filled > width) {
+      break
     }
+
+    any_pick =
+      places_columns(line.cells).keys().first_where(cell => not is_quantity(cell)) else continue
+    columns = Columns.of(line.cells, any_pick) else continue
+    candidates.push((-columns.positions.size, -filled, at))
+    latest = (columns, filled)
   }
 
-  candidates.min().map(best => best.1)
+  candidates.min().map(best => best.2)
+}
+
+// "80 cots" and "80 or so" are quantities, but "72-hour capacity" and "2026 cots" are headings.
+fn is_quantity(cell: Str, may_be_year: Bool = true) -> Bool {
+  words = words_of(cell).filter(word => not quantity_words.has(word))
+  numbers = words.filter_map(word => word.parse_digits(10))
+  numbers.size == words.size and numbers.any(number => not may_be_year or number is not 1990..=2099)
+}
+
+// A second sheet may have been pasted under the first, whose headings are `known`.
+fn starts_again(line: Line, columns: Columns, known: [Text]) -> Bool {
+  findings.read_places(columns.cell(line.cells, :places)) is none
+    and are_headings(line.cells, known)
 }
 
 fn headings_used(source: Source, heading: Line, columns: Columns) -> List<Text> {
@@ -242,8 +276,7 @@ fn Reading.add(edit self, source: Source, line: Line, columns: Columns, pick: Te
   claim every seen, _ in @first_lines { (old @first_lines).has(seen) or seen.1 == line.cells }
 
   if is_total(line, columns) { return @remark(line, "It’s a total, so it’s left out.") }
-  has_number = findings.read_places(columns.cell(line.cells, :places)) is not none
-  if not has_number and Columns.of(line.cells, pick) == columns {
+  if starts_again(line, columns, @headings) and Columns.of(line.cells, pick) == columns {
     return @remark(line, "It repeats the headings, so it’s left out.")
   }
 

@@ -130,6 +130,7 @@ test "a note of two lines takes up two numbers in an old Mac's file too" {
 test "a building isn't taken for the headings" {
   text = "Facility,Address,Capacity,Details\nGrange,4 Oak Rd,90,\nElm School,12 Elm Street,80 cots,Band room\nArmory,9 Fort St,70,"
   expect read_list(:plan, text).rows.map(row => row.promised()) == [90, 80, 70]
+  expect read_list(:plan, "Name,Cots,Where\nElm School,2000 cots,Elm Street").rows.size == 1
   expect complaint("Elm School,80 cots\nGrange,90 cots").starts_with("Include the row of headings.")
   expect read_list(:plan, "Name,Cots\nElm School,80-100 cots\nGrange,90").rows.size == 2
 }
@@ -179,4 +180,11 @@ test "two sheets are read if their columns are in the same order, and otherwise 
   } else {
     expect read_list(:survey, text, pick: "Cots") fails Unreadable { .. }
   }
+}
+
+test "a heading may begin with a number" {
+  heading = each("2026 cots", "72-hour capacity", "40 sq ft capacity", "24 hr occupancy")
+  title = each("", "Shelter roster,By capacity\n")
+  expect read_list(:plan, "{title}Name,{heading},Address\nGrange,90,").headings
+    == ["Name", heading, "Address"]
 }
