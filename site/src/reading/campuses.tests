@@ -14,3 +14,25 @@ test "a campus that's pasted twice doesn't lend its rooms to the building above"
     ("Grange at 4 Oak Rd", 50),
   ]
 }
+
+// With so few, campuses often come twice, or share a name.
+type Few = Int where 0 <= it < 3
+type Campus { name: Few, street: Few, more_rooms: Few }
+
+fn Campus.lines(self) -> List<Text> {
+  ["Elm {@name},Room 0,{@street} Oak Rd,40"] + List.filled_by(@more_rooms, i => ",Room {i + 1},,40")
+}
+
+fn Campus.rooms(self) -> List<(Text, Int)> {
+  List.filled_by(@more_rooms + 1, i => ("Elm {@name}, Room {i} at {@street} Oak Rd", 40))
+}
+
+test "the survey counts each room once, at its own campus" (first: Campus, rest: List<Campus>) {
+  campuses = [first] + rest
+  var rooms = List<(Text, Int)>()
+  for room in campuses.flat_map(campus => campus.rooms()) {
+    if not rooms.has(room) { rooms.push(room) }
+  }
+
+  expect places(:survey, campuses.flat_map(campus => campus.lines())) == rooms
+}
