@@ -28,8 +28,12 @@ pub type Reading {
   pub readonly remarks: List<Remark> = [],
   pub readonly headings: List<Text>,
   // The line on which each building was first given with just these cells.
-  first_lines: Map<(Text, List<Text>), Int> = Map(),
+  first_lines: Map<(Building, List<Text>), Int> = Map(),
+  // The building of the latest line that gave one, even if that line was a repeat.
+  above: Building? = none,
 }
+
+type Building { name: Text, address: Text }
 
 pub data Unreadable { why: Text }
 
@@ -282,9 +286,11 @@ fn Reading.add(edit self, source: Source, line: Line, columns: Columns, pick: Te
 
   var (row, doubt) = read_row(source, line, columns)
   if row.name.is_empty() { @name_after_last(edit row, line) }
+  building = Building { name: row.name, address: row.address }
+  @above = building
 
   // The plan's repeats stay, since they're part of the total that it promised.
-  first = copy @first_lines.get_or_insert((row.name, copy line.cells), line.number)
+  first = copy @first_lines.get_or_insert((building, copy line.cells), line.number)
   if source == :survey and first != line.number {
     return @remark(
       line,
@@ -299,7 +305,7 @@ fn Reading.add(edit self, source: Source, line: Line, columns: Columns, pick: Te
 // A spreadsheet often names a campus once, and leaves the name blank beside its other rooms.
 fn Reading.name_after_last(edit self, edit row: Row, line: Line) {
   row.name = "Unnamed site"
-  if @rows.last() is some(above)
+  if @above is some(above)
       and not row.room.is_empty()
       and (row.address.is_empty() or row.address == above.address) {
     (row.name, row.address) = (above.name, above.address)
