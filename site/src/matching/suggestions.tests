@@ -83,3 +83,12 @@ test "the ledger accepts every suggestion, and then nothing is undecided" (
   for suggestion in suggest(rows.map(row => Profile(row))) { _ = ledger.decide(suggestion.chosen) }
   expect ledger.entries.all(entry => entry.site is not none)
 }
+
+test "a count of the whole building takes in its rooms" {
+  rooms = [
+    planned(1, "Elm High"),
+    surveyed(1, "Elm HS Gym"),
+    surveyed(2, "Elm HS - Whole building", finding: :counted(400)),
+  ]
+  expect summary(rooms) == "needs_a_look: P1 counts, S1 repeat, S2 counts"
+}

@@ -36,3 +36,12 @@ test "the survey counts each room once, at its own campus" (first: Campus, rest:
 
   expect places(:survey, campuses.flat_map(campus => campus.lines())) == rooms
 }
+
+test "a campus's total isn't another of its rooms" (source: Source) {
+  lines: List<Text> = [
+    "Elm HS,Gym,1 Elm St,300",
+    "Elm HS,Cafeteria,1 Elm St,100",
+    "Elm HS,Total,1 Elm St,400",
+  ]
+  expect places(source, lines).map(room => room.1) == [300, 100]
+}
