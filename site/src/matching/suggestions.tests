@@ -92,3 +92,21 @@ test "a count of the whole building takes in its rooms" {
   ]
   expect summary(rooms) == "needs_a_look: P1 counts, S1 repeat, S2 counts"
 }
+
+test "a building that's counted whole and by its rooms counts once" (found: List<Finding>, at: u8) {
+  whole = each("Whole building", "Entire campus", "All rooms", "Total", "Site total")
+  var rooms = List<Profile>()
+  for line, finding in found.filter(it => it is not :promised(_)) {
+    rooms.push(surveyed(line + 2, "Elm HS Room {line}", finding: finding))
+  }
+
+  rooms.insert(Int(at) % (rooms.size + 1), surveyed(1, "Elm HS - {whole}", finding: :counted(400)))
+  suggestion = suggest([planned(1, "Elm High")] + rooms)[0]
+  expect suggestion.counted() == 400
+  expect (suggestion.confidence == :clear) == (rooms.size == 1)
+
+  // A room that nobody saw still leaves the site unconfirmed.
+  expect suggestion.rows.all(
+    row => row.finding != :unvisited or suggestion.chosen.get(row.id) == :counts
+  )
+}

@@ -45,3 +45,28 @@ test "a campus's total isn't another of its rooms" (source: Source) {
   ]
   expect places(source, lines).map(room => room.1) == [300, 100]
 }
+
+test "no total changes the rows, however it's written" (
+  source: Source,
+  first: (Campus, u8),
+  rest: List<(Campus, u8)>,
+) {
+  var plain = List<Text>(), totaled = List<Text>()
+  for (campus, form) in [first] + rest {
+    (name, address) = ("Elm {campus.name}", "{campus.street} Oak Rd")
+    totals: List<Text> = [
+      "{name},Total,{address}", "{name},SUBTOTAL,", "{name} total,,{address}", "{name} - Total,,",
+      ",Campus total,", ",Sub-total,", ",,Total cots", "Total,,-", "County total,,3 sites", "Sum,,",
+    ]
+    plain.append(campus.lines())
+    totaled.append(campus.lines())
+    totaled.push("{totals[Int(form) % totals.size]},{campus.rooms().sum(room => room.1)}")
+  }
+
+  expect places(source, totaled) == places(source, plain)
+}
+
+test "a total stays if it's the only number that its campus has" (source: Source) {
+  above = each("Grange,,4 Oak Rd,50", "Elm HS,Gym,1 Elm St,", "Elm HS,Gym,9 Ash St,50")
+  expect places(source, [above, "Elm HS,Total,1 Elm St,400"])[1].1 == 400
+}
