@@ -38,6 +38,7 @@ The brief left these open:
 - The promised total keeps its double counts, since that's what the county promised. The surveyed total drops when a room is marked as surveyed twice. Until then, the chart says how many of its places look like repeats.
 - A plan row that's marked as a repeat or as not visited is listed behind that step, even if it promises nothing.
 - Several sheets can be pasted as one list. It's refused if their headings put the columns in different places.
+- A line such as "Elm High, Total" is left out, with a note, if that campus's rooms come before it. Otherwise it's a row, and like "Whole building" it's offered with the rooms marked as repeats.
 - A survey line that's repeated word for word counts once from the start.
 - A status has to say plainly that a building is closed. "Closed?", "road closed" and anything else that's unclear are read as not visited, with a note under the chart. Only English words are known.
 - Of two headings with the same word, the plainer is used, so "Site name" beats "Former name". Some that are about something else, such as "Road status" and "Team name", are never used. The dialog lists the columns that are.

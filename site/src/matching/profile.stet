@@ -1,4 +1,5 @@
 // Boils a row down to what it can be recognized by, however it was typed.
+import ../reading/totals { means_the_whole }
 import ../reading/words { words_of }
 import ../rules/rows { Row }
 
@@ -9,6 +10,8 @@ pub data Profile {
   name: List<Text>,
   old_name: List<Text>,
   room: List<Text>,
+  // The row says that it's for all of the rooms together.
+  is_whole: Bool,
   address: Address?,
 }
 
@@ -59,11 +62,13 @@ pub fn Profile.new(row: Row) -> Profile {
   renamed = old_name_in(aside)
   room =
     words[room_at..] + key_words(if renamed.is_empty() { "{aside} {row.room}" } else { row.room })
+  is_whole = means_the_whole(room)
   Profile {
     row,
     name: words[..room_at],
     old_name: if renamed.is_empty() { old_name_in(row.note) } else { renamed },
-    room: room.sorted(),
+    room: if is_whole { [] } else { room.sorted() },
+    is_whole,
     address: read_address(row.address),
   }
 }

@@ -15,13 +15,23 @@ pub fn guess_roles(members: [Profile]) -> List<Guess> {
 // Of two rows for one room, a visit beats no visit, and then the lower count is the safer one.
 fn guess_survey(survey: [Profile]) -> List<Guess> {
   var kept = List<Profile>(), guesses = List<Guess>()
-  for room in survey.sorted_by(it => (not it.row.was_visited(), it.row.counted())) {
+  for room in survey.sorted_by(it => (not it.row.was_visited(), not it.is_whole, it.row.counted())) {
     id = room.row.id
     if kept.first_where(other => is_same_room(room, other)) is some(first) {
       guesses.push(Guess {
         id,
         role: :repeat,
         doubt: "{id} looks like the same room as {first.row.id}, which should count only once.",
+      })
+
+      continue
+    }
+
+    if kept.first_where(other => is_counted_in(room, other)) is some(whole) {
+      guesses.push(Guess {
+        id,
+        role: :repeat,
+        doubt: "{whole.row.id} counts the whole building, which should take in {id}.",
       })
 
       continue
@@ -92,6 +102,10 @@ fn is_covered(building: Profile, survey: [Profile], is_first: Bool = false) -> B
 
 fn is_same_room(a: Profile, b: Profile) -> Bool {
   a.room == b.room and clue_between(a, b) != :shared_grounds
+}
+
+fn is_counted_in(room: Profile, whole: Profile) -> Bool {
+  whole.is_whole and whole.row.counted() > 0 and room.row.counted() > 0
 }
 
 fn is_within(a: Profile, b: Profile) -> Bool { a.room.all(word => b.room.has(word)) }

@@ -66,7 +66,12 @@ test "no total changes the rows, however it's written" (
   expect places(source, totaled) == places(source, plain)
 }
 
-test "a total stays if it's the only number that its campus has" (source: Source) {
-  above = each("Grange,,4 Oak Rd,50", "Elm HS,Gym,1 Elm St,", "Elm HS,Gym,9 Ash St,50")
+test "a campus's total stays if it has places that its rooms don't" (source: Source) {
+  above = each(
+    "Grange,,1 Elm St,400",
+    "Elm HS,Gym,1 Elm St,",
+    "Elm HS,Gym,1 Elm St,399",
+    "Elm HS,Gym,9 Ash St,400",
+  )
   expect places(source, [above, "Elm HS,Total,1 Elm St,400"])[1].1 == 400
 }

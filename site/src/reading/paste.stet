@@ -4,6 +4,7 @@ import unicode
 import ../rules/rows { Finding, Row, have_distinct_ids }
 import ./columns { Column, Columns, are_headings, holds_the_places, places_columns }
 import ./findings
+import ./totals { mentions_total, says_total }
 import ./visits { is_marked, no_visit_phrases, shows_visit }
 import ./words { mentions, words_of }
 
@@ -13,7 +14,6 @@ const quantity_words: List<Str> = [
   "about", "approx", "est", "to", "or", "so", "more", "cots", "places", "spaces", "beds", "people",
 ]
 
-const total_words: List<Str> = ["total", "totals", "subtotal", "grand total"]
 
 pub table Source | letter: Str | title: Str {
   plan           | "P"         | "The county plan"
@@ -152,6 +152,7 @@ spec fn is_no_building(line: Line, columns: Columns) -> Bool {
   opaque
 
   is_total(line, columns)
+    or has_total_in_title(line, columns)
     or (findings.read_places(columns.cell(line.cells, :places)) is none
       and any _, at in places_columns(line.cells) { columns.positions.get(:places) == at })
 }
@@ -285,6 +286,10 @@ fn Reading.add(edit self, source: Source, line: Line, columns: Columns, pick: Te
   }
 
   var (row, doubt) = read_row(source, line, columns)
+  if has_total_in_title(line, columns) and @has_rooms_summed_by(row) {
+    return @remark(line, "It’s the total of rooms that are listed above, so it’s left out.")
+  }
+
   if row.name.is_empty() { @name_after_last(edit row, line) }
   building = Building { name: row.name, address: row.address }
   @above = building
@@ -317,11 +322,21 @@ fn Reading.name_after_last(edit self, edit row: Row, line: Line) {
 // A building such as "Total Fitness" is told from a total by having an address.
 fn is_total(line: Line, columns: Columns) -> Bool {
   name = columns.cell(line.cells, :name)
-  if name.is_empty() {
-    return line.cells.any(cell => total_words.has(words_of(cell).join(" ")))
-  }
+  if name.is_empty() { return line.cells.any(cell => says_total(cell)) }
+  says_total(name) or (mentions_total(name) and columns.cell(line.cells, :address).is_empty())
+}
 
-  mentions(name, total_words) and columns.cell(line.cells, :address).is_empty()
+fn has_total_in_title(line: Line, columns: Columns) -> Bool {
+  mentions_total("{columns.cell(line.cells, :name)} {columns.cell(line.cells, :room)}")
+}
+
+// "Elm High, Total" can only be left out if the rooms above have all of its places.
+fn Reading.has_rooms_summed_by(self, total: Row) -> Bool {
+  rooms = @rows.filter(room => (total.address.is_empty() or total.address == room.address)
+    and total.title().strip_prefix(room.name) is some(rest)
+    and says_total(rest)
+    and not mentions_total(room.title()))
+  0 < total.promised() + total.counted() <= rooms.sum(room => room.promised() + room.counted())
 }
 
 // What a line's cells have to say, for its row to have this finding.
