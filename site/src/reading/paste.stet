@@ -14,7 +14,6 @@ const quantity_words: List<Str> = [
   "about", "approx", "est", "to", "or", "so", "more", "cots", "places", "spaces", "beds", "people",
 ]
 
-
 pub table Source | letter: Str | title: Str {
   plan           | "P"         | "The county plan"
   survey         | "S"         | "The site survey"
@@ -332,10 +331,12 @@ fn has_total_in_title(line: Line, columns: Columns) -> Bool {
 
 // "Elm High, Total" can only be left out if the rooms above have all of its places.
 fn Reading.has_rooms_summed_by(self, total: Row) -> Bool {
-  rooms = @rows.filter(room => (total.address.is_empty() or total.address == room.address)
-    and total.title().strip_prefix(room.name) is some(rest)
-    and says_total(rest)
-    and not mentions_total(room.title()))
+  rooms = @rows.filter(
+    room => (total.address.is_empty() or total.address == room.address)
+      and total.title().strip_prefix(room.name) is some(rest)
+      and says_total(rest)
+      and not mentions_total(room.title())
+  )
   0 < total.promised() + total.counted() <= rooms.sum(room => room.promised() + room.counted())
 }
 

@@ -188,3 +188,8 @@ test "a heading may begin with a number" {
   expect read_list(:plan, "{title}Name,{heading},Address\nGrange,90,").headings
     == ["Name", heading, "Address"]
 }
+
+test "a thousands comma is caught when the last cell is blank" {
+  expect complaint("Name,Capacity,Town,Notes\nElm High,1,200,Ayr,")
+    == "Line 2 seems to have a comma inside a cell. Put that cell in quotes."
+}
