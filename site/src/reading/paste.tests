@@ -193,3 +193,24 @@ test "a thousands comma is caught when the last cell is blank" {
   expect complaint("Name,Capacity,Town,Notes\nElm High,1,200,Ayr,")
     == "Line 2 seems to have a comma inside a cell. Put that cell in quotes."
 }
+
+test "a line that has all its cells gives its own number, or is refused for a comma" (
+  order: [u8; 6],
+  numbers: [u16; 3],
+) {
+  headings = ["Capacity", "Sq ft", "Parking", "Name", "Town", "Notes"]
+  cells = numbers.map(number => Int(number).with_commas())
+    + ["Grange", each("Ayr", "Ayr, LA"), each("", "Wet")]
+  moved = [0, 1, 2, 3, 4, 5].sorted_by(at => order[at])
+  top = moved.map(at => headings[at]).join(",")
+  expect read_list(:plan, "{top}\n{moved.map(at => "\"{cells[at]}\"").join(",")}").rows[0]
+      .promised()
+    == numbers[0]
+
+  reading = read_list(:plan, "{top}\n{moved.map(at => cells[at]).join(",")}") catch problem {
+    expect problem.why.contains("comma") and cells.any(cell => cell.has(','))
+    return
+  }
+
+  expect reading.rows[0].promised() == numbers[0]
+}
