@@ -239,6 +239,12 @@ fn has_stray_comma(line: Line, heading: Line, columns: Columns) -> Bool {
 
   after_places = (columns.positions.get(:places) else return false) + 1
   cell = line.cells.get(after_places) else return false
+
+  // Each comma too many could have pushed the number, or its end, one cell along.
+  for pushed in 0..line.cells.size - heading.cells.size {
+    if findings.read_places(line.cells[after_places + pushed]) is not none { return true }
+  }
+
   holds_words =
     [Column.status, :note, :address].any(column => columns.positions.get(column) == after_places)
   holds_words and cell.size == 3 and cell.parse_digits(10) is not none

@@ -192,6 +192,7 @@ test "a heading may begin with a number" {
 test "a thousands comma is caught when the last cell is blank" {
   expect complaint("Name,Capacity,Town,Notes\nElm High,1,200,Ayr,")
     == "Line 2 seems to have a comma inside a cell. Put that cell in quotes."
+  expect complaint("Name,Capacity,Town\nElm High,200,Ayr,") == ""
 }
 
 test "a line that has all its cells gives its own number, or is refused for a comma" (
