@@ -110,3 +110,14 @@ test "a building that's counted whole and by its rooms counts once" (found: List
     row => row.finding != :unvisited or suggestion.chosen.get(row.id) == :counts
   )
 }
+
+test "a closed school isn't a clear match for the church beside it" {
+  rows = [planned(1, "St. Mary's Church"), surveyed(1, "St Marys School", finding: :closed)]
+  expect suggest(rows)[0].confidence == :needs_a_look
+}
+
+test "two halls of a college aren't a double count" {
+  (north, south) = ("Gulf College North Hall", "Gulf College South Hall")
+  halls = [planned(1, north), planned(2, south), surveyed(1, north), surveyed(2, south)]
+  expect suggest(halls).map(it => it.chosen.keys().join(" ")) == ["P1 S1", "P2 S2"]
+}
