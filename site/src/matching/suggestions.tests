@@ -121,3 +121,47 @@ test "two halls of a college aren't a double count" {
   halls = [planned(1, north), planned(2, south), surveyed(1, north), surveyed(2, south)]
   expect suggest(halls).map(it => it.chosen.keys().join(" ")) == ["P1 S1", "P2 S2"]
 }
+
+// Within each family, every name is a different building.
+const families: List<List<Str>> = [
+  ["St. Mary's Church", "St. Mary's School", "St. Mary's Center"],
+  ["Sable Fairgrounds Building A", "Sable Fairgrounds Building B", "Sable Fairgrounds Building 12"],
+  ["Gulf College North Hall", "Gulf College South Hall", "Gulf College Hall"],
+  ["Elm High", "Elm Junior High", "Elm Middle", "Old Elm High"],
+]
+
+// Each is an address, and another way to write it.
+const addresses_in_town: List<(Str, Str)> = [
+  ("100 County Road 1", "100 County Rd. 1"),
+  ("100 County Road 12", "100 County Rd 12, Ayr"),
+  ("100 Old Post Road", "100 Old Post"),
+  ("100 Old Mill Boulevard", "100 OLD MILL BLVD"),
+  ("100 Main Street, Port Ellis", "100 Main St, Pt Ellis"),
+  ("100 Main Street, Dunmore", "100 Main St., Dunmore, LA 70001"),
+]
+
+fn is_clear(profiles: [Profile]) -> Bool { suggest(profiles).any(it => it.confidence == :clear) }
+
+test "a match is clear just when it's the same building at the same address" {
+  finding = each(Finding.closed, Finding.counted(80))
+  for names in families {
+    for name in names {
+      for other in names {
+        expect is_clear([planned(1, name), surveyed(1, other, finding: finding)]) == (name == other)
+      }
+    }
+  }
+
+  for i, (address, _) in addresses_in_town {
+    for j, (_, other) in addresses_in_town {
+      expect is_clear([planned(1, "Grange", address), surveyed(1, "Grange", other, finding)])
+        == (i == j)
+    }
+  }
+}
+
+test "a closure isn't clear if either name has more to it" {
+  (short, long) = ("Gulf College", each("Gulf College Field House", "Gulf College Library"))
+  (promised, found) = each((short, long), (long, short))
+  expect not is_clear([planned(1, promised), surveyed(1, found, finding: :closed)])
+}
