@@ -8,9 +8,10 @@ pub table Clue             | strength: Strength | words: Str {
   similar_name_and_address | :strong            | "have the same address and similar names"
   old_name                 | :fair              | "are linked by a note about a change of name"
   name_and_street          | :fair              | "have matching names on the same street, but different numbers"
+  name_and_number | :fair | "have matching names, but addresses that only begin alike"
   name_only                | :fair              | "have the same name, with no address to check it by"
   address_only             | :fair              | "have the same address under different names, so one name may be old"
-  shared_grounds           | :fair              | "have the same address, but may be two different schools"
+  shared_grounds           | :fair              | "have the same address, but may be two different buildings"
   similar_name_only        | :weak              | "have similar names, with no address to check them by"
   name_elsewhere           | :weak              | "have matching names, but are on different streets"
 }
@@ -32,8 +33,47 @@ table clue_from(names: Names, addresses: Addresses) -> Clue? {
 
 pub fn clue_between(a: Profile, b: Profile) -> Clue? {
   clue = clue_from(compare_names(a.name, b.name), compare_addresses(a, b))
-  if clue?.strength == :strong { return clue }
+  if clue?.strength == :strong { return reservation(a, b) else clue }
   if is_old_name(a, b) or is_old_name(b, a) { :old_name } else { clue }
+}
+
+// Even on one side alone, these tell a building from its neighbor.
+const telling_words: List<Str> = ["junior", "jr", "old", "new", "north", "south", "east", "west", "upper", "lower"]
+
+// One name or address may say more than the other, but they mustn't say different things.
+fn reservation(a: Profile, b: Profile) -> Clue? {
+  (only_a, only_b) = (words_beyond(a.name, b.name), words_beyond(b.name, a.name))
+  if (a.kind is not none and b.kind is not none and a.kind != b.kind)
+      or (not only_a.is_empty() and not only_b.is_empty())
+      or (only_a + only_b).any(word => telling_words.has(word)) {
+    return :shared_grounds
+  }
+
+  (here, there) = ((try a.address).rest, (try b.address).rest)
+  if says_more(here, there) and says_more(there, here) { :name_and_number } else { none }
+}
+
+pub fn have_one_name(a: Profile, b: Profile) -> Bool {
+  words_beyond(a.name, b.name).is_empty() and words_beyond(b.name, a.name).is_empty()
+}
+
+fn words_beyond(name: [Text], other: [Text]) -> List<Text> {
+  name.filter(word => not other.any(it => is_same_word(word, it)))
+}
+
+fn says_more(address: [Text], other: [Text]) -> Bool {
+  address.any(word => not other.any(it => is_short_for(word, it) or is_short_for(it, word)))
+}
+
+// As "blvd" is for "boulevard". A number is never shortened.
+fn is_short_for(short: [u8], long: [u8]) -> Bool {
+  if short[0] != long[0] or short[0].is_digit() { return short == long }
+  var found = 0
+  for letter in long {
+    if short.get(found) == letter { found += 1 }
+  }
+
+  found == short.size
 }
 
 fn is_old_name(current: Profile, earlier: Profile) -> Bool {

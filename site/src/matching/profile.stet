@@ -3,11 +3,14 @@ import ../reading/totals { means_the_whole }
 import ../reading/words { words_of }
 import ../rules/rows { Row }
 
-pub data Address { number: Text, street: Text }
+pub data Address { number: Text, street: Text, rest: List<Text> }
+
+pub type Kind = school | church | center
 
 pub data Profile {
   row: Row,
   name: List<Text>,
+  kind: Kind?,
   old_name: List<Text>,
   room: List<Text>,
   // The row says that it's for all of the rooms together.
@@ -37,10 +40,15 @@ table spelled_out(word: Str) -> Str? {
   else                           => none
 }
 
-const filler_words: List<Str> = [
-  "the", "main", "of", "and", "at", "school", "sch", "center", "centre", "ctr", "church", "ch",
-  "united", "county", "co",
-]
+// These are often left off, so they aren't part of a name. But a church isn't its school.
+table kind_of(word: Str) -> Kind? {
+  "school" or "sch" => :school
+  "church" or "ch" => :church
+  "center" or "centre" or "ctr" => :center
+  else => none
+}
+
+const filler_words: List<Str> = ["the", "main", "of", "and", "at", "united", "county", "co", "post"]
 
 // In "Harbor High Gym", the building's name ends where one of these comes.
 const room_words: List<Str> = [
@@ -59,6 +67,8 @@ pub fn Profile.new(row: Row) -> Profile {
   words = key_words(before)
   room_at = room_start(words)
 
+  // A media center is a room.
+  kind = words_of(before).filter_map(word => kind_of(word)).first_where(it => it != :center or room_at == words.size)
   renamed = old_name_in(aside)
   room =
     words[room_at..] + key_words(if renamed.is_empty() { "{aside} {row.room}" } else { row.room })
@@ -66,6 +76,7 @@ pub fn Profile.new(row: Row) -> Profile {
   Profile {
     row,
     name: words[..room_at],
+    kind,
     old_name: if renamed.is_empty() { old_name_in(row.note) } else { renamed },
     room: if is_whole { [] } else { room.sorted() },
     is_whole,
@@ -95,7 +106,7 @@ fn split_aside(name: Str) -> (Str, Str) {
 fn key_words(text: Str) -> List<Text> {
   words_of(text)
     .map(word => "{spelled_out(word) else word}")
-    .filter(word => not filler_words.has(word))
+    .filter(word => not filler_words.has(word) and kind_of(word) is none)
 }
 
 fn old_name_in(text: Str) -> List<Text> {
@@ -107,15 +118,16 @@ fn old_name_in(text: Str) -> List<Text> {
   []
 }
 
-// Only the number and the street's first word are kept, since the rest is written in too many
+// The number and the street's first word matter most, since the rest is written in so many
 // ways. A direction goes with the number, because 10 N Main and 10 S Main are on the same street.
 fn read_address(text: Str) -> Address? {
   words = words_of(text)
   [number, first, ..] = words else return none
   if not number[0].is_digit() { return none }
   if words.size > 2 and directions.has(first) {
-    return Address { number: "{number} {first.first_bytes(1)}", street: words[2] }
+    return Address { number: "{number} {first.first_bytes(1)}", street: words[2], rest: words[3..] }
   }
 
-  Address { number, street: if first is "hwy" | "rte" | "route" { "highway" } else { first } }
+  street = if first is "hwy" | "rte" | "route" { "highway" } else { first }
+  Address { number, street, rest: words[2..] }
 }

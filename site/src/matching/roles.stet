@@ -1,7 +1,7 @@
 // Guesses the part that each row of a site plays. Where it's unsure, it leans toward counting a
 // room once, and toward leaving a building unconfirmed.
 import ../rules/sites { Role }
-import ./likeness { clue_between }
+import ./likeness { clue_between, have_one_name }
 import ./profile { Profile }
 
 // `doubt` says what the planner should check, if there's anything.
@@ -66,7 +66,8 @@ fn guess_plan(plan: [Profile], survey: [Profile]) -> List<Guess> {
     }
 
     if survey.is_empty() or is_covered(building, survey, is_first: kept.is_empty()) {
-      guesses.push(Guess { id, doubt: partial_closure(building, survey) })
+      doubt = second_building(building, kept) else partial_closure(building, survey) else borrowed_closure(building, survey)
+      guesses.push(Guess { id, doubt })
     } else {
       guesses.push(Guess {
         id,
@@ -81,11 +82,23 @@ fn guess_plan(plan: [Profile], survey: [Profile]) -> List<Guess> {
   guesses
 }
 
+// A visit to "St. Mary's" may not have been to both its church and its school.
+fn second_building(building: Profile, kept: [Profile]) -> Text? {
+  other = try kept.first_where(it => clue_between(building, it) == :shared_grounds)
+  "{other.row.id} and {building.row.id} may be two buildings. Check that the survey covers both."
+}
+
 // A closed gym doesn't always mean a closed school.
 fn partial_closure(building: Profile, survey: [Profile]) -> Text? {
   if survey.is_empty() or not building.room.is_empty() { return none }
   if not survey.all(it => it.row.finding == :closed and not it.room.is_empty()) { return none }
   "Only some rooms were found closed. Check that {building.row.id} promised no others."
+}
+
+// Nor does a closed "Gulf College Field House" always mean a closed "Gulf College".
+fn borrowed_closure(building: Profile, survey: [Profile]) -> Text? {
+  if not survey.all(it => it.row.finding == :closed and not have_one_name(building, it)) { return none }
+  "Check that what was found closed in {(try survey.first()).row.id} is the building in {building.row.id}."
 }
 
 // How unlike the building the closest of the survey's rows is. The best clues are listed first.

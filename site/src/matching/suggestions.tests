@@ -165,3 +165,8 @@ test "a closure isn't clear if either name has more to it" {
   (promised, found) = each((short, long), (long, short))
   expect not is_clear([planned(1, promised), surveyed(1, found, finding: :closed)])
 }
+
+test "one survey row isn't a clear match for two neighbors" {
+  parish = [planned(1, "St. Mary's Church"), planned(2, "St. Mary's School")]
+  expect not is_clear(parish + [surveyed(1, "St. Mary's", finding: :closed)])
+}
