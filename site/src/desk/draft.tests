@@ -131,3 +131,14 @@ test "combining keeps every mark that she set, in the decided site and on the de
   tab.click("Reopen it and combine")
   for (id, (_, role)) in marks { expect tab.value("How {id} counts") == role }
 }
+
+test "a gym that's in both lists under two names isn't accepted twice unseen" {
+  tab = open_tab("/")
+  paste_lists(
+    tab,
+    "Name,Address,Cots\nBayview Academy (was Dock School),1 Elm St,600\nDock School,1 Elm St,500",
+    "Name,Room,Address,Cots\nBayview Academy,Gym,1 Elm St,300\nDock School,Gym,1 Elm St,300",
+  )
+  tab.click("To do (2)")
+  expect tab.texts(css(".sites .badge")) == ["Needs a look", "Needs a look"]
+}
