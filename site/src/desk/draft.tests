@@ -142,3 +142,19 @@ test "a gym that's in both lists under two names isn't accepted twice unseen" {
   tab.click("To do (2)")
   expect tab.texts(css(".sites .badge")) == ["Needs a look", "Needs a look"]
 }
+
+test "a match is clear only if it's like no other, whether or not that one is decided" {
+  (twin, badge) = each(
+    ("Dock School,1 Elm St", "Needs a look"),
+    ("Dock School (now Bayview Academy),9 Dock St", "Needs a look"),
+    ("Bayview Academy,7 Elm St", "Needs a look"),
+    ("Bayview Academy,9 Dock St", "Clear match"),
+    ("Dock School,7 Elm St", "Clear match"),
+  )
+  both = "Name,Address,Cots\nBayview Academy,1 Elm St,600\n{twin},500"
+  tab = open_tab("/")
+  paste_lists(tab, both, both)
+  tab.click(each("Skip for now", "Tie to one site"))
+  expect rows_on_desk(tab) == "P3 S3"
+  expect tab.texts(css(".match .badge")) == [badge]
+}
