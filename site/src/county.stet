@@ -24,7 +24,8 @@ live undecided_ids =
   Set.of(@ledger.entries.filter(entry => entry.site is none).map(entry => entry.row.id))
 
 pub live undecided = @profiles.filter(profile => @undecided_ids.has(profile.row.id))
-pub live queue = suggest(@undecided)
+live decided = @profiles.filter(profile => not @undecided_ids.has(profile.row.id))
+pub live queue = suggest(@undecided, decided: @decided)
 
 pub live bars = waterfall.bars(@ledger)
 pub live chart = lay_out(@ledger, @bars, @queue)

@@ -2,10 +2,11 @@
 import ./likeness { Clue, Strength, clue_between, is_distinctive }
 import ./profile { Profile }
 
-// A clue that brought two rows, given by their ids, into the same group.
+// A clue between two rows, which are given by their ids.
 pub data Link { first: Text, second: Text, clue: Clue }
 
-pub data Group { members: List<Profile>, links: List<Link> = [] }
+// `links` brought the members together. `lookalike` is the best clue to a row that's outside.
+pub data Group { members: List<Profile>, links: List<Link> = [], lookalike: Link? = none }
 
 type Lists = plan | survey | both
 
@@ -25,19 +26,22 @@ table may_join(strength: Strength, one: Lists, other: Lists) -> Bool {
   :weak   | _       | _       => false
 }
 
-// Each row is in exactly one of the groups.
-pub fn gather(profiles: [Profile]) -> List<Group> {
+// Each of `profiles` is in exactly one of the groups, and none of `decided` is.
+pub fn gather(profiles: [Profile], decided: [Profile] = []) -> List<Group> {
+  all = profiles + decided
+  clues =
+    find_clues(all, profiles.size).sorted_by(((clue, first, second)) => (Int(clue), first, second))
   var groups = profiles.map(profile => Group { members: [profile] })
   var homes = List.filled_by(profiles.size, position => position)
-  for (clue, first, second) in find_clues(profiles)
-      .sorted_by(((clue, first, second)) => (Int(clue), first, second)) {
+  for (clue, first, second) in clues {
+    if second >= profiles.size { continue }
     (kept, joining) = (homes[first], homes[second])
     if kept == joining
         or not may_join(clue.strength, groups[kept].lists(), groups[joining].lists()) {
       continue
     }
 
-    Group { members, links } = replace(edit groups[joining], Group { members: [] })
+    Group { members, links, lookalike: _ } = replace(edit groups[joining], Group { members: [] })
     edit group = groups[kept]
     group.members.append(members)
     group.links.append(links)
@@ -47,19 +51,28 @@ pub fn gather(profiles: [Profile]) -> List<Group> {
     }
   }
 
+  for (clue, first, second) in clues {
+    if clue.strength == :weak or homes.get(first) == homes.get(second) { continue }
+    for (own, other) in [(first, second), (second, first)] {
+      if homes.get(own) is some(home) and groups[home].lookalike is none {
+        groups[home].lookalike = Link { first: all[own].row.id, second: all[other].row.id, clue }
+      }
+    }
+  }
+
   groups.filter(group => not group.members.is_empty())
 }
 
 // Comparing every pair would be slow for a large county, so only rows that share a key are
-// compared.
-fn find_clues(profiles: [Profile]) -> List<(Clue, Int, Int)> {
+// compared. The undecided rows come first, and the rest aren't compared with each other.
+fn find_clues(profiles: [Profile], undecided: Int) -> List<(Clue, Int, Int)> {
   var with_key = Map<Text, List<Int>>(), clues = List<(Clue, Int, Int)>()
   for later, profile in profiles {
     var candidates = Set<Int>()
     for key in search_keys(profile) {
       edit sharers = with_key.get_or_insert(key, [])
       for earlier in sharers { candidates.add(earlier) }
-      sharers.push(later)
+      if later < undecided { sharers.push(later) }
     }
 
     for earlier in candidates {

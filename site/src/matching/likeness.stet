@@ -8,7 +8,7 @@ pub table Clue             | strength: Strength | words: Str {
   similar_name_and_address | :strong            | "have the same address and similar names"
   old_name                 | :fair              | "are linked by a note about a change of name"
   name_and_street          | :fair              | "have matching names on the same street, but different numbers"
-  name_and_number | :fair | "have matching names, but addresses that only begin alike"
+  name_and_number          | :fair              | "have matching names, but addresses that only begin alike"
   name_only                | :fair              | "have the same name, with no address to check it by"
   address_only             | :fair              | "have the same address under different names, so one name may be old"
   shared_grounds           | :fair              | "have the same address, but may be two different buildings"
@@ -38,7 +38,9 @@ pub fn clue_between(a: Profile, b: Profile) -> Clue? {
 }
 
 // Even on one side alone, these tell a building from its neighbor.
-const telling_words: List<Str> = ["junior", "jr", "old", "new", "north", "south", "east", "west", "upper", "lower"]
+const telling_words: List<Str> = [
+  "junior", "jr", "old", "new", "north", "south", "east", "west", "upper", "lower",
+]
 
 // One name or address may say more than the other, but they mustn't say different things.
 fn reservation(a: Profile, b: Profile) -> Clue? {

@@ -42,10 +42,10 @@ table spelled_out(word: Str) -> Str? {
 
 // These are often left off, so they aren't part of a name. But a church isn't its school.
 table kind_of(word: Str) -> Kind? {
-  "school" or "sch" => :school
-  "church" or "ch" => :church
+  "school" or "sch"             => :school
+  "church" or "ch"              => :church
   "center" or "centre" or "ctr" => :center
-  else => none
+  else                          => none
 }
 
 const filler_words: List<Str> = ["the", "main", "of", "and", "at", "united", "county", "co", "post"]
@@ -68,7 +68,9 @@ pub fn Profile.new(row: Row) -> Profile {
   room_at = room_start(words)
 
   // A media center is a room.
-  kind = words_of(before).filter_map(word => kind_of(word)).first_where(it => it != :center or room_at == words.size)
+  kind = words_of(before)
+    .filter_map(word => kind_of(word))
+    .first_where(it => it != :center or room_at == words.size)
   renamed = old_name_in(aside)
   room =
     words[room_at..] + key_words(if renamed.is_empty() { "{aside} {row.room}" } else { row.room })

@@ -15,7 +15,9 @@ pub fn guess_roles(members: [Profile]) -> List<Guess> {
 // Of two rows for one room, a visit beats no visit, and then the lower count is the safer one.
 fn guess_survey(survey: [Profile]) -> List<Guess> {
   var kept = List<Profile>(), guesses = List<Guess>()
-  for room in survey.sorted_by(it => (not it.row.was_visited(), not it.is_whole, it.row.counted())) {
+  for room in survey.sorted_by(
+    it => (not it.row.was_visited(), not it.is_whole, it.row.counted())
+  ) {
     id = room.row.id
     if kept.first_where(other => is_same_room(room, other)) is some(first) {
       guesses.push(Guess {
@@ -66,7 +68,9 @@ fn guess_plan(plan: [Profile], survey: [Profile]) -> List<Guess> {
     }
 
     if survey.is_empty() or is_covered(building, survey, is_first: kept.is_empty()) {
-      doubt = second_building(building, kept) else partial_closure(building, survey) else borrowed_closure(building, survey)
+      doubt = second_building(building, kept)
+        else partial_closure(building, survey)
+        else borrowed_closure(building, survey)
       guesses.push(Guess { id, doubt })
     } else {
       guesses.push(Guess {
@@ -97,7 +101,10 @@ fn partial_closure(building: Profile, survey: [Profile]) -> Text? {
 
 // Nor does a closed "Gulf College Field House" always mean a closed "Gulf College".
 fn borrowed_closure(building: Profile, survey: [Profile]) -> Text? {
-  if not survey.all(it => it.row.finding == :closed and not have_one_name(building, it)) { return none }
+  if not survey.all(it => it.row.finding == :closed and not have_one_name(building, it)) {
+    return none
+  }
+
   "Check that what was found closed in {(try survey.first()).row.id} is the building in {building.row.id}."
 }
 

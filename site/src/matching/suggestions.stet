@@ -26,8 +26,8 @@ pub data Suggestion {
 }
 
 // Each row is in one suggestion, and those with the most places at stake come first.
-pub fn suggest(undecided: [Profile]) -> List<Suggestion> {
-  gather(undecided)
+pub fn suggest(undecided: [Profile], decided: [Profile] = []) -> List<Suggestion> {
+  gather(undecided, decided: decided)
     .map(group => describe(group))
     .sorted_by(suggestion => -max(suggestion.promised(), suggestion.counted()))
 }
@@ -59,6 +59,13 @@ fn describe(group: Group) -> Suggestion {
   if not is_connected(group) {
     reasons.push(Reason {
       text: "Names and addresses don’t link all of these rows.",
+      is_doubt: true,
+    })
+  }
+
+  if group.lookalike is some(link) {
+    reasons.push(Reason {
+      text: "{link.second} isn’t in this match, but it and {link.first} {link.clue.words}.",
       is_doubt: true,
     })
   }

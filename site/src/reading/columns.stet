@@ -106,9 +106,15 @@ pub fn places_columns(headings: [Text]) -> Map<Text, Size> {
   found
 }
 
-// Whether the cells plainly head a name and a number of places, as "Elm School" and "No cots" don't.
+// Whether the cells plainly head a name and a number of places, as "Elm School" and "No cots"
+// don't.
 pub fn are_headings(cells: [Text], known: [Text]) -> Bool {
-  [Column.places, :name].all(column => cells.any(cell => has_any(cell, heading_words(column)) and (known.has(cell) or stray_words(cell, column) == 0)))
+  [Column.places, :name].all(
+    column => cells.any(
+      cell => has_any(cell, heading_words(column))
+        and (known.has(cell) or stray_words(cell, column) == 0)
+    )
+  )
 }
 
 fn find_places(choices: Map<Text, Size>, pick: Text?) -> Size? {

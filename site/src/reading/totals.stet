@@ -13,7 +13,8 @@ pub fn mentions_total(text: Str) -> Bool { mentions(text, total_words) }
 
 // "Whole building" and "Campus total" do, but "All purpose room" and "Total Fitness" don't.
 pub fn means_the_whole(words: [Text]) -> Bool {
-  words.any(word => whole_words.has(word)) and words.all(word => whole_words.has(word) or scope_words.has(word))
+  words.any(word => whole_words.has(word))
+    and words.all(word => whole_words.has(word) or scope_words.has(word))
 }
 
 pub fn says_total(text: Str) -> Bool { mentions_total(text) and means_the_whole(words_of(text)) }
