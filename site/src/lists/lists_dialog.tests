@@ -81,3 +81,17 @@ test "an edit keeps what another tab decides while it's being typed" {
   expect figures(second) == "760 0 0 −290 0 0 0 −160 310"
   expect decided_sites(second) == ["Elm High School"]
 }
+
+test "naming the county doesn't wipe out a survey that another tab has just corrected" {
+  first = open_tab("/")
+  paste_lists(first, plan, survey)
+  first.click("Edit the lists")
+  second = open_tab("/")
+  second.click("Edit the lists")
+  second.type("The site survey", survey.replace("310", "420"))
+  second.click("Use these lists")
+  first.type("County", "Elm County")
+  first.click("Use these lists")
+  expect second.texts(css("h1"))
+    == ["Elm County promises 690 shelter places. The survey found 420."]
+}
