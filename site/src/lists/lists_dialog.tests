@@ -95,3 +95,26 @@ test "naming the county doesn't wipe out a survey that another tab has just corr
   expect second.texts(css("h1"))
     == ["Elm County promises 690 shelter places. The survey found 420."]
 }
+
+test "of two tabs' edits, neither is lost unless they clash, and then she's warned" {
+  fields = [("County", ""), ("The county plan", plan), ("The site survey", survey)]
+  (mine, theirs, is_put_aside) = (each(0..3), each(0..3), each(false, true))
+  first = open_tab("/")
+  paste_lists(first, plan, survey)
+  first.click("Edit the lists")
+  first.type(fields[mine].0, "{fields[mine].1}1")
+  if is_put_aside { first.press("escape") }
+  second = open_tab("/")
+  second.click("Edit the lists")
+  second.type(fields[theirs].0, "{fields[theirs].1}2")
+  second.click("Use these lists")
+
+  if is_put_aside { first.click("Edit the lists") }
+  expect first.is_visible(css(".clash")) == (mine == theirs)
+  first.click("Use these lists")
+  second.click("Edit the lists")
+  for at, (field, text) in fields {
+    expect second.value(field)
+      == text + if at == mine { "1" } else if at == theirs { "2" } else { "" }
+  }
+}
