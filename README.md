@@ -17,7 +17,7 @@ The page opens partway through Sable County, which is invented.
 1. **Paste your lists**, as cells from a spreadsheet or as CSV. Each needs headings for a name and a capacity, and may have a room, an address and notes. The survey may also have a status and a visit column. Row P9 is line 9 of the plan, and S4 is line 4 of the survey.
 2. **Work through the matches.** Each gives its reasons, and what it would do to the chart. Take a row out, tie another in, or mark one as a repeat or as not visited. Under "To do", the clear ones can be accepted together. A match isn't clear if its names or addresses disagree, or if a row outside it has its address or an old name of it.
 3. **Select a step** to see the rows behind it. Any match can be undone there, or under "Decided".
-4. **Print** the chart, or download it as a spreadsheet. When the surveyors go back, edit the lists: a decision is kept as long as all of its rows are unchanged.
+4. **Print** the chart, or download it as a spreadsheet. When the surveyors go back, edit the lists: a decision is kept as long as all of its rows are unchanged. An edit takes in what another tab saves meanwhile, and warns if both have changed the same list.
 
 ## How a site's step is chosen
 

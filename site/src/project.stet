@@ -49,6 +49,21 @@ pub fn Lists.without_stale_picks(self) -> Lists {
   }
 }
 
+// Takes each part that was edited since `base`, and the rest from `latest`.
+pub fn Lists.applied_to(self, latest: Lists, base: Lists) -> Lists {
+  var merged = latest
+  if @county != base.county { merged.county = @county }
+  if (@plan, @plan_pick) != (base.plan, base.plan_pick) {
+    (merged.plan, merged.plan_pick) = (@plan, @plan_pick)
+  }
+
+  if (@survey, @survey_pick) != (base.survey, base.survey_pick) {
+    (merged.survey, merged.survey_pick) = (@survey, @survey_pick)
+  }
+
+  merged
+}
+
 pub data Project { lists: Lists, ledger: Ledger }
 pub Project is Json
 

@@ -13,13 +13,28 @@ const blank = Lists { county: "", plan: "", survey: "" }
 var is_open = false
 var typed = blank
 
-// What the dialog began with. As long as that's still right, Escape doesn't lose what was typed.
+// The lists that `typed` is an edit of. Escape leaves this, so that what was typed isn't lost.
 var begun_from: Lists? = none
+var has_clash = false
 
 pub fn open() {
   start = if county.is_example { blank } else { county.lists }
-  if @begun_from != start { (@typed, @begun_from) = (start, start) }
+  if @begun_from is none or @begun_from == @typed {
+    (@typed, @begun_from, @has_clash) = (start, start, false)
+  }
+
   @is_open = true
+}
+
+// Otherwise, using these lists would undo what another tab has saved meanwhile.
+task follow_other_tabs {
+  restart on county.lists
+
+  base = @begun_from else return
+  if county.is_example { return }
+  merged = @typed.applied_to(county.lists, base)
+  if merged != county.lists.applied_to(@typed, base) { @has_clash = true }
+  (@typed, @begun_from) = (merged, county.lists)
 }
 
 fn close_and_forget() { (@is_open, @begun_from) = (false, none) }
@@ -60,6 +75,11 @@ view Form() {
     </div>
     if @edited is some(edited) and not county.sites.is_empty() {
       <Consequence kept={edited.sites().size}/>
+    }
+    if @has_clash {
+      <p class="clash warning" role="alert">
+        "Another tab has changed something that you’re editing here. Your version would replace it."
+      </p>
     }
     <footer>
       <button class="primary" disabled={@edited is none}>"Use these lists"</button>

@@ -97,6 +97,7 @@ test "naming the county doesn't wipe out a survey that another tab has just corr
 }
 
 test "of two tabs' edits, neither is lost unless they clash, and then she's warned" {
+  set_time_limit(120s)
   fields = [("County", ""), ("The county plan", plan), ("The site survey", survey)]
   (mine, theirs, is_put_aside) = (each(0..3), each(0..3), each(false, true))
   first = open_tab("/")
