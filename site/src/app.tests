@@ -134,3 +134,18 @@ test "saved work in which two rows share an id is refused" {
   tab.store(:local, "county", saved.replace(`"id":"S20"`, `"id":"P6"`))
   expect tab.is_visible("The work saved in this browser can’t be read, so this is the example.")
 }
+
+test "the browser asks before a reload just when there's unsaved work" {
+  (buttons, would_lose): (List<Str>, Bool) = each(
+    (["Take P9 out"], true),
+    (["Paste your lists", "Fill in the example"], true),
+    (["Take P9 out", "Tie to one site"], false),
+    (["Paste your lists"], false),
+    (["Paste your lists", "Fill in the example", "Cancel"], false),
+    (["Paste your lists", "Fill in the example", "Use these lists"], false),
+  )
+  tab = open_tab("/")
+  for button in buttons { tab.click(button) }
+  tab.reload()
+  expect tab.browser_messages().has("Leave site?") == would_lose
+}

@@ -1,5 +1,5 @@
 import test_tabs { css, open_tab }
-import ../helpers { figures, opening_figures, preview, add_row, rows_on_desk }
+import ../helpers { bring_up, figures, opening_figures, preview, add_row, rows_on_desk }
 
 with test_tabs
 
@@ -94,4 +94,13 @@ test "two tabs can't tie the same room to two sites" {
   second.reload()
   expect figures(second) == "7,370 −850 −990 −570 −570 +90 +340 −610 4,210"
   expect figures(first) == figures(second)
+}
+
+test "a match that's half arranged isn't dropped for another without asking" {
+  tab = open_tab("/")
+  tab.click("Take P9 out")
+  bring_up(tab, "VFW Post 4417")
+  (answer, rows) = each(("Cancel", "P2 S2 S3"), ("Discard them", "P13 S6"))
+  tab.click(answer)
+  expect rows_on_desk(tab) == rows
 }
