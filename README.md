@@ -19,6 +19,8 @@ The page opens partway through Sable County, which is invented.
 3. **Select a step** to see the rows behind it. Any match can be undone there, or under "Decided".
 4. **Print** the chart, or download it as a spreadsheet. When the surveyors go back, edit the lists: a decision is kept as long as all of its rows are unchanged. An edit takes in what another tab saves meanwhile, and warns if both have changed the same list.
 
+Lists that are still being typed and a match that's half arranged aren't saved, so the page asks before a reload loses them, or before another match takes that one's place.
+
 ## How a site's step is chosen
 
 The planner says which rows belong together, and the step follows from the rows.

@@ -1,3 +1,4 @@
+import router
 import widgets/dialog
 import widgets/tooltips
 import ./chart/bands { Subject }
@@ -10,6 +11,12 @@ import ./desk/draft
 import ./lists/lists_dialog { ListsDialog }
 import ./lists/small_print { SmallPrint }
 import ./masthead { Masthead }
+
+task guard_unsaved_work {
+  run while lists_dialog.is_edited or draft.is_edited
+
+  await router.ask_before_leaving("Leave without saving your changes?")
+}
 
 view Page() {
   <div class="paper">

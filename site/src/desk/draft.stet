@@ -1,4 +1,5 @@
 // The match that's on the desk, which counts for nothing until it's confirmed.
+import widgets/dialog
 import ../county
 import ../matching/roles { guess_roles }
 import ../matching/suggestions { Suggestion, appraise }
@@ -84,8 +85,20 @@ pub fn reset() {
 
 pub fn show_tray(wanted: Tray) { @tray = wanted }
 
-pub fn review(id: Str) {
-  if not @chosen.has(id) { open(id) }
+pub action review(id: Text) {
+  skip if running
+
+  if not @chosen.has(id)
+      and (not @is_edited
+        or await dialog.confirm(
+          "Discard your changes to this match?",
+          detail: "It hasn’t been decided yet.",
+          accept: "Discard them",
+          is_destructive: true,
+        )) {
+    open(id)
+  }
+
   @tray = :current
   Window.focus("desk")
 }

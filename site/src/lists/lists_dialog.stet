@@ -17,11 +17,11 @@ var typed = blank
 var begun_from: Lists? = none
 var has_clash = false
 
+pub live is_edited = @begun_from is some(base) and base != @typed
+
 pub fn open() {
   start = if county.is_example { blank } else { county.lists }
-  if @begun_from is none or @begun_from == @typed {
-    (@typed, @begun_from, @has_clash) = (start, start, false)
-  }
+  if not @is_edited { (@typed, @begun_from, @has_clash) = (start, start, false) }
 
   @is_open = true
 }
