@@ -106,15 +106,17 @@ pub fn places_columns(headings: [Text]) -> Map<Text, Size> {
   found
 }
 
-// Whether the cells plainly head a name and a number of places, as "Elm School" and "No cots"
-// don't.
-pub fn are_headings(cells: [Text], known: [Text]) -> Bool {
-  [Column.places, :name].all(
-    column => cells.any(
-      cell => has_any(cell, heading_words(column))
-        and (known.has(cell) or stray_words(cell, column) == 0)
-    )
-  )
+// Whether a line under the `known` headings is headings too. It has one where a building's name
+// would be, and heads both a name and a number of places.
+pub fn Columns.are_headed_by(self, cells: [Text], known: [Text]) -> Bool {
+  name = @cell(cells, :name)
+  (known.has(name) or Column.all.any(column => heads(name, column, known)))
+    and [Column.places, :name].all(column => cells.any(cell => heads(cell, column, known)))
+}
+
+// "Elm School" and "No cots" have the right words, but aren't headings.
+fn heads(cell: Text, column: Column, known: [Text]) -> Bool {
+  has_any(cell, heading_words(column)) and (known.has(cell) or stray_words(cell, column) == 0)
 }
 
 fn find_places(choices: Map<Text, Size>, pick: Text?) -> Size? {

@@ -2,7 +2,7 @@
 import csv
 import unicode
 import ../rules/rows { Finding, Row, have_distinct_ids }
-import ./columns { Column, Columns, are_headings, holds_the_places, places_columns }
+import ./columns { Column, Columns, holds_the_places, places_columns }
 import ./findings
 import ./totals { mentions_total, says_total }
 import ./visits { is_marked, no_visit_phrases, shows_visit }
@@ -88,16 +88,15 @@ pub fn read_list(source: Source, text: Str, pick: Text? = none) -> Reading fails
     }
   }
 
-  var reading = Reading { headings: headings_used(source, heading, columns) }
   if body.first_where(
-    line => starts_again(line, columns, reading.headings)
-      and Columns.of(line.cells, pick) != columns
+    line => starts_again(line, columns, heading.cells) and Columns.of(line.cells, pick) != columns
   ) is some(other) {
     fail Unreadable {
       why: "Line {other.number} has headings for other columns. Give the whole list the same ones.",
     }
   }
 
+  var reading = Reading { headings: headings_used(source, heading, columns) }
   for done, line in lines[..at] {
     invariant every title in lines[..done] { has_remark(reading.remarks, title) }
 
@@ -201,7 +200,7 @@ fn is_quantity(cell: Str, may_be_year: Bool = true) -> Bool {
 // A second sheet may have been pasted under the first, whose headings are `known`.
 fn starts_again(line: Line, columns: Columns, known: [Text]) -> Bool {
   findings.read_places(columns.cell(line.cells, :places)) is none
-    and are_headings(line.cells, known)
+    and columns.are_headed_by(line.cells, known)
 }
 
 fn headings_used(source: Source, heading: Line, columns: Columns) -> List<Text> {

@@ -215,3 +215,8 @@ test "a line that has all its cells gives its own number, or is refused for a co
 
   expect reading.rows[0].promised() == numbers[0]
 }
+
+test "a building with no number isn't a second sheet, whatever its other cells say" {
+  text = "Name,Type,Capacity,Short of\nGrange,Hall,90,\nElm High,School,Closed,Cots"
+  expect read_list(:survey, text).rows.map(row => row.finding) == [:counted(90), :closed]
+}
