@@ -88,19 +88,18 @@ pub fn show_tray(wanted: Tray) { @tray = wanted }
 pub action review(id: Text) {
   skip if running
 
-  if not @chosen.has(id)
-      and (not @is_edited
-        or await dialog.confirm(
-          "Discard your changes to this match?",
-          detail: "It hasn’t been decided yet.",
-          accept: "Discard them",
-          is_destructive: true,
-        )) {
-    open(id)
-  }
-
+  if not @chosen.has(id) and (not @is_edited or await may_discard_edits()) { open(id) }
   @tray = :current
   Window.focus("desk")
+}
+
+fn may_discard_edits() -> Bool {
+  await dialog.confirm(
+    "Discard your changes to this match?",
+    detail: "It hasn’t been decided yet.",
+    accept: "Discard them",
+    is_destructive: true,
+  )
 }
 
 pub fn skip() { open(county.queue.get(@position + 1)?.id else "") }

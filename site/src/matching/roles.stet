@@ -13,29 +13,15 @@ pub fn guess_roles(members: [Profile]) -> List<Guess> {
 }
 
 // Of two rows for one room, a visit beats no visit, and then the lower count is the safer one.
+// A row for the whole building beats those for its rooms.
 fn guess_survey(survey: [Profile]) -> List<Guess> {
   var kept = List<Profile>(), guesses = List<Guess>()
   for room in survey.sorted_by(
     it => (not it.row.was_visited(), not it.is_whole, it.row.counted())
   ) {
     id = room.row.id
-    if kept.first_where(other => is_same_room(room, other)) is some(first) {
-      guesses.push(Guess {
-        id,
-        role: :repeat,
-        doubt: "{id} looks like the same room as {first.row.id}, which should count only once.",
-      })
-
-      continue
-    }
-
-    if kept.first_where(other => is_counted_in(room, other)) is some(whole) {
-      guesses.push(Guess {
-        id,
-        role: :repeat,
-        doubt: "{whole.row.id} counts the whole building, which should take in {id}.",
-      })
-
+    if repeat_among(room, kept) is some(doubt) {
+      guesses.push(Guess { id, role: :repeat, doubt })
       continue
     }
 
@@ -49,6 +35,16 @@ fn guess_survey(survey: [Profile]) -> List<Guess> {
   }
 
   guesses
+}
+
+fn repeat_among(room: Profile, kept: [Profile]) -> Text? {
+  id = room.row.id
+  if kept.first_where(other => is_same_room(room, other)) is some(first) {
+    return "{id} looks like the same room as {first.row.id}, which should count only once."
+  }
+
+  whole = try kept.first_where(other => is_counted_in(room, other))
+  "{whole.row.id} counts the whole building, which should take in {id}."
 }
 
 // Of two rows for one building, the one that the survey knows by name is the current one.

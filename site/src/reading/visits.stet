@@ -43,6 +43,7 @@ pub fn denies_outright(cell: Str) -> Bool {
 
 // Under a heading such as "Not visited", anything but a blank or a plain no says that nobody went.
 pub fn is_marked(cell: Str) -> Bool {
+  // A dash has no words, and is as good as a blank. A star has none either, but is a mark.
   not is_one_of(cell, ["", "no", "n", "false", "0", "none", "n a", "na", "☐", "visited"])
     or cell == "*"
 }
