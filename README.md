@@ -10,12 +10,22 @@ It's written in Stet, whose pages are experimental. It has been tried only in Ch
     stet test --scripts # also checks the bars in screenshots, and needs Python 3.9 or later
     stet release        # writes the site to site/dist
 
+## Questions for the owner
+
+1. **Should a date in the future count as a visit?** It does, since any date does. So "Closed" beside a survey date that's only booked is a closure. The page could compare dates that have a year with today's.
+2. **Are "Seen?", "Verified" and "Date checked" visit columns?** They aren't, since a check may be by phone. So "Closed" beside a "No" under them is a closure. If they were, a blank would set a row aside too.
+3. **Should a closed room leave Unconfirmed when the plan lists it by itself?** A demolished gym of 400 that's tied with an unvisited cafeteria of 200 is Unconfirmed −600, and the list of visits says that 600 could be won back. The planner can make them two sites.
+4. **Is a gain "Larger rooms" if the site's only plan row is marked as not visited?** It is, by the table below, though nothing was compared. It could be New sites.
+5. **Must each line of CSV have all its cells?** It needn't, so under "Name,Capacity,Town" the line "Elm,1,200" promises 1 place in a town called 200, with no note. Refusing short lines would stop that. Cells from a spreadsheet aren't affected.
+6. **Is "Total Fitness" a building if it has no address?** It's left out as a total, with a note, since "Total north" looks just the same.
+7. **Should saves outlast a browser that's killed?** It can lose the last minute's decisions. Stet has a safer store, but the work that's already saved would have to be moved to it.
+
 ## Using it
 
 The page opens partway through Sable County, which is invented.
 
 1. **Paste your lists**, as cells from a spreadsheet or as CSV. Each needs headings for a name and a capacity, and may have a room, an address and notes. The survey may also have a status and a visit column. Row P9 is line 9 of the plan, and S4 is line 4 of the survey.
-2. **Work through the matches.** Each gives its reasons, and what it would do to the chart. Take a row out, tie another in, or mark one as a repeat or as not visited. Under "To do", the clear ones can be accepted together. A match isn't clear if its names or addresses disagree, or if a row outside it has its address or an old name of it.
+2. **Work through the matches.** Each gives its reasons, and what it would do to the chart. Take a row out, tie another in, or mark one as a repeat or as not visited. Under "To do", the clear ones can be accepted together. A match isn't clear if its names or addresses disagree, or if a row outside it looks like the same site, as one at the same address does.
 3. **Select a step** to see the rows behind it. Any match can be undone there, or under "Decided".
 4. **Print** the chart, or download it as a spreadsheet. When the surveyors go back, edit the lists: a decision is kept as long as all of its rows are unchanged. An edit takes in what another tab saves meanwhile, and warns if both have changed the same list.
 
@@ -40,7 +50,7 @@ The brief left these open:
 - The promised total keeps its double counts, since that's what the county promised. The surveyed total drops when a room is marked as surveyed twice. Until then, the chart says how many of its places look like repeats.
 - A plan row that's marked as a repeat or as not visited is listed behind that step, even if it promises nothing.
 - Several sheets can be pasted as one list. It's refused if their headings put the columns in different places.
-- A line such as "Elm High, Total" is left out, with a note, if that campus's rooms come before it. Otherwise it's a row, and like "Whole building" it's offered with the rooms marked as repeats.
+- A line such as "Elm High, Total" is left out, with a note, if that campus's rooms come before it and have at least as many places. Otherwise it's a row, and like "Whole building" it's offered with the rooms marked as repeats.
 - A survey line that's repeated word for word counts once from the start.
 - A status has to say plainly that a building is closed. "Closed?", "road closed" and anything else that's unclear are read as not visited, with a note under the chart. Only English words are known.
 - Of two headings with the same word, the plainer is used, so "Site name" beats "Former name". Some that are about something else, such as "Road status" and "Team name", are never used. The dialog lists the columns that are.
@@ -86,24 +96,24 @@ The claims are in site/src/rules, site/src/reading, chart/bands.stet and project
 
 **A building nobody visited is unconfirmed, and never closed.**
 - Proved of the chart: a site is a closure just when it has a survey row that says closed, and so do all its others but for repeats. A site with no visit is unconfirmed, apart from its double counts. One with an unvisited room that isn't marked as a repeat is unconfirmed, and is neither closed nor smaller. All the places of a plan row that's marked as not visited are in Unconfirmed.
-- Proved of reading: a row is closed only if its whole status is a word for a closure, or it has no status and its number or its note is such a word. It isn't if any column of notes has a known phrase for no visit or for hearsay. Once a visit cell is judged not to show a visit, its row is not visited.
-- Only tested: finding those columns, the lists of words and matching a cell against them, judging a visit cell, a lone who column, and that a plain closure or count is taken at its word. Nothing stops the planner from tying a building to the wrong survey row.
+- Proved of reading: a row is closed only if its whole status is a word for a closure, or it has no status and its number or its note is such a word. It isn't if any column of notes has a known phrase for no visit or for hearsay. Nor is it if any cell has a known phrase for no visit, unless there's a column for whether or when. Once a visit cell is judged not to show a visit, or one under a heading like "Not visited" is judged to be marked, its row is not visited.
+- Only tested: finding those columns, the lists of words and matching a cell against them, judging a visit cell, a lone who column, setting a number aside for what another cell says, and that a plain closure or count is taken at its word. Nothing stops the planner from tying a building to the wrong survey row, and which matches are called clear is guesswork that's only tested.
 
 **Undoing one match leaves the others alone.**
 - Proved: that site's rows become undecided, and every other row keeps its site and its marks.
-- Only tested: that each button undoes the right site.
+- Only tested: that each button undoes the right site, and that her marks stay when a site is reopened and combined.
 
 **Editing the lists keeps the decisions whose rows are unchanged.**
 - Proved: a site keeps its rows and their marks if none of them has changed or gone, and nor has any row that reads the same as one of them. Otherwise it's dropped only if the rows that are left undecided couldn't make it again. No site is kept in part, and no other is made.
 - Only tested: which of several rows that read the same a site gets, which site wins when they're too few, and the dialog's count of what will be kept.
 
 **The totals come from the picked column.**
-- Proved: when she uses her lists, the rows that are charted are just those that are read from them. A plan row promises the number in the picked column, or nothing if that's no number, and a survey row that's counted has the number in that column. No pick is needed if only one column could hold the places. A pick is saved as long as its heading is among the choices.
-- Only tested: finding those choices, reading a cell as a number, and the buttons that pick one. Work that an earlier version saved isn't covered until it's edited.
+- Proved: when she uses her lists, the rows that are charted are just those that are read from them. A plan row promises the number in the picked column, or nothing if that's no number, and a survey row that's counted has the number in that column. If only one column could hold the places, it stands for the pick. A pick is saved as long as its heading is among the choices.
+- Only tested: finding those choices, that a list with only one isn't refused for want of a pick, reading a cell as a number, and the buttons that pick one. Work that an earlier version saved isn't covered until it's edited.
 
 **No line is lost in silence.**
-- Proved: but for the headings and blank lines, each line becomes exactly one row or has a note, and no row is made up. A line is left out only if it's above the headings, is taken for a total or for headings, or repeats an earlier line of the survey.
-- Only tested: splitting the text into lines and cells, telling headings and totals from buildings, a row's name, room, address and note, that a good list isn't refused, what the notes say, and that the page shows them.
+- Proved: but for the headings and blank lines, each line becomes exactly one row or has a note, and no row is made up. A line is left out only if it's above the headings, has a word for a total in its name or its room (or anywhere, if it has no name), has a word like "cots" and no readable number where its places would be, or repeats an earlier line of the survey.
+- Only tested: splitting the text into lines and cells, telling headings and totals from buildings, a row's name, room, address and note, that a good list isn't refused, that a row that's set aside has a note, what the notes say, and that the page shows them.
 
 **A bar looks as long as its figure says.** This is only tested. Blocks that are too thin to tell apart merge, and a script checks in screenshots that the bars show their color from end to end, for counties of up to 900 buildings. Page tests check that no figure or label touches another or is cut off, in windows from 320 to 1,400 wide.
 
