@@ -1,6 +1,6 @@
 // How a survey's visit column shows on the chart.
-import test_tabs { BrowserTab, css, open_tab }
-import ../helpers { figures, notes_on_lists, paste_lists }
+import test_tabs { BrowserTab, css, open_blank_tab, open_tab, wait }
+import ../helpers { decided_sites, figures, notes_on_lists, paste_lists }
 
 with test_tabs
 
@@ -98,4 +98,76 @@ test "a building is unconfirmed when its line says outright that nobody went" {
 
 test "a number that a who column sets aside has a note" {
   expect notes_on_lists(tie_oak_grange("Capacity,Visited by", "40,None")).size == 1
+}
+
+const only_oak_counted = "290 0 0 −50 −200 0 0 0 40"
+const only_elm_closed = "290 −200 0 0 −90 0 0 0 0"
+const both_believed = "290 −200 0 −50 0 0 0 0 40"
+
+// The survey has Elm School as closed, and 40 of Oak Hall's 90 places, beside one more column.
+fn tie_elm_and_oak(tab: BrowserTab, heading: Str, elm: Str, oak: Str) {
+  paste_lists(
+    tab,
+    "Name,Address,Capacity\nElm School,12 Elm St,200\nOak Hall,5 Oak Ave,90",
+    "Name,Address,Capacity,Status,{heading}\nElm School,12 Elm St,,Closed,{elm}\nOak Hall,5 Oak Ave,40,Open,{oak}",
+  )
+  for _ in 0..2 { tab.click("Tie to one site") }
+}
+
+fn note_on_elm(said: Str) -> Text {
+  "Survey, line 2. It’s marked as closed, but its visit column {said}, so it’s read as not visited."
+}
+
+test "a visit that's only booked is no visit, and a note gives its date" {
+  (elm, oak, expected, notes): (Str, Str, Str, List<Text>) = each(
+    ("2099-04-03", "2026-04-03", only_oak_counted, [note_on_elm("says “2099-04-03”")]),
+    (
+      "2026-04-03",
+      "4/3/2099",
+      only_elm_closed,
+      [
+        "Survey, line 3. It gives 40 places, but its visit column says “4/3/2099”, so it’s read as not visited.",
+      ],
+    ),
+    ("12/31", "12/31", both_believed, []),
+  )
+  tab = open_tab("/")
+  tie_elm_and_oak(tab, "Survey date", elm, oak)
+  expect figures(tab) == expected
+  expect notes_on_lists(tab) == notes
+}
+
+// A test's clock starts at 09:00 UTC on March 1, 2027.
+test "today is the planner's own date, whatever the time of day" {
+  (zone, hours_later, today, tomorrow) = each(
+    ("UTC", 0, "3/1/2027", "3/2/2027"),
+    ("Pacific/Honolulu", 0, "2/28/2027", "3/1/2027"),
+    ("Asia/Tokyo", 7, "3/2/2027", "3/3/2027"),
+  )
+  tab = open_blank_tab()
+  tab.set_time_zone(zone)
+  tab.visit("/")
+  wait(1h * hours_later)
+  tie_elm_and_oak(tab, "Survey date", tomorrow, "{today} 11:59 pm")
+  expect figures(tab) == only_oak_counted
+}
+
+test "a booking's day passes and moves nothing, until she next uses the lists" {
+  first = open_tab("/")
+  tie_elm_and_oak(first, "Survey date", "2027-03-02", "2027-03-01 11:59 pm")
+  is_left_open = each(false, true)
+  if not is_left_open { first.close() }
+  wait(24h * 7)
+  tab = if is_left_open { first } else { open_tab("/") }
+  expect figures(tab) == only_oak_counted
+  expect decided_sites(tab) == ["Elm School", "Oak Hall"]
+  expect notes_on_lists(tab) == [
+    "Survey, line 2. It’s charted as it was saved, but would now be read as “Closed”. Edit the lists to read it again.",
+  ]
+
+  tab.click("Edit the lists")
+  expect tab.has_text(css(".consequence"), "This keeps 1 of the 2 decisions")
+  for button in ["Use these lists", "Tie to one site"] { tab.click(button) }
+  expect figures(tab) == both_believed
+  expect notes_on_lists(tab) == []
 }
