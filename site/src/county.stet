@@ -1,5 +1,7 @@
 // The county that's open, which is saved in the browser, and all that follows from it.
+import locale
 import storage
+import time
 import ./chart/bands { lay_out }
 import ./matching/profile { Profile }
 import ./matching/suggestions { suggest }
@@ -10,6 +12,23 @@ import ./rules/waterfall
 import ./sample/sample
 
 live store = storage.slot("county", sample.example())
+
+// The planner's own date. The chart doesn't follow it, since that's drawn from the saved rows.
+pub var today = local_today()
+
+fn local_today() -> time.Date {
+  locale.local_date(Clock.now()) else panic("a browser knows its own time zone")
+}
+
+pub fn check_date() { @today = local_today() }
+
+// The page may be left open overnight.
+task follow_date {
+  loop {
+    await sleep(1m)
+    check_date()
+  }
+}
 
 pub live is_unreadable = @store.is_unreadable
 pub live lists = @store.value.lists
@@ -54,5 +73,7 @@ pub fn undo_all() {
 pub fn load_example() { @store.set(sample.example()) }
 
 pub fn replace_lists(typed: Lists) fails Unreadable {
-  @store.change(project => project.use_lists(typed))
+  check_date()
+  day = @today
+  @store.change(project => project.use_lists(typed, day))
 }

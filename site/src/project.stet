@@ -1,5 +1,6 @@
 // Everything that's saved: the two lists as they were pasted, and what has been decided.
 import json { Json }
+import time { Date }
 import ./reading/paste { Unreadable, places_choices, read_list }
 import ./rules/carry_over { carry_over }
 import ./rules/ledger { Ledger }
@@ -16,17 +17,19 @@ pub data Lists {
 
 pub Lists is Json
 
-pub fn Lists.rows(self) -> List<Row> fails Unreadable {
-  claim if succeeds { have_distinct_ids(result) and are_read_from(result, self) }
+pub fn Lists.rows(self, today: Date) -> List<Row> fails Unreadable {
+  claim if succeeds {
+    have_distinct_ids(result) and are_read_from(result, self, today)
+  }
 
-  read_list(:plan, @plan, pick: @plan_pick).rows
-    + read_list(:survey, @survey, pick: @survey_pick).rows
+  read_list(:plan, @plan, today, pick: @plan_pick).rows
+    + read_list(:survey, @survey, today, pick: @survey_pick).rows
 }
 
 // Each list is read as what it is, and with its own pick.
-spec fn are_read_from(rows: [Row], lists: Lists) -> Bool {
-  read_list(:plan, lists.plan, pick: lists.plan_pick) returns plan
-    and read_list(:survey, lists.survey, pick: lists.survey_pick) returns survey
+spec fn are_read_from(rows: [Row], lists: Lists, today: Date) -> Bool {
+  read_list(:plan, lists.plan, today, pick: lists.plan_pick) returns plan
+    and read_list(:survey, lists.survey, today, pick: lists.survey_pick) returns survey
     and rows == plan.rows + survey.rows
 }
 
@@ -67,19 +70,19 @@ pub fn Lists.applied_to(self, latest: Lists, base: Lists) -> Lists {
 pub data Project { lists: Lists, ledger: Ledger }
 pub Project is Json
 
-pub fn Project.use_lists(edit self, typed: Lists) fails Unreadable {
+pub fn Project.use_lists(edit self, typed: Lists, today: Date) fails Unreadable {
   // The rows that are charted are just those that are read from the lists that are saved.
   claim if succeeds {
-    are_read_from(@ledger.entries.map(entry => entry.row), @lists)
+    are_read_from(@ledger.entries.map(entry => entry.row), @lists, today)
   }
 
   claim if succeeds { @lists == typed.without_stale_picks() }
   claim if succeeds {
-    @lists.rows() returns rows and @ledger == carry_over(old @ledger, rows)
+    @lists.rows(today) returns rows and @ledger == carry_over(old @ledger, rows)
   }
 
   claim if fails { identical(self, old self) }
 
   lists = typed.without_stale_picks()
-  self = Project { ledger: carry_over(@ledger, lists.rows()), lists }
+  self = Project { ledger: carry_over(@ledger, lists.rows(today)), lists }
 }

@@ -1,11 +1,14 @@
 import uploads
+import ../county
 import ../reading/paste { Reading, Remark, Source, places_choices, read_list }
 import ../wording { count_of }
 
 type Attempt = readable(Reading) | unreadable(Text)
 
 fn attempt(source: Source, text: Str, pick: Text?) -> Attempt {
-  :readable(read_list(source, text, pick: pick) catch problem { return :unreadable(problem.why) })
+  :readable(read_list(source, text, county.today, pick: pick) catch problem {
+    return :unreadable(problem.why)
+  })
 }
 
 table example_text(source: Source) -> Str {

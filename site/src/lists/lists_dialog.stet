@@ -23,6 +23,7 @@ pub fn open() {
   start = if county.is_example { blank } else { county.lists }
   if not @is_edited { (@typed, @begun_from, @has_clash) = (start, start, false) }
 
+  county.check_date()
   @is_open = true
 }
 
@@ -41,7 +42,7 @@ fn close_and_forget() { (@is_open, @begun_from) = (false, none) }
 
 // Returns none while a list can't be read.
 fn ledger_for(lists: Lists, earlier: Ledger) -> Ledger? {
-  rows = lists.rows() catch _ { return none }
+  rows = lists.rows(county.today) catch _ { return none }
   carry_over(earlier, rows)
 }
 

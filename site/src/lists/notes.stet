@@ -1,13 +1,15 @@
 // The notes on how a list was read, which have to be true of the rows that are charted. An earlier
-// version of the page may have saved those, with no pick and a looser rule for visits.
+// version of the page may have saved those, with no pick and a looser rule for visits. Or a
+// booked day may have come since they were read.
+import time { Date }
 import ../project { Lists }
 import ../reading/paste { Reading, Remark, Source, places_choices, read_list }
 import ../rules/rows { Finding, Row }
 import ../wording { finding_text }
 
-pub fn notes_on(source: Source, lists: Lists, charted_rows: [Row]) -> List<Remark> {
+pub fn notes_on(source: Source, lists: Lists, charted_rows: [Row], today: Date) -> List<Remark> {
   charted = Map.of(charted_rows, row => (row.id, row.finding))
-  readings = possible_readings(source, lists)
+  readings = possible_readings(source, lists, today)
   best = readings.min_by(reading => outdated(reading, charted).size) else return [
     Remark {
       line: 1,
@@ -31,7 +33,7 @@ pub fn notes_on(source: Source, lists: Lists, charted_rows: [Row]) -> List<Remar
 }
 
 // There's just one, unless the list was saved without the pick that it needs.
-fn possible_readings(source: Source, lists: Lists) -> List<Reading> {
+fn possible_readings(source: Source, lists: Lists, today: Date) -> List<Reading> {
   (text, pick) = if source == :plan {
     (lists.plan, lists.plan_pick)
   } else {
@@ -41,7 +43,7 @@ fn possible_readings(source: Source, lists: Lists) -> List<Reading> {
   var readings = List<Reading>()
   for choice in places_choices(text) {
     if pick is none or pick == choice {
-      readings.push(read_list(source, text, pick: choice) catch _ { continue })
+      readings.push(read_list(source, text, today, pick: choice) catch _ { continue })
     }
   }
 

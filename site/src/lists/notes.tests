@@ -1,5 +1,6 @@
 import test_tabs { css, open_tab }
 import ../helpers { decided_sites, figures, notes_on_lists }
+import ../reading/fixtures { today }
 
 // The page wrote this before it had picks, when it took the cots on hand and believed the closure.
 const earlier_work = `{"lists":{"county":"","plan":"Name,Address,Capacity,Cots on hand\nOak Grange,4 Oak Rd,90,10\nTotal,,90,10","survey":"Name,Address,Capacity,Status,Visited\nOak Grange,4 Oak Rd,,Closed,No - road out"},"ledger":{"entries":[{"row":{"id":"P2","name":"Oak Grange","room":"","address":"4 Oak Rd","note":"","finding":{"promised":10}},"role":"counts","site":1},{"row":{"id":"S2","name":"Oak Grange","room":"","address":"4 Oak Rd","note":"","finding":"closed"},"role":"counts","site":1}],"next_site":2}}`
@@ -27,13 +28,15 @@ test "earlier work opens as it was, with notes that are true of it, until it's e
 test "no column is named when the saved rows don't show which was used" {
   survey = "Name,Planned capacity,Usable capacity,Visited\nGrange,90,40,Cancelled"
   saved = Row { id: "S2", name: "Grange", finding: :counted(40) }
-  expect notes_on(:survey, Lists { county: "", plan: "", survey }, [saved]).map(note => note.line)
+  expect notes_on(:survey, Lists { county: "", plan: "", survey }, [saved], today)
+      .map(note => note.line)
     == [2]
 }
 
 test "a saved list that would now be refused has a note that says so" {
   survey = "Name,Cots\nGrange,90\nCots,Name\n40,Armory"
-  expect notes_on(:survey, Lists { county: "", plan: "", survey }, []).map(note => note.text) == [
-    "It’s charted as it was saved, but this list would now be refused. Edit the lists to see why.",
-  ]
+  expect notes_on(:survey, Lists { county: "", plan: "", survey }, [], today).map(note => note.text)
+    == [
+      "It’s charted as it was saved, but this list would now be refused. Edit the lists to see why.",
+    ]
 }

@@ -5,8 +5,8 @@ import ./notes { notes_on }
 
 // Says where the chart's numbers come from, and which lines weren't taken at their word.
 pub view SmallPrint() {
-  live plan = notes_on(:plan, county.lists, county.rows)
-  live survey = notes_on(:survey, county.lists, county.rows)
+  live plan = notes_on(:plan, county.lists, county.rows, county.today)
+  live survey = notes_on(:survey, county.lists, county.rows, county.today)
 
   <p>"Sources: the county plan (rows P) and the site survey (rows S), numbered by line."</p>
   if @plan.size + @survey.size > 0 {

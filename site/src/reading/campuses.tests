@@ -1,8 +1,9 @@
 // Lists that give a campus room by room.
+import ./fixtures { today }
 import ./paste { Source, read_list }
 
 fn places(source: Source, lines: [Text]) -> List<(Text, Int)> {
-  read_list(source, "Name,Room,Address,Cots\n{lines.join("\n")}").rows
+  read_list(source, "Name,Room,Address,Cots\n{lines.join("\n")}", today).rows
     .map(row => ("{row.title()} at {row.address}", row.promised() + row.counted()))
 }
 

@@ -1,5 +1,6 @@
 // Draws lists whose columns could be taken for each other, in any order.
 import ../rules/rows { Row }
+import ./fixtures { today }
 import ./paste { Source, Unreadable, places_choices, read_list }
 
 // Some of these also have the words for a visit, a room or a name.
@@ -24,9 +25,10 @@ test "a list is read unasked only if just one column could hold the places" (
 ) {
   text = list_with([first] + rest)
   if rest.is_empty() {
-    expect read_list(source, text).rows.sum(row => row.promised() + row.counted()) == first.places
+    expect read_list(source, text, today).rows.sum(row => row.promised() + row.counted())
+      == first.places
   } else {
-    expect read_list(source, text) fails Unreadable { .. }
+    expect read_list(source, text, today) fails Unreadable { .. }
   }
 }
 
@@ -40,7 +42,7 @@ test "a row has the picked column's number, and nothing from the other columns o
   (text, at) = (list_with(columns), Int(picked) % columns.size)
   choices = places_choices(text)
   expect choices.size == columns.size and choices[at].starts_with(columns[at].title())
-  reading = read_list(source, text, pick: choices[at])
+  reading = read_list(source, text, today, pick: choices[at])
   expect reading.headings == [columns[at].title(), "Shelter"]
   expect reading.rows.map(row => (row.title(), row.promised() + row.counted()))
     == [("Grange", Int(columns[at].places))]
@@ -48,8 +50,8 @@ test "a row has the picked column's number, and nothing from the other columns o
 
 test "headings that come again are left out, and a pick that's gone is no pick" {
   text = "Name,Capacity,Cots\nGrange,90,10\n".repeat(2)
-  expect read_list(:plan, text, pick: "Cots").rows.map(row => row.promised()) == [10, 10]
-  expect read_list(:plan, text, pick: "Beds") fails Unreadable { .. }
+  expect read_list(:plan, text, today, pick: "Cots").rows.map(row => row.promised()) == [10, 10]
+  expect read_list(:plan, text, today, pick: "Beds") fails Unreadable { .. }
 }
 
 test "a closed road isn't a closed building" {
@@ -57,11 +59,12 @@ test "a closed road isn't a closed building" {
     "Name,Cots,Road status,Status\nGrange,,Closed,Pending",
     "Name,Cots,Road status\nGrange,,Closed",
   )
-  expect read_list(:survey, text).rows[0].finding == :unvisited
+  expect read_list(:survey, text, today).rows[0].finding == :unvisited
 }
 
 test "a building isn't named after whoever surveyed it" {
-  expect read_list(:survey, "Facility,Inspector name,Cots\nGrange,Jo,90").rows[0].name == "Grange"
+  expect read_list(:survey, "Facility,Inspector name,Cots\nGrange,Jo,90", today).rows[0].name
+    == "Grange"
 }
 
 const lookalikes: List<Str> = [
@@ -102,13 +105,13 @@ test "a row has its own name, room, address and status, whatever columns look li
 
   columns.sort_by(column => column.0)
   text = "{columns.map(it => it.1).join("\t")}\n{columns.map(it => it.2).join("\t")}"
-  expect read_list(:survey, text).rows
+  expect read_list(:survey, text, today).rows
     == [Row { id: "S2", name: "Grange", room: "Gym", address: "4 Oak Rd", finding: :counted(90) }]
 }
 
 test "a column about something else isn't used, even for want of a better one" {
   for heading in lookalikes {
-    expect read_list(:survey, "{heading},Shelter,Cots\nClosed,Grange,90").headings
+    expect read_list(:survey, "{heading},Shelter,Cots\nClosed,Grange,90", today).headings
       == ["Shelter", "Cots"]
   }
 }

@@ -1,5 +1,5 @@
 // Tells a date, as people and spreadsheets write one, from anything else.
-import time
+import time { Date }
 
 const months: List<Str> = [
   "january", "february", "march", "april", "may", "june", "july", "august", "september", "october",
@@ -12,14 +12,18 @@ const weekdays: List<Str> = [
 
 const zones: List<Str> = ["z", "utc", "gmt", "est", "edt", "cst", "cdt", "mst", "mdt", "pst", "pdt"]
 const leap_year = "2000"
+const this_century = 2000
 
-// Whether the text is just a day and a month, with or without a year or a time.
-pub fn is_date(text: Str) -> Bool {
+pub type WrittenDate = with_year(Date) | without_year
+
+// Returns none unless the text is just a day and a month, with or without a year or a time.
+pub fn read_date(text: Str) -> WrittenDate? {
   tokens = tokens_of(text.lower_ascii().replace("a.m", "am").replace("p.m", "pm"))
-  after_hour = tokens.find_where(token => token is ":" | "am" | "pm") else return is_day(tokens)
-  if after_hour == 0 { return false }
+  after_hour = tokens.find_where(token => token is ":" | "am" | "pm") else return read_day(tokens)
+  if after_hour == 0 { return none }
   (day, clock) = (tokens[..after_hour - 1], tokens[after_hour - 1..])
-  is_time(clock) and is_day(if day.last() is some("at" | "t") { day[..day.size - 1] } else { day })
+  if not is_time(clock) { return none }
+  read_day(if day.last() is some("at" | "t") { day[..day.size - 1] } else { day })
 }
 
 // Splits text into numbers, words and single marks. It drops spaces, commas and a period that
@@ -42,7 +46,7 @@ fn tokens_of(text: Str) -> List<Text> {
   spaced.words().list().map(token => "{token}")
 }
 
-fn is_day(tokens: [Text]) -> Bool {
+fn read_day(tokens: [Text]) -> WrittenDate? {
   var marks = List<Text>(), parts = List<Text>()
   for at, token in tokens {
     if is_ornament(tokens, at) { continue }
@@ -52,11 +56,16 @@ fn is_day(tokens: [Text]) -> Bool {
   // "4/3-14" and "April 3-14" are ranges.
   is_joined = marks.size == parts.size - 1 and marks.all(mark => mark == marks[0])
   is_spelled = marks.is_empty() and parts.any(part => find_name(part, months) is not none)
-  if not is_joined and not is_spelled { return false }
+  if not is_joined and not is_spelled { return none }
+
+  // Where day and month could be either way round, the month is first.
   match parts {
-    [a, b] => is_real(leap_year, a, b) or is_real(leap_year, b, a)
-    [a, b, c] => is_real(c, a, b) or is_real(c, b, a) or (a.size == 4 and is_real(a, b, c))
-    else => false
+    [a, b] if date_of(leap_year, a, b) is not none or date_of(leap_year, b, a) is not none =>
+      :without_year
+    [a, b, c] if date_of(c, a, b) is some(date) => :with_year(date)
+    [a, b, c] if date_of(c, b, a) is some(date) => :with_year(date)
+    [a, b, c] if a.size == 4 => :with_year(try date_of(a, b, c))
+    else => none
   }
 }
 
@@ -69,11 +78,11 @@ fn is_ornament(tokens: [Text], at: Size) -> Bool {
   }
 }
 
-fn is_real(year: Str, month: Str, day: Str) -> Bool {
-  year_number = year.parse_digits(10) else return false
-  month_number = find_name(month, months) else month.parse_digits(10) else return false
-  day_number = day.parse_digits(10) else return false
-  year.size is 2 | 4 and time.Date.of(year_number, month_number, day_number) is not none
+fn date_of(year: Str, month: Str, day: Str) -> Date? {
+  if year.size is not 2 | 4 { return none }
+  year_number = (try year.parse_digits(10)) + if year.size == 2 { this_century } else { 0 }
+  month_number = find_name(month, months) else try month.parse_digits(10)
+  Date.of(year_number, month_number, try day.parse_digits(10))
 }
 
 // Counts from 1. A name may be cut short, as in "apr" or "thurs".

@@ -1,5 +1,6 @@
 // Reads what a row found from the words that people typed. Anything doubtful is read as unvisited,
 // so that it shows as unconfirmed and never as closed.
+import time { Date }
 import ../rules/rows { Finding, Places }
 import ../wording { count_of }
 import ./visits { denies_outright, is_marked, no_visit_phrases, shows_visit }
@@ -107,20 +108,21 @@ pub fn read_recorded_visit(
   status_cell: Str,
   note: Str,
   visit_cell: Str,
+  today: Date,
 ) -> Verdict {
   // Without a visit, a row is neither a closure nor a count, whatever else it says.
-  claim if not shows_visit(visit_cell) { result.finding == :unvisited }
+  claim if not shows_visit(visit_cell, today) { result.finding == :unvisited }
 
   // A number is never set aside in silence.
-  claim if not shows_visit(visit_cell) and read_places(places_cell) is not none {
+  claim if not shows_visit(visit_cell, today) and read_places(places_cell) is not none {
     result.doubt is not none
   }
 
   // A visit overrules nothing.
-  claim if shows_visit(visit_cell) { result == read_visit(places_cell, status_cell, note) }
+  claim if shows_visit(visit_cell, today) { result == read_visit(places_cell, status_cell, note) }
 
   verdict = read_visit(places_cell, status_cell, note)
-  if shows_visit(visit_cell) { return verdict }
+  if shows_visit(visit_cell, today) { return verdict }
   said = if visit_cell.is_blank() { "is blank" } else { "says “{visit_cell}”" }
   if is_one_of(status_in(places_cell, status_cell, note), closed_statuses) {
     return doubted("It’s marked as closed, but its visit column {said}")

@@ -1,5 +1,6 @@
 // Turns a pasted list into rows. A line is never dropped or second-guessed without a remark.
 import csv
+import time { Date }
 import unicode
 import ../rules/rows { Finding, Row, have_distinct_ids }
 import ./columns { Column, Columns, holds_the_places, places_columns }
@@ -61,8 +62,9 @@ pub fn places_choices(text: Str) -> List<Text> {
 }
 
 // If the list has several `places_choices`, it's refused unless `pick` is one of them.
-pub fn read_list(source: Source, text: Str, pick: Text? = none) -> Reading fails Unreadable {
-  claim if succeeds { is_reading_of(result, source, text, pick) }
+pub fn read_list(source: Source, text: Str, today: Date, pick: Text? = none) -> Reading
+    fails Unreadable {
+  claim if succeeds { is_reading_of(result, source, text, pick, today) }
 
   // No line becomes two rows, and no id could be one of the other list's.
   claim if succeeds { have_distinct_ids(result.rows) }
@@ -107,7 +109,7 @@ pub fn read_list(source: Source, text: Str, pick: Text? = none) -> Reading fails
     reading.remark(heading, "Several columns could hold the places, and “{used}” is the one used.")
   }
 
-  reading.add_all(source, body, columns, pick)
+  reading.add_all(source, body, columns, pick, today)
   if reading.rows.is_empty() {
     fail Unreadable { why: "There are no rows under the headings." }
   }
@@ -116,7 +118,13 @@ pub fn read_list(source: Source, text: Str, pick: Text? = none) -> Reading fails
 }
 
 // The places come from the picked column, and every line but the headings is accounted for.
-spec fn is_reading_of(reading: Reading, source: Source, text: Str, pick: Text?) -> Bool {
+spec fn is_reading_of(
+  reading: Reading,
+  source: Source,
+  text: Str,
+  pick: Text?,
+  today: Date,
+) -> Bool {
   split_lines(text, csv.guess_separator(text)) returns lines
     and find_headings(lines) is some(at)
     and at < lines.size
@@ -124,14 +132,20 @@ spec fn is_reading_of(reading: Reading, source: Source, text: Str, pick: Text?) 
     and columns.positions.get(:places) is some(places)
     and holds_the_places(lines[at].cells, pick, places)
     and (every line in lines[..at] { has_remark(reading.remarks, line) })
-    and comes_from(reading.rows, source, lines[at + 1..], columns)
+    and comes_from(reading.rows, source, lines[at + 1..], columns, today)
     and accounts_for(reading, source, lines[at + 1..], columns)
 }
 
 // No row is made up.
-spec fn comes_from(rows: [Row], source: Source, lines: [Line], columns: Columns) -> Bool {
+spec fn comes_from(
+  rows: [Row],
+  source: Source,
+  lines: [Line],
+  columns: Columns,
+  today: Date,
+) -> Bool {
   every row in rows {
-    any line in lines { is_row_of(row, source, line, columns) }
+    any line in lines { is_row_of(row, source, line, columns, today) }
   }
 }
 
@@ -155,8 +169,8 @@ spec fn is_no_building(line: Line, columns: Columns) -> Bool {
       and any _, at in places_columns(line.cells) { columns.positions.get(:places) == at })
 }
 
-spec fn is_row_of(row: Row, source: Source, line: Line, columns: Columns) -> Bool {
-  row.id == id_of(source, line) and is_read_from(row.finding, source, line.cells, columns)
+spec fn is_row_of(row: Row, source: Source, line: Line, columns: Columns, today: Date) -> Bool {
+  row.id == id_of(source, line) and is_read_from(row.finding, source, line.cells, columns, today)
 }
 
 spec fn has_row(rows: [Row], source: Source, line: Line) -> Bool {
@@ -253,14 +267,21 @@ fn Reading.remark(edit self, line: Line, text: Str) {
   @remarks.push(Remark { line: line.number, text })
 }
 
-fn Reading.add_all(edit self, source: Source, lines: [Line], columns: Columns, pick: Text?) {
+fn Reading.add_all(
+  edit self,
+  source: Source,
+  lines: [Line],
+  columns: Columns,
+  pick: Text?,
+  today: Date,
+) {
   proved require are_in_order(lines) and @rows.is_empty() and @first_lines.is_empty()
   claim (old @remarks).is_prefix_of(@remarks)
-  claim comes_from(@rows, source, lines, columns) and have_distinct_ids(@rows)
+  claim comes_from(@rows, source, lines, columns, today) and have_distinct_ids(@rows)
   claim accounts_for(self, source, lines, columns)
 
   for at, line in lines {
-    invariant comes_from(@rows, source, lines[..at], columns) and have_distinct_ids(@rows)
+    invariant comes_from(@rows, source, lines[..at], columns, today) and have_distinct_ids(@rows)
     invariant accounts_for(self, source, lines[..at], columns)
     invariant every seen, _ in @first_lines {
       any earlier in 0..at { lines[earlier].cells == seen.1 }
@@ -268,14 +289,14 @@ fn Reading.add_all(edit self, source: Source, lines: [Line], columns: Columns, p
 
     prove every earlier in lines[..at] { id_of(source, earlier) != id_of(source, line) }
 
-    @add(source, line, columns, pick)
+    @add(source, line, columns, pick, today)
   }
 }
 
-fn Reading.add(edit self, source: Source, line: Line, columns: Columns, pick: Text?) {
+fn Reading.add(edit self, source: Source, line: Line, columns: Columns, pick: Text?, today: Date) {
   claim (old @rows).is_prefix_of(@rows) and (old @remarks).is_prefix_of(@remarks)
   claim @rows.size <= (old @rows).size + 1
-  claim every row in @rows[(old @rows).size..] { is_row_of(row, source, line, columns) }
+  claim every row in @rows[(old @rows).size..] { is_row_of(row, source, line, columns, today) }
   claim if @rows.size == (old @rows).size {
     has_remark(@remarks, line)
       and (is_no_building(line, columns)
@@ -289,7 +310,7 @@ fn Reading.add(edit self, source: Source, line: Line, columns: Columns, pick: Te
     return @remark(line, "It repeats the headings, so it’s left out.")
   }
 
-  var (row, doubt) = read_row(source, line, columns)
+  var (row, doubt) = read_row(source, line, columns, today)
   if has_total_in_title(line, columns) and @has_rooms_summed_by(row) {
     return @remark(line, "It’s the total of rooms that are listed above, so it’s left out.")
   }
@@ -346,7 +367,13 @@ fn Reading.has_rooms_summed_by(self, total: Row) -> Bool {
 }
 
 // What a line's cells have to say, for its row to have this finding.
-spec fn is_read_from(finding: Finding, source: Source, cells: [Text], columns: Columns) -> Bool {
+spec fn is_read_from(
+  finding: Finding,
+  source: Source,
+  cells: [Text],
+  columns: Columns,
+  today: Date,
+) -> Bool {
   opaque
 
   places = columns.cell(cells, :places)
@@ -354,7 +381,7 @@ spec fn is_read_from(finding: Finding, source: Source, cells: [Text], columns: C
     return finding == :promised(findings.read_places(places) else 0)
   }
 
-  if columns.positions.has(:visit) and not shows_visit(columns.cell(cells, :visit)) {
+  if columns.positions.has(:visit) and not shows_visit(columns.cell(cells, :visit), today) {
     return finding == :unvisited
   }
 
@@ -372,13 +399,13 @@ spec fn denies_closure(cells: [Text], columns: Columns) -> Bool {
       and any cell in cells { mentions(cell, no_visit_phrases) })
 }
 
-fn read_row(source: Source, line: Line, columns: Columns) -> (Row, Text?) {
-  claim is_read_from(result.0.finding, source, line.cells, columns)
+fn read_row(source: Source, line: Line, columns: Columns, today: Date) -> (Row, Text?) {
+  claim is_read_from(result.0.finding, source, line.cells, columns, today)
 
   cells = line.cells
   verdict = match source {
     :plan => findings.read_promise(columns.cell(cells, :places))
-    :survey => read_finding(cells, columns)
+    :survey => read_finding(cells, columns, today)
   }
 
   row = Row {
@@ -393,18 +420,18 @@ fn read_row(source: Source, line: Line, columns: Columns) -> (Row, Text?) {
   (row, verdict.doubt)
 }
 
-fn read_finding(cells: [Text], columns: Columns) -> findings.Verdict {
+fn read_finding(cells: [Text], columns: Columns, today: Date) -> findings.Verdict {
   // A row whose visit column doesn't show a visit is never a closure, and never a count.
-  claim if columns.positions.has(:visit) and not shows_visit(columns.cell(cells, :visit)) {
+  claim if columns.positions.has(:visit) and not shows_visit(columns.cell(cells, :visit), today) {
     result.finding is not :closed | :counted(_)
   }
 
-  claim is_read_from(result.finding, :survey, cells, columns)
+  claim is_read_from(result.finding, :survey, cells, columns, today)
 
   (places, status) = (columns.cell(cells, :places), columns.cell(cells, :status))
   note = columns.cell(cells, :note)
   verdict = if columns.positions.has(:visit) {
-    findings.read_recorded_visit(places, status, note, columns.cell(cells, :visit))
+    findings.read_recorded_visit(places, status, note, columns.cell(cells, :visit), today)
   } else if columns.positions.has(:visitor) {
     findings.read_visit(places, status, note).given_visitor(columns.cell(cells, :visitor))
   } else {

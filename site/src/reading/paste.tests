@@ -1,10 +1,12 @@
+import ./fixtures { today }
+
 fn remarks(reading: Reading) -> List<Text> {
   reading.remarks.map(remark => "{remark.line}: {remark.text}")
 }
 
 test "cells from a spreadsheet are found by their headings, in any order" {
   text = "Shelter roster\nSite ID\tRoom capacity\tSite address\tContact name\tFacility\n\n7\t1,200\t1 Elm St, Ayr\tJo\t Elm High \n\t1,200\t\t\tTOTAL"
-  reading = read_list(:plan, text)
+  reading = read_list(:plan, text, today)
   expect reading.rows
     == [Row { id: "P4", name: "Elm High", address: "1 Elm St, Ayr", finding: :promised(1200) }]
   expect reading.headings == ["Room capacity", "Site address", "Facility"]
@@ -14,14 +16,14 @@ test "cells from a spreadsheet are found by their headings, in any order" {
 
 test "a survey that's pasted twice counts once, but the plan keeps what it promised" {
   text = "Name,Cots\r\nElm High,80 cots\r\n".repeat(2)
-  expect read_list(:survey, text).rows.map(row => row.id) == ["S2"]
-  expect read_list(:survey, text).remarks.map(remark => remark.line) == [3, 4]
-  expect read_list(:plan, text).rows.map(row => row.id) == ["P2", "P4"]
+  expect read_list(:survey, text, today).rows.map(row => row.id) == ["S2"]
+  expect read_list(:survey, text, today).remarks.map(remark => remark.line) == [3, 4]
+  expect read_list(:plan, text, today).rows.map(row => row.id) == ["P2", "P4"]
 }
 
 test "a room with no name belongs to the campus above it, unless it's somewhere else" {
   text = "Site,Room,Address,Cots\nElm High,Gym,1 Elm St,80\n,Library,,30\n,Hall,9 Oak St,20"
-  rows = read_list(:survey, text).rows
+  rows = read_list(:survey, text, today).rows
   expect rows.map(row => row.title())
     == ["Elm High, Gym", "Elm High, Library", "Unnamed site, Hall"]
   expect rows[1].address == "1 Elm St"
@@ -31,6 +33,7 @@ test "the picked count is used, and not the planned one beside it" {
   reading = read_list(
     :survey,
     "Site survey,capacity\nSite,Building,Planned capacity,Usable capacity\nElm High,Gym,300,220",
+    today,
     pick: "Usable capacity",
   )
   expect reading.rows == [Row { id: "S3", name: "Elm High", room: "Gym", finding: :counted(220) }]
@@ -39,7 +42,7 @@ test "the picked count is used, and not the planned one beside it" {
 
 test "a building isn't closed if the visit column says that nobody went" {
   text = "Site,Cots,Status,Date visited\nA,0,Closed,3/14\nB,0,Closed,No\nC,0,Closed,\nD,80,,no\nE,70,,Yes"
-  reading = read_list(:survey, text)
+  reading = read_list(:survey, text, today)
   expect reading.rows.map(row => row.finding)
     == [:closed, :unvisited, :unvisited, :unvisited, :counted(70)]
   expect reading.remarks.map(remark => remark.line) == [3, 4, 5]
@@ -47,24 +50,25 @@ test "a building isn't closed if the visit column says that nobody went" {
 
 test "a total is left out whatever it's called, but a building with an address isn't" {
   text = "Name,Location,Cots,Status\nTotal Fitness,1 Elm St,80\nNorth subtotal,,80\nTotal (1 site),,80\n,Total,80"
-  reading = read_list(:plan, text)
+  reading = read_list(:plan, text, today)
   expect reading.rows.map(row => row.name) == ["Total Fitness"]
   expect reading.headings == ["Name", "Location", "Cots"]
 }
 
 test "notes on a visit aren't taken for its date" {
-  expect read_list(:survey, "Site,Cots,Visit notes\nGrange,closed,").rows[0].finding == :closed
+  expect read_list(:survey, "Site,Cots,Visit notes\nGrange,closed,", today).rows[0].finding
+    == :closed
 }
 
 test "a thousands comma needs quotes" {
   why = "Line 2 seems to have a comma inside a cell. Put that cell in quotes."
   expect complaint("Name,Capacity\nElm High,1,200") == why
   expect complaint("Name,Capacity,Notes\nElm High,1,200") == why
-  expect read_list(:plan, "Name,Capacity\nElm High, \"1,200\"").rows[0].promised() == 1200
+  expect read_list(:plan, "Name,Capacity\nElm High, \"1,200\"", today).rows[0].promised() == 1200
 }
 
 fn complaint(text: Str) -> Text {
-  _ = read_list(:plan, text) catch problem { return problem.why }
+  _ = read_list(:plan, text, today) catch problem { return problem.why }
   ""
 }
 
@@ -78,7 +82,7 @@ test "a list that can't be read says what to do" {
 
 test "whatever is pasted, no two rows get the same id" (source: Source, cells: List<(Text, Text)>) {
   text = "Name,Cots\n" + cells.map(((name, cots)) => "{name},{cots}").join("\n")
-  rows = (read_list(source, text) catch _ { return }).rows
+  rows = (read_list(source, text, today) catch _ { return }).rows
   expect Set.of(rows.map(row => row.id)).size == rows.size
 }
 
@@ -117,27 +121,28 @@ test "each pasted line is a row or has a remark, under its own number" (
   }
 
   text = lines.join("\n").replace("\n", ["\n", "\r\n", "\r"][Int(ending)])
-  reading = read_list(source, text.replace(",", if is_tabbed { "\t" } else { "," }), pick: "Cots")
+  reading =
+    read_list(source, text.replace(",", if is_tabbed { "\t" } else { "," }), today, pick: "Cots")
   expect reading.rows.map(row => (row.id, row.promised() + row.counted())) == rows
   expect reading.remarks.map(remark => remark.line) == remarked
 }
 
 test "a note of two lines takes up two numbers in an old Mac's file too" {
-  rows = read_list(:plan, "Name,Cots,Notes\rGym,80,\"Wet\rfloor\"\rGrange,90").rows
+  rows = read_list(:plan, "Name,Cots,Notes\rGym,80,\"Wet\rfloor\"\rGrange,90", today).rows
   expect rows.map(row => row.id) == ["P2", "P4"]
 }
 
 test "a building isn't taken for the headings" {
   text = "Facility,Address,Capacity,Details\nGrange,4 Oak Rd,90,\nElm School,12 Elm Street,80 cots,Band room\nArmory,9 Fort St,70,"
-  expect read_list(:plan, text).rows.map(row => row.promised()) == [90, 80, 70]
-  expect read_list(:plan, "Name,Cots,Where\nElm School,2000 cots,Elm Street").rows.size == 1
+  expect read_list(:plan, text, today).rows.map(row => row.promised()) == [90, 80, 70]
+  expect read_list(:plan, "Name,Cots,Where\nElm School,2000 cots,Elm Street", today).rows.size == 1
   expect complaint("Elm School,80 cots\nGrange,90 cots").starts_with("Include the row of headings.")
-  expect read_list(:plan, "Name,Cots\nElm School,80-100 cots\nGrange,90").rows.size == 2
+  expect read_list(:plan, "Name,Cots\nElm School,80-100 cots\nGrange,90", today).rows.size == 2
 }
 
 test "a second sheet isn't read by the first one's columns" {
   text = "Name,Plan capacity,Survey capacity\nGrange,90,40\nName,Survey capacity,Plan capacity\nArmory,30,80"
-  expect read_list(:survey, text, pick: "Survey capacity") fails Unreadable {
+  expect read_list(:survey, text, today, pick: "Survey capacity") fails Unreadable {
     why: "Line 3 has headings for other columns. Give the whole list the same ones.",
   }
 }
@@ -156,7 +161,7 @@ test "every building is a row, however much it sounds like headings" (
 ) {
   buildings = [first] + rest
   top = each("", "Shelter roster,By capacity\n") + "Name,Capacity,Where,Details"
-  reading = read_list(:plan, ([top] + buildings.map(it => it.cells().join(","))).join("\n"))
+  reading = read_list(:plan, ([top] + buildings.map(it => it.cells().join(","))).join("\n"), today)
   expect reading.rows.map(row => row.promised())
     == buildings.map(it => if it.unit == 2 { 0 } else { Int(it.places) })
 }
@@ -176,16 +181,16 @@ test "two sheets are read if their columns are in the same order, and otherwise 
   second = "{moved.map(at => headings[at]).join("\t")}\n{moved.map(at => cells[at]).join("\t")}"
   text = "Name\tCots\tBeds\tStatus\nGrange\t40\t90\tOK\n{second}"
   if moved == same {
-    expect read_list(:survey, text, pick: "Cots").rows.map(row => row.counted()) == [40, 30]
+    expect read_list(:survey, text, today, pick: "Cots").rows.map(row => row.counted()) == [40, 30]
   } else {
-    expect read_list(:survey, text, pick: "Cots") fails Unreadable { .. }
+    expect read_list(:survey, text, today, pick: "Cots") fails Unreadable { .. }
   }
 }
 
 test "a heading may begin with a number" {
   heading = each("2026 cots", "72-hour capacity", "40 sq ft capacity", "24 hr occupancy")
   title = each("", "Shelter roster,By capacity\n")
-  expect read_list(:plan, "{title}Name,{heading},Address\nGrange,90,").headings
+  expect read_list(:plan, "{title}Name,{heading},Address\nGrange,90,", today).headings
     == ["Name", heading, "Address"]
 }
 
@@ -204,11 +209,11 @@ test "a line that has all its cells gives its own number, or is refused for a co
     + ["Grange", each("Ayr", "Ayr, LA"), each("", "Wet")]
   moved = [0, 1, 2, 3, 4, 5].sorted_by(at => order[at])
   top = moved.map(at => headings[at]).join(",")
-  expect read_list(:plan, "{top}\n{moved.map(at => "\"{cells[at]}\"").join(",")}").rows[0]
+  expect read_list(:plan, "{top}\n{moved.map(at => "\"{cells[at]}\"").join(",")}", today).rows[0]
       .promised()
     == numbers[0]
 
-  reading = read_list(:plan, "{top}\n{moved.map(at => cells[at]).join(",")}") catch problem {
+  reading = read_list(:plan, "{top}\n{moved.map(at => cells[at]).join(",")}", today) catch problem {
     expect problem.why.contains("comma") and cells.any(cell => cell.has(','))
     return
   }
@@ -218,5 +223,5 @@ test "a line that has all its cells gives its own number, or is refused for a co
 
 test "a building with no number isn't a second sheet, whatever its other cells say" {
   text = "Name,Type,Capacity,Short of\nGrange,Hall,90,\nElm High,School,Closed,Cots"
-  expect read_list(:survey, text).rows.map(row => row.finding) == [:counted(90), :closed]
+  expect read_list(:survey, text, today).rows.map(row => row.finding) == [:counted(90), :closed]
 }

@@ -1,5 +1,6 @@
 // A survey's visit column says whether or when someone went.
-import ./dates { is_date }
+import time { Date }
+import ./dates { read_date }
 import ./words { first_clause, is_one_of, mentions, with_spaces, without_hint, words_of }
 
 const plain_yeses: List<Str> = [
@@ -7,7 +8,14 @@ const plain_yeses: List<Str> = [
   "inspected", "✓", "✔", "✔\u{fe0f}", "☑", "☑\u{fe0f}", "✅",
 ]
 
-pub fn shows_visit(cell: Str) -> Bool { is_one_of(cell, plain_yeses) or is_date(cell) }
+pub fn shows_visit(cell: Str, today: Date) -> Bool {
+  // A day that's still to come is only a booking, and any other is a visit.
+  claim if read_date(cell) is some(:with_year(day)) {
+    result == ((day.year, day.month, day.day) <= (today.year, today.month, today.day))
+  }
+
+  is_one_of(cell, plain_yeses) or read_date(cell) is not none
+}
 
 const outright_denials: List<Str> = [
   "not visited", "not yet visited", "not been visited", "not yet been visited", "never visited",

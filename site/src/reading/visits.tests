@@ -1,12 +1,17 @@
 // Draws surveys with visit columns, whose right answer is known from how they were made.
-import time
+import time { Date }
 import ../rules/rows { Finding }
+import ./fixtures { today }
 import ./paste { Reading, read_list }
 
 // A survey of one building, from each column's heading and cell.
-fn survey(columns: [(Text, Text)]) -> Reading {
+fn survey(columns: [(Text, Text)], read_on: Date = today) -> Reading {
   headings = columns.map(column => column.0).join("\t")
-  read_list(:survey, "Name\t{headings}\nGrange\t{columns.map(column => column.1).join("\t")}")
+  read_list(
+    :survey,
+    "Name\t{headings}\nGrange\t{columns.map(column => column.1).join("\t")}",
+    read_on,
+  )
 }
 
 fn one_of(choices: [Str], number: u8) -> Text { choices[Int(number) % choices.size] }
@@ -16,7 +21,7 @@ const yeses: List<Str> = ["Yes", "y", "X", "TRUE", "Done.", "Visited", "✓", "�
 const others: List<Str> = [
   "", "-", "?", "No", "N/A", "✗", "0", "90", "2026", "May", "Cancelled", "Yes?", "Y/N", "Not done",
   "4/3?", "13/13", "2/30", "2/29/2026", "0/0", "4/3-4/5", "4/3 25:00", "10:15", "4/3/2026 10",
-  "4/3 of", "of April 3", "April 20-24",
+  "4/3 of", "of April 3", "April 20-24", "2099-04-03", "1/9/27",
 ]
 
 // Whether, when and who, in the order in which they're believed.
@@ -80,8 +85,8 @@ test "the first of whether and when decides, wherever it stands and whatever the
   expect reading.remarks.count(remark => remark.line == 2) == if decider.is_yes { 0 } else { 1 }
 }
 
-fn was_visited(cell: Str, heading: Str = "Visited") -> Bool {
-  survey([("Capacity", "90"), ("{heading}", "{cell}")]).rows[0].was_visited()
+fn was_visited(cell: Str, heading: Str = "Visited", read_on: Date = today) -> Bool {
+  survey([("Capacity", "90"), ("{heading}", "{cell}")], read_on: read_on).rows[0].was_visited()
 }
 
 test "each such heading takes a yes or a date, and nothing else" {
@@ -103,27 +108,30 @@ const months: List<Str> = [
   "November", "December",
 ]
 
-test "any day is a visit, however it's written" (days: u16, form: u8, clock: u8) {
-  first = time.Date.of(2000, 1, 1) else panic("that's a date")
-  date = first.plus_days(days % 36_500) else panic("that's in the same century")
+fn days_after(date: Date, days: Int) -> Date { date.plus_days(days) else panic("that's a date") }
+
+test "a day is a visit once it has come, however it's written" (days: u16, clock: u8, wait: u16) {
+  date = days_after(Date { year: 2000, month: 1, day: 1 }, days % 36_500)
   (year, month, day) = (date.year, date.month, date.day)
   (name, short_year) = (months[month - 1], Int(year % 100).zero_pad(2))
-  forms: List<Text> = [
+  with_year: List<Text> = [
     "{date}",
     "{year}/{month}/{day}",
-    "{month}/{day}",
-    "{day}/{month}",
     "{month}/{day}/{year}",
     "{month}-{day}-{short_year}",
-    "{day}.{month}.{year}",
-    "{name} {day}",
+    if day > 12 { "{day}.{month}.{year}" } else { "{month}.{day}.{year}" },
     "{name} {day}, {year}",
     "{day} {name} {year}",
     "{day}-{name[..3]}-{short_year}",
+    "Friday, {name} {day}, {year}",
+  ]
+  without_year: List<Text> = [
+    "{month}/{day}",
+    "{day}/{month}",
+    "{name} {day}",
     "{day}-{name[..3]}",
     "{name[..3]}. {day}th",
     "{day}th of {name}",
-    "Friday, {name} {day}, {year}",
     "Tue {month}/{day}",
   ]
   times: List<Str> = [
@@ -131,9 +139,32 @@ test "any day is a visit, however it's written" (days: u16, form: u8, clock: u8)
     " 10:15 AM EST",
   ]
 
-  // Only a number runs straight into the "T".
-  (written, hour) = (forms[Int(form) % forms.size], one_of(times, clock))
-  expect was_visited(written + (if written[written.size - 1].is_digit() { "" } else { " " }) + hour)
+  for written in with_year + without_year {
+    // Only a number runs straight into the "T".
+    gap = if written[written.size - 1].is_digit() { "" } else { " " }
+    cell = written + gap + one_of(times, clock)
+    for days_since in [-1 - Int(wait), -1, 0, Int(wait)] {
+      expect was_visited(cell, read_on: days_after(date, days_since))
+        == (days_since >= 0 or without_year.has(written))
+    }
+  }
+}
+
+test "the month is first, unless it can't be" {
+  expect ["1/2/2027", "8.1.2027", "13/1/2027", "31/12/26"].map(cell => was_visited(cell))
+    == [true, false, false, true]
+}
+
+test "a booking closes nothing under any heading about this visit, unless a yes outranks it" {
+  for heading in headings_by_kind.flat_map(it => it) + ["Visit booked", "Scheduled visit date"] {
+    reading = survey([("Cots", "Closed"), (heading, "2027-01-09")])
+    expect reading.rows[0].finding == :unvisited and reading.remarks.size == 1
+    expect survey([("Cots", "Closed"), (heading, "2027-01-08")]).rows[0].finding == :closed
+  }
+
+  expect survey([
+    ("Cots", "Closed"), ("Survey date", "2027-01-09"), ("Visited", "Yes"),
+  ]).rows[0].finding == :closed
 }
 
 test "a yes overrules no status or note" {
@@ -151,7 +182,7 @@ test "a yes overrules no status or note" {
 
 test "a column of who went, when it stands alone, only has to name someone for a closure" {
   text = "Site,Cots,Visited by\nA,closed,Team A\nB,closed,\nC,40,Team A\nD,40,\nE,40,None"
-  reading = read_list(:survey, text)
+  reading = read_list(:survey, text, today)
   expect reading.rows.map(row => row.finding)
     == [:closed, :unvisited, :counted(40), :counted(40), :unvisited]
   expect reading.remarks.map(remark => remark.line) == [3, 6]
@@ -166,7 +197,8 @@ test "a column that asks something else sets no number aside" {
 }
 
 test "a heading may be the name or the status, unless another column is" {
-  expect read_list(:survey, "Site surveyed,Cots,Date visited\nGrange,90,4/3").rows[0].counted()
+  expect read_list(:survey, "Site surveyed,Cots,Date visited\nGrange,90,4/3", today).rows[0]
+      .counted()
     == 90
   expect not survey([("Cots", "90"), ("Visit status", ""), ("Status", "OK")]).rows[0].was_visited()
   expect not was_visited("No - road out", each("Site visited", "Room visited?"))
@@ -175,7 +207,7 @@ test "a heading may be the name or the status, unless another column is" {
 test "notes on the visit are read as notes, even beside other notes" {
   text =
     "Site,Cots,Notes,Visit notes\nA,closed,,\nB,40,,None\nC,closed,,No access\nD,40,,Not visited"
-  expect read_list(:survey, text).rows.map(row => row.finding)
+  expect read_list(:survey, text, today).rows.map(row => row.finding)
     == [:closed, :counted(40), :unvisited, :unvisited]
 }
 

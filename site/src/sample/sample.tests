@@ -1,7 +1,7 @@
 import ../rules/waterfall { bars }
 
 test "the example's rows are suggested as a person would group them" {
-  suggested = suggest(lists.rows().map(row => Profile(row)))
+  suggested = suggest(lists.rows(any_day).map(row => Profile(row)))
   expect suggested.map(it => "{it.chosen.keys().join(" ")} {it.confidence.name}") == [
     "P2 P9 S3 S2 needs_a_look",
     "P3 P4 S11 needs_a_look",
