@@ -22,12 +22,11 @@ fn local_today() -> time.Date {
 
 pub fn check_date() { @today = local_today() }
 
-// The page may be left open overnight.
-task follow_date {
-  loop {
-    await sleep(1m)
-    check_date()
-  }
+// Another tab may have read the lists on a later day than this one was opened.
+task follow_readings {
+  restart on @rows
+
+  check_date()
 }
 
 pub live is_unreadable = @store.is_unreadable

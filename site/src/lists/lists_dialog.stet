@@ -23,7 +23,6 @@ pub fn open() {
   start = if county.is_example { blank } else { county.lists }
   if not @is_edited { (@typed, @begun_from, @has_clash) = (start, start, false) }
 
-  county.check_date()
   @is_open = true
 }
 
@@ -36,6 +35,16 @@ task follow_other_tabs {
   merged = @typed.applied_to(county.lists, base)
   if merged != county.lists.applied_to(@typed, base) { @has_clash = true }
   (@typed, @begun_from) = (merged, county.lists)
+}
+
+// The dialog says what using the lists would do, and may be left open overnight.
+task follow_date {
+  run while @is_open
+
+  loop {
+    county.check_date()
+    await sleep(1m)
+  }
 }
 
 fn close_and_forget() { (@is_open, @begun_from) = (false, none) }

@@ -40,3 +40,14 @@ test "a saved list that would now be refused has a note that says so" {
       "It’s charted as it was saved, but this list would now be refused. Edit the lists to see why.",
     ]
 }
+
+test "earlier work keeps a closure that's beside a booking, and a note points it out"
+    with test_tabs {
+  tab = open_tab("/")
+  tab.store(:local, "county", earlier_work.replace("No - road out", "2099-04-03"))
+  tab.reload()
+  expect figures(tab) == "10 −10 0 0 0 0 0 0 0"
+  expect decided_sites(tab) == ["Oak Grange"]
+  expect notes_on_lists(tab).last()
+    == "Survey, line 2. It’s charted as it was saved, but would now be read as “Not visited”. Edit the lists to read it again."
+}

@@ -155,19 +155,29 @@ test "today is the planner's own date, whatever the time of day" {
 test "a booking's day passes and moves nothing, until she next uses the lists" {
   first = open_tab("/")
   tie_elm_and_oak(first, "Survey date", "2027-03-02", "2027-03-01 11:59 pm")
-  is_left_open = each(false, true)
-  if not is_left_open { first.close() }
   wait(24h * 7)
-  tab = if is_left_open { first } else { open_tab("/") }
-  expect figures(tab) == only_oak_counted
-  expect decided_sites(tab) == ["Elm School", "Oak Hall"]
+  tab = open_tab("/")
+  expect [figures(first), figures(tab)] == [only_oak_counted; 2]
+  expect decided_sites(tab) == ["Oak Hall", "Elm School"]
   expect notes_on_lists(tab) == [
     "Survey, line 2. It’s charted as it was saved, but would now be read as “Closed”. Edit the lists to read it again.",
   ]
 
   tab.click("Edit the lists")
   expect tab.has_text(css(".consequence"), "This keeps 1 of the 2 decisions")
+  for button in ["Use these lists", "This match", "Tie to one site"] { tab.click(button) }
+  expect [figures(first), figures(tab)] == [both_believed; 2]
+  expect notes_on_lists(first) + notes_on_lists(tab) == []
+}
+
+test "lists that are typed before midnight and used after it are read by the new day" {
+  tab = open_tab("/")
+  tie_elm_and_oak(tab, "Survey date", "2027-03-02", "2027-03-01")
+  wait(14h + 55m)
+  tab.click("Edit the lists")
+  expect tab.has_text(css(".consequence"), "This keeps 2 of the 2 decisions")
+  wait(10m)
+  expect tab.has_text(css(".consequence"), "This keeps 1 of the 2 decisions")
   for button in ["Use these lists", "Tie to one site"] { tab.click(button) }
   expect figures(tab) == both_believed
-  expect notes_on_lists(tab) == []
 }

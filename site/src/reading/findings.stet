@@ -3,7 +3,7 @@
 import time { Date }
 import ../rules/rows { Finding, Places }
 import ../wording { count_of }
-import ./visits { denies_outright, is_marked, no_visit_phrases, shows_visit }
+import ./visits { denies_outright, is_booking, is_marked, no_visit_phrases, shows_visit }
 import ./words { first_clause, is_one_of, mentions, words_of }
 
 // Beside a closure, these suggest that the surveyor didn't see it.
@@ -123,23 +123,24 @@ pub fn read_recorded_visit(
 
   verdict = read_visit(places_cell, status_cell, note)
   if shows_visit(visit_cell, today) { return verdict }
-  said = if visit_cell.is_blank() { "is blank" } else { "says “{visit_cell}”" }
   if is_one_of(status_in(places_cell, status_cell, note), closed_statuses) {
-    return doubted("It’s marked as closed, but its visit column {said}")
+    return doubted_closure(visit_cell)
   }
 
   if read_places(places_cell) is some(places) {
-    return doubted("It gives {count_of(places, "place")}, but its visit column {said}")
+    return doubted("It gives {count_of(places, "place")}, but its visit column {says(visit_cell)}")
   }
 
   Verdict { finding: :unvisited, doubt: if is_plain_no(visit_cell) { none } else { verdict.doubt } }
 }
 
 // For a survey that only says who went. Any name will do, so the cell has to deny the visit.
-pub fn Verdict.given_visitor(self, visitor_cell: Str) -> Verdict {
+pub fn Verdict.given_visitor(self, visitor_cell: Str, today: Date) -> Verdict {
   claim result == self or (result.finding == :unvisited and result.doubt is not none)
   claim if is_plain_no(visitor_cell) { result.finding is not :closed | :counted(_) }
-  claim if casts_doubt(visitor_cell) { result.finding != :closed }
+  claim if casts_doubt(visitor_cell) or is_booking(visitor_cell, today) {
+    result.finding != :closed
+  }
 
   match @finding {
     :counted(places) if is_plain_no(visitor_cell) =>
@@ -147,6 +148,7 @@ pub fn Verdict.given_visitor(self, visitor_cell: Str) -> Verdict {
     :closed if is_plain_no(visitor_cell) => doubted("It’s marked as closed, but nobody went")
     :closed if words_of(visitor_cell).is_empty() or suggests_hearsay(visitor_cell) =>
       doubted("It’s marked as closed, but no visit is recorded")
+    :closed if is_booking(visitor_cell, today) => doubted_closure(visitor_cell)
     else => self
   }
 }
@@ -207,6 +209,14 @@ fn status_in(places_cell: Str, status_cell: Str, note: Str) -> Str {
   places = read_places(places_cell)
   if (places == 0 or places_cell.is_blank()) and mentions(note, closed_statuses) { return note }
   if places is none { places_cell } else { "" }
+}
+
+fn says(cell: Str) -> Text {
+  if cell.is_blank() { "is blank" } else { "says “{cell}”" }
+}
+
+fn doubted_closure(visit_cell: Str) -> Verdict {
+  doubted("It’s marked as closed, but its visit column {says(visit_cell)}")
 }
 
 fn doubted(why: Str) -> Verdict {

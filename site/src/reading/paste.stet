@@ -433,7 +433,7 @@ fn read_finding(cells: [Text], columns: Columns, today: Date) -> findings.Verdic
   verdict = if columns.positions.has(:visit) {
     findings.read_recorded_visit(places, status, note, columns.cell(cells, :visit), today)
   } else if columns.positions.has(:visitor) {
-    findings.read_visit(places, status, note).given_visitor(columns.cell(cells, :visitor))
+    findings.read_visit(places, status, note).given_visitor(columns.cell(cells, :visitor), today)
   } else {
     findings.read_visit(places, status, note)
   }

@@ -14,7 +14,11 @@ pub fn shows_visit(cell: Str, today: Date) -> Bool {
     result == ((day.year, day.month, day.day) <= (today.year, today.month, today.day))
   }
 
-  is_one_of(cell, plain_yeses) or read_date(cell) is not none
+  not is_booking(cell, today) and (is_one_of(cell, plain_yeses) or read_date(cell) is not none)
+}
+
+pub fn is_booking(cell: Str, today: Date) -> Bool {
+  read_date(cell) is some(:with_year(day)) and day > today
 }
 
 const outright_denials: List<Str> = [
