@@ -181,3 +181,42 @@ test "lists that are typed before midnight and used after it are read by the new
   for button in ["Use these lists", "Tie to one site"] { tab.click(button) }
   expect figures(tab) == both_believed
 }
+
+test "whether a building was seen is whether it was visited" {
+  (heading, elm, oak, expected) = each(
+    ("Seen?", "No", "Yes", only_oak_counted),
+    ("Seen?", "Yes", "No", only_elm_closed),
+    ("On site?", "No", "Yes", only_oak_counted),
+    ("On site?", "Yes", "No", only_elm_closed),
+    ("Walkthrough date", "", "2026-04-03", only_oak_counted),
+  )
+  tab = open_tab("/")
+  tie_elm_and_oak(tab, heading, elm, oak)
+  expect figures(tab) == expected
+}
+
+test "a closure that isn't signed off is unconfirmed, but a number stands" {
+  (heading, cell, said) = each(
+    ("Verified", "No", "says “No”"),
+    ("Confirmed", "No", "says “No”"),
+    ("Date checked", "", "is blank"),
+  )
+  tab = open_tab("/")
+  tie_elm_and_oak(tab, heading, cell, cell)
+  expect figures(tab) == only_oak_counted
+  expect notes_on_lists(tab) == [note_on_elm(said)]
+}
+
+test "a closure stands if it's signed off, or if the column is about something else" {
+  (heading, elm, oak) = each(
+    ("Verified", "Yes", ""),
+    ("Confirmed", "Yes", ""),
+    ("Date checked", "2026-04-03", ""),
+    ("Generator on site", "No", "No"),
+    ("ADA verified", "No", "No"),
+  )
+  tab = open_tab("/")
+  tie_elm_and_oak(tab, heading, elm, oak)
+  expect figures(tab) == both_believed
+  expect notes_on_lists(tab) == []
+}
