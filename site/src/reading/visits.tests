@@ -1,6 +1,6 @@
 // Draws surveys with visit columns, whose right answer is known from how they were made.
 import time { Date }
-import ../rules/rows { Finding }
+import ../rules/rows { Finding, Row }
 import ./fixtures { today }
 import ./paste { Reading, read_list }
 
@@ -38,6 +38,18 @@ const headings_by_kind: List<List<Str>> = [
     "Visited/Not visited",
     "Did you visit?",
     "SiteVisited",
+    "Seen?",
+    "Seen (Y/N)",
+    "Seen/Not seen",
+    "Building seen",
+    "Seen in person",
+    "On site",
+    "On-site?",
+    "Onsite",
+    "OnSite",
+    "Were you on site?",
+    "Walkthrough",
+    "Walk-through done",
   ],
   [
     "Date visited",
@@ -48,12 +60,42 @@ const headings_by_kind: List<List<Str>> = [
     "Last visit",
     "SurveyDate",
     "Survey date mm/dd/yy",
+    "Date seen",
+    "Last seen",
+    "Seen on",
+    "Date on site",
+    "Walkthrough date",
+    "WalkthroughDate",
+    "Date of walk-through",
   ],
-  ["Visited by", "Inspected by", "Who visited?", "Visit team"],
+  ["Visited by", "Inspected by", "Who visited?", "Visit team", "Seen by", "Walkthrough team"],
+]
+
+// These have a word such as "seen" or "verified", but are about something else.
+const other_subjects: List<Str> = [
+  "Generator on site",
+  "Staff on site?",
+  "Person on site",
+  "On-site contact",
+  "Shelter on site?",
+  "Mold seen",
+  "Rooms seen",
+  "To be seen",
+  "Next walkthrough",
+  "Walkthrough notes",
+  "Walkthrough no.",
+  "Walkthrough #",
+  "Date (if seen)",
+  "ADA verified",
+  "Date generator checked",
+  "Checked by",
+  "Address verified",
+  "Not verified",
+  "To be confirmed",
 ]
 
 // These say nothing of whether anyone went.
-const bystanders: List<Str> = [
+const bystanders: List<Str> = other_subjects + [
   "Visit notes", "Survey comments", "Next visit date", "Visit needed?", "Visit ID", "Date built",
   "Sq ft surveyed", "To be visited", "Rooms not visited", "Follow-up visit",
 ]
@@ -67,7 +109,9 @@ test "the first of whether and when decides, wherever it stands and whatever the
   is_closed: Bool,
 ) {
   kind = if is_whether { 0 } else { 1 }
-  outranked = headings_by_kind[kind + 1..].flat_map(headings => headings) + bystanders
+  outranked = headings_by_kind[kind + 1..].flat_map(headings => headings)
+    + bystanders
+    + ["Verified", "Date checked"]
   var columns: List<(u8, (Text, Text))> = [
     (1, ("Capacity", "90")),
     (2, ("Status", if is_closed { "Closed" } else { "OK" })),
@@ -251,6 +295,11 @@ const opposite_headings: List<Str> = [
   "If not visited, why?",
   "Unable to visit",
   "No access",
+  "Not seen",
+  "Unseen",
+  "Not yet seen",
+  "Not on site (Y/N)",
+  "No walkthrough",
 ]
 
 test "a column that asks the opposite sets aside just the rows that it marks" {
@@ -319,4 +368,71 @@ test "what wasn't seen of a building doesn't undo a visit to it" {
   expect survey([("Cots", "90"), ("Details", part)]).rows[0].counted() == 90
   expect survey([("Cots", "90"), ("Generator", "Not inspected")]).rows[0].counted() == 90
   expect survey([("Cots", "Sold"), ("Details", part), ("Visited", "Yes")]).rows[0].was_visited()
+}
+
+test "a heading that's about something else sets no closure aside" {
+  cell = each("No", "")
+  for heading in other_subjects {
+    expect survey([("Cots", "Closed"), (heading, cell)]).rows[0].finding == :closed
+  }
+}
+
+test "of two headings that ask the same question, one about a visit or a survey comes first" {
+  (first, second) = each(
+    ("Visited", "Seen?"),
+    ("Assessment done", "On site?"),
+    ("Assessment date", "Date seen"),
+    ("Assessment date", "Walkthrough survey date"),
+    ("Visit team", "Seen by"),
+  )
+  for (cell, other) in [("4/3", "No"), ("No", "4/3")] {
+    var columns: List<(Text, Text)> = [(first, cell), ("Cots", "90"), (second, other)]
+    if each(false, true) { columns.reverse() }
+    expect survey(columns).rows[0].was_visited() == (cell != "No")
+  }
+}
+
+const sign_off_headings: List<Str> = [
+  "Verified", "Confirmed?", "Checked (Y/N)", "Date checked", "DateVerified", "Confirmed on",
+  "Last verified", "Site verified", "Status checked", "Closure confirmed", "Verified on site",
+  "Survey checked",
+]
+
+test "with no column for whether or when, a closure needs every sign-off, and a number needs none" (
+  sign_offs: List<Drawn>,
+  is_closed: Bool,
+  has_who_column: Bool,
+) {
+  var columns: List<(u8, (Text, Text))> = [
+    (1, ("Capacity", "90")),
+    (2, ("Status", if is_closed { "Closed" } else { "OK" })),
+    (3, if has_who_column { ("Visited by", "Team A") } else { ("Town", "Ayr") }),
+  ]
+  for drawn in sign_offs {
+    cell = one_of(if drawn.is_yes { yeses } else { others }, drawn.cell)
+    columns.push((drawn.position, (one_of(sign_off_headings, drawn.heading), cell)))
+  }
+
+  reading = survey(columns.sorted_by(column => column.0).map(column => column.1))
+  is_set_aside = is_closed and sign_offs.any(drawn => not drawn.is_yes)
+  found: Finding = if is_closed { :closed } else { :counted(90) }
+  expect reading.rows[0].finding == if is_set_aside { :unvisited } else { found }
+  expect reading.remarks.size == Int(is_set_aside)
+  expect sign_offs.all(drawn => reading.headings.has(one_of(sign_off_headings, drawn.heading)))
+}
+
+test "a line that leaves off its sign-off has a blank one" {
+  expect read_list(:survey, "Name,Cots,Verified\nGrange,Closed", today).rows[0].finding
+    == :unvisited
+}
+
+test "a verified name, status or capacity is still that, and a sign-off is none of those" {
+  text = each(
+    "Confirmed shelter,Location,Verified capacity,Confirmed status\nGrange,4 Oak Rd,90,Closed",
+    "Site verified,Shelter,Address,Cots,Room checked?,Status\nYes,Grange,4 Oak Rd,90,Yes,Closed",
+    "Site verified,Address,Cots,Status confirmed\nGrange,4 Oak Rd,90,Closed",
+  )
+  expect read_list(:survey, text, today).rows
+    == [Row { id: "S2", name: "Grange", address: "4 Oak Rd", finding: :closed }]
+  expect survey([("Verified capacity", "90")]).rows[0].counted() == 90
 }
