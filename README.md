@@ -12,7 +12,6 @@ It's written in Stet, whose pages are experimental. It has been tried only in Ch
 
 ## Questions for the owner
 
-2. **Are "Seen?", "Verified" and "Date checked" visit columns?** They aren't, since a check may be by phone. So "Closed" beside a "No" under them is a closure. If they were, a blank would set a row aside too.
 3. **Should a closed room leave Unconfirmed when the plan lists it by itself?** A demolished gym of 400 that's tied with an unvisited cafeteria of 200 is Unconfirmed −600, and the list of visits says that 600 could be won back. The planner can make them two sites.
 4. **Is a gain "Larger rooms" if the site's only plan row is marked as not visited?** It is, by the table below, though nothing was compared. It could be New sites.
 5. **Must each line of CSV have all its cells?** It needn't, so under "Name,Capacity,Town" the line "Elm,1,200" promises 1 place in a town called 200, with no note. Refusing short lines would stop that. Cells from a spreadsheet aren't affected.
@@ -68,12 +67,15 @@ Where the survey has a column that says whether or when someone went, a row is v
 - **A date** is a real day and month, with or without a year or a time, such as 3/14, 2026-04-03 or April 3, 2026. Where day and month could be either way round, the month is first, and a two-digit year is in this century.
 - **A date has come** unless its year, month and day are after today, which is the planner's own date when she uses the lists. A time of day is ignored, and a date with no year is always a visit.
 - **Such columns** have headings like "Visited", "Inspected?", "Survey date" and "Inspection date". A column of places or notes is never one, and nor is "Next visit", "Fire inspection date" or a bare "Date". "Visit status" is one only if another column has the status, and "Room surveyed" only if another has the room.
-- **A column that asks the opposite,** such as "Not visited" or "Reason not visited", makes a row not visited unless its cell is blank or a plain no.
-- **With several,** whether comes before when, and when before who. A who column that stands alone, such as "Visited by", sets a row aside only if it plainly says no, as "Nobody" and "Cancelled" do, or is blank, hearsay or a date to come beside a closure. So does any other lone column about this visit, such as "Visit type", but not one about the next.
+- **Seen, On site and Walkthrough** make such headings too, as in "Seen?" and "Walkthrough date", unless the heading is about something else, as "Generator on site" is. "Seen by" is a who column.
+- **A column that asks the opposite,** such as "Not visited", "No walkthrough" or "Reason not visited", makes a row not visited unless its cell is blank or a plain no.
+- **With several,** whether comes before when, a day before a time, and when before who. Of two that ask the same, one made of Seen, On site or Walkthrough comes last. A who column that stands alone, such as "Visited by", sets a row aside only if it plainly says no, as "Nobody" and "Cancelled" do, or is blank, hearsay or a date to come beside a closure. So does any other lone column about this visit, such as "Visit type", but not one about the next.
 
 The figures never move just because a day has passed. A booked row is read again only when she next uses the lists, and until then a note says that it would now be read differently. The page can't tell whether a booking was kept, so once its day has come, any use of the lists takes it for a visit.
 
-Without such a column, only certain phrases are known, such as "not visited" and "no access". In any cell of a line, they set its closure aside. Any cell that begins by saying it outright, as "Not visited - road out" does, sets a number aside too, whatever the status. A closure whose note puts it another way is still charted as closed.
+**Verified, Confirmed and Checked** may be a sign-off at the office, so they do less. Where the survey has no column for whether or when, a closure stands only if each such cell is a plain yes or a date that has come. Otherwise its row is not visited, with the same note. They never set a number aside. "Date checked" and "Verified on site" are sign-offs. "ADA verified", "Checked by" and "Not verified" aren't read, and "Verified capacity" is a column of places.
+
+With no column for whether or when, only certain phrases are known, such as "not visited" and "no access". In any cell of a line, they set its closure aside. Any cell that begins by saying it outright, as "Not visited - road out" does, sets a number aside too, whatever the status. A closure whose note puts it another way is still charted as closed.
 
 ## Work that an earlier version saved
 

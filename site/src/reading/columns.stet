@@ -1,6 +1,7 @@
 // Works out what each column of a pasted list holds, from its heading.
 import ./visits {
-  asks_the_opposite, is_about_later_visit, no_visit_phrases, question_in, visit_words,
+  asks_the_opposite, asks_who_was_present, is_about_later_visit, is_sign_off, no_visit_phrases,
+  presence_question_in, question_in, visit_words,
 }
 import ./words { mentions, with_spaces, without_hint, words_of }
 
@@ -44,11 +45,13 @@ const other_words: List<Str> = [
 ]
 
 // `notes` has every column of notes. A row shows just one, but any of them may deny a visit.
-// `opposites` has those that mark a row as missed, such as "Not visited".
+// `opposites` has those that mark a row as missed, such as "Not visited". `sign_offs` has those
+// such as "Verified", which are used only if there's no `visit` column.
 pub type Columns {
   pub readonly positions: Map<Column, Size>,
   pub readonly notes: List<Size>,
   pub readonly opposites: List<Size>,
+  pub readonly sign_offs: List<Size>,
 }
 
 // Returns none unless the cells are headings, with a name and a number of places among them. If
@@ -64,9 +67,12 @@ pub fn Columns.of(headings: [Text], pick: Text?) -> Columns? {
 
   var positions = Map<Column, Size>()
   positions[:places] = try find_places(places_columns(headings), pick)
+  sign_offs = find_all(headings, it => is_sign_off(it) and not holds_something_else(it, headings))
   for column in Column.all {
     if column == :places or (column == :visitor and positions.has(:visit)) { continue }
-    if find_heading(headings, column, positions.values()) is some(at) { positions[column] = at }
+    var taken = positions.values()
+    if column is :status | :room | :name { taken.extend(sign_offs) }
+    if find_heading(headings, column, taken) is some(at) { positions[column] = at }
   }
 
   for at, heading in headings {
@@ -79,6 +85,7 @@ pub fn Columns.of(headings: [Text], pick: Text?) -> Columns? {
     positions,
     notes: find_all(headings, is_notes),
     opposites: find_all(headings, asks_the_opposite),
+    sign_offs: if positions.has(:visit) { [] } else { sign_offs },
   }
 }
 
@@ -156,7 +163,8 @@ fn find_heading(headings: [Text], column: Column, taken: [Size]) -> Size? {
     if best is not none { return best }
   }
 
-  none
+  if column != :visitor { return none }
+  find_all(headings, asks_who_was_present).first_where(at => not taken.has(at))
 }
 
 // "Site name" has none, so it's a plainer heading than "Former site name".
@@ -189,14 +197,21 @@ fn has_other_subject(column: Column, heading: Str) -> Bool {
 fn find_visit(headings: [Text], taken: [Size]) -> Size? {
   var ranked = List<(Int, Size, Size)>()
   for at, heading in headings {
-    question = question_in(heading) else continue
+    (question, word) = rank_of(heading) else continue
     if taken.has(at) or holds_something_else(heading, headings) { continue }
-    word = visit_words.find_where(it => mentions(with_spaces(heading), [it]))
-      else panic("it asks about a visit")
-    ranked.push((Int(question), word, at))
+    ranked.push((question, word, at))
   }
 
   ranked.min().map(best => best.2)
+}
+
+// By its question, and then by its word. Those such as "Seen" come after all of the `visit_words`.
+fn rank_of(heading: Str) -> (Int, Size)? {
+  question =
+    question_in(heading) else return (Int(try presence_question_in(heading)), visit_words.size)
+  word = visit_words.find_where(it => mentions(with_spaces(heading), [it]))
+    else panic("it asks about a visit")
+  (Int(question), word)
 }
 
 fn holds_something_else(heading: Str, headings: [Text]) -> Bool {

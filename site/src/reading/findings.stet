@@ -176,6 +176,17 @@ pub fn Verdict.given_opposite(self, cell: Str) -> Verdict {
   doubted("It has “{cell}” in a column for missed visits")
 }
 
+// For a column such as "Verified", which can deny a closure but never a number.
+pub fn Verdict.given_sign_off(self, cell: Str, today: Date) -> Verdict {
+  claim if @finding == :closed and not shows_visit(cell, today) {
+    result.finding == :unvisited and result.doubt is not none
+  } else {
+    result == self
+  }
+
+  if @finding == :closed and not shows_visit(cell, today) { doubted_closure(cell) } else { self }
+}
+
 // A note can deny a closure, or a number that has no status.
 pub fn Verdict.given_note(self, status_cell: Str, note: Str) -> Verdict {
   claim result == self or result.finding == :unvisited

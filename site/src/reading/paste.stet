@@ -221,7 +221,7 @@ fn headings_used(source: Source, heading: Line, columns: Columns) -> List<Text> 
   used = columns.positions.filter(
     (column, _) => source == :survey or column is not :status | :visit | :visitor | :visit_note
   )
-  others = (columns.notes + columns.opposites).filter(
+  others = (columns.notes + columns.opposites + columns.sign_offs).filter(
     at => source == :survey and not used.values().has(at)
   )
   (used.values() + others).sorted().map(at => heading.cells[at])
@@ -390,11 +390,12 @@ spec fn is_read_from(
   }
 
   findings.is_borne_out(finding, places, columns.cell(cells, :status), columns.cell(cells, :note))
-    and (finding != :closed or not denies_closure(cells, columns))
+    and (finding != :closed or not denies_closure(cells, columns, today))
 }
 
-spec fn denies_closure(cells: [Text], columns: Columns) -> Bool {
+spec fn denies_closure(cells: [Text], columns: Columns, today: Date) -> Bool {
   (any at in columns.notes { at < cells.size and findings.casts_doubt(cells[at]) })
+    or (any at in columns.sign_offs { not shows_visit(cells.get(at) else "", today) })
     or (not columns.positions.has(:visit)
       and any cell in cells { mentions(cell, no_visit_phrases) })
 }
@@ -438,17 +439,22 @@ fn read_finding(cells: [Text], columns: Columns, today: Date) -> findings.Verdic
     findings.read_visit(places, status, note)
   }
 
-  heed_denials(verdict, cells, columns)
+  heed_denials(verdict, cells, columns, today)
 }
 
 // The line's other cells can set a finding aside, but can't make one.
-fn heed_denials(found: findings.Verdict, cells: [Text], columns: Columns) -> findings.Verdict {
+fn heed_denials(
+  found: findings.Verdict,
+  cells: [Text],
+  columns: Columns,
+  today: Date,
+) -> findings.Verdict {
   claim result == found or result.finding == :unvisited
   claim if any at in columns.opposites { at < cells.size and is_marked(cells[at]) } {
     result.finding == :unvisited
   }
 
-  claim result.finding != :closed or not denies_closure(cells, columns)
+  claim result.finding != :closed or not denies_closure(cells, columns, today)
 
   status = columns.cell(cells, :status)
   var verdict = found
@@ -458,6 +464,10 @@ fn heed_denials(found: findings.Verdict, cells: [Text], columns: Columns) -> fin
 
   for at in columns.notes {
     if cells.get(at) is some(cell) { verdict = verdict.given_note(status, cell) }
+  }
+
+  for at in columns.sign_offs {
+    verdict = verdict.given_sign_off(cells.get(at) else "", today)
   }
 
   prove verdict.finding != :closed

@@ -68,6 +68,15 @@ pub const visit_words: List<Str> = [
   "visited", "inspected", "surveyed", "visit", "assessed", "survey", "inspection", "assessment",
 ]
 
+// These are as often said of other things, as in "Generator on site" and "ADA verified".
+const presence_words: List<Str> = ["seen", "on site", "onsite", "walkthrough", "walk through"]
+const sign_off_words: List<Str> = ["verified", "confirmed", "checked"]
+
+const absence_phrases: List<Str> = [
+  "unseen", "never seen", "not yet seen", "not on site", "not onsite", "no walkthrough",
+  "no walk through",
+]
+
 const day_words: List<Str> = ["date", "dates", "day", "when", "last", "latest", "recent"]
 const time_words: List<Str> = ["time", "timestamp"]
 
@@ -75,13 +84,17 @@ const done_words: List<Str> = [
   "done", "made", "complete", "completed", "completion", "conducted", "performed", "status",
 ]
 
-const filler_words: List<Str> = [
-  "site", "building", "facility", "shelter", "school", "location", "room", "field", "on", "onsite",
-  "in", "person", "actual", "actually", "physical", "physically", "was", "has", "been", "yet", "of",
-  "and", "the", "it", "or", "not", "most", "this", "spring", "summer", "fall", "winter", "yes",
-  "no", "y", "n", "did", "you", "we", "anyone", "mm", "dd", "yy", "yyyy",
+const subject_words: List<Str> = [
+  "site", "building", "facility", "shelter", "school", "location", "room", "field", "person",
 ]
 
+const filler_words: List<Str> = subject_words + [
+  "on", "onsite", "in", "actual", "actually", "physical", "physically", "was", "has", "been", "yet",
+  "of", "and", "the", "it", "or", "not", "most", "this", "spring", "summer", "fall", "winter",
+  "yes", "no", "y", "n", "did", "you", "we", "anyone", "mm", "dd", "yy", "yyyy",
+]
+
+const known_words: List<Str> = visit_words + day_words + time_words + done_words + filler_words
 const who_words: List<Str> = ["by", "who", "with", "team", "initials", "name"]
 
 // As in "Rooms visited" and "Reason not visited".
@@ -93,8 +106,9 @@ pub fn is_about_later_visit(heading: Str) -> Bool {
 
 // "Not visited" and "If not visited, why?" do, but "Kitchen not visited" is about something else.
 pub fn asks_the_opposite(heading: Str) -> Bool {
-  padded = " {words_of(without_hint(with_spaces(heading))).join(" ")} "
-  phrase = no_visit_phrases.first_where(it => padded.contains(" {it} ")) else return false
+  padded = padded_words(heading)
+  phrase = (no_visit_phrases + absence_phrases).first_where(it => padded.contains(" {it} "))
+    else return false
   words_of(padded.replace(" {phrase} ", " "))
     .all(word => filler_words.has(word) or word is "reason" | "why" | "if" | "for")
 }
@@ -111,17 +125,62 @@ pub fn question_in(written: Str) -> Question? {
   if is_other and not is_yes_or_no and words.first() != "date" { return none }
 
   // "Next visit", "Fire inspection date" and "Kitchen inspected" are about something else.
-  known = visit_words + day_words + time_words + done_words + filler_words
-  if not words.has("visited")
-      and words.any(word => not known.has(word) and word.parse_digits(10) is none) {
-    return none
-  }
-
-  if mentions(heading, day_words) or words.last() == "on" { return :what_day }
-  if mentions(heading, time_words) { return :what_time }
+  if not words.has("visited") and not words.all(is_known) { return none }
+  if when_asked(heading) is some(question) { return question }
 
   // "Survey" alone may say which survey it was.
   is_noun = mentions(heading, ["survey", "inspection", "assessment"]) and not words.has("visited")
   is_asked = is_yes_or_no or heading.has('?') or mentions(heading, done_words)
   if is_noun and not is_asked { none } else { :whether }
+}
+
+// Like `question_in`, for a heading such as "Seen?" or "Walkthrough date".
+pub fn presence_question_in(written: Str) -> Question? {
+  heading = with_spaces(written)
+  if not is_made_of(heading, presence_words) or mentions(heading, who_words) { return none }
+  when_asked(heading) else :whether
+}
+
+// "Seen by" does, but "On-site contact" doesn't.
+pub fn asks_who_was_present(heading: Str) -> Bool {
+  who: List<Str> = ["by", "who", "team", "initials", "surveyor", "inspector"]
+  mentions(with_spaces(heading), who) and is_made_of(heading, presence_words, others: who)
+}
+
+// "Verified" and "Date checked" may have been filled in at the office. "Checked by" holds a name.
+pub fn is_sign_off(written: Str) -> Bool {
+  heading = with_spaces(written)
+  is_made_of(heading, sign_off_words, others: presence_words + ["closed", "closure", "finding"])
+    and not mentions(heading, who_words)
+}
+
+fn when_asked(heading: Str) -> Question? {
+  if mentions(heading, day_words) or padded_words(heading).ends_with(" on ") { return :what_day }
+  if mentions(heading, time_words) { :what_time } else { none }
+}
+
+// Whether the heading has one of the phrases, doesn't deny it, and has no other subject. It may
+// have the `others` too.
+fn is_made_of(heading: Str, phrases: [Str], others: [Str] = []) -> Bool {
+  var rest = padded_words(heading)
+  if not mentions(rest, phrases) or heading.has('#') { return false }
+
+  // "Building seen" asks about a visit, but "Confirmed shelter" and "Shelter on site" don't.
+  for subject in subject_words {
+    if phrases.any(phrase => rest.contains(" {phrase} {subject} ")) { return false }
+    if mentions(rest, ["{subject} on site", "{subject} onsite"]) { return false }
+  }
+
+  for phrase in phrases { rest = rest.replace(" {phrase} not {phrase} ", " ") }
+  for phrase in phrases + others + ["or not", "yes no", "yes or no", "were", "is", "at"] {
+    rest = rest.replace(" {phrase} ", " ")
+  }
+
+  words_of(rest).all(word => is_known(word) and word is not "no" | "not")
+}
+
+fn is_known(word: Str) -> Bool { known_words.has(word) or word.parse_digits(10) is not none }
+
+fn padded_words(heading: Str) -> Text {
+  " {words_of(without_hint(with_spaces(heading))).join(" ")} "
 }

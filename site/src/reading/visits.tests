@@ -89,6 +89,7 @@ const other_subjects: List<Str> = [
   "ADA verified",
   "Date generator checked",
   "Checked by",
+  "Verified (initials)",
   "Address verified",
   "Not verified",
   "To be confirmed",
@@ -393,8 +394,18 @@ test "of two headings that ask the same question, one about a visit or a survey 
 }
 
 const sign_off_headings: List<Str> = [
-  "Verified", "Confirmed?", "Checked (Y/N)", "Date checked", "DateVerified", "Confirmed on",
-  "Last verified", "Site verified", "Status checked", "Closure confirmed", "Verified on site",
+  "Verified",
+  "Confirmed?",
+  "Checked (Y/N)",
+  "Confirmed/Not confirmed",
+  "Date checked",
+  "DateVerified",
+  "Confirmed on",
+  "Last verified",
+  "Site verified",
+  "Status checked",
+  "Closure confirmed",
+  "Verified on site",
   "Survey checked",
 ]
 
