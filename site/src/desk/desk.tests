@@ -1,5 +1,7 @@
-import test_tabs { css, open_tab }
-import ../helpers { bring_up, figures, opening_figures, preview, add_row, rows_on_desk }
+import test_tabs { BrowserTab, css, open_tab }
+import ../helpers {
+  bring_up, figures, opening_figures, paste_lists, preview, add_row, rows_on_desk,
+}
 
 with test_tabs
 
@@ -103,4 +105,34 @@ test "a match that's half arranged isn't dropped for another without asking" {
   (answer, rows) = each(("Cancel", "P2 S2 S3"), ("Discard them", "P13 S6"))
   tab.click(answer)
   expect rows_on_desk(tab) == rows
+}
+
+// Its gym is gone, and nobody saw its cafeteria. Oak Hall is there to be a clear match.
+fn open_elm_high() -> BrowserTab {
+  tab = open_tab("/")
+  paste_lists(
+    tab,
+    "Name,Room,Address,Capacity\nElm High,Gym,12 Elm St,400\nElm High,Cafeteria,12 Elm St,200\nOak Hall,,5 Oak Ave,90",
+    "Name,Room,Address,Capacity,Status\nElm High,Gym,12 Elm St,,Demolished\nElm High,Cafeteria,12 Elm St,,Not visited\nOak Hall,,5 Oak Ave,90,Open",
+  )
+  tab
+}
+
+const hidden_closure = "S2 (Elm High, Gym) was found closed, but S3 wasn’t visited. So S2 won’t be charted as a closure unless it’s a site of its own."
+
+test "a closed room beside an unvisited one needs a look, and isn't accepted with the rest" {
+  tab = open_elm_high()
+  expect tab.texts(css(".match .badge")) == ["Needs a look"]
+  expect tab.texts(css(".reasons li")).last() == hidden_closure
+  for button in ["To do (2)", "Accept the 1 clear"] { tab.click(button) }
+  expect figures(tab) == "690 0 0 0 0 0 0 −600 90"
+  for button in ["Review Elm High", "Tie to one site"] { tab.click(button) }
+  expect figures(tab) == "690 0 0 0 −600 0 0 0 90"
+}
+
+test "as a site of its own, the closed room is a closure" {
+  tab = open_elm_high()
+  for button in ["Take P3 out", "Take S3 out"] { tab.click(button) }
+  for _ in 0..3 { tab.click("Tie to one site") }
+  expect figures(tab) == "690 −400 0 0 −200 0 0 0 90"
 }
