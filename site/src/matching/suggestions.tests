@@ -170,3 +170,35 @@ test "one survey row isn't a clear match for two neighbors" {
   parish = [planned(1, "St. Mary's Church"), planned(2, "St. Mary's School")]
   expect not is_clear(parish + [surveyed(1, "St. Mary's", finding: :closed)])
 }
+
+test "a closed room is named, and its match isn't clear, just when an unvisited one would hide it" (
+  first: (Pick, Finding),
+  rest: List<(Pick, Finding)>,
+) {
+  var profiles: List<Profile> = [planned(1, "Elm High")]
+  for line, (room, finding) in [first] + rest {
+    if finding is not :promised(_) {
+      profiles.push(surveyed(line, "Elm High Room {room}", finding: finding))
+    }
+  }
+
+  suggestion = suggest(profiles)[0]
+  rooms = suggestion.rows.filter(row => suggestion.chosen.get(row.id) != :repeat)
+  has_unvisited = rooms.any(row => row.finding == :unvisited)
+  hidden = rooms.filter(row => has_unvisited and row.finding == :closed)
+  warnings = suggestion.reasons.filter(reason => reason.text.contains("site of its own"))
+  expect warnings.size == hidden.size
+  expect hidden.all(row => warnings.any(it => it.text.starts_with("{row.id} ({row.title()})")))
+  expect hidden.is_empty() or suggestion.confidence == :needs_a_look
+}
+
+test "of a campus's rooms, only a closed one beside an unvisited one keeps it from being clear" {
+  findings = [Finding.counted(80), Finding.closed, Finding.unvisited]
+  found = [findings[each(0..3)], findings[each(0..3)], findings[each(0..3)]]
+  var campus = List<Profile>()
+  for line, room in ["Elm High Gym", "Elm High Cafeteria", "Elm High Library"] {
+    campus.extend([planned(line, room), surveyed(line, room, finding: found[line])])
+  }
+
+  expect is_clear(campus) == not (found.has(:closed) and found.has(:unvisited))
+}
