@@ -12,7 +12,6 @@ It's written in Stet, whose pages are experimental. It has been tried only in Ch
 
 ## Questions for the owner
 
-3. **Should a closed room leave Unconfirmed when the plan lists it by itself?** A demolished gym of 400 that's tied with an unvisited cafeteria of 200 is Unconfirmed −600, and the list of visits says that 600 could be won back. The planner can make them two sites.
 4. **Is a gain "Larger rooms" if the site's only plan row is marked as not visited?** It is, by the table below, though nothing was compared. It could be New sites.
 5. **Must each line of CSV have all its cells?** It needn't, so under "Name,Capacity,Town" the line "Elm,1,200" promises 1 place in a town called 200, with no note. Refusing short lines would stop that. Cells from a spreadsheet aren't affected.
 6. **Is "Total Fitness" a building if it has no address?** It's left out as a total, with a note, since "Total north" looks just the same.
@@ -45,6 +44,7 @@ The planner says which rows belong together, and the step follows from the rows.
 The brief left these open:
 
 - Larger rooms have a step of their own, so that gains don't hide losses.
+- A closed room that's tied with an unvisited one is in Unconfirmed. So a match that has both, repeats aside, needs a look. Its reason names the closed room, which is charted as a closure only if it's a site of its own. One that's "Doubtful" or "Only in the survey" keeps that label, and has the same reason.
 - The promised total keeps its double counts, since that's what the county promised. The surveyed total drops when a room is marked as surveyed twice. Until then, the chart says how many of its places look like repeats.
 - A plan row that's marked as a repeat or as not visited is listed behind that step, even if it promises nothing.
 - Several sheets can be pasted as one list. It's refused if their headings put the columns in different places.

@@ -136,3 +136,12 @@ test "as a site of its own, the closed room is a closure" {
   for _ in 0..3 { tab.click("Tie to one site") }
   expect figures(tab) == "690 −400 0 0 −200 0 0 0 90"
 }
+
+test "the warning about a closed room follows the planner's own marks" {
+  tab = open_elm_high()
+  tab.type("How S3 counts", "Surveyed twice")
+  expect preview(tab) == ["Closures −600"]
+  expect not tab.texts(css(".reasons li")).has(hidden_closure)
+  tab.type("How S3 counts", "Counts")
+  expect tab.texts(css(".reasons li")).has(hidden_closure)
+}

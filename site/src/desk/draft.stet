@@ -35,12 +35,7 @@ pub live clear_matches = county.queue.filter(
 fn Edits.suggestion(self) -> Suggestion? {
   members = county.undecided.filter(profile => @ids.has(profile.row.id))
   if members.is_empty() { return none }
-  var suggestion = appraise(members)
-  for id, role in @roles {
-    if suggestion.chosen.has(id) { suggestion.chosen[id] = role }
-  }
-
-  suggestion
+  appraise(members, marks: @roles)
 }
 
 fn roles_set() -> Match { @edits?.roles else Match() }

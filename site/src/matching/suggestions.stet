@@ -38,14 +38,15 @@ pub fn Suggestion.counted(self) -> Int {
   @rows.sum(row => if @chosen.get(row.id) == :repeat { 0 } else { row.counted() })
 }
 
-// What there is to say for and against rows that the planner has put together herself.
-pub fn appraise(members: [Profile]) -> Suggestion {
+// What there is to say for and against rows that the planner has put together herself. `marks`
+// are the roles that she has set by hand.
+pub fn appraise(members: [Profile], marks: Match = Map()) -> Suggestion {
   require not members.is_empty()
 
-  describe(Group { members, links: gather(members).flat_map(group => group.links) })
+  describe(Group { members, links: gather(members).flat_map(group => group.links) }, marks: marks)
 }
 
-fn describe(group: Group) -> Suggestion {
+fn describe(group: Group, marks: Match = Map()) -> Suggestion {
   guesses = guess_roles(group.members)
   rows = group.members.map(member => member.row)
   leader =
@@ -74,14 +75,26 @@ fn describe(group: Group) -> Suggestion {
     if guess.doubt is some(text) { reasons.push(Reason { text, is_doubt: true }) }
   }
 
+  chosen = Map.of(guesses, guess => (guess.id, marks.get(guess.id) else guess.role))
+  reasons.append(hidden_closures(rows.filter(row => chosen.get(row.id) != :repeat)))
+
   Suggestion {
     id: leader.id,
     title: leader.name,
     rows,
-    chosen: Map.of(guesses, guess => (guess.id, guess.role)),
+    chosen,
     reasons,
     confidence: confidence(group, reasons),
   }
+}
+
+// One unvisited room leaves a site's whole shortfall unconfirmed, as if a visit could win it back.
+fn hidden_closures(rows: [Row]) -> List<Reason> {
+  unvisited = rows.first_where(row => row.finding == :unvisited) else return []
+  rows.filter(row => row.finding == :closed).map(row => Reason {
+    text: "{row.id} ({row.title()}) was found closed, but {unvisited.id} wasn’t visited. So {row.id} won’t be charted as a closure unless it’s a site of its own.",
+    is_doubt: true,
+  })
 }
 
 fn is_connected(group: Group) -> Bool { group.links.size == group.members.size - 1 }

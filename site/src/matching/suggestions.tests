@@ -202,3 +202,17 @@ test "of a campus's rooms, only a closed one beside an unvisited one keeps it fr
 
   expect is_clear(campus) == not (found.has(:closed) and found.has(:unvisited))
 }
+
+test "a hidden closure is named in a match that's doubtful or only in the survey, too" {
+  rooms = [
+    surveyed(1, "Elm High Gym", finding: :closed),
+    surveyed(2, "Elm High Library", finding: :unvisited),
+  ]
+  (others, label): (List<Profile>, Confidence) =
+    each(([], :survey_only), ([planned(1, "Grange", "5 Oak St")], :doubtful))
+  suggestion = appraise(others + rooms)
+  expect suggestion.confidence == label
+  expect suggestion.reasons.any(
+    it => it.is_doubt and it.text.starts_with("S1 (Elm High Gym) was found closed")
+  )
+}
