@@ -119,3 +119,11 @@ test "of two tabs' edits, neither is lost unless they clash, and then she's warn
       == text + if at == mine { "1" } else if at == theirs { "2" } else { "" }
   }
 }
+
+test "a building that has an address isn't a total, however large it is" {
+  tab = open_tab("/")
+  lists = "Name,Address,Capacity\nOak Hall,5 Oak Ave,90\nTotal Fitness,7 Main St,"
+  paste_lists(tab, "{lists}1200", "{lists}1100")
+  for _ in 0..2 { tab.click("Tie to one site") }
+  expect figures(tab) == "1,290 0 0 −100 0 0 0 0 1,190"
+}

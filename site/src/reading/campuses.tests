@@ -76,3 +76,26 @@ test "a campus's total stays if it has places that its rooms don't" (source: Sou
   )
   expect places(source, [above, "Elm HS,Total,1 Elm St,400"])[1].1 == 400
 }
+
+test "a line with an address is left out just when its own rooms above have all of its places" (
+  source: Source,
+  others: List<(Few, Few, u16)>,
+  above: u8,
+  excess: Few,
+) {
+  rooms = List.filled_by(
+    others.size,
+    i => "Elm {others[i].0},Room {i},{others[i].1} Oak Rd,{others[i].2}",
+  )
+  at = Int(above) % (min(rooms.size, 15) + 1)
+  own = others[..at].sum(((name, street, cots)) => if name == 0 and street == 0 {
+    Int(cots)
+  } else {
+    0
+  })
+
+  cots = max(own + excess - 1, 1)
+  (title, is_elm) = each(("Elm 0,Total", true), ("Elm 0 total,", true), ("Total Fitness,", false))
+  rows = places(source, rooms[..at] + ["{title},0 Oak Rd,{cots}"] + rooms[at..])
+  expect rows.size == rooms.size + Int(not is_elm or cots > own)
+}
