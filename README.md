@@ -116,8 +116,9 @@ The claims are in site/src/rules, site/src/reading, chart/bands.stet and project
 - Only tested: finding those choices, that a list with only one isn't refused for want of a pick, reading a cell as a number, and the buttons that pick one. Work that an earlier version saved isn't covered until it's edited.
 
 **No line is lost in silence.**
-- Proved: but for the headings and blank lines, each line becomes exactly one row or has a note, and no row is made up. A line is left out only if it's above the headings, has a word for a total in its name or its room (or anywhere, if it has no name), has a word like "cots" and no readable number where its places would be, or repeats an earlier line of the survey.
-- Only tested: splitting the text into lines and cells, telling headings and totals from buildings, a row's name, room, address and note, that a good list isn't refused, that a row that's set aside has a note, what the notes say, and that the page shows them.
+- Proved: but for the headings and blank lines, each line becomes exactly one row or has a note, and no row is made up. A line is left out only if it's above the headings, is a total, has a word like "cots" and no readable number where its places would be, or repeats an earlier line of the survey.
+- Proved of totals: a line with an address, whose name is more than a word for a total, is left out as a total only if its own campus's rooms above it have at least as many places. Those are the earlier rows at that address whose name it has, followed by a word for a total. Any other total has a name that's just such a word, or has such a word and lacks a name or an address. A row has its line's room, and its name and address if the line has a name.
+- Only tested: splitting the text into lines and cells, finding the headings, the words for a total and matching a cell against them, that a real total is left out, a row's note, the name and address of a line that has no name, that a good list isn't refused, that a row that's set aside has a note, what the notes say, and that the page shows them.
 
 **A bar looks as long as its figure says.** This is only tested. Blocks that are too thin to tell apart merge, and a script checks in screenshots that the bars show their color from end to end, for counties of up to 900 buildings. Page tests check that no figure or label touches another or is cut off, in windows from 320 to 1,400 wide.
 

@@ -133,7 +133,7 @@ spec fn is_reading_of(
     and holds_the_places(lines[at].cells, pick, places)
     and (every line in lines[..at] { has_remark(reading.remarks, line) })
     and comes_from(reading.rows, source, lines[at + 1..], columns, today)
-    and accounts_for(reading, source, lines[at + 1..], columns)
+    and accounts_for(reading, source, lines[at + 1..], columns, today)
 }
 
 // No row is made up.
@@ -150,27 +150,78 @@ spec fn comes_from(
 }
 
 // Each line becomes a row, unless there's a reason to leave it out, and then it has a remark.
-spec fn accounts_for(reading: Reading, source: Source, lines: [Line], columns: Columns) -> Bool {
+spec fn accounts_for(
+  reading: Reading,
+  source: Source,
+  lines: [Line],
+  columns: Columns,
+  today: Date,
+) -> Bool {
   every at, line in lines {
     has_row(reading.rows, source, line)
       or (has_remark(reading.remarks, line)
         and (is_no_building(line, columns)
+          or (any above in 0..=reading.rows.size {
+            comes_from(reading.rows[..above], source, lines[..at], columns, today)
+              and is_campus_total(line, columns, reading.rows[..above])
+          })
           or (source == :survey and any earlier in 0..at { lines[earlier].cells == line.cells })))
   }
 }
 
-// It's a total, or has a heading where its number would be.
+// It's a total that gives no name of its own or no address, or it has a heading where its number
+// would be. This and `is_campus_total` don't call the code that decides, so that they can judge it.
 spec fn is_no_building(line: Line, columns: Columns) -> Bool {
   opaque
 
-  is_total(line, columns)
-    or has_total_in_title(line, columns)
+  (name, address) = (columns.cell(line.cells, :name), columns.cell(line.cells, :address))
+  (name.is_empty() and any cell in line.cells { says_total(cell) })
+    or says_total(name)
+    or (address.is_empty() and mentions_total(name))
     or (findings.read_places(columns.cell(line.cells, :places)) is none
       and any _, at in places_columns(line.cells) { columns.positions.get(:places) == at })
 }
 
+// Its own campus's rooms, among the rows `above`, have at least as many places.
+spec fn is_campus_total(line: Line, columns: Columns, above: [Row]) -> Bool {
+  opaque
+
+  findings.read_places(columns.cell(line.cells, :places)) is some(places)
+    and 0
+      < places
+      <= campus_places(above, title_on(line, columns), columns.cell(line.cells, :address))
+}
+
+// A total's title is its rooms' name and then a word for a total. Any address it gives is theirs.
+spec fn campus_places(rows: [Row], title: Str, address: Str) -> Int {
+  opaque
+
+  rows.sum(
+    row => if (address.is_empty() or row.address == address)
+        and title.strip_prefix(row.name) is some(rest)
+        and says_total(rest)
+        and not mentions_total(row.title())
+        and row.finding is :promised(places) | :counted(places) {
+      places
+    } else {
+      0
+    }
+  )
+}
+
 spec fn is_row_of(row: Row, source: Source, line: Line, columns: Columns, today: Date) -> Bool {
-  row.id == id_of(source, line) and is_read_from(row.finding, source, line.cells, columns, today)
+  row.id == id_of(source, line)
+    and is_named_from(row, line.cells, columns)
+    and is_read_from(row.finding, source, line.cells, columns, today)
+}
+
+// Only a line with no name may take its name and its address from elsewhere.
+spec fn is_named_from(row: Row, cells: [Text], columns: Columns) -> Bool {
+  opaque
+
+  name = columns.cell(cells, :name)
+  row.room == columns.cell(cells, :room)
+    and (name.is_empty() or (row.name == name and row.address == columns.cell(cells, :address)))
 }
 
 spec fn has_row(rows: [Row], source: Source, line: Line) -> Bool {
@@ -278,11 +329,11 @@ fn Reading.add_all(
   proved require are_in_order(lines) and @rows.is_empty() and @first_lines.is_empty()
   claim (old @remarks).is_prefix_of(@remarks)
   claim comes_from(@rows, source, lines, columns, today) and have_distinct_ids(@rows)
-  claim accounts_for(self, source, lines, columns)
+  claim accounts_for(self, source, lines, columns, today)
 
   for at, line in lines {
     invariant comes_from(@rows, source, lines[..at], columns, today) and have_distinct_ids(@rows)
-    invariant accounts_for(self, source, lines[..at], columns)
+    invariant accounts_for(self, source, lines[..at], columns, today)
     invariant every seen, _ in @first_lines {
       any earlier in 0..at { lines[earlier].cells == seen.1 }
     }
@@ -300,6 +351,7 @@ fn Reading.add(edit self, source: Source, line: Line, columns: Columns, pick: Te
   claim if @rows.size == (old @rows).size {
     has_remark(@remarks, line)
       and (is_no_building(line, columns)
+        or is_campus_total(line, columns, old @rows)
         or (source == :survey and any seen, _ in old @first_lines { seen.1 == line.cells }))
   }
 
@@ -311,7 +363,7 @@ fn Reading.add(edit self, source: Source, line: Line, columns: Columns, pick: Te
   }
 
   var (row, doubt) = read_row(source, line, columns, today)
-  if has_total_in_title(line, columns) and @has_rooms_summed_by(row) {
+  if mentions_total(title_on(line, columns)) and @has_rooms_summed_by(row) {
     return @remark(line, "It’s the total of rooms that are listed above, so it’s left out.")
   }
 
@@ -351,12 +403,17 @@ fn is_total(line: Line, columns: Columns) -> Bool {
   says_total(name) or (mentions_total(name) and columns.cell(line.cells, :address).is_empty())
 }
 
-fn has_total_in_title(line: Line, columns: Columns) -> Bool {
-  mentions_total("{columns.cell(line.cells, :name)} {columns.cell(line.cells, :room)}")
+fn title_on(line: Line, columns: Columns) -> Text {
+  (name, room) = (columns.cell(line.cells, :name), columns.cell(line.cells, :room))
+  if room.is_empty() { name } else { "{name}, {room}" }
 }
 
 // "Elm High, Total" can only be left out if the rooms above have all of its places.
 fn Reading.has_rooms_summed_by(self, total: Row) -> Bool {
+  claim if result {
+    0 < total.promised() + total.counted() <= campus_places(@rows, total.title(), total.address)
+  }
+
   rooms = @rows.filter(
     room => (total.address.is_empty() or total.address == room.address)
       and total.title().strip_prefix(room.name) is some(rest)
@@ -470,6 +527,8 @@ fn heed_denials(
     verdict = verdict.given_sign_off(cells.get(at) else "", today)
   }
 
+  prove verdict.finding != :closed
+    or every at in columns.sign_offs { shows_visit(cells.get(at) else "", today) }
   prove verdict.finding != :closed
     or every at in columns.notes { at >= cells.size or not findings.casts_doubt(cells[at]) }
   if columns.positions.has(:visit) { verdict } else { verdict.given_cells(cells) }

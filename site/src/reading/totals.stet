@@ -17,4 +17,12 @@ pub fn means_the_whole(words: [Text]) -> Bool {
     and words.all(word => whole_words.has(word) or scope_words.has(word))
 }
 
-pub fn says_total(text: Str) -> Bool { mentions_total(text) and means_the_whole(words_of(text)) }
+pub fn says_total(text: Str) -> Bool {
+  // With any other word, it may be a building's name.
+  claim if result {
+    mentions(text, total_words)
+      and every word in words_of(text) { whole_words.has(word) or scope_words.has(word) }
+  }
+
+  mentions_total(text) and means_the_whole(words_of(text))
+}
