@@ -10,23 +10,16 @@ It's written in Stet, whose pages are experimental. It has been tried only in Ch
     stet test --scripts # also checks the bars in screenshots, and needs Python 3.9 or later
     stet release        # writes the site to site/dist
 
-## Questions for the owner
-
-4. **Is a gain "Larger rooms" if the site's only plan row is marked as not visited?** It is, by the table below, though nothing was compared. It could be New sites.
-5. **Must each line of CSV have all its cells?** It needn't, so under "Name,Capacity,Town" the line "Elm,1,200" promises 1 place in a town called 200, with no note. Refusing short lines would stop that. Cells from a spreadsheet aren't affected.
-6. **Is "Total Fitness" a building if it has no address?** It's left out as a total, with a note, since "Total north" looks just the same.
-7. **Should saves outlast a browser that's killed?** It can lose the last minute's decisions. Stet has a safer store, but the work that's already saved would have to be moved to it.
-
 ## Using it
 
 The page opens partway through Sable County, which is invented.
 
-1. **Paste your lists**, as cells from a spreadsheet or as CSV. Each needs headings for a name and a capacity, and may have a room, an address and notes. The survey may also have a status and a visit column. Row P9 is line 9 of the plan, and S4 is line 4 of the survey.
-2. **Work through the matches.** Each gives its reasons, and what it would do to the chart. Take a row out, tie another in, or mark one as a repeat or as not visited. Under "To do", the clear ones can be accepted together. A match isn't clear if its names or addresses disagree, or if a row outside it looks like the same site, as one at the same address does.
+1. **Paste your lists**, as cells from a spreadsheet or as CSV. Each needs headings for a name and a capacity, and may have a room, an address and notes. The survey may also have a status, a visit column and sign-offs. Row P9 is line 9 of the plan, and S4 is line 4 of the survey.
+2. **Work through the matches.** Each gives its reasons, and what it would do to the chart. Take a row out, tie another in, or mark one as a repeat or as not visited. Under "To do", the clear ones can be accepted together. A match isn't clear if its names or addresses disagree, or if a row outside it looks like the same site, as one at the same address does. Nor is it if one of its rooms is closed and another wasn't visited.
 3. **Select a step** to see the rows behind it. Any match can be undone there, or under "Decided".
 4. **Print** the chart, or download it as a spreadsheet. When the surveyors go back, edit the lists: a decision is kept as long as all of its rows are unchanged. An edit takes in what another tab saves meanwhile, and warns if both have changed the same list.
 
-Lists that are still being typed and a match that's half arranged aren't saved, so the page asks before a reload loses them, or before another match takes that one's place.
+Lists that are still being typed and a match that's half arranged aren't saved, so the page asks before a reload loses them, or before another match takes that one's place. Decisions are saved at once, but a browser that's killed can lose the last minute's.
 
 ## How a site's step is chosen
 
@@ -43,12 +36,14 @@ The planner says which rows belong together, and the step follows from the rows.
 
 The brief left these open:
 
-- Larger rooms have a step of their own, so that gains don't hide losses.
+- Larger rooms have a step of their own, so that gains don't hide losses. A gain is Larger rooms even if the site's only plan row is marked as not visited.
 - A closed room that's tied with an unvisited one is in Unconfirmed. So a match that has both, repeats aside, needs a look. Its reason names the closed room, which is charted as a closure only if it's a site of its own. One that's "Doubtful" or "Only in the survey" keeps that label, and has the same reason.
 - The promised total keeps its double counts, since that's what the county promised. The surveyed total drops when a room is marked as surveyed twice. Until then, the chart says how many of its places look like repeats.
 - A plan row that's marked as a repeat or as not visited is listed behind that step, even if it promises nothing.
 - Several sheets can be pasted as one list. It's refused if their headings put the columns in different places.
 - A line such as "Elm High, Total" is left out, with a note, if that campus's rooms come before it and have at least as many places. Otherwise it's a row, and like "Whole building" it's offered with the rooms marked as repeats.
+- A line with a word for a total in its name and no address is left out, with a note. That includes "Total Fitness", since "Total north" looks just the same. So is one whose name is only such a word, as "County total" is, or that has no name and such a word in any cell.
+- A line of CSV may leave off its last cells. So under "Name,Capacity,Town", the line "Elm,1,200" promises 1 place in a town called 200, with no note. Cells from a spreadsheet aren't affected.
 - A survey line that's repeated word for word counts once from the start.
 - A status has to say plainly that a building is closed. "Closed?", "road closed" and anything else that's unclear are read as not visited, with a note under the chart. Only English words are known.
 - Of two headings with the same word, the plainer is used, so "Site name" beats "Former name". Some that are about something else, such as "Road status" and "Team name", are never used. The dialog lists the columns that are.
@@ -100,19 +95,21 @@ The claims are in site/src/rules, site/src/reading, chart/bands.stet and project
 
 **A building nobody visited is unconfirmed, and never closed.**
 - Proved of the chart: a site is a closure just when it has a survey row that says closed, and so do all its others but for repeats. A site with no visit is unconfirmed, apart from its double counts. One with an unvisited room that isn't marked as a repeat is unconfirmed, and is neither closed nor smaller. All the places of a plan row that's marked as not visited are in Unconfirmed.
-- Proved of reading: a row is closed only if its whole status is a word for a closure, or it has no status and its number or its note is such a word. It isn't if any column of notes has a known phrase for no visit or for hearsay. Nor is it if any cell has a known phrase for no visit, unless there's a column for whether or when. Once a visit cell is judged not to show a visit, or one under a heading like "Not visited" is judged to be marked, its row is not visited.
-- Only tested: finding those columns, the lists of words and matching a cell against them, judging a visit cell, a lone who column, setting a number aside for what another cell says, and that a plain closure or count is taken at its word. Nothing stops the planner from tying a building to the wrong survey row, and which matches are called clear is guesswork that's only tested.
+- Proved of reading: a row is closed only if its whole status is a word for a closure, or it has no status and its number or its note is such a word. It isn't if any column of notes has a known phrase for no visit or for hearsay. Nor is it if any cell has a known phrase for no visit, unless there's a column for whether or when. Once a visit cell is judged not to show a visit, or one under a heading like "Not visited" is judged to be marked, its row is not visited. A cell that's read as a date with a year shows a visit just when that isn't after the day that the reader is given. A row isn't closed unless each sign-off that's in use shows a visit.
+- Only tested: finding those columns, the lists of words and matching a cell against them, reading a cell as a date, that the day is the planner's own, judging any other visit cell, that a sign-off sets no number aside, a lone who column, setting a number aside for what another cell says, and that a plain closure or count is taken at its word. Nothing stops the planner from tying a building to the wrong survey row, and which matches are called clear is guesswork that's only tested.
 
 **Undoing one match leaves the others alone.**
 - Proved: that site's rows become undecided, and every other row keeps its site and its marks.
 - Only tested: that each button undoes the right site, and that her marks stay when a site is reopened and combined.
+
+**The figures change only when the planner does something.** This is only tested, by opening the page a week later, and on work that an earlier version saved.
 
 **Editing the lists keeps the decisions whose rows are unchanged.**
 - Proved: a site keeps its rows and their marks if none of them has changed or gone, and nor has any row that reads the same as one of them. Otherwise it's dropped only if the rows that are left undecided couldn't make it again. No site is kept in part, and no other is made.
 - Only tested: which of several rows that read the same a site gets, which site wins when they're too few, and the dialog's count of what will be kept.
 
 **The totals come from the picked column.**
-- Proved: when she uses her lists, the rows that are charted are just those that are read from them. A plan row promises the number in the picked column, or nothing if that's no number, and a survey row that's counted has the number in that column. If only one column could hold the places, it stands for the pick. A pick is saved as long as its heading is among the choices.
+- Proved: when she uses her lists, the rows that are charted are just those that are read from them on that day. A plan row promises the number in the picked column, or nothing if that's no number, and a survey row that's counted has the number in that column. If only one column could hold the places, it stands for the pick. A pick is saved as long as its heading is among the choices.
 - Only tested: finding those choices, that a list with only one isn't refused for want of a pick, reading a cell as a number, and the buttons that pick one. Work that an earlier version saved isn't covered until it's edited.
 
 **No line is lost in silence.**
