@@ -136,12 +136,7 @@ fn find_places(choices: Map<Text, Size>, pick: Text?) -> Size? {
 }
 
 fn find_all(headings: [Text], fits: fn(Str) -> Bool) -> List<Size> {
-  var found = List<Size>()
-  for at, heading in headings {
-    if fits(heading) { found.push(at) }
-  }
-
-  found
+  List.filled_by(headings.size, at => Size(at)).filter(at => fits(headings[at]))
 }
 
 fn could_be_places(heading: Str) -> Bool { has_any(heading, heading_words(:places)) }
