@@ -17,9 +17,10 @@ The page opens partway through Sable County, which is invented.
 1. **Paste your lists**, as cells from a spreadsheet or as CSV. Each needs headings for a name and a capacity, and may have a room, an address and notes. The survey may also have a status, a visit column and sign-offs. Row P9 is line 9 of the plan, and S4 is line 4 of the survey.
 2. **Work through the matches.** Each gives its reasons, and what it would do to the chart. Take a row out, tie another in, or mark one as a repeat or as not visited. Under "To do", the clear ones can be accepted together. A match isn't clear if its names or addresses disagree, or if a row outside it looks like the same site, as one at the same address does. Nor is it if one of its rooms is closed and another wasn't visited.
 3. **Select a step** to see the rows behind it. Any match can be undone there, or under "Decided".
-4. **Print** the chart, or download it as a spreadsheet. When the surveyors go back, edit the lists: a decision is kept as long as all of its rows are unchanged. An edit takes in what another tab saves meanwhile, and warns if both have changed the same list.
+4. **Say what the survey found.** Give its statuses a meaning under the lists, or record a finding of your own on any survey row, from the desk or from the rows behind a step.
+5. **Print** the chart, or download it as a spreadsheet. When the surveyors go back, edit the lists: a decision is kept as long as all of its rows are unchanged. An edit takes in what another tab saves meanwhile, and warns if both have changed the same list.
 
-Lists that are still being typed and a match that's half arranged aren't saved, so the page asks before a reload loses them, or before another match takes that one's place. Decisions are saved at once, but a browser that's killed can lose the last minute's.
+Lists that are still being typed, a record that's half filled in and a match that's half arranged aren't saved, so the page asks before a reload loses them, or before another match takes that one's place. Decisions and records are saved at once, but a browser that's killed can lose the last minute's.
 
 ## How a site's step is chosen
 
@@ -45,7 +46,7 @@ The brief left these open:
 - A line with a word for a total in its name and no address is left out, with a note. That includes "Total Fitness", since "Total north" looks just the same. So is one whose name is only such a word, as "County total" is, or that has no name and such a word in any cell.
 - A line of CSV may leave off its last cells. So under "Name,Capacity,Town", the line "Elm,1,200" promises 1 place in a town called 200, with no note. Cells from a spreadsheet aren't affected.
 - A survey line that's repeated word for word counts once from the start.
-- A status has to say plainly that a building is closed. "Closed?", "road closed" and anything else that's unclear are read as not visited, with a note under the chart. Only English words are known.
+- A status has to say plainly that a building is closed. "Closed?", "road closed" and anything else that's unclear are read as not visited, with a note under the chart, unless the planner gives them a meaning. Only English words are known.
 - Of two headings with the same word, the plainer is used, so "Site name" beats "Former name". Some that are about something else, such as "Road status" and "Team name", are never used. The dialog lists the columns that are.
 - Any column of notes, comments or remarks can set a closure aside, by saying that nobody went or by sounding like hearsay. A row shows only one of them.
 - After an edit, rows that read the same are paired with the old ones in order. If too few are left for all of their sites, the older sites get them.
@@ -71,6 +72,23 @@ The figures never move just because a day has passed. A booked row is read again
 **Verified, Confirmed and Checked** may be a sign-off at the office, so they do less. Where the survey has no column for whether or when, a closure stands only if each such cell is a plain yes or a date that has come. Otherwise its row is not visited, with the same note. They never set a number aside. "Date checked" and "Verified on site" are sign-offs. "ADA verified", "Checked by" and "Not verified" aren't read, and "Verified capacity" is a column of places.
 
 With no column for whether or when, only certain phrases are known, such as "not visited" and "no access". In any cell of a line, they set its closure aside. Any cell that begins by saying it outright, as "Not visited - road out" does, sets a number aside too, whatever the status. A closure whose note puts it another way is still charted as closed.
+
+## What a status means
+
+The dialog lists the statuses in the survey's status column, with the unclear ones first. Those that differ only in capitals or spacing are one, but "Closed?" isn't "Closed". The planner may give each the meaning Open, Closed or Not visited, even if it's a known word. Its rows are then read as if they had that word, so a visit column, a sign-off or a note can still set them aside. A line under the chart gives the meanings in use.
+
+- **These can't be given one:** a blank, hearsay such as "Reportedly closed", and a status that says nobody went. That covers "No access" and "Not visited", and also "Pending", "Scheduled", "Locked", "Unknown", "N/A", "Skipped", "Postponed" and "Cancelled". A word that's written in place of the number isn't a status here. Such a row can take a record.
+- **A meaning is saved** when she uses the lists, and lasts while any line has that status, even a line that's left out.
+- **It keeps every decision,** except that of a site with a row that it turns into a total that's left out. But saving one is a use of the lists, so a booking whose day has come is read as a visit then too, and the dialog counts the decision that this drops.
+
+## Recording a finding
+
+On any survey row, she can record a whole number of places from 0 to 1,000,000, Closed, or Not visited. A number or Closed needs who went and the day of the visit, no later than her today. Not visited needs neither, and keeps whatever she gives. A record overrules the line's cells and any meaning, until she replaces or removes it. It changes no decision, no undo removes it, and it never changes which lines are rows. So **a building that the survey omits still needs a line there** before anything can be recorded for it.
+
+- **Wherever the row is listed,** it gives her finding, the day, who went and what the survey said. It has no note on how it was read, but for one on a missing name. The download lists it even if its site is just as promised. A line under the chart gives the number of records, and the surveyed total without them.
+- **Through an edit,** a record follows its line while the name, room, address, places, status, visit and note cells are unchanged, and its row then counts as unchanged. The visit cells are those of the visit or who column that's in use, and of any that asks the opposite. A sign-off isn't one. The note cells are those of every column of notes.
+- **Lines that are alike pair in order.** But a line with no name pairs first with one under the same building, so that a new campus can't take another's record.
+- **Otherwise it's dropped,** as it is if its line becomes a total that's left out, and the dialog names it first. The decision then stays only if the survey's own reading of the row is unchanged.
 
 ## Work that an earlier version saved
 
