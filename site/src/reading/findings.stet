@@ -12,10 +12,11 @@ const hearsay_phrases: List<Str> = [
   "phoned", "website", "nobody", "no one", "could not", "couldnt", "unable", "inaccessible",
 ]
 
-const plain_noes: List<Str> = [
-  "no", "n", "false", "0", "none", "never", "not yet", "nobody", "no one", "cancelled", "canceled",
-  "postponed", "skipped", "unassigned",
+const missed_visits: List<Str> = [
+  "not yet", "nobody", "no one", "cancelled", "canceled", "postponed", "skipped", "unassigned",
 ]
+
+const plain_noes: List<Str> = missed_visits + ["no", "n", "false", "0", "none", "never"]
 
 const waiting_statuses: List<Str> = ["pending", "scheduled", "locked", "unknown", "tbd", "n a"]
 
@@ -200,6 +201,15 @@ pub fn Verdict.given_note(self, status_cell: Str, note: Str) -> Verdict {
   } else {
     self
   }
+}
+
+// "Pending?", "Skipped - road out" and "Reportedly sold" do. A bare "No" may just mean unfit.
+pub fn tells_of_no_visit(status: Str) -> Bool {
+  opening = words_of(first_clause(status)).join(" ")
+  suggests_hearsay(status)
+    or denies_outright(status)
+    or waiting_statuses.has(opening)
+    or missed_visits.has(opening)
 }
 
 fn suggests_hearsay(text: Str) -> Bool {

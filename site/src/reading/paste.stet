@@ -5,6 +5,7 @@ import unicode
 import ../rules/rows { Finding, Row, have_distinct_ids }
 import ./columns { Column, Columns, holds_the_places, places_columns }
 import ./findings
+import ./meanings { Meanings, as_meant }
 import ./totals { mentions_total, says_total }
 import ./visits { is_marked, no_visit_phrases, shows_visit }
 import ./words { mentions, words_of }
@@ -62,9 +63,14 @@ pub fn places_choices(text: Str) -> List<Text> {
 }
 
 // If the list has several `places_choices`, it's refused unless `pick` is one of them.
-pub fn read_list(source: Source, text: Str, today: Date, pick: Text? = none) -> Reading
-    fails Unreadable {
-  claim if succeeds { is_reading_of(result, source, text, pick, today) }
+pub fn read_list(
+  source: Source,
+  text: Str,
+  today: Date,
+  pick: Text? = none,
+  meanings: Meanings = Map(),
+) -> Reading fails Unreadable {
+  claim if succeeds { is_reading_of(result, source, text, pick, today, meanings) }
 
   // No line becomes two rows, and no id could be one of the other list's.
   claim if succeeds { have_distinct_ids(result.rows) }
@@ -109,7 +115,7 @@ pub fn read_list(source: Source, text: Str, today: Date, pick: Text? = none) -> 
     reading.remark(heading, "Several columns could hold the places, and “{used}” is the one used.")
   }
 
-  reading.add_all(source, body, columns, pick, today)
+  reading.add_all(source, body, columns, pick, today, meanings)
   if reading.rows.is_empty() {
     fail Unreadable { why: "There are no rows under the headings." }
   }
@@ -124,6 +130,7 @@ spec fn is_reading_of(
   text: Str,
   pick: Text?,
   today: Date,
+  meanings: Meanings,
 ) -> Bool {
   split_lines(text, csv.guess_separator(text)) returns lines
     and find_headings(lines) is some(at)
@@ -132,8 +139,8 @@ spec fn is_reading_of(
     and columns.positions.get(:places) is some(places)
     and holds_the_places(lines[at].cells, pick, places)
     and (every line in lines[..at] { has_remark(reading.remarks, line) })
-    and comes_from(reading.rows, source, lines[at + 1..], columns, today)
-    and accounts_for(reading, source, lines[at + 1..], columns, today)
+    and comes_from(reading.rows, source, lines[at + 1..], columns, today, meanings)
+    and accounts_for(reading, source, lines[at + 1..], columns, today, meanings)
 }
 
 // No row is made up.
@@ -143,9 +150,10 @@ spec fn comes_from(
   lines: [Line],
   columns: Columns,
   today: Date,
+  meanings: Meanings,
 ) -> Bool {
   every row in rows {
-    any line in lines { is_row_of(row, source, line, columns, today) }
+    any line in lines { is_row_of(row, source, line, columns, today, meanings) }
   }
 }
 
@@ -156,13 +164,14 @@ spec fn accounts_for(
   lines: [Line],
   columns: Columns,
   today: Date,
+  meanings: Meanings,
 ) -> Bool {
   every at, line in lines {
     has_row(reading.rows, source, line)
       or (has_remark(reading.remarks, line)
         and (is_no_building(line, columns)
           or (any above in 0..=reading.rows.size {
-            comes_from(reading.rows[..above], source, lines[..at], columns, today)
+            comes_from(reading.rows[..above], source, lines[..at], columns, today, meanings)
               and is_campus_total(line, columns, reading.rows[..above])
           })
           or (source == :survey and any earlier in 0..at { lines[earlier].cells == line.cells })))
@@ -209,10 +218,17 @@ spec fn campus_places(rows: [Row], title: Str, address: Str) -> Int {
   )
 }
 
-spec fn is_row_of(row: Row, source: Source, line: Line, columns: Columns, today: Date) -> Bool {
+spec fn is_row_of(
+  row: Row,
+  source: Source,
+  line: Line,
+  columns: Columns,
+  today: Date,
+  meanings: Meanings,
+) -> Bool {
   row.id == id_of(source, line)
     and is_named_from(row, line.cells, columns)
-    and is_read_from(row.finding, source, line.cells, columns, today)
+    and is_read_from(row.finding, source, line.cells, columns, today, meanings)
 }
 
 // Only a line with no name may take its name and its address from elsewhere.
@@ -325,29 +341,42 @@ fn Reading.add_all(
   columns: Columns,
   pick: Text?,
   today: Date,
+  meanings: Meanings,
 ) {
   proved require are_in_order(lines) and @rows.is_empty() and @first_lines.is_empty()
   claim (old @remarks).is_prefix_of(@remarks)
-  claim comes_from(@rows, source, lines, columns, today) and have_distinct_ids(@rows)
-  claim accounts_for(self, source, lines, columns, today)
+  claim comes_from(@rows, source, lines, columns, today, meanings) and have_distinct_ids(@rows)
+  claim accounts_for(self, source, lines, columns, today, meanings)
 
   for at, line in lines {
-    invariant comes_from(@rows, source, lines[..at], columns, today) and have_distinct_ids(@rows)
-    invariant accounts_for(self, source, lines[..at], columns, today)
+    invariant comes_from(@rows, source, lines[..at], columns, today, meanings)
+      and have_distinct_ids(@rows)
+    invariant accounts_for(self, source, lines[..at], columns, today, meanings)
     invariant every seen, _ in @first_lines {
       any earlier in 0..at { lines[earlier].cells == seen.1 }
     }
 
     prove every earlier in lines[..at] { id_of(source, earlier) != id_of(source, line) }
 
-    @add(source, line, columns, pick, today)
+    @add(source, line, columns, pick, today, meanings)
   }
 }
 
-fn Reading.add(edit self, source: Source, line: Line, columns: Columns, pick: Text?, today: Date) {
+fn Reading.add(
+  edit self,
+  source: Source,
+  line: Line,
+  columns: Columns,
+  pick: Text?,
+  today: Date,
+  meanings: Meanings,
+) {
   claim (old @rows).is_prefix_of(@rows) and (old @remarks).is_prefix_of(@remarks)
   claim @rows.size <= (old @rows).size + 1
-  claim every row in @rows[(old @rows).size..] { is_row_of(row, source, line, columns, today) }
+  claim every row in @rows[(old @rows).size..] {
+    is_row_of(row, source, line, columns, today, meanings)
+  }
+
   claim if @rows.size == (old @rows).size {
     has_remark(@remarks, line)
       and (is_no_building(line, columns)
@@ -362,7 +391,7 @@ fn Reading.add(edit self, source: Source, line: Line, columns: Columns, pick: Te
     return @remark(line, "It repeats the headings, so it’s left out.")
   }
 
-  var (row, doubt) = read_row(source, line, columns, today)
+  var (row, doubt) = read_row(source, line, columns, today, meanings)
   if mentions_total(title_on(line, columns)) and @has_rooms_summed_by(row) {
     return @remark(line, "It’s the total of rooms that are listed above, so it’s left out.")
   }
@@ -430,6 +459,7 @@ spec fn is_read_from(
   cells: [Text],
   columns: Columns,
   today: Date,
+  meanings: Meanings,
 ) -> Bool {
   opaque
 
@@ -446,7 +476,8 @@ spec fn is_read_from(
     return finding == :unvisited
   }
 
-  findings.is_borne_out(finding, places, columns.cell(cells, :status), columns.cell(cells, :note))
+  status = as_meant(columns.cell(cells, :status), meanings)
+  findings.is_borne_out(finding, places, status, columns.cell(cells, :note))
     and (finding != :closed or not denies_closure(cells, columns, today))
 }
 
@@ -457,13 +488,19 @@ spec fn denies_closure(cells: [Text], columns: Columns, today: Date) -> Bool {
       and any cell in cells { mentions(cell, no_visit_phrases) })
 }
 
-fn read_row(source: Source, line: Line, columns: Columns, today: Date) -> (Row, Text?) {
-  claim is_read_from(result.0.finding, source, line.cells, columns, today)
+fn read_row(
+  source: Source,
+  line: Line,
+  columns: Columns,
+  today: Date,
+  meanings: Meanings,
+) -> (Row, Text?) {
+  claim is_read_from(result.0.finding, source, line.cells, columns, today, meanings)
 
   cells = line.cells
   verdict = match source {
     :plan => findings.read_promise(columns.cell(cells, :places))
-    :survey => read_finding(cells, columns, today)
+    :survey => read_finding(cells, columns, today, meanings)
   }
 
   row = Row {
@@ -478,16 +515,21 @@ fn read_row(source: Source, line: Line, columns: Columns, today: Date) -> (Row, 
   (row, verdict.doubt)
 }
 
-fn read_finding(cells: [Text], columns: Columns, today: Date) -> findings.Verdict {
+fn read_finding(
+  cells: [Text],
+  columns: Columns,
+  today: Date,
+  meanings: Meanings,
+) -> findings.Verdict {
   // A row whose visit column doesn't show a visit is never a closure, and never a count.
   claim if columns.positions.has(:visit) and not shows_visit(columns.cell(cells, :visit), today) {
     result.finding is not :closed | :counted(_)
   }
 
-  claim is_read_from(result.finding, :survey, cells, columns, today)
+  claim is_read_from(result.finding, :survey, cells, columns, today, meanings)
 
-  (places, status) = (columns.cell(cells, :places), columns.cell(cells, :status))
-  note = columns.cell(cells, :note)
+  (places, note) = (columns.cell(cells, :places), columns.cell(cells, :note))
+  status = as_meant(columns.cell(cells, :status), meanings)
   verdict = if columns.positions.has(:visit) {
     findings.read_recorded_visit(places, status, note, columns.cell(cells, :visit), today)
   } else if columns.positions.has(:visitor) {
