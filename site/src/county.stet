@@ -71,6 +71,13 @@ pub fn undo_all() {
 
 pub fn load_example() { @store.set(sample.example()) }
 
+// What using these lists would do, or none while one of them can't be read.
+pub fn preview_lists(typed: Lists) -> Project? {
+  var project = @store.value
+  project.use_lists(typed, @today) catch _ { return none }
+  project
+}
+
 pub fn replace_lists(typed: Lists) fails Unreadable {
   check_date()
   day = @today

@@ -1,10 +1,13 @@
 // Everything that's saved: the two lists as they were pasted, and what has been decided.
 import json { Json }
 import time { Date }
-import ./reading/paste { Unreadable, places_choices, read_list }
+import ./reading/meanings { Meanings }
+import ./reading/paste { Unreadable, places_choices, read_list, survey_rows }
+import ./reading/statuses { lasting_meanings }
 import ./rules/carry_over { carry_over }
 import ./rules/ledger { Ledger }
-import ./rules/rows { Row, have_distinct_ids }
+import ./rules/reread { reread }
+import ./rules/rows { Row, by_id, have_distinct_ids }
 
 // A pick is the heading of the column that the planner chose for a list's places.
 pub data Lists {
@@ -13,6 +16,7 @@ pub data Lists {
   survey: Text,
   plan_pick: Text? = none,
   survey_pick: Text? = none,
+  meanings: Meanings = Map(),
 }
 
 pub Lists is Json
@@ -23,18 +27,24 @@ pub fn Lists.rows(self, today: Date) -> List<Row> fails Unreadable {
   }
 
   read_list(:plan, @plan, today, pick: @plan_pick).rows
-    + read_list(:survey, @survey, today, pick: @survey_pick).rows
+    + read_list(:survey, @survey, today, pick: @survey_pick, meanings: @meanings).rows
 }
 
-// Each list is read as what it is, and with its own pick.
+// Each list is read as what it is, and with its own pick. Only the survey has meanings.
 spec fn are_read_from(rows: [Row], lists: Lists, today: Date) -> Bool {
   read_list(:plan, lists.plan, today, pick: lists.plan_pick) returns plan
-    and read_list(:survey, lists.survey, today, pick: lists.survey_pick) returns survey
+    and read_list(
+      :survey,
+      lists.survey,
+      today,
+      pick: lists.survey_pick,
+      meanings: lists.meanings,
+    ) returns survey
     and rows == plan.rows + survey.rows
 }
 
-// A pick lasts only as long as its heading does.
-pub fn Lists.without_stale_picks(self) -> Lists {
+// A pick lasts only as long as its heading does, and a meaning as long as its status.
+pub fn Lists.without_stale_choices(self) -> Lists {
   claim result.county == @county and result.plan == @plan and result.survey == @survey
   claim result.plan_pick
     == if @plan_pick is some(pick) and places_choices(@plan).has(pick) { @plan_pick } else { none }
@@ -45,10 +55,13 @@ pub fn Lists.without_stale_picks(self) -> Lists {
       none
     }
 
+  claim result.meanings == lasting_meanings(@meanings, @survey, @survey_pick)
+
   Lists {
     ..self,
     plan_pick: places_choices(@plan).first_where(choice => choice == @plan_pick),
     survey_pick: places_choices(@survey).first_where(choice => choice == @survey_pick),
+    meanings: lasting_meanings(@meanings, @survey, @survey_pick),
   }
 }
 
@@ -64,6 +77,11 @@ pub fn Lists.applied_to(self, latest: Lists, base: Lists) -> Lists {
     (merged.survey, merged.survey_pick) = (@survey, @survey_pick)
   }
 
+  merged.meanings.retain((status, _) => @meanings.has(status) or not base.meanings.has(status))
+  for status, meaning in @meanings {
+    if base.meanings.get(status) != meaning { merged.meanings[status] = meaning }
+  }
+
   merged
 }
 
@@ -76,13 +94,33 @@ pub fn Project.use_lists(edit self, typed: Lists, today: Date) fails Unreadable 
     are_read_from(@ledger.entries.map(entry => entry.row), @lists, today)
   }
 
-  claim if succeeds { @lists == typed.without_stale_picks() }
+  claim if succeeds { @lists == typed.without_stale_choices() }
   claim if succeeds {
-    @lists.rows(today) returns rows and @ledger == carry_over(old @ledger, rows)
+    @lists.rows(today) returns rows
+      and @ledger == carry_over((old self).with_meanings_of(typed, today), rows)
   }
 
   claim if fails { identical(self, old self) }
 
-  lists = typed.without_stale_picks()
-  self = Project { ledger: carry_over(@ledger, lists.rows(today)), lists }
+  lists = typed.without_stale_choices()
+  self = Project { ledger: carry_over(@with_meanings_of(typed, today), lists.rows(today)), lists }
+}
+
+// The ledger once the saved survey has the typed meanings. Taking those first leaves `carry_over`
+// to judge only what else has changed.
+fn Project.with_meanings_of(self, typed: Lists, today: Date) -> Ledger {
+  claim if typed.meanings == @lists.meanings { result == @ledger }
+
+  if typed.meanings == @lists.meanings { return copy @ledger }
+  pick = @pick_for_saved_survey(typed)
+  plan = @ledger.rows().filter(row => row.is_plan())
+  before = survey_rows(@lists.survey, today, pick, @lists.meanings)
+  if before.is_empty() { return copy @ledger }
+  after = survey_rows(@lists.survey, today, pick, typed.meanings)
+  reread(@ledger, by_id(plan + before), by_id(plan + after))
+}
+
+// An earlier version may have saved it without the pick that it needs.
+fn Project.pick_for_saved_survey(self, typed: Lists) -> Text? {
+  if @lists.survey_pick is none { typed.survey_pick } else { @lists.survey_pick }
 }

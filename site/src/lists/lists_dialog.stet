@@ -2,8 +2,6 @@ import widgets/dialog
 import ../county
 import ../desk/draft
 import ../project { Lists }
-import ../rules/carry_over { carry_over }
-import ../rules/ledger { Ledger }
 import ../sample/sample
 import ../wording { count_of }
 import ./list_field { ListField }
@@ -49,12 +47,6 @@ task follow_date {
 
 fn close_and_forget() { (@is_open, @begun_from) = (false, none) }
 
-// Returns none while a list can't be read.
-fn ledger_for(lists: Lists, earlier: Ledger) -> Ledger? {
-  rows = lists.rows(county.today) catch _ { return none }
-  carry_over(earlier, rows)
-}
-
 fn apply() {
   county.replace_lists(@typed) catch _ { return }
   close_and_forget()
@@ -69,7 +61,7 @@ pub view ListsDialog() {
 }
 
 view Form() {
-  live edited = ledger_for(@typed, county.ledger)
+  live edited = county.preview_lists(@typed)
 
   <form on.submit={apply()}>
     <h2>"The two lists"</h2>
@@ -84,7 +76,7 @@ view Form() {
       <ListField source={:survey} text={edit @typed.survey} pick={edit @typed.survey_pick}/>
     </div>
     if @edited is some(edited) and not county.sites.is_empty() {
-      <Consequence kept={edited.sites().size}/>
+      <Consequence kept={edited.ledger.sites().size}/>
     }
     if @has_clash {
       <p class="clash warning" role="alert">

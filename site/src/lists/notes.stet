@@ -43,7 +43,9 @@ fn possible_readings(source: Source, lists: Lists, today: Date) -> List<Reading>
   var readings = List<Reading>()
   for choice in places_choices(text) {
     if pick is none or pick == choice {
-      readings.push(read_list(source, text, today, pick: choice) catch _ { continue })
+      readings.push(read_list(source, text, today, pick: choice, meanings: lists.meanings) catch _ {
+        continue
+      })
     }
   }
 

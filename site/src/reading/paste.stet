@@ -10,6 +10,8 @@ import ./totals { mentions_total, says_total }
 import ./visits { is_marked, no_visit_phrases, shows_visit }
 import ./words { mentions, words_of }
 
+part survey_lines
+
 const max_title_lines = 10
 
 const quantity_words: List<Str> = [

@@ -22,6 +22,8 @@ pub Row is Json
 
 pub spec fn have_distinct_ids(rows: [Row]) -> Bool { rows.all_distinct(row => row.id) }
 
+pub fn by_id(rows: [Row]) -> Map<Text, Row> { Map.of(rows, row => (row.id, row)) }
+
 pub fn Row.is_plan(self) -> Bool { @finding is :promised(_) }
 
 pub fn Row.was_visited(self) -> Bool { @finding is :counted(_) | :closed }

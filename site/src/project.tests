@@ -1,0 +1,148 @@
+import ./reading/fixtures { today }
+import ./reading/meanings { Meaning, status_key }
+import ./rules/fixtures as rule_fixtures { tie }
+import ./rules/rows { Finding }
+import ./rules/sites { Role }
+
+const plan = "Name,Capacity\nElm High,600"
+const headings = "Name,Room,Address,Capacity,Status,Visited"
+
+fn survey_of(lines: [Text]) -> Text { "{headings}\n{lines.join("\n")}" }
+
+// Each of the survey's rows is a site of its own, so that it's plain which decisions last.
+fn decided(survey: Str) -> Project {
+  lists = Lists { county: "", plan, survey }
+  var ledger = Ledger(lists.rows(today))
+  for row in ledger.rows()[1..] { _ = ledger.decide(tie([row.id])) }
+  Project { lists, ledger }
+}
+
+fn Lists.meaning(self, status: Str, meaning: Meaning) -> Lists {
+  var lists = self
+  lists.meanings[status_key(status)] = meaning
+  lists
+}
+
+fn Project.survey(self) -> List<(Finding, Int?)> {
+  @ledger.entries[1..].map(entry => (entry.row.finding, entry.site))
+}
+
+test "a meaning lasts through edits until no line has its status" {
+  var project = decided(survey_of(["Oak,,,40,Approved,Yes"]))
+  project.use_lists(project.lists.meaning("Approved", :open), today)
+  project.use_lists(Lists { ..project.lists, survey: survey_of(["Ash,,,5,APPROVED,Yes"]) }, today)
+  expect project.survey() == [(:counted(5), none)]
+  project.use_lists(Lists { ..project.lists, survey: survey_of(["Ash,,,5,OK,Yes"]) }, today)
+  expect project.lists.meanings.is_empty()
+}
+
+test "a meaning lasts when its only line is a total that it leaves out" {
+  var project = decided(survey_of(["Elm,Gym,,40,OK,Yes", "Elm,Total,,40,Sum,Yes"]))
+  project.use_lists(project.lists.meaning("Sum", :open), today)
+  project.use_lists(copy project.lists, today)
+  expect project.survey() == [(:counted(40), 1)]
+}
+
+test "the decision of a total that's left out doesn't pass to a row that reads the same" {
+  var project = decided(survey_of([
+    "Elm,Total,,0,Approved,No", "Elm,Gym,,1,Approved,Yes", "Elm,Total,,1,Approved,Yes",
+  ]))
+  project.ledger.undo(1)
+  project.use_lists(project.lists.meaning("Approved", :open), today)
+  expect project.survey() == [(:unvisited, none), (:counted(1), 2)]
+}
+
+test "a total that goes and comes back takes no decision from a row that reads the same" {
+  var project = decided(survey_of([
+    "Elm,Gym,,1,Approved,Yes", "Elm,Total,,1,Approved,Yes", "Elm,Total,,0,Approved,No",
+    "Elm,Total,,0,OK,No",
+  ]))
+  for site in [2, 4] { project.ledger.undo(site) }
+  lists = copy project.lists
+  project.use_lists(lists.meaning("Approved", :open), today)
+  expect project.decisions().map(site => site[0].0) == ["S4", "S2"]
+  project.use_lists(lists, today)
+  expect project.decisions().map(site => site[0].0) == ["S4", "S2"]
+}
+
+test "a meaning and an edit made together cost only the edited row's decision" {
+  var project = decided(survey_of(["Oak,,,40,Approved,Yes", "Ash,,,5,Approved,Yes"]))
+  survey = survey_of(["Fir,,,7,OK,Yes", "Oak,,,40,APPROVED,Y", "Ash,,,6,Approved,Yes"])
+  project.use_lists(Lists { ..project.lists.meaning("Approved", :open), survey }, today)
+  expect project.survey() == [(:counted(7), none), (:counted(40), 1), (:counted(6), none)]
+}
+
+test "a booking that has come is still read as a visit, and costs its decision, when a meaning is saved" {
+  var project = decided(survey_of(["Oak,,,40,Approved,Yes", "Ash,,,,Closed,2027-01-09"]))
+  project.use_lists(project.lists.meaning("Approved", :open), Date { year: 2027, month: 1, day: 9 })
+  expect project.survey() == [(:counted(40), 1), (:closed, none)]
+}
+
+test "a meaning keeps the decisions of earlier work that lacks its pick, and would be refused" {
+  var project = decided("Name,Cots,Status\nOak,40,Approved")
+  project.lists.survey = "Name,Cots,Status,Beds\nOak,40,Approved,9\nAsh,1,200,OK,9"
+  survey = project.lists.survey.replace("1,200", "1200")
+  project.use_lists(
+    Lists { ..project.lists.meaning("Approved", :open), survey, survey_pick: "Cots" },
+    today,
+  )
+  expect project.survey() == [(:counted(40), 1), (:counted(1200), none)]
+}
+
+test "two tabs' meanings are merged status by status" {
+  base = decided(survey_of(["Oak,,,40,OK,Yes"])).lists.meaning("a", :open).meaning("b", :open)
+  var mine = base.meaning("c", :closed)
+  mine.meanings.swap_remove("a")
+  merged = mine.applied_to(base.meaning("b", :closed).meaning("d", :open), base)
+  expect merged.meanings.map((status, meaning) => "{status} {meaning.word}").sorted()
+    == ["b Closed", "c Closed", "d Open"]
+}
+
+type Few = Int where 0 <= it < 4
+type Drawn { place: Few, places: Few, status: Few, is_visited: Bool, site: Few, is_repeat: Bool }
+
+const rooms: List<Str> = ["Elm,Gym,1 Elm St", "Elm,Hall,1 Elm St", "Elm,Total,", ",Annex,"]
+const drawn_statuses: List<Str> = ["Approved", "OK", "Closed", "No access"]
+
+fn Drawn.text(self) -> Text {
+  "{rooms[@place]},{@places},{drawn_statuses[@status]},{if @is_visited { "Yes" } else { "No" }}"
+}
+
+// The first line is always a row, so that the survey can be read.
+fn drawn_project(lines: [Drawn]) -> Project {
+  survey = survey_of(["Oak,,,40,OK,Yes"] + lines.map(line => line.text()))
+  lists = Lists { county: "", plan, survey }
+  var ledger = Ledger(lists.rows(today))
+  for site in 1..4 {
+    var chosen = Map<Text, Role>()
+    for at, line in lines {
+      if line.site == site {
+        chosen["S{at + 3}"] = if line.is_repeat { :repeat } else { :counts }
+      }
+    }
+
+    _ = ledger.decide(chosen) catch _ { continue }
+  }
+
+  Project { lists, ledger }
+}
+
+fn Project.decisions(self) -> List<List<(Text, Role)>> {
+  @ledger.sites().map(site => site.entries.map(entry => (entry.row.id, entry.role)))
+}
+
+test "meanings keep every site, with its rows and marks, unless one of those is left out" (
+  lines: List<Drawn>,
+  changes: List<(Few, Meaning?)>,
+) {
+  var project = drawn_project(lines)
+  for (status, meaning) in changes {
+    before = project.decisions()
+    var typed = copy project.lists
+    typed.meanings.swap_remove(status_key(drawn_statuses[status]))
+    if meaning is some(given) { typed = typed.meaning(drawn_statuses[status], given) }
+    project.use_lists(typed, today)
+    ids = project.ledger.rows().map(row => row.id)
+    expect project.decisions() == before.filter(site => site.all(((id, _)) => ids.has(id)))
+  }
+}

@@ -1,0 +1,27 @@
+// Looks at a survey's lines without refusing it, since an earlier version may have saved one that
+// `read_list` no longer takes.
+part of paste
+
+// What a line says in the columns that its row is read from.
+pub data Cells { status: Text }
+
+// Every line under the headings, by the id that its row would have.
+pub fn survey_cells(text: Str, pick: Text?) -> Map<Text, Cells> {
+  (columns, body) = body_of(text, pick) else return Map()
+  Map.of(body, line => ("{Source.survey.letter}{line.number}", Cells { status: columns.cell(line.cells, :status) }))
+}
+
+pub fn survey_rows(text: Str, today: Date, pick: Text?, meanings: Meanings) -> List<Row> {
+  (columns, body) = body_of(text, pick) else return []
+  var reading = Reading { headings: [] }
+  reading.add_all(:survey, body, columns, pick, today, meanings)
+  reading.rows
+}
+
+fn body_of(text: Str, pick: Text?) -> (Columns, Lines)? {
+  var lines: List<Line> = split_lines(text, csv.guess_separator(text)) catch _ { return none }
+  at = try find_headings(lines)
+  columns = try Columns.of(lines[at].cells, pick)
+  lines.remove_range(0, at + 1)
+  (columns, lines)
+}
