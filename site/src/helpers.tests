@@ -39,3 +39,35 @@ pub fn notes_on_lists(tab: BrowserTab) -> List<Text> {
   if tab.is_visible(css("figcaption details:not([open])")) { tab.click(css("figcaption summary")) }
   tab.texts(css("figcaption .remarks li"))
 }
+
+pub const five_rooms = """
+  Name,Room,Address,Capacity
+  Elm High,Gym,12 Elm St,400
+  Elm High,Cafeteria,12 Elm St,200
+  Oak Hall,,5 Oak Ave,90
+  Ash Church,,7 Ash Rd,150
+  Pine Lodge,,3 Pine Way,60
+  """
+
+pub const unclear_survey = """
+  Name,Room,Address,Capacity,Status,Visited
+  Elm High,Gym,12 Elm St,300,Approved,Yes
+  Elm High,Cafeteria,12 Elm St,,No access,No
+  Oak Hall,,5 Oak Ave,40,APPROVED,Yes
+  Ash Church,,7 Ash Rd,,Flood damage,Yes
+  Pine Lodge,,3 Pine Way,,Flood damage,No
+  """
+
+// The figures once "Approved" means Open, and "Flood damage" Closed.
+pub const meant_figures = "900 −150 0 −50 −360 0 0 0 340"
+
+pub fn tie_five_rooms(tab: BrowserTab) {
+  paste_lists(tab, five_rooms, unclear_survey)
+  for _ in 0..4 { tab.click("Tie to one site") }
+}
+
+pub fn give_meanings(tab: BrowserTab, meanings: [(Str, Str)]) {
+  tab.click("Edit the lists")
+  for (status, word) in meanings { tab.type("Meaning of {status}", word) }
+  tab.click("Use these lists")
+}

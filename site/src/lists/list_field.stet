@@ -1,12 +1,16 @@
 import uploads
 import ../county
+import ../reading/meanings { Meanings }
 import ../reading/paste { Reading, Remark, Source, places_choices, read_list }
+import ../reading/statuses { lasting_meanings, statuses_in }
 import ../wording { count_of }
+import ./status_list { StatusList }
 
 type Attempt = readable(Reading) | unreadable(Text)
 
-fn attempt(source: Source, text: Str, pick: Text?) -> Attempt {
-  :readable(read_list(source, text, county.today, pick: pick) catch problem {
+fn attempt(source: Source, text: Str, pick: Text?, meanings: Meanings) -> Attempt {
+  lasting = lasting_meanings(meanings, text, pick)
+  :readable(read_list(source, text, county.today, pick: pick, meanings: lasting) catch problem {
     return :unreadable(problem.why)
   })
 }
@@ -16,11 +20,12 @@ table example_text(source: Source) -> Str {
   :survey => "Name, Room, Address, Cots, Status\nElm HS, Gym, 12 Elm St, 310, OK\nElm HS, Cafeteria, 12 Elm St, , Not visited"
 }
 
-// A box to paste one list into, which says at once how that was read.
-pub view ListField(source: Source, edit text: Text, edit pick: Text?) {
+// A box to paste one list into, which says at once how that was read. Only the survey's
+// has a use for `meanings`.
+pub view ListField(source: Source, edit text: Text, edit pick: Text?, edit meanings: Meanings) {
   var is_file_unreadable = false
   live choices = places_choices(@text)
-  live outcome = attempt(source, @text, @pick)
+  live outcome = attempt(source, @text, @pick, if source == :survey { @meanings } else { Map() })
 
   action open_file(file: File) {
     queue if running
@@ -76,6 +81,9 @@ pub view ListField(source: Source, edit text: Text, edit pick: Text?) {
       :unreadable(why) => <p class={if @text.is_blank() { "muted" } else { "danger" }}>
         {why}
       </p>
+    }
+    if source == :survey and @outcome is :readable(reading) {
+      <StatusList statuses={statuses_in(@text, @pick, rows: reading.rows)} meanings={edit @meanings}/>
     }
   </div>
 }

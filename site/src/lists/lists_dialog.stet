@@ -47,6 +47,12 @@ task follow_date {
 
 fn close_and_forget() { (@is_open, @begun_from) = (false, none) }
 
+// While the example is open, the dialog starts blank, and this is the way back to its meanings.
+fn fill_in_example() {
+  @typed = sample.lists
+  if county.is_example { @typed.meanings = county.lists.meanings }
+}
+
 fn apply() {
   county.replace_lists(@typed) catch _ { return }
   close_and_forget()
@@ -66,14 +72,14 @@ view Form() {
   <form on.submit={apply()}>
     <h2>"The two lists"</h2>
     <p>
-      "Copy each from its spreadsheet, headings included. A building counts as closed only if its status plainly says so, as in “Closed”, “Demolished” or “Sold”. Nothing leaves this browser."
+      "Copy each from its spreadsheet, headings included. A building counts as closed only if its status plainly says so, as in “Closed”, “Demolished” or “Sold”, or you give it that meaning. Nothing leaves this browser."
     </p>
     <label class="county">
       "County" <input placeholder="Elm County" value={edit @typed.county}/>
     </label>
     <div class="pair">
-      <ListField source={:plan} text={edit @typed.plan} pick={edit @typed.plan_pick}/>
-      <ListField source={:survey} text={edit @typed.survey} pick={edit @typed.survey_pick}/>
+      <ListField source={:plan} text={edit @typed.plan} pick={edit @typed.plan_pick} meanings={edit @typed.meanings}/>
+      <ListField source={:survey} text={edit @typed.survey} pick={edit @typed.survey_pick} meanings={edit @typed.meanings}/>
     </div>
     if @edited is some(edited) and not county.sites.is_empty() {
       <Consequence kept={edited.ledger.sites().size}/>
@@ -87,7 +93,7 @@ view Form() {
       <button class="primary" disabled={@edited is none}>"Use these lists"</button>
       <button type="button" class="ghost" on.click={close_and_forget()}>"Cancel"</button>
       if @typed.plan.is_blank() and @typed.survey.is_blank() {
-        <button type="button" class="ghost" on.click={@typed = sample.lists}>
+        <button type="button" class="ghost" on.click={fill_in_example()}>
           "Fill in the example"
         </button>
       }
@@ -101,7 +107,7 @@ view Consequence(kept: Int) {
   <p class="consequence" class.warning={@lost > 0}>
     "This keeps {kept} of the {count_of(county.sites.size, "decision")} made so far."
     if @lost > 0 {
-      " A decision is dropped when any of its rows has changed or gone."
+      " A decision is dropped when any of its rows has changed or gone, or is now left out as a total."
     }
   </p>
 }

@@ -4,6 +4,7 @@
 import time { Date }
 import ../project { Lists }
 import ../reading/paste { Reading, Remark, Source, places_choices, read_list }
+import ../reading/statuses { statuses_in }
 import ../rules/rows { Finding, Row }
 import ../wording { finding_text }
 
@@ -58,4 +59,12 @@ fn outdated(reading: Reading, charted: Map<Text, Finding>) -> List<Row> {
 
 fn line_of(row: Row) -> Int {
   row.id[1..].to_int() else panic("an id is a letter and a line")
+}
+
+// Returns none if no meaning is in use.
+pub fn meanings_line(lists: Lists) -> Text? {
+  if lists.meanings.is_empty() { return none }
+  given = statuses_in(lists.survey, lists.survey_pick)
+    .filter_map(status => lists.meanings.get(status.id).map(meaning => "“{status.text}” as {meaning.word}"))
+  "The planner reads the survey’s {given.join(", ")}."
 }

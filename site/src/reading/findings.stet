@@ -203,6 +203,11 @@ pub fn Verdict.given_note(self, status_cell: Str, note: Str) -> Verdict {
   }
 }
 
+// Any other status "isn’t a clear finding".
+pub fn is_known_status(status: Str) -> Bool {
+  is_no_visit(status) or is_one_of(status, closed_statuses) or is_one_of(status, open_statuses)
+}
+
 // "Pending?", "Skipped - road out" and "Reportedly sold" do. A bare "No" may just mean unfit.
 pub fn tells_of_no_visit(status: Str) -> Bool {
   opening = words_of(first_clause(status)).join(" ")
