@@ -59,6 +59,7 @@ spec fn reads_like(a: Row, b: Row) -> Bool {
     and a.address == b.address
     and a.note == b.note
     and a.finding == b.finding
+    and a.record == b.record
 }
 
 spec fn copies(rows: [Row], row: Row) -> Int { rows.count(other => reads_like(other, row)) }

@@ -26,10 +26,24 @@ pub fn reread(ledger: Ledger, before: Map<Text, Row>, after: Map<Text, Row>) -> 
     now.site is none or any was in ledger.entries { was.row.id == now.row.id }
   }
 
+  // A record overrules any meaning.
+  claim every was in ledger.entries {
+    every now in result.entries {
+      if now.row.id == was.row.id and was.row.record is not none and not now.row.is_plan() {
+        now.row.record is not none and now.row.finding == was.row.finding
+      }
+    }
+  }
+
   dropped = ledger.entries.filter(entry => not after.has(entry.row.id)).map(entry => entry.site)
   ledger.with_entries(after.map((id, fresh) => {
     if ledger.entries.first_where(entry => entry.row.id == id) is some(was) {
-      row = if before.get(id) == fresh { was.row } else { Row { ..fresh, id } }
+      row = if before.get(id) == fresh {
+        was.row
+      } else {
+        Row { ..fresh.with_record_of(was.row), id }
+      }
+
       if dropped.has(was.site) { Entry { row } } else { Entry { ..was, row } }
     } else {
       Entry { row: Row { ..fresh, id } }

@@ -1,5 +1,6 @@
 // One row of the county's plan or of the site survey.
 import json { Json }
+import time { Date }
 
 // No building shelters a million people, so a larger number is a slip or a phone number.
 pub type Places = Int where 0 <= it <= 1_000_000
@@ -7,6 +8,10 @@ pub type Places = Int where 0 <= it <= 1_000_000
 // What a row says about its building. Only the plan makes promises, and the rest are the survey's.
 pub type Finding = promised(Places) | counted(Places) | closed | unvisited
 pub Finding is Json
+
+// Marks a row's finding as the planner's own, and keeps the one that was read from its line.
+pub data Record { day: Date? = none, who: Text = "", survey_said: Finding }
+pub Record is Json
 
 // The id names the list and the line that the row was pasted on, as in "P12" or "S7".
 pub data Row {
@@ -16,6 +21,15 @@ pub data Row {
   address: Text = "",
   note: Text = "",
   finding: Finding,
+  record: Record? = none,
+} where is_sound(record, finding)
+
+// Only a survey row has a record, and a recorded number or closure says who went and when.
+fn is_sound(record: Record?, finding: Finding) -> Bool {
+  made = record else return true
+  finding is not :promised(_)
+    and made.survey_said is not :promised(_)
+    and (finding == :unvisited or (made.day is not none and not made.who.is_blank()))
 }
 
 pub Row is Json
@@ -34,6 +48,33 @@ pub fn Row.promised(self) -> Places {
 
 pub fn Row.counted(self) -> Places {
   if @finding is :counted(places) { places } else { 0 }
+}
+
+// The row as it was read from its line.
+pub fn Row.without_record(self) -> Row {
+  claim result.record is none
+  claim result.finding == if @record is some(record) { record.survey_said } else { @finding }
+
+  Row { ..self, finding: @record?.survey_said else @finding, record: none }
+}
+
+// This reading of a line, under any record that an earlier reading of it has.
+pub fn Row.with_record_of(self, earlier: Row) -> Row {
+  claim result.without_record() == @without_record()
+  claim if earlier.record is some(record) and not @is_plan() {
+    result.finding == earlier.finding
+      and result.record == Record { ..record, survey_said: @without_record().finding }
+  } else {
+    result == self
+  }
+
+  record = earlier.record else return self
+  if @is_plan() { return self }
+  Row {
+    ..self,
+    finding: earlier.finding,
+    record: Record { ..record, survey_said: @without_record().finding },
+  }
 }
 
 pub fn Row.title(self) -> Text {
