@@ -81,5 +81,5 @@ pub fn preview_lists(typed: Lists) -> Project? {
 pub fn replace_lists(typed: Lists) fails Unreadable {
   check_date()
   day = @today
-  @store.change(project => project.use_lists(typed, day))
+  _ = @store.change(project => project.use_lists(typed, day))
 }

@@ -2,9 +2,10 @@
 import json { Json }
 import time { Date }
 import ./reading/meanings { Meanings }
-import ./reading/paste { Unreadable, places_choices, read_list, survey_rows }
+import ./reading/paste { Unreadable, places_choices, read_list, survey_cells, survey_rows }
 import ./reading/statuses { lasting_meanings }
 import ./rules/carry_over { carry_over }
+import ./rules/follow_records { Followed, follow_records }
 import ./rules/ledger { Ledger }
 import ./rules/reread { reread }
 import ./rules/rows { Row, by_id, have_distinct_ids }
@@ -88,22 +89,47 @@ pub fn Lists.applied_to(self, latest: Lists, base: Lists) -> Lists {
 pub data Project { lists: Lists, ledger: Ledger }
 pub Project is Json
 
-pub fn Project.use_lists(edit self, typed: Lists, today: Date) fails Unreadable {
-  // The rows that are charted are just those that are read from the lists that are saved.
+// Returns the rows whose records it drops.
+pub fn Project.use_lists(edit self, typed: Lists, today: Date) -> ignorable List<Row>
+    fails Unreadable {
+  // But for her records, the rows that are charted are just those that are read from the lists
+  // that are saved.
   claim if succeeds {
-    are_read_from(@ledger.entries.map(entry => entry.row), @lists, today)
+    are_read_from(@ledger.entries.map(entry => entry.row.without_record()), @lists, today)
   }
 
   claim if succeeds { @lists == typed.without_stale_choices() }
   claim if succeeds {
     @lists.rows(today) returns rows
-      and @ledger == carry_over((old self).with_meanings_of(typed, today), rows)
+      and @ledger == (old self).with_records_on(rows, typed, today).carried_over()
+  }
+
+  // With no record and no change of meaning, that's just a matter of which rows are unchanged.
+  claim if succeeds
+      and typed.meanings == (old @lists).meanings
+      and every entry in (old @ledger).entries { entry.row.record is none } {
+    @lists.rows(today) returns rows and @ledger == carry_over(old @ledger, rows)
   }
 
   claim if fails { identical(self, old self) }
 
   lists = typed.without_stale_choices()
-  self = Project { ledger: carry_over(@with_meanings_of(typed, today), lists.rows(today)), lists }
+  followed = @with_records_on(lists.rows(today), typed, today)
+  dropped =
+    @ledger.rows().filter(row => row.record is not none and not followed.survivors.has(row.id))
+  self = Project { ledger: followed.carried_over(), lists }
+  dropped
+}
+
+// `rows` are those of the typed lists.
+fn Project.with_records_on(self, rows: [Row], typed: Lists, today: Date) -> Followed {
+  earlier = @with_meanings_of(typed, today)
+  if earlier.entries.all(entry => entry.row.record is none) {
+    return Followed { rows, earlier, survivors: [] }
+  }
+
+  was = survey_cells(@lists.survey, @pick_for_saved_survey(typed))
+  follow_records(earlier, was, rows, survey_cells(typed.survey, typed.survey_pick))
 }
 
 // The ledger once the saved survey has the typed meanings. Taking those first leaves `carry_over`

@@ -1,6 +1,7 @@
 import ./reading/fixtures { today }
 import ./reading/meanings { Meaning, status_key }
 import ./rules/fixtures as rule_fixtures { tie }
+import ./rules/records { Report, set_record }
 import ./rules/rows { Finding }
 import ./rules/sites { Role }
 
@@ -98,19 +99,101 @@ test "two tabs' meanings are merged status by status" {
     == ["b Closed", "c Closed", "d Open"]
 }
 
+fn Project.record(edit self, id: Str, places: Int) {
+  row = @ledger.rows().first_where(it => it.id == id) else panic("it's a row")
+  set_record(edit @ledger, row, Report { finding: :counted(places), day: today, who: "Jo" }, today)
+}
+
+// Returns the old ids of the rows whose records are dropped.
+fn Project.retype(edit self, survey: Str) -> List<Text> {
+  @use_lists(Lists { ..@lists, survey }, today).map(row => row.id)
+}
+
+const wide = "Name,Room,Address,Cots,Status,Visited,Not visited,Notes,Comments,Team\nElm,Gym,1 Elm St,5,OK,No,X,Wet,Dark,A"
+
+test "a record is dropped when one of its line's cells changes, and only then" {
+  at = each(0..10)
+  var project = decided(wide), cells = wide.lines()[1].split(',').list().map(cell => "{cell}")
+  project.record("S2", 120)
+  cells[at] += "0"
+  dropped = project.retype("{wide.lines()[0]}\n{cells.join(",")}")
+  expect dropped == if at == 9 { [] } else { ["S2"] }
+
+  // A row shows only its name, room, address and first note, and it's still read as not visited.
+  expect project.survey()
+    == [(if at == 9 { :counted(120) } else { :unvisited }, if at is 0..=2 | 7 { none } else { 1 })]
+}
+
+test "a record outlasts a sign-off, moved columns and an empty one, and knows the new reading" {
+  var project = decided("Name,Cots,Status,Verified,Notes\nElm,,Closed,No,Wet")
+  project.record("S2", 120)
+  expect project.retype("Comments,Notes,Verified,Status,Name,Cots\n,Wet,Yes,Closed,Elm,") == []
+  expect project.survey() == [(:counted(120), 1)]
+  expect project.ledger.entries[1].row.record?.survey_said == :closed
+}
+
+test "a record outlasts the pick that earlier work lacks" {
+  var project = decided("Name,Cots,Status\nOak,40,Approved")
+  project.lists.survey = "Name,Cots,Status,Beds\nOak,40,Approved,9"
+  project.record("S2", 120)
+  project.use_lists(Lists { ..project.lists, survey_pick: "Beds" }, today)
+  expect project.survey() == [(:counted(120), 1)]
+}
+
+test "lines that are alike pair in order" {
+  var project = decided("Name,Cots,Team\nElm,,A\nElm,,B")
+  project.record("S3", 120)
+  expect project.retype("Name,Cots,Team\nOak,4,A\nElm,,B\nElm,,B\nElm,,A") == []
+  expect project.survey() == [(:counted(4), none), (:unvisited, 1), (:counted(120), 2)]
+  expect project.retype("Name,Cots,Team\nElm,,A") == ["S5"]
+}
+
+test "a recorded row keeps its site when a row that's read the same goes" {
+  var project = decided("Name,Cots,Status\nElm,,Locked\nElm,,No access")
+  project.record("S3", 120)
+  expect project.retype("Name,Cots,Status\nElm,,No access") == []
+  expect project.survey() == [(:counted(120), 2)]
+}
+
+test "a room with no name keeps its record under its own campus, even if that's renamed" {
+  var project = decided("Name,Room,Cots\nElm,Gym,5\n,Hall,")
+  project.record("S3", 120)
+  for name in ["Elm", "Elm High"] {
+    expect project.retype("Name,Room,Cots\nOak,Gym,4\n,Hall,\n{name},Gym,5\n,Hall,") == []
+    expect project.survey()[1] == (:unvisited, none) and project.survey()[3] == (:counted(120), 2)
+  }
+}
+
+test "a record neither makes a line a total nor saves it from being one" {
+  var project = decided(survey_of(["Elm,Gym,,40,Approved,Yes", "Elm,Total,,40,OK,Yes"]))
+  project.record("S2", 120)
+  project.record("S3", 30)
+  project.use_lists(copy project.lists, today)
+  expect project.survey() == [(:counted(120), 1), (:counted(30), 2)]
+  expect project.use_lists(project.lists.meaning("Approved", :open), today).map(row => row.id)
+    == ["S3"]
+  expect project.survey() == [(:counted(120), 1)]
+  expect project.ledger.entries[1].row.record?.survey_said == :counted(40)
+}
+
 type Few = Int where 0 <= it < 4
 type Drawn { place: Few, places: Few, status: Few, is_visited: Bool, site: Few, is_repeat: Bool }
 
 const rooms: List<Str> = ["Elm,Gym,1 Elm St", "Elm,Hall,1 Elm St", "Elm,Total,", ",Annex,"]
 const drawn_statuses: List<Str> = ["Approved", "OK", "Closed", "No access"]
 
-fn Drawn.text(self) -> Text {
+fn Drawn.cells(self) -> Text {
   "{rooms[@place]},{@places},{drawn_statuses[@status]},{if @is_visited { "Yes" } else { "No" }}"
 }
 
-// The first line is always a row, so that the survey can be read.
-fn drawn_project(lines: [Drawn]) -> Project {
-  survey = survey_of(["Oak,,,40,OK,Yes"] + lines.map(line => line.text()))
+// The first line is always a row, so that the survey can be read. A team of its own keeps each line
+// from being a repeat.
+fn drawn_project(lines: [Drawn], has_teams: Bool = false) -> Project {
+  var survey = "{headings},Team\nOak,,,40,OK,Yes"
+  for at, line in lines {
+    survey.add("\n{line.cells()},{if has_teams { "T{at}" } else { "" }}")
+  }
+
   lists = Lists { county: "", plan, survey }
   var ledger = Ledger(lists.rows(today))
   for site in 1..4 {
@@ -145,4 +228,31 @@ test "meanings keep every site, with its rows and marks, unless one of those is 
     ids = project.ledger.rows().map(row => row.id)
     expect project.decisions() == before.filter(site => site.all(((id, _)) => ids.has(id)))
   }
+}
+
+// The rule in the ticket's words: the nth row with some cells is still the nth row with those.
+test "records follow their lines through any edit" (
+  lines: List<(Drawn, Bool)>,
+  edited: List<Drawn>,
+) {
+  (before, after) = (named(lines.map(line => line.0)), named(edited))
+  var project = drawn_project(before, has_teams: true)
+  var expected = List<Int?>.filled(after.size, none)
+  var lost = List<Text>()
+  for at, line in before {
+    if not lines[at].1 { continue }
+    project.record("S{at + 3}", 100 + at)
+    turn = before[..at].count(other => other.cells() == line.cells())
+    alike = List.filled_by(after.size, i => i).filter(i => after[i].cells() == line.cells())
+    if alike.get(turn) is some(i) { expected[i] = 100 + at } else { lost.push("S{at + 3}") }
+  }
+
+  expect project.retype(drawn_project(after, has_teams: true).lists.survey) == lost
+  expect project.ledger.rows()[2..]
+      .map(row => if row.record is none { none } else { some(Int(row.counted())) })
+    == expected
+}
+
+fn named(lines: [Drawn]) -> List<Drawn> {
+  lines.map(line => Drawn { ..line, place: line.place % 2, places: 1 })
 }

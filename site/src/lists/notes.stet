@@ -64,7 +64,8 @@ fn line_of(row: Row) -> Int {
 // Returns none if no meaning is in use.
 pub fn meanings_line(lists: Lists) -> Text? {
   if lists.meanings.is_empty() { return none }
-  given = statuses_in(lists.survey, lists.survey_pick)
-    .filter_map(status => lists.meanings.get(status.id).map(meaning => "“{status.text}” as {meaning.word}"))
+  given = statuses_in(lists.survey, lists.survey_pick).filter_map(
+    status => lists.meanings.get(status.id).map(meaning => "“{status.text}” as {meaning.word}")
+  )
   "The planner reads the survey’s {given.join(", ")}."
 }

@@ -2,7 +2,7 @@
 import csv
 import time { Date }
 import unicode
-import ../rules/rows { Finding, Row, have_distinct_ids }
+import ../rules/rows { Cells, Finding, Row, have_distinct_ids }
 import ./columns { Column, Columns, holds_the_places, places_columns }
 import ./findings
 import ./meanings { Meanings, as_meant }
