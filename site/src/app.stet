@@ -11,9 +11,10 @@ import ./desk/draft
 import ./lists/lists_dialog { ListsDialog }
 import ./lists/small_print { SmallPrint }
 import ./masthead { Masthead }
+import ./records/record_dialog { RecordDialog }
 
 task guard_unsaved_work {
-  run while lists_dialog.is_edited or draft.is_edited
+  run while lists_dialog.is_edited or record_dialog.is_edited or draft.is_edited
 
   await router.ask_before_leaving("Leave without saving your changes?")
 }
@@ -31,6 +32,7 @@ view Page() {
       <Desk/>
     </main>
     <ListsDialog/>
+    <RecordDialog/>
     <dialog.ConfirmDialog/>
     <tooltips.Tooltips/>
   </div>

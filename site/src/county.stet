@@ -8,6 +8,8 @@ import ./matching/suggestions { suggest }
 import ./project { Lists, Project }
 import ./reading/paste { Unreadable }
 import ./rules/ledger { Ledger, Match }
+import ./rules/records { Objection, Report }
+import ./rules/rows { Row }
 import ./rules/waterfall
 import ./sample/sample
 
@@ -67,6 +69,13 @@ pub fn undo(site: Int) { @store.change(project => project.ledger.undo(site)) }
 
 pub fn undo_all() {
   @store.change(project => project.ledger = Ledger(project.ledger.rows()))
+}
+
+// With no report, this removes the row's record.
+pub fn set_record(seen: Row, report: Report?) fails Objection {
+  check_date()
+  day = @today
+  @store.change(project => records.set_record(edit project.ledger, seen, report, day))
 }
 
 pub fn load_example() { @store.set(sample.example()) }

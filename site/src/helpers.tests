@@ -1,5 +1,5 @@
 // Steps and questions that the page tests share.
-import test_tabs { BrowserTab, css }
+import test_tabs { BrowserTab, css, open_tab }
 
 // Promised, closures, double counts, smaller, unconfirmed, larger, new, undecided and surveyed.
 pub fn figures(tab: BrowserTab) -> Text { tab.texts(css(".band .figure")).join(" ") }
@@ -71,3 +71,36 @@ pub fn give_meanings(tab: BrowserTab, meanings: [(Str, Str)]) {
   for (status, word) in meanings { tab.type("Meaning of {status}", word) }
   tab.click("Use these lists")
 }
+
+// The five rooms, tied to their four sites and with both meanings given.
+pub fn open_meant_county() -> BrowserTab {
+  tab = open_tab("/")
+  tie_five_rooms(tab)
+  give_meanings(tab, [("Approved", "Open"), ("Flood damage", "Closed")])
+  tab
+}
+
+// Opens the form from the desk's tray of decided sites.
+pub fn open_record(tab: BrowserTab, id: Str) {
+  open_tray(tab, 3)
+  tab.click(css("#desk .record-button[aria-label$=' {id}']"))
+}
+
+// `finding` is Closed, Not visited or a number.
+pub fn save_record(tab: BrowserTab, finding: Str, day: Str = "2026-05-02", who: Str = "Team B") {
+  is_number = finding is not "Closed" | "Not visited"
+  tab.type("Finding", if is_number { "A number of places" } else { finding })
+  if is_number { tab.type("Number of places", finding) }
+  tab.type("Day of the visit", day)
+  tab.type("Who went", who)
+  tab.click("Save the record")
+}
+
+pub fn record(tab: BrowserTab, id: Str, finding: Str) {
+  open_record(tab, id)
+  save_record(tab, finding)
+}
+
+// The figures once 120 is recorded on the Cafeteria, and what its row then says.
+pub const recorded_figures = "900 −150 0 −230 −60 0 0 0 460"
+pub const cafeteria_record = "Planner’s record: 120 (2026-05-02, Team B). The survey had it as not visited."

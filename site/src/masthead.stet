@@ -16,7 +16,7 @@ action undo_everything() {
 
   if await dialog.confirm(
     "Undo every decision?",
-    detail: "The two lists stay as they are.",
+    detail: "The two lists and your records stay as they are.",
     accept: "Undo them all",
     is_destructive: true,
   ) {
@@ -30,7 +30,7 @@ action load_example() {
 
   if await dialog.confirm(
     "Load the example?",
-    detail: "It replaces the lists and decisions that are here now.",
+    detail: "It replaces the lists, records and decisions that are here now.",
     accept: "Replace them",
     is_destructive: true,
   ) {

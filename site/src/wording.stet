@@ -24,6 +24,18 @@ pub fn details_text(row: Row) -> Text {
   if row.note.is_empty() { address } else { "{address} · “{row.note}”" }
 }
 
+pub fn survey_said(row: Row) -> Text {
+  "The survey had it as {finding_text(row.without_record()).lower_ascii()}."
+}
+
+// Returns none if the row has no record.
+pub fn record_text(row: Row) -> Text? {
+  record = try row.record
+  visit = [record.day.map(day => "{day}") else "", record.who].filter(it => not it.is_empty())
+  when_and_who = if visit.is_empty() { "" } else { " ({visit.join(", ")})" }
+  "Planner’s record: {finding_text(row)}{when_and_who}. {survey_said(row)}"
+}
+
 pub fn role_text(row: Row, role: Role) -> Text {
   match role {
     :counts => "Counts"

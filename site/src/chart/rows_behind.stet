@@ -1,8 +1,10 @@
 // The rows of the two lists that a band of the chart is made of.
 import fields
 import extra/data_table
+import ../records/provenance { Provenance }
+import ../records/record_dialog { RecordButton }
 import ../rules/sites { Entry }
-import ../wording { count_of, details_text, finding_text, role_text }
+import ../wording { count_of, details_text, finding_text, record_text, role_text }
 import ./bands { Band, Piece }
 
 // A table sorts and searches by plain fields, so a line has those and finds its piece by position.
@@ -21,7 +23,7 @@ fn Line.new(position: Int, name: Str, piece: Piece) -> Line {
 
 fn searched(piece: Piece, is_plan: Bool = false) -> Text {
   from_list(piece, is_plan)
-    .map(entry => "{entry.row.id} {entry.row.title()} {details_text(entry.row)}")
+    .map(entry => "{entry.row.id} {entry.row.title()} {details_text(entry.row)} {record_text(entry.row) else ""}")
     .join(" ")
 }
 
@@ -123,6 +125,8 @@ view Sources(entries: [Entry]) {
             }
           </span>
           <small>{details_text(entry.row)}</small>
+          <Provenance row={entry.row}/>
+          if not entry.row.is_plan() { <RecordButton row={entry.row}/> }
         </span>
       </div>
     }

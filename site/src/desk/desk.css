@@ -20,6 +20,8 @@ small { display: block; color: var(--muted-foreground); font-size: 0.78rem; }
 .link, .shortcut-offer button { flex: none; }
 .sites { margin: 0 0 0.5rem; padding: 0; list-style: none; outline: none; font-size: 0.88rem; }
 .sites li { padding-block: 0.45rem; overflow-wrap: anywhere; }
+.sites li:has(.survey-row) { display: grid; grid-template-columns: minmax(0, 1fr) auto; row-gap: 0.15rem; }
+.survey-row { grid-column: 1 / -1; color: var(--muted-foreground); font-size: 0.78rem; }
 .sites li + li { border-top: 1px solid var(--hairline); }
 .sites .plain { width: 100%; text-align: left; white-space: normal; }
 .sites .plain:hover b { text-decoration: underline; }

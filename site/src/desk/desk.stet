@@ -2,8 +2,10 @@
 import widgets/tabs
 import ../county
 import ../matching/suggestions { Suggestion }
+import ../records/provenance { Provenance }
+import ../records/record_dialog { RecordButton }
 import ../rules/sites { Site }
-import ../wording { count_of, site_name }
+import ../wording { count_of, finding_text, site_name }
 import ./draft { Tray }
 import ./effects { Effects }
 import ./finished { Finished }
@@ -93,9 +95,21 @@ view Decided() {
       <li>
         <span><b>{site_name(site.entries)}</b> <Effects site={site}/></span>
         <UndoButton site={site}/>
+        <SurveyRows site={site}/>
       </li>
     }
   </ul>
+}
+
+view SurveyRows(site: Site) {
+  for entry in site.entries key entry.row.id {
+    row = entry.row
+    if row.is_plan() { continue }
+    <div class="survey-row">
+      "{row.id} {row.title()}: {finding_text(row)} " <RecordButton row={row}/>
+      <Provenance row={row}/>
+    </div>
+  }
 }
 
 view UndoButton(site: Site) {

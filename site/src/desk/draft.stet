@@ -78,6 +78,9 @@ pub fn reset() {
   (@tray, @just_decided) = (:current, none)
 }
 
+// A record can reorder the queue, which mustn't take the first match off the desk.
+pub fn keep_place() { @anchor = county.queue.get(@position)?.id else "" }
+
 pub fn show_tray(wanted: Tray) { @tray = wanted }
 
 pub action review(id: Text) {

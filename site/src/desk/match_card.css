@@ -20,6 +20,7 @@ ul { margin: 0; padding: 0; list-style: none; outline: none; }
 .finding { font-weight: 700; font-variant-numeric: tabular-nums; text-align: right; }
 .repeat .finding { color: var(--muted-foreground); font-weight: 400; text-decoration: line-through; }
 .rows small { grid-area: 2 / 2; color: var(--muted-foreground); font-size: 0.76rem; overflow-wrap: anywhere; }
+.own { grid-area: 3 / 2 / auto / -1; }
 .rows button { grid-area: 1 / 4 / 3; align-self: center; margin-right: -0.4rem; }
 
 .rows select {

@@ -1,6 +1,8 @@
 import icons { Icon }
 import ../county
 import ../matching/suggestions { Confidence, Suggestion }
+import ../records/provenance { Provenance }
+import ../records/record_dialog { RecordButton }
 import ../rules/sites { Entry, Role, Site }
 import ../wording { details_text, finding_text, role_text }
 import ./draft
@@ -72,6 +74,7 @@ view RowItem(entry: Entry, has_twin: Bool) {
     <span class="name">{row.title()}</span>
     <span class="finding">{finding_text(row)}</span>
     <small>{details_text(row)}</small>
+    if not row.is_plan() { <div class="own"><Provenance row={row}/><RecordButton row={row}/></div> }
     if has_twin or entry.role != :counts or (row.is_plan() and draft.chosen.size > 1) {
       <select
         aria-label="How {row.id} counts"

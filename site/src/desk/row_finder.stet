@@ -1,6 +1,7 @@
 import text_search
 import widgets/combobox
 import ../county
+import ../records/provenance { Provenance }
 import ../rules/rows { Row }
 import ../wording { finding_text }
 import ./draft
@@ -30,7 +31,7 @@ pub view RowFinder() {
     view row(row) {
       <span class="option">
         <span class="row-id">{row.id}</span>
-        <span>{row.title()} <small>{row.address}</small></span>
+        <span>{row.title()} <small>{row.address}</small><Provenance row={row}/></span>
         <b>{finding_text(row)}</b>
       </span>
     }
