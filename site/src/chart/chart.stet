@@ -1,5 +1,6 @@
+import ../wording { record_text }
 import ./axis { Axis }
-import ./bands { Band, Subject }
+import ./bands { Band, Piece, Subject }
 
 // `spotlight` has the ids of the rows to pick out in the two totals.
 pub view Chart(bands: [Band], selected: Subject?, spotlight: [Text], on.select: Subject) {
@@ -69,7 +70,12 @@ view Pieces(band: Band, spotlight: [Text]) {
       class.waiting={piece.entries[0].site is none}
       class.spotlit={spotlight.has(piece.id)}
       style.flex-grow={piece.places().abs()}
-      data-tip="{band.name_of(piece)}: {band.subject.figure(piece.places())}"
+      data-tip={tip(band, piece)}
     ></span>
   }
+}
+
+fn tip(band: Band, piece: Piece) -> Text {
+  label = "{band.name_of(piece)}: {band.subject.figure(piece.places())}"
+  if not band.is_by_site() and record_text(piece.entries[0].row) is some(record) { "{label}. {record}" } else { label }
 }

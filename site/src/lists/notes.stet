@@ -5,11 +5,13 @@ import time { Date }
 import ../project { Lists }
 import ../reading/paste { Reading, Remark, Source, places_choices, read_list }
 import ../reading/statuses { statuses_in }
+import ../rules/ledger { Ledger }
+import ../rules/records { surveyed_without_records }
 import ../rules/rows { Finding, Row }
-import ../wording { finding_text }
+import ../wording { count_of, finding_text }
 
 pub fn notes_on(source: Source, lists: Lists, charted_rows: [Row], today: Date) -> List<Remark> {
-  charted = Map.of(charted_rows, row => (row.id, row.finding))
+  charted = Map.of(charted_rows, row => (row.id, row.without_record().finding))
   readings = possible_readings(source, lists, today)
   best = readings.min_by(reading => outdated(reading, charted).size) else return [
     Remark {
@@ -30,7 +32,13 @@ pub fn notes_on(source: Source, lists: Lists, charted_rows: [Row], today: Date) 
     text: "It’s charted as it was saved, but would now be read as “{finding_text(row)}”. Edit the lists to read it again.",
   })
 
-  (still_true + warnings).sorted_by(remark => remark.line)
+  not_overruled((still_true + warnings).sorted_by(remark => remark.line), source, charted_rows)
+}
+
+// No note may say that a recorded row is charted otherwise.
+pub fn not_overruled(remarks: [Remark], source: Source, charted_rows: [Row]) -> List<Remark> {
+  recorded = Set.of(charted_rows.filter(row => row.record is not none).map(row => row.id))
+  remarks.filter(remark => remark.is_about_name or not recorded.has("{source.letter}{remark.line}"))
 }
 
 // There's just one, unless the list was saved without the pick that it needs.
@@ -68,4 +76,12 @@ pub fn meanings_line(lists: Lists) -> Text? {
     status => lists.meanings.get(status.id).map(meaning => "“{status.text}” as {meaning.word}")
   )
   "The planner reads the survey’s {given.join(", ")}."
+}
+
+// Returns none if there's no record.
+pub fn records_line(ledger: Ledger) -> Text? {
+  count = ledger.entries.count(entry => entry.row.record is not none)
+  if count == 0 { return none }
+  without = surveyed_without_records(ledger).with_commas()
+  "The figures follow {count_of(count, "record")} that the planner made. Without {if count == 1 { "it" } else { "them" }}, the surveyed total is {without}."
 }

@@ -1,14 +1,16 @@
 import ../county
 import ../wording { count_of }
 import ./list_field { Remarks }
-import ./notes { meanings_line, notes_on }
+import ./notes { meanings_line, notes_on, records_line }
 
 // Says where the chart's numbers come from, and which lines weren't taken at their word.
 pub view SmallPrint() {
   live plan = notes_on(:plan, county.lists, county.rows, county.today)
   live survey = notes_on(:survey, county.lists, county.rows, county.today)
+  live records = records_line(county.ledger)
   live meanings = meanings_line(county.lists)
 
+  if @records is some(line) { <p class="records">{line}</p> }
   if @meanings is some(line) { <p class="meanings">{line}</p> }
   <p>"Sources: the county plan (rows P) and the site survey (rows S), numbered by line."</p>
   if @plan.size + @survey.size > 0 {

@@ -23,7 +23,8 @@ pub table Source | letter: Str | title: Str {
   survey         | "S"         | "The site survey"
 }
 
-pub data Remark { line: Int, text: Text }
+// A record on its line overrules a remark, unless that's only about the row's name.
+pub data Remark { line: Int, text: Text, is_about_name: Bool = false }
 
 // `headings` are those of the columns that were used.
 pub type Reading {
@@ -332,8 +333,8 @@ fn has_stray_comma(line: Line, heading: Line, columns: Columns) -> Bool {
   holds_words and cell.size == 3 and cell.parse_digits(10) is not none
 }
 
-fn Reading.remark(edit self, line: Line, text: Str) {
-  @remarks.push(Remark { line: line.number, text })
+fn Reading.remark(edit self, line: Line, text: Str, is_about_name: Bool = false) {
+  @remarks.push(Remark { line: line.number, text, is_about_name })
 }
 
 fn Reading.add_all(
@@ -424,7 +425,7 @@ fn Reading.name_after_last(edit self, edit row: Row, line: Line) {
     (row.name, row.address) = (above.name, above.address)
   }
 
-  @remark(line, "It has no name, so it’s listed under “{row.name}”.")
+  @remark(line, "It has no name, so it’s listed under “{row.name}”.", is_about_name: true)
 }
 
 // A building such as "Total Fitness" is told from a total by having an address.
