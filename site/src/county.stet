@@ -5,7 +5,7 @@ import time
 import ./chart/bands { lay_out }
 import ./matching/profile { Profile }
 import ./matching/suggestions { suggest }
-import ./project { Lists, Project }
+import ./project { Lists }
 import ./reading/paste { Unreadable }
 import ./rules/ledger { Ledger, Match }
 import ./rules/records { Objection, Report }
@@ -80,11 +80,14 @@ pub fn set_record(seen: Row, report: Report?) fails Objection {
 
 pub fn load_example() { @store.set(sample.example()) }
 
+// `dropped` has the rows whose records would go.
+pub data Preview { ledger: Ledger, dropped: List<Row> }
+
 // What using these lists would do, or none while one of them can't be read.
-pub fn preview_lists(typed: Lists) -> Project? {
-  var project = @store.value
-  project.use_lists(typed, @today) catch _ { return none }
-  project
+pub fn preview_lists(typed: Lists) -> Preview? {
+  var project = copy @store.value
+  dropped = project.use_lists(typed, @today) catch _ { return none }
+  Preview { ledger: project.ledger, dropped }
 }
 
 pub fn replace_lists(typed: Lists) fails Unreadable {

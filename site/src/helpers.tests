@@ -34,6 +34,12 @@ pub fn paste_lists(tab: BrowserTab, plan: Str, survey: Str) {
   tab.click("Use these lists")
 }
 
+// Typing it would read the survey again at each key.
+pub fn replace_survey(tab: BrowserTab, survey: Str) {
+  tab.type("The site survey", "")
+  tab.paste("The site survey", survey)
+}
+
 // Opens the notes under the chart, if there are any, and reads them.
 pub fn notes_on_lists(tab: BrowserTab) -> List<Text> {
   if tab.is_visible(css("figcaption details:not([open])")) { tab.click(css("figcaption summary")) }

@@ -44,6 +44,16 @@ pub fn role_text(row: Row, role: Role) -> Text {
   }
 }
 
+// A row on one line, with its mark if it has one.
+pub fn entry_text(entry: Entry) -> Text {
+  text = "{entry.row.id} {entry.row.title()}: {finding_text(entry.row)}"
+  if entry.role == :counts {
+    text
+  } else {
+    "{text} ({role_text(entry.row, entry.role).lower_ascii()})"
+  }
+}
+
 // A site goes by the name in its first row that counts. The plan's rows come first.
 pub fn site_name(entries: [Entry]) -> Text {
   name_in(entries, :counts) else name_in(entries, :unseen) else "Unnamed site"

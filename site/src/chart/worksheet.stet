@@ -1,7 +1,7 @@
 // The chart as a spreadsheet, with a line for each site in each step.
 import csv
 import ../rules/sites { Entry }
-import ../wording { finding_text, record_text, role_text }
+import ../wording { entry_text, record_text }
 import ./bands { Band }
 
 pub fn worksheet(bands: [Band]) -> Text {
@@ -39,8 +39,5 @@ fn records_in_no_step(surveyed: Band, bands: [Band]) -> List<Entry> {
 fn entries_of(band: Band) -> List<Entry> { band.pieces.flat_map(piece => piece.entries) }
 
 fn describe(entry: Entry) -> Text {
-  var text = "{entry.row.id} {entry.row.title()}: {finding_text(entry.row)}"
-  if entry.role != :counts { text.add(" ({role_text(entry.row, entry.role).lower_ascii()})") }
-  if record_text(entry.row) is some(record) { text.add(" [{record}]") }
-  text
+  if record_text(entry.row) is some(record) { "{entry_text(entry)} [{record}]" } else { entry_text(entry) }
 }

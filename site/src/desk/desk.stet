@@ -5,7 +5,7 @@ import ../matching/suggestions { Suggestion }
 import ../records/provenance { Provenance }
 import ../records/record_dialog { RecordButton }
 import ../rules/sites { Site }
-import ../wording { count_of, finding_text, site_name }
+import ../wording { count_of, entry_text, site_name }
 import ./draft { Tray }
 import ./effects { Effects }
 import ./finished { Finished }
@@ -106,7 +106,7 @@ view SurveyRows(site: Site) {
     row = entry.row
     if row.is_plan() { continue }
     <div class="survey-row">
-      "{row.id} {row.title()}: {finding_text(row)} " <RecordButton row={row}/>
+      "{entry_text(entry)} " <RecordButton row={row}/>
       <Provenance row={row}/>
     </div>
   }

@@ -3,7 +3,9 @@ import ../county
 import ../reading/meanings { Meanings }
 import ../reading/paste { Reading, Remark, Source, places_choices, read_list }
 import ../reading/statuses { lasting_meanings, statuses_in }
+import ../rules/rows { Row }
 import ../wording { count_of }
+import ./notes { not_overruled }
 import ./status_list { StatusList }
 
 type Attempt = readable(Reading) | unreadable(Text)
@@ -21,8 +23,8 @@ table example_text(source: Source) -> Str {
 }
 
 // A box to paste one list into, which says at once how that was read. Only the survey's
-// has a use for `meanings`.
-pub view ListField(source: Source, edit text: Text, edit pick: Text?, edit meanings: Meanings) {
+// has a use for `meanings`, or for `recorded`, the rows that would have a record.
+pub view ListField(source: Source, edit text: Text, edit pick: Text?, edit meanings: Meanings, recorded: List<Row> = []) {
   var is_file_unreadable = false
   live choices = places_choices(@text)
   live outcome = attempt(source, @text, @pick, if source == :survey { @meanings } else { Map() })
@@ -77,7 +79,7 @@ pub view ListField(source: Source, edit text: Text, edit pick: Text?, edit meani
       </fieldset>
     }
     match @outcome {
-      :readable(reading) => <Receipt reading={reading}/>
+      :readable(reading) => <Receipt reading={reading} remarks={not_overruled(reading.remarks, source, recorded)}/>
       :unreadable(why) => <p class={if @text.is_blank() { "muted" } else { "danger" }}>
         {why}
       </p>
@@ -88,14 +90,14 @@ pub view ListField(source: Source, edit text: Text, edit pick: Text?, edit meani
   </div>
 }
 
-view Receipt(reading: Reading) {
+view Receipt(reading: Reading, remarks: [Remark]) {
   places = reading.rows.sum(row => row.promised() + row.counted())
 
   <p>
     <b>"{count_of(reading.rows.size, "row")}, {count_of(places, "place")}."</b>
     " Columns used: {reading.headings.join(", ")}."
   </p>
-  <Remarks remarks={reading.remarks}/>
+  <Remarks remarks={remarks}/>
 }
 
 pub view Remarks(remarks: [Remark], prefix: Str = "Line") {

@@ -2,6 +2,8 @@ import widgets/dialog
 import ../county
 import ../desk/draft
 import ../project { Lists }
+import ../records/provenance { Provenance }
+import ../rules/rows { Row }
 import ../sample/sample
 import ../wording { count_of }
 import ./list_field { ListField }
@@ -68,6 +70,7 @@ pub view ListsDialog() {
 
 view Form() {
   live edited = county.preview_lists(@typed)
+  live recorded = if @edited is some(edited) { edited.ledger.rows().filter(row => row.record is not none) } else { [] }
 
   <form on.submit={apply()}>
     <h2>"The two lists"</h2>
@@ -79,11 +82,12 @@ view Form() {
     </label>
     <div class="pair">
       <ListField source={:plan} text={edit @typed.plan} pick={edit @typed.plan_pick} meanings={edit @typed.meanings}/>
-      <ListField source={:survey} text={edit @typed.survey} pick={edit @typed.survey_pick} meanings={edit @typed.meanings}/>
+      <ListField source={:survey} text={edit @typed.survey} pick={edit @typed.survey_pick} meanings={edit @typed.meanings} recorded={@recorded}/>
     </div>
     if @edited is some(edited) and not county.sites.is_empty() {
       <Consequence kept={edited.ledger.sites().size}/>
     }
+    if @edited is some(edited) and not edited.dropped.is_empty() { <DroppedRecords rows={edited.dropped}/> }
     if @has_clash {
       <p class="clash warning" role="alert">
         "Another tab has changed something that you’re editing here. Your version would replace it."
@@ -110,4 +114,15 @@ view Consequence(kept: Int) {
       " A decision is dropped when any of its rows has changed or gone, or is now left out as a total."
     }
   </p>
+}
+
+view DroppedRecords(rows: [Row]) {
+  <div class="dropped">
+    <p class="warning">
+      "This drops {count_of(rows.size, "record")}. A record is dropped when its line has changed or gone, or is now left out."
+    </p>
+    <ul>
+      for row in rows { <li><span class="row-id">{row.id}</span> " {row.title()} " <Provenance row={row}/></li> }
+    </ul>
+  </div>
 }

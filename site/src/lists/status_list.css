@@ -14,5 +14,6 @@ li {
 
 li + li { border-top: 1px solid var(--hairline); }
 .status-text { overflow-wrap: anywhere; }
+.status-text small { white-space: nowrap; }
 small { font-size: 0.76rem; }
 small:not(.warning) { color: var(--muted-foreground); }

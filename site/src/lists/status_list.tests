@@ -1,7 +1,7 @@
 import test_tabs { BrowserTab, css, open_tab }
 import ../helpers {
   decided_sites, figures, five_rooms, give_meanings, meant_figures, notes_on_lists, paste_lists,
-  rows_on_desk, tie_five_rooms,
+  replace_survey, rows_on_desk, tie_five_rooms,
 }
 
 with test_tabs
@@ -92,10 +92,10 @@ test "the example's statuses are listed with the unclear first, and keep their m
 test "a blank status is listed without a choice, and a line that's left out isn't counted" {
   tab = open_tab("/")
   tab.click("Paste your lists")
-  tab.paste("The site survey", "Name,Cots,Status\nOak,4,\nAsh,5,OK\nAsh,5,OK\nName,Cots,Status")
+  replace_survey(tab, "Name,Cots,Status\nOak,4,\nAsh,5,OK\nAsh,5,OK\nName,Cots,Status")
   expect listed(tab) == ["Blank 1 row", "OK 1 row"] and tab.count(css(".statuses select")) == 1
-  tab.paste("The site survey", "Name,Cots\nOak,4")
-  expect listed(tab) == []
+  replace_survey(tab, "Name,Cots\nOak,4")
+  expect tab.has_text(css(".survey p"), "1 row, 4 places.") and listed(tab) == []
 }
 
 test "two tabs' meanings are both kept, and she's warned if they clash" {

@@ -1,7 +1,8 @@
 import test_tabs { BrowserTab, css, open_blank_tab, open_tab, wait }
 import ../helpers {
   bring_up, cafeteria_record, decided_sites, figures, meant_figures, open_meant_county, open_record,
-  paste_lists, preview, record, recorded_figures, rows_on_desk, save_record, unclear_survey,
+  paste_lists, preview, record, recorded_figures, replace_survey, rows_on_desk, save_record,
+  unclear_survey,
 }
 
 with test_tabs
@@ -126,7 +127,7 @@ test "two tabs' records are both kept, and neither lands on a line that has move
 
   open_record(first, "S4")
   second.click("Edit the lists")
-  second.type("The site survey", unclear_survey.replace("Visited\n", "Visited\nFir,,,,Locked,No\n"))
+  replace_survey(second, unclear_survey.replace("Visited\n", "Visited\nFir,,,,Locked,No\n"))
   second.click("Use these lists")
   save_record(first, "Closed")
   expect refusal(first) == "Another tab has changed this row. Cancel, and find it again."

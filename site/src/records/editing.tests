@@ -1,0 +1,88 @@
+// What an edit of the lists does to a record.
+import test_tabs { css, open_tab, wait }
+import ../helpers {
+  cafeteria_record, decided_sites, figures, give_meanings, notes_on_lists, open_meant_county,
+  open_record, record, recorded_figures, replace_survey, save_record, unclear_survey,
+}
+
+with test_tabs
+
+test "a record follows its line, and the dialog names it before a change drops it" {
+  tab = open_meant_county()
+  record(tab, "S3", "120")
+  longer = unclear_survey.replace("Visited\n", "Visited\nBirch Gym,,9 Birch St,70,Approved,Yes\n")
+  tab.click("Edit the lists")
+  replace_survey(tab, longer)
+  expect tab.texts(css(".dropped li")) == []
+  tab.click("Use these lists")
+  expect figures(tab) == "900 −150 0 −230 −60 0 0 +70 530" and decided_sites(tab).size == 4
+  expect tab.is_visible("Change the record on S4")
+
+  tab.click("Edit the lists")
+  replace_survey(tab, longer.replace(",No access,No", "100,Open,Yes"))
+  expect tab.texts(css(".dropped li")) == ["S4 Elm High, Cafeteria {cafeteria_record}"]
+  expect tab.has_text(css(".consequence"), "This keeps 3 of the 4 decisions")
+  tab.click("Use these lists")
+  expect figures(tab) == "900 −150 0 −50 −60 0 0 −130 510"
+  expect not decided_sites(tab).has("Elm High") and tab.texts(css(".records")) == []
+}
+
+test "a record overrules a meaning that's changed later, and the dialog has no note on its row" {
+  tab = open_meant_county()
+  record(tab, "S5", "100")
+  give_meanings(tab, [("Flood damage", "No meaning")])
+  expect figures(tab) == "900 0 0 −100 −360 0 0 0 440" and decided_sites(tab).size == 4
+  expect tab.texts(css(".provenance"))
+    == ["Planner’s record: 100 (2026-05-02, Team B). The survey had it as not visited."]
+  tab.click("Edit the lists")
+  tab.type("Meaning of Approved", "No meaning")
+  expect tab.texts(css(".survey .remarks b")) == ["Line 2.", "Line 4."]
+}
+
+// The page wrote this before it had records, on the day before the visit that's booked.
+const earlier_work = `{"lists":{"county":"","plan":"Name,Address,Capacity\nElm School,12 Elm St,200","survey":"Name,Address,Capacity,Status,Survey date\nElm School,12 Elm St,,Closed,2027-03-02"},"ledger":{"entries":[{"row":{"id":"P2","name":"Elm School","room":"","address":"12 Elm St","note":"","finding":{"promised":200}},"role":"counts","site":9},{"row":{"id":"S2","name":"Elm School","room":"","address":"12 Elm St","note":"","finding":"unvisited"},"role":"counts","site":9}],"next_site":10}}`
+
+test "a record on earlier work keeps a booking from becoming a closure" {
+  unconfirmed = "200 0 0 0 −200 0 0 0 0"
+  first = open_tab("/")
+  first.store(:local, "county", earlier_work)
+  first.reload()
+  expect figures(first) == unconfirmed and notes_on_lists(first).size == 1
+  record(first, "S2", "Not visited")
+  first.close()
+
+  wait(24h * 7)
+  tab = open_tab("/")
+  expect notes_on_lists(tab) == []
+  tab.click("Edit the lists")
+  tab.type("County", "Elm County")
+  expect tab.texts(css(".consequence")) == ["This keeps 1 of the 1 decision made so far."]
+  tab.click("Use these lists")
+  expect figures(tab) == unconfirmed and decided_sites(tab) == ["Elm School"]
+  expect tab.texts(css(".provenance"))
+    == ["Planner’s record: Not visited (2026-05-02, Team B). The survey had it as closed."]
+}
+
+test "records, meanings and both dialogs fit a phone, even with long words" {
+  set_time_limit(120s)
+  long = "Wet".repeat(30)
+  tab = open_meant_county()
+  tab.resize(320, 700)
+  open_record(tab, "S3")
+  box = tab.bounding_box(css(".recording"))
+  expect box.x >= 0.0 and box.x + box.width <= 320.0
+  save_record(tab, "120", who: long)
+  open_record(tab, "S3")
+  expect not tab.overflows_horizontally(css(".recording"))
+  for button in ["Cancel", "Edit the lists"] { tab.click(button) }
+  replace_survey(tab, unclear_survey.replace("Flood damage", long).replace("No access", "Locked"))
+  expect tab.count(css(".dropped li")) == 1
+  expect not tab.overflows_horizontally(css(".lists"))
+    and not tab.overflows_horizontally(css(".statuses ul"))
+  replace_survey(tab, unclear_survey.replace("Flood damage", long))
+  tab.type("Meaning of {long}", "Closed")
+  tab.click("Use these lists")
+  expect figures(tab) == recorded_figures and decided_sites(tab).size == 4
+  tab.click(css(".band.tone-smaller_rooms"))
+  expect not tab.overflows_horizontally(css("html"))
+}
