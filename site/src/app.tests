@@ -1,5 +1,5 @@
 import test_tabs { BrowserTab, css, open_tab }
-import ./helpers { bring_up, figures, paste_lists }
+import ./helpers { bring_up, figures, give_meanings, paste_lists, record, replace_survey }
 
 with test_tabs
 
@@ -117,6 +117,27 @@ test "a county of 400 schools and 800 rooms is reconciled" {
   paste_lists(tab, plan, survey)
   for button in ["Tie to one site", "To do (399)", "Accept the 399 clear"] { tab.click(button) }
   expect figures(tab) == "200,000 0 0 −32,000 0 0 0 0 168,000"
+}
+
+test "a county of 400 schools and 800 rooms keeps its decisions through a meaning, a record and an edit" {
+  set_time_limit(240s)
+  var plan = "Name,Address,Capacity", rooms = ""
+  for n in 0..400 {
+    plan.add("\n{town(n)} High School,{n + 1} Main Street,500")
+    for room in ["Gym", "Cafeteria"] {
+      rooms.add("\n{town(n)} HS,{room},{n + 1} Main St,200,Approved")
+    }
+  }
+
+  tab = open_tab("/")
+  paste_lists(tab, plan, "Site,Room,Address,Cots,Status{rooms}")
+  for button in ["To do (400)", "Accept the 400 clear"] { tab.click(button) }
+  give_meanings(tab, [("Approved", "Open")])
+  record(tab, "S801", "150")
+  tab.click("Edit the lists")
+  replace_survey(tab, "Site,Room,Address,Cots,Status\nLibrary,,,7,Approved{rooms}")
+  tab.click("Use these lists")
+  expect figures(tab) == "200,000 0 0 −40,050 0 0 0 +7 159,957"
 }
 
 test "saved work that sets an undecided row aside is refused, and the page says so" {

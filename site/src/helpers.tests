@@ -109,4 +109,6 @@ pub fn record(tab: BrowserTab, id: Str, finding: Str) {
 
 // The figures once 120 is recorded on the Cafeteria, and what its row then says.
 pub const recorded_figures = "900 −150 0 −230 −60 0 0 0 460"
-pub const cafeteria_record = "Planner’s record: 120 (2026-05-02, Team B). The survey had it as not visited."
+
+pub const cafeteria_record =
+  "Planner’s record: 120 (2026-05-02, Team B). The survey had it as not visited."

@@ -77,5 +77,9 @@ view Pieces(band: Band, spotlight: [Text]) {
 
 fn tip(band: Band, piece: Piece) -> Text {
   label = "{band.name_of(piece)}: {band.subject.figure(piece.places())}"
-  if not band.is_by_site() and record_text(piece.entries[0].row) is some(record) { "{label}. {record}" } else { label }
+  if not band.is_by_site() and record_text(piece.entries[0].row) is some(record) {
+    "{label}. {record}"
+  } else {
+    label
+  }
 }

@@ -23,7 +23,9 @@ fn Line.new(position: Int, name: Str, piece: Piece) -> Line {
 
 fn searched(piece: Piece, is_plan: Bool = false) -> Text {
   from_list(piece, is_plan)
-    .map(entry => "{entry.row.id} {entry.row.title()} {details_text(entry.row)} {record_text(entry.row) else ""}")
+    .map(
+      entry => "{entry.row.id} {entry.row.title()} {details_text(entry.row)} {record_text(entry.row) else ""}"
+    )
     .join(" ")
 }
 

@@ -33,11 +33,16 @@ pub fn worksheet(bands: [Band]) -> Text {
 fn records_in_no_step(surveyed: Band, bands: [Band]) -> List<Entry> {
   steps = bands.filter(band => band.subject is :step(_))
   listed = Set.of(steps.flat_map(band => entries_of(band)).map(entry => entry.row.id))
-  entries_of(surveyed).filter(entry => entry.row.record is not none and not listed.has(entry.row.id))
+  entries_of(surveyed)
+    .filter(entry => entry.row.record is not none and not listed.has(entry.row.id))
 }
 
 fn entries_of(band: Band) -> List<Entry> { band.pieces.flat_map(piece => piece.entries) }
 
 fn describe(entry: Entry) -> Text {
-  if record_text(entry.row) is some(record) { "{entry_text(entry)} [{record}]" } else { entry_text(entry) }
+  if record_text(entry.row) is some(record) {
+    "{entry_text(entry)} [{record}]"
+  } else {
+    entry_text(entry)
+  }
 }

@@ -74,7 +74,9 @@ view RowItem(entry: Entry, has_twin: Bool) {
     <span class="name">{row.title()}</span>
     <span class="finding">{finding_text(row)}</span>
     <small>{details_text(row)}</small>
-    if not row.is_plan() { <div class="own"><Provenance row={row}/><RecordButton row={row}/></div> }
+    if not row.is_plan() {
+      <div class="own"><Provenance row={row}/><RecordButton row={row}/></div>
+    }
     if has_twin or entry.role != :counts or (row.is_plan() and draft.chosen.size > 1) {
       <select
         aria-label="How {row.id} counts"

@@ -24,7 +24,13 @@ table example_text(source: Source) -> Str {
 
 // A box to paste one list into, which says at once how that was read. Only the survey's
 // has a use for `meanings`, or for `recorded`, the rows that would have a record.
-pub view ListField(source: Source, edit text: Text, edit pick: Text?, edit meanings: Meanings, recorded: List<Row> = []) {
+pub view ListField(
+  source: Source,
+  edit text: Text,
+  edit pick: Text?,
+  edit meanings: Meanings,
+  recorded: List<Row> = [],
+) {
   var is_file_unreadable = false
   live choices = places_choices(@text)
   live outcome = attempt(source, @text, @pick, if source == :survey { @meanings } else { Map() })
@@ -79,13 +85,19 @@ pub view ListField(source: Source, edit text: Text, edit pick: Text?, edit meani
       </fieldset>
     }
     match @outcome {
-      :readable(reading) => <Receipt reading={reading} remarks={not_overruled(reading.remarks, source, recorded)}/>
+      :readable(reading) => <Receipt
+        reading={reading}
+        remarks={not_overruled(reading.remarks, source, recorded)}
+      />
       :unreadable(why) => <p class={if @text.is_blank() { "muted" } else { "danger" }}>
         {why}
       </p>
     }
     if source == :survey and @outcome is :readable(reading) {
-      <StatusList statuses={statuses_in(@text, @pick, rows: reading.rows)} meanings={edit @meanings}/>
+      <StatusList
+        statuses={statuses_in(@text, @pick, rows: reading.rows)}
+        meanings={edit @meanings}
+      />
     }
   </div>
 }

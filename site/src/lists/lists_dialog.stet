@@ -70,7 +70,11 @@ pub view ListsDialog() {
 
 view Form() {
   live edited = county.preview_lists(@typed)
-  live recorded = if @edited is some(edited) { edited.ledger.rows().filter(row => row.record is not none) } else { [] }
+  live recorded = if @edited is some(edited) {
+    edited.ledger.rows().filter(row => row.record is not none)
+  } else {
+    []
+  }
 
   <form on.submit={apply()}>
     <h2>"The two lists"</h2>
@@ -81,13 +85,26 @@ view Form() {
       "County" <input placeholder="Elm County" value={edit @typed.county}/>
     </label>
     <div class="pair">
-      <ListField source={:plan} text={edit @typed.plan} pick={edit @typed.plan_pick} meanings={edit @typed.meanings}/>
-      <ListField source={:survey} text={edit @typed.survey} pick={edit @typed.survey_pick} meanings={edit @typed.meanings} recorded={@recorded}/>
+      <ListField
+        source={:plan}
+        text={edit @typed.plan}
+        pick={edit @typed.plan_pick}
+        meanings={edit @typed.meanings}
+      />
+      <ListField
+        source={:survey}
+        text={edit @typed.survey}
+        pick={edit @typed.survey_pick}
+        meanings={edit @typed.meanings}
+        recorded={@recorded}
+      />
     </div>
     if @edited is some(edited) and not county.sites.is_empty() {
       <Consequence kept={edited.ledger.sites().size}/>
     }
-    if @edited is some(edited) and not edited.dropped.is_empty() { <DroppedRecords rows={edited.dropped}/> }
+    if @edited is some(edited) and not edited.dropped.is_empty() {
+      <DroppedRecords rows={edited.dropped}/>
+    }
     if @has_clash {
       <p class="clash warning" role="alert">
         "Another tab has changed something that you’re editing here. Your version would replace it."
@@ -122,7 +139,9 @@ view DroppedRecords(rows: [Row]) {
       "This drops {count_of(rows.size, "record")}. A record is dropped when its line has changed or gone, or is now left out."
     </p>
     <ul>
-      for row in rows { <li><span class="row-id">{row.id}</span> " {row.title()} " <Provenance row={row}/></li> }
+      for row in rows {
+        <li><span class="row-id">{row.id}</span> " {row.title()} " <Provenance row={row}/></li>
+      }
     </ul>
   </div>
 }

@@ -55,3 +55,13 @@ test "a recorded row loses the note on how it's read, but not one on its name" {
     "Survey, line 3. It has no name, so it’s listed under “Elm”.",
   ]
 }
+
+test "the printout has the records and the meanings, but not the buttons" {
+  tab = open_meant_county()
+  record(tab, "S3", "120")
+  tab.click(css(".band.tone-smaller_rooms"))
+  expect tab.is_visible(css("article .record-button"))
+  tab.set_printing(true)
+  expect [".records", ".meanings", "article .provenance"].all(part => tab.is_visible(css(part)))
+  expect not tab.is_visible(css(".record-button"))
+}

@@ -19,7 +19,12 @@ pub fn Followed.carried_over(self) -> Ledger {
 }
 
 // `was` and `now` have the cells of the old survey and of the new one, by id.
-pub fn follow_records(ledger: Ledger, was: Map<Text, Cells>, rows: [Row], now: Map<Text, Cells>) -> Followed {
+pub fn follow_records(
+  ledger: Ledger,
+  was: Map<Text, Cells>,
+  rows: [Row],
+  now: Map<Text, Cells>,
+) -> Followed {
   partners = pair_up(lines_of(ledger.rows(), was), lines_of(rows, now))
   var recorded: List<Row> = rows, entries = List<Entry>(), survivors = List<Text>()
   for at, entry in ledger.entries {
@@ -36,7 +41,11 @@ pub fn follow_records(ledger: Ledger, was: Map<Text, Cells>, rows: [Row], now: M
 }
 
 fn lines_of(rows: [Row], cells: Map<Text, Cells>) -> List<Line> {
-  rows.map(row => Line { cells: if row.is_plan() { none } else { cells.get(row.id) }, name: row.name, address: row.address })
+  rows.map(row => Line {
+    cells: if row.is_plan() { none } else { cells.get(row.id) },
+    name: row.name,
+    address: row.address,
+  })
 }
 
 // For each old line, the position of its new one. Lines that are alike pair in order. But the rooms
@@ -48,12 +57,19 @@ fn pair_up(before: [Line], after: [Line]) -> List<Size?> {
   partners
 }
 
-fn pair_the_rest(edit partners: List<Size?>, before: [Line], after: [Line], is_by_building: Bool = false) {
+fn pair_the_rest(
+  edit partners: List<Size?>,
+  before: [Line],
+  after: [Line],
+  is_by_building: Bool = false,
+) {
   var taken = Set.of(partners)
   for at, line in before {
     if partners[at] is not none or line.cells is none { continue }
     for position, other in after {
-      if other.cells == line.cells and (other == line or not is_by_building) and not taken.has(position) {
+      if other.cells == line.cells
+          and (other == line or not is_by_building)
+          and not taken.has(position) {
         partners[at] = position
         taken.add(position)
         break

@@ -36,7 +36,15 @@ pub Row is Json
 
 // What a survey's line says. It can have several cells about the visit, and several notes. Those
 // leave out blanks and are sorted, so that it's no change to move a column or add an empty one.
-pub data Cells { name: Text, room: Text, address: Text, places: Text, status: Text, visits: List<Text>, notes: List<Text> }
+pub data Cells {
+  name: Text,
+  room: Text,
+  address: Text,
+  places: Text,
+  status: Text,
+  visits: List<Text>,
+  notes: List<Text>,
+}
 
 pub spec fn have_distinct_ids(rows: [Row]) -> Bool { rows.all_distinct(row => row.id) }
 
