@@ -27,6 +27,10 @@ pub fn Lists.rows(self, today: Date) -> List<Row> fails Unreadable {
     have_distinct_ids(result) and are_read_from(result, self, today)
   }
 
+  claim if succeeds {
+    every row in result { row.record is none }
+  }
+
   read_list(:plan, @plan, today, pick: @plan_pick).rows
     + read_list(:survey, @survey, today, pick: @survey_pick, meanings: @meanings).rows
 }
@@ -123,6 +127,9 @@ pub fn Project.use_lists(edit self, typed: Lists, today: Date) -> ignorable List
 
 // `rows` are those of the typed lists.
 fn Project.with_records_on(self, rows: [Row], typed: Lists, today: Date) -> Followed {
+  claim result.rows.size == rows.size
+    and every i, row in rows { result.rows[i].without_record() == row.without_record() }
+
   earlier = @with_meanings_of(typed, today)
   if earlier.entries.all(entry => entry.row.record is none) {
     return Followed { rows, earlier, survivors: [] }

@@ -230,6 +230,7 @@ spec fn is_row_of(
   meanings: Meanings,
 ) -> Bool {
   row.id == id_of(source, line)
+    and row.record is none
     and is_named_from(row, line.cells, columns)
     and is_read_from(row.finding, source, line.cells, columns, today, meanings)
 }

@@ -25,9 +25,59 @@ pub fn follow_records(
   rows: [Row],
   now: Map<Text, Cells>,
 ) -> Followed {
+  // A record changes no row's reading, and makes no row.
+  claim result.rows.size == rows.size
+    and every i, row in rows { result.rows[i].without_record() == row.without_record() }
+
+  // No record is made up, altered or put on a line that says something else.
+  claim every i, row in result.rows {
+    row == rows[i] or any entry in ledger.entries { is_heir(row, now, entry.row, was) }
+  }
+
+  // Every decision stays. A row whose record survives reads as the new row that has it.
+  claim result.earlier.entries.size == ledger.entries.size
+  claim every i, entry in ledger.entries {
+    restated = result.earlier.entries[i]
+    restated.site == entry.site
+      and restated.role == entry.role
+      and if result.survivors.has(entry.row.id) {
+        any row in result.rows {
+          is_heir(row, now, entry.row, was) and restated.row == Row { ..row, id: entry.row.id }
+        }
+      } else {
+        restated.row == entry.row.without_record()
+      }
+  }
+
+  // A record survives if its line is still there, and no other line was like it.
+  claim every i, entry in ledger.entries {
+    if entry.row.record is not none
+        and (any row in rows { has_same_cells(row, now, entry.row, was) })
+        and every j, other in ledger.entries {
+          j == i or not has_same_cells(other.row, was, entry.row, was)
+        } {
+      result.survivors.has(entry.row.id)
+    }
+  }
+
   partners = pair_up(lines_of(ledger.rows(), was), lines_of(rows, now))
   var recorded: List<Row> = rows, entries = List<Entry>(), survivors = List<Text>()
   for at, entry in ledger.entries {
+    invariant entries.size == at and every i, before in ledger.entries {
+      survivors.has(before.row.id)
+        == (i < at and before.row.record is not none and partners[i] is not none)
+    }
+
+    invariant every i in 0..at {
+      before = ledger.entries[i]
+      if before.row.record is not none and partners[i] is some(partner) {
+        is_heir(recorded[partner], now, before.row, was)
+          and entries[i].row == Row { ..recorded[partner], id: before.row.id }
+      } else {
+        entries[i].row == before.row.without_record()
+      }
+    }
+
     if entry.row.record is not none and partners[at] is some(partner) {
       recorded[partner] = rows[partner].with_record_of(entry.row)
       entries.push(Entry { ..entry, row: Row { ..recorded[partner], id: entry.row.id } })
@@ -38,6 +88,27 @@ pub fn follow_records(
   }
 
   Followed { rows: recorded, earlier: ledger.with_entries(entries), survivors }
+}
+
+spec fn has_same_cells(
+  row: Row,
+  now: Map<Text, Cells>,
+  earlier: Row,
+  was: Map<Text, Cells>,
+) -> Bool {
+  not row.is_plan()
+    and not earlier.is_plan()
+    and was.has(earlier.id)
+    and now.get(row.id) == was.get(earlier.id)
+}
+
+spec fn is_heir(row: Row, now: Map<Text, Cells>, earlier: Row, was: Map<Text, Cells>) -> Bool {
+  has_same_cells(row, now, earlier, was)
+    and row.finding == earlier.finding
+    and row.record is some(record)
+    and earlier.record is some(made)
+    and record.day == made.day
+    and record.who == made.who
 }
 
 fn lines_of(rows: [Row], cells: Map<Text, Cells>) -> List<Line> {
@@ -51,6 +122,8 @@ fn lines_of(rows: [Row], cells: Map<Text, Cells>) -> List<Line> {
 // For each old line, the position of its new one. Lines that are alike pair in order. But the rooms
 // of two campuses may be alike in having no name, so those under the same building pair first.
 fn pair_up(before: [Line], after: [Line]) -> List<Size?> {
+  claim are_pairs(result, before, after) and leaves_no_pair(result, before, after, before.size)
+
   var partners = List<Size?>.filled(before.size, none)
   pair_the_rest(edit partners, before, after, is_by_building: true)
   pair_the_rest(edit partners, before, after, is_by_building: false)
@@ -63,16 +136,51 @@ fn pair_the_rest(
   after: [Line],
   is_by_building: Bool = false,
 ) {
-  var taken = Set.of(partners)
+  proved require are_pairs(partners, before, after)
+  claim are_pairs(partners, before, after)
+  claim is_by_building or leaves_no_pair(partners, before, after, before.size)
+
   for at, line in before {
-    if partners[at] is not none or line.cells is none { continue }
-    for position, other in after {
-      if other.cells == line.cells
-          and (other == line or not is_by_building)
-          and not taken.has(position) {
-        partners[at] = position
-        taken.add(position)
-        break
+    invariant are_pairs(partners, before, after)
+    invariant is_by_building or leaves_no_pair(partners, before, after, at)
+
+    if partners[at] is none {
+      partners[at] = first_free(line, after, partners, is_by_building)
+    }
+  }
+}
+
+fn first_free(line: Line, after: [Line], partners: [Size?], is_by_building: Bool) -> Size? {
+  if line.cells is none { return none }
+  for at, other in after {
+    if other.cells == line.cells
+        and (other == line or not is_by_building)
+        and not partners.has(at) {
+      return at
+    }
+  }
+
+  none
+}
+
+// Partners have the same cells, and no new line has two.
+spec fn are_pairs(partners: [Size?], before: [Line], after: [Line]) -> Bool {
+  partners.size == before.size and every i, partner in partners {
+    if partner is some(at) {
+      at < after.size
+        and before[i].cells is not none
+        and after[at].cells == before[i].cells
+        and every j, other in partners { j == i or other != partner }
+    }
+  }
+}
+
+// One of the first `count` old lines has no partner only if each new line like it is taken.
+spec fn leaves_no_pair(partners: [Size?], before: [Line], after: [Line], count: Int) -> Bool {
+  every i, partner in partners {
+    if i < count and i < before.size and partner is none and before[i].cells is not none {
+      every at, line in after {
+        line.cells != before[i].cells or any other in partners { other == at }
       }
     }
   }

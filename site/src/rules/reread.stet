@@ -26,6 +26,15 @@ pub fn reread(ledger: Ledger, before: Map<Text, Row>, after: Map<Text, Row>) -> 
     now.site is none or any was in ledger.entries { was.row.id == now.row.id }
   }
 
+  // A row that's read the same both ways stays as it was saved.
+  claim every was in ledger.entries {
+    every now in result.entries {
+      if now.row.id == was.row.id and before.get(was.row.id) == after.get(was.row.id) {
+        now.row == was.row
+      }
+    }
+  }
+
   // A record overrules any meaning.
   claim every was in ledger.entries {
     every now in result.entries {
