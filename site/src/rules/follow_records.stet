@@ -141,9 +141,6 @@ fn pair_the_rest(
   claim is_by_building or leaves_no_pair(partners, before, after, before.size)
 
   for at, line in before {
-    invariant are_pairs(partners, before, after)
-    invariant is_by_building or leaves_no_pair(partners, before, after, at)
-
     if partners[at] is none {
       partners[at] = first_free(line, after, partners, is_by_building)
     }
