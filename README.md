@@ -10,6 +10,8 @@ It's written in Stet, whose pages are experimental. It has been tried only in Ch
     stet test --scripts # also checks the bars in screenshots, and needs Python 3.9 or later
     stet release        # writes the site to site/dist
 
+**An open question:** should saving a meaning read the lists again? It's saved with "Use these lists", and any such use takes a booking whose day has come for a visit. So that use can drop the booked row's decision, though the meaning itself keeps every site. For now the rule on bookings wins, since keeping the site would chart a closure that nobody had looked at. The dialog counts the decision first, and recording Not visited on the row keeps it.
+
 ## Using it
 
 The page opens partway through Sable County, which is invented.
@@ -67,7 +69,7 @@ Where the survey has a column that says whether or when someone went, a row is v
 - **A column that asks the opposite,** such as "Not visited", "No walkthrough" or "Reason not visited", makes a row not visited unless its cell is blank or a plain no.
 - **With several,** whether comes before when, a day before a time, and when before who. Of two that ask the same, one made of Seen, On site or Walkthrough comes last. A who column that stands alone, such as "Visited by", sets a row aside only if it plainly says no, as "Nobody" and "Cancelled" do, or is blank, hearsay or a date to come beside a closure. So does any other lone column about this visit, such as "Visit type", but not one about the next.
 
-The figures never move just because a day has passed. A booked row is read again only when she next uses the lists, and until then a note says that it would now be read differently. The page can't tell whether a booking was kept, so once its day has come, any use of the lists takes it for a visit.
+The figures never move just because a day has passed. A booked row is read again only when she next uses the lists, and until then a note says that it would now be read differently. The page can't tell whether a booking was kept, so once its day has come, any use of the lists takes it for a visit, unless the row has a record.
 
 **Verified, Confirmed and Checked** may be a sign-off at the office, so they do less. Where the survey has no column for whether or when, a closure stands only if each such cell is a plain yes or a date that has come. Otherwise its row is not visited, with the same note. They never set a number aside. "Date checked" and "Verified on site" are sign-offs. "ADA verified", "Checked by" and "Not verified" aren't read, and "Verified capacity" is a column of places.
 
@@ -79,7 +81,7 @@ The dialog lists the statuses in the survey's status column, with the unclear on
 
 - **These can't be given one:** a blank, hearsay such as "Reportedly closed", and a status that says nobody went. That covers "No access" and "Not visited", and also "Pending", "Scheduled", "Locked", "Unknown", "N/A", "Skipped", "Postponed" and "Cancelled". A word that's written in place of the number isn't a status here. Such a row can take a record.
 - **A meaning is saved** when she uses the lists, and lasts while any line has that status, even a line that's left out.
-- **It keeps every decision,** except that of a site with a row that it turns into a total that's left out. But saving one is a use of the lists, so a booking whose day has come is read as a visit then too, and the dialog counts the decision that this drops.
+- **It keeps every decision,** except that of a site with a row that it turns into a total that's left out. But saving one is a use of the lists, so any row with a note that it would now be read differently is read again too. The dialog counts each decision that's dropped.
 
 ## Recording a finding
 
@@ -87,7 +89,7 @@ On any survey row, she can record a whole number of places from 0 to 1,000,000, 
 
 - **Wherever the row is listed,** it gives her finding, the day, who went and what the survey said. It has no note on how it was read, but for one on a missing name. The download lists it even if its site is just as promised. A line under the chart gives the number of records, and the surveyed total without them.
 - **Through an edit,** a record follows its line while the name, room, address, places, status, visit and note cells are unchanged, and its row then counts as unchanged. The visit cells are those of the visit or who column that's in use, and of any that asks the opposite. A sign-off isn't one. The note cells are those of every column of notes.
-- **Lines that are alike pair in order.** But a line with no name pairs first with one under the same building, so that a new campus can't take another's record.
+- **Lines that are alike pair in order.** But a line with no name pairs first with one under the same building, so that a campus's record stays there when another is added.
 - **Otherwise it's dropped,** as it is if its line becomes a total that's left out, and the dialog names it first. The decision then stays only if the survey's own reading of the row is unchanged.
 
 ## Work that an earlier version saved
@@ -113,21 +115,31 @@ The claims are in site/src/rules, site/src/reading, chart/bands.stet and project
 
 **A building nobody visited is unconfirmed, and never closed.**
 - Proved of the chart: a site is a closure just when it has a survey row that says closed, and so do all its others but for repeats. A site with no visit is unconfirmed, apart from its double counts. One with an unvisited room that isn't marked as a repeat is unconfirmed, and is neither closed nor smaller. All the places of a plan row that's marked as not visited are in Unconfirmed.
-- Proved of reading: a row is closed only if its whole status is a word for a closure, or it has no status and its number or its note is such a word. It isn't if any column of notes has a known phrase for no visit or for hearsay. Nor is it if any cell has a known phrase for no visit, unless there's a column for whether or when. Once a visit cell is judged not to show a visit, or one under a heading like "Not visited" is judged to be marked, its row is not visited. A cell that's read as a date with a year shows a visit just when that isn't after the day that the reader is given. A row isn't closed unless each sign-off that's in use shows a visit.
+- Proved of reading: a row is closed only if its whole status is a word for a closure or has the meaning Closed, or it has no status and its number or its note is such a word. It isn't if any column of notes has a known phrase for no visit or for hearsay. Nor is it if any cell has a known phrase for no visit, unless there's a column for whether or when. Once a visit cell is judged not to show a visit, or one under a heading like "Not visited" is judged to be marked, its row is not visited. A cell that's read as a date with a year shows a visit just when that isn't after the day that the reader is given. A row isn't closed unless each sign-off that's in use shows a visit. All of that holds whatever the meanings are, and none applies to a blank status or one with a known phrase for no visit or for hearsay.
+- Proved of records: a number or a closure is recorded just when its row is still there, and it has who went and a day no later than the one that's given as today. No row can hold one without a day and a name, and saved work that does is refused.
 - Only tested: finding those columns, the lists of words and matching a cell against them, reading a cell as a date, that the day is the planner's own, judging any other visit cell, that a sign-off sets no number aside, a lone who column, setting a number aside for what another cell says, and that a plain closure or count is taken at its word. Nothing stops the planner from tying a building to the wrong survey row, and which matches are called clear is guesswork that's only tested.
 
+**A record changes only its own row's finding, and never a decision.**
+- Proved: making, replacing or removing one leaves every row's site and marks, and every other row, as they were. Its row then has just the finding, day and name that she gave, or else the survey's reading again. The total without records is the sum of the survey's own counts, but for rooms that are marked as surveyed twice.
+- Proved through an edit: no record is made up or altered, or goes to a line whose cells differ. One survives if its cells are still there and no other row had the same, and its row then counts as unchanged.
+- Only tested: reading the form, which cells are a line's, the order in which alike lines pair, that the dialog names each record that's dropped, and what the rows, the notes, the printout and the download say of a record.
+
+**A meaning keeps the decisions.**
+- Proved: when the saved survey is read with other meanings, a site keeps its rows and marks unless one of those rows is no longer among the rows that are read. A recorded row keeps its finding.
+- Only tested: that those sites then last through the rest of that use of the lists, that a row is read just as if it had the word, which statuses are one, barring "Pending" and the like, the dialog's list, and how long a meaning lasts.
+
 **Undoing one match leaves the others alone.**
-- Proved: that site's rows become undecided, and every other row keeps its site and its marks.
+- Proved: that site's rows become undecided and keep their records, and every other row keeps its site and its marks.
 - Only tested: that each button undoes the right site, and that her marks stay when a site is reopened and combined.
 
 **The figures change only when the planner does something.** This is only tested, by opening the page a week later, and on work that an earlier version saved.
 
 **Editing the lists keeps the decisions whose rows are unchanged.**
-- Proved: a site keeps its rows and their marks if none of them has changed or gone, and nor has any row that reads the same as one of them. Otherwise it's dropped only if the rows that are left undecided couldn't make it again. No site is kept in part, and no other is made.
+- Proved: once meanings and records have been followed as above, a site keeps its rows and their marks if none of them has changed or gone, and nor has any row that reads the same as one of them. Otherwise it's dropped only if the rows that are left undecided couldn't make it again. No site is kept in part, and no other is made.
 - Only tested: which of several rows that read the same a site gets, which site wins when they're too few, and the dialog's count of what will be kept.
 
 **The totals come from the picked column.**
-- Proved: when she uses her lists, the rows that are charted are just those that are read from them on that day. A plan row promises the number in the picked column, or nothing if that's no number, and a survey row that's counted has the number in that column. If only one column could hold the places, it stands for the pick. A pick is saved as long as its heading is among the choices.
+- Proved: when she uses her lists, the rows that are charted are just those that are read from them on that day, but for the findings that she has recorded. A plan row promises the number in the picked column, or nothing if that's no number, and a survey row that's read as counted has the number in that column. If only one column could hold the places, it stands for the pick. A pick is saved as long as its heading is among the choices.
 - Only tested: finding those choices, that a list with only one isn't refused for want of a pick, reading a cell as a number, and the buttons that pick one. Work that an earlier version saved isn't covered until it's edited.
 
 **No line is lost in silence.**
@@ -137,16 +149,17 @@ The claims are in site/src/rules, site/src/reading, chart/bands.stet and project
 
 **A bar looks as long as its figure says.** This is only tested. Blocks that are too thin to tell apart merge, and a script checks in screenshots that the bars show their color from end to end, for counties of up to 900 buildings. Page tests check that no figure or label touches another or is cut off, in windows from 320 to 1,400 wide.
 
-The page tests read back the figures, the notes and the rows, and measure the bars. They also cover reloads, two tabs, double clicks, random clicks, a phone's width and a county of 1,200 rows. The printout has only been looked at.
+The page tests read back the figures, the notes and the rows, and measure the bars. They also cover reloads, two tabs, double clicks, random clicks, a phone's width and a county of 1,200 rows. They check that the lines on records and meanings are printed, but the printout's layout has only been looked at.
 
 ## The code
 
 | In site/src | |
 |-|-|
-| rules/ | Rows, sites, the ledger of decisions, and the chart's sums. The longer lemmas are in rules/proofs/ |
-| reading/ | From pasted text to rows |
+| rules/ | Rows, sites, records, the ledger of decisions, and the chart's sums. The longer lemmas are in rules/proofs/ |
+| reading/ | From pasted text to rows, and what its statuses mean |
 | matching/ | Suggestions, from names, addresses, rooms and notes about old names |
 | chart/, desk/, lists/ | The chart, the matching desk and the dialog for pasting |
+| records/ | The form for a record, and the line that shows one |
 | sample/ | Sable County's two lists |
 | county.stet | The saved state, and what's derived from it |
 
@@ -154,6 +167,7 @@ The page uses Stet's look, data table, dialog, tabs, menus, tooltips, combobox, 
 
 - **Toasts.** Decisions come quickly, and toasts would pile up over the desk's buttons. One line on the desk has the latest decision and its Undo.
 - **MultiSelect.** A tied row needs its address, its number and a choice of how it counts, which a chip can't hold. A plain combobox adds the rows.
+- **A data table for the statuses.** They're a few fields of a form, in an order that mustn't be sorted away.
 - **CodeField.** The lists are pasted and seldom edited, and have no syntax to color.
 - **Panes.** The chart and the desk scroll with the page, and stack on a phone.
 - **Shortcuts.** The focus stays on the main button, so Enter already works through the queue.
