@@ -10,8 +10,6 @@ It's written in Stet, whose pages are experimental. It has been tried only in Ch
     stet test --scripts # also checks the bars in screenshots, and needs Python 3.9 or later
     stet release        # writes the site to site/dist
 
-**An open question:** should saving a meaning read the lists again? It's saved with "Use these lists", and any such use takes a booking whose day has come for a visit. So that use can drop the booked row's decision, though the meaning itself keeps every site. For now the rule on bookings wins, since keeping the site would chart a closure that nobody had looked at. The dialog counts the decision first, and recording Not visited on the row keeps it.
-
 ## Using it
 
 The page opens partway through Sable County, which is invented.
@@ -20,7 +18,7 @@ The page opens partway through Sable County, which is invented.
 2. **Work through the matches.** Each gives its reasons, and what it would do to the chart. Take a row out, tie another in, or mark one as a repeat or as not visited. Under "To do", the clear ones can be accepted together. A match isn't clear if its names or addresses disagree, or if a row outside it looks like the same site, as one at the same address does. Nor is it if one of its rooms is closed and another wasn't visited.
 3. **Select a step** to see the rows behind it. Any match can be undone there, or under "Decided".
 4. **Say what the survey found.** Give its statuses a meaning under the lists, or record a finding of your own on any survey row, from the desk or from the rows behind a step.
-5. **Print** the chart, or download it as a spreadsheet. When the surveyors go back, edit the lists: a decision is kept as long as all of its rows are unchanged. An edit takes in what another tab saves meanwhile, and warns if both have changed the same list.
+5. **Print** the chart, exact or rounded for a briefing, or download it as a spreadsheet. When the surveyors go back, edit the lists: a decision is kept as long as all of its rows are unchanged. An edit takes in what another tab saves meanwhile, and warns if both have changed the same list.
 
 Lists that are still being typed, a record that's half filled in and a match that's half arranged aren't saved, so the page asks before a reload loses them, or before another match takes that one's place. Decisions and records are saved at once, but a browser that's killed can lose the last minute's.
 
@@ -81,7 +79,8 @@ The dialog lists the statuses in the survey's status column, with the unclear on
 
 - **These can't be given one:** a blank, hearsay such as "Reportedly closed", and a status that says nobody went. That covers "No access" and "Not visited", and also "Pending", "Scheduled", "Locked", "Unknown", "N/A", "Skipped", "Postponed" and "Cancelled". A word that's written in place of the number isn't a status here. Such a row can take a record.
 - **A meaning is saved** when she uses the lists, and lasts while any line has that status, even a line that's left out.
-- **It keeps every decision,** except that of a site with a row that it turns into a total that's left out. But saving one is a use of the lists, so any row with a note that it would now be read differently is read again too. The dialog counts each decision that's dropped.
+- **It keeps every decision,** except that of a site with a row that it turns into a total that's left out. But saving one is a use of the lists, so any row with a note that it would now be read differently is read again too. That takes a booking whose day has come for a visit, and can drop its decision, unless Not visited is recorded on it first. The dialog counts each decision that's dropped.
+- **When a meaning and the survey change together,** a row is unchanged if it reads as it did, or as its old line would with the new meanings. So she can retype "Closed" as "Open" and remove that meaning at once.
 
 ## Recording a finding
 
@@ -91,6 +90,17 @@ On any survey row, she can record a whole number of places from 0 to 1,000,000, 
 - **Through an edit,** a record follows its line while the name, room, address, places, status, visit and note cells are unchanged, and its row then counts as unchanged. The visit cells are those of the visit or who column that's in use, and of any that asks the opposite. A sign-off isn't one. The note cells are those of every column of notes.
 - **Lines that are alike pair in order.** But a line with no name pairs first with one under the same building, so that a campus's record stays there when another is added.
 - **Otherwise it's dropped,** as it is if its line becomes a total that's left out, and the dialog names it first. The decision then stays only if the survey's own reading of the row is unchanged.
+
+## Rounding for a briefing
+
+A choice above the chart shows it as Exact, or in Tens or Hundreds. It's saved with the work, and lasts through any use of the lists, even the first paste over the example. New work, earlier work and "Load the example" open as Exact. It changes no row, decision, meaning or record.
+
+- **The two totals** go to the nearest ten or hundred, and a half goes up.
+- **Each step** is a multiple of the unit, is off by less than one unit, and the steps still add up exactly to the gap that's shown. They go to the nearest multiple if those add up. Otherwise the ones that are closest to a half go the other way, and the running total is never taken below zero. So a larger drop never shows as less than a smaller one, though two that are equal may differ.
+- **The bars** are drawn at the rounded figures. A step that shows 0 has no bar, but keeps its annotation and can be selected.
+- **The headline and the sentence under it** use those figures, with "about". The totals are said to agree only if the exact ones do. If they only round alike, it says which is larger, "by less than" the unit. The largest drop is the one that's really largest, and isn't mentioned if it shows 0.
+- **A line under the chart** says how it's rounded. It's printed, and the choice isn't.
+- **These stay exact:** the annotations, tooltips, rows behind a step and their heading, desk, notes, line on records and download.
 
 ## Work that an earlier version saved
 
