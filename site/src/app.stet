@@ -3,6 +3,7 @@ import widgets/dialog
 import widgets/tooltips
 import ./chart/bands { Subject }
 import ./chart/chart { Chart }
+import ./chart/rounding_choice { RoundingChoice }
 import ./chart/rows_behind { RowsBehind }
 import ./chart/story
 import ./county
@@ -55,8 +56,9 @@ view Graphic() {
       </button>
     }
     <figure>
+      <RoundingChoice chosen={county.rounding} on.choose={county.set_rounding(value)}/>
       <Chart
-        bands={county.chart}
+        bands={county.shown_chart}
         selected={@selected}
         spotlight={draft.chosen.keys()}
         on.select={select(value)}

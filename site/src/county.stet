@@ -2,13 +2,14 @@
 import locale
 import storage
 import time
-import ./chart/bands { lay_out }
+import ./chart/bands { lay_out, redrawn }
 import ./matching/profile { Profile }
 import ./matching/suggestions { suggest }
 import ./project { Lists }
 import ./reading/paste { Unreadable }
 import ./rules/ledger { Ledger, Match }
 import ./rules/records { Objection, Report }
+import ./rules/rounding { Rounding, rounded }
 import ./rules/rows { Row }
 import ./rules/waterfall
 import ./sample/sample
@@ -34,6 +35,7 @@ task follow_readings {
 pub live is_unreadable = @store.is_unreadable
 pub live lists = @store.value.lists
 pub live ledger = @store.value.ledger
+pub live rounding = @store.value.rounding
 pub live name = if @lists.county.is_blank() { "The county" } else { "{@lists.county.trim()}" }
 pub live is_example = @lists.plan == sample.lists.plan and @lists.survey == sample.lists.survey
 
@@ -50,6 +52,12 @@ pub live queue = suggest(@undecided, decided: @decided)
 pub live bars = waterfall.bars(@ledger)
 pub live chart = lay_out(@ledger, @bars, @queue)
 pub live sites = @ledger.sites()
+
+// Only the chart and the words above it are rounded. All else uses `bars` and `chart`.
+pub live shown_bars = rounded(@bars, @rounding)
+pub live shown_chart = redrawn(@chart, @shown_bars)
+
+pub fn set_rounding(chosen: Rounding) { @store.change(project => project.set_rounding(chosen)) }
 
 // Returns the new site's number, or none if another tab has just decided one of these rows.
 pub fn decide(chosen: Match) -> Int? {

@@ -8,6 +8,7 @@ import ./rules/carry_over { carry_over }
 import ./rules/follow_records { Followed, follow_records }
 import ./rules/ledger { Ledger }
 import ./rules/reread { reread }
+import ./rules/rounding { Rounding }
 import ./rules/rows { Row, by_id, have_distinct_ids }
 
 // A pick is the heading of the column that the planner chose for a list's places.
@@ -90,8 +91,16 @@ pub fn Lists.applied_to(self, latest: Lists, base: Lists) -> Lists {
   merged
 }
 
-pub data Project { lists: Lists, ledger: Ledger }
+pub data Project { lists: Lists, ledger: Ledger, rounding: Rounding = :exact }
 pub Project is Json
+
+pub fn Project.set_rounding(edit self, rounding: Rounding) {
+  // It changes no row, decision, meaning or record.
+  claim identical(@lists, old @lists) and identical(@ledger, old @ledger)
+  claim @rounding == rounding
+
+  @rounding = rounding
+}
 
 // Returns the rows whose records it drops.
 pub fn Project.use_lists(edit self, typed: Lists, today: Date) -> ignorable List<Row>
@@ -115,13 +124,14 @@ pub fn Project.use_lists(edit self, typed: Lists, today: Date) -> ignorable List
     @lists.rows(today) returns rows and @ledger == carry_over(old @ledger, rows)
   }
 
+  claim @rounding == old @rounding
   claim if fails { identical(self, old self) }
 
   lists = typed.without_stale_choices()
   followed = @with_records_on(lists.rows(today), typed, today)
   dropped =
     @ledger.rows().filter(row => row.record is not none and not followed.survivors.has(row.id))
-  self = Project { ledger: followed.carried_over(), lists }
+  self = Project { ledger: followed.carried_over(), lists, rounding: @rounding }
   dropped
 }
 

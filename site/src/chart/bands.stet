@@ -90,6 +90,23 @@ pub fn lay_out(ledger: Ledger, bars: [Bar], suggestions: [Suggestion]) -> List<B
   bands
 }
 
+// The same bands, at the figures of `bars`. Their pieces and notes stay exact.
+pub fn redrawn(bands: [Band], bars: [Bar]) -> List<Band> {
+  require not bars.is_empty(), bands.size == bars.size + 2
+  claim result.size == bands.size
+    and every i, band in result { band == Band { ..bands[i], from: band.from, to: band.to } }
+  claim result[0].from == bands[0].from and result[0].to == bars[0].from
+  claim every i, bar in bars { result[i + 1].from == bar.from and result[i + 1].to == bar.to }
+  claim result[bars.size + 1].from == bands[bars.size + 1].from
+    and result[bars.size + 1].to == bars[bars.size - 1].to
+
+  var shown: List<Band> = bands
+  shown[0].to = bars[0].from
+  for at, bar in bars { (shown[at + 1].from, shown[at + 1].to) = (bar.from, bar.to) }
+  shown[bars.size + 1].to = bars[bars.size - 1].to
+  shown
+}
+
 spec fn is_total(band: Band, subject: Subject, places: Int) -> Bool {
   band.subject == subject and band.from == 0 and band.to == places
 }

@@ -7,6 +7,7 @@ import ../reading/paste { Reading, Remark, Source, places_choices, read_list }
 import ../reading/statuses { statuses_in }
 import ../rules/ledger { Ledger }
 import ../rules/records { surveyed_without_records }
+import ../rules/rounding { Rounding }
 import ../rules/rows { Finding, Row }
 import ../wording { count_of, finding_text }
 
@@ -67,6 +68,12 @@ fn outdated(reading: Reading, charted: Map<Text, Finding>) -> List<Row> {
 
 fn line_of(row: Row) -> Int {
   row.id[1..].to_int() else panic("an id is a letter and a line")
+}
+
+// Returns none if the chart is exact.
+pub fn rounding_line(rounding: Rounding) -> Text? {
+  if rounding == :exact { return none }
+  "The totals are rounded to the nearest {rounding.unit}, and each step up or down to a multiple of {rounding.unit}, so that they add up. The annotations and the rows are exact."
 }
 
 // Returns none if no meaning is in use.

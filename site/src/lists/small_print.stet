@@ -1,7 +1,7 @@
 import ../county
 import ../wording { count_of }
 import ./list_field { Remarks }
-import ./notes { meanings_line, notes_on, records_line }
+import ./notes { meanings_line, notes_on, records_line, rounding_line }
 
 // Says where the chart's numbers come from, and which lines weren't taken at their word.
 pub view SmallPrint() {
@@ -10,6 +10,7 @@ pub view SmallPrint() {
   live records = records_line(county.ledger)
   live meanings = meanings_line(county.lists)
 
+  if rounding_line(county.rounding) is some(line) { <p class="rounded">{line}</p> }
   if @records is some(line) { <p class="records">{line}</p> }
   if @meanings is some(line) { <p class="meanings">{line}</p> }
   <p>"Sources: the county plan (rows P) and the site survey (rows S), numbered by line."</p>
