@@ -48,8 +48,8 @@ view Graphic() {
   }
 
   <article>
-    <h1>{story.headline(county.name, county.ledger)}</h1>
-    <p class="standfirst">{story.standfirst(county.ledger, county.bars)}</p>
+    <h1>{story.headline(county.name, county.bars, county.rounding)}</h1>
+    <p class="standfirst">{story.standfirst(county.ledger, county.bars, county.rounding)}</p>
     if not county.queue.is_empty() {
       <button class="to-desk on-screen" on.click={Window.scroll_to("desk")}>
         "Go to the matches"

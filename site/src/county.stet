@@ -53,9 +53,8 @@ pub live bars = waterfall.bars(@ledger)
 pub live chart = lay_out(@ledger, @bars, @queue)
 pub live sites = @ledger.sites()
 
-// Only the chart and the words above it are rounded. All else uses `bars` and `chart`.
-pub live shown_bars = rounded(@bars, @rounding)
-pub live shown_chart = redrawn(@chart, @shown_bars)
+// The chart as it's drawn. The desk, the download and the rows behind a step use the exact one.
+pub live shown_chart = redrawn(@chart, rounded(@bars, @rounding))
 
 pub fn set_rounding(chosen: Rounding) { @store.change(project => project.set_rounding(chosen)) }
 

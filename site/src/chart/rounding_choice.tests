@@ -45,9 +45,12 @@ fn chosen(tab: BrowserTab) -> List<Text> { tab.texts(css(".rounding [aria-presse
 test "it opens as Exact, and Tens rounds the chart and says so" {
   tab = open_five_sites()
   expect chosen(tab) == ["Exact"] and figures(tab) == exact
-  expect not tab.screen().contains("rounded")
+  expect not tab.screen().contains("rounded") and not tab.has_text(css("article"), "about")
   tab.click("Tens")
   expect chosen(tab) == ["Tens"] and figures(tab) == "1,000 −180 0 −110 −310 0 +90 0 490"
+  expect tab.texts(css("h1"))
+    == ["The county promises about 1,000 shelter places. The survey found about 490."]
+  expect tab.has_text(css(".standfirst"), "That leaves a gap of about 510.")
   expect tab.texts(css(".rounded")) == [
     "The totals are rounded to the nearest 10, and each step up or down to a multiple of 10, so that they add up. The annotations and the rows are exact.",
   ]
@@ -57,6 +60,9 @@ test "Hundreds lasts through a reload and an edit, and Exact gives the figures b
   tab = open_five_sites()
   tab.click("Hundreds")
   expect figures(tab) == in_hundreds
+  expect tab.texts(css(".standfirst")) == [
+    "That leaves a gap of about 500. The largest drop, of about 300, is from buildings and rooms that nobody visited. Every row is accounted for.",
+  ]
   tab.reload()
   expect figures(tab) == in_hundreds
   tab.click("Edit the lists")
@@ -118,6 +124,8 @@ test "a step that shows 0 keeps its annotation and its rows" {
   tab = open_oak_hall(400, 398)
   tab.click("Tens")
   expect figures(tab) == "400 0 0 0 0 0 0 0 400"
+  expect tab.texts(css(".standfirst"))
+    == ["That’s fewer than promised, by less than 10. Every row is accounted for."]
   expect tab.texts(css(".tone-smaller_rooms:not(.vacant) .note"))
     == ["Fewer cots fit at 1 site. Oak Hall is 2 short."]
   tab.click(css(".band.tone-smaller_rooms"))

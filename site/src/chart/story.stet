@@ -2,29 +2,42 @@
 // has the finding on its first line, and the building that best shows it on the second.
 import ../matching/suggestions { Suggestion }
 import ../rules/ledger { Ledger }
+import ../rules/rounding { Rounding, rounded }
 import ../rules/sites { Step }
 import ../rules/waterfall { Bar, Part }
 import ../wording { count_of, name_in_step, site_name }
 
-pub fn headline(county: Str, ledger: Ledger) -> Text {
-  "{county} promises {count_of(ledger.promised(), "shelter place")}.\nThe survey found {ledger.surveyed().with_commas()}."
+pub fn headline(county: Str, bars: [Bar], rounding: Rounding) -> Text {
+  shown = rounded(bars, rounding)
+  promised = count_of(shown[0].from, "shelter place")
+  surveyed = shown[shown.size - 1].to.with_commas()
+  "{county} promises {about(promised, rounding)}.\nThe survey found {about(surveyed, rounding)}."
 }
 
-pub fn standfirst(ledger: Ledger, bars: [Bar]) -> Text {
-  gap = ledger.promised() - ledger.surveyed()
+fn about(figure: Str, rounding: Rounding) -> Text {
+  if rounding == :exact { figure } else { "about {figure}" }
+}
+
+pub fn standfirst(ledger: Ledger, bars: [Bar], rounding: Rounding) -> Text {
+  shown = rounded(bars, rounding)
+  gap = shown[0].from - shown[shown.size - 1].to
   var text = if gap > 0 {
-    "That leaves a gap of {gap.with_commas()}."
+    "That leaves a gap of {about(gap.with_commas(), rounding)}."
   } else if gap < 0 {
-    "That’s {(-gap).with_commas()} more than promised."
-  } else {
+    "That’s {about((-gap).with_commas(), rounding)} more than promised."
+  } else if ledger.surveyed() == ledger.promised() {
     "The totals agree."
+  } else {
+    direction = if ledger.surveyed() < ledger.promised() { "fewer" } else { "more" }
+    "That’s {direction} than promised, by less than {rounding.unit}."
   }
 
-  if bars.filter(bar => bar.step != :undecided).min_by(bar => bar.change()) is some(worst)
+  // Of the drops that round alike, it names the one that's really the largest.
+  decided = shown.filter(bar => bar.step != :undecided)
+  if decided.min_by(bar => (bar.change(), bars[Int(bar.step)].change())) is some(worst)
       and worst.change() < 0 {
-    text.add(
-      " The largest drop, of {(-worst.change()).with_commas()}, is from {cause(worst.step)}."
-    )
+    drop = about((-worst.change()).with_commas(), rounding)
+    text.add(" The largest drop, of {drop}, is from {cause(worst.step)}.")
   }
 
   undecided = ledger.entries.count(entry => entry.site is none)

@@ -2,7 +2,9 @@ import ../rules/fixtures { plan_row, small_county, survey_row, tie }
 import ../rules/waterfall { bars }
 import ../sample/sample
 
-fn summary(ledger: Ledger) -> Text { standfirst(ledger, bars(ledger)) }
+fn summary(ledger: Ledger, rounding: Rounding = :exact) -> Text {
+  standfirst(ledger, bars(ledger), rounding)
+}
 
 test "each step's note names its largest site" {
   expect bars(sample.example().ledger).map(bar => step_note(bar)) == [
@@ -37,4 +39,24 @@ test "a closed building that was never in the plan isn't said to have held anyon
   var ledger = small_county()
   _ = ledger.decide(tie(["S3"]))
   expect step_note(bars(ledger)[0]) == "Surveyors found 1 site closed."
+}
+
+test "rounded totals are said to agree only if the exact ones do" {
+  (found, opening) = each(
+    (400, "The totals agree."),
+    (395, "That’s fewer than promised, by less than 10."),
+    (404, "That’s more than promised, by less than 10."),
+    (394, "That leaves a gap of about 10."),
+    (405, "That’s about 10 more than promised."),
+  )
+  expect summary(Ledger([plan_row(1, 400), survey_row(1, :counted(found))]), rounding: :tens)
+    == "{opening} With 2 rows still undecided, the picture may change."
+}
+
+test "of two drops that round alike, the one that's really larger is named" {
+  var ledger = Ledger([plan_row(1, 190), plan_row(2, 210), survey_row(1, :closed)])
+  _ = ledger.decide(tie(["P1", "S1"]))
+  _ = ledger.decide(tie(["P2"]))
+  expect summary(ledger, rounding: :hundreds)
+    == "That leaves a gap of about 400. The largest drop, of about 200, is from buildings and rooms that nobody visited. Every row is accounted for."
 }
