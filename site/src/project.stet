@@ -7,7 +7,7 @@ import ./reading/statuses { lasting_meanings }
 import ./rules/carry_over { carry_over }
 import ./rules/follow_records { Followed, follow_records }
 import ./rules/ledger { Ledger }
-import ./rules/reread { reread }
+import ./rules/reread { Readings, reread }
 import ./rules/rounding { Rounding }
 import ./rules/rows { Row, by_id, have_distinct_ids }
 
@@ -112,10 +112,6 @@ pub fn Project.use_lists(edit self, typed: Lists, today: Date) -> ignorable List
   }
 
   claim if succeeds { @lists == typed.without_stale_choices() }
-  claim if succeeds {
-    @lists.rows(today) returns rows
-      and @ledger == (old self).with_records_on(rows, typed, today).carried_over()
-  }
 
   // With no record and no change of meaning, that's just a matter of which rows are unchanged.
   claim if succeeds
@@ -128,39 +124,37 @@ pub fn Project.use_lists(edit self, typed: Lists, today: Date) -> ignorable List
   claim if fails { identical(self, old self) }
 
   lists = typed.without_stale_choices()
-  followed = @with_records_on(lists.rows(today), typed, today)
+  followed = @with_records_on(lists.rows(today), typed)
   dropped =
     @ledger.rows().filter(row => row.record is not none and not followed.survivors.has(row.id))
-  self = Project { ledger: followed.carried_over(), lists, rounding: @rounding }
+  earlier = @with_meanings_of(typed, followed, today)
+  self = Project { ledger: carry_over(earlier, followed.rows), lists, rounding: @rounding }
   dropped
 }
 
 // `rows` are those of the typed lists.
-fn Project.with_records_on(self, rows: [Row], typed: Lists, today: Date) -> Followed {
+fn Project.with_records_on(self, rows: [Row], typed: Lists) -> Followed {
   claim result.rows.size == rows.size
     and every i, row in rows { result.rows[i].without_record() == row.without_record() }
 
-  earlier = @with_meanings_of(typed, today)
-  if earlier.entries.all(entry => entry.row.record is none) {
-    return Followed { rows, earlier, survivors: [] }
+  if @ledger.entries.all(entry => entry.row.record is none) {
+    return Followed { rows, earlier: @ledger, survivors: [] }
   }
 
   was = survey_cells(@lists.survey, @pick_for_saved_survey(typed))
-  follow_records(earlier, was, rows, survey_cells(typed.survey, typed.survey_pick))
+  now = survey_cells(typed.survey, typed.survey_pick)
+  follow_records(@ledger, was, rows, now, typed.survey == @lists.survey)
 }
 
-// The ledger once the saved survey has the typed meanings. Taking those first leaves `carry_over`
-// to judge only what else has changed.
-fn Project.with_meanings_of(self, typed: Lists, today: Date) -> Ledger {
-  claim if typed.meanings == @lists.meanings { result == @ledger }
+// The old ledger once its records have been followed, and the saved survey has the typed meanings.
+fn Project.with_meanings_of(self, typed: Lists, followed: Followed, today: Date) -> Ledger {
+  claim if typed.meanings == @lists.meanings { result == followed.earlier }
 
-  if typed.meanings == @lists.meanings { return copy @ledger }
+  if typed.meanings == @lists.meanings { return copy followed.earlier }
   pick = @pick_for_saved_survey(typed)
-  plan = @ledger.rows().filter(row => row.is_plan())
-  before = survey_rows(@lists.survey, today, pick, @lists.meanings)
-  if before.is_empty() { return copy @ledger }
-  after = survey_rows(@lists.survey, today, pick, typed.meanings)
-  reread(@ledger, by_id(plan + before), by_id(plan + after))
+  before = by_id(survey_rows(@lists.survey, today, pick, @lists.meanings))
+  after = by_id(survey_rows(@lists.survey, today, pick, typed.meanings))
+  reread(followed.earlier, Readings { before, after }, followed.rows)
 }
 
 // An earlier version may have saved it without the pick that it needs.

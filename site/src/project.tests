@@ -176,6 +176,41 @@ test "a record neither makes a line a total nor saves it from being one" {
   expect project.ledger.entries[1].row.record?.survey_said == :counted(40)
 }
 
+test "a row that a meaning and an edit leave as it was keeps its decision" {
+  var project = decided(survey_of(["Oak,,,40,Closed,Yes", "Ash,,,5,Closed,Yes"]))
+  project.use_lists(project.lists.meaning("Closed", :open), today)
+  survey = survey_of(["Oak,,,40,Open,Yes", "Ash,,,5,Closed,Yes"])
+  project.use_lists(Lists { ..project.lists, survey, meanings: Map() }, today)
+  expect project.survey() == [(:counted(40), 1), (:closed, 2)]
+}
+
+test "a total that a meaning would leave out keeps its decision and record if the edit saves it" {
+  has_record = each(false, true)
+  var project = decided(survey_of(["Elm,Gym,,40,Approved,Yes", "Elm,Total,,40,OK,Yes"]))
+  if has_record { project.record("S3", 30) }
+  survey = survey_of(["Elm,Gym,,25,Approved,Yes", "Elm,Total,,40,OK,Yes"])
+  expect project.use_lists(Lists { ..project.lists.meaning("Approved", :open), survey }, today)
+    == []
+  expect project.survey() == [(:counted(25), none), (:counted(if has_record { 30 } else { 40 }), 2)]
+}
+
+test "a decision follows its line's meaning, though a new line reads as that one did" {
+  var project = decided(survey_of(["Oak,,,40,Approved,Yes"]))
+  survey = survey_of(["Oak,,,40,Approved,No", "Oak,,,40,Approved,Yes"])
+  project.use_lists(Lists { ..project.lists.meaning("Approved", :open), survey }, today)
+  expect project.survey() == [(:unvisited, none), (:counted(40), 1)]
+}
+
+test "the record of a total that's left out doesn't pass to a line with the same cells" {
+  var project = decided(
+    "Name,Room,Cots,Status,Zone\nElm,Gym,40,Approved,\nElm,Total,40,OK,\nElm,Total,40,OK,Not visited"
+  )
+  project.record("S3", 30)
+  expect project.use_lists(project.lists.meaning("Approved", :open), today).map(row => row.id)
+    == ["S3"]
+  expect project.survey() == [(:counted(40), 1), (:unvisited, 3)]
+}
+
 type Few = Int where 0 <= it < 4
 type Drawn { place: Few, places: Few, status: Few, is_visited: Bool, site: Few, is_repeat: Bool }
 

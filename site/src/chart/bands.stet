@@ -96,7 +96,10 @@ pub fn redrawn(bands: [Band], bars: [Bar]) -> List<Band> {
   claim result.size == bands.size
     and every i, band in result { band == Band { ..bands[i], from: band.from, to: band.to } }
   claim result[0].from == bands[0].from and result[0].to == bars[0].from
-  claim every i, bar in bars { result[i + 1].from == bar.from and result[i + 1].to == bar.to }
+  claim every i, bar in bars {
+    result[i + 1].from == bar.from and result[i + 1].to == bar.to
+  }
+
   claim result[bars.size + 1].from == bands[bars.size + 1].from
     and result[bars.size + 1].to == bars[bars.size - 1].to
 

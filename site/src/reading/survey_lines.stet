@@ -26,6 +26,8 @@ fn filled_in(cells: [Text], positions: [Size]) -> List<Text> {
 }
 
 pub fn survey_rows(text: Str, today: Date, pick: Text?, meanings: Meanings) -> List<Row> {
+  claim every row in result { row.record is none }
+
   (columns, body) = body_of(text, pick) else return []
   var reading = Reading { headings: [] }
   reading.add_all(:survey, body, columns, pick, today, meanings)

@@ -8,8 +8,11 @@ part proofs/carry_over
 // What has been decided about one row.
 data Tie { site: Int, role: Role }
 
+// How many rows have each wording.
+pub type Tally = Map<Row, Int>
+
 // For each wording, how many of the new rows no site needs.
-type Spare = Map<Row, Int>
+type Spare = Tally
 
 // For each wording, what its new rows inherit, in order. None leaves a row undecided.
 type Queues = Map<Row, List<Tie?>>
@@ -53,7 +56,7 @@ pub fn carry_over(earlier: Ledger, rows: [Row]) -> Ledger {
   earlier.with_entries(entries)
 }
 
-spec fn reads_like(a: Row, b: Row) -> Bool {
+pub spec fn reads_like(a: Row, b: Row) -> Bool {
   a.name == b.name
     and a.room == b.room
     and a.address == b.address
@@ -62,7 +65,7 @@ spec fn reads_like(a: Row, b: Row) -> Bool {
     and a.record == b.record
 }
 
-spec fn copies(rows: [Row], row: Row) -> Int { rows.count(other => reads_like(other, row)) }
+pub spec fn copies(rows: [Row], row: Row) -> Int { rows.count(other => reads_like(other, row)) }
 
 spec fn copies_at(entries: [Entry], row: Row, site: Int?) -> Int {
   entries.count(entry => reads_like(entry.row, row) and entry.site == site)
@@ -125,8 +128,10 @@ fn sites_to_keep(earlier: Ledger, rows: [Row]) -> (Set<Int>, Spare) {
   (kept, spare)
 }
 
-fn tally(rows: [Row]) -> Spare {
-  claim every row: Row { spare_of(result, row) == copies(rows, row) }
+pub fn how_many(counts: Tally, row: Row) -> Int { counts.get(wording(row)) else 0 }
+
+pub fn tally(rows: [Row]) -> Tally {
+  claim every row: Row { how_many(result, row) == copies(rows, row) }
 
   var spare = Spare()
   for at, row in rows {

@@ -1,22 +1,15 @@
 // Through an edit of the lists, a record follows its line's cells, however those would now be read.
-import ./carry_over { carry_over }
 import ./ledger { Ledger }
-import ./rows { Cells, Row, have_distinct_ids }
+import ./rows { Cells, Row }
 import ./sites { Entry }
 
-// A plan row has no `cells`.
-data Line { cells: Cells?, name: Text, address: Text }
+// A plan row has no `cells`. An id is only given if the survey is as it was, so that no line moved.
+data Line { cells: Cells?, name: Text, address: Text, id: Text? }
 
 // `rows` are the new ones, under the records that survive. `earlier` is the old ledger, in which
 // each row whose record survives reads as its new one does, so that it counts as unchanged.
 // `survivors` has the old ids of those.
 pub data Followed { rows: List<Row>, earlier: Ledger, survivors: List<Text> }
-
-pub fn Followed.carried_over(self) -> Ledger {
-  proved require have_distinct_ids(@rows)
-
-  carry_over(@earlier, @rows)
-}
 
 // `was` and `now` have the cells of the old survey and of the new one, by id.
 pub fn follow_records(
@@ -24,6 +17,7 @@ pub fn follow_records(
   was: Map<Text, Cells>,
   rows: [Row],
   now: Map<Text, Cells>,
+  is_same_survey: Bool,
 ) -> Followed {
   // A record changes no row's reading, and makes no row.
   claim result.rows.size == rows.size
@@ -60,7 +54,8 @@ pub fn follow_records(
     }
   }
 
-  partners = pair_up(lines_of(ledger.rows(), was), lines_of(rows, now))
+  partners =
+    pair_up(lines_of(ledger.rows(), was, is_same_survey), lines_of(rows, now, is_same_survey))
   var recorded: List<Row> = rows, entries = List<Entry>(), survivors = List<Text>()
   for at, entry in ledger.entries {
     invariant entries.size == at and every i, before in ledger.entries {
@@ -111,16 +106,18 @@ spec fn is_heir(row: Row, now: Map<Text, Cells>, earlier: Row, was: Map<Text, Ce
     and record.who == made.who
 }
 
-fn lines_of(rows: [Row], cells: Map<Text, Cells>) -> List<Line> {
+fn lines_of(rows: [Row], cells: Map<Text, Cells>, has_ids: Bool) -> List<Line> {
   rows.map(row => Line {
     cells: if row.is_plan() { none } else { cells.get(row.id) },
     name: row.name,
     address: row.address,
+    id: if has_ids { row.id } else { none },
   })
 }
 
 // For each old line, the position of its new one. Lines that are alike pair in order. But the rooms
 // of two campuses may be alike in having no name, so those under the same building pair first.
+// If the lines have ids, each pairs first with itself, since a meaning may have left its twin out.
 fn pair_up(before: [Line], after: [Line]) -> List<Size?> {
   claim are_pairs(result, before, after) and leaves_no_pair(result, before, after, before.size)
 

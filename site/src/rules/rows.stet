@@ -48,7 +48,12 @@ pub data Cells {
 
 pub spec fn have_distinct_ids(rows: [Row]) -> Bool { rows.all_distinct(row => row.id) }
 
-pub fn by_id(rows: [Row]) -> Map<Text, Row> { Map.of(rows, row => (row.id, row)) }
+pub fn by_id(rows: [Row]) -> Map<Text, Row> {
+  claim every id, row in result { row.id == id and rows.has(row) }
+  claim every row in rows { result.has(row.id) }
+
+  Map.of(rows, row => (row.id, row))
+}
 
 pub fn Row.is_plan(self) -> Bool { @finding is :promised(_) }
 
