@@ -9,7 +9,8 @@ import ./rules/follow_records { Followed, follow_records }
 import ./rules/ledger { Ledger }
 import ./rules/reread { Readings, reread }
 import ./rules/rounding { Rounding }
-import ./rules/rows { Row, by_id, have_distinct_ids }
+import ./rules/rows { Cells, Row, by_id, have_distinct_ids }
+import ./rules/unchanged { is_followed, keeps_records, records_are_kept }
 
 // A pick is the heading of the column that the planner chose for a list's places.
 pub data Lists {
@@ -113,6 +114,13 @@ pub fn Project.use_lists(edit self, typed: Lists, today: Date) -> ignorable List
 
   claim if succeeds { @lists == typed.without_stale_choices() }
 
+  // Any use of the lists keeps the records whose lines are unchanged.
+  spec was = saved_cells(old @lists, typed)
+  spec now = survey_cells(typed.survey, typed.survey_pick)
+  claim if succeeds {
+    keeps_records((old @ledger).entries, @ledger.entries.map(entry => entry.row), result, was, now)
+  }
+
   // With no record and no change of meaning, that's just a matter of which rows are unchanged.
   claim if succeeds
       and typed.meanings == (old @lists).meanings
@@ -124,16 +132,33 @@ pub fn Project.use_lists(edit self, typed: Lists, today: Date) -> ignorable List
   claim if fails { identical(self, old self) }
 
   lists = typed.without_stale_choices()
-  followed = @with_records_on(lists.rows(today), typed)
-  dropped =
-    @ledger.rows().filter(row => row.record is not none and not followed.survivors.has(row.id))
+  fresh = lists.rows(today)
+  followed = @with_records_on(fresh, typed)
+  dropped = followed.dropped_from(@ledger)
+  proof records_are_kept(@ledger.entries, fresh, followed, dropped, was, now)
   earlier = @with_meanings_of(typed, followed, today)
   self = Project { ledger: carry_over(earlier, followed.rows), lists, rounding: @rounding }
   dropped
 }
 
+spec fn saved_cells(saved: Lists, typed: Lists) -> Map<Text, Cells> {
+  survey_cells(saved.survey, saved_pick(saved, typed))
+}
+
+spec fn saved_pick(saved: Lists, typed: Lists) -> Text? {
+  if saved.survey_pick is some(pick) { pick } else { typed.survey_pick }
+}
+
 // `rows` are those of the typed lists.
 fn Project.with_records_on(self, rows: [Row], typed: Lists) -> Followed {
+  proved require every row in rows { row.record is none }
+  claim is_followed(
+    result,
+    @ledger.entries,
+    saved_cells(@lists, typed),
+    rows,
+    survey_cells(typed.survey, typed.survey_pick),
+  )
   claim result.rows.size == rows.size
     and every i, row in rows { result.rows[i].without_record() == row.without_record() }
 

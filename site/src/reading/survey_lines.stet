@@ -4,8 +4,32 @@ part of paste
 
 // Every line under the headings, by the id that its row would have.
 pub fn survey_cells(text: Str, pick: Text?) -> Map<Text, Cells> {
+  // The claims on records speak of these cells, so a line that had none would escape them.
+  claim if lines_to_read(text, pick) is some((columns, body)) {
+    has_cells_of(result, body, columns)
+  }
+
   (columns, body) = body_of(text, pick) else return Map()
+  cells_by_id(body, columns)
+}
+
+fn cells_by_id(body: [Line], columns: Columns) -> Map<Text, Cells> {
+  proved require are_in_order(body)
+  claim has_cells_of(result, body, columns)
+
+  prove every i, line in body {
+    every j in 0..i { id_of(:survey, body[j]) != id_of(:survey, line) }
+  }
+
   Map.of(body, line => ("{Source.survey.letter}{line.number}", cells_of(line.cells, columns)))
+}
+
+spec fn has_cells_of(found: Map<Text, Cells>, body: [Line], columns: Columns) -> Bool {
+  every line in body {
+    any id, cells in found {
+      id == id_of(:survey, line) and cells == cells_of(line.cells, columns)
+    }
+  }
 }
 
 fn cells_of(cells: [Text], columns: Columns) -> Cells {
@@ -27,6 +51,11 @@ fn filled_in(cells: [Text], positions: [Size]) -> List<Text> {
 
 pub fn survey_rows(text: Str, today: Date, pick: Text?, meanings: Meanings) -> List<Row> {
   claim every row in result { row.record is none }
+  claim if lines_to_read(text, pick) is some((columns, body)) {
+    comes_from(result, :survey, body, columns, today, meanings) and any reading: Reading {
+      reading.rows == result and accounts_for(reading, :survey, body, columns, today, meanings)
+    }
+  }
 
   (columns, body) = body_of(text, pick) else return []
   var reading = Reading { headings: [] }
@@ -34,7 +63,21 @@ pub fn survey_rows(text: Str, today: Date, pick: Text?, meanings: Meanings) -> L
   reading.rows
 }
 
+// The columns and the lines that `read_list` is proved to read.
+spec fn lines_to_read(text: Str, pick: Text?) -> (Columns, [Line])? {
+  if split_lines(text, csv.guess_separator(text)) returns lines
+      and find_headings(lines) is some(at)
+      and at < lines.size
+      and Columns.of(lines[at].cells, pick) is some(columns) {
+    (columns, lines[at + 1..])
+  } else {
+    none
+  }
+}
+
 fn body_of(text: Str, pick: Text?) -> (Columns, Lines)? {
+  claim result == lines_to_read(text, pick)
+
   var lines: List<Line> = split_lines(text, csv.guess_separator(text)) catch _ { return none }
   at = try find_headings(lines)
   columns = try Columns.of(lines[at].cells, pick)

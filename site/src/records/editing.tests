@@ -86,3 +86,15 @@ test "records, meanings and both dialogs fit a phone, even with long words" {
   tab.click(css(".band.tone-smaller_rooms"))
   expect not tab.overflows_horizontally(css("html"))
 }
+
+// No claim covers county.stet, which hands the typed lists to the rules.
+test "a survey of over 200,000 characters keeps its decisions and its record" {
+  set_time_limit(120s)
+  tab = open_meant_county()
+  record(tab, "S3", "120")
+  tab.click("Edit the lists")
+  replace_survey(tab, unclear_survey + "\n".repeat(200_001))
+  tab.click("Use these lists")
+  expect (tab.stored(:local, "county") else "").size > 200_000
+  expect figures(tab) == recorded_figures and decided_sites(tab).size == 4
+}

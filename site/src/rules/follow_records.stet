@@ -3,6 +3,8 @@ import ./ledger { Ledger }
 import ./rows { Cells, Row }
 import ./sites { Entry }
 
+part proofs/follow_records
+
 // A plan row has no `cells`. An id is only given if the survey is as it was, so that no line moved.
 data Line { cells: Cells?, name: Text, address: Text, id: Text? }
 
@@ -10,6 +12,13 @@ data Line { cells: Cells?, name: Text, address: Text, id: Text? }
 // each row whose record survives reads as its new one does, so that it counts as unchanged.
 // `survivors` has the old ids of those.
 pub data Followed { rows: List<Row>, earlier: Ledger, survivors: List<Text> }
+
+// The rows of `ledger` whose records didn't survive.
+pub fn Followed.dropped_from(self, ledger: Ledger) -> List<Row> {
+  claim are_dropped(result, ledger.entries, @survivors)
+
+  ledger.rows().filter(row => row.record is not none and not @survivors.has(row.id))
+}
 
 // `was` and `now` have the cells of the old survey and of the new one, by id.
 pub fn follow_records(
@@ -19,6 +28,8 @@ pub fn follow_records(
   now: Map<Text, Cells>,
   is_same_survey: Bool,
 ) -> Followed {
+  proved require every row in rows { row.record is none }
+
   // A record changes no row's reading, and makes no row.
   claim result.rows.size == rows.size
     and every i, row in rows { result.rows[i].without_record() == row.without_record() }
@@ -43,6 +54,20 @@ pub fn follow_records(
       }
   }
 
+  // Each record that survives is on just one row.
+  claim result.rows.count(row => row.record is not none)
+    == ledger.entries.count(entry => result.survivors.has(entry.row.id))
+  claim every entry in ledger.entries {
+    entry.row.record is not none or not result.survivors.has(entry.row.id)
+  }
+
+  // A record survives if its line is still there, and so are all that were like it.
+  claim every entry in ledger.entries {
+    if entry.row.record is not none and has_its_line(entry.row, ledger.entries, was, rows, now) {
+      result.survivors.has(entry.row.id)
+    }
+  }
+
   // A record survives if its line is still there, and no other line was like it.
   claim every i, entry in ledger.entries {
     if entry.row.record is not none
@@ -54,8 +79,10 @@ pub fn follow_records(
     }
   }
 
-  partners =
-    pair_up(lines_of(ledger.rows(), was, is_same_survey), lines_of(rows, now, is_same_survey))
+  old_lines = lines_of(ledger.rows(), was, is_same_survey)
+  new_lines = lines_of(rows, now, is_same_survey)
+  partners = pair_up(old_lines, new_lines)
+  proof finds_their_lines(ledger, was, rows, now, old_lines, new_lines, partners)
   var recorded: List<Row> = rows, entries = List<Entry>(), survivors = List<Text>()
   for at, entry in ledger.entries {
     invariant entries.size == at and every i, before in ledger.entries {
@@ -73,6 +100,13 @@ pub fn follow_records(
       }
     }
 
+    invariant recorded.size == rows.size and every j, row in recorded {
+      row == rows[j] or any i in 0..at { partners[i] == j }
+    }
+
+    invariant recorded.count(row => row.record is not none) == survivors.size
+    invariant entries.count(it => it.row.record is not none) == survivors.size
+
     if entry.row.record is not none and partners[at] is some(partner) {
       recorded[partner] = rows[partner].with_record_of(entry.row)
       entries.push(Entry { ..entry, row: Row { ..recorded[partner], id: entry.row.id } })
@@ -82,10 +116,29 @@ pub fn follow_records(
     }
   }
 
+  proof count_alike(
+    entries,
+    it => it.row.record is not none,
+    ledger.entries,
+    it => survivors.has(it.row.id),
+  )
   Followed { rows: recorded, earlier: ledger.with_entries(entries), survivors }
 }
 
-spec fn has_same_cells(
+// Nothing tells apart lines with the same cells, so all of those have to be there.
+pub spec fn has_its_line(
+  row: Row,
+  saved: [Entry],
+  was: Map<Text, Cells>,
+  rows: [Row],
+  now: Map<Text, Cells>,
+) -> Bool {
+  was.has(row.id)
+    and rows.count(other => has_same_cells(other, now, row, was))
+      >= saved.count(entry => has_same_cells(entry.row, was, row, was))
+}
+
+pub spec fn has_same_cells(
   row: Row,
   now: Map<Text, Cells>,
   earlier: Row,
@@ -97,7 +150,7 @@ spec fn has_same_cells(
     and now.get(row.id) == was.get(earlier.id)
 }
 
-spec fn is_heir(row: Row, now: Map<Text, Cells>, earlier: Row, was: Map<Text, Cells>) -> Bool {
+pub spec fn is_heir(row: Row, now: Map<Text, Cells>, earlier: Row, was: Map<Text, Cells>) -> Bool {
   has_same_cells(row, now, earlier, was)
     and row.finding == earlier.finding
     and row.record is some(record)

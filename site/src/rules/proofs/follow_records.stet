@@ -1,0 +1,77 @@
+// If a line has no partner, each new line like it has another, so there are too few of those.
+part of follow_records
+
+pub spec fn are_dropped(dropped: [Row], saved: [Entry], survivors: [Text]) -> Bool {
+  (every entry in saved {
+    dropped.has(entry.row) == (entry.row.record is not none and not survivors.has(entry.row.id))
+  })
+    and dropped.size
+      == saved.count(entry => entry.row.record is not none and not survivors.has(entry.row.id))
+}
+
+proof fn finds_their_lines(
+  ledger: Ledger,
+  was: Map<Text, Cells>,
+  rows: [Row],
+  now: Map<Text, Cells>,
+  before: [Line],
+  after: [Line],
+  partners: [Size?],
+) {
+  require are_lines_of(before, ledger.entries.map(entry => entry.row), was),
+    are_lines_of(after, rows, now)
+  require are_pairs(partners, before, after), leaves_no_pair(partners, before, after, before.size)
+  claim every i, entry in ledger.entries {
+    if not entry.row.is_plan() and has_its_line(entry.row, ledger.entries, was, rows, now) {
+      partners[i] is not none
+    }
+  } by {
+    spec cells = before[i].cells
+    count_alike(
+      rows,
+      row => has_same_cells(row, now, entry.row, was),
+      after,
+      line => line.cells == cells,
+    )
+    count_alike(
+      ledger.entries,
+      it => has_same_cells(it.row, was, entry.row, was),
+      before,
+      line => line.cells == cells,
+    )
+    if partners[i] is none { too_few_lines(partners, before, after, i, cells) }
+  }
+}
+
+spec fn are_lines_of(lines: [Line], rows: [Row], cells: Map<Text, Cells>) -> Bool {
+  lines.size == rows.size and every i, row in rows {
+    lines[i].cells == if row.is_plan() { none } else { cells.get(row.id) }
+  }
+}
+
+proof fn too_few_lines(partners: [Size?], before: [Line], after: [Line], at: Int, cells: Cells?) {
+  require are_pairs(partners, before, after), leaves_no_pair(partners, before, after, before.size)
+  require 0 <= at < before.size, cells is not none, before[at].cells == cells, partners[at] is none
+
+  claim after.count(line => line.cells == cells) < before.count(line => line.cells == cells)
+
+  spec (olds, news) = (range_list(0, before.size), range_list(0, after.size))
+  spec taken = news.filter(j => after.get(j)?.cells == cells)
+  spec takers = olds.filter(i => before.get(i)?.cells == cells and i != at)
+  pigeonhole(taken, j => j, takers.map(i => Int(partners[i] else 0)))
+  count_differs_at(
+    olds,
+    at,
+    i => before.get(i)?.cells == cells,
+    i => before.get(i)?.cells == cells and i != at,
+  )
+  count_alike(news, j => after.get(j)?.cells == cells, after, line => line.cells == cells)
+  count_alike(olds, i => before.get(i)?.cells == cells, before, line => line.cells == cells)
+}
+
+pub proof fn count_alike<A: Exact, B: Exact>(xs: [A], f: fn(A) -> Bool, ys: [B], g: fn(B) -> Bool) {
+  require xs.size == ys.size, every i, x in xs { f(x) == g(ys[i]) }
+  claim xs.count(f) == ys.count(g)
+
+  if xs.size > 0 { count_alike(xs[..xs.size - 1], f, ys[..xs.size - 1], g) }
+}
