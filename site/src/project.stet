@@ -9,8 +9,10 @@ import ./rules/follow_records { Followed, follow_records }
 import ./rules/ledger { Ledger }
 import ./rules/reread { Readings, reread }
 import ./rules/rounding { Rounding }
-import ./rules/rows { Cells, Row, by_id, have_distinct_ids }
-import ./rules/unchanged { is_followed, keeps_records, records_are_kept }
+import ./rules/rows { Row, by_id, have_distinct_ids }
+import ./rules/unchanged {
+  is_followed, keeps_records, keeps_sites, records_are_kept, sites_are_kept,
+}
 
 // A pick is the heading of the column that the planner chose for a list's places.
 pub data Lists {
@@ -114,11 +116,14 @@ pub fn Project.use_lists(edit self, typed: Lists, today: Date) -> ignorable List
 
   claim if succeeds { @lists == typed.without_stale_choices() }
 
-  // Any use of the lists keeps the records whose lines are unchanged.
-  spec was = saved_cells(old @lists, typed)
-  spec now = survey_cells(typed.survey, typed.survey_pick)
-  claim if succeeds {
+  // Whatever records and meanings there are, it keeps the records and the decisions whose rows are
+  // unchanged.
+  claim if succeeds
+      and survey_cells((old @lists).survey, saved_pick(old @lists, typed)) returns was
+      and survey_cells(typed.survey, typed.survey_pick) returns now
+      and (old self).readings_with(typed, today) returns meant {
     keeps_records((old @ledger).entries, @ledger.entries.map(entry => entry.row), result, was, now)
+      and keeps_sites((old @ledger).entries, @ledger.entries, result, was, now, meant)
   }
 
   // With no record and no change of meaning, that's just a matter of which rows are unchanged.
@@ -135,14 +140,19 @@ pub fn Project.use_lists(edit self, typed: Lists, today: Date) -> ignorable List
   fresh = lists.rows(today)
   followed = @with_records_on(fresh, typed)
   dropped = followed.dropped_from(@ledger)
-  proof records_are_kept(@ledger.entries, fresh, followed, dropped, was, now)
-  earlier = @with_meanings_of(typed, followed, today)
-  self = Project { ledger: carry_over(earlier, followed.rows), lists, rounding: @rounding }
-  dropped
-}
+  readings = @readings_with(typed, today)
+  earlier = reread(followed.earlier, readings, followed.rows)
+  ledger = carry_over(earlier, followed.rows)
 
-spec fn saved_cells(saved: Lists, typed: Lists) -> Map<Text, Cells> {
-  survey_cells(saved.survey, saved_pick(saved, typed))
+  spec old_cells = survey_cells(@lists.survey, saved_pick(@lists, typed))
+  spec new_cells = survey_cells(typed.survey, typed.survey_pick)
+  proof records_are_kept(@ledger.entries, fresh, followed, dropped, old_cells, new_cells)
+  proof sites_are_kept(
+    @ledger.entries, fresh, followed, earlier.entries, ledger.entries, dropped, old_cells,
+    new_cells, readings,
+  )
+  self = Project { ledger, lists, rounding: @rounding }
+  dropped
 }
 
 spec fn saved_pick(saved: Lists, typed: Lists) -> Text? {
@@ -155,7 +165,7 @@ fn Project.with_records_on(self, rows: [Row], typed: Lists) -> Followed {
   claim is_followed(
     result,
     @ledger.entries,
-    saved_cells(@lists, typed),
+    survey_cells(@lists.survey, saved_pick(@lists, typed)),
     rows,
     survey_cells(typed.survey, typed.survey_pick),
   )
@@ -171,15 +181,23 @@ fn Project.with_records_on(self, rows: [Row], typed: Lists) -> Followed {
   follow_records(@ledger, was, rows, now, typed.survey == @lists.survey)
 }
 
-// The old ledger once its records have been followed, and the saved survey has the typed meanings.
-fn Project.with_meanings_of(self, typed: Lists, followed: Followed, today: Date) -> Ledger {
-  claim if typed.meanings == @lists.meanings { result == followed.earlier }
+// The saved survey, with its own meanings and with the typed ones. It's only read if they differ.
+fn Project.readings_with(self, typed: Lists, today: Date) -> Readings {
+  spec pick = saved_pick(@lists, typed)
+  claim result.are_as_read()
+  claim if typed.meanings == @lists.meanings {
+    result.before.is_empty() and result.after.is_empty()
+  } else {
+    result.before == by_id(survey_rows(@lists.survey, today, pick, @lists.meanings))
+      and result.after == by_id(survey_rows(@lists.survey, today, pick, typed.meanings))
+  }
 
-  if typed.meanings == @lists.meanings { return copy followed.earlier }
-  pick = @pick_for_saved_survey(typed)
-  before = by_id(survey_rows(@lists.survey, today, pick, @lists.meanings))
-  after = by_id(survey_rows(@lists.survey, today, pick, typed.meanings))
-  reread(followed.earlier, Readings { before, after }, followed.rows)
+  if typed.meanings == @lists.meanings { return Readings { before: Map(), after: Map() } }
+  saved = @pick_for_saved_survey(typed)
+  Readings {
+    before: by_id(survey_rows(@lists.survey, today, saved, @lists.meanings)),
+    after: by_id(survey_rows(@lists.survey, today, saved, typed.meanings)),
+  }
 }
 
 // An earlier version may have saved it without the pick that it needs.

@@ -77,7 +77,7 @@ spec fn copies_as(entries: [Entry], row: Row, tie: Tie) -> Int {
   )
 }
 
-spec fn is_kept(before: [Entry], after: [Entry], site: Int) -> Bool {
+pub spec fn is_kept(before: [Entry], after: [Entry], site: Int) -> Bool {
   every row: Row {
     every role: Role {
       copies_as(after, row, Tie { site, role }) == copies_as(before, row, Tie { site, role })
@@ -86,7 +86,7 @@ spec fn is_kept(before: [Entry], after: [Entry], site: Int) -> Bool {
 }
 
 // Nothing tells apart rows that read the same, so all of those have to be there.
-spec fn is_still_there(row: Row, before: [Entry], rows: [Row]) -> Bool {
+pub spec fn is_still_there(row: Row, before: [Entry], rows: [Row]) -> Bool {
   copies(rows, row) >= before.count(entry => reads_like(entry.row, row))
 }
 

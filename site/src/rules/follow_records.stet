@@ -1,4 +1,5 @@
 // Through an edit of the lists, a record follows its line's cells, however those would now be read.
+import ./carry_over { copies, reads_like }
 import ./ledger { Ledger }
 import ./rows { Cells, Row }
 import ./sites { Entry }
@@ -61,6 +62,8 @@ pub fn follow_records(
     entry.row.record is not none or not result.survivors.has(entry.row.id)
   }
 
+  claim has_heirs(result.earlier.entries, result.rows)
+
   // A record survives if its line is still there, and so are all that were like it.
   claim every entry in ledger.entries {
     if entry.row.record is not none and has_its_line(entry.row, ledger.entries, was, rows, now) {
@@ -104,6 +107,12 @@ pub fn follow_records(
       row == rows[j] or any i in 0..at { partners[i] == j }
     }
 
+    // The claim that every decision stays is slow to prove without this.
+    invariant every i, it in entries {
+      it.site == ledger.entries[i].site and it.role == ledger.entries[i].role
+    }
+
+    invariant has_heirs(entries, recorded)
     invariant recorded.count(row => row.record is not none) == survivors.size
     invariant entries.count(it => it.row.record is not none) == survivors.size
 

@@ -1,6 +1,7 @@
 // A status's meaning changes how lines are read, but they're still the same lines. So their ids
 // pair them, where `carry_over` could mix up rows that read the same.
-import ./carry_over { Tally, copies, how_many, reads_like, tally }
+import ./carry_over { Tally, copies, how_many, is_still_there, reads_like, tally }
+import ./follow_records { count_at_most }
 import ./ledger { Ledger }
 import ./rows { Row, have_distinct_ids }
 import ./sites { Entry }
@@ -60,8 +61,19 @@ pub fn reread(ledger: Ledger, readings: Readings, rows: [Row]) -> Ledger {
     }
   }
 
+  claim is_reread(ledger.entries, result.entries, readings, rows)
+  claim if readings.before.is_empty() and readings.after.is_empty() { identical(result, ledger) }
+
+  if readings.before.is_empty() and readings.after.is_empty() {
+    proof needs_no_rereading(ledger.entries, readings, rows)
+    return copy ledger
+  }
+
   returned = readings.brought_back(ledger.entries)
-  rebuilt(ledger, restate_all(ledger.entries, returned, readings, rows), returned)
+  restated = restate_all(ledger.entries, returned, readings, rows)
+  earlier = rebuilt(ledger, restated, returned)
+  proof sites_are_there(ledger.entries, earlier.entries, restated, returned, readings, rows)
+  earlier
 }
 
 spec fn as_restated(row: Row, saved: [Entry], readings: Readings, rows: [Row]) -> Row? {
@@ -79,6 +91,11 @@ pub spec fn as_meant(row: Row, readings: Readings) -> Row? {
   } else {
     row
   }
+}
+
+pub spec fn is_there_either_way(row: Row, saved: [Entry], readings: Readings, rows: [Row]) -> Bool {
+  is_there(row, saved, readings, rows)
+    or (as_meant(row, readings) is some(meant) and is_there(meant, saved, readings, rows))
 }
 
 // Nothing tells apart rows that read the same. So `rows` needs one like this for each saved line
@@ -165,6 +182,7 @@ fn rebuilt(ledger: Ledger, restated: [Row?], returned: [Row]) -> Ledger {
   }
 
   claim is_rebuilt(result.entries, saved, restated, returned, saved.size)
+  claim counts_match(result.entries, saved, restated, returned, saved.size)
 
   var entries = returned.map(row => Entry { row }), dropped = List<Int?>()
   for at, entry in ledger.entries {
@@ -177,6 +195,7 @@ fn rebuilt(ledger: Ledger, restated: [Row?], returned: [Row]) -> Ledger {
 
   for at, entry in ledger.entries {
     invariant is_rebuilt(entries, saved, restated, returned, at)
+    invariant counts_match(entries, saved, restated, returned, at)
     invariant entries.all_distinct(it => it.row.id)
 
     row = restated[at] else continue

@@ -1,7 +1,12 @@
 // What any use of the lists has to keep. It's said of just the ledger before and the one after, so
 // that it holds however the work between them is done.
+import ./carry_over { is_kept, is_still_there, kept_whole, reads_like }
 import ./follow_records {
-  Followed, are_dropped, count_alike, has_its_line, has_same_cells, is_heir,
+  Followed, are_dropped, count_alike, has_heirs, has_its_line, has_same_cells, is_heir,
+}
+import ./reread {
+  Readings, as_meant, is_reread, is_there, is_there_either_way, lines_like, may_read_like,
+  totals_like,
 }
 import ./rows { Cells, Row }
 import ./sites { Entry }
@@ -37,4 +42,67 @@ pub spec fn keeps_records(
     and are_hers
     and rows.count(row => row.record is not none) + dropped.size
       == saved.count(entry => entry.row.record is not none)
+}
+
+// Each site whose rows are all unchanged keeps them, with their marks.
+pub spec fn keeps_sites(
+  saved: [Entry],
+  entries: [Entry],
+  dropped: [Row],
+  was: Map<Text, Cells>,
+  now: Map<Text, Cells>,
+  readings: Readings,
+) -> Bool {
+  opaque
+
+  (left, rows) = (without_dropped(saved, dropped), entries.map(entry => entry.row))
+  every site: Int {
+    if is_unchanged(site, left, rows, readings) {
+      is_whole(site, left, entries, was, now, readings)
+    }
+  }
+}
+
+// Each of the site's rows has a record that's kept, or is still there as it was, or as the typed
+// meanings have it.
+spec fn is_unchanged(site: Int, saved: [Entry], rows: [Row], readings: Readings) -> Bool {
+  every entry in saved {
+    entry.site != site
+      or entry.row.record is not none
+      or is_there_either_way(entry.row, saved, readings, rows)
+  }
+}
+
+// The site has as many rows as it had, and each of the old ones with its mark.
+spec fn is_whole(
+  site: Int,
+  saved: [Entry],
+  entries: [Entry],
+  was: Map<Text, Cells>,
+  now: Map<Text, Cells>,
+  readings: Readings,
+) -> Bool {
+  entries.count(it => it.site == site) == saved.count(it => it.site == site)
+    and every entry in saved {
+      entry.site != site or any kept in entries {
+        kept.site == site
+          and kept.role == entry.role
+          and if entry.row.record is none {
+            may_read_like(entry.row, kept.row, readings)
+          } else {
+            any heir in entries {
+              is_heir(heir.row, now, entry.row, was) and reads_like(heir.row, kept.row)
+            }
+          }
+      }
+    }
+}
+
+// A row that loses its record is judged by the survey's own reading.
+spec fn without_dropped(saved: [Entry], dropped: [Row]) -> [Entry] {
+  saved.map(entry => if dropped.has(entry.row) {
+    Entry { ..entry, row: entry.row.without_record() }
+  } else {
+    entry
+  })
 }

@@ -105,3 +105,37 @@ proof fn unchanged_sites_fit(entries: [Entry], rows: [Row], kept: Set<Int>, spar
     }
   }
 }
+
+// A site that's kept has as many rows as it had, and one like each.
+pub proof fn kept_whole(before: [Entry], after: [Entry], site: Int) {
+  require is_kept(before, after, site)
+  claim every entry in before {
+    if entry.site == site {
+      any now in after {
+        now.site == site and now.role == entry.role and reads_like(now.row, entry.row)
+      }
+    }
+  } by {
+    prove copies_as(before, entry.row, Tie { site, role: entry.role }) > 0
+  }
+
+  claim after.count(entry => entry.site == site) == before.count(entry => entry.site == site)
+
+  prove every it: (Row, Role) {
+    marked_rows(after, site).count_of(it) == marked_rows(before, site).count_of(it)
+  } by {
+    counts_marked(before, site, it.0, it.1)
+    counts_marked(after, site, it.0, it.1)
+  }
+
+  prove is_permutation(marked_rows(after, site), marked_rows(before, site))
+}
+
+spec fn marked_rows(entries: [Entry], site: Int) -> [(Row, Role)] {
+  entries.filter(entry => entry.site == site).map(entry => (wording(entry.row), entry.role))
+}
+
+proof fn counts_marked(entries: [Entry], site: Int, row: Row, role: Role) {
+  claim marked_rows(entries, site).count_of((row, role))
+    == if row.id == "" { copies_as(entries, row, Tie { site, role }) } else { 0 }
+}

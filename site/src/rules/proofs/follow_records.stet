@@ -9,6 +9,13 @@ pub spec fn are_dropped(dropped: [Row], saved: [Entry], survivors: [Text]) -> Bo
       == saved.count(entry => entry.row.record is not none and not survivors.has(entry.row.id))
 }
 
+// However many old rows read alike under a record, as many new ones do.
+pub spec fn has_heirs(earlier: [Entry], rows: [Row]) -> Bool {
+  every row: Row {
+    row.record is none or earlier.count(entry => reads_like(entry.row, row)) == copies(rows, row)
+  }
+}
+
 proof fn finds_their_lines(
   ledger: Ledger,
   was: Map<Text, Cells>,
@@ -74,4 +81,16 @@ pub proof fn count_alike<A: Exact, B: Exact>(xs: [A], f: fn(A) -> Bool, ys: [B],
   claim xs.count(f) == ys.count(g)
 
   if xs.size > 0 { count_alike(xs[..xs.size - 1], f, ys[..xs.size - 1], g) }
+}
+
+pub proof fn count_at_most<A: Exact, B: Exact>(
+  xs: [A],
+  f: fn(A) -> Bool,
+  ys: [B],
+  g: fn(B) -> Bool,
+) {
+  require xs.size == ys.size, every i, x in xs { not f(x) or g(ys[i]) }
+  claim xs.count(f) <= ys.count(g)
+
+  if xs.size > 0 { count_at_most(xs[..xs.size - 1], f, ys[..xs.size - 1], g) }
 }

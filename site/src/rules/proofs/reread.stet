@@ -39,3 +39,95 @@ spec fn is_tied_as(now: Entry, was: Entry, saved: [Entry], restated: [Row?]) -> 
     now.site == was.site and now.role == was.role
   }
 }
+
+spec fn counts_match(
+  entries: [Entry],
+  saved: [Entry],
+  restated: [Row?],
+  returned: [Row],
+  done: Int,
+) -> Bool {
+  (every row: Row {
+    entries.count(entry => reads_like(entry.row, row))
+      == copies(returned, row)
+        + restated[..done].count(it => it is some(fresh) and reads_like(fresh, row))
+  })
+    and every site: Int {
+      (any i in 0..saved.size { saved[i].site == site and restated[i] is none })
+        or entries.count(entry => entry.site == site)
+          == saved[..done].count(entry => entry.site == site)
+    }
+}
+
+// A site whose rows are there either way is whole, and has them in the way that's there.
+pub spec fn is_reread(saved: [Entry], entries: [Entry], readings: Readings, rows: [Row]) -> Bool {
+  every site: Int {
+    if every entry in saved {
+      entry.site != site or is_there_either_way(entry.row, saved, readings, rows)
+    } {
+      entries.count(it => it.site == site) == saved.count(it => it.site == site)
+        and (every now in entries { now.site != site or is_still_there(now.row, entries, rows) })
+        and every was in saved {
+          was.site != site or any now in entries {
+            now.site == site and now.role == was.role and may_read_like(was.row, now.row, readings)
+          }
+        }
+    }
+  }
+}
+
+proof fn sites_are_there(
+  saved: [Entry],
+  entries: [Entry],
+  restated: [Row?],
+  returned: [Row],
+  readings: Readings,
+  rows: [Row],
+) {
+  require restated.size == saved.size,
+    every i, entry in saved { restated[i] == as_restated(entry.row, saved, readings, rows) }
+  require every row: Row { copies(returned, row) == totals_like(row, saved, readings) }
+  require counts_match(entries, saved, restated, returned, saved.size)
+  require every now in entries {
+    now.site is none or any i, was in saved { restated[i] == now.row and was.site == now.site }
+  }
+
+  require every i, was in saved {
+    restated[i] is none or any now in entries {
+      restated[i] == now.row and is_tied_as(now, was, saved, restated)
+    }
+  }
+
+  claim is_reread(saved, entries, readings, rows)
+
+  prove every i, was in saved {
+    if restated[i] is some(row) { may_read_like(was.row, row, readings) }
+  }
+
+  prove every i, was in saved {
+    if is_there_either_way(was.row, saved, readings, rows) {
+      restated[i] is some(row) and is_there(row, saved, readings, rows)
+    }
+  }
+
+  prove every row: Row {
+    entries.count(entry => reads_like(entry.row, row)) <= lines_like(row, saved, readings)
+  } by {
+    count_at_most(
+      restated,
+      it => it is some(fresh) and reads_like(fresh, row),
+      saved,
+      entry => may_read_like(entry.row, row, readings),
+    )
+  }
+}
+
+// With no change of meaning, there's nothing to restate.
+proof fn needs_no_rereading(saved: [Entry], readings: Readings, rows: [Row]) {
+  require readings.before.is_empty(), readings.after.is_empty()
+  claim is_reread(saved, saved, readings, rows)
+
+  prove every row: Row {
+    lines_like(row, saved, readings) == saved.count(entry => reads_like(entry.row, row))
+  }
+}

@@ -17,6 +17,7 @@ pub spec fn is_followed(
     })
     and followed.rows.count(row => row.record is not none)
       == saved.count(entry => survivors.has(entry.row.id))
+    and has_heirs(earlier, followed.rows)
     and earlier.size == saved.size
     and every i, entry in saved {
       earlier[i].site == entry.site
@@ -54,5 +55,138 @@ pub proof fn records_are_kept(
       followed.rows,
       row => has_same_cells(row, now, entry.row, was),
     )
+  }
+}
+
+pub proof fn sites_are_kept(
+  saved: [Entry],
+  rows: [Row],
+  followed: Followed,
+  earlier: [Entry],
+  entries: [Entry],
+  dropped: [Row],
+  was: Map<Text, Cells>,
+  now: Map<Text, Cells>,
+  readings: Readings,
+) {
+  require is_followed(followed, saved, was, rows, now),
+    are_dropped(dropped, saved, followed.survivors)
+  require readings.are_as_read(),
+    is_reread(followed.earlier.entries, earlier, readings, followed.rows)
+  require entries.map(entry => entry.row) == followed.rows
+  require every site: Int {
+    if every entry in earlier {
+      entry.site != site or is_still_there(entry.row, earlier, followed.rows)
+    } {
+      is_kept(earlier, entries, site)
+    }
+  }
+
+  claim keeps_sites(saved, entries, dropped, was, now, readings)
+
+  spec left = without_dropped(saved, dropped)
+  spec first = followed.earlier.entries
+  prove stand_for(first, left, followed.rows, was, now)
+  unchanged_rows_are_there(left, first, followed.rows, was, now, readings)
+  prove every site: Int {
+    if is_unchanged(site, left, followed.rows, readings) {
+      is_whole(site, left, entries, was, now, readings)
+    }
+  } by {
+    prove every entry in first {
+      entry.site != site or is_there_either_way(entry.row, first, readings, followed.rows)
+    }
+
+    prove is_kept(earlier, entries, site)
+    kept_whole(earlier, entries, site)
+    count_alike(left, it => it.site == site, first, it => it.site == site)
+    prove every entry in first {
+      entry.site != site or any kept in entries {
+        kept.site == site
+          and kept.role == entry.role
+          and may_read_like(entry.row, kept.row, readings)
+      }
+    }
+
+    site_is_whole(site, left, first, entries, was, now, readings)
+  }
+}
+
+proof fn site_is_whole(
+  site: Int,
+  left: [Entry],
+  first: [Entry],
+  entries: [Entry],
+  was: Map<Text, Cells>,
+  now: Map<Text, Cells>,
+  readings: Readings,
+) {
+  require stand_for(first, left, entries.map(entry => entry.row), was, now)
+  require entries.count(it => it.site == site) == left.count(it => it.site == site)
+  require every entry in first {
+    entry.site != site or any kept in entries {
+      kept.site == site and kept.role == entry.role and may_read_like(entry.row, kept.row, readings)
+    }
+  }
+
+  claim is_whole(site, left, entries, was, now, readings)
+}
+
+// Once the records are followed, each entry is as it was, or else reads as its record's new row.
+spec fn stand_for(
+  first: [Entry],
+  left: [Entry],
+  rows: [Row],
+  was: Map<Text, Cells>,
+  now: Map<Text, Cells>,
+) -> Bool {
+  first.size == left.size and every i, entry in left {
+    first[i].site == entry.site
+      and first[i].role == entry.role
+      and first[i].row.id == entry.row.id
+      and if entry.row.record is none {
+        first[i].row == entry.row
+      } else {
+        first[i].row.record is not none and any heir in rows {
+          is_heir(heir, now, entry.row, was) and reads_like(heir, first[i].row)
+        }
+      }
+  }
+}
+
+proof fn unchanged_rows_are_there(
+  left: [Entry],
+  first: [Entry],
+  rows: [Row],
+  was: Map<Text, Cells>,
+  now: Map<Text, Cells>,
+  readings: Readings,
+) {
+  require stand_for(first, left, rows, was, now), has_heirs(first, rows), readings.are_as_read()
+  claim every i, entry in left {
+    if entry.row.record is not none or is_there_either_way(entry.row, left, readings, rows) {
+      is_there_either_way(first[i].row, first, readings, rows)
+    }
+  }
+
+  prove every row: Row {
+    if row.record is none {
+      lines_like(row, left, readings) == lines_like(row, first, readings)
+    }
+  } by {
+    count_alike(
+      left,
+      it => may_read_like(it.row, row, readings),
+      first,
+      it => may_read_like(it.row, row, readings),
+    )
+    prove totals_like(row, left, readings) == totals_like(row, first, readings)
+  }
+
+  prove every row: Row {
+    if row.record is not none { is_there(row, first, readings, rows) }
+  } by {
+    prove totals_like(row, first, readings) == 0
+    count_same(first, it => may_read_like(it.row, row, readings), it => reads_like(it.row, row))
   }
 }
