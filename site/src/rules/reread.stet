@@ -1,7 +1,6 @@
 // A status's meaning changes how lines are read, but they're still the same lines. So their ids
 // pair them, where `carry_over` could mix up rows that read the same.
 import ./carry_over { Tally, copies, how_many, is_still_there, reads_like, tally }
-import ./follow_records { count_at_most }
 import ./ledger { Ledger }
 import ./rows { Row, have_distinct_ids }
 import ./sites { Entry }
@@ -64,10 +63,7 @@ pub fn reread(ledger: Ledger, readings: Readings, rows: [Row]) -> Ledger {
   claim is_reread(ledger.entries, result.entries, readings, rows)
   claim if readings.before.is_empty() and readings.after.is_empty() { identical(result, ledger) }
 
-  if readings.before.is_empty() and readings.after.is_empty() {
-    proof needs_no_rereading(ledger.entries, readings, rows)
-    return copy ledger
-  }
+  if readings.before.is_empty() and readings.after.is_empty() { return copy ledger }
 
   returned = readings.brought_back(ledger.entries)
   restated = restate_all(ledger.entries, returned, readings, rows)
@@ -195,8 +191,6 @@ fn rebuilt(ledger: Ledger, restated: [Row?], returned: [Row]) -> Ledger {
 
   for at, entry in ledger.entries {
     invariant is_rebuilt(entries, saved, restated, returned, at)
-    invariant counts_match(entries, saved, restated, returned, at)
-    invariant entries.all_distinct(it => it.row.id)
 
     row = restated[at] else continue
     entries.push(if dropped.has(entry.site) { Entry { row } } else { Entry { ..entry, row } })

@@ -115,8 +115,6 @@ pub proof fn kept_whole(before: [Entry], after: [Entry], site: Int) {
         now.site == site and now.role == entry.role and reads_like(now.row, entry.row)
       }
     }
-  } by {
-    prove copies_as(before, entry.row, Tie { site, role: entry.role }) > 0
   }
 
   claim after.count(entry => entry.site == site) == before.count(entry => entry.site == site)

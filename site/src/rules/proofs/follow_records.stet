@@ -40,12 +40,6 @@ proof fn finds_their_lines(
       after,
       line => line.cells == cells,
     )
-    count_alike(
-      ledger.entries,
-      it => has_same_cells(it.row, was, entry.row, was),
-      before,
-      line => line.cells == cells,
-    )
     if partners[i] is none { too_few_lines(partners, before, after, i, cells) }
   }
 }
@@ -73,7 +67,6 @@ proof fn too_few_lines(partners: [Size?], before: [Line], after: [Line], at: Int
     i => before.get(i)?.cells == cells and i != at,
   )
   count_alike(news, j => after.get(j)?.cells == cells, after, line => line.cells == cells)
-  count_alike(olds, i => before.get(i)?.cells == cells, before, line => line.cells == cells)
 }
 
 pub proof fn count_alike<A: Exact, B: Exact>(xs: [A], f: fn(A) -> Bool, ys: [B], g: fn(B) -> Bool) {
@@ -81,16 +74,4 @@ pub proof fn count_alike<A: Exact, B: Exact>(xs: [A], f: fn(A) -> Bool, ys: [B],
   claim xs.count(f) == ys.count(g)
 
   if xs.size > 0 { count_alike(xs[..xs.size - 1], f, ys[..xs.size - 1], g) }
-}
-
-pub proof fn count_at_most<A: Exact, B: Exact>(
-  xs: [A],
-  f: fn(A) -> Bool,
-  ys: [B],
-  g: fn(B) -> Bool,
-) {
-  require xs.size == ys.size, every i, x in xs { not f(x) or g(ys[i]) }
-  claim xs.count(f) <= ys.count(g)
-
-  if xs.size > 0 { count_at_most(xs[..xs.size - 1], f, ys[..xs.size - 1], g) }
 }

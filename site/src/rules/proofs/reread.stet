@@ -112,22 +112,5 @@ proof fn sites_are_there(
 
   prove every row: Row {
     entries.count(entry => reads_like(entry.row, row)) <= lines_like(row, saved, readings)
-  } by {
-    count_at_most(
-      restated,
-      it => it is some(fresh) and reads_like(fresh, row),
-      saved,
-      entry => may_read_like(entry.row, row, readings),
-    )
-  }
-}
-
-// With no change of meaning, there's nothing to restate.
-proof fn needs_no_rereading(saved: [Entry], readings: Readings, rows: [Row]) {
-  require readings.before.is_empty(), readings.after.is_empty()
-  claim is_reread(saved, saved, readings, rows)
-
-  prove every row: Row {
-    lines_like(row, saved, readings) == saved.count(entry => reads_like(entry.row, row))
   }
 }

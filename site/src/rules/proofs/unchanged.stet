@@ -86,6 +86,9 @@ pub proof fn sites_are_kept(
 
   spec left = without_dropped(saved, dropped)
   spec first = followed.earlier.entries
+
+  // An unchanged site's rows are still there once its records are followed, so `reread` keeps it
+  // whole, and then so does `carry_over`.
   prove stand_for(first, left, followed.rows, was, now)
   unchanged_rows_are_there(left, first, followed.rows, was, now, readings)
   prove every site: Int {
@@ -97,9 +100,7 @@ pub proof fn sites_are_kept(
       entry.site != site or is_there_either_way(entry.row, first, readings, followed.rows)
     }
 
-    prove is_kept(earlier, entries, site)
     kept_whole(earlier, entries, site)
-    count_alike(left, it => it.site == site, first, it => it.site == site)
     prove every entry in first {
       entry.site != site or any kept in entries {
         kept.site == site
@@ -107,29 +108,7 @@ pub proof fn sites_are_kept(
           and may_read_like(entry.row, kept.row, readings)
       }
     }
-
-    site_is_whole(site, left, first, entries, was, now, readings)
   }
-}
-
-proof fn site_is_whole(
-  site: Int,
-  left: [Entry],
-  first: [Entry],
-  entries: [Entry],
-  was: Map<Text, Cells>,
-  now: Map<Text, Cells>,
-  readings: Readings,
-) {
-  require stand_for(first, left, entries.map(entry => entry.row), was, now)
-  require entries.count(it => it.site == site) == left.count(it => it.site == site)
-  require every entry in first {
-    entry.site != site or any kept in entries {
-      kept.site == site and kept.role == entry.role and may_read_like(entry.row, kept.row, readings)
-    }
-  }
-
-  claim is_whole(site, left, entries, was, now, readings)
 }
 
 // Once the records are followed, each entry is as it was, or else reads as its record's new row.
@@ -180,13 +159,11 @@ proof fn unchanged_rows_are_there(
       first,
       it => may_read_like(it.row, row, readings),
     )
-    prove totals_like(row, left, readings) == totals_like(row, first, readings)
   }
 
   prove every row: Row {
     if row.record is not none { is_there(row, first, readings, rows) }
   } by {
-    prove totals_like(row, first, readings) == 0
     count_same(first, it => may_read_like(it.row, row, readings), it => reads_like(it.row, row))
   }
 }
