@@ -265,6 +265,29 @@ test "meanings keep every site, with its rows and marks, unless one of those is 
   }
 }
 
+test "meanings keep each record on its own row, and its site, unless a row is left out" (
+  lines: [(Drawn, Bool); 10],
+  changes: [(Few, Meaning); 5],
+) {
+  var project = drawn_project(lines.map(line => line.0), has_teams: true)
+  for at, line in lines {
+    id = "S{at + 3}"
+    if line.1 and project.ledger.rows().any(row => row.id == id) { project.record(id, 100 + at) }
+  }
+
+  for (status, meaning) in changes {
+    (sites, records) = (project.decisions(), project.records())
+    project.use_lists(project.lists.meaning(drawn_statuses[status], meaning), today)
+    ids = project.ledger.rows().map(row => row.id)
+    expect project.decisions() == sites.filter(site => site.all(((id, _)) => ids.has(id)))
+    expect project.records() == records.filter(((id, _)) => ids.has(id))
+  }
+}
+
+fn Project.records(self) -> List<(Text, Finding)> {
+  @ledger.rows().filter(row => row.record is not none).map(row => (row.id, row.finding))
+}
+
 // The rule in the ticket's words: the nth row with some cells is still the nth row with those.
 test "records follow their lines through any edit" (
   lines: List<(Drawn, Bool)>,
