@@ -88,7 +88,7 @@ On any survey row, she can record a whole number of places from 0 to 1,000,000, 
 
 - **Wherever the row is listed,** it gives her finding, the day, who went and what the survey said. It has no note on how it was read, but for one on a missing name. The download lists it even if its site is just as promised. A line under the chart gives the number of records, and the surveyed total without them.
 - **Through an edit,** a record follows its line while the name, room, address, places, status, visit and note cells are unchanged, and its row then counts as unchanged. The visit cells are those of the visit or who column that's in use, and of any that asks the opposite. A sign-off isn't one. The note cells are those of every column of notes.
-- **Lines that are alike pair in order.** But a line with no name pairs first with one under the same building, so that a campus's record stays there when another is added.
+- **Lines that are alike pair in order.** But a line with no name pairs first with one under the same building, so that a campus's record stays there when another is added. If the survey's text is untouched, each line pairs first with itself.
 - **Otherwise it's dropped,** as it is if its line becomes a total that's left out, and the dialog names it first. The decision then stays only if the survey's own reading of the row is unchanged.
 
 ## Rounding for a briefing
@@ -96,7 +96,7 @@ On any survey row, she can record a whole number of places from 0 to 1,000,000, 
 A choice above the chart shows it as Exact, or in Tens or Hundreds. It's saved with the work, and lasts through any use of the lists, even the first paste over the example. New work, earlier work and "Load the example" open as Exact. It changes no row, decision, meaning or record.
 
 - **The two totals** go to the nearest ten or hundred, and a half goes up.
-- **Each step** is a multiple of the unit, is off by less than one unit, and the steps still add up exactly to the gap that's shown. They go to the nearest multiple if those add up. Otherwise the ones that are closest to a half go the other way, and the running total is never taken below zero. So a larger drop never shows as less than a smaller one, though two that are equal may differ.
+- **Each step** is a multiple of the unit, is off by less than one unit, and the steps still add up exactly to the gap that's shown. They go to the nearest multiple if those add up. Otherwise the ones that are closest to a half go the other way, and the running total is never taken below zero. Of the four kinds of drop, a larger never shows as less than a smaller, though two that are equal may differ.
 - **The bars** are drawn at the rounded figures. A step that shows 0 has no bar, but keeps its annotation and can be selected.
 - **The headline and the sentence under it** use those figures, with "about". The totals are said to agree only if the exact ones do. If they only round alike, it says which is larger, "by less than" the unit. The largest drop is the one that's really largest, and isn't mentioned if it shows 0.
 - **A line under the chart** says how it's rounded. It's printed, and the choice isn't.
@@ -113,6 +113,11 @@ The claims are in site/src/rules, site/src/reading, chart/bands.stet and project
 **The steps add up exactly to the gap.**
 - Proved: they start at the promised total, each begins where the last ended, and they end at the surveyed total. Each is the sum of what's listed behind it. A site is behind each of its steps exactly once, with all of its rows and its own share, and is behind no other. An undecided row is behind Undecided exactly once, and nowhere else. The bands that the page is given to draw have those same figures and rows.
 - Only tested: drawing and downloading them, the headline and the annotations, and the rows listed behind the two totals.
+
+**Rounded figures add up too, and rounding changes nothing else.**
+- Proved: each total is the nearest multiple, with a half going up. Each step is a multiple, is off by less than one unit, and never shows a loss as a gain, a gain as a loss or no change as either. The steps lead from one total to the other without going below zero. Exact gives the figures as they were. The bands that are drawn have those figures, with their exact rows and annotations. Making the choice changes no row, decision, meaning or record, and using the lists doesn't change the choice.
+- Checked as the page runs: that the exact running total is never below zero, which that proof relies on.
+- Only tested: which steps give way, that a larger drop never shows as less than a smaller, the headline and the sentence under it, the line on rounding, the printout, saving the choice, and that the rows, the desk and the download are given the exact figures.
 
 **A site's steps follow from its rows.**
 - Proved: the whole table above, with each step's places. A site is in a step when the table says so, and only then.
@@ -131,12 +136,11 @@ The claims are in site/src/rules, site/src/reading, chart/bands.stet and project
 
 **A record changes only its own row's finding, and never a decision.**
 - Proved: making, replacing or removing one leaves every row's site and marks, and every other row, as they were. Its row then has just the finding, day and name that she gave, or else the survey's reading again. The total without records is the sum of the survey's own counts, but for rooms that are marked as surveyed twice.
-- Proved through an edit: no record is made up or altered, or goes to a line whose cells differ. One survives if its cells are still there and no other row had the same, and its row then counts as unchanged.
-- Only tested: reading the form, which cells are a line's, the order in which alike lines pair, that the dialog names each record that's dropped, and what the rows, the notes, the printout and the download say of a record.
+- Only tested: reading the form, and what the rows, the notes, the printout and the download say of a record.
 
 **A meaning keeps the decisions.**
-- Proved: when the saved survey is read with other meanings, a site keeps its rows and marks unless one of those rows is no longer among the rows that are read. A recorded row keeps its finding.
-- Only tested: that those sites then last through the rest of that use of the lists, that a row is read just as if it had the word, which statuses are one, barring "Pending" and the like, the dialog's list, and how long a meaning lasts.
+- Proved: when the saved survey is read with other meanings, a site keeps its rows and marks unless one of those rows is no longer among the rows that are read. A recorded row keeps its finding. The rest of that use of the lists is covered below.
+- Only tested: that each site keeps its own rows when a meaning makes some read as others did, that a row is read just as if it had the word, which statuses are one, barring "Pending" and the like, the dialog's list, and how long a meaning lasts.
 
 **Undoing one match leaves the others alone.**
 - Proved: that site's rows become undecided and keep their records, and every other row keeps its site and its marks.
@@ -144,9 +148,11 @@ The claims are in site/src/rules, site/src/reading, chart/bands.stet and project
 
 **The figures change only when the planner does something.** This is only tested, by opening the page a week later, and on work that an earlier version saved.
 
-**Editing the lists keeps the decisions whose rows are unchanged.**
-- Proved: once meanings and records have been followed as above, a site keeps its rows and their marks if none of them has changed or gone, and nor has any row that reads the same as one of them. Otherwise it's dropped only if the rows that are left undecided couldn't make it again. No site is kept in part, and no other is made.
-- Only tested: which of several rows that read the same a site gets, which site wins when they're too few, and the dialog's count of what will be kept.
+**Editing the lists keeps the decisions and the records whose rows are unchanged.** These claims are about the whole of a use of the lists, whatever records and meanings there are. They're spelled out in rules/unchanged.stet.
+- Proved of records: one is kept, with its finding, day and name, if at least as many rows have its line's cells as did before. No record is made up, altered or doubled, or goes to a line whose cells differ. Any that isn't kept is among those that the dialog is given to name. That's for a saved survey whose lines and headings can still be found.
+- Proved of decisions: a site keeps its rows and their marks if each of those rows has a record that's kept, or is still there. A row is still there if the new lists have it as it read before, or as its old line reads with the new meanings, and have one for each old line that reads that way with either set of meanings. A row that loses its record is judged by the survey's own reading.
+- Proved of the last stage, once meanings and records have been followed: a site is dropped only if the rows that are left undecided couldn't make it again. No site is kept in part, and no other is made.
+- Only tested: which of several rows that read the same a site gets, which site wins when they're too few, which cells are a line's, the order in which alike lines pair, and what the dialog says will be kept or dropped. So is the button's handing of the lists to these rules, which is tried with a survey of over 200,000 characters.
 
 **The totals come from the picked column.**
 - Proved: when she uses her lists, the rows that are charted are just those that are read from them on that day, but for the findings that she has recorded. A plan row promises the number in the picked column, or nothing if that's no number, and a survey row that's read as counted has the number in that column. If only one column could hold the places, it stands for the pick. A pick is saved as long as its heading is among the choices.
@@ -159,13 +165,13 @@ The claims are in site/src/rules, site/src/reading, chart/bands.stet and project
 
 **A bar looks as long as its figure says.** This is only tested. Blocks that are too thin to tell apart merge, and a script checks in screenshots that the bars show their color from end to end, for counties of up to 900 buildings. Page tests check that no figure or label touches another or is cut off, in windows from 320 to 1,400 wide.
 
-The page tests read back the figures, the notes and the rows, and measure the bars. They also cover reloads, two tabs, double clicks, random clicks, a phone's width and a county of 1,200 rows. They check that the lines on records and meanings are printed, but the printout's layout has only been looked at.
+The page tests read back the figures, the notes and the rows, and measure the bars. They also cover reloads, two tabs, double clicks, random clicks, a phone's width and a county of 1,200 rows. They check that the lines on rounding, records and meanings are printed, but the printout's layout has only been looked at.
 
 ## The code
 
 | In site/src | |
 |-|-|
-| rules/ | Rows, sites, records, the ledger of decisions, and the chart's sums. The longer lemmas are in rules/proofs/ |
+| rules/ | Rows, sites, records, the ledger of decisions, what an edit keeps, and the chart's sums and rounding. The longer lemmas are in rules/proofs/ |
 | reading/ | From pasted text to rows, and what its statuses mean |
 | matching/ | Suggestions, from names, addresses, rooms and notes about old names |
 | chart/, desk/, lists/ | The chart, the matching desk and the dialog for pasting |
@@ -173,7 +179,7 @@ The page tests read back the figures, the notes and the rows, and measure the ba
 | sample/ | Sable County's two lists |
 | county.stet | The saved state, and what's derived from it |
 
-The page uses Stet's look, data table, dialog, tabs, menus, tooltips, combobox, uploads and icons. Stet has no chart, so that's drawn here. It leaves out these parts:
+The page uses Stet's look, data table, dialog, tabs, menus, tooltips, combobox, uploads and icons, and the look's segmented buttons for the rounding. Stet has no chart, so that's drawn here. It leaves out these parts:
 
 - **Toasts.** Decisions come quickly, and toasts would pile up over the desk's buttons. One line on the desk has the latest decision and its Undo.
 - **MultiSelect.** A tied row needs its address, its number and a choice of how it counts, which a chip can't hold. A plain combobox adds the rows.
