@@ -126,6 +126,15 @@ pub fn Project.use_lists(edit self, typed: Lists, today: Date) -> ignorable List
       and keeps_sites((old @ledger).entries, @ledger.entries, result, was, now, meant)
   }
 
+  // The last stage is `carry_over`, so no site is kept in part, and no other is made.
+  claim if succeeds {
+    @lists.rows(today) returns rows
+      and @ledger == carried_over(
+        (old self).with_records_on(rows, typed),
+        (old self).readings_with(typed, today),
+      )
+  }
+
   // With no record and no change of meaning, that's just a matter of which rows are unchanged.
   claim if succeeds
       and typed.meanings == (old @lists).meanings
@@ -153,6 +162,10 @@ pub fn Project.use_lists(edit self, typed: Lists, today: Date) -> ignorable List
   )
   self = Project { ledger, lists, rounding: @rounding }
   dropped
+}
+
+spec fn carried_over(followed: Followed, readings: Readings) -> Ledger {
+  carry_over(reread(followed.earlier, readings, followed.rows), followed.rows)
 }
 
 spec fn saved_pick(saved: Lists, typed: Lists) -> Text? {
