@@ -108,39 +108,46 @@ It opens with the figures and the decisions that it had, since the lists are rea
 
 ## The rules, and how they're checked
 
-The claims are in site/src/rules, site/src/reading, chart/bands.stet and project.stet. They cover any lists and any decisions, for calls that return. No claim covers a view, or county.stet, which hands the saved work to these rules.
+What's proved holds for any lists and any decisions, whenever the page gives an answer. The claims are in site/src/rules, site/src/reading, chart/bands.stet and project.stet. Three things are only tested, and every rule below relies on them:
+
+- **Making sense of the pasted text.** That's splitting it into lines and cells, finding the headings, choosing the columns, and recognizing a word, a number or a date. The proofs take all of that as given, so a list that's misread gives a chart that adds up and is still wrong. REVIEWS.md has such lists. Check the dialog's count of rows and its columns against your own.
+- **The page itself.** No claim covers what's drawn, printed, downloaded or saved, or county.stet, which hands the saved work and today's date to the rules.
+- **Which rows are the same building.** The suggestions are guesswork, even the clear ones, and nothing stops the planner from tying the wrong rows.
 
 **The steps add up exactly to the gap.**
-- Proved: they start at the promised total, each begins where the last ended, and they end at the surveyed total. Each is the sum of what's listed behind it. A site is behind each of its steps exactly once, with all of its rows and its own share, and is behind no other. An undecided row is behind Undecided exactly once, and nowhere else. The bands that the page is given to draw have those same figures and rows.
-- Only tested: drawing and downloading them, the headline and the annotations, and the rows listed behind the two totals.
+- Proved: they start at the promised total, each begins where the last ended, and they end at the surveyed total. Each is the sum of what's listed behind it. A site is behind each of its steps exactly once, with all of its rows and its own share, and is behind no other. An undecided row is behind Undecided exactly once, and nowhere else. Laying out the chart keeps those figures and rows.
+- Only tested: the headline, the annotations, and the rows listed behind the two totals.
 
 **Rounded figures add up too, and rounding changes nothing else.**
-- Proved: each total is the nearest multiple, with a half going up. Each step is a multiple, is off by less than one unit, and never shows a loss as a gain, a gain as a loss or no change as either. The steps lead from one total to the other without going below zero. Exact gives the figures as they were. The bands that are drawn have those figures, with their exact rows and annotations. Making the choice changes no row, decision, meaning or record, and using the lists doesn't change the choice.
+- Proved: each total is the nearest multiple, with a half going up. Each step is a multiple, is off by less than one unit, and never shows a loss as a gain, a gain as a loss or no change as either. The steps lead from one total to the other without going below zero, and keep their exact rows and annotations. Exact gives the figures as they were. Making the choice changes no row, decision, meaning or record, and using the lists doesn't change the choice.
 - Checked as the page runs: that the exact running total is never below zero, which that proof relies on.
-- Only tested: which steps give way, that a larger drop never shows as less than a smaller, the headline and the sentence under it, the line on rounding, the printout, saving the choice, and that the rows, the desk and the download are given the exact figures.
+- Only tested: which steps are rounded up and which down, that a larger drop never shows as less than a smaller, the headline and the sentence under it, and that the desk and the download stay exact.
 
 **A site's steps follow from its rows.**
-- Proved: the whole table above, with each step's places. A site is in a step when the table says so, and only then.
+- Proved: the whole table under "How a site's step is chosen", with each step's places. A site is in a step when the table says so, and only then.
 - Only tested: that the desk's preview is the site that confirming makes.
 
-**No room counts twice.**
+**No room counts twice.** The proof is about rows. A room that's on two lines counts twice until the planner marks one as a repeat, unless the survey repeats it word for word.
 - Proved: no two rows share an id, and a row has one site or none. A decision never takes a row from another site. It's refused only if it has no rows, one of them is already decided, or a repeat has nothing to repeat. A survey row that's marked as a repeat adds nothing, and Double counts are exactly the places of the plan rows that are so marked.
 - Checked as the page runs: that a list's line numbers rise, which the proof about ids relies on. Saved work is refused if two rows share an id, an undecided row has a mark, or a site has a number that's yet to be given out.
-- Only tested: that a survey line that's repeated word for word counts once. Whether two other rows are the same room is the planner's call, and spotting them for her is guesswork that's only tested.
+- Only tested: that a survey line that's repeated word for word counts once.
 
-**A building nobody visited is unconfirmed, and never closed.**
-- Proved of the chart: a site is a closure just when it has a survey row that says closed, and so do all its others but for repeats. A site with no visit is unconfirmed, apart from its double counts. One with an unvisited room that isn't marked as a repeat is unconfirmed, and is neither closed nor smaller. All the places of a plan row that's marked as not visited are in Unconfirmed.
-- Proved of reading: a row is closed only if its whole status is a word for a closure or has the meaning Closed, or it has no status and its number or its note is such a word. It isn't if any column of notes has a known phrase for no visit or for hearsay. Nor is it if any cell has a known phrase for no visit, unless there's a column for whether or when. Once a visit cell is judged not to show a visit, or one under a heading like "Not visited" is judged to be marked, its row is not visited. A cell that's read as a date with a year shows a visit just when that isn't after the day that the reader is given. A row isn't closed unless each sign-off that's in use shows a visit. All of that holds whatever the meanings are, and none applies to a blank status or one with a known phrase for no visit or for hearsay.
-- Proved of records: a number or a closure is recorded just when its row is still there, and it has who went and a day no later than the one that's given as today. No row can hold one without a day and a name, and saved work that does is refused.
-- Only tested: finding those columns, the lists of words and matching a cell against them, reading a cell as a date, that the day is the planner's own, judging any other visit cell, that a sign-off sets no number aside, a lone who column, setting a number aside for what another cell says, and that a plain closure or count is taken at its word. Nothing stops the planner from tying a building to the wrong survey row, and which matches are called clear is guesswork that's only tested.
+**A building nobody visited is unconfirmed, and never closed.** The page knows of a visit only from a record, or from the columns and words that it recognizes. It takes a booking whose day has come for a visit.
+- Proved of the chart: a site is a closure just when it has survey rows and all of them are closed, repeats aside. A site with no visit is unconfirmed, apart from its double counts. A site with an unvisited room that isn't a repeat is unconfirmed, and is neither closed nor smaller. All the places of a plan row that's marked as not visited are in Unconfirmed.
+- Proved of visits: a row is read as not visited if its visit cell shows no visit, or it's marked under a heading like "Not visited". A date with a year shows a visit just when it isn't after today.
+- Proved of closures: a row is read as closed only if its whole status is a word for a closure or has the meaning Closed. With no status, its number or its note has to be such a word. It's never read as closed if a note has a known phrase for no visit or for hearsay, or a sign-off that's in use shows no visit. If no column says whether or when someone went, a known phrase for no visit in any cell rules it out too.
+- Proved of meanings: they overrule none of that. A meaning never applies to a blank status, or to one with a known phrase for no visit or for hearsay.
+- Proved of records: a number or a closure is accepted just when its row is still there, and it has who went and a day no later than today.
+- Checked as the page runs: that saved work has no recorded number or closure without a day and a name.
+- Only tested: that a plain closure or count is taken at its word, that a sign-off sets no number aside, a lone who column, and setting a number aside for what another cell says.
 
 **A record changes only its own row's finding, and never a decision.**
 - Proved: making, replacing or removing one leaves every row's site and marks, and every other row, as they were. Its row then has just the finding, day and name that she gave, or else the survey's reading again. The total without records is the sum of the survey's own counts, but for rooms that are marked as surveyed twice.
-- Only tested: reading the form, and what the rows, the notes, the printout and the download say of a record.
+- Only tested: reading the form, and what the notes say of a recorded row.
 
-**A meaning keeps the decisions.**
-- Proved: when the saved survey is read with other meanings, a site keeps its rows and marks unless one of those rows is no longer among the rows that are read. A recorded row keeps its finding. The rest of that use of the lists is covered below.
-- Only tested: that each site keeps its own rows when a meaning makes some read as others did, that a row is read just as if it had the word, which statuses are one, barring "Pending" and the like, the dialog's list, and how long a meaning lasts.
+**A meaning keeps the decisions.** Saving one is a use of the lists, so the rule on editing them applies too.
+- Proved: the meaning itself drops a site's decision only if one of its lines is no longer read as a row. A recorded row that stays keeps its finding.
+- Only tested: that each site keeps its own rows when a meaning makes some read alike, that a row is read just as if it had the word, which statuses count as one, that "Pending" and the like can't be given a meaning, and how long a meaning lasts.
 
 **Undoing one match leaves the others alone.**
 - Proved: that site's rows become undecided and keep their records, and every other row keeps its site and its marks.
@@ -148,20 +155,21 @@ The claims are in site/src/rules, site/src/reading, chart/bands.stet and project
 
 **The figures change only when the planner does something.** This is only tested, by opening the page a week later, and on work that an earlier version saved.
 
-**Editing the lists keeps the decisions and the records whose rows are unchanged.** These claims are about the whole of a use of the lists, whatever records and meanings there are. They're spelled out in rules/unchanged.stet.
-- Proved of records: one is kept, with its finding, day and name, if at least as many rows have its line's cells as did before. No record is made up, altered or doubled, or goes to a line whose cells differ. Any that isn't kept is among those that the dialog is given to name. That's for a saved survey whose lines and headings can still be found.
-- Proved of decisions: a site keeps its rows and their marks if each of those rows has a record that's kept, or is still there. A row is still there if the new lists have it as it read before, or as its old line reads with the new meanings, and have one for each old line that reads that way with either set of meanings. A row that loses its record is judged by the survey's own reading.
-- Proved of the last stage, once meanings and records have been followed: a site is dropped only if the rows that are left undecided couldn't make it again. No site is kept in part, and no other is made.
-- Only tested: which of several rows that read the same a site gets, which site wins when they're too few, which cells are a line's, the order in which alike lines pair, and what the dialog says will be kept or dropped. So is the button's handing of the lists to these rules, which is tried with a survey of over 200,000 characters.
+**Editing the lists keeps the decisions and the records whose rows are unchanged.** This is proved of the whole of a use of the lists, whatever records and meanings there are, in rules/unchanged.stet. It assumes that the saved survey's lines and headings can still be found.
+- Proved of records: one is kept, with its finding, day and name, if its line is still a row with the same cells, and so are all the others that had those cells. None is made up, altered or doubled, or goes to a line whose cells differ. Any that isn't kept is reported as dropped.
+- Not proved: that a record stays with its building. Rooms with a blank name can have the same cells on two campuses. An edit can then move a record to the other campus's room, and that room takes the first one's place in its site. That's bug 1 in REVIEWS.md.
+- Proved of decisions: a site keeps its rows and marks if each row is unchanged. A row is unchanged if its record is kept. Otherwise it has to read as it did, or as its old line would with the new meanings. So a booking whose day has come can count as changed, though its line is untouched. If several old lines read that way, with either set of meanings, there must still be a row for each. A row that loses its record is judged by the survey's own reading.
+- Also proved: no site is kept in part, and none is made up. Once meanings and records have been followed, a site is dropped only if the undecided rows couldn't make it again.
+- Only tested: which of several rows that read the same a site gets, which site wins when they're too few, which cells are a line's, and the order in which alike lines pair. A page test also sends a survey of over 200,000 characters through the dialog.
 
 **The totals come from the picked column.**
-- Proved: when she uses her lists, the rows that are charted are just those that are read from them on that day, but for the findings that she has recorded. A plan row promises the number in the picked column, or nothing if that's no number, and a survey row that's read as counted has the number in that column. If only one column could hold the places, it stands for the pick. A pick is saved as long as its heading is among the choices.
-- Only tested: finding those choices, that a list with only one isn't refused for want of a pick, reading a cell as a number, and the buttons that pick one. Work that an earlier version saved isn't covered until it's edited.
+- Proved: when she uses her lists, the rows that are charted are just those that are read from them on that day, but for the findings that she has recorded. A plan row promises the number in the picked column, or nothing if that's no number. A survey row that's read as counted has the number in that column. If only one column could hold the places, it's used without a pick. A pick is saved as long as its heading is among the choices.
+- Only tested: that a list with only one such column isn't refused for want of a pick. Work that an earlier version saved isn't covered until it's edited.
 
-**No line is lost in silence.**
-- Proved: but for the headings and blank lines, each line becomes exactly one row or has a note, and no row is made up. A line is left out only if it's above the headings, is a total, has a word like "cots" and no readable number where its places would be, or repeats an earlier line of the survey.
-- Proved of totals: a line with an address, whose name is more than a word for a total, is left out as a total only if its own campus's rooms above it have at least as many places. Those are the earlier rows at that address whose name it has, followed by a word for a total. Any other total has a name that's just such a word, or has such a word and lacks a name or an address. A row has its line's room, and its name and address if the line has a name.
-- Only tested: splitting the text into lines and cells, finding the headings, the words for a total and matching a cell against them, that a real total is left out, a row's note, the name and address of a line that has no name, that a good list isn't refused, that a row that's set aside has a note, what the notes say, and that the page shows them.
+**No line is lost in silence.** This is proved only of the lines that the text is split into. Two stray quotation marks, such as ditto marks, can join lines into one with no note. That's bug 2 in REVIEWS.md.
+- Proved: but for the headings and blank lines, each line becomes exactly one row or has a note, and no row is made up. A row has its line's room, and its name and address if the line has a name. A line is left out only if it's above the headings, is a total, has a word like "cots" and no readable number where its places would be, or repeats an earlier line of the survey.
+- Proved of totals: a line with an address, whose name is more than a word for a total, is left out as a total only if its own campus's rooms above it have at least as many places. "Elm High, Total" is judged by the earlier rows named Elm High at that address. Any other line is a total only if it has a word for one, and that's its whole name or it lacks a name or an address.
+- Only tested: that a real total is left out, the name and address of a line that has no name, that a good list isn't refused, that a row that's set aside has a note, and what the notes say.
 
 **A bar looks as long as its figure says.** This is only tested. Blocks that are too thin to tell apart merge, and a script checks in screenshots that the bars show their color from end to end, for counties of up to 900 buildings. Page tests check that no figure or label touches another or is cut off, in windows from 320 to 1,400 wide.
 
