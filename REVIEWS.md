@@ -90,3 +90,89 @@ README.md allows each of these, or gives it as a limit. I saw each, and each cou
 - **One room can count twice in a clear match.** "Multipurpose room" and "Multi-purpose room" at one school, 150 each, give 300.
 - **Three lines of "Classroom", 30 each, count as 30,** with notes. So do rooms 101 to 103 under "Room No.", in a match that needs a look.
 - **In Hundreds, 1,250 against 1,249 is "a gap of about 100",** with a largest drop "of about 100" above the annotation "1 short". The ticket's rules require the step, but the sentence could give the real size.
+
+## 2027-01-08, a second review, at 8ff9ccb
+
+The code is as it was above, so I looked elsewhere, and the bugs' numbers go on from there. With tests that aren't committed, I tried the suggestions and their marks, adding survey lines to decided sites, reopening and undoing, the tables behind the steps, and some 50 more pairs of lists, mostly for names, addresses, campus totals and second sheets. The desk, the tables and the printout were in Chromium, and about half of the lists in the simulated browser.
+
+These did no harm: a held Enter, double clicks on × and "Discard changes", names with accents or markup, time zones on both sides of the date line, 300 rooms in one school, 400 churches with one name, and renaming a county of 1,200 rows.
+
+As above, `→` is a tab, each suggestion is accepted, and steps that aren't named are 0.
+
+### Bugs, worst first
+
+**8. A double click on "Undo match" undoes a second site.** On a first visit, she selects Promised, and double-clicks "Undo match" beside Magnolia Ridge High School.
+
+- Right: 7 of the 8 decisions are left, as after a double click under "Decided". SPEC.md says that undoing one match leaves her other decisions alone.
+- Seen: 6 are left. National Guard Armory is undone too, and Closures goes from −850 to −350. It's the same under Surveyed. With the whole example decided, a double click on Port Ellis High School under Smaller rooms also undoes Whitcomb Elementary. Short tables escaped.
+
+**9. A building that nobody visited is charted as smaller, in a clear match.** The plan and the survey are:
+
+    Name,Address,Capacity
+    Elm High,12 Elm St,600
+    Elm High Annex,12 Elm St,120
+
+    Name,Address,Capacity,Status
+    Elm High Annex,12 Elm St,100,Open
+
+- Right: Unconfirmed −600, Smaller rooms −20, or at least a match that needs a look. The plan lists two buildings, and only the annex was visited. The page gives just that if the plan has the rooms "Main building" and "Annex".
+- Seen: "Clear match", so it would be accepted with the rest. Smaller rooms −620, and "Elm High is 620 short". If the annex is "Demolished", the match needs a look, but offers Closures −720, and "Elm High was to hold 720".
+
+**10. A room stays unconfirmed after the surveyors go back and count it.** The plan and the survey are:
+
+    Name,Room,Address,Capacity
+    Elm High,Gym,12 Elm St,400
+    Elm High,Cafeteria,12 Elm St,200
+
+    Name,Room,Address,Capacity,Status
+    Elm High,Gym,12 Elm St,400,Open
+
+She accepts the suggestion, and sets no mark herself. Later she adds `Elm High,Cafeteria,12 Elm St,150,Open` to the survey, clicks "Reopen it and combine", and ties the site.
+
+- Right: Smaller rooms −50, as when the two lists are pasted afresh.
+- Seen: "Clear match" with no warning, though the plan's Cafeteria is still marked as not visited. Unconfirmed −200, Larger rooms +150, and "Elm High, Cafeteria has 200 left to check". The desk sends the surveyors there again, to "bring the total to 750". It's the same if she undoes the site and ties the new row in, or adds a line and records a finding on it, as README.md advises.
+- If the new line is `Elm High,Gym,12 Elm St,380,Open`, and she undoes the site and ties it in, both gyms count: surveyed 780, where combining gives 380. That card does say that the room "should count only once".
+
+**11. A campus's total counts on top of its rooms, in a clear match.** The plan is Elm High, 12 Elm St, 600. The survey is:
+
+    Name,Room,Address,Capacity
+    Elm High,Gym,12 Elm St,300
+    Elm High,Cafeteria,12 Elm St,120
+    Elm High,Total places,12 Elm St,420
+
+- Right: Smaller rooms −180, surveyed 420, as with "Total". README.md says that such a line is left out, or is offered with the rooms marked as repeats.
+- Seen: "Clear match", Larger rooms +240, surveyed 840, with no note. Each room counts twice. "Shelter total", "Total usable", "Total (2 rooms)", "Combined" and "Both rooms" do the same, and so does "Elm High total" beside a blank name.
+
+**12. A second sheet with other columns isn't refused.** The plan is Elm High, 12 Elm St, 600 and Oak Middle, 5 Oak Ave, 400. The survey is:
+
+    Name→Address→Cots→Status
+    Elm High→12 Elm St→600→Open
+    Name→Address→Usable cots→Notes→Status
+    Oak Middle→5 Oak Ave→400→→Demolished
+
+- Right: a refusal, as README.md says, and as happens if line 3 has "Cots".
+- Seen: the demolished school is a clear match, "As promised", and the surveyed total is 1,000. Line 3 is a site called "Name", and has the only note: "“Notes” isn’t a clear finding".
+- In a plan, `Name→Address→Sq ft→Max capacity` under `Name→Address→Capacity` promises a school's 16,000 square feet as places. `Town→Name→Zip→Capacity` promises its ZIP code.
+
+**13. The column that names the schools is passed over, so two schools become one.** The plan is Elm High, 12 Main St, 600 and Oak Middle, 90 Main St, 300. The survey is:
+
+    School,Building,Address,Cots,Status
+    Elm High,Gym,12 Main St,400,Open
+    Elm High,Cafeteria,12 Main St,200,Open
+    Oak Middle,Gym,90 Main St,300,Open
+
+- Right: two sites, both as promised, and surveyed 900. "Site, Building" is read as a campus and its rooms.
+- Seen: the rows are named "Gym", "Cafeteria" and "Gym". All five make one match, which needs a look: Double counts −600, Smaller rooms −100, surveyed 200. "Campus, Building" and "Site, Building name" lose the school's name too. Beside "Facility", the sites take their names from "Former name" or "Assessor name". The dialog does list the columns that it used.
+
+### For the owner to decide
+
+I saw each of these. README.md allows it or doesn't speak of it, and it could hurt.
+
+- **A clear match can close the wrong building.** A demolished "First Baptist Church, 100 Main St" in Port Ellis closes the plan's one in Dunmore, since a Town column isn't read or shown. So it is with "100 Main St N" and "100 Main St S", "100 W 110th St" and "100 W 170th St", and "Grace Church" and a closed "Grace Church School" at one address.
+- **Her own count can be set aside.** In the example, she records 300 on S9, Dunmore's gym, before deciding it. S9 then turns to "Surveyed twice", and the other team's 275 counts. A record on the second of two "No access" lines for one hall also counts for nothing, and the hall stays unconfirmed. The form doesn't warn.
+- **An older closure beats a later visit.** One line has Oak Hall closed on 2026-03-01, and the next has it open with 90 on 2026-05-01. The match needs a look, but offers Closures −90, and the desk shows neither date.
+- **"Discard changes" doesn't bring back a reopened site.** After "Reopen it and combine", it leaves the site undecided, without the marks that she had set.
+- **A count of the whole building covers only one of the plan's rooms.** Gym 400 and Cafeteria 200 against "Whole building", 600, is offered as Unconfirmed −200 and Larger rooms +200, in a match that needs a look.
+- **A gain hides an unvisited room's places.** Against the same plan, a gym of 620 and a cafeteria that's "Not visited" are a clear match, with Unconfirmed 0.
+- **Merged cells and stand-ins for a blank are taken at their word.** If "Demolished" or "Not visited" is on a campus's first line alone, the numbers on its other lines count. A Survey date of 1/1/1900 is a visit, so its "Closed" is a closure. Beside the note "No access", a number counts if the status is "-", though not if it's blank.
+- **A printed table can lack rows without saying so.** After a search, "Smaller rooms: −830 from 8 sites" is printed over one row, and the search box isn't printed.
