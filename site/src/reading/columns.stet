@@ -1,4 +1,5 @@
 // Works out what each column of a pasted list holds, from its heading.
+import ./findings { is_plain_status }
 import ./visits {
   asks_the_opposite, asks_who_was_present, is_about_later_visit, is_sign_off, no_visit_phrases,
   presence_question_in, question_in, visit_words,
@@ -145,7 +146,17 @@ fn is_notes(heading: Str) -> Bool { has_any(heading, heading_words(:note)) }
 
 fn has_any(heading: Str, words: Str) -> Bool { mentions(heading, words.words().list()) }
 
-fn is_detail(heading: Str) -> Bool { heading.has('#') or mentions(heading, other_words) }
+fn is_detail(heading: Str) -> Bool {
+  subject = if lists_statuses(heading) { without_hint(heading) } else { heading }
+  subject.has('#') or mentions(subject, other_words)
+}
+
+// The "no" in "Status (open/closed/no access)" is part of an answer, and isn't short for a number.
+fn lists_statuses(heading: Str) -> Bool {
+  (subject, some(hint)) = heading.cut('(') else return false
+  has_any(subject, heading_words(:status))
+    and hint.replace(",", "/").split('/').list().any(answer => is_plain_status(answer))
+}
 
 fn find_heading(headings: [Text], column: Column, taken: [Size]) -> Size? {
   if column == :visit { return find_visit(headings, taken) }

@@ -62,6 +62,14 @@ test "a closed road isn't a closed building" {
   expect read_list(:survey, text, today).rows[0].finding == :unvisited
 }
 
+test "a heading that lists its statuses is read as it is without them" {
+  hint = each(" (open/closed/no access)", " (Open, Closed, On hold)", " (OK/no access)")
+  (heading, other) = each(("Status", "Town"), ("Status", "Visit status"), ("Result", "Condition"))
+  text = "Name\tCots\t{other}\t{heading}HINT\nGrange\t90\tDone\tClosed\nArmory\t70\t\tOpen"
+  expect read_list(:survey, text.replace("HINT", hint), today).rows
+    == read_list(:survey, text.replace("HINT", ""), today).rows
+}
+
 test "a building isn't named after whoever surveyed it" {
   expect read_list(:survey, "Facility,Inspector name,Cots\nGrange,Jo,90", today).rows[0].name
     == "Grange"

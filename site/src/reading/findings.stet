@@ -26,6 +26,8 @@ const closed_statuses: List<Str> = [
   "destroyed", "torn down", "decommissioned",
 ]
 
+const plain_statuses: List<Str> = closed_statuses + ["open", "no access", "not visited"]
+
 const open_statuses: List<Str> = [
   "", "ok", "open", "visited", "revisited", "surveyed", "inspected", "verified", "confirmed",
   "complete", "completed", "done", "usable", "ready", "active", "available", "new", "reduced",
@@ -202,6 +204,9 @@ pub fn Verdict.given_note(self, status_cell: Str, note: Str) -> Verdict {
     self
   }
 }
+
+// Such a cell looks like a status in any column, where "OK" or "Yes" could be about anything.
+pub fn is_plain_status(cell: Str) -> Bool { is_one_of(cell, plain_statuses) }
 
 // Any other status "isn’t a clear finding".
 pub fn is_known_status(status: Str) -> Bool {
