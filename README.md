@@ -55,6 +55,21 @@ The brief left these open:
 
 A column could hold the places if its heading says cots, places, capacity, spaces, beds, occupancy, cap or people. When a list has several, their headings are shown under it with none chosen, and the lists are refused until the planner picks one. The notes under the chart name it. Her pick is saved, and lasts through edits for as long as that heading is there, wherever it moves. Columns that share a heading are numbered.
 
+## Which column holds the status
+
+The heading usually says, as "Status" and "Status (open/closed/no access)" do. But if a survey column that would go unread has a cell that says just "Open", "No access", "Not visited" or a known word for a closure, the lists are refused until the planner picks the column that holds the status. She's offered each such column, the one that would have been used, and "None of these", with nothing chosen. A column with no heading is offered by its number. She isn't asked about a heading that's known to be about something else, such as "Road status" or "Team name".
+
+Her pick is saved, and the notes under the chart name it. It lasts through edits for as long as that heading is there, wherever it moves. "None of these" lasts while the headings that she turned down are all there, and no other would be offered. A second sheet has to have the picked column in the same place.
+
+**In these cases she isn't asked, so a closed or unvisited building can still count in full:**
+
+- No cell of the unread column says just one of those words. "Flooded", "Closed for repairs" and "Closed?" don't.
+- The column is read as something else. "Demolished" beside a number changes nothing in the notes, or under a lone column about the visit, such as "Visit outcome".
+- Its heading has a word for another subject, as "Status after road repairs" does.
+- Another such column is added while her pick of a column lasts. It's offered in the dialog, but the lists don't wait.
+
+Only one column holds the status, so a closure that's only in one that she didn't pick isn't read.
+
 ## Whether a row was visited
 
 Where the survey has a column that says whether or when someone went, a row is visited only if that cell is a plain yes or just a date that has come. Anything else, a blank included, is not visited, whatever the status and the number say. When that sets aside a closure or a number, a note under the chart gives the line and what the cell said.

@@ -27,10 +27,11 @@ pub fn decided_sites(tab: BrowserTab) -> List<Text> {
   tab.texts(css(".sites b"))
 }
 
-pub fn paste_lists(tab: BrowserTab, plan: Str, survey: Str) {
+pub fn paste_lists(tab: BrowserTab, plan: Str, survey: Str, pick: Str? = none) {
   tab.click("Paste your lists")
   tab.paste("The county plan", plan)
   tab.paste("The site survey", survey)
+  if pick is some(heading) { tab.click(heading) }
   tab.click("Use these lists")
 }
 

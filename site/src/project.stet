@@ -2,7 +2,10 @@
 import json { Json }
 import time { Date }
 import ./reading/meanings { Meanings }
-import ./reading/paste { Unreadable, places_choices, read_list, survey_cells, survey_rows }
+import ./reading/paste {
+  Picks, StatusPick, Unreadable, places_choices, read_list, status_question, survey_cells,
+  survey_rows,
+}
 import ./reading/statuses { lasting_meanings }
 import ./rules/carry_over { carry_over }
 import ./rules/follow_records { Followed, follow_records }
@@ -14,17 +17,21 @@ import ./rules/unchanged {
   is_followed, keeps_records, keeps_sites, records_are_kept, sites_are_kept,
 }
 
-// A pick is the heading of the column that the planner chose for a list's places.
+// A pick is the heading of the column that the planner chose for a list's places, or for the
+// survey's status.
 pub data Lists {
   county: Text,
   plan: Text,
   survey: Text,
   plan_pick: Text? = none,
   survey_pick: Text? = none,
+  status_pick: StatusPick? = none,
   meanings: Meanings = Map(),
 }
 
 pub Lists is Json
+
+pub fn Lists.survey_picks(self) -> Picks { Picks { places: @survey_pick, status: @status_pick } }
 
 pub fn Lists.rows(self, today: Date) -> List<Row> fails Unreadable {
   claim if succeeds {
@@ -35,18 +42,18 @@ pub fn Lists.rows(self, today: Date) -> List<Row> fails Unreadable {
     every row in result { row.record is none }
   }
 
-  read_list(:plan, @plan, today, pick: @plan_pick).rows
-    + read_list(:survey, @survey, today, pick: @survey_pick, meanings: @meanings).rows
+  read_list(:plan, @plan, today, picks: Picks { places: @plan_pick }).rows
+    + read_list(:survey, @survey, today, picks: @survey_picks(), meanings: @meanings).rows
 }
 
-// Each list is read as what it is, and with its own pick. Only the survey has meanings.
+// Each list is read as what it is, and with its own picks. Only the survey has meanings.
 spec fn are_read_from(rows: [Row], lists: Lists, today: Date) -> Bool {
-  read_list(:plan, lists.plan, today, pick: lists.plan_pick) returns plan
+  read_list(:plan, lists.plan, today, picks: Picks { places: lists.plan_pick }) returns plan
     and read_list(
       :survey,
       lists.survey,
       today,
-      pick: lists.survey_pick,
+      picks: lists.survey_picks(),
       meanings: lists.meanings,
     ) returns survey
     and rows == plan.rows + survey.rows
@@ -64,13 +71,15 @@ pub fn Lists.without_stale_choices(self) -> Lists {
       none
     }
 
-  claim result.meanings == lasting_meanings(@meanings, @survey, @survey_pick)
+  claim result.status_pick == status_question(@survey, @survey_picks()).pick
+  claim result.meanings == lasting_meanings(@meanings, @survey, @survey_picks())
 
   Lists {
     ..self,
     plan_pick: places_choices(@plan).first_where(choice => choice == @plan_pick),
     survey_pick: places_choices(@survey).first_where(choice => choice == @survey_pick),
-    meanings: lasting_meanings(@meanings, @survey, @survey_pick),
+    status_pick: status_question(@survey, @survey_picks()).pick,
+    meanings: lasting_meanings(@meanings, @survey, @survey_picks()),
   }
 }
 
@@ -82,8 +91,8 @@ pub fn Lists.applied_to(self, latest: Lists, base: Lists) -> Lists {
     (merged.plan, merged.plan_pick) = (@plan, @plan_pick)
   }
 
-  if (@survey, @survey_pick) != (base.survey, base.survey_pick) {
-    (merged.survey, merged.survey_pick) = (@survey, @survey_pick)
+  if (@survey, @survey_picks()) != (base.survey, base.survey_picks()) {
+    (merged.survey, merged.survey_pick, merged.status_pick) = (@survey, @survey_pick, @status_pick)
   }
 
   merged.meanings.retain((status, _) => @meanings.has(status) or not base.meanings.has(status))
@@ -119,8 +128,8 @@ pub fn Project.use_lists(edit self, typed: Lists, today: Date) -> ignorable List
   // Whatever records and meanings there are, it keeps the records and the decisions whose rows are
   // unchanged.
   claim if succeeds
-      and survey_cells((old @lists).survey, saved_pick(old @lists, typed)) returns was
-      and survey_cells(typed.survey, typed.survey_pick) returns now
+      and survey_cells((old @lists).survey, saved_picks(old @lists, typed)) returns was
+      and survey_cells(typed.survey, typed.survey_picks()) returns now
       and (old self).readings_with(typed, today) returns meant {
     keeps_records((old @ledger).entries, @ledger.entries.map(entry => entry.row), result, was, now)
       and keeps_sites((old @ledger).entries, @ledger.entries, result, was, now, meant)
@@ -153,8 +162,8 @@ pub fn Project.use_lists(edit self, typed: Lists, today: Date) -> ignorable List
   earlier = reread(followed.earlier, readings, followed.rows)
   ledger = carry_over(earlier, followed.rows)
 
-  spec old_cells = survey_cells(@lists.survey, saved_pick(@lists, typed))
-  spec new_cells = survey_cells(typed.survey, typed.survey_pick)
+  spec old_cells = survey_cells(@lists.survey, saved_picks(@lists, typed))
+  spec new_cells = survey_cells(typed.survey, typed.survey_picks())
   proof records_are_kept(@ledger.entries, fresh, followed, dropped, old_cells, new_cells)
   proof sites_are_kept(
     @ledger.entries, fresh, followed, earlier.entries, ledger.entries, dropped, old_cells,
@@ -168,8 +177,11 @@ spec fn carried_over(followed: Followed, readings: Readings) -> Ledger {
   carry_over(reread(followed.earlier, readings, followed.rows), followed.rows)
 }
 
-spec fn saved_pick(saved: Lists, typed: Lists) -> Text? {
-  if saved.survey_pick is some(pick) { pick } else { typed.survey_pick }
+spec fn saved_picks(saved: Lists, typed: Lists) -> Picks {
+  Picks {
+    places: if saved.survey_pick is some(pick) { pick } else { typed.survey_pick },
+    status: if saved.status_pick is some(pick) { pick } else { typed.status_pick },
+  }
 }
 
 // `rows` are those of the typed lists.
@@ -178,9 +190,9 @@ fn Project.with_records_on(self, rows: [Row], typed: Lists) -> Followed {
   claim is_followed(
     result,
     @ledger.entries,
-    survey_cells(@lists.survey, saved_pick(@lists, typed)),
+    survey_cells(@lists.survey, saved_picks(@lists, typed)),
     rows,
-    survey_cells(typed.survey, typed.survey_pick),
+    survey_cells(typed.survey, typed.survey_picks()),
   )
   claim result.rows.size == rows.size
     and every i, row in rows { result.rows[i].without_record() == row.without_record() }
@@ -189,31 +201,34 @@ fn Project.with_records_on(self, rows: [Row], typed: Lists) -> Followed {
     return Followed { rows, earlier: @ledger, survivors: [] }
   }
 
-  was = survey_cells(@lists.survey, @pick_for_saved_survey(typed))
-  now = survey_cells(typed.survey, typed.survey_pick)
+  was = survey_cells(@lists.survey, @picks_for_saved_survey(typed))
+  now = survey_cells(typed.survey, typed.survey_picks())
   follow_records(@ledger, was, rows, now, typed.survey == @lists.survey)
 }
 
 // The saved survey, with its own meanings and with the typed ones. It's only read if they differ.
 fn Project.readings_with(self, typed: Lists, today: Date) -> Readings {
-  spec pick = saved_pick(@lists, typed)
+  spec picks = saved_picks(@lists, typed)
   claim result.are_as_read()
   claim if typed.meanings == @lists.meanings {
     result.before.is_empty() and result.after.is_empty()
   } else {
-    result.before == by_id(survey_rows(@lists.survey, today, pick, @lists.meanings))
-      and result.after == by_id(survey_rows(@lists.survey, today, pick, typed.meanings))
+    result.before == by_id(survey_rows(@lists.survey, today, picks, @lists.meanings))
+      and result.after == by_id(survey_rows(@lists.survey, today, picks, typed.meanings))
   }
 
   if typed.meanings == @lists.meanings { return Readings { before: Map(), after: Map() } }
-  saved = @pick_for_saved_survey(typed)
+  saved = @picks_for_saved_survey(typed)
   Readings {
     before: by_id(survey_rows(@lists.survey, today, saved, @lists.meanings)),
     after: by_id(survey_rows(@lists.survey, today, saved, typed.meanings)),
   }
 }
 
-// An earlier version may have saved it without the pick that it needs.
-fn Project.pick_for_saved_survey(self, typed: Lists) -> Text? {
-  if @lists.survey_pick is none { typed.survey_pick } else { @lists.survey_pick }
+// An earlier version may have saved it without a pick that it needs.
+fn Project.picks_for_saved_survey(self, typed: Lists) -> Picks {
+  var picks = @lists.survey_picks()
+  if picks.places is none { picks.places = typed.survey_pick }
+  if picks.status is none { picks.status = typed.status_pick }
+  picks
 }

@@ -203,7 +203,7 @@ test "a decision follows its line's meaning, though a new line reads as that one
 
 test "the record of a total that's left out doesn't pass to a line with the same cells" {
   var project = decided(
-    "Name,Room,Cots,Status,Zone\nElm,Gym,40,Approved,\nElm,Total,40,OK,\nElm,Total,40,OK,Not visited"
+    "Name,Room,Cots,Status,Zone\nElm,Gym,40,Approved,\nElm,Total,40,OK,\nElm,Total,40,OK,Not visited - road out"
   )
   project.record("S3", 30)
   expect project.use_lists(project.lists.meaning("Approved", :open), today).map(row => row.id)

@@ -1,7 +1,10 @@
 import uploads
 import ../county
 import ../reading/meanings { Meanings }
-import ../reading/paste { Reading, Remark, Source, places_choices, read_list }
+import ../reading/paste {
+  Picks, Reading, Remark, Source, StatusPick, StatusQuestion, places_choices, read_list,
+  status_question,
+}
 import ../reading/statuses { lasting_meanings, statuses_in }
 import ../rules/rows { Row }
 import ../wording { count_of }
@@ -10,9 +13,9 @@ import ./status_list { StatusList }
 
 type Attempt = readable(Reading) | unreadable(Text)
 
-fn attempt(source: Source, text: Str, pick: Text?, meanings: Meanings) -> Attempt {
-  lasting = lasting_meanings(meanings, text, pick)
-  :readable(read_list(source, text, county.today, pick: pick, meanings: lasting) catch problem {
+fn attempt(source: Source, text: Str, picks: Picks, meanings: Meanings) -> Attempt {
+  lasting = lasting_meanings(meanings, text, picks)
+  :readable(read_list(source, text, county.today, picks: picks, meanings: lasting) catch problem {
     return :unreadable(problem.why)
   })
 }
@@ -23,17 +26,19 @@ table example_text(source: Source) -> Str {
 }
 
 // A box to paste one list into, which says at once how that was read. Only the survey's
-// has a use for `meanings`, or for `recorded`, the rows that would have a record.
+// has a use for `status_pick`, `meanings` or `recorded`, the rows that would have a record.
 pub view ListField(
   source: Source,
   edit text: Text,
   edit pick: Text?,
+  edit status_pick: StatusPick?,
   edit meanings: Meanings,
   recorded: List<Row> = [],
 ) {
   var is_file_unreadable = false
   live choices = places_choices(@text)
-  live outcome = attempt(source, @text, @pick, if source == :survey { @meanings } else { Map() })
+  live picks = Picks { places: @pick, status: if source == :survey { @status_pick } else { none } }
+  live outcome = attempt(source, @text, @picks, if source == :survey { @meanings } else { Map() })
 
   action open_file(file: File) {
     queue if running
@@ -84,6 +89,9 @@ pub view ListField(
         }
       </fieldset>
     }
+    if source == :survey {
+      <StatusChoices question={status_question(@text, @picks)} on.pick={@status_pick = value}/>
+    }
     match @outcome {
       :readable(reading) => <Receipt
         reading={reading}
@@ -95,11 +103,30 @@ pub view ListField(
     }
     if source == :survey and @outcome is :readable(reading) {
       <StatusList
-        statuses={statuses_in(@text, @pick, rows: reading.rows)}
+        statuses={statuses_in(@text, @picks, rows: reading.rows)}
         meanings={edit @meanings}
       />
     }
   </div>
+}
+
+view StatusChoices(question: StatusQuestion, on.pick: StatusPick) {
+  if not question.choices.is_empty() {
+    <fieldset class="choices">
+      <legend>"Which column holds the survey’s status?"</legend>
+      for i, answer in question.answers() key i {
+        <label>
+          <input
+            type="radio"
+            name="status-column"
+            checked={question.pick == answer}
+            on.change={on.pick(answer)}
+          />
+          if answer is :column(label) { {label} } else { "None of these" }
+        </label>
+      }
+    </fieldset>
+  }
 }
 
 view Receipt(reading: Reading, remarks: [Remark]) {

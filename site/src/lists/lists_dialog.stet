@@ -89,12 +89,14 @@ view Form() {
         source={:plan}
         text={edit @typed.plan}
         pick={edit @typed.plan_pick}
+        status_pick={edit @typed.status_pick}
         meanings={edit @typed.meanings}
       />
       <ListField
         source={:survey}
         text={edit @typed.survey}
         pick={edit @typed.survey_pick}
+        status_pick={edit @typed.status_pick}
         meanings={edit @typed.meanings}
         recorded={@recorded}
       />

@@ -3,7 +3,9 @@
 // booked day may have come since they were read.
 import time { Date }
 import ../project { Lists }
-import ../reading/paste { Reading, Remark, Source, places_choices, read_list }
+import ../reading/paste {
+  Picks, Reading, Remark, Source, places_choices, read_list, status_question,
+}
 import ../reading/statuses { statuses_in }
 import ../rules/ledger { Ledger }
 import ../rules/records { surveyed_without_records }
@@ -11,15 +13,15 @@ import ../rules/rounding { Rounding }
 import ../rules/rows { Finding, Row }
 import ../wording { count_of, finding_text }
 
+const refused = Remark {
+  line: 1,
+  text: "It’s charted as it was saved, but this list would now be refused. Edit the lists to see why.",
+}
+
 pub fn notes_on(source: Source, lists: Lists, charted_rows: [Row], today: Date) -> List<Remark> {
   charted = Map.of(charted_rows, row => (row.id, row.without_record().finding))
   readings = possible_readings(source, lists, today)
-  best = readings.min_by(reading => outdated(reading, charted).size) else return [
-    Remark {
-      line: 1,
-      text: "It’s charted as it was saved, but this list would now be refused. Edit the lists to see why.",
-    },
-  ]
+  best = readings.min_by(reading => outdated(reading, charted).size) else return [refused]
   rows = outdated(best, charted)
 
   // If several columns fit the chart equally well, none of them is named.
@@ -28,10 +30,14 @@ pub fn notes_on(source: Source, lists: Lists, charted_rows: [Row], today: Date) 
   still_true = best.remarks.filter(
     remark => not lines.has(remark.line) and rivals.all(rival => rival.remarks.has(remark))
   )
-  warnings = rows.map(row => Remark {
+  var warnings = rows.map(row => Remark {
     line: line_of(row),
     text: "It’s charted as it was saved, but would now be read as “{finding_text(row)}”. Edit the lists to read it again.",
   })
+
+  if source == :survey and status_question(lists.survey, lists.survey_picks()).is_unanswered() {
+    warnings.push(refused)
+  }
 
   not_overruled((still_true + warnings).sorted_by(remark => remark.line), source, charted_rows)
 }
@@ -42,24 +48,34 @@ pub fn not_overruled(remarks: [Remark], source: Source, charted_rows: [Row]) -> 
   remarks.filter(remark => remark.is_about_name or not recorded.has("{source.letter}{remark.line}"))
 }
 
-// There's just one, unless the list was saved without the pick that it needs.
 fn possible_readings(source: Source, lists: Lists, today: Date) -> List<Reading> {
-  (text, pick) = if source == :plan {
-    (lists.plan, lists.plan_pick)
+  (text, saved) = if source == :plan {
+    (lists.plan, Picks { places: lists.plan_pick })
   } else {
-    (lists.survey, lists.survey_pick)
+    (lists.survey, lists.survey_picks())
   }
 
   var readings = List<Reading>()
-  for choice in places_choices(text) {
-    if pick is none or pick == choice {
-      readings.push(read_list(source, text, today, pick: choice, meanings: lists.meanings) catch _ {
-        continue
-      })
-    }
+  for picks in possible_picks(source, text, saved) {
+    readings.push(read_list(source, text, today, picks: picks, meanings: lists.meanings) catch _ {
+      continue
+    })
   }
 
   readings
+}
+
+// There's just one, unless the list was saved without a pick that it needs.
+fn possible_picks(source: Source, text: Str, saved: Picks) -> List<Picks> {
+  places_choices(text)
+    .filter(choice => saved.places is none or saved.places == choice)
+    .flat_map(choice => {
+      picks = Picks { ..saved, places: choice }
+      if source == :plan { return [picks] }
+      question = status_question(text, picks)
+      if not question.is_unanswered() { return [picks] }
+      question.answers().map(answer => Picks { ..picks, status: answer })
+    })
 }
 
 fn outdated(reading: Reading, charted: Map<Text, Finding>) -> List<Row> {
@@ -79,7 +95,7 @@ pub fn rounding_line(rounding: Rounding) -> Text? {
 // Returns none if no meaning is in use.
 pub fn meanings_line(lists: Lists) -> Text? {
   if lists.meanings.is_empty() { return none }
-  given = statuses_in(lists.survey, lists.survey_pick).filter_map(
+  given = statuses_in(lists.survey, lists.survey_picks()).filter_map(
     status => lists.meanings.get(status.id).map(meaning => "“{status.text}” as {meaning.word}")
   )
   "The planner reads the survey’s {given.join(", ")}."

@@ -9,12 +9,13 @@ const closed = "90 −90 0 0 0 0 0 0 0"
 const smaller = "90 0 0 −50 0 0 0 0 40"
 
 // Ties the 90 places that the plan promises at Oak Grange to a survey row with these other columns.
-fn tie_oak_grange(headings: Str, cells: Str) -> BrowserTab {
+fn tie_oak_grange(headings: Str, cells: Str, pick: Str? = none) -> BrowserTab {
   tab = open_tab("/")
   paste_lists(
     tab,
     "Name,Address,Capacity\nOak Grange,4 Oak Rd,90",
     "Name,Address,{headings}\nOak Grange,4 Oak Rd,{cells}",
+    pick: pick,
   )
   tab.click(css(".match .primary"))
   tab
@@ -93,7 +94,8 @@ test "a building is unconfirmed when its line says outright that nobody went" {
     ("Notes", ",Closed,Has not been visited"),
     ("Notes", "90,Active,Not visited - copied from the plan"),
   )
-  expect figures(tie_oak_grange("Capacity,Status,{heading}", cells)) == unconfirmed
+  pick: Str? = if heading == "Result" { "Status" } else { none }
+  expect figures(tie_oak_grange("Capacity,Status,{heading}", cells, pick: pick)) == unconfirmed
 }
 
 test "a number that a who column sets aside has a note" {

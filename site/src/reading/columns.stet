@@ -96,8 +96,7 @@ pub spec fn holds_the_places(headings: [Text], pick: Text?, at: Int) -> Bool {
   any label, position in choices { position == at and (label == pick or choices.size == 1) }
 }
 
-// The position of each column that could hold the places, by its heading. Those that share a
-// heading are numbered, so that any of them can be picked.
+// The position of each column that could hold the places, by its label.
 pub fn places_columns(headings: [Text]) -> Map<Text, Size> {
   claim every label, at in result {
     at < headings.size and could_be_places(headings[at]) and label.starts_with(headings[at])
@@ -105,13 +104,65 @@ pub fn places_columns(headings: [Text]) -> Map<Text, Size> {
 
   var found = Map<Text, Size>()
   for at, heading in headings {
-    if not could_be_places(heading) { continue }
-    number = headings[..at].count(other => other == heading) + 1
-    alike = headings.count(other => other == heading)
-    found[if alike == 1 { heading } else { "{heading} ({number} of {alike})" }] = at
+    if could_be_places(heading) { found[label_of(headings, at)] = at }
   }
 
   found
+}
+
+// Columns that share a heading are numbered, so that any of them can be picked.
+pub fn label_of(headings: [Text], at: Size) -> Text {
+  claim at >= headings.size or result.starts_with(headings[at])
+
+  heading = heading_at(headings, at)
+  alike = headings.count(other => other == heading)
+  if alike <= 1 or at >= headings.size { return heading }
+  "{heading} ({headings[..at].count(other => other == heading) + 1} of {alike})"
+}
+
+pub fn heading_at(headings: [Text], at: Size) -> Text {
+  if headings.get(at) is some(heading) and not heading.is_empty() {
+    heading
+  } else {
+    "Column {at + 1}"
+  }
+}
+
+pub fn Columns.reads(self, at: Size) -> Bool {
+  @positions.values().has(at) or @notes.has(at) or @opposites.has(at) or @sign_offs.has(at)
+}
+
+// These columns, but with the status where the planner says that it is, or else with none.
+pub fn Columns.with_status(self, at: Size?, headings: [Text]) -> Columns {
+  claim result.positions.get(:status) == at
+  claim result.positions.get(:places) == @positions.get(:places)
+
+  if at == @positions.get(:status) { return self }
+  var columns = self
+  columns.positions.swap_remove(:status)
+  picked = at else return columns
+
+  // Now that another column has the status, one such as "Visit status" says whether anyone went.
+  for column in [Column.visit, :visitor] { columns.positions.swap_remove(column) }
+  columns.positions[:status] = picked
+  taken = columns.positions.values()
+  if find_visit(headings + ["Status"], taken) is some(visit) {
+    columns.positions[:visit] = visit
+    columns.sign_offs = []
+  } else if find_heading(headings, :visitor, taken) is some(visitor) {
+    columns.positions[:visitor] = visitor
+  }
+
+  columns
+}
+
+// "Road status" and "Team name" are, but "Team finding" may well be the building's status.
+pub fn is_about_something_else(heading: Str) -> Bool {
+  if has_other_subject(:status, heading) { return true }
+  not has_any(heading, heading_words(:status))
+    and [Column.address, :room, :name].any(
+      column => has_any(heading, heading_words(column)) and has_other_subject(column, heading)
+    )
 }
 
 // Whether a line under the `known` headings is headings too. It has one where a building's name

@@ -1,7 +1,7 @@
 // Draws lists whose columns could be taken for each other, in any order.
 import ../rules/rows { Row }
 import ./fixtures { today }
-import ./paste { Source, Unreadable, places_choices, read_list }
+import ./paste { Picks, Source, Unreadable, places_choices, read_list }
 
 // Some of these also have the words for a visit, a room or a name.
 const places_headings: List<Str> = [
@@ -42,7 +42,7 @@ test "a row has the picked column's number, and nothing from the other columns o
   (text, at) = (list_with(columns), Int(picked) % columns.size)
   choices = places_choices(text)
   expect choices.size == columns.size and choices[at].starts_with(columns[at].title())
-  reading = read_list(source, text, today, pick: choices[at])
+  reading = read_list(source, text, today, picks: Picks { places: choices[at] })
   expect reading.headings == [columns[at].title(), "Shelter"]
   expect reading.rows.map(row => (row.title(), row.promised() + row.counted()))
     == [("Grange", Int(columns[at].places))]
@@ -50,8 +50,10 @@ test "a row has the picked column's number, and nothing from the other columns o
 
 test "headings that come again are left out, and a pick that's gone is no pick" {
   text = "Name,Capacity,Cots\nGrange,90,10\n".repeat(2)
-  expect read_list(:plan, text, today, pick: "Cots").rows.map(row => row.promised()) == [10, 10]
-  expect read_list(:plan, text, today, pick: "Beds") fails Unreadable { .. }
+  expect read_list(:plan, text, today, picks: Picks { places: "Cots" }).rows
+      .map(row => row.promised())
+    == [10, 10]
+  expect read_list(:plan, text, today, picks: Picks { places: "Beds" }) fails Unreadable { .. }
 }
 
 test "a closed road isn't a closed building" {
@@ -104,7 +106,10 @@ test "a row has its own name, room, address and status, whatever columns look li
   var columns = List<(u16, Str, Str)>()
   for drawn in others {
     rivals = lookalikes + second_bests
-    columns.push((drawn.position, rivals[Int(drawn.heading) % rivals.size], "Closed"))
+    at = Int(drawn.heading) % rivals.size
+
+    // She'd be asked about a second best that said "Closed".
+    columns.push((drawn.position, rivals[at], if at < lookalikes.size { "Closed" } else { "Shut" }))
   }
 
   for i, (headings, cell) in wanted {

@@ -1,15 +1,19 @@
 // Turns a pasted list into rows. A line is never dropped or second-guessed without a remark.
 import csv
+import json { Json }
 import time { Date }
 import unicode
 import ../rules/rows { Cells, Finding, Row, have_distinct_ids }
-import ./columns { Column, Columns, holds_the_places, places_columns }
+import ./columns {
+  Column, Columns, heading_at, holds_the_places, is_about_something_else, label_of, places_columns,
+}
 import ./findings
 import ./meanings { Meanings, as_meant }
 import ./totals { mentions_total, says_total }
 import ./visits { is_marked, no_visit_phrases, shows_visit }
 import ./words { mentions, words_of }
 
+part status_column
 part survey_lines
 
 const max_title_lines = 10
@@ -65,15 +69,16 @@ pub fn places_choices(text: Str) -> List<Text> {
   places_columns(lines[at].cells).keys()
 }
 
-// If the list has several `places_choices`, it's refused unless `pick` is one of them.
+// If the list has several `places_choices`, it's refused unless one of them is picked. So is a
+// survey whose `status_question` is unanswered.
 pub fn read_list(
   source: Source,
   text: Str,
   today: Date,
-  pick: Text? = none,
+  picks: Picks = Picks {},
   meanings: Meanings = Map(),
 ) -> Reading fails Unreadable {
-  claim if succeeds { is_reading_of(result, source, text, pick, today, meanings) }
+  claim if succeeds { is_reading_of(result, source, text, picks, today, meanings) }
 
   // No line becomes two rows, and no id could be one of the other list's.
   claim if succeeds { have_distinct_ids(result.rows) }
@@ -89,8 +94,10 @@ pub fn read_list(
   }
 
   (heading, body) = (lines[at], lines[at + 1..])
-  columns = Columns.of(heading.cells, pick)
+  usual = Columns.of(heading.cells, picks.places)
     else fail Unreadable { why: "Pick one of these columns to use this list." }
+  question = question_on(source, heading.cells, body, usual, picks.status)
+  columns = question.applied_to(usual, heading.cells)
 
   if separator == ','
       and body.first_where(line => has_stray_comma(line, heading, columns)) is some(broken) {
@@ -100,11 +107,16 @@ pub fn read_list(
   }
 
   if body.first_where(
-    line => starts_again(line, columns, heading.cells) and Columns.of(line.cells, pick) != columns
+    line => starts_again(line, usual, heading.cells)
+      and (Columns.of(line.cells, picks.places) != usual or not question.fits(line.cells))
   ) is some(other) {
     fail Unreadable {
       why: "Line {other.number} has headings for other columns. Give the whole list the same ones.",
     }
+  }
+
+  if question.is_unanswered() {
+    fail Unreadable { why: "Say which column holds the status to use this list." }
   }
 
   var reading = Reading { headings: headings_used(source, heading, columns) }
@@ -114,11 +126,12 @@ pub fn read_list(
     reading.remark(line, "It’s above the headings, so it’s left out.")
   }
 
-  if places_columns(heading.cells).size > 1 and pick is some(used) {
+  if places_columns(heading.cells).size > 1 and picks.places is some(used) {
     reading.remark(heading, "Several columns could hold the places, and “{used}” is the one used.")
   }
 
-  reading.add_all(source, body, columns, pick, today, meanings)
+  if question.pick is some(pick) { reading.remark(heading, pick.remark()) }
+  reading.add_all(source, body, columns, picks.places, today, meanings)
   if reading.rows.is_empty() {
     fail Unreadable { why: "There are no rows under the headings." }
   }
@@ -126,21 +139,23 @@ pub fn read_list(
   reading
 }
 
-// The places come from the picked column, and every line but the headings is accounted for.
+// The places and the status come from the picked columns, no status is overlooked unless she was
+// asked, and every line but the headings is accounted for.
 spec fn is_reading_of(
   reading: Reading,
   source: Source,
   text: Str,
-  pick: Text?,
+  picks: Picks,
   today: Date,
   meanings: Meanings,
 ) -> Bool {
   split_lines(text, csv.guess_separator(text)) returns lines
     and find_headings(lines) is some(at)
     and at < lines.size
-    and Columns.of(lines[at].cells, pick) is some(columns)
+    and columns_as_picked(source, lines[at].cells, lines[at + 1..], picks) is some(columns)
     and columns.positions.get(:places) is some(places)
-    and holds_the_places(lines[at].cells, pick, places)
+    and holds_the_places(lines[at].cells, picks.places, places)
+    and (source == :plan or heeds_the_status(columns, lines[at].cells, lines[at + 1..], picks))
     and (every line in lines[..at] { has_remark(reading.remarks, line) })
     and comes_from(reading.rows, source, lines[at + 1..], columns, today, meanings)
     and accounts_for(reading, source, lines[at + 1..], columns, today, meanings)
@@ -295,7 +310,7 @@ fn headings_used(source: Source, heading: Line, columns: Columns) -> List<Text> 
   others = (columns.notes + columns.opposites + columns.sign_offs).filter(
     at => source == :survey and not used.values().has(at)
   )
-  (used.values() + others).sorted().map(at => heading.cells[at])
+  (used.values() + others).sorted().map(at => heading_at(heading.cells, at))
 }
 
 fn split_lines(text: Str, separator: csv.Separator) -> Lines fails Unreadable {
@@ -391,7 +406,9 @@ fn Reading.add(
   claim every seen, _ in @first_lines { (old @first_lines).has(seen) or seen.1 == line.cells }
 
   if is_total(line, columns) { return @remark(line, "It’s a total, so it’s left out.") }
-  if starts_again(line, columns, @headings) and Columns.of(line.cells, pick) == columns {
+  if starts_again(line, columns, @headings)
+      and Columns.of(line.cells, pick) is some(again)
+      and again.positions.get(:places) == columns.positions.get(:places) {
     return @remark(line, "It repeats the headings, so it’s left out.")
   }
 

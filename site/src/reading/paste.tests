@@ -34,7 +34,7 @@ test "the picked count is used, and not the planned one beside it" {
     :survey,
     "Site survey,capacity\nSite,Building,Planned capacity,Usable capacity\nElm High,Gym,300,220",
     today,
-    pick: "Usable capacity",
+    picks: Picks { places: "Usable capacity" },
   )
   expect reading.rows == [Row { id: "S3", name: "Elm High", room: "Gym", finding: :counted(220) }]
   expect reading.remarks.map(remark => remark.line) == [1, 2]
@@ -121,8 +121,12 @@ test "each pasted line is a row or has a remark, under its own number" (
   }
 
   text = lines.join("\n").replace("\n", ["\n", "\r\n", "\r"][Int(ending)])
-  reading =
-    read_list(source, text.replace(",", if is_tabbed { "\t" } else { "," }), today, pick: "Cots")
+  reading = read_list(
+    source,
+    text.replace(",", if is_tabbed { "\t" } else { "," }),
+    today,
+    picks: Picks { places: "Cots" },
+  )
   expect reading.rows.map(row => (row.id, row.promised() + row.counted())) == rows
   expect reading.remarks.map(remark => remark.line) == remarked
 }
@@ -142,7 +146,9 @@ test "a building isn't taken for the headings" {
 
 test "a second sheet isn't read by the first one's columns" {
   text = "Name,Plan capacity,Survey capacity\nGrange,90,40\nName,Survey capacity,Plan capacity\nArmory,30,80"
-  expect read_list(:survey, text, today, pick: "Survey capacity") fails Unreadable {
+  expect read_list(:survey, text, today, picks: Picks {
+    places: "Survey capacity",
+  }) fails Unreadable {
     why: "Line 3 has headings for other columns. Give the whole list the same ones.",
   }
 }
@@ -181,9 +187,11 @@ test "two sheets are read if their columns are in the same order, and otherwise 
   second = "{moved.map(at => headings[at]).join("\t")}\n{moved.map(at => cells[at]).join("\t")}"
   text = "Name\tCots\tBeds\tStatus\nGrange\t40\t90\tOK\n{second}"
   if moved == same {
-    expect read_list(:survey, text, today, pick: "Cots").rows.map(row => row.counted()) == [40, 30]
+    expect read_list(:survey, text, today, picks: Picks { places: "Cots" }).rows
+        .map(row => row.counted())
+      == [40, 30]
   } else {
-    expect read_list(:survey, text, today, pick: "Cots") fails Unreadable { .. }
+    expect read_list(:survey, text, today, picks: Picks { places: "Cots" }) fails Unreadable { .. }
   }
 }
 

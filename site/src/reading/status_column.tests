@@ -1,6 +1,7 @@
 // Draws surveys whose statuses may be in any column.
 import ./fixtures { today }
-import ./paste { Unreadable, read_list }
+import ../rules/rows { Finding }
+import ./paste { Picks, StatusPick, Unreadable, read_list, status_question }
 
 // The best of these that a survey has is read unasked.
 const status_headings: List<Str> = [
@@ -76,4 +77,75 @@ test "a survey is refused just when a plain status would go unread, and a plan n
   } else {
     expect read_list(:survey, text, today) fails Unreadable { .. }
   }
+}
+
+fn findings_of(text: Str, pick: StatusPick? = none) -> List<Finding> {
+  read_list(:survey, text, today, picks: Picks { status: pick }).rows.map(row => row.finding)
+}
+
+test "each such column is offered with the usual one, and is read as if it alone were Status" (
+  columns: [Drawn; 4],
+) {
+  (text, unread) = (survey_with(columns), passed_over(columns))
+  offered = [0, 1, 2, 3].filter(
+    at => unread.has(at) or (not unread.is_empty() and usual_among(columns) == at)
+  )
+  question = status_question(text, Picks {})
+  expect question.choices.values().map(at => at - 2) == offered and question.pick is none
+  if offered.is_empty() { return }
+
+  for turn, answer in question.answers() {
+    // The other cells stay, since any of them may say that nobody went.
+    headings = [0, 1, 2, 3].map(at => if offered.get(turn) == at { "Status" } else { "Road" })
+    plain = ["Name\tCots\t{headings.join("\t")}"] + text.lines()[1..].map(line => "{line}")
+    expect findings_of(text, pick: answer) == findings_of(plain.join("\n"))
+  }
+}
+
+test "a cell beyond the last heading is asked about too" {
+  text = "Name\tCots\nGrange\t90\tClosed"
+  expect status_question(text, Picks {}).choices.keys() == ["Column 3"]
+  expect findings_of(text, pick: :column("Column 3")) == [:closed]
+}
+
+test "nothing is asked about a column that's read, or about headings that come again" {
+  text = each(
+    "Name,Cots,Notes\nGrange,,Closed",
+    "Name,Cots,Visited\nGrange,90,Not visited",
+    "Name,Cots,Sold\nGrange,90,No\nName,Cots,Sold\nArmory,70,No",
+  )
+  expect status_question(text, Picks {}).choices.is_empty()
+}
+
+test "a second sheet has to have the picked column in the same place" {
+  first = "Name,Cots,Outcome,Pool\nGrange,90,Closed,Open\n"
+  expect findings_of(
+    "{first}Name,Cots,Outcome,Pool\nArmory,70,Open,Closed",
+    pick: :column("Outcome"),
+  ) == [:closed, :counted(70)]
+  expect findings_of(
+    "{first}Name,Cots,Pool,Outcome\nArmory,70,Closed,Open",
+    pick: :column("Outcome"),
+  ) fails Unreadable {
+    why: "Line 3 has headings for other columns. Give the whole list the same ones.",
+  }
+}
+
+test "a column about the visit still rules out a closure, once another has the status" {
+  text = "Name,Cots,{each("Visit status", "Visit result")},Outcome\nGrange,90,Cancelled,Closed\nArmory,70,Done,Closed"
+  expect findings_of(text, pick: :column("Outcome")) == [:unvisited, :closed]
+}
+
+test "a pick lasts as long as its heading, and none as long as the choices that she turned down" {
+  (pick, rest, lasts): (StatusPick, Str, Bool) = each(
+    (:column("Outcome"), "Pool,Outcome\nGrange,90,Open,Flooded", true),
+    (:column("Outcome"), "Outcome\nGrange,90,Flooded", true),
+    (:column("Outcome"), "Status\nGrange,90,Closed", false),
+    (:no_column(["Pool", "Status"]), "Status,Town,Pool\nGrange,90,Open,Ayr,", true),
+    (:no_column(["Pool"]), "Status\nGrange,90,Closed", false),
+    (:no_column(["Pool"]), "Pool,Status\nGrange,90,Open,Closed", false),
+    (:no_column(["Pool"]), "Pool,Outcome\nGrange,90,Open,Closed", false),
+  )
+  expect status_question("Name,Cots,{rest}", Picks { status: pick }).pick
+    == if lasts { pick } else { none }
 }

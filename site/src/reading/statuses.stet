@@ -2,15 +2,15 @@
 import ../rules/rows { Row }
 import ./findings { is_known_status }
 import ./meanings { Meanings, can_have_meaning, status_key }
-import ./paste { survey_cells }
+import ./paste { Picks, survey_cells }
 
 // `text` is how its first line spells it. It has no rows if all of its lines are left out.
 pub data Status { key id: Text, text: Text, rows: Int, is_unclear: Bool, takes_meaning: Bool }
 
 // The unclear ones come first.
-pub fn statuses_in(text: Str, pick: Text?, rows: [Row] = []) -> List<Status> {
+pub fn statuses_in(text: Str, picks: Picks, rows: [Row] = []) -> List<Status> {
   ids = Set.of(rows.map(row => row.id))
-  lines = survey_cells(text, pick).map((id, cells) => (cells.status, ids.has(id)))
+  lines = survey_cells(text, picks).map((id, cells) => (cells.status, ids.has(id)))
   statuses = lines.group_by(line => status_key(line.0)).map((id, alike) => {
     spellings = Set.of(alike.map(line => line.0)).keys()
     Status {
@@ -26,8 +26,8 @@ pub fn statuses_in(text: Str, pick: Text?, rows: [Row] = []) -> List<Status> {
 }
 
 // A meaning lasts while any line has its status, even a total that it causes to be left out.
-pub fn lasting_meanings(meanings: Meanings, text: Str, pick: Text?) -> Meanings {
+pub fn lasting_meanings(meanings: Meanings, text: Str, picks: Picks) -> Meanings {
   if meanings.is_empty() { return meanings }
-  lasting = statuses_in(text, pick).filter(status => status.takes_meaning).map(status => status.id)
+  lasting = statuses_in(text, picks).filter(status => status.takes_meaning).map(status => status.id)
   meanings.filter((id, _) => lasting.has(id))
 }

@@ -3,13 +3,13 @@
 part of paste
 
 // Every line under the headings, by the id that its row would have.
-pub fn survey_cells(text: Str, pick: Text?) -> Map<Text, Cells> {
+pub fn survey_cells(text: Str, picks: Picks) -> Map<Text, Cells> {
   // The claims on records speak of these cells, so a line that had none would escape them.
-  claim if lines_to_read(text, pick) is some((columns, body)) {
+  claim if lines_to_read(text, picks) is some((columns, body)) {
     has_cells_of(result, body, columns)
   }
 
-  (columns, body) = body_of(text, pick) else return Map()
+  (columns, body) = body_of(text, picks) else return Map()
   cells_by_id(body, columns)
 }
 
@@ -49,38 +49,40 @@ fn filled_in(cells: [Text], positions: [Size]) -> List<Text> {
   positions.filter(at => at < cells.size and cells[at] != "").map(at => cells[at]).sorted()
 }
 
-pub fn survey_rows(text: Str, today: Date, pick: Text?, meanings: Meanings) -> List<Row> {
+pub fn survey_rows(text: Str, today: Date, picks: Picks, meanings: Meanings) -> List<Row> {
   claim every row in result { row.record is none }
-  claim if lines_to_read(text, pick) is some((columns, body)) {
+  claim if lines_to_read(text, picks) is some((columns, body)) {
     comes_from(result, :survey, body, columns, today, meanings) and any reading: Reading {
       reading.rows == result and accounts_for(reading, :survey, body, columns, today, meanings)
     }
   }
 
-  (columns, body) = body_of(text, pick) else return []
+  (columns, body) = body_of(text, picks) else return []
   var reading = Reading { headings: [] }
-  reading.add_all(:survey, body, columns, pick, today, meanings)
+  reading.add_all(:survey, body, columns, picks.places, today, meanings)
   reading.rows
 }
 
 // The columns and the lines that `read_list` is proved to read.
-spec fn lines_to_read(text: Str, pick: Text?) -> (Columns, [Line])? {
+spec fn lines_to_read(text: Str, picks: Picks) -> (Columns, [Line])? {
   if split_lines(text, csv.guess_separator(text)) returns lines
       and find_headings(lines) is some(at)
       and at < lines.size
-      and Columns.of(lines[at].cells, pick) is some(columns) {
+      and columns_as_picked(:survey, lines[at].cells, lines[at + 1..], picks) is some(columns) {
     (columns, lines[at + 1..])
   } else {
     none
   }
 }
 
-fn body_of(text: Str, pick: Text?) -> (Columns, Lines)? {
-  claim result == lines_to_read(text, pick)
+fn body_of(text: Str, picks: Picks) -> (Columns, Lines)? {
+  claim result == lines_to_read(text, picks)
 
   var lines: List<Line> = split_lines(text, csv.guess_separator(text)) catch _ { return none }
   at = try find_headings(lines)
-  columns = try Columns.of(lines[at].cells, pick)
+  usual = try Columns.of(lines[at].cells, picks.places)
+  columns = question_on(:survey, lines[at].cells, lines[at + 1..], usual, picks.status)
+    .applied_to(usual, lines[at].cells)
   lines.remove_range(0, at + 1)
   (columns, lines)
 }

@@ -2,15 +2,16 @@
 import time { Date }
 import ../rules/rows { Finding, Row }
 import ./fixtures { today }
-import ./paste { Reading, read_list }
+import ./paste { Picks, Reading, read_list }
 
 // A survey of one building, from each column's heading and cell.
-fn survey(columns: [(Text, Text)], read_on: Date = today) -> Reading {
+fn survey(columns: [(Text, Text)], read_on: Date = today, picks: Picks = Picks {}) -> Reading {
   headings = columns.map(column => column.0).join("\t")
   read_list(
     :survey,
     "Name\t{headings}\nGrange\t{columns.map(column => column.1).join("\t")}",
     read_on,
+    picks: picks,
   )
 }
 
@@ -347,8 +348,10 @@ test "without a visit column, any cell can say that nobody went, and a note says
   column =
     one_of(["Notes", "Result", "Outcome", "Details", "", "Visited by", "Visit type"], heading)
   why = one_of(["", ".", " - road out", ", no time", " (flood)", "; try May"], reason)
-  reading = survey(found + [(column, one_of(denials, denial) + why)])
-  expect reading.rows[0].finding == :unvisited and reading.remarks.size == 1
+  picks = Picks { status: :column("Status") }
+  reading = survey(found + [(column, one_of(denials, denial) + why)], picks: picks)
+  expect reading.rows[0].finding == :unvisited
+  expect reading.remarks.map(remark => remark.line) == [1, 2]
   expect survey(found + [(column, "Team No. 2{why}")]).rows[0].was_visited()
 }
 
