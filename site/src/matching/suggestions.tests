@@ -216,3 +216,27 @@ test "a hidden closure is named in a match that's doubtful or only in the survey
     it => it.is_doubt and it.text.starts_with("S1 (Elm High Gym) was found closed")
   )
 }
+
+test "a row is named, and its match isn't clear, just when it could be the total of the others" (
+  drawn: [(Pick, Pick); 5],
+  count: Pick,
+) {
+  var profiles: List<Profile> = [planned(1, "Elm High")], marks = Match()
+  for line, (places, kind) in drawn[..count] {
+    finding: Finding = if kind == 5 { :unvisited } else { :counted(places) }
+    profiles.push(surveyed(line, "Elm High Room {line}", finding: finding))
+    if kind == 4 { marks["S{line}"] = :repeat }
+  }
+
+  suggestion = appraise(profiles, marks: marks)
+  rooms = suggestion.rows.filter(row => row.counted() > 0 and not marks.has(row.id))
+  totals = rooms.filter(row => {
+    others = rooms.filter(other => other.id != row.id)
+    others.size >= 2 and others.sum(other => other.counted()) == row.counted()
+  })
+
+  doubts = suggestion.reasons.filter(reason => reason.is_doubt)
+  expect doubts.map(reason => "{reason.text.cut(' ').0}") == totals.map(row => row.id)
+  expect count == 0 or (suggestion.confidence == :clear) == totals.is_empty()
+  expect suggestion.chosen.all((id, role) => role == (marks.get(id) else :counts))
+}

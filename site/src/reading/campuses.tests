@@ -1,4 +1,8 @@
 // Lists that give a campus room by room.
+import ../matching/profile { Profile }
+import ../matching/suggestions { suggest }
+import ../rules/ledger { Match }
+import ../rules/rows { Row }
 import ./fixtures { today }
 import ./paste { Source, read_list }
 
@@ -98,4 +102,33 @@ test "a line with an address is left out just when its own rooms above have all 
   (title, is_elm) = each(("Elm 0,Total", true), ("Elm 0 total,", true), ("Total Fitness,", false))
   rows = places(source, rooms[..at] + ["{title},0 Oak Rd,{cots}"] + rooms[at..])
   expect rows.size == rooms.size + Int(not is_elm or cots > own)
+}
+
+type Word = Int where 0 <= it < 4
+
+test "a room with a word for a total anywhere in it is read and offered as Total is" (
+  source: Source,
+  words: (Word, Word, Word),
+  is_named: Bool,
+  has_address: Bool,
+  position: Few,
+  excess: Few,
+) {
+  room = ["", "Shelter ", "Elm HS ", "(2 rooms) "][words.0]
+    + ["Total", "TOTALS", "sub-total", "Sum"][words.1]
+    + ["", " places", " (2 rooms)", ": usable gym"][words.2]
+  var lines: List<Text> = ["Elm HS,Gym,1 Elm St,300", "Elm HS,Cafeteria,1 Elm St,100"]
+  (name, address) =
+    (if is_named { "Elm HS" } else { "" }, if has_address { "1 Elm St" } else { "" })
+  lines.insert(position, "{name},ROOM,{address},{399 + excess}")
+  text = "Name,Room,Address,Cots\n{lines.join("\n")}"
+  (worded, plain) = (
+    read_list(source, text.replace("ROOM", room), today),
+    read_list(source, text.replace("ROOM", "Total"), today),
+  )
+  expect worded.remarks == plain.remarks and offers(worded.rows) == offers(plain.rows)
+}
+
+fn offers(rows: [Row]) -> List<Match> {
+  suggest(rows.map(row => Profile(row))).map(suggestion => suggestion.chosen)
 }
