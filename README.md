@@ -15,7 +15,7 @@ It's written in Stet, whose pages are experimental. It has been tried only in Ch
 The page opens partway through Sable County, which is invented.
 
 1. **Paste your lists**, as cells from a spreadsheet or as CSV. Each needs headings for a name and a capacity, and may have a room, an address and notes. The survey may also have a status, a visit column and sign-offs. Row P9 is line 9 of the plan, and S4 is line 4 of the survey.
-2. **Work through the matches.** Each gives its reasons, and what it would do to the chart. Take a row out, tie another in, or mark one as a repeat or as not visited. Under "To do", the clear ones can be accepted together. A match isn't clear if its names or addresses disagree, or if a row outside it looks like the same site, as one at the same address does. Nor is it if one of its rooms is closed and another wasn't visited.
+2. **Work through the matches.** Each gives its reasons, and what it would do to the chart. Take a row out, tie another in, or mark one as a repeat or as not visited. Under "To do", the clear ones can be accepted together. A match isn't clear if its names or addresses disagree, or if a row outside it looks like the same site, as one at the same address does. Nor is it if one of its rooms is closed and another wasn't visited, or if one could be the total of the others.
 3. **Select a step** to see the rows behind it. Any match can be undone there, or under "Decided".
 4. **Say what the survey found.** Give its statuses a meaning under the lists, or record a finding of your own on any survey row, from the desk or from the rows behind a step.
 5. **Print** the chart, exact or rounded for a briefing, or download it as a spreadsheet. When the surveyors go back, edit the lists: a decision is kept as long as all of its rows are unchanged. An edit takes in what another tab saves meanwhile, and warns if both have changed the same list.
@@ -42,14 +42,25 @@ The brief left these open:
 - The promised total keeps its double counts, since that's what the county promised. The surveyed total drops when a room is marked as surveyed twice. Until then, the chart says how many of its places look like repeats.
 - A plan row that's marked as a repeat or as not visited is listed behind that step, even if it promises nothing.
 - Several sheets can be pasted as one list. It's refused if their headings put the columns in different places.
-- A line such as "Elm High, Total" is left out, with a note, if that campus's rooms come before it and have at least as many places. Otherwise it's a row, and like "Whole building" it's offered with the rooms marked as repeats.
-- A line with a word for a total in its name and no address is left out, with a note. That includes "Total Fitness", since "Total north" looks just the same. So is one whose name is only such a word, as "County total" is, or that has no name and such a word in any cell.
 - A line of CSV may leave off its last cells. So under "Name,Capacity,Town", the line "Elm,1,200" promises 1 place in a town called 200, with no note. Cells from a spreadsheet aren't affected.
 - A survey line that's repeated word for word counts once from the start.
 - A status has to say plainly that a building is closed. "Closed?", "road closed" and anything else that's unclear are read as not visited, with a note under the chart, unless the planner gives them a meaning. Only English words are known.
 - Of two headings with the same word, the plainer is used, so "Site name" beats "Former name". Some that are about something else, such as "Road status" and "Team name", are never used. The dialog lists the columns that are.
 - Any column of notes, comments or remarks can set a closure aside, by saying that nobody went or by sounding like hearsay. A row shows only one of them.
 - After an edit, rows that read the same are paired with the old ones in order. If too few are left for all of their sites, the older sites get them.
+
+## Totals
+
+The words for a total are total, totals, subtotal and sum. In either list, a room with one of them anywhere in it, such as "Total places" or "Shelter total", is treated as "Total" is.
+
+- A line such as "Elm High, Total" is left out, with a note, if that campus's rooms come before it and have at least as many places. Otherwise it's a row, and like "Whole building" it's offered with the rooms marked as repeats.
+- A line with a word for a total in its name and no address is left out, with a note. That includes "Total Fitness", since "Total north" looks just the same. So is one whose name is only such a word, as "County total" is, or that has no name and such a word as its room or as the whole of another cell.
+- A match needs a look if one survey row's count, above 0, equals the sum of all its other survey rows, repeats aside, and at least two of those have places. The reason names that row, and nothing is marked for that reason alone. A match that's "Doubtful" or "Only in the survey" keeps that label, and has the same reason.
+
+**These limits remain:**
+
+- A total under other words, such as "Combined", counts on top of its rooms until the planner marks it as surveyed twice. Its match can still be clear if it isn't the exact sum, covers only some of the rooms, or has only one room with places beside it. The plan's rows aren't checked for sums.
+- A real room with such a word, such as "Total Fitness studio", is taken for a total. So is one room's own "Gym total". Give it another name.
 
 ## Which column holds the places
 

@@ -1,5 +1,5 @@
 // Boils a row down to what it can be recognized by, however it was typed.
-import ../reading/totals { means_the_whole }
+import ../reading/totals { means_the_whole, mentions_total }
 import ../reading/words { words_of }
 import ../rules/rows { Row }
 
@@ -74,7 +74,7 @@ pub fn Profile.new(row: Row) -> Profile {
   renamed = old_name_in(aside)
   room =
     words[room_at..] + key_words(if renamed.is_empty() { "{aside} {row.room}" } else { row.room })
-  is_whole = means_the_whole(room)
+  is_whole = means_the_whole(room) or mentions_total(room.join(" "))
   Profile {
     row,
     name: words[..room_at],

@@ -76,7 +76,8 @@ fn describe(group: Group, marks: Match = Map()) -> Suggestion {
   }
 
   chosen = Map.of(guesses, guess => (guess.id, marks.get(guess.id) else guess.role))
-  reasons.append(hidden_closures(rows.filter(row => chosen.get(row.id) != :repeat)))
+  counting = rows.filter(row => chosen.get(row.id) != :repeat)
+  reasons.append(possible_totals(counting) + hidden_closures(counting))
 
   Suggestion {
     id: leader.id,
@@ -86,6 +87,17 @@ fn describe(group: Group, marks: Match = Map()) -> Suggestion {
     reasons,
     confidence: confidence(group, reasons),
   }
+}
+
+// No word shows that "Combined" is a total, and a room may well be as large as two others.
+fn possible_totals(rows: [Row]) -> List<Reason> {
+  rooms = rows.filter(row => row.counted() > 0)
+  if rooms.size < 3 { return [] }
+  all = rooms.sum(room => room.counted())
+  rooms.filter(room => room.counted() == all - room.counted()).map(room => Reason {
+    text: "{room.id} ({room.title()}) has as many places as the survey’s other rows here together. If it’s their total, mark it as surveyed twice.",
+    is_doubt: true,
+  })
 }
 
 // One unvisited room leaves a site's whole shortfall unconfirmed, as if a visit could win it back.

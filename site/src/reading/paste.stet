@@ -9,7 +9,7 @@ import ./columns {
 }
 import ./findings
 import ./meanings { Meanings, as_meant }
-import ./totals { mentions_total, says_total }
+import ./totals { mentions_total, plain_title, says_total }
 import ./visits { is_marked, no_visit_phrases, shows_visit }
 import ./words { mentions, words_of }
 
@@ -203,6 +203,7 @@ spec fn is_no_building(line: Line, columns: Columns) -> Bool {
 
   (name, address) = (columns.cell(line.cells, :name), columns.cell(line.cells, :address))
   (name.is_empty() and any cell in line.cells { says_total(cell) })
+    or (name.is_empty() and mentions_total(columns.cell(line.cells, :room)))
     or says_total(name)
     or (address.is_empty() and mentions_total(name))
     or (findings.read_places(columns.cell(line.cells, :places)) is none
@@ -449,24 +450,24 @@ fn Reading.name_after_last(edit self, edit row: Row, line: Line) {
 // A building such as "Total Fitness" is told from a total by having an address.
 fn is_total(line: Line, columns: Columns) -> Bool {
   name = columns.cell(line.cells, :name)
-  if name.is_empty() { return line.cells.any(cell => says_total(cell)) }
+  if name.is_empty() { return mentions_total(columns.cell(line.cells, :room)) or line.cells.any(cell => says_total(cell)) }
   says_total(name) or (mentions_total(name) and columns.cell(line.cells, :address).is_empty())
 }
 
 fn title_on(line: Line, columns: Columns) -> Text {
-  (name, room) = (columns.cell(line.cells, :name), columns.cell(line.cells, :room))
-  if room.is_empty() { name } else { "{name}, {room}" }
+  plain_title(columns.cell(line.cells, :name), columns.cell(line.cells, :room))
 }
 
 // "Elm High, Total" can only be left out if the rooms above have all of its places.
 fn Reading.has_rooms_summed_by(self, total: Row) -> Bool {
   claim if result {
-    0 < total.promised() + total.counted() <= campus_places(@rows, total.title(), total.address)
+    0 < total.promised() + total.counted() <= campus_places(@rows, plain_title(total.name, total.room), total.address)
   }
 
+  title = plain_title(total.name, total.room)
   rooms = @rows.filter(
     room => (total.address.is_empty() or total.address == room.address)
-      and total.title().strip_prefix(room.name) is some(rest)
+      and title.strip_prefix(room.name) is some(rest)
       and says_total(rest)
       and not mentions_total(room.title())
   )

@@ -26,3 +26,9 @@ pub fn says_total(text: Str) -> Bool {
 
   mentions_total(text) and means_the_whole(words_of(text))
 }
+
+// A room with a word for a total anywhere in it, such as "Total (2 rooms)", is as good as "Total".
+pub fn plain_title(name: Str, room: Str) -> Text {
+  if room.is_empty() { return name }
+  "{name}, {if mentions_total(room) { "Total" } else { room }}"
+}
