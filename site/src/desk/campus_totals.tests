@@ -53,3 +53,18 @@ test "a third room that isn't the sum of the others is a clear match" {
   for button in ["To do (1)", "Accept the 1 clear"] { tab.click(button) }
   expect figures(tab) == "600 0 0 −100 0 0 0 0 500"
 }
+
+// The page wrote this when it took "Total places" for a room.
+const earlier_work = `{"lists":{"county":"","plan":"Name,Address,Capacity\nElm High,12 Elm St,600","survey":"Name,Room,Address,Capacity\nElm High,Gym,12 Elm St,300\nElm High,Cafeteria,12 Elm St,120\nElm High,Total places,12 Elm St,420","meanings":{}},"ledger":{"entries":[{"row":{"id":"P2","name":"Elm High","room":"","address":"12 Elm St","note":"","finding":{"promised":600}},"role":"counts","site":9},{"row":{"id":"S2","name":"Elm High","room":"Gym","address":"12 Elm St","note":"","finding":{"counted":300}},"role":"counts","site":9},{"row":{"id":"S3","name":"Elm High","room":"Cafeteria","address":"12 Elm St","note":"","finding":{"counted":120}},"role":"counts","site":9},{"row":{"id":"S4","name":"Elm High","room":"Total places","address":"12 Elm St","note":"","finding":{"counted":420}},"role":"counts","site":9}],"next_site":10},"rounding":"exact"}`
+
+test "earlier work still counts its total, and no note says that it's left out already" {
+  tab = open_tab("/")
+  tab.store(:local, "county", earlier_work)
+  tab.reload()
+  expect figures(tab) == "600 0 0 0 0 +240 0 0 840"
+  expect notes_on_lists(tab) == [
+    "Survey, line 4. It’s charted as it was saved, but would now be left out. Edit the lists to read it again.",
+  ]
+  for button in ["Edit the lists", "Use these lists", "Tie to one site"] { tab.click(button) }
+  expect figures(tab) == counted_once
+}

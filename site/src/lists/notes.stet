@@ -26,20 +26,27 @@ pub fn notes_on(source: Source, lists: Lists, charted_rows: [Row], today: Date) 
 
   // If several columns fit the chart equally well, none of them is named.
   rivals = readings.filter(reading => outdated(reading, charted).size == rows.size)
-  lines = Set.of(rows.map(row => line_of(row)))
+  ids = Set.of(best.rows.map(row => row.id))
+  left_out = charted_rows.filter(row => row.id.starts_with(source.letter) and not ids.has(row.id))
+  lines = Set.of((rows + left_out).map(row => line_of(row)))
   still_true = best.remarks.filter(
     remark => not lines.has(remark.line) and rivals.all(rival => rival.remarks.has(remark))
   )
-  var warnings = rows.map(row => Remark {
-    line: line_of(row),
-    text: "It’s charted as it was saved, but would now be read as “{finding_text(row)}”. Edit the lists to read it again.",
-  })
+  var warnings = rows.map(row => warning(row, "read as “{finding_text(row)}”"))
+    + left_out.map(row => warning(row, "left out"))
 
   if source == :survey and status_question(lists.survey, lists.survey_picks()).is_unanswered() {
     warnings.push(refused)
   }
 
   not_overruled((still_true + warnings).sorted_by(remark => remark.line), source, charted_rows)
+}
+
+fn warning(row: Row, fate: Str) -> Remark {
+  Remark {
+    line: line_of(row),
+    text: "It’s charted as it was saved, but would now be {fate}. Edit the lists to read it again.",
+  }
 }
 
 // No note may say that a recorded row is charted otherwise.
