@@ -1,8 +1,8 @@
 // What an edit of the lists does to a record.
-import test_tabs { css, open_tab, wait }
+import test_tabs { BrowserTab, css, open_tab, wait }
 import ../helpers {
   cafeteria_record, decided_sites, figures, give_meanings, notes_on_lists, open_meant_county,
-  open_record, record, recorded_figures, replace_survey, save_record, unclear_survey,
+  open_record, paste_lists, record, recorded_figures, replace_survey, save_record, unclear_survey,
 }
 
 with test_tabs
@@ -25,6 +25,43 @@ test "a record follows its line, and the dialog names it before a change drops i
   tab.click("Use these lists")
   expect figures(tab) == "900 −150 0 −50 −60 0 0 −130 510"
   expect not decided_sites(tab).has("Elm High") and tab.texts(css(".records")) == []
+}
+
+const campus_headings = "Name,Room,Address,Capacity,Status"
+const elm_high = "Elm High,Gym,12 Elm St,300,Open\n,Cafeteria,,,Not visited"
+const birch_middle = "Birch Middle,Gym,9 Birch St,250,Open\n,Cafeteria,,,Not visited"
+const both_schools = "600 0 0 −180 0 0 +250 0 670"
+
+// Records a finding on Elm High's cafeteria, which has no name, and then pastes these lines.
+fn edit_under_record(finding: Str, lines: Str) -> BrowserTab {
+  tab = open_tab("/")
+  paste_lists(tab, "Name,Address,Capacity\nElm High,12 Elm St,600", "{campus_headings}\n{elm_high}")
+  tab.click("Tie to one site")
+  record(tab, "S3", finding)
+  tab.click("Edit the lists")
+  replace_survey(tab, "{campus_headings}\n{lines}")
+  tab
+}
+
+test "a record doesn't pass to another building's room that has no name either" {
+  update = "{elm_high.replace(",Not visited", "120,Open")}\n{birch_middle}"
+  tab = edit_under_record(each("120", "Closed"), update)
+  expect tab.count(css(".dropped li")) == 1
+  expect tab.has_text(css(".dropped li"), "S3 Elm High, Cafeteria")
+  expect tab.has_text(css(".consequence"), "This keeps 0 of the 1 decision")
+  for button in ["Use these lists", "Tie to one site"] { tab.click(button) }
+  expect tab.texts(css(".rows .finding")) == ["250", "Not visited"]
+  tab.click("Record as not in the plan")
+  expect figures(tab) == both_schools and tab.texts(css(".records")) == []
+}
+
+test "a room with no name keeps its record and its site when another building is put above it" {
+  tab = edit_under_record("120", "{birch_middle}\n{elm_high}")
+  expect tab.texts(css(".dropped li")) == []
+  expect tab.has_text(css(".consequence"), "This keeps 1 of the 1 decision")
+  for button in ["Use these lists", "Record as not in the plan"] { tab.click(button) }
+  expect figures(tab) == both_schools and decided_sites(tab).size == 2
+  expect tab.is_visible("Change the record on S5")
 }
 
 test "a record overrules a meaning that's changed later, and the dialog has no note on its row" {
