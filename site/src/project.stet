@@ -8,7 +8,7 @@ import ./reading/paste {
 }
 import ./reading/statuses { lasting_meanings }
 import ./rules/carry_over { carry_over }
-import ./rules/follow_records { Followed, follow_records }
+import ./rules/follow_records { Followed, follow_records, has_record_of }
 import ./rules/ledger { Ledger }
 import ./rules/reread { Readings, reread }
 import ./rules/rounding { Rounding }
@@ -133,6 +133,20 @@ pub fn Project.use_lists(edit self, typed: Lists, today: Date) -> ignorable List
       and (old self).readings_with(typed, today) returns meant {
     keeps_records((old @ledger).entries, @ledger.entries.map(entry => entry.row), result, was, now)
       and keeps_sites((old @ledger).entries, @ledger.entries, result, was, now, meant)
+  }
+
+  // A record stays with its own building's room. In a survey that's untouched, that's its own line.
+  claim if succeeds {
+    every entry in @ledger.entries {
+      entry.row.record is none or any before in (old @ledger).entries {
+        has_record_of(entry.row, before.row)
+          and if typed.survey == (old @lists).survey {
+            entry.row.id == before.row.id
+          } else {
+            entry.row.name == before.row.name and entry.row.address == before.row.address
+          }
+      }
+    }
   }
 
   // The last stage is `carry_over`, so no site is kept in part, and no other is made.

@@ -314,3 +314,42 @@ test "records follow their lines through any edit" (
 fn named(lines: [Drawn]) -> List<Drawn> {
   lines.map(line => Drawn { ..line, place: line.place % 2, places: 1 })
 }
+
+// Two of the schools share a name. A line with no room either is listed as an unnamed site.
+const schools: List<Str> = ["Elm,Gym,1 Elm St", "Elm,Gym,9 Ash St", "Birch,Gym,1 Elm St", "Fir,,"]
+
+// Returns the survey, and the id of each school's line that has no name.
+fn schools_with(room: Str, order: [Few], changed: [Bool] = []) -> (Text, Map<Int, Text>) {
+  var lines: List<Text> = ["Oak,,,40,OK,Yes,"], ids = Map<Int, Text>()
+  for school in order {
+    if ids.has(school) { continue }
+    places = if changed.get(school) == true { "120" } else { "" }
+    lines.extend(["{schools[school]},300,OK,Yes,", ",{room},,{places},,No,T{school}"])
+    ids[school] = "S{lines.size + 1}"
+  }
+
+  ("{headings},Team\n{lines.join("\n")}", ids)
+}
+
+test "a record on a line with no name stays under its own building, or is reported as dropped" (
+  before: [Few; 3],
+  after: [Few; 3],
+  changed: [Bool; 4],
+  has_room: Bool,
+) {
+  room = if has_room { "Cafeteria" } else { "" }
+  ((saved, old_ids), (edited, new_ids)) =
+    (schools_with(room, before), schools_with(room, after, changed: changed))
+  var project = decided(saved), kept = List<(Text, Finding)>(), lost = List<Text>()
+  for school, id in old_ids {
+    project.record(id, 100 + school)
+    if new_ids.get(school) is some(new_id) and not changed[school] {
+      kept.push((new_id, :counted(100 + school)))
+    } else {
+      lost.push(id)
+    }
+  }
+
+  expect project.retype(edited) == lost
+  expect project.records() == kept.sorted_by(record => record.0)
+}

@@ -160,8 +160,11 @@ pub spec fn has_same_cells(
 }
 
 pub spec fn is_heir(row: Row, now: Map<Text, Cells>, earlier: Row, was: Map<Text, Cells>) -> Bool {
-  has_same_cells(row, now, earlier, was)
-    and row.finding == earlier.finding
+  has_same_cells(row, now, earlier, was) and has_record_of(row, earlier)
+}
+
+pub spec fn has_record_of(row: Row, earlier: Row) -> Bool {
+  row.finding == earlier.finding
     and row.record is some(record)
     and earlier.record is some(made)
     and record.day == made.day
