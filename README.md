@@ -47,7 +47,7 @@ The brief left these open:
 - A status has to say plainly that a building is closed. "Closed?", "road closed" and anything else that's unclear are read as not visited, with a note under the chart, unless the planner gives them a meaning. Only English words are known.
 - Of two headings with the same word, the plainer is used, so "Site name" beats "Former name". Some that are about something else, such as "Road status" and "Team name", are never used. The dialog lists the columns that are.
 - Any column of notes, comments or remarks can set a closure aside, by saying that nobody went or by sounding like hearsay. A row shows only one of them.
-- After an edit, rows that read the same are paired with the old ones in order. If too few are left for all of their sites, the older sites get them.
+- After an edit, rows that read the same are paired with the old ones in order, even an "Unnamed site" that's now below another building. If too few are left for all of their sites, the older sites get them.
 
 ## Totals
 
@@ -114,7 +114,8 @@ On any survey row, she can record a whole number of places from 0 to 1,000,000, 
 
 - **Wherever the row is listed,** it gives her finding, the day, who went and what the survey said. It has no note on how it was read, but for one on a missing name. The download lists it even if its site is just as promised. A line under the chart gives the number of records, and the surveyed total without them.
 - **Through an edit,** a record follows its line while the name, room, address, places, status, visit and note cells are unchanged, and its row then counts as unchanged. The visit cells are those of the visit or who column that's in use, and of any that asks the opposite. A sign-off isn't one. The note cells are those of every column of notes.
-- **Lines that are alike pair in order.** But a line with no name pairs first with one under the same building, so that a campus's record stays there when another is added. If the survey's text is untouched, each line pairs first with itself.
+- **A line with no name is unchanged only under the same building,** which is the name and the address that its row is listed under. So correcting either of those drops the record. For an "Unnamed site" with no address, it's the building above the line.
+- **Lines that are alike pair in order.** If the survey's text is untouched, each line pairs only with itself.
 - **Otherwise it's dropped,** as it is if its line becomes a total that's left out, and the dialog names it first. The decision then stays only if the survey's own reading of the row is unchanged.
 
 ## Rounding for a briefing
@@ -182,11 +183,11 @@ What's proved holds for any lists and any decisions, whenever the page gives an 
 **The figures change only when the planner does something.** This is only tested, by opening the page a week later, and on work that an earlier version saved.
 
 **Editing the lists keeps the decisions and the records whose rows are unchanged.** This is proved of the whole of a use of the lists, whatever records and meanings there are, in rules/unchanged.stet. It assumes that the saved survey's lines and headings can still be found.
-- Proved of records: one is kept, with its finding, day and name, if its line is still a row with the same cells, and so are all the others that had those cells. None is made up, altered or doubled, or goes to a line whose cells differ. Any that isn't kept is reported as dropped.
-- Not proved: that a record stays with its building. Rooms with a blank name can have the same cells on two campuses. An edit can then move a record to the other campus's room, and that room takes the first one's place in its site. That's bug 1 in REVIEWS.md.
+- Proved of records: one is kept, with its finding, day and name, if its line is still a row with the same cells under the same building, and so are all the others that were like it. None is made up, altered or doubled, or goes to a line whose cells differ. Any that isn't kept is reported as dropped.
+- Proved of buildings: a record that's kept is on a row with the name and the address that its row had. If the survey is untouched, it's on the very same line.
 - Proved of decisions: a site keeps its rows and marks if each row is unchanged. A row is unchanged if its record is kept. Otherwise it has to read as it did, or as its old line would with the new meanings. So a booking whose day has come can count as changed, though its line is untouched. If several old lines read that way, with either set of meanings, there must still be a row for each. A row that loses its record is judged by the survey's own reading.
 - Also proved: no site is kept in part, and none is made up. Once meanings and records have been followed, a site is dropped only if the undecided rows couldn't make it again.
-- Only tested: which of several rows that read the same a site gets, which site wins when they're too few, which cells are a line's, and the order in which alike lines pair. A page test also sends a survey of over 200,000 characters through the dialog.
+- Only tested: which of several rows that read the same a site gets, which site wins when they're too few, which cells are a line's, which building an "Unnamed site" is below, and the order in which alike lines pair. A page test also sends a survey of over 200,000 characters through the dialog.
 
 **The totals come from the picked column.**
 - Proved: when she uses her lists, the rows that are charted are just those that are read from them on that day, but for the findings that she has recorded. A plan row promises the number in the picked column, or nothing if that's no number. A survey row that's read as counted has the number in that column. If only one column could hold the places, it's used without a pick. A pick is saved as long as its heading is among the choices.

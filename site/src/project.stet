@@ -8,13 +8,14 @@ import ./reading/paste {
 }
 import ./reading/statuses { lasting_meanings }
 import ./rules/carry_over { carry_over }
-import ./rules/follow_records { Followed, follow_records, has_record_of }
+import ./rules/follow_records { Followed, Line, follow_records, lines_of }
 import ./rules/ledger { Ledger }
 import ./rules/reread { Readings, reread }
 import ./rules/rounding { Rounding }
 import ./rules/rows { Row, by_id, have_distinct_ids }
 import ./rules/unchanged {
-  is_followed, keeps_records, keeps_sites, records_are_kept, sites_are_kept,
+  is_followed, keeps_records, keeps_sites, records_are_kept, records_stay_put,
+  lines_keep_records_put, sites_are_kept,
 }
 
 // A pick is the heading of the column that the planner chose for a list's places, or for the
@@ -128,25 +129,21 @@ pub fn Project.use_lists(edit self, typed: Lists, today: Date) -> ignorable List
   // Whatever records and meanings there are, it keeps the records and the decisions whose rows are
   // unchanged.
   claim if succeeds
-      and survey_cells((old @lists).survey, saved_picks(old @lists, typed)) returns was
-      and survey_cells(typed.survey, typed.survey_picks()) returns now
+      and @lists.rows(today) returns rows
+      and (old self).saved_lines(typed) returns was
+      and (old self).typed_lines(rows, typed) returns now
       and (old self).readings_with(typed, today) returns meant {
     keeps_records((old @ledger).entries, @ledger.entries.map(entry => entry.row), result, was, now)
       and keeps_sites((old @ledger).entries, @ledger.entries, result, was, now, meant)
   }
 
-  // A record stays with its own building's room. In a survey that's untouched, that's its own line.
+  // A record never goes to another building's room.
   claim if succeeds {
-    every entry in @ledger.entries {
-      entry.row.record is none or any before in (old @ledger).entries {
-        has_record_of(entry.row, before.row)
-          and if typed.survey == (old @lists).survey {
-            entry.row.id == before.row.id
-          } else {
-            entry.row.name == before.row.name and entry.row.address == before.row.address
-          }
-      }
-    }
+    records_stay_put(
+      (old @ledger).entries,
+      @ledger.entries.map(entry => entry.row),
+      typed.survey == (old @lists).survey,
+    )
   }
 
   // The last stage is `carry_over`, so no site is kept in part, and no other is made.
@@ -176,12 +173,12 @@ pub fn Project.use_lists(edit self, typed: Lists, today: Date) -> ignorable List
   earlier = reread(followed.earlier, readings, followed.rows)
   ledger = carry_over(earlier, followed.rows)
 
-  spec old_cells = survey_cells(@lists.survey, saved_picks(@lists, typed))
-  spec new_cells = survey_cells(typed.survey, typed.survey_picks())
-  proof records_are_kept(@ledger.entries, fresh, followed, dropped, old_cells, new_cells)
+  spec old_lines = @saved_lines(typed)
+  spec new_lines = @typed_lines(fresh, typed)
+  proof records_are_kept(@ledger.entries, fresh, followed, dropped, old_lines, new_lines)
   proof sites_are_kept(
-    @ledger.entries, fresh, followed, earlier.entries, ledger.entries, dropped, old_cells,
-    new_cells, readings,
+    @ledger.entries, fresh, followed, earlier.entries, ledger.entries, dropped, old_lines,
+    new_lines, readings,
   )
   self = Project { ledger, lists, rounding: @rounding }
   dropped
@@ -198,16 +195,20 @@ spec fn saved_picks(saved: Lists, typed: Lists) -> Picks {
   }
 }
 
+spec fn Project.saved_lines(self, typed: Lists) -> Map<Text, Line> {
+  cells = survey_cells(@lists.survey, saved_picks(@lists, typed))
+  lines_of(@ledger.rows(), cells, typed.survey == @lists.survey)
+}
+
+spec fn Project.typed_lines(self, rows: [Row], typed: Lists) -> Map<Text, Line> {
+  lines_of(rows, survey_cells(typed.survey, typed.survey_picks()), typed.survey == @lists.survey)
+}
+
 // `rows` are those of the typed lists.
 fn Project.with_records_on(self, rows: [Row], typed: Lists) -> Followed {
-  proved require every row in rows { row.record is none }
-  claim is_followed(
-    result,
-    @ledger.entries,
-    survey_cells(@lists.survey, saved_picks(@lists, typed)),
-    rows,
-    survey_cells(typed.survey, typed.survey_picks()),
-  )
+  proved require have_distinct_ids(rows) and every row in rows { row.record is none }
+  claim is_followed(result, @ledger.entries, @saved_lines(typed), rows, @typed_lines(rows, typed))
+  claim records_stay_put(@ledger.entries, result.rows, typed.survey == @lists.survey)
   claim result.rows.size == rows.size
     and every i, row in rows { result.rows[i].without_record() == row.without_record() }
 
@@ -215,9 +216,13 @@ fn Project.with_records_on(self, rows: [Row], typed: Lists) -> Followed {
     return Followed { rows, earlier: @ledger, survivors: [] }
   }
 
-  was = survey_cells(@lists.survey, @picks_for_saved_survey(typed))
-  now = survey_cells(typed.survey, typed.survey_picks())
-  follow_records(@ledger, was, rows, now, typed.survey == @lists.survey)
+  is_same_survey = typed.survey == @lists.survey
+  saved_cells = survey_cells(@lists.survey, @picks_for_saved_survey(typed))
+  was = lines_of(@ledger.rows(), saved_cells, is_same_survey)
+  now = lines_of(rows, survey_cells(typed.survey, typed.survey_picks()), is_same_survey)
+  followed = follow_records(@ledger, was, rows, now)
+  proof lines_keep_records_put(@ledger.entries, rows, followed, was, now, is_same_survey)
+  followed
 }
 
 // The saved survey, with its own meanings and with the typed ones. It's only read if they differ.

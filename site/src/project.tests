@@ -155,13 +155,14 @@ test "a recorded row keeps its site when a row that's read the same goes" {
   expect project.survey() == [(:counted(120), 2)]
 }
 
-test "a room with no name keeps its record under its own campus, even if that's renamed" {
+test "a room with no name keeps its record under its own campus, until that's renamed" {
   var project = decided("Name,Room,Cots\nElm,Gym,5\n,Hall,")
   project.record("S3", 120)
-  for name in ["Elm", "Elm High"] {
-    expect project.retype("Name,Room,Cots\nOak,Gym,4\n,Hall,\n{name},Gym,5\n,Hall,") == []
-    expect project.survey()[1] == (:unvisited, none) and project.survey()[3] == (:counted(120), 2)
-  }
+  survey = "Name,Room,Cots\nOak,Gym,4\n,Hall,\nElm,Gym,5\n,Hall,"
+  expect project.retype(survey) == []
+  expect project.survey()[1] == (:unvisited, none) and project.survey()[3] == (:counted(120), 2)
+  expect project.retype(survey.replace("Elm", "Elm High")) == ["S5"]
+  expect project.records() == []
 }
 
 test "a record neither makes a line a total nor saves it from being one" {

@@ -138,7 +138,7 @@ view Consequence(kept: Int) {
 view DroppedRecords(rows: [Row]) {
   <div class="dropped">
     <p class="warning">
-      "This drops {count_of(rows.size, "record")}. A record is dropped when its line has changed or gone, or is now left out."
+      "This drops {count_of(rows.size, "record")}. A record is dropped when its line has changed or gone, is under another building, or is now left out."
     </p>
     <ul>
       for row in rows {

@@ -3,7 +3,7 @@ import csv
 import json { Json }
 import time { Date }
 import unicode
-import ../rules/rows { Cells, Finding, Row, have_distinct_ids }
+import ../rules/rows { Cells, Finding, Row, have_distinct_ids, unnamed_site }
 import ./columns {
   Column, Columns, heading_at, holds_the_places, is_about_something_else, label_of, places_columns,
 }
@@ -437,7 +437,7 @@ fn Reading.add(
 
 // A spreadsheet often names a campus once, and leaves the name blank beside its other rooms.
 fn Reading.name_after_last(edit self, edit row: Row, line: Line) {
-  row.name = "Unnamed site"
+  row.name = unnamed_site
   if @above is some(above)
       and not row.room.is_empty()
       and (row.address.is_empty() or row.address == above.address) {
@@ -450,7 +450,11 @@ fn Reading.name_after_last(edit self, edit row: Row, line: Line) {
 // A building such as "Total Fitness" is told from a total by having an address.
 fn is_total(line: Line, columns: Columns) -> Bool {
   name = columns.cell(line.cells, :name)
-  if name.is_empty() { return mentions_total(columns.cell(line.cells, :room)) or line.cells.any(cell => says_total(cell)) }
+  if name.is_empty() {
+    return mentions_total(columns.cell(line.cells, :room))
+      or line.cells.any(cell => says_total(cell))
+  }
+
   says_total(name) or (mentions_total(name) and columns.cell(line.cells, :address).is_empty())
 }
 
@@ -461,7 +465,9 @@ fn title_on(line: Line, columns: Columns) -> Text {
 // "Elm High, Total" can only be left out if the rooms above have all of its places.
 fn Reading.has_rooms_summed_by(self, total: Row) -> Bool {
   claim if result {
-    0 < total.promised() + total.counted() <= campus_places(@rows, plain_title(total.name, total.room), total.address)
+    0
+      < total.promised() + total.counted()
+      <= campus_places(@rows, plain_title(total.name, total.room), total.address)
   }
 
   title = plain_title(total.name, total.room)

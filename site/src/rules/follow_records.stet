@@ -1,13 +1,55 @@
-// Through an edit of the lists, a record follows its line's cells, however those would now be read.
+// Through an edit of the lists, a record follows its line, however that would now be read.
 import ./carry_over { copies, reads_like }
 import ./ledger { Ledger }
-import ./rows { Cells, Row }
+import ./rows { Cells, Row, have_distinct_ids, unnamed_site }
 import ./sites { Entry }
 
 part proofs/follow_records
 
-// A plan row has no `cells`. An id is only given if the survey is as it was, so that no line moved.
-data Line { cells: Cells?, name: Text, address: Text, id: Text? }
+// The rooms of two buildings can have the same cells if they have no name. So a line is unchanged
+// only if it's in the same spot too.
+pub data Line { cells: Cells, spot: Spot }
+
+pub type Spot =
+  | number(id: Text)  // The survey is as it was, though a meaning may list the line differently.
+  | building(name: Text, address: Text)
+  | below(name: Text, address: Text)  // Its row names no building, so this is the one above it.
+
+// The line of each of the survey's rows, by id.
+pub fn lines_of(rows: [Row], cells: Map<Text, Cells>, is_same_survey: Bool) -> Map<Text, Line> {
+  proved require have_distinct_ids(rows)
+  claim every row in rows { result.get(row.id)?.cells == cells.get(row.id) }
+  claim every row in rows { is_in_its_spot(row, result, is_same_survey) }
+
+  var lines = Map<Text, Line>(), above = ("", "")
+  for row in rows {
+    written = cells.get(row.id) else continue
+    is_nameless = row.name == unnamed_site and row.address.is_empty()
+    if not is_nameless { above = (row.name, row.address) }
+    spot: Spot = if is_same_survey {
+      :number(row.id)
+    } else if is_nameless {
+      :below(above.0, above.1)
+    } else {
+      :building(row.name, row.address)
+    }
+
+    lines[row.id] = Line { cells: written, spot }
+  }
+
+  lines
+}
+
+pub spec fn is_in_its_spot(row: Row, lines: Map<Text, Line>, is_same_survey: Bool) -> Bool {
+  line = lines.get(row.id) else return true
+  if is_same_survey {
+    line.spot == :number(row.id)
+  } else if row.name == unnamed_site and row.address.is_empty() {
+    line.spot is :below(_, _)
+  } else {
+    line.spot == :building(row.name, row.address)
+  }
+}
 
 // `rows` are the new ones, under the records that survive. `earlier` is the old ledger, in which
 // each row whose record survives reads as its new one does, so that it counts as unchanged.
@@ -21,13 +63,12 @@ pub fn Followed.dropped_from(self, ledger: Ledger) -> List<Row> {
   ledger.rows().filter(row => row.record is not none and not @survivors.has(row.id))
 }
 
-// `was` and `now` have the cells of the old survey and of the new one, by id.
+// `was` and `now` have the lines of the old survey and of the new one, by id.
 pub fn follow_records(
   ledger: Ledger,
-  was: Map<Text, Cells>,
+  was: Map<Text, Line>,
   rows: [Row],
-  now: Map<Text, Cells>,
-  is_same_survey: Bool,
+  now: Map<Text, Line>,
 ) -> Followed {
   proved require every row in rows { row.record is none }
 
@@ -74,16 +115,16 @@ pub fn follow_records(
   // A record survives if its line is still there, and no other line was like it.
   claim every i, entry in ledger.entries {
     if entry.row.record is not none
-        and (any row in rows { has_same_cells(row, now, entry.row, was) })
+        and (any row in rows { has_same_line(row, now, entry.row, was) })
         and every j, other in ledger.entries {
-          j == i or not has_same_cells(other.row, was, entry.row, was)
+          j == i or not has_same_line(other.row, was, entry.row, was)
         } {
       result.survivors.has(entry.row.id)
     }
   }
 
-  old_lines = lines_of(ledger.rows(), was, is_same_survey)
-  new_lines = lines_of(rows, now, is_same_survey)
+  old_lines = in_order(ledger.rows(), was)
+  new_lines = in_order(rows, now)
   partners = pair_up(old_lines, new_lines)
   proof finds_their_lines(ledger, was, rows, now, old_lines, new_lines, partners)
   var recorded: List<Row> = rows, entries = List<Entry>(), survivors = List<Text>()
@@ -134,24 +175,24 @@ pub fn follow_records(
   Followed { rows: recorded, earlier: ledger.with_entries(entries), survivors }
 }
 
-// Nothing tells apart lines with the same cells, so all of those have to be there.
+// Nothing tells apart lines with the same cells in the same spot, so all of those have to be there.
 pub spec fn has_its_line(
   row: Row,
   saved: [Entry],
-  was: Map<Text, Cells>,
+  was: Map<Text, Line>,
   rows: [Row],
-  now: Map<Text, Cells>,
+  now: Map<Text, Line>,
 ) -> Bool {
   was.has(row.id)
-    and rows.count(other => has_same_cells(other, now, row, was))
-      >= saved.count(entry => has_same_cells(entry.row, was, row, was))
+    and rows.count(other => has_same_line(other, now, row, was))
+      >= saved.count(entry => has_same_line(entry.row, was, row, was))
 }
 
-pub spec fn has_same_cells(
+pub spec fn has_same_line(
   row: Row,
-  now: Map<Text, Cells>,
+  now: Map<Text, Line>,
   earlier: Row,
-  was: Map<Text, Cells>,
+  was: Map<Text, Line>,
 ) -> Bool {
   not row.is_plan()
     and not earlier.is_plan()
@@ -159,8 +200,8 @@ pub spec fn has_same_cells(
     and now.get(row.id) == was.get(earlier.id)
 }
 
-pub spec fn is_heir(row: Row, now: Map<Text, Cells>, earlier: Row, was: Map<Text, Cells>) -> Bool {
-  has_same_cells(row, now, earlier, was) and has_record_of(row, earlier)
+pub spec fn is_heir(row: Row, now: Map<Text, Line>, earlier: Row, was: Map<Text, Line>) -> Bool {
+  has_same_line(row, now, earlier, was) and has_record_of(row, earlier)
 }
 
 pub spec fn has_record_of(row: Row, earlier: Row) -> Bool {
@@ -171,75 +212,48 @@ pub spec fn has_record_of(row: Row, earlier: Row) -> Bool {
     and record.who == made.who
 }
 
-fn lines_of(rows: [Row], cells: Map<Text, Cells>, has_ids: Bool) -> List<Line> {
-  rows.map(row => Line {
-    cells: if row.is_plan() { none } else { cells.get(row.id) },
-    name: row.name,
-    address: row.address,
-    id: if has_ids { row.id } else { none },
-  })
+// A plan row has no line.
+fn in_order(rows: [Row], lines: Map<Text, Line>) -> List<Line?> {
+  rows.map(row => if row.is_plan() { none } else { lines.get(row.id) })
 }
 
-// For each old line, the position of its new one. Lines that are alike pair in order. But the rooms
-// of two campuses may be alike in having no name, so those under the same building pair first.
-// If the lines have ids, each pairs first with itself, since a meaning may have left its twin out.
-fn pair_up(before: [Line], after: [Line]) -> List<Size?> {
+// For each old line, the position of its new one. Lines that are alike pair in order.
+fn pair_up(before: [Line?], after: [Line?]) -> List<Size?> {
   claim are_pairs(result, before, after) and leaves_no_pair(result, before, after, before.size)
 
   var partners = List<Size?>.filled(before.size, none)
-  pair_the_rest(edit partners, before, after, is_by_building: true)
-  pair_the_rest(edit partners, before, after, is_by_building: false)
+  for at, line in before { partners[at] = first_free(line, after, partners) }
+
   partners
 }
 
-fn pair_the_rest(
-  edit partners: List<Size?>,
-  before: [Line],
-  after: [Line],
-  is_by_building: Bool = false,
-) {
-  proved require are_pairs(partners, before, after)
-  claim are_pairs(partners, before, after)
-  claim is_by_building or leaves_no_pair(partners, before, after, before.size)
-
-  for at, line in before {
-    if partners[at] is none {
-      partners[at] = first_free(line, after, partners, is_by_building)
-    }
-  }
-}
-
-fn first_free(line: Line, after: [Line], partners: [Size?], is_by_building: Bool) -> Size? {
-  if line.cells is none { return none }
+fn first_free(line: Line?, after: [Line?], partners: [Size?]) -> Size? {
+  if line is none { return none }
   for at, other in after {
-    if other.cells == line.cells
-        and (other == line or not is_by_building)
-        and not partners.has(at) {
-      return at
-    }
+    if other == line and not partners.has(at) { return at }
   }
 
   none
 }
 
-// Partners have the same cells, and no new line has two.
-spec fn are_pairs(partners: [Size?], before: [Line], after: [Line]) -> Bool {
+// Partners are alike, and no new line has two.
+spec fn are_pairs(partners: [Size?], before: [Line?], after: [Line?]) -> Bool {
   partners.size == before.size and every i, partner in partners {
     if partner is some(at) {
       at < after.size
-        and before[i].cells is not none
-        and after[at].cells == before[i].cells
+        and before[i] is not none
+        and after[at] == before[i]
         and every j, other in partners { j == i or other != partner }
     }
   }
 }
 
 // One of the first `count` old lines has no partner only if each new line like it is taken.
-spec fn leaves_no_pair(partners: [Size?], before: [Line], after: [Line], count: Int) -> Bool {
+spec fn leaves_no_pair(partners: [Size?], before: [Line?], after: [Line?], count: Int) -> Bool {
   every i, partner in partners {
-    if i < count and i < before.size and partner is none and before[i].cells is not none {
+    if i < count and i < before.size and partner is none and before[i] is not none {
       every at, line in after {
-        line.cells != before[i].cells or any other in partners { other == at }
+        line != before[i] or any other in partners { other == at }
       }
     }
   }

@@ -13,6 +13,9 @@ pub Finding is Json
 pub data Record { day: Date? = none, who: Text = "", survey_said: Finding }
 pub Record is Json
 
+// What a line with no name is listed under, unless it's a room of the building above it.
+pub const unnamed_site = "Unnamed site"
+
 // The id names the list and the line that the row was pasted on, as in "P12" or "S7".
 pub data Row {
   key id: Text,

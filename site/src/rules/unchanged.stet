@@ -2,25 +2,26 @@
 // that it holds however the work between them is done.
 import ./carry_over { is_kept, is_still_there, kept_whole, reads_like }
 import ./follow_records {
-  Followed, are_dropped, count_alike, has_heirs, has_its_line, has_same_cells, is_heir,
+  Followed, Line, are_dropped, count_alike, has_heirs, has_its_line, has_record_of, is_in_its_spot,
+  has_same_line, is_heir,
 }
 import ./reread {
   Readings, as_meant, is_reread, is_there, is_there_either_way, lines_like, may_read_like,
   totals_like,
 }
-import ./rows { Cells, Row }
+import ./rows { Row }
 import ./sites { Entry }
 
 part proofs/unchanged
 
-// `dropped` has the rows whose records are said to be lost. `was` and `now` have the cells of each
-// line of the saved survey and of the new one.
+// `dropped` has the rows whose records are said to be lost. `was` and `now` have the lines of
+// the saved survey and of the new one.
 pub spec fn keeps_records(
   saved: [Entry],
   rows: [Row],
   dropped: [Row],
-  was: Map<Text, Cells>,
-  now: Map<Text, Cells>,
+  was: Map<Text, Line>,
+  now: Map<Text, Line>,
 ) -> Bool {
   opaque
 
@@ -44,13 +45,29 @@ pub spec fn keeps_records(
       == saved.count(entry => entry.row.record is not none)
 }
 
+// A record stays with its own building's room. In a survey that's untouched, that's its own line.
+pub spec fn records_stay_put(saved: [Entry], rows: [Row], is_same_survey: Bool) -> Bool {
+  opaque
+
+  every row in rows {
+    row.record is none or any entry in saved {
+      has_record_of(row, entry.row)
+        and if is_same_survey {
+          row.id == entry.row.id
+        } else {
+          row.name == entry.row.name and row.address == entry.row.address
+        }
+    }
+  }
+}
+
 // Each site whose rows are all unchanged keeps them, with their marks.
 pub spec fn keeps_sites(
   saved: [Entry],
   entries: [Entry],
   dropped: [Row],
-  was: Map<Text, Cells>,
-  now: Map<Text, Cells>,
+  was: Map<Text, Line>,
+  now: Map<Text, Line>,
   readings: Readings,
 ) -> Bool {
   opaque
@@ -78,8 +95,8 @@ spec fn is_whole(
   site: Int,
   saved: [Entry],
   entries: [Entry],
-  was: Map<Text, Cells>,
-  now: Map<Text, Cells>,
+  was: Map<Text, Line>,
+  now: Map<Text, Line>,
   readings: Readings,
 ) -> Bool {
   entries.count(it => it.site == site) == saved.count(it => it.site == site)

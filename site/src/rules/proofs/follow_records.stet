@@ -18,11 +18,11 @@ pub spec fn has_heirs(earlier: [Entry], rows: [Row]) -> Bool {
 
 proof fn finds_their_lines(
   ledger: Ledger,
-  was: Map<Text, Cells>,
+  was: Map<Text, Line>,
   rows: [Row],
-  now: Map<Text, Cells>,
-  before: [Line],
-  after: [Line],
+  now: Map<Text, Line>,
+  before: [Line?],
+  after: [Line?],
   partners: [Size?],
 ) {
   require are_lines_of(before, ledger.entries.map(entry => entry.row), was),
@@ -33,40 +33,35 @@ proof fn finds_their_lines(
       partners[i] is not none
     }
   } by {
-    spec cells = before[i].cells
-    count_alike(
-      rows,
-      row => has_same_cells(row, now, entry.row, was),
-      after,
-      line => line.cells == cells,
-    )
-    if partners[i] is none { too_few_lines(partners, before, after, i, cells) }
+    spec own = before[i]
+    count_alike(rows, row => has_same_line(row, now, entry.row, was), after, line => line == own)
+    if partners[i] is none { too_few_lines(partners, before, after, i, own) }
   }
 }
 
-spec fn are_lines_of(lines: [Line], rows: [Row], cells: Map<Text, Cells>) -> Bool {
+spec fn are_lines_of(lines: [Line?], rows: [Row], by_id: Map<Text, Line>) -> Bool {
   lines.size == rows.size and every i, row in rows {
-    lines[i].cells == if row.is_plan() { none } else { cells.get(row.id) }
+    lines[i] == if row.is_plan() { none } else { by_id.get(row.id) }
   }
 }
 
-proof fn too_few_lines(partners: [Size?], before: [Line], after: [Line], at: Int, cells: Cells?) {
+proof fn too_few_lines(partners: [Size?], before: [Line?], after: [Line?], at: Int, own: Line?) {
   require are_pairs(partners, before, after), leaves_no_pair(partners, before, after, before.size)
-  require 0 <= at < before.size, cells is not none, before[at].cells == cells, partners[at] is none
+  require 0 <= at < before.size, own is not none, before[at] == own, partners[at] is none
 
-  claim after.count(line => line.cells == cells) < before.count(line => line.cells == cells)
+  claim after.count(line => line == own) < before.count(line => line == own)
 
   spec (olds, news) = (range_list(0, before.size), range_list(0, after.size))
-  spec taken = news.filter(j => after.get(j)?.cells == cells)
-  spec takers = olds.filter(i => before.get(i)?.cells == cells and i != at)
+  spec taken = news.filter(j => after.get(j) == some(own))
+  spec takers = olds.filter(i => before.get(i) == some(own) and i != at)
   pigeonhole(taken, j => j, takers.map(i => Int(partners[i] else 0)))
   count_differs_at(
     olds,
     at,
-    i => before.get(i)?.cells == cells,
-    i => before.get(i)?.cells == cells and i != at,
+    i => before.get(i) == some(own),
+    i => before.get(i) == some(own) and i != at,
   )
-  count_alike(news, j => after.get(j)?.cells == cells, after, line => line.cells == cells)
+  count_alike(news, j => after.get(j) == some(own), after, line => line == own)
 }
 
 pub proof fn count_alike<A: Exact, B: Exact>(xs: [A], f: fn(A) -> Bool, ys: [B], g: fn(B) -> Bool) {

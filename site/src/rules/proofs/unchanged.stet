@@ -5,9 +5,9 @@ part of unchanged
 pub spec fn is_followed(
   followed: Followed,
   saved: [Entry],
-  was: Map<Text, Cells>,
+  was: Map<Text, Line>,
   rows: [Row],
-  now: Map<Text, Cells>,
+  now: Map<Text, Line>,
 ) -> Bool {
   (earlier, survivors) = (followed.earlier.entries, followed.survivors)
   followed.rows.size == rows.size
@@ -38,8 +38,8 @@ pub proof fn records_are_kept(
   rows: [Row],
   followed: Followed,
   dropped: [Row],
-  was: Map<Text, Cells>,
-  now: Map<Text, Cells>,
+  was: Map<Text, Line>,
+  now: Map<Text, Line>,
 ) {
   require is_followed(followed, saved, was, rows, now),
     are_dropped(dropped, saved, followed.survivors)
@@ -51,11 +51,25 @@ pub proof fn records_are_kept(
   } by {
     count_alike(
       rows,
-      row => has_same_cells(row, now, entry.row, was),
+      row => has_same_line(row, now, entry.row, was),
       followed.rows,
-      row => has_same_cells(row, now, entry.row, was),
+      row => has_same_line(row, now, entry.row, was),
     )
   }
+}
+
+pub proof fn lines_keep_records_put(
+  saved: [Entry],
+  rows: [Row],
+  followed: Followed,
+  was: Map<Text, Line>,
+  now: Map<Text, Line>,
+  is_same_survey: Bool,
+) {
+  require is_followed(followed, saved, was, rows, now)
+  require every entry in saved { is_in_its_spot(entry.row, was, is_same_survey) }
+  require every row in rows { is_in_its_spot(row, now, is_same_survey) }
+  claim records_stay_put(saved, followed.rows, is_same_survey)
 }
 
 pub proof fn sites_are_kept(
@@ -65,8 +79,8 @@ pub proof fn sites_are_kept(
   earlier: [Entry],
   entries: [Entry],
   dropped: [Row],
-  was: Map<Text, Cells>,
-  now: Map<Text, Cells>,
+  was: Map<Text, Line>,
+  now: Map<Text, Line>,
   readings: Readings,
 ) {
   require is_followed(followed, saved, was, rows, now),
@@ -116,8 +130,8 @@ spec fn stand_for(
   first: [Entry],
   left: [Entry],
   rows: [Row],
-  was: Map<Text, Cells>,
-  now: Map<Text, Cells>,
+  was: Map<Text, Line>,
+  now: Map<Text, Line>,
 ) -> Bool {
   first.size == left.size and every i, entry in left {
     first[i].site == entry.site
@@ -137,8 +151,8 @@ proof fn unchanged_rows_are_there(
   left: [Entry],
   first: [Entry],
   rows: [Row],
-  was: Map<Text, Cells>,
-  now: Map<Text, Cells>,
+  was: Map<Text, Line>,
+  now: Map<Text, Line>,
   readings: Readings,
 ) {
   require stand_for(first, left, rows, was, now), has_heirs(first, rows), readings.are_as_read()
