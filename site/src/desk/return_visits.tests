@@ -1,0 +1,66 @@
+// The surveyors go back to a site that has been decided, and the survey gains a line.
+import test_tabs { BrowserTab, css, open_tab }
+import ../helpers { add_row, figures, paste_lists, replace_survey, save_record }
+
+with test_tabs
+
+const plan =
+  "Name,Room,Address,Capacity\nElm High,Gym,12 Elm St,400\nElm High,Cafeteria,12 Elm St,200"
+
+const survey = "Name,Room,Address,Capacity,Status\nElm High,Gym,12 Elm St,400,Open"
+
+const both_counted = "600 0 0 −50 0 0 0 0 550"
+
+type Way = combine | undo_and_tie
+
+fn add_line(tab: BrowserTab, line: Str) {
+  tab.click("Edit the lists")
+  replace_survey(tab, "{tab.value("The site survey")}\n{line}")
+  tab.click("Use these lists")
+}
+
+fn open_with(line: Str) -> BrowserTab {
+  tab = open_tab("/")
+  paste_lists(tab, plan, survey)
+  tab.click("Tie to one site")
+  expect figures(tab) == "600 0 0 0 −200 0 0 0 400"
+  add_line(tab, line)
+  tab
+}
+
+fn join(tab: BrowserTab, way: Way, id: Str = "S3") {
+  if way == :combine { return tab.click("Reopen it and combine") }
+  for button in ["Decided (1)", "Undo Elm High", "This match"] { tab.click(button) }
+  add_row(tab, id)
+}
+
+test "a room isn't unconfirmed once the surveyors have gone back and counted it" {
+  tab = open_with("Elm High,Cafeteria,12 Elm St,150,Open")
+  join(tab, each(Way.all))
+  tab.click("Tie to one site")
+  expect figures(tab) == both_counted
+  expect tab.is_visible("Every row is decided") and tab.texts(css(".finished li")) == []
+}
+
+fn record_150(tab: BrowserTab) {
+  tab.click("Record a finding on S3")
+  save_record(tab, "150")
+}
+
+test "nor is it once she has added its line and recorded a count, before or after combining" {
+  tab = open_with("Elm High,Cafeteria,12 Elm St,,Not visited")
+  is_recorded_first = each(true, false)
+  if is_recorded_first { record_150(tab) }
+  join(tab, :combine)
+  if not is_recorded_first { record_150(tab) }
+  tab.click("Tie to one site")
+  expect figures(tab) == both_counted
+}
+
+test "a gym that's counted again counts once, and the cafeteria stays marked" {
+  tab = open_with("Elm High,Gym,12 Elm St,380,Open")
+  join(tab, each(Way.all))
+  expect tab.value("How P3 counts") == "unseen"
+  tab.click("Tie to one site")
+  expect figures(tab) == "600 0 0 −20 −200 0 0 0 380"
+}
