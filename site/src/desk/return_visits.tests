@@ -64,3 +64,29 @@ test "a gym that's counted again counts once, and the cafeteria stays marked" {
   tab.click("Tie to one site")
   expect figures(tab) == "600 0 0 −20 −200 0 0 0 380"
 }
+
+fn marks(tab: BrowserTab) -> List<Text> {
+  ["P2", "P3", "P4", "S2", "S3"].map(id => tab.value("How {id} counts"))
+}
+
+test "either way, a new line is marked as if it had always been there, and her other marks stay" {
+  set_time_limit(120s)
+  three_rooms = "{plan}\nElm High,Library,12 Elm St,70"
+  room = each("Gym", "Cafeteria", "Stage")
+  line = "Elm High,{room},12 Elm St,{each("150,Open", ",Closed", ",Not visited")}"
+  afresh = open_tab("/", browser: "another")
+  paste_lists(afresh, three_rooms, "{survey}\n{line}")
+
+  // The Cafeteria's mark is a guess, and the other two are hers.
+  var expected = marks(afresh)
+  if room != "Gym" { expected[0] = "unseen" }
+  expected[2] = "repeat"
+  tab = open_tab("/")
+  paste_lists(tab, three_rooms, survey)
+  tab.type("How P2 counts", "Not visited")
+  tab.type("How P4 counts", "Double count")
+  tab.click("Tie to one site")
+  add_line(tab, line)
+  join(tab, each(Way.all))
+  expect marks(tab) == expected
+}
