@@ -43,6 +43,8 @@ The brief left these open:
 - A plan row that's marked as a repeat or as not visited is listed behind that step, even if it promises nothing.
 - Several sheets can be pasted as one list. It's refused if their headings put the columns in different places.
 - A line of CSV may leave off its last cells. So under "Name,Capacity,Town", the line "Elm,1,200" promises 1 place in a town called 200, with no note. Cells from a spreadsheet aren't affected.
+- A plan row's Not visited mark goes when a survey row for that same room joins its match, whoever set the mark and whatever the row found. The row's part is then guessed afresh, and the planner can set the mark again. Her other marks stay. A room that the survey calls something else, or a count of the whole building, doesn't remove it.
+- Undoing a site and tying a new row in gives what "Reopen it and combine" gives. But an undo brings the site's marks back to the desk only if no other match is half arranged there, and only until a reload.
 - A survey line that's repeated word for word counts once from the start.
 - A status has to say plainly that a building is closed. "Closed?", "road closed" and anything else that's unclear are read as not visited, with a note under the chart, unless the planner gives them a meaning. Only English words are known.
 - Of two headings with the same word, the plainer is used, so "Site name" beats "Former name". Some that are about something else, such as "Road status" and "Team name", are never used. The dialog lists the columns that are.

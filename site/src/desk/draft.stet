@@ -1,7 +1,8 @@
 // The match that's on the desk, which counts for nothing until it's confirmed.
 import widgets/dialog
 import ../county
-import ../matching/roles { guess_roles }
+import ../matching/profile { Profile }
+import ../matching/roles { guess_roles, marks_on_joining }
 import ../matching/suggestions { Suggestion, appraise }
 import ../rules/ledger { Match }
 import ../rules/sites { Role }
@@ -41,9 +42,21 @@ fn Edits.suggestion(self) -> Suggestion? {
 fn roles_set() -> Match { @edits?.roles else Match() }
 
 pub fn add_row(id: Str) {
-  if not @chosen.has(id) {
-    @edits = Edits { ids: @chosen.keys() + ["{id}"], roles: roles_set() }
+  if not @chosen.has(id) { @edits = joined_by(Edits { ids: ["{id}"] }) }
+}
+
+// The match that's on the desk, with these rows too.
+fn joined_by(arrivals: Edits) -> Edits {
+  var roles = roles_set()
+  for id, role in arrivals.roles { roles[id] = role }
+  Edits {
+    ids: @chosen.keys() + arrivals.ids,
+    roles: marks_on_joining(roles, profiles_of(@chosen.keys()), profiles_of(arrivals.ids)),
   }
+}
+
+fn profiles_of(ids: [Text]) -> List<Profile> {
+  county.profiles.filter(profile => ids.has(profile.row.id))
 }
 
 pub fn remove_row(id: Str) {
@@ -121,23 +134,23 @@ pub fn undo(site: Int) {
   county.undo(site)
   if is_busy { return }
   open(roles.keys().first() else return)
-  if @chosen != roles { @edits = Edits { ids: roles.keys(), roles } }
+  if @chosen != roles { @edits = reopened(roles) }
 }
 
-// What was guessed is guessed afresh, since a row on the desk may well repeat one of the site's.
-// But her own marks stay, and so does a building that nobody saw.
 pub fn reopen_and_join(site: Int) {
-  decided = roles_at(site)
-  var roles = roles_set()
-  for guess in guess_roles(county.profiles.filter(profile => decided.has(profile.row.id))) {
-    if decided.get(guess.id) is some(role) and (role != guess.role or role == :unseen) {
-      roles[guess.id] = role
-    }
-  }
-
-  ids = @chosen.keys() + decided.keys()
+  joined = joined_by(reopened(roles_at(site)))
   county.undo(site)
-  @edits = Edits { ids, roles }
+  @edits = joined
+}
+
+// What was guessed is guessed afresh, since a row that joins may well repeat one of the site's.
+// But her own marks stay, and so does a building that nobody saw.
+fn reopened(decided: Match) -> Edits {
+  guessed = Map.of(guess_roles(profiles_of(decided.keys())), guess => (guess.id, guess.role))
+  Edits {
+    ids: decided.keys(),
+    roles: decided.filter((id, role) => role != guessed.get(id) or role == :unseen),
+  }
 }
 
 fn roles_at(site: Int) -> Match {

@@ -90,3 +90,24 @@ test "either way, a new line is marked as if it had always been there, and her o
   join(tab, each(Way.all))
   expect marks(tab) == expected
 }
+
+test "she can set the mark again, and it stays when another room joins" {
+  tab = open_with("Elm High,Cafeteria,12 Elm St,150,Open")
+  join(tab, :combine)
+  tab.type("How P3 counts", "Not visited")
+  tab.click("Tie to one site")
+  add_line(tab, "Elm High,Library,12 Elm St,30,Open")
+  join(tab, each(Way.all), id: "S4")
+  tab.click("Tie to one site")
+  expect figures(tab) == "600 0 0 0 −200 +180 0 0 580"
+}
+
+test "a mark on the desk goes when its room's survey row comes from a reopened site" {
+  tab = open_tab("/")
+  paste_lists(tab, plan, "{survey}\nElm High,Cafeteria,12 Elm St,150,Open")
+  for button in ["Take P3 out", "Tie to one site"] { tab.click(button) }
+  add_line(tab, "Elm High,Library,12 Elm St,30,Open")
+  tab.type("How P3 counts", "Not visited")
+  join(tab, :combine)
+  expect tab.value("How P3 counts") == "counts"
+}

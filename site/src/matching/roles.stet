@@ -1,5 +1,6 @@
 // Guesses the part that each row of a site plays. Where it's unsure, it leans toward counting a
 // room once, and toward leaving a building unconfirmed.
+import ../rules/ledger { Match }
 import ../rules/sites { Role }
 import ./likeness { clue_between, have_one_name }
 import ./profile { Profile }
@@ -10,6 +11,31 @@ pub data Guess { id: Text, role: Role = :counts, doubt: Text? = none }
 pub fn guess_roles(members: [Profile]) -> List<Guess> {
   survey = members.filter(member => not member.row.is_plan())
   guess_plan(members.filter(member => member.row.is_plan()), survey) + guess_survey(survey)
+}
+
+// The `marks` that stay when two sets of rows become one match. A plan row is no longer marked as
+// not visited once the other set brings a survey row for its room.
+pub fn marks_on_joining(marks: Match, one: [Profile], other: [Profile]) -> Match {
+  claim every id, role in result { marks.get(id) == role }
+  claim every id, role in marks { role == :unseen or result.get(id) == role }
+
+  plan = (one + other).filter(member => member.row.is_plan())
+  covered = covered_by(one, other, plan) + covered_by(other, one, plan)
+  marks.filter((id, role) => role != :unseen or not covered.has(id))
+}
+
+fn covered_by(members: [Profile], arrivals: [Profile], plan: [Profile]) -> List<Text> {
+  survey = arrivals.filter(arrival => not arrival.row.is_plan())
+  members.filter(member => survey.any(room => is_row_for(room, member, plan))).map(it => it.row.id)
+}
+
+// Two buildings on one site may each have a gym, and a survey row is for the one that it's most
+// like.
+fn is_row_for(room: Profile, building: Profile, plan: [Profile]) -> Bool {
+  if not is_same_room(building, room) { return false }
+  survey: List<Profile> = [room]
+  rivals = plan.filter(other => is_within(room, other) and not have_one_name(other, building))
+  rivals.all(rival => distance(building, survey) <= distance(rival, survey))
 }
 
 // Of two rows for one room, a visit beats no visit, and then the lower count is the safer one.
