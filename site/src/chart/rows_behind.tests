@@ -1,5 +1,5 @@
 import test_tabs { BrowserTab, becomes_true, css, in_row, open_tab }
-import ../helpers { figures, paste_lists, rows_on_desk }
+import ../helpers { decided_sites, figures, paste_lists, rows_on_desk }
 
 with test_tabs
 
@@ -76,4 +76,27 @@ test "a repeat and an unseen annex are behind their steps even if they promise n
   expect tab.texts(css(".site")) == ["Elm High Annex"]
   expect tab.texts(css(".tone-double_counts .note"))
     == ["The plan lists 1 site more than once. One is Elm High."]
+}
+
+test "a double click on Undo match undoes one site, and a separate click undoes another" {
+  tab = open_tab("/")
+  select(tab, "promised")
+  tab.double_click("Undo the match of Magnolia Ridge High School")
+  expect figures(tab) == "7,370 −850 −240 −190 0 +90 +340 −2,310 4,210"
+  expect decided_sites(tab).size == 7
+  tab.click("Undo the match of National Guard Armory")
+  expect figures(tab) == "7,370 −350 −240 −190 0 +90 +340 −2,810 4,210"
+}
+
+fn open_decided_example() -> BrowserTab {
+  tab = open_tab("/")
+  for _ in 0..13 { tab.click(css(".match .primary")) }
+  tab
+}
+
+test "a double click undoes one site of a step too" {
+  tab = open_decided_example()
+  select(tab, "smaller_rooms")
+  tab.double_click("Undo the match of Port Ellis High School")
+  expect decided_sites(tab).size == 20
 }
