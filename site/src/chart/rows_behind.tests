@@ -88,8 +88,8 @@ test "a double click on Undo match undoes one site, and a separate click undoes 
   expect figures(tab) == "7,370 −350 −240 −190 0 +90 +340 −2,810 4,210"
 }
 
-fn open_decided_example() -> BrowserTab {
-  tab = open_tab("/")
+fn open_decided_example(browser: Str = "first") -> BrowserTab {
+  tab = open_tab("/", browser: browser)
   for _ in 0..13 { tab.click(css(".match .primary")) }
   tab
 }
@@ -99,4 +99,25 @@ test "a double click undoes one site of a step too" {
   select(tab, "smaller_rooms")
   tab.double_click("Undo the match of Port Ellis High School")
   expect decided_sites(tab).size == 20
+}
+
+test "in every table, a double click on an undo does just what one click does" {
+  set_time_limit(120s)
+  (once, twice) = (open_decided_example(), open_decided_example(browser: "another"))
+  table = each(
+    "promised",
+    "closures",
+    "double_counts",
+    "smaller_rooms",
+    "unconfirmed",
+    "larger_rooms",
+    "new_sites",
+    "surveyed",
+  )
+  for tab in [once, twice] { select(tab, table) }
+  undo = css("tbody tr:first-child [aria-label^='Undo the match']")
+  once.click(undo)
+  twice.double_click(undo)
+  expect twice.screen() == once.screen()
+  expect decided_sites(twice).size == 20
 }
