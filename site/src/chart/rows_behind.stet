@@ -8,11 +8,12 @@ import ../wording { count_of, details_text, finding_text, record_text, role_text
 import ./bands { Band, Piece }
 
 // A table sorts and searches by plain fields, so a line has those and finds its piece by position.
-data Line { position: Int, name: Text, plan: Text, survey: Text, places: Int }
+data Line { id: Text, position: Int, name: Text, plan: Text, survey: Text, places: Int }
 pub Line is fields.Fields
 
 fn Line.new(position: Int, name: Str, piece: Piece) -> Line {
   Line {
+    id: piece.id,
     position,
     name,
     plan: searched(piece, is_plan: true),
@@ -55,7 +56,10 @@ pub view RowsBehind(band: Band, on.review: Text, on.undo: Int) {
     ),
     data_table.column("places", "Places", cell_class: "card-top"),
   ]
-  live table = data_table.table(@lines, line => "{line.position}", @columns)
+
+  // With an id of its own, the line that moves up after an undo has new buttons. So the
+  // second half of a double click is dropped, where it would press the same one for another site.
+  live table = data_table.table(@lines, line => line.id, @columns)
 
   <section class="tone-{band.subject.name()}">
     <header id="behind">
