@@ -133,11 +133,11 @@ A choice above the chart shows it as Exact, or in Tens or Hundreds. It's saved w
 
 ## Work that an earlier version saved
 
-It opens with the figures and the decisions that it had, since the lists are read again only when the planner edits them and uses them. Until then, a note points out each row that would now be read differently, and any list that would now be refused. If a list needs a pick, she's asked for it at that edit.
+It opens with the figures and the decisions that it had, since the lists are read again only when the planner edits them and uses them. Until then, a note points out each row that would now be read differently or left out, and any list that would now be refused. If a list needs a pick, she's asked for it at that edit.
 
 ## The rules, and how they're checked
 
-What's proved holds for any lists and any decisions, whenever the page gives an answer. The claims are in site/src/rules, site/src/reading, chart/bands.stet and project.stet. Three things are only tested, and every rule below relies on them:
+What's proved holds for any lists and any decisions, whenever the page gives an answer. The claims are in site/src/rules, site/src/reading, chart/bands.stet, matching/roles.stet and project.stet. Three things are only tested, and every rule below relies on them:
 
 - **Making sense of the pasted text.** That's splitting it into lines and cells, finding the headings, choosing the columns, and recognizing a word, a number or a date. The proofs take all of that as given, so a list that's misread gives a chart that adds up and is still wrong. REVIEWS.md has such lists. Check the dialog's count of rows and its columns against your own.
 - **The page itself.** No claim covers what's drawn, printed, downloaded or saved, or county.stet, which hands the saved work and today's date to the rules.
@@ -180,7 +180,11 @@ What's proved holds for any lists and any decisions, whenever the page gives an 
 
 **Undoing one match leaves the others alone.**
 - Proved: that site's rows become undecided and keep their records, and every other row keeps its site and its marks.
-- Only tested: that each button undoes the right site, and that her marks stay when a site is reopened and combined.
+- Only tested: that each button undoes the right site, and that a double click undoes no other.
+
+**When rows join a match, only a Not visited mark can go.**
+- Proved: of the marks that the desk holds as hers, each other one stays, and none is added.
+- Only tested: which Not visited marks go, which marks of a reopened site are taken for hers, and that an undo and a tie give what combining gives.
 
 **The figures change only when the planner does something.** This is only tested, by opening the page a week later, and on work that an earlier version saved.
 
@@ -195,10 +199,14 @@ What's proved holds for any lists and any decisions, whenever the page gives an 
 - Proved: when she uses her lists, the rows that are charted are just those that are read from them on that day, but for the findings that she has recorded. A plan row promises the number in the picked column, or nothing if that's no number. A survey row that's read as counted has the number in that column. If only one column could hold the places, it's used without a pick. A pick is saved as long as its heading is among the choices.
 - Only tested: that a list with only one such column isn't refused for want of a pick. Work that an earlier version saved isn't covered until it's edited.
 
+**No plain status goes unread unless she's asked.**
+- Proved: a survey is used only if each cell that's plainly a status is in a column that's read, or else the status comes from just the column that she picked, or from none if she said so. That leaves out headings that come again, and those known to be about something else.
+- Only tested: which cells and headings those are, which columns are offered, how long a pick lasts, and that a survey isn't refused when there's nothing to ask.
+
 **No line is lost in silence.** This is proved only of the lines that the text is split into. Two stray quotation marks, such as ditto marks, can join lines into one with no note. That's bug 2 in REVIEWS.md.
 - Proved: but for the headings and blank lines, each line becomes exactly one row or has a note, and no row is made up. A row has its line's room, and its name and address if the line has a name. A line is left out only if it's above the headings, is a total, has a word like "cots" and no readable number where its places would be, or repeats an earlier line of the survey.
 - Proved of totals: a line with an address, whose name is more than a word for a total, is left out as a total only if its own campus's rooms above it have at least as many places. "Elm High, Total" is judged by the earlier rows named Elm High at that address. Any other line is a total only if it has a word for one, and that's its whole name or it lacks a name or an address.
-- Only tested: that a real total is left out, the name and address of a line that has no name, that a good list isn't refused, that a row that's set aside has a note, and what the notes say.
+- Only tested: that a real total is left out, that a row that's the sum of others needs a look, the name and address of a line that has no name, that a good list isn't refused, that a row that's set aside has a note, and what the notes say.
 
 **A bar looks as long as its figure says.** This is only tested. Blocks that are too thin to tell apart merge, and a script checks in screenshots that the bars show their color from end to end, for counties of up to 900 buildings. Page tests check that no figure or label touches another or is cut off, in windows from 320 to 1,400 wide.
 

@@ -1,5 +1,7 @@
 # Reviews
 
+Bugs 1, 3, 5, 8, 10 and 11 have since been fixed, and so has the false note in bug 6. The rest are open.
+
 ## 2027-01-08, at 0fe7580
 
 I drove the page with tests that aren't committed, some in Chromium and the rest in the simulated browser. I tried some 50 pairs of untidy lists, edits under records, bookings a week later, two tabs, a double click on Undo, full storage, the download, the printout and a phone. A county of 4,000 rows went from pasting to a reload in 50 seconds. Sixty random ledgers in Tens and Hundreds all added up, and I found no bug in rounding.
