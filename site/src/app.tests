@@ -105,30 +105,31 @@ fn town(number: Int) -> Text {
   "{first}a{second}o{first}e{second}"
 }
 
-test "a county of 400 schools and 800 rooms is reconciled" {
-  set_time_limit(120s)
-  var plan = "Name,Address,Capacity", survey = "Site,Room,Address,Cots"
+// The plan promises 500 at each school. `gym` and `cafeteria` are the last cells of its two lines
+// in the survey. Returns the plan, and the survey's lines without their headings.
+fn four_hundred_schools(gym: Str, cafeteria: Str) -> (Text, Text) {
+  var plan = "Name,Address,Capacity", rooms = ""
   for n in 0..400 {
     plan.add("\n{town(n)} High School,{n + 1} Main Street,500")
-    survey.add("\n{town(n)} HS,Gym,{n + 1} Main St,300\n{town(n)} HS,Cafeteria,{n + 1} Main St,120")
+    rooms.add("\n{town(n)} HS,Gym,{n + 1} Main St,{gym}")
+    rooms.add("\n{town(n)} HS,Cafeteria,{n + 1} Main St,{cafeteria}")
   }
 
+  (plan, rooms)
+}
+
+test "a county of 400 schools and 800 rooms is reconciled" {
+  set_time_limit(120s)
+  (plan, rooms) = four_hundred_schools("300", "120")
   tab = open_tab("/")
-  paste_lists(tab, plan, survey)
+  paste_lists(tab, plan, "Site,Room,Address,Cots{rooms}")
   for button in ["Tie to one site", "To do (399)", "Accept the 399 clear"] { tab.click(button) }
   expect figures(tab) == "200,000 0 0 −32,000 0 0 0 0 168,000"
 }
 
 test "a county of 400 schools and 800 rooms keeps its decisions through a meaning, a record and an edit" {
   set_time_limit(240s)
-  var plan = "Name,Address,Capacity", rooms = ""
-  for n in 0..400 {
-    plan.add("\n{town(n)} High School,{n + 1} Main Street,500")
-    for room in ["Gym", "Cafeteria"] {
-      rooms.add("\n{town(n)} HS,{room},{n + 1} Main St,200,Approved")
-    }
-  }
-
+  (plan, rooms) = four_hundred_schools("200,Approved", "200,Approved")
   tab = open_tab("/")
   paste_lists(tab, plan, "Site,Room,Address,Cots,Status{rooms}")
   for button in ["To do (400)", "Accept the 400 clear"] { tab.click(button) }

@@ -1,4 +1,5 @@
 // Steps and questions that the page tests share.
+import csv
 import test_tabs { BrowserTab, css, open_tab }
 
 // Promised, closures, double counts, smaller, unconfirmed, larger, new, undecided and surveyed.
@@ -27,12 +28,30 @@ pub fn decided_sites(tab: BrowserTab) -> List<Text> {
   tab.texts(css(".sites b"))
 }
 
-pub fn paste_lists(tab: BrowserTab, plan: Str, survey: Str, pick: Str? = none) {
+fn fill_in_lists(tab: BrowserTab, plan: Str, survey: Str) {
   tab.click("Paste your lists")
   tab.paste("The county plan", plan)
   tab.paste("The site survey", survey)
+}
+
+// The lists are in the dialog, and haven't been used yet.
+pub fn open_dialog_with(plan: Str, survey: Str) -> BrowserTab {
+  tab = open_tab("/")
+  fill_in_lists(tab, plan, survey)
+  tab
+}
+
+pub fn paste_lists(tab: BrowserTab, plan: Str, survey: Str, pick: Str? = none) {
+  fill_in_lists(tab, plan, survey)
   if pick is some(heading) { tab.click(heading) }
   tab.click("Use these lists")
+}
+
+pub fn open_saved_work(saved: Str) -> BrowserTab {
+  tab = open_tab("/")
+  tab.store(:local, "county", saved)
+  tab.reload()
+  tab
 }
 
 // Typing it would read the survey again at each key.
@@ -45,6 +64,12 @@ pub fn replace_survey(tab: BrowserTab, survey: Str) {
 pub fn notes_on_lists(tab: BrowserTab) -> List<Text> {
   if tab.is_visible(css("figcaption details:not([open])")) { tab.click(css("figcaption summary")) }
   tab.texts(css("figcaption .remarks li"))
+}
+
+// Downloads the chart, and reads its lines.
+pub fn downloaded(tab: BrowserTab) -> List<Text> {
+  tab.click("Download CSV")
+  csv.rows(tab.downloads()[0].text(), ',').map(cells => cells.join(" / "))
 }
 
 pub const five_rooms = """

@@ -1,6 +1,5 @@
-import csv
 import test_tabs { open_tab }
-import ./helpers { figures, opening_figures, paste_lists }
+import ./helpers { downloaded, figures, opening_figures, paste_lists }
 
 with test_tabs
 
@@ -18,9 +17,8 @@ test "the download steps from one total to the other" {
   tab = open_tab("/")
   paste_lists(tab, "Name,Cots\nElm High,600\nElm HS,500\nGrange,90", "Name,Cots\nElm HS Gym,310")
   tab.click("Tie to one site")
-  tab.click("Download CSV")
   campus = "P2 Elm High: 600 | P3 Elm HS: 500 (double count) | S2 Elm HS Gym: 310"
-  expect csv.rows(tab.downloads()[0].text(), ',').map(cells => cells.join(" / ")) == [
+  expect downloaded(tab) == [
     "Step / Site / Places / Rows",
     "Promised /  / 1190 / ",
     "Double counts / Elm High / -500 / {campus}",

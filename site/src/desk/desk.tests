@@ -107,8 +107,8 @@ test "a match that's half arranged isn't dropped for another without asking" {
   expect rows_on_desk(tab) == rows
 }
 
-// Its gym is gone, and nobody saw its cafeteria. Oak Hall is there to be a clear match.
-fn open_elm_high() -> BrowserTab {
+// Elm High's gym is gone, and nobody saw its cafeteria. Oak Hall is there to be a clear match.
+fn open_half_closed_campus() -> BrowserTab {
   tab = open_tab("/")
   paste_lists(
     tab,
@@ -121,7 +121,7 @@ fn open_elm_high() -> BrowserTab {
 const hidden_closure = "S2 (Elm High, Gym) was found closed, but S3 wasn’t visited. So S2 won’t be charted as a closure unless it’s a site of its own."
 
 test "a closed room beside an unvisited one needs a look, and isn't accepted with the rest" {
-  tab = open_elm_high()
+  tab = open_half_closed_campus()
   expect tab.texts(css(".match .badge")) == ["Needs a look"]
   expect tab.texts(css(".reasons li")).last() == hidden_closure
   for button in ["To do (2)", "Accept the 1 clear"] { tab.click(button) }
@@ -131,14 +131,14 @@ test "a closed room beside an unvisited one needs a look, and isn't accepted wit
 }
 
 test "as a site of its own, the closed room is a closure" {
-  tab = open_elm_high()
+  tab = open_half_closed_campus()
   for button in ["Take P3 out", "Take S3 out"] { tab.click(button) }
   for _ in 0..3 { tab.click("Tie to one site") }
   expect figures(tab) == "690 −400 0 0 −200 0 0 0 90"
 }
 
 test "the warning about a closed room follows the planner's own marks" {
-  tab = open_elm_high()
+  tab = open_half_closed_campus()
   tab.type("How S3 counts", "Surveyed twice")
   expect preview(tab) == ["Closures −600"]
   expect not tab.texts(css(".reasons li")).has(hidden_closure)

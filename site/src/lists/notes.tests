@@ -1,5 +1,5 @@
-import test_tabs { css, open_tab }
-import ../helpers { decided_sites, figures, notes_on_lists }
+import test_tabs { css }
+import ../helpers { decided_sites, figures, notes_on_lists, open_saved_work }
 import ../reading/fixtures { today }
 
 // The page wrote this before it had picks, when it took the cots on hand and believed the closure.
@@ -7,9 +7,7 @@ const earlier_work = `{"lists":{"county":"","plan":"Name,Address,Capacity,Cots o
 
 test "earlier work opens as it was, with notes that are true of it, until it's edited"
     with test_tabs {
-  tab = open_tab("/")
-  tab.store(:local, "county", earlier_work)
-  tab.reload()
+  tab = open_saved_work(earlier_work)
   expect figures(tab) == "10 −10 0 0 0 0 0 0 0"
   expect decided_sites(tab) == ["Oak Grange"]
   expect notes_on_lists(tab) == [
@@ -43,9 +41,7 @@ test "a saved list that would now be refused has a note that says so" {
 
 test "earlier work keeps a closure that's beside a booking, and a note points it out"
     with test_tabs {
-  tab = open_tab("/")
-  tab.store(:local, "county", earlier_work.replace("No - road out", "2099-04-03"))
-  tab.reload()
+  tab = open_saved_work(earlier_work.replace("No - road out", "2099-04-03"))
   expect figures(tab) == "10 −10 0 0 0 0 0 0 0"
   expect decided_sites(tab) == ["Oak Grange"]
   expect notes_on_lists(tab).last()

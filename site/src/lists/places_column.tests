@@ -1,6 +1,6 @@
 // What happens when several columns of a list could hold the places.
-import test_tabs { BrowserTab, css, open_tab }
-import ../helpers { decided_sites, figures, notes_on_lists }
+import test_tabs { BrowserTab, css }
+import ../helpers { decided_sites, figures, notes_on_lists, open_dialog_with }
 
 with test_tabs
 
@@ -10,14 +10,6 @@ fn oak_grange(headings: Str, cells: Str) -> Text {
   "Name,Address,{headings}\nOak Grange,4 Oak Rd,{cells}"
 }
 
-fn paste(plan: Str, survey: Str) -> BrowserTab {
-  tab = open_tab("/")
-  tab.click("Paste your lists")
-  tab.paste("The county plan", plan)
-  tab.paste("The site survey", survey)
-  tab
-}
-
 fn pick_and_tie(tab: BrowserTab, heading: Str) {
   expect tab.is_disabled("Use these lists")
   expect tab.count(css(".choices input:checked")) == 0
@@ -25,7 +17,10 @@ fn pick_and_tie(tab: BrowserTab, heading: Str) {
 }
 
 test "the lists wait for a pick, which outlasts a reload and follows its heading" {
-  tab = paste(oak_grange("Capacity", "90"), oak_grange("Plan capacity,Survey capacity", "90,40"))
+  tab = open_dialog_with(
+    oak_grange("Capacity", "90"),
+    oak_grange("Plan capacity,Survey capacity", "90,40"),
+  )
   pick_and_tie(tab, "Survey capacity")
   expect figures(tab) == smaller
   tab.reload()
@@ -41,13 +36,16 @@ test "the lists wait for a pick, which outlasts a reload and follows its heading
 }
 
 test "the column that isn't picked isn't read as a visit column" {
-  tab = paste(oak_grange("Capacity", "90"), oak_grange("Surveyed capacity,Usable cots", "60,40"))
+  tab = open_dialog_with(
+    oak_grange("Capacity", "90"),
+    oak_grange("Surveyed capacity,Usable cots", "60,40"),
+  )
   pick_and_tie(tab, "Usable cots")
   expect figures(tab) == smaller
 }
 
 test "only the list that has several such columns asks" {
-  tab = paste(oak_grange("Capacity,Cots on hand", "90,10"), oak_grange("Capacity", "40"))
+  tab = open_dialog_with(oak_grange("Capacity,Cots on hand", "90,10"), oak_grange("Capacity", "40"))
   expect tab.texts(css(".plan .choices label")) == ["Capacity", "Cots on hand"]
   expect tab.count(css(".survey .choices")) == 0
   pick_and_tie(tab, "Capacity")
@@ -56,7 +54,7 @@ test "only the list that has several such columns asks" {
 
 test "each list has its own pick, which can be changed" {
   both = oak_grange("Capacity,Cots", "90,40")
-  tab = paste(both, both)
+  tab = open_dialog_with(both, both)
   tab.click(css(".plan label", text: "Capacity"))
   expect tab.is_disabled("Use these lists")
   tab.click(css(".survey label", text: "Cots"))
@@ -70,7 +68,7 @@ test "each list has its own pick, which can be changed" {
 
 test "a pick ends with its heading, and isn't revived by a later edit" {
   survey = oak_grange("Capacity,Cots", "60,40")
-  tab = paste(oak_grange("Capacity", "90"), survey)
+  tab = open_dialog_with(oak_grange("Capacity", "90"), survey)
   pick_and_tie(tab, "Cots")
   tab.click("Edit the lists")
   tab.type("The site survey", oak_grange("Capacity,Beds", "60,40"))

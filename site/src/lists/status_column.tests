@@ -1,6 +1,8 @@
 // What happens when a column that would go unread may hold the survey's statuses.
 import test_tabs { BrowserTab, css, open_tab }
-import ../helpers { decided_sites, figures, notes_on_lists, record, replace_survey }
+import ../helpers {
+  decided_sites, figures, notes_on_lists, open_dialog_with, open_saved_work, record, replace_survey,
+}
 
 with test_tabs
 
@@ -20,14 +22,6 @@ const rivals = """
   Oak Hall,5 Oak Ave,40,Closed,Open
   """
 
-fn paste(survey: Str) -> BrowserTab {
-  tab = open_tab("/")
-  tab.click("Paste your lists")
-  tab.paste("The county plan", plan)
-  tab.paste("The site survey", survey)
-  tab
-}
-
 fn offered(tab: BrowserTab) -> List<Text> { tab.texts(css(".choices label")) }
 
 fn is_waiting(tab: BrowserTab) -> Bool {
@@ -39,7 +33,7 @@ fn use_and_tie(tab: BrowserTab) {
 }
 
 test "a heading that lists its statuses is read unasked" {
-  tab = paste(survey_under("Status (open/closed/no access)"))
+  tab = open_dialog_with(plan, survey_under("Status (open/closed/no access)"))
   expect offered(tab) == []
   use_and_tie(tab)
   expect figures(tab) == heeded
@@ -47,7 +41,7 @@ test "a heading that lists its statuses is read unasked" {
 
 test "statuses under another heading wait for a pick" {
   heading = each("Findings", "Outcome", "Open/Closed")
-  tab = paste(survey_under(heading))
+  tab = open_dialog_with(plan, survey_under(heading))
   expect is_waiting(tab) and offered(tab) == [heading, none_of_them]
   tab.click(heading)
   use_and_tie(tab)
@@ -55,7 +49,7 @@ test "statuses under another heading wait for a pick" {
 }
 
 test "she can say that no column holds the status" {
-  tab = paste(survey_under("Pool"))
+  tab = open_dialog_with(plan, survey_under("Pool"))
   expect is_waiting(tab)
   tab.click(none_of_them)
   use_and_tie(tab)
@@ -77,7 +71,7 @@ test "nothing is asked about a road's status, or of the example" {
 }
 
 test "of two columns of statuses, her pick is used, outlasts a reload and follows its heading" {
-  tab = paste(rivals)
+  tab = open_dialog_with(plan, rivals)
   expect is_waiting(tab) and offered(tab) == ["Plan status", "Survey result", none_of_them]
   tab.click("Survey result")
   use_and_tie(tab)
@@ -96,7 +90,7 @@ test "of two columns of statuses, her pick is used, outlasts a reload and follow
 }
 
 test "a pick ends with its heading, and isn't revived by a later edit" {
-  tab = paste(survey_under("Outcome"))
+  tab = open_dialog_with(plan, survey_under("Outcome"))
   for button in [each("Outcome", none_of_them), "Use these lists", "Edit the lists"] {
     tab.click(button)
   }
@@ -111,7 +105,7 @@ test "a pick ends with its heading, and isn't revived by a later edit" {
 }
 
 test "naming the county keeps the pick that another tab has just changed" {
-  first = paste(rivals)
+  first = open_dialog_with(plan, rivals)
   for button in ["Plan status", "Use these lists", "Edit the lists"] { first.click(button) }
   first.type("County", "Elm County")
   second = open_tab("/")
@@ -124,9 +118,7 @@ test "naming the county keeps the pick that another tab has just changed" {
 const earlier_work = `{"lists":{"county":"","plan":"Name,Address,Capacity\nElm School,12 Elm St,200\nOak Hall,5 Oak Ave,90","survey":"Name,Address,Capacity,Plan status,Survey result\nElm School,12 Elm St,200,Active,Demolished\nOak Hall,5 Oak Ave,40,Closed,Open","meanings":{}},"ledger":{"entries":[{"row":{"id":"P2","name":"Elm School","room":"","address":"12 Elm St","note":"","finding":{"promised":200}},"role":"counts","site":9},{"row":{"id":"P3","name":"Oak Hall","room":"","address":"5 Oak Ave","note":"","finding":{"promised":90}},"role":"counts","site":10},{"row":{"id":"S2","name":"Elm School","room":"","address":"12 Elm St","note":"","finding":{"counted":200}},"role":"counts","site":9},{"row":{"id":"S3","name":"Oak Hall","room":"","address":"5 Oak Ave","note":"","finding":"closed"},"role":"counts","site":10}],"next_site":11},"rounding":"exact"}`
 
 test "earlier work opens as it was, and its records outlast the pick that its next edit asks for" {
-  tab = open_tab("/")
-  tab.store(:local, "county", earlier_work)
-  tab.reload()
+  tab = open_saved_work(earlier_work)
   expect figures(tab) == "290 −90 0 0 0 0 0 0 200" and decided_sites(tab).size == 2
   expect notes_on_lists(tab) == [
     "Survey, line 1. “Plan status” is the column used for the status.",

@@ -1,6 +1,6 @@
 // Draws lists whose columns could be taken for each other, in any order.
 import ../rules/rows { Row }
-import ./fixtures { today }
+import ./fixtures { one_of, today }
 import ./paste { Picks, Source, Unreadable, places_choices, read_list }
 
 // Some of these also have the words for a visit, a room or a name.
@@ -11,7 +11,7 @@ const places_headings: List<Str> = [
 
 type Drawn { heading: u8, places: u16 }
 
-fn Drawn.title(self) -> Text { places_headings[Int(@heading) % places_headings.size] }
+fn Drawn.title(self) -> Text { one_of(places_headings, @heading) }
 
 fn list_with(columns: [Drawn]) -> Text {
   headings = columns.map(column => column.title()).join("\t")

@@ -1,5 +1,5 @@
 // Draws surveys whose statuses may be in any column.
-import ./fixtures { today }
+import ./fixtures { one_of, today }
 import ../rules/rows { Finding }
 import ./paste { Picks, StatusPick, Unreadable, read_list, status_question }
 
@@ -25,8 +25,6 @@ const plain_statuses: List<Str> = [
 const other_cells: List<Str> = ["", "OK", "Open late", "Road closed", "Closed?", "Dunmore", "12"]
 
 type Drawn { heading: u8, cell: u8, is_plain: Bool, is_on_second_line: Bool }
-
-fn one_of(choices: [Str], number: u8) -> Text { choices[Int(number) % choices.size] }
 
 fn Drawn.title(self) -> Text {
   one_of(status_headings + unknown_headings + other_subjects, @heading)

@@ -1,7 +1,7 @@
 // Draws surveys with visit columns, whose right answer is known from how they were made.
 import time { Date }
 import ../rules/rows { Finding, Row }
-import ./fixtures { today }
+import ./fixtures { one_of, today }
 import ./paste { Picks, Reading, read_list }
 
 // A survey of one building, from each column's heading and cell.
@@ -14,8 +14,6 @@ fn survey(columns: [(Text, Text)], read_on: Date = today, picks: Picks = Picks {
     picks: picks,
   )
 }
-
-fn one_of(choices: [Str], number: u8) -> Text { choices[Int(number) % choices.size] }
 
 const yeses: List<Str> = ["Yes", "y", "X", "TRUE", "Done.", "Visited", "✓", "✔️", "1", "4/3"]
 

@@ -2,7 +2,8 @@
 import test_tabs { BrowserTab, css, open_tab, wait }
 import ../helpers {
   cafeteria_record, decided_sites, figures, give_meanings, notes_on_lists, open_meant_county,
-  open_record, paste_lists, record, recorded_figures, replace_survey, save_record, unclear_survey,
+  open_record, open_saved_work, paste_lists, record, recorded_figures, replace_survey, save_record,
+  unclear_survey,
 }
 
 with test_tabs
@@ -81,9 +82,7 @@ const earlier_work = `{"lists":{"county":"","plan":"Name,Address,Capacity\nElm S
 
 test "a record on earlier work keeps a booking from becoming a closure" {
   unconfirmed = "200 0 0 0 −200 0 0 0 0"
-  first = open_tab("/")
-  first.store(:local, "county", earlier_work)
-  first.reload()
+  first = open_saved_work(earlier_work)
   expect figures(first) == unconfirmed and notes_on_lists(first).size == 1
   record(first, "S2", "Not visited")
   first.close()

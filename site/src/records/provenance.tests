@@ -1,16 +1,10 @@
 // What the chart's notes and the download say of a record.
-import csv
-import test_tabs { BrowserTab, css, open_tab }
+import test_tabs { css, open_tab }
 import ../helpers {
-  cafeteria_record, figures, notes_on_lists, open_meant_county, paste_lists, record,
+  cafeteria_record, downloaded, figures, notes_on_lists, open_meant_county, paste_lists, record,
 }
 
 with test_tabs
-
-fn downloaded(tab: BrowserTab) -> List<Text> {
-  tab.click("Download CSV")
-  csv.rows(tab.downloads()[0].text(), ',').map(cells => cells.join(" / "))
-}
 
 test "a line under the chart counts the records, and gives the total without them" {
   tab = open_meant_county()
