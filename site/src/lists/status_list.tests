@@ -111,3 +111,22 @@ test "two tabs' meanings are both kept, and she's warned if they clash" {
   first.click("Use these lists")
   expect figures(second) == expected
 }
+
+test "a meaning keeps line 9 counting and line 10 its repeat, though the two read the same" {
+  var lines: List<Text> = ["Name,Room,Address,Capacity,Status"]
+  for room in 1..=7 { lines.push("Elm School,Room {room},12 Elm St,10,Open") }
+  for status in ["Approved", "Passed"] { lines.push("Elm School,Gym,12 Elm St,100,{status}") }
+  tab = open_tab("/")
+  paste_lists(tab, "Name,Address,Capacity\nElm School,12 Elm St,200", lines.join("\n"))
+  expect [tab.value("How S9 counts"), tab.value("How S10 counts")] == ["counts", "repeat"]
+  tab.click("Tie to one site")
+  expect figures(tab) == "200 0 0 0 −130 0 0 0 70"
+  expect notes_on_lists(tab).map(note => note.cut('.').0) == ["Survey, line 9", "Survey, line 10"]
+
+  give_meanings(tab, [("Approved", "Open"), ("Passed", "Open")])
+  expect figures(tab) == "200 0 0 −30 0 0 0 0 170" and decided_sites(tab) == ["Elm School"]
+  tab.click(css(".band.tone-smaller_rooms"))
+  expect tab.texts(css("article .row-id"))[8..] == ["S9", "S10"]
+  expect tab.texts(css("article .says"))[8..]
+    == ["Elm School, Gym: 100", "Elm School, Gym: 100 (surveyed twice)"]
+}

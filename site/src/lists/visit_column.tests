@@ -222,3 +222,18 @@ test "a closure stands if it's signed off, or if the column is about something e
   expect figures(tab) == both_believed
   expect notes_on_lists(tab) == []
 }
+
+test "a closure that two cells deny has one note, on its missed visit or its hearsay" {
+  tab = open_tab("/")
+  paste_lists(
+    tab,
+    "Name,Address,Capacity\nElm School,12 Elm St,200\nOak Hall,5 Oak Ave,90",
+    "Name,Address,Capacity,Status,Verified,Not visited,Notes\nElm School,12 Elm St,,Closed,No,X,\nOak Hall,5 Oak Ave,,Closed,No,,Reported by the owner",
+  )
+  for _ in 0..2 { tab.click("Tie to one site") }
+  expect figures(tab) == "290 0 0 0 −290 0 0 0 0"
+  expect notes_on_lists(tab) == [
+    "Survey, line 2. It has “X” in a column for missed visits, so it’s read as not visited.",
+    "Survey, line 3. It says “Closed”, but suggests that nobody saw that, so it’s read as not visited.",
+  ]
+}
