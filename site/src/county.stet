@@ -5,7 +5,7 @@ import time
 import ./chart/bands { lay_out, redrawn }
 import ./matching/profile { Profile }
 import ./matching/suggestions { suggest }
-import ./project { Lists }
+import ./project/project { Lists }
 import ./reading/paste { Unreadable }
 import ./rules/ledger { Ledger, Match }
 import ./rules/records { Objection, Report }

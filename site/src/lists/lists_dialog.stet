@@ -1,7 +1,7 @@
 import widgets/dialog
 import ../county
 import ../desk/draft
-import ../project { Lists }
+import ../project/project { Lists }
 import ../records/provenance { Provenance }
 import ../rules/rows { Row }
 import ../sample/sample

@@ -2,7 +2,7 @@
 // version of the page may have saved those, with no pick and a looser rule for visits. Or a
 // booked day may have come since they were read.
 import time { Date }
-import ../project { Lists }
+import ../project/project { Lists }
 import ../reading/paste {
   Picks, Reading, Remark, Source, places_choices, read_list, status_question,
 }

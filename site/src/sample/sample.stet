@@ -2,7 +2,7 @@
 import time { Date }
 import ../matching/profile { Profile }
 import ../matching/suggestions { suggest }
-import ../project { Lists, Project }
+import ../project/project { Lists, Project }
 import ../rules/ledger { Ledger }
 
 const plan: Str = embed "plan.csv"

@@ -1,19 +1,19 @@
 // Everything that's saved: the two lists as they were pasted, and what has been decided.
 import json { Json }
 import time { Date }
-import ./reading/meanings { Meanings }
-import ./reading/paste {
+import ../reading/meanings { Meanings }
+import ../reading/paste {
   Picks, StatusPick, Unreadable, places_choices, read_list, status_question, survey_cells,
   survey_rows,
 }
-import ./reading/statuses { lasting_meanings }
-import ./rules/carry_over { carry_over }
-import ./rules/follow_records { Followed, Line, follow_records, lines_of }
-import ./rules/ledger { Ledger }
-import ./rules/reread { Readings, reread }
-import ./rules/rounding { Rounding }
-import ./rules/rows { Row, by_id, have_distinct_ids }
-import ./rules/unchanged {
+import ../reading/statuses { lasting_meanings }
+import ../rules/carry_over { carry_over }
+import ../rules/follow_records { Followed, Line, follow_records, lines_of }
+import ../rules/ledger { Ledger }
+import ../rules/reread { Readings, reread }
+import ../rules/rounding { Rounding }
+import ../rules/rows { Row, by_id, have_distinct_ids }
+import ../rules/unchanged {
   is_followed, keeps_records, keeps_sites, records_are_kept, records_stay_put,
   lines_keep_records_put, sites_are_kept,
 }
