@@ -1,10 +1,10 @@
 // Works out what each column of a pasted list holds, from its heading.
 import ./findings { is_plain_status }
-import ./visits {
-  asks_the_opposite, asks_who_was_present, is_about_later_visit, is_sign_off, no_visit_phrases,
-  presence_question_in, question_in, visit_words,
+import ./visit_cells { no_visit_phrases }
+import ./visit_headings {
+  asks_the_opposite, asks_who_was_present, is_about_later_visit, is_sign_off, rank_as_visit,
 }
-import ./words { mentions, with_spaces, without_hint, words_of }
+import ./words { mentions, without_hint, words_of }
 
 // A heading goes to the first of these that it fits, so "Room capacity" is a number of places and
 // "Site address" is an address. `visit` says whether or when someone went. Failing that, `visitor`
@@ -254,21 +254,12 @@ fn has_other_subject(column: Column, heading: Str) -> Bool {
 fn find_visit(headings: [Text], taken: [Size]) -> Size? {
   var ranked = List<(Int, Size, Size)>()
   for at, heading in headings {
-    (question, word) = rank_of(heading) else continue
+    (question, word) = rank_as_visit(heading) else continue
     if taken.has(at) or holds_something_else(heading, headings) { continue }
     ranked.push((question, word, at))
   }
 
   ranked.min().map(best => best.2)
-}
-
-// By its question, and then by its word. Those such as "Seen" come after all of the `visit_words`.
-fn rank_of(heading: Str) -> (Int, Size)? {
-  question =
-    question_in(heading) else return (Int(try presence_question_in(heading)), visit_words.size)
-  word = visit_words.find_where(it => mentions(with_spaces(heading), [it]))
-    else panic("it asks about a visit")
-  (Int(question), word)
 }
 
 fn holds_something_else(heading: Str, headings: [Text]) -> Bool {

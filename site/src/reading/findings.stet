@@ -3,7 +3,7 @@
 import time { Date }
 import ../rules/rows { Finding, Places }
 import ../wording { count_of }
-import ./visits { denies_outright, is_booking, is_marked, no_visit_phrases, shows_visit }
+import ./visit_cells { denies_outright, is_booking, is_marked, no_visit_phrases, shows_visit }
 import ./words { first_clause, is_one_of, mentions, words_of }
 
 // Beside a closure, these suggest that the surveyor didn't see it.

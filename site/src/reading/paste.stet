@@ -10,7 +10,7 @@ import ./columns {
 import ./findings
 import ./meanings { Meanings, as_meant }
 import ./totals { mentions_total, plain_title, says_total }
-import ./visits { is_marked, no_visit_phrases, shows_visit }
+import ./visit_cells { is_marked, no_visit_phrases, shows_visit }
 import ./words { mentions, words_of }
 
 part status_column

@@ -1,70 +1,12 @@
-// A survey's visit column says whether or when someone went.
-import time { Date }
-import ./dates { read_date }
-import ./words { first_clause, is_one_of, mentions, with_spaces, without_hint, words_of }
+// What a heading asks about a visit. What a cell says about one is in visit_cells.stet.
+import ./visit_cells { no_visit_phrases }
+import ./words { mentions, with_spaces, without_hint, words_of }
 
-const plain_yeses: List<Str> = [
-  "yes", "y", "x", "true", "1", "done", "complete", "completed", "visited", "revisited", "surveyed",
-  "inspected", "✓", "✔", "✔\u{fe0f}", "☑", "☑\u{fe0f}", "✅",
-]
-
-pub fn shows_visit(cell: Str, today: Date) -> Bool {
-  // A day that's still to come is only a booking, and any other is a visit.
-  claim if read_date(cell) is some(:with_year(day)) {
-    result == ((day.year, day.month, day.day) <= (today.year, today.month, today.day))
-  }
-
-  not is_booking(cell, today) and (is_one_of(cell, plain_yeses) or read_date(cell) is not none)
-}
-
-pub fn is_booking(cell: Str, today: Date) -> Bool {
-  read_date(cell) is some(:with_year(day)) and day > today
-}
-
-const outright_denials: List<Str> = [
-  "not visited", "not yet visited", "not been visited", "not yet been visited", "never visited",
-  "never been visited", "wasnt visited", "hasnt been visited", "unvisited", "nobody visited",
-  "not surveyed", "not yet surveyed", "not been surveyed", "never surveyed", "wasnt surveyed",
-  "hasnt been surveyed", "no visit", "no site visit", "did not visit", "didnt visit",
-  "could not visit", "couldnt visit", "unable to visit", "visit cancelled", "visit canceled",
-  "visit postponed",
-]
-
-// The rest of these are as often said of one part of a building.
-pub const no_visit_phrases: List<Str> = outright_denials + [
-  "not inspected",
-  "not yet inspected",
-  "not been inspected",
-  "never inspected",
-  "wasnt inspected",
-  "hasnt been inspected",
-  "not seen",
-  "no access",
-  "no answer",
-  "by phone",
-  "unconfirmed",
-  "unverified",
-]
-
-// "Has not been visited - road out" does, but "Kitchen not visited" doesn't.
-pub fn denies_outright(cell: Str) -> Bool {
-  words =
-    words_of(first_clause(cell)).filter(word => word is not "site" | "building" | "has" | "was")
-  outright_denials.has(words.join(" "))
-}
-
-// Under a heading such as "Not visited", anything but a blank or a plain no says that nobody went.
-pub fn is_marked(cell: Str) -> Bool {
-  // A dash has no words, and is as good as a blank. A star has none either, but is a mark.
-  not is_one_of(cell, ["", "no", "n", "false", "0", "none", "n a", "na", "☐", "visited"])
-    or cell == "*"
-}
-
-// What a heading asks about a visit. The first of these outranks the others.
-pub type Question = whether | what_day | what_time
+// The first of these outranks the others.
+type Question = whether | what_day | what_time
 
 // The best words come first, in case several headings ask the same question.
-pub const visit_words: List<Str> = [
+const visit_words: List<Str> = [
   "visited", "inspected", "surveyed", "visit", "assessed", "survey", "inspection", "assessment",
 ]
 
@@ -113,8 +55,18 @@ pub fn asks_the_opposite(heading: Str) -> Bool {
     .all(word => filler_words.has(word) or word is "reason" | "why" | "if" | "for")
 }
 
+// How good a visit column the heading makes, with the best lowest, or none if it makes none. That
+// goes by its question, and then by its word. Those such as "Seen" follow all of the `visit_words`.
+pub fn rank_as_visit(heading: Str) -> (Int, Size)? {
+  question =
+    question_in(heading) else return (Int(try presence_question_in(heading)), visit_words.size)
+  word = visit_words.find_where(it => mentions(with_spaces(heading), [it]))
+    else panic("it asks about a visit")
+  (Int(question), word)
+}
+
 // Returns none unless the heading asks whether or when someone went.
-pub fn question_in(written: Str) -> Question? {
+fn question_in(written: Str) -> Question? {
   heading = with_spaces(written)
   if not mentions(heading, visit_words) or heading.has('#') { return none }
   if asks_the_opposite(heading) or is_about_later_visit(heading) { return none }
@@ -135,7 +87,7 @@ pub fn question_in(written: Str) -> Question? {
 }
 
 // Like `question_in`, for a heading such as "Seen?" or "Walkthrough date".
-pub fn presence_question_in(written: Str) -> Question? {
+fn presence_question_in(written: Str) -> Question? {
   heading = with_spaces(written)
   if not is_made_of(heading, presence_words) or mentions(heading, who_words) { return none }
   when_asked(heading) else :whether
