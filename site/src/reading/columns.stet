@@ -6,22 +6,19 @@ import ./visit_headings {
 }
 import ./words { mentions, without_hint, words_of }
 
-// A heading goes to the first of these that it fits, so "Room capacity" is a number of places and
-// "Site address" is an address. `visit` says whether or when someone went. Failing that, `visitor`
-// is any other column about the visit, which most often says who went. `visit_note` is a second
-// column of notes, such as "Visit notes".
-pub type Column = places | address | note | visit_note | visit | status | visitor | room | name
+// The columns that are known by a word in their heading. A `visit_detail` says something else about
+// the visit than whether or when, such as who went or what type of visit it was.
+pub type Column = places | address | note | status | visit_detail | room | name
 
 // The best words come first, in case several headings fit.
 table heading_words(column: Column) -> Str {
-  :places                 => "cots places capacity spaces beds occupancy cap people"
-  :address                => "address street addr"
-  :status                 => "status finding result condition"
-  :visit                  => ""  // See find_visit.
-  :visitor or :visit_note => "visited inspected surveyed visit"
-  :note                   => "notes note comments comment remarks"
-  :room                   => "room space"
-  :name                   => "name facility site shelter building school location"
+  :places       => "cots places capacity spaces beds occupancy cap people"
+  :address      => "address street addr"
+  :note         => "notes note comments comment remarks"
+  :status       => "status finding result condition"
+  :visit_detail => "visited inspected surveyed visit"
+  :room         => "room space"
+  :name         => "name facility site shelter building school location"
 }
 
 // With one of these, a heading is about something else, as "Road status" and "Team name" are.
@@ -45,14 +42,19 @@ const other_words: List<Str> = [
   "id", "type", "code", "number", "no", "contact", "manager", "surveyor", "date", "by", "on",
 ]
 
-// `notes` has every column of notes. A row shows just one, but any of them may deny a visit.
-// `opposites` has those that mark a row as missed, such as "Not visited". `sign_offs` has those
-// such as "Verified", which are used only if there's no `visit` column.
 pub type Columns {
-  pub readonly positions: Map<Column, Size>,
-  pub readonly notes: List<Size>,
-  pub readonly opposites: List<Size>,
+  pub readonly positions: Map<Column, Size> = Map(),
+  // It says whether or when someone went. With one, no `visit_detail` or sign-off is used.
+  pub readonly visit: Size? = none,
+  // Every column of notes. A row shows just one, but any of them may deny a visit.
+  pub readonly notes: List<Size> = [],
+  // Those that mark a row as missed, such as "Not visited".
+  pub readonly opposites: List<Size> = [],
+  // Those such as "Verified".
   pub readonly sign_offs: List<Size>,
+  // One of the `notes`, such as "Site visit notes", is held back so that it isn't taken for the
+  // name, the room or the status.
+  held_back: Size? = none,
 }
 
 // Returns none unless the cells are headings, with a name and a number of places among them. If
@@ -66,27 +68,74 @@ pub fn Columns.of(headings: [Text], pick: Text?) -> Columns? {
     every at, heading in headings { columns.notes.has(at) == is_notes(heading) }
   }
 
-  var positions = Map<Column, Size>()
-  positions[:places] = try find_places(places_columns(headings), pick)
+  places = try find_places(places_columns(headings), pick)
   sign_offs = find_all(headings, it => is_sign_off(it) and not holds_something_else(it, headings))
-  for column in Column.all {
-    if column == :places or (column == :visitor and positions.has(:visit)) { continue }
-    var taken = positions.values()
-    if column is :status | :room | :name { taken.extend(sign_offs) }
-    if find_heading(headings, column, taken) is some(at) { positions[column] = at }
-  }
+
+  // A heading goes to the first column that it fits, so "Room capacity" is a number of places and
+  // "Site address" is an address.
+  var columns = Columns { sign_offs }
+  columns.positions[:places] = places
+  for column in [Column.address, :note] { columns.assign(column, headings) }
+  columns.held_back = best_heading(headings, :visit_detail, columns.taken(), may_be_visit_notes)
+  columns.assign_visit(headings)
+  columns.assign(:status, headings, except: sign_offs)
+  columns.assign_visit_detail(headings)
+  for column in [Column.room, :name] { columns.assign(column, headings, except: sign_offs) }
 
   for at, heading in headings {
     column = second_meaning(heading.lower_ascii()) else continue
-    if not positions.has(column) and not positions.values().has(at) { positions[column] = at }
+    if not columns.positions.has(column) and not columns.taken().has(at) {
+      columns.positions[column] = at
+    }
   }
 
-  if not positions.has(:name) { return none }
-  Columns {
-    positions,
-    notes: find_all(headings, is_notes),
-    opposites: find_all(headings, asks_the_opposite),
-    sign_offs: if positions.has(:visit) { [] } else { sign_offs },
+  if not columns.positions.has(:name) { return none }
+  columns.notes = find_all(headings, is_notes)
+  columns.opposites = find_all(headings, asks_the_opposite)
+  columns
+}
+
+// These columns, but with the status where the planner says that it is, or else with none.
+pub fn Columns.with_status(self, at: Size?, headings: [Text]) -> Columns {
+  claim result.positions.get(:status) == at
+  claim result.positions.get(:places) == @positions.get(:places)
+
+  if at == @positions.get(:status) { return self }
+  var columns = self
+  columns.positions.swap_remove(:status)
+  picked = at else return columns
+
+  // Now that another column has the status, one such as "Visit status" says whether anyone went.
+  columns.positions[:status] = picked
+  columns.visit = none
+  columns.positions.swap_remove(:visit_detail)
+  columns.assign_visit(headings)
+  columns.assign_visit_detail(headings)
+  columns
+}
+
+// The positions that no other column may have.
+pub fn Columns.taken(self) -> List<Size> {
+  @positions.values() + [@visit, @held_back].filter_map(at => at)
+}
+
+// Gives the column the best heading that's still free, if there is one.
+fn Columns.assign(edit self, column: Column, headings: [Text], except: [Size] = []) {
+  best = best_heading(headings, column, @taken() + except, heading => may_hold(column, heading))
+  if best is some(at) { @positions[column] = at }
+}
+
+fn Columns.assign_visit(edit self, headings: [Text]) {
+  @visit = find_visit(headings, @taken(), has_status: @positions.has(:status))
+  if @visit is not none { @sign_offs = [] }
+}
+
+fn Columns.assign_visit_detail(edit self, headings: [Text]) {
+  if @visit is not none { return }
+  @assign(:visit_detail, headings)
+  if @positions.has(:visit_detail) { return }
+  if find_all(headings, asks_who_was_present).first_where(at => not @taken().has(at)) is some(at) {
+    @positions[:visit_detail] = at
   }
 }
 
@@ -129,31 +178,11 @@ pub fn heading_at(headings: [Text], at: Size) -> Text {
 }
 
 pub fn Columns.reads(self, at: Size) -> Bool {
-  @positions.values().has(at) or @notes.has(at) or @opposites.has(at) or @sign_offs.has(at)
-}
-
-// These columns, but with the status where the planner says that it is, or else with none.
-pub fn Columns.with_status(self, at: Size?, headings: [Text]) -> Columns {
-  claim result.positions.get(:status) == at
-  claim result.positions.get(:places) == @positions.get(:places)
-
-  if at == @positions.get(:status) { return self }
-  var columns = self
-  columns.positions.swap_remove(:status)
-  picked = at else return columns
-
-  // Now that another column has the status, one such as "Visit status" says whether anyone went.
-  for column in [Column.visit, :visitor] { columns.positions.swap_remove(column) }
-  columns.positions[:status] = picked
-  taken = columns.positions.values()
-  if find_visit(headings + ["Status"], taken) is some(visit) {
-    columns.positions[:visit] = visit
-    columns.sign_offs = []
-  } else if find_heading(headings, :visitor, taken) is some(visitor) {
-    columns.positions[:visitor] = visitor
-  }
-
-  columns
+  @positions.values().has(at)
+    or @visit == at
+    or @notes.has(at)
+    or @opposites.has(at)
+    or @sign_offs.has(at)
 }
 
 // "Road status" and "Team name" are, but "Team finding" may well be the building's status.
@@ -209,10 +238,10 @@ fn lists_statuses(heading: Str) -> Bool {
     and hint.replace(",", "/").split('/').list().any(answer => is_plain_status(answer))
 }
 
-fn find_heading(headings: [Text], column: Column, taken: [Size]) -> Size? {
-  if column == :visit { return find_visit(headings, taken) }
+// Of the headings that have one of the column's words, and that `fits` allows.
+fn best_heading(headings: [Text], column: Column, taken: [Size], fits: fn(Str) -> Bool) -> Size? {
   for word in heading_words(column).words() {
-    fitting = find_all(headings, heading => mentions(heading, [word]) and may_hold(column, heading))
+    fitting = find_all(headings, heading => mentions(heading, [word]) and fits(heading))
     free = fitting.filter(at => not taken.has(at))
 
     // Any notes will do, so a row shows the first.
@@ -220,8 +249,7 @@ fn find_heading(headings: [Text], column: Column, taken: [Size]) -> Size? {
     if best is not none { return best }
   }
 
-  if column != :visitor { return none }
-  find_all(headings, asks_who_was_present).first_where(at => not taken.has(at))
+  none
 }
 
 // "Site name" has none, so it's a plainer heading than "Former site name".
@@ -236,8 +264,7 @@ fn may_hold(column: Column, heading: Str) -> Bool {
 
   match column {
     :note | :status => not is_detail(heading)
-    :visit_note => is_notes(heading)
-    :visitor => not is_notes(heading)
+    :visit_detail => not is_notes(heading)
       and not could_be_places(heading)
       and not is_about_later_visit(heading)
       and not mentions(heading, no_visit_phrases)
@@ -245,31 +272,38 @@ fn may_hold(column: Column, heading: Str) -> Bool {
   }
 }
 
+fn may_be_visit_notes(heading: Str) -> Bool { is_notes(heading) and not asks_the_opposite(heading) }
+
 // A hint that lists the answers, as in "Status (open/closed/road out)", names no subject.
 fn has_other_subject(column: Column, heading: Str) -> Bool {
   lists_answers = heading.has('/') or heading.has(',')
   mentions(if lists_answers { without_hint(heading) } else { heading }, other_subjects(column))
 }
 
-fn find_visit(headings: [Text], taken: [Size]) -> Size? {
+fn find_visit(headings: [Text], taken: [Size], has_status: Bool) -> Size? {
   var ranked = List<(Int, Size, Size)>()
   for at, heading in headings {
     (question, word) = rank_as_visit(heading) else continue
-    if taken.has(at) or holds_something_else(heading, headings) { continue }
+    if taken.has(at) or holds_something_else(heading, headings, has_status) { continue }
     ranked.push((question, word, at))
   }
 
   ranked.min().map(best => best.2)
 }
 
-fn holds_something_else(heading: Str, headings: [Text]) -> Bool {
+// `has_status` says that the status is already known to be in another column.
+fn holds_something_else(heading: Str, headings: [Text], has_status: Bool = false) -> Bool {
   if could_be_places(heading) or is_notes(heading) { return true }
 
   // "Site surveyed" names the site, and "Visit status" is the status, if no other column does that.
   plain = headings.filter(other => not is_detail(other) and not other.has('?'))
-  [heading_words(:name), heading_words(:room), "status"].any(
-    words => plain.filter(other => has_any(other, words)) == ["{heading}"]
-  )
+  is_only_one_with(heading_words(:name), heading, plain)
+    or is_only_one_with(heading_words(:room), heading, plain)
+    or (not has_status and is_only_one_with("status", heading, plain))
+}
+
+fn is_only_one_with(words: Str, heading: Str, headings: [Text]) -> Bool {
+  headings.filter(other => has_any(other, words)) == ["{heading}"]
 }
 
 // A column that the list doesn't have, or that the row leaves off, is blank.

@@ -128,3 +128,10 @@ test "a column about something else isn't used, even for want of a better one" {
       == ["Shelter", "Cots"]
   }
 }
+
+test "notes on the visit aren't taken for the status or the name" {
+  heading = each("Visit result notes", "Site visit notes")
+  text = "Shelter,Cots,Notes,{heading}\nGrange,90,,Wet"
+  expect read_list(:survey, text, today).rows
+    == [Row { id: "S2", name: "Grange", finding: :counted(90) }]
+}

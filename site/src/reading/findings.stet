@@ -137,21 +137,19 @@ pub fn read_recorded_visit(
   Verdict { finding: :unvisited, doubt: if is_plain_no(visit_cell) { none } else { verdict.doubt } }
 }
 
-// For a survey that only says who went. Any name will do, so the cell has to deny the visit.
-pub fn Verdict.given_visitor(self, visitor_cell: Str, today: Date) -> Verdict {
+// For a column such as "Visited by". Any name or detail will do, so the cell has to deny the visit.
+pub fn Verdict.given_visit_detail(self, cell: Str, today: Date) -> Verdict {
   claim result == self or (result.finding == :unvisited and result.doubt is not none)
-  claim if is_plain_no(visitor_cell) { result.finding is not :closed | :counted(_) }
-  claim if casts_doubt(visitor_cell) or is_booking(visitor_cell, today) {
-    result.finding != :closed
-  }
+  claim if is_plain_no(cell) { result.finding is not :closed | :counted(_) }
+  claim if casts_doubt(cell) or is_booking(cell, today) { result.finding != :closed }
 
   match @finding {
-    :counted(places) if is_plain_no(visitor_cell) =>
+    :counted(places) if is_plain_no(cell) =>
       doubted("It gives {count_of(places, "place")}, but nobody went")
-    :closed if is_plain_no(visitor_cell) => doubted("It’s marked as closed, but nobody went")
-    :closed if words_of(visitor_cell).is_empty() or suggests_hearsay(visitor_cell) =>
+    :closed if is_plain_no(cell) => doubted("It’s marked as closed, but nobody went")
+    :closed if words_of(cell).is_empty() or suggests_hearsay(cell) =>
       doubted("It’s marked as closed, but no visit is recorded")
-    :closed if is_booking(visitor_cell, today) => doubted_closure(visitor_cell)
+    :closed if is_booking(cell, today) => doubted_closure(cell)
     else => self
   }
 }

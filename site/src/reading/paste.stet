@@ -284,7 +284,7 @@ fn find_headings(lines: [Line]) -> Size? {
     any_pick =
       places_columns(line.cells).keys().first_where(cell => not is_quantity(cell)) else continue
     columns = Columns.of(line.cells, any_pick) else continue
-    candidates.push((-columns.positions.size, -filled, at))
+    candidates.push((-columns.taken().size, -filled, at))
     latest = (columns, filled)
   }
 
@@ -305,13 +305,14 @@ fn starts_again(line: Line, columns: Columns, known: [Text]) -> Bool {
 }
 
 fn headings_used(source: Source, heading: Line, columns: Columns) -> List<Text> {
-  used = columns.positions.filter(
-    (column, _) => source == :survey or column is not :status | :visit | :visitor | :visit_note
-  )
-  others = (columns.notes + columns.opposites + columns.sign_offs).filter(
-    at => source == :survey and not used.values().has(at)
-  )
-  (used.values() + others).sorted().map(at => heading_at(heading.cells, at))
+  used = match source {
+    :plan => columns.positions.filter((column, _) => column is not :status | :visit_detail).values()
+    :survey => columns.taken() + (columns.notes + columns.opposites + columns.sign_offs).filter(
+      at => not columns.taken().has(at)
+    )
+  }
+
+  used.sorted().map(at => heading_at(heading.cells, at))
 }
 
 fn split_lines(text: Str, separator: csv.Separator) -> Lines fails Unreadable {
@@ -496,7 +497,7 @@ spec fn is_read_from(
     return finding == :promised(findings.read_places(places) else 0)
   }
 
-  if columns.positions.has(:visit) and not shows_visit(columns.cell(cells, :visit), today) {
+  if columns.visit is some(visit) and not shows_visit(cells.get(visit) else "", today) {
     return finding == :unvisited
   }
 
@@ -512,8 +513,7 @@ spec fn is_read_from(
 spec fn denies_closure(cells: [Text], columns: Columns, today: Date) -> Bool {
   (any at in columns.notes { at < cells.size and findings.casts_doubt(cells[at]) })
     or (any at in columns.sign_offs { not shows_visit(cells.get(at) else "", today) })
-    or (not columns.positions.has(:visit)
-      and any cell in cells { mentions(cell, no_visit_phrases) })
+    or (columns.visit is none and any cell in cells { mentions(cell, no_visit_phrases) })
 }
 
 fn read_row(
@@ -550,7 +550,7 @@ fn read_finding(
   meanings: Meanings,
 ) -> findings.Verdict {
   // A row whose visit column doesn't show a visit is never a closure, and never a count.
-  claim if columns.positions.has(:visit) and not shows_visit(columns.cell(cells, :visit), today) {
+  claim if columns.visit is some(visit) and not shows_visit(cells.get(visit) else "", today) {
     result.finding is not :closed | :counted(_)
   }
 
@@ -558,10 +558,11 @@ fn read_finding(
 
   (places, note) = (columns.cell(cells, :places), columns.cell(cells, :note))
   status = as_meant(columns.cell(cells, :status), meanings)
-  verdict = if columns.positions.has(:visit) {
-    findings.read_recorded_visit(places, status, note, columns.cell(cells, :visit), today)
-  } else if columns.positions.has(:visitor) {
-    findings.read_visit(places, status, note).given_visitor(columns.cell(cells, :visitor), today)
+  verdict = if columns.visit is some(visit) {
+    findings.read_recorded_visit(places, status, note, cells.get(visit) else "", today)
+  } else if columns.positions.has(:visit_detail) {
+    findings.read_visit(places, status, note)
+      .given_visit_detail(columns.cell(cells, :visit_detail), today)
   } else {
     findings.read_visit(places, status, note)
   }
@@ -601,5 +602,5 @@ fn heed_denials(
     or every at in columns.sign_offs { shows_visit(cells.get(at) else "", today) }
   prove verdict.finding != :closed
     or every at in columns.notes { at >= cells.size or not findings.casts_doubt(cells[at]) }
-  if columns.positions.has(:visit) { verdict } else { verdict.given_cells(cells) }
+  if columns.visit is not none { verdict } else { verdict.given_cells(cells) }
 }

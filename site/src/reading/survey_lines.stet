@@ -33,7 +33,7 @@ spec fn has_cells_of(found: Map<Text, Cells>, body: [Line], columns: Columns) ->
 }
 
 fn cells_of(cells: [Text], columns: Columns) -> Cells {
-  visits = [Column.visit, :visitor].filter_map(column => columns.positions.get(column))
+  visits = [columns.visit, columns.positions.get(:visit_detail)].filter_map(at => at)
   Cells {
     name: columns.cell(cells, :name),
     room: columns.cell(cells, :room),
