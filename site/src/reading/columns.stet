@@ -226,16 +226,31 @@ fn is_notes(heading: Str) -> Bool { has_any(heading, heading_words(:note)) }
 
 fn has_any(heading: Str, words: Str) -> Bool { mentions(heading, words.words().list()) }
 
+// The "no" in "Status (open/closed/no access)" is part of an answer, and isn't short for a number.
 fn is_detail(heading: Str) -> Bool {
-  subject = if lists_statuses(heading) { without_hint(heading) } else { heading }
+  subject = subject_of(heading, ignoring: :statuses)
   subject.has('#') or mentions(subject, other_words)
 }
 
-// The "no" in "Status (open/closed/no access)" is part of an answer, and isn't short for a number.
-fn lists_statuses(heading: Str) -> Bool {
-  (subject, some(hint)) = heading.cut('(') else return false
-  has_any(subject, heading_words(:status))
-    and hint.replace(",", "/").split('/').list().any(answer => is_plain_status(answer))
+// "Status (open/closed/road out)" isn't about a road.
+fn has_other_subject(column: Column, heading: Str) -> Bool {
+  mentions(subject_of(heading, ignoring: :any_answers), other_subjects(column))
+}
+
+// What a heading's hint may list. Neither kind takes in the other, since "Site (name/code)" lists
+// no status, and "Status (no access)" has just one answer.
+type Hint = any_answers | statuses
+
+// The heading, but without its hint if that's of the kind to ignore.
+fn subject_of(heading: Str, ignoring: Hint) -> Str {
+  is_ignored = match ignoring {
+    :any_answers => heading.has('/') or heading.has(',')
+    :statuses => heading.cut('(') is (subject, some(hint))
+      and has_any(subject, heading_words(:status))
+      and hint.replace(",", "/").split('/').list().any(answer => is_plain_status(answer))
+  }
+
+  if is_ignored { without_hint(heading) } else { heading }
 }
 
 // Of the headings that have one of the column's words, and that `fits` allows.
@@ -273,12 +288,6 @@ fn may_hold(column: Column, heading: Str) -> Bool {
 }
 
 fn may_be_visit_notes(heading: Str) -> Bool { is_notes(heading) and not asks_the_opposite(heading) }
-
-// A hint that lists the answers, as in "Status (open/closed/road out)", names no subject.
-fn has_other_subject(column: Column, heading: Str) -> Bool {
-  lists_answers = heading.has('/') or heading.has(',')
-  mentions(if lists_answers { without_hint(heading) } else { heading }, other_subjects(column))
-}
 
 fn find_visit(headings: [Text], taken: [Size], has_status: Bool) -> Size? {
   var ranked = List<(Int, Size, Size)>()

@@ -135,3 +135,14 @@ test "notes on the visit aren't taken for the status or the name" {
   expect read_list(:survey, text, today).rows
     == [Row { id: "S2", name: "Grange", finding: :counted(90) }]
 }
+
+test "a word such as code or no is passed over only in a hint of statuses, and a subject in any list" {
+  (heading, is_used) = each(
+    ("Status (no access)", true),
+    ("Status (code/number)", false),
+    ("Status (dry/road out)", true),
+    ("Status (road)", false),
+  )
+  expect read_list(:survey, "Name\tCots\t{heading}\nGrange\t90\tOK", today).headings.has(heading)
+    == is_used
+}
