@@ -2,10 +2,10 @@ import uploads
 import ../county
 import ../reading/meanings { Meanings }
 import ../reading/paste {
-  Picks, Reading, Remark, Source, StatusPick, StatusQuestion, places_choices, read_list,
-  status_question,
+  Picks, Reading, Remark, StatusPick, StatusQuestion, places_choices, read_list, status_question,
 }
 import ../reading/statuses { lasting_meanings, statuses_in }
+import ../rules/row_ids { Source }
 import ../rules/rows { Row }
 import ../wording { count_of }
 import ./notes { not_overruled }

@@ -3,13 +3,12 @@
 // booked day may have come since they were read.
 import time { Date }
 import ../project/project { Lists }
-import ../reading/paste {
-  Picks, Reading, Remark, Source, places_choices, read_list, status_question,
-}
+import ../reading/paste { Picks, Reading, Remark, places_choices, read_list, status_question }
 import ../reading/statuses { statuses_in }
 import ../rules/ledger { Ledger }
 import ../rules/records { surveyed_without_records }
 import ../rules/rounding { Rounding }
+import ../rules/row_ids { Source, is_id_in, line_of, row_id }
 import ../rules/rows { Finding, Row }
 import ../wording { count_of, finding_text }
 
@@ -27,8 +26,8 @@ pub fn notes_on(source: Source, lists: Lists, charted_rows: [Row], today: Date) 
   // If several columns fit the chart equally well, none of them is named.
   rivals = readings.filter(reading => outdated(reading, charted).size == rows.size)
   ids = Set.of(best.rows.map(row => row.id))
-  left_out = charted_rows.filter(row => row.id.starts_with(source.letter) and not ids.has(row.id))
-  lines = Set.of((rows + left_out).map(row => line_of(row)))
+  left_out = charted_rows.filter(row => is_id_in(row.id, source) and not ids.has(row.id))
+  lines = Set.of((rows + left_out).map(row => line_of(row.id)))
   still_true = best.remarks.filter(
     remark => not lines.has(remark.line) and rivals.all(rival => rival.remarks.has(remark))
   )
@@ -44,7 +43,7 @@ pub fn notes_on(source: Source, lists: Lists, charted_rows: [Row], today: Date) 
 
 fn warning(row: Row, fate: Str) -> Remark {
   Remark {
-    line: line_of(row),
+    line: line_of(row.id),
     text: "It’s charted as it was saved, but would now be {fate}. Edit the lists to read it again.",
   }
 }
@@ -52,7 +51,7 @@ fn warning(row: Row, fate: Str) -> Remark {
 // No note may say that a recorded row is charted otherwise.
 pub fn not_overruled(remarks: [Remark], source: Source, charted_rows: [Row]) -> List<Remark> {
   recorded = Set.of(charted_rows.filter(row => row.record is not none).map(row => row.id))
-  remarks.filter(remark => remark.is_about_name or not recorded.has("{source.letter}{remark.line}"))
+  remarks.filter(remark => remark.is_about_name or not recorded.has(row_id(source, remark.line)))
 }
 
 fn possible_readings(source: Source, lists: Lists, today: Date) -> List<Reading> {
@@ -87,10 +86,6 @@ fn possible_picks(source: Source, text: Str, saved: Picks) -> List<Picks> {
 
 fn outdated(reading: Reading, charted: Map<Text, Finding>) -> List<Row> {
   reading.rows.filter(row => charted.get(row.id) != row.finding)
-}
-
-fn line_of(row: Row) -> Int {
-  row.id[1..].to_int() else panic("an id is a letter and a line")
 }
 
 // Returns none if the chart is exact.

@@ -2,9 +2,10 @@
 import ../matching/profile { Profile }
 import ../matching/suggestions { suggest }
 import ../rules/ledger { Match }
+import ../rules/row_ids { Source }
 import ../rules/rows { Row }
 import ./fixtures { today }
-import ./paste { Source, read_list }
+import ./paste { read_list }
 
 fn places(source: Source, lines: [Text]) -> List<(Text, Int)> {
   read_list(source, "Name,Room,Address,Cots\n{lines.join("\n")}", today).rows

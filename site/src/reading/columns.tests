@@ -1,7 +1,8 @@
 // Draws lists whose columns could be taken for each other, in any order.
+import ../rules/row_ids { Source }
 import ../rules/rows { Row }
 import ./fixtures { one_of, today }
-import ./paste { Picks, Source, Unreadable, places_choices, read_list }
+import ./paste { Picks, Unreadable, places_choices, read_list }
 
 // Some of these also have the words for a visit, a room or a name.
 const places_headings: List<Str> = [

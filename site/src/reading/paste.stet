@@ -3,6 +3,7 @@ import csv
 import json { Json }
 import time { Date }
 import unicode
+import ../rules/row_ids { Source, id_of, row_id }
 import ../rules/rows { Cells, Finding, Row, have_distinct_ids, unnamed_site }
 import ./columns {
   Column, Columns, heading_at, holds_the_places, is_about_something_else, label_of, places_columns,
@@ -21,11 +22,6 @@ const max_title_lines = 10
 const quantity_words: List<Str> = [
   "about", "approx", "est", "to", "or", "so", "more", "cots", "places", "spaces", "beds", "people",
 ]
-
-pub table Source | letter: Str | title: Str {
-  plan           | "P"         | "The county plan"
-  survey         | "S"         | "The site survey"
-}
 
 // A record on its line overrules a remark, unless that's only about the row's name.
 pub data Remark { line: Int, text: Text, is_about_name: Bool = false }
@@ -245,7 +241,7 @@ spec fn is_row_of(
   today: Date,
   meanings: Meanings,
 ) -> Bool {
-  row.id == id_of(source, line)
+  row.id == id_of(source, line.number)
     and row.record is none
     and is_named_from(row, line.cells, columns)
     and is_read_from(row.finding, source, line.cells, columns, today, meanings)
@@ -261,14 +257,12 @@ spec fn is_named_from(row: Row, cells: [Text], columns: Columns) -> Bool {
 }
 
 spec fn has_row(rows: [Row], source: Source, line: Line) -> Bool {
-  any row in rows { row.id == id_of(source, line) }
+  any row in rows { row.id == id_of(source, line.number) }
 }
 
 spec fn has_remark(remarks: [Remark], line: Line) -> Bool {
   any remark in remarks { remark.line == line.number }
 }
-
-spec fn id_of(source: Source, line: Line) -> [u8] { source.letter + signed_decimal(line.number) }
 
 // A title may come first, and may have words like "site" and "capacity" in it. So the headings are
 // the line that names the most columns, and then the fullest, before the numbers begin.
@@ -377,7 +371,9 @@ fn Reading.add_all(
       any earlier in 0..at { lines[earlier].cells == seen.1 }
     }
 
-    prove every earlier in lines[..at] { id_of(source, earlier) != id_of(source, line) }
+    prove every earlier in lines[..at] {
+      id_of(source, earlier.number) != id_of(source, line.number)
+    }
 
     @add(source, line, columns, pick, today, meanings)
   }
@@ -532,7 +528,7 @@ fn read_row(
   }
 
   row = Row {
-    id: "{source.letter}{line.number}",
+    id: row_id(source, line.number),
     name: columns.cell(cells, :name),
     room: columns.cell(cells, :room),
     address: columns.cell(cells, :address),

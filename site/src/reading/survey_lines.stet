@@ -18,16 +18,18 @@ fn cells_by_id(body: [Line], columns: Columns) -> Map<Text, Cells> {
   claim has_cells_of(result, body, columns)
 
   prove every i, line in body {
-    every j in 0..i { id_of(:survey, body[j]) != id_of(:survey, line) }
+    every j in 0..i {
+      id_of(:survey, body[j].number) != id_of(:survey, line.number)
+    }
   }
 
-  Map.of(body, line => ("{Source.survey.letter}{line.number}", cells_of(line.cells, columns)))
+  Map.of(body, line => (row_id(:survey, line.number), cells_of(line.cells, columns)))
 }
 
 spec fn has_cells_of(found: Map<Text, Cells>, body: [Line], columns: Columns) -> Bool {
   every line in body {
     any id, cells in found {
-      id == id_of(:survey, line) and cells == cells_of(line.cells, columns)
+      id == id_of(:survey, line.number) and cells == cells_of(line.cells, columns)
     }
   }
 }

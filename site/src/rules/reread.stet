@@ -2,6 +2,7 @@
 // pair them, where `carry_over` could mix up rows that read the same.
 import ./carry_over { Tally, copies, how_many, is_still_there, reads_like, tally }
 import ./ledger { Ledger }
+import ./row_ids { line_of }
 import ./rows { Row, have_distinct_ids }
 import ./sites { Entry }
 
@@ -197,5 +198,5 @@ fn rebuilt(ledger: Ledger, restated: [Row?], returned: [Row]) -> Ledger {
   }
 
   // Rows that read the same are paired in the order of their lines.
-  ledger.with_entries(entries.sorted_by(entry => (entry.row.id.size, entry.row.id)))
+  ledger.with_entries(entries.sorted_by(entry => line_of(entry.row.id)))
 }

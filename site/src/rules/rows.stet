@@ -16,7 +16,7 @@ pub Record is Json
 // What a line with no name is listed under, unless it's a room of the building above it.
 pub const unnamed_site = "Unnamed site"
 
-// The id names the list and the line that the row was pasted on, as in "P12" or "S7".
+// Its id comes from `row_id`.
 pub data Row {
   key id: Text,
   name: Text,
