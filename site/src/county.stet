@@ -6,7 +6,7 @@ import ./chart/bands { lay_out, redrawn }
 import ./matching/profile { Profile }
 import ./matching/suggestions { suggest }
 import ./project/project { Lists }
-import ./reading/paste { Unreadable }
+import ./reading/lines { Unreadable }
 import ./rules/ledger { Ledger, Match }
 import ./rules/records { Objection, Report }
 import ./rules/rounding { Rounding, rounded }

@@ -1,9 +1,8 @@
 import uploads
 import ../county
 import ../reading/meanings { Meanings }
-import ../reading/paste {
-  Picks, Reading, Remark, StatusPick, StatusQuestion, places_choices, read_list, status_question,
-}
+import ../reading/paste { Reading, Remark, places_choices, read_list, status_question }
+import ../reading/status_column { Picks, StatusPick, StatusQuestion }
 import ../reading/statuses { lasting_meanings, statuses_in }
 import ../rules/row_ids { Source }
 import ../rules/rows { Row }

@@ -1,11 +1,10 @@
 // Everything that's saved: the two lists as they were pasted, and what has been decided.
 import json { Json }
 import time { Date }
+import ../reading/lines { Unreadable }
 import ../reading/meanings { Meanings }
-import ../reading/paste {
-  Picks, StatusPick, Unreadable, places_choices, read_list, status_question, survey_cells,
-  survey_rows,
-}
+import ../reading/paste { places_choices, read_list, status_question, survey_cells, survey_rows }
+import ../reading/status_column { Picks, StatusPick }
 import ../reading/statuses { lasting_meanings }
 import ../rules/carry_over { carry_over }
 import ../rules/follow_records { Followed, Line, follow_records, lines_of }

@@ -2,7 +2,9 @@
 import ../rules/row_ids { Source }
 import ../rules/rows { Row }
 import ./fixtures { one_of, today }
-import ./paste { Picks, Unreadable, places_choices, read_list }
+import ./lines { Unreadable }
+import ./paste { places_choices, read_list }
+import ./status_column { Picks }
 
 // Some of these also have the words for a visit, a room or a name.
 const places_headings: List<Str> = [

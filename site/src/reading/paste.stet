@@ -1,27 +1,19 @@
 // Turns a pasted list into rows. A line is never dropped or second-guessed without a remark.
 import csv
-import json { Json }
 import time { Date }
-import unicode
 import ../rules/row_ids { Source, id_of, row_id }
 import ../rules/rows { Cells, Finding, Row, have_distinct_ids, unnamed_site }
-import ./columns {
-  Column, Columns, heading_at, holds_the_places, is_about_something_else, label_of, places_columns,
-}
+import ./columns { Column, Columns, heading_at, holds_the_places, places_columns }
 import ./findings
+import ./headings { find_headings, starts_again }
+import ./lines { Line, Lines, Unreadable, are_in_order, split_lines }
 import ./meanings { Meanings, as_meant }
+import ./status_column { Picks, StatusQuestion, columns_as_picked, heeds_the_status, question_on }
 import ./totals { mentions_total, plain_title, says_total }
 import ./visit_cells { is_marked, no_visit_phrases, shows_visit }
-import ./words { mentions, words_of }
+import ./words { mentions }
 
-part status_column
 part survey_lines
-
-const max_title_lines = 10
-
-const quantity_words: List<Str> = [
-  "about", "approx", "est", "to", "or", "so", "more", "cots", "places", "spaces", "beds", "people",
-]
 
 // A record on its line overrules a remark, unless that's only about the row's name.
 pub data Remark { line: Int, text: Text, is_about_name: Bool = false }
@@ -39,30 +31,19 @@ pub type Reading {
 
 type Building { name: Text, address: Text }
 
-pub data Unreadable { why: Text }
-
-type Line { number: Int, cells: List<Text> }
-
-// The ids rely on this. The CSV reader claims nothing about its line numbers, so it's a guard.
-type Lines = List<Line> where are_in_order(it)
-
-fn are_in_order(lines: [Line]) -> Bool {
-  claim result == every later in 0..lines.size {
-    every earlier in 0..later { lines[earlier].number < lines[later].number }
-  }
-
-  for at in 1..lines.size {
-    if lines[at - 1].number >= lines[at].number { return false }
-  }
-
-  true
-}
-
 // The columns of a list that could hold its places.
 pub fn places_choices(text: Str) -> List<Text> {
   lines = split_lines(text, csv.guess_separator(text)) catch _ { return [] }
   at = find_headings(lines) else return []
   places_columns(lines[at].cells).keys()
+}
+
+// Which columns go unread depends on the pick of places, so nothing is asked until that's made.
+pub fn status_question(survey: Str, picks: Picks) -> StatusQuestion {
+  lines = split_lines(survey, csv.guess_separator(survey)) catch _ { return StatusQuestion {} }
+  at = find_headings(lines) else return StatusQuestion {}
+  usual = Columns.of(lines[at].cells, picks.places) else return StatusQuestion {}
+  question_on(:survey, lines[at].cells, lines[at + 1..], usual, picks.status)
 }
 
 // If the list has several `places_choices`, it's refused unless one of them is picked. So is a
@@ -264,40 +245,6 @@ spec fn has_remark(remarks: [Remark], line: Line) -> Bool {
   any remark in remarks { remark.line == line.number }
 }
 
-// A title may come first, and may have words like "site" and "capacity" in it. So the headings are
-// the line that names the most columns, and then the fullest, before the numbers begin.
-fn find_headings(lines: [Line]) -> Size? {
-  var candidates = List<(Int, Int, Size)>(), latest: (Columns, Int)? = none
-  for at, line in lines[..min(lines.size, max_title_lines + 1)] {
-    filled = line.cells.count(cell => cell != "")
-    if latest is some((above, width))
-        and is_quantity(above.cell(line.cells, :places), may_be_year: filled > width) {
-      break
-    }
-
-    any_pick =
-      places_columns(line.cells).keys().first_where(cell => not is_quantity(cell)) else continue
-    columns = Columns.of(line.cells, any_pick) else continue
-    candidates.push((-columns.taken().size, -filled, at))
-    latest = (columns, filled)
-  }
-
-  candidates.min().map(best => best.2)
-}
-
-// "80 cots" and "80 or so" are quantities, but "72-hour capacity" and "2026 cots" are headings.
-fn is_quantity(cell: Str, may_be_year: Bool = true) -> Bool {
-  words = words_of(cell).filter(word => not quantity_words.has(word))
-  numbers = words.filter_map(word => word.parse_digits(10))
-  numbers.size == words.size and numbers.any(number => not may_be_year or number is not 1990..=2099)
-}
-
-// A second sheet may have been pasted under the first, whose headings are `known`.
-fn starts_again(line: Line, columns: Columns, known: [Text]) -> Bool {
-  findings.read_places(columns.cell(line.cells, :places)) is none
-    and columns.are_headed_by(line.cells, known)
-}
-
 fn headings_used(source: Source, heading: Line, columns: Columns) -> List<Text> {
   used = match source {
     :plan => columns.positions.filter((column, _) => column is not :status | :visit_detail).values()
@@ -307,23 +254,6 @@ fn headings_used(source: Source, heading: Line, columns: Columns) -> List<Text> 
   }
 
   used.sorted().map(at => heading_at(heading.cells, at))
-}
-
-fn split_lines(text: Str, separator: csv.Separator) -> Lines fails Unreadable {
-  leniency = csv.Leniency { quotes: :allow_bare, trim_around_quotes: true }
-
-  // A file's lines are counted as the box shows them, where a CR ends one even inside quotes.
-  repaired = csv.repair(text.replace("\r\n", "\n").replace("\r", "\n"), separator, leniency)
-  var reader = csv.reader(repaired, separator), lines = List<Line>()
-  loop {
-    has_row = reader.next() catch error {
-      fail Unreadable { why: "Line {error.line} can’t be read. Check its quotation marks." }
-    }
-
-    if not has_row { return lines }
-    cells = reader.row.map(cell => "{unicode.trim(cell)}")
-    if cells.any(cell => not cell.is_empty()) { lines.push(Line { number: reader.line, cells }) }
-  }
 }
 
 // Without this, a capacity of 1,200 that has no quotes would be read as 1.

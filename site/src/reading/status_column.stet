@@ -1,6 +1,11 @@
 // No heading can settle which column holds a survey's status. So the planner is asked whenever one
 // that would go unread has a cell that's plainly a status.
-part of paste
+import json { Json }
+import ../rules/row_ids { Source }
+import ./columns { Columns, heading_at, is_about_something_else, label_of }
+import ./findings { is_plain_status }
+import ./headings { starts_again }
+import ./lines { Line }
 
 // `no_column` has the choices that she turned down, sorted so that it's no change to move one.
 pub type StatusPick = column(Text) | no_column(List<Text>)
@@ -20,16 +25,8 @@ pub fn StatusQuestion.answers(self) -> List<StatusPick> {
   labels.map(label => StatusPick.column(label)) + [StatusPick.no_column(labels.sorted())]
 }
 
-// Which columns go unread depends on the pick of places, so nothing is asked until that's made.
-pub fn status_question(survey: Str, picks: Picks) -> StatusQuestion {
-  lines = split_lines(survey, csv.guess_separator(survey)) catch _ { return StatusQuestion {} }
-  at = find_headings(lines) else return StatusQuestion {}
-  usual = Columns.of(lines[at].cells, picks.places) else return StatusQuestion {}
-  question_on(:survey, lines[at].cells, lines[at + 1..], usual, picks.status)
-}
-
 // `usual` has the columns that the headings alone would give.
-fn question_on(
+pub fn question_on(
   source: Source,
   headings: [Text],
   body: [Line],
@@ -64,12 +61,12 @@ fn has_unread_status(at: Size, usual: Columns, headings: [Text], body: [Line]) -
     and not is_about_something_else(heading_at(headings, at))
     and body.any(
       line => at < line.cells.size
-        and findings.is_plain_status(line.cells[at])
+        and is_plain_status(line.cells[at])
         and not starts_again(line, usual, headings)
     )
 }
 
-spec fn columns_as_picked(
+pub spec fn columns_as_picked(
   source: Source,
   headings: [Text],
   body: [Line],
@@ -80,7 +77,12 @@ spec fn columns_as_picked(
 }
 
 // Either the status is where she said that it is, or there was nothing to ask her.
-spec fn heeds_the_status(columns: Columns, headings: [Text], body: [Line], picks: Picks) -> Bool {
+pub spec fn heeds_the_status(
+  columns: Columns,
+  headings: [Text],
+  body: [Line],
+  picks: Picks,
+) -> Bool {
   opaque
 
   overlooks_no_status(columns, headings, body) or match picks.status {
@@ -95,7 +97,7 @@ spec fn heeds_the_status(columns: Columns, headings: [Text], body: [Line], picks
 spec fn overlooks_no_status(columns: Columns, headings: [Text], body: [Line]) -> Bool {
   every line in body {
     every at, cell in line.cells {
-      not findings.is_plain_status(cell)
+      not is_plain_status(cell)
         or columns.reads(at)
         or is_about_something_else(heading_at(headings, at))
         or starts_again(line, columns, headings)
@@ -126,7 +128,7 @@ fn StatusQuestion.picked_at(self) -> Size? {
   if @pick is some(:column(label)) { @choices.get(label) } else { none }
 }
 
-fn StatusQuestion.applied_to(self, usual: Columns, headings: [Text]) -> Columns {
+pub fn StatusQuestion.applied_to(self, usual: Columns, headings: [Text]) -> Columns {
   claim result.positions.get(:places) == usual.positions.get(:places)
   claim if @pick is none { result == usual } else { result.positions.get(:status) == @picked_at() }
 
@@ -134,12 +136,12 @@ fn StatusQuestion.applied_to(self, usual: Columns, headings: [Text]) -> Columns 
 }
 
 // Whether a second sheet's `headings` have the picked column in the same place.
-fn StatusQuestion.fits(self, headings: [Text]) -> Bool {
+pub fn StatusQuestion.fits(self, headings: [Text]) -> Bool {
   at = @picked_at() else return true
   @pick == :column(label_of(headings, at))
 }
 
-fn StatusPick.remark(self) -> Text {
+pub fn StatusPick.remark(self) -> Text {
   match self {
     :column(label) => "“{label}” is the column used for the status."
     :no_column(_) => "A column could hold the status, but none is used for it."

@@ -1,7 +1,8 @@
 // Draws surveys whose statuses may be in any column.
-import ./fixtures { one_of, today }
 import ../rules/rows { Finding }
-import ./paste { Picks, StatusPick, Unreadable, read_list, status_question }
+import ./fixtures { one_of, today }
+import ./lines { Unreadable }
+import ./paste { read_list, status_question }
 
 // The best of these that a survey has is read unasked.
 const status_headings: List<Str> = [

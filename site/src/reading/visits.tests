@@ -2,7 +2,8 @@
 import time { Date }
 import ../rules/rows { Finding, Row }
 import ./fixtures { one_of, today }
-import ./paste { Picks, Reading, read_list }
+import ./paste { Reading, read_list }
+import ./status_column { Picks }
 
 // A survey of one building, from each column's heading and cell.
 fn survey(columns: [(Text, Text)], read_on: Date = today, picks: Picks = Picks {}) -> Reading {
