@@ -1,7 +1,8 @@
 import uploads
 import ../county
 import ../reading/meanings { Meanings }
-import ../reading/paste { Reading, Remark, places_choices, read_list, status_question }
+import ../reading/paste { Reading, Remark, read_list }
+import ../reading/sheet { places_choices, status_question }
 import ../reading/status_column { Picks, StatusPick, StatusQuestion }
 import ../reading/statuses { lasting_meanings, statuses_in }
 import ../rules/row_ids { Source }

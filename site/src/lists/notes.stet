@@ -3,7 +3,8 @@
 // booked day may have come since they were read.
 import time { Date }
 import ../project/project { Lists }
-import ../reading/paste { Reading, Remark, places_choices, read_list, status_question }
+import ../reading/paste { Reading, Remark, read_list }
+import ../reading/sheet { places_choices, status_question }
 import ../reading/status_column { Picks }
 import ../reading/statuses { statuses_in }
 import ../rules/ledger { Ledger }

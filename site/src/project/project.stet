@@ -3,9 +3,11 @@ import json { Json }
 import time { Date }
 import ../reading/lines { Unreadable }
 import ../reading/meanings { Meanings }
-import ../reading/paste { places_choices, read_list, status_question, survey_cells, survey_rows }
+import ../reading/paste { read_list, survey_rows }
+import ../reading/sheet { places_choices, status_question }
 import ../reading/status_column { Picks, StatusPick }
 import ../reading/statuses { lasting_meanings }
+import ../reading/survey_cells { survey_cells }
 import ../rules/carry_over { carry_over }
 import ../rules/follow_records { Followed, Line, follow_records, lines_of }
 import ../rules/ledger { Ledger }

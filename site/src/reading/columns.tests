@@ -3,7 +3,8 @@ import ../rules/row_ids { Source }
 import ../rules/rows { Row }
 import ./fixtures { one_of, today }
 import ./lines { Unreadable }
-import ./paste { places_choices, read_list }
+import ./paste { read_list }
+import ./sheet { places_choices }
 import ./status_column { Picks }
 
 // Some of these also have the words for a visit, a room or a name.

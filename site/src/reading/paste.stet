@@ -2,18 +2,18 @@
 import csv
 import time { Date }
 import ../rules/row_ids { Source, id_of, row_id }
-import ../rules/rows { Cells, Finding, Row, have_distinct_ids, unnamed_site }
-import ./columns { Column, Columns, heading_at, holds_the_places, places_columns }
+import ../rules/rows { Finding, Row, have_distinct_ids, unnamed_site }
+import ./columns { Columns, holds_the_places, places_columns }
 import ./findings
 import ./headings { find_headings, starts_again }
-import ./lines { Line, Lines, Unreadable, are_in_order, split_lines }
+import ./lines { Line, Unreadable, are_in_order, split_lines }
 import ./meanings { Meanings, as_meant }
-import ./status_column { Picks, StatusQuestion, columns_as_picked, heeds_the_status, question_on }
+import ./refusals { refusal_of }
+import ./sheet { Sheet, lines_to_read }
+import ./status_column { Picks, columns_as_picked, heeds_the_status }
 import ./totals { mentions_total, plain_title, says_total }
 import ./visit_cells { is_marked, no_visit_phrases, shows_visit }
 import ./words { mentions }
-
-part survey_lines
 
 // A record on its line overrules a remark, unless that's only about the row's name.
 pub data Remark { line: Int, text: Text, is_about_name: Bool = false }
@@ -30,21 +30,6 @@ pub type Reading {
 }
 
 type Building { name: Text, address: Text }
-
-// The columns of a list that could hold its places.
-pub fn places_choices(text: Str) -> List<Text> {
-  lines = split_lines(text, csv.guess_separator(text)) catch _ { return [] }
-  at = find_headings(lines) else return []
-  places_columns(lines[at].cells).keys()
-}
-
-// Which columns go unread depends on the pick of places, so nothing is asked until that's made.
-pub fn status_question(survey: Str, picks: Picks) -> StatusQuestion {
-  lines = split_lines(survey, csv.guess_separator(survey)) catch _ { return StatusQuestion {} }
-  at = find_headings(lines) else return StatusQuestion {}
-  usual = Columns.of(lines[at].cells, picks.places) else return StatusQuestion {}
-  question_on(:survey, lines[at].cells, lines[at + 1..], usual, picks.status)
-}
 
 // If the list has several `places_choices`, it's refused unless one of them is picked. So is a
 // survey whose `status_question` is unanswered.
@@ -64,56 +49,46 @@ pub fn read_list(
   }
 
   if text.is_blank() { fail Unreadable { why: "Paste a list here." } }
-  separator = csv.guess_separator(text)
-  lines = split_lines(text, separator)
-  at = find_headings(lines) else fail Unreadable {
-    why: "Include the row of headings. It needs at least “Name” and “Capacity”.",
-  }
+  sheet = Sheet.of(source, text, picks)
+  if refusal_of(sheet, picks.places) is some(why) { fail Unreadable { why } }
 
-  (heading, body) = (lines[at], lines[at + 1..])
-  usual = Columns.of(heading.cells, picks.places)
-    else fail Unreadable { why: "Pick one of these columns to use this list." }
-  question = question_on(source, heading.cells, body, usual, picks.status)
-  columns = question.applied_to(usual, heading.cells)
-
-  if separator == ','
-      and body.first_where(line => has_stray_comma(line, heading, columns)) is some(broken) {
-    fail Unreadable {
-      why: "Line {broken.number} seems to have a comma inside a cell. Put that cell in quotes.",
-    }
-  }
-
-  if body.first_where(
-    line => starts_again(line, usual, heading.cells)
-      and (Columns.of(line.cells, picks.places) != usual or not question.fits(line.cells))
-  ) is some(other) {
-    fail Unreadable {
-      why: "Line {other.number} has headings for other columns. Give the whole list the same ones.",
-    }
-  }
-
-  if question.is_unanswered() {
-    fail Unreadable { why: "Say which column holds the status to use this list." }
-  }
-
-  var reading = Reading { headings: headings_used(source, heading, columns) }
-  for done, line in lines[..at] {
-    invariant every title in lines[..done] { has_remark(reading.remarks, title) }
+  var reading = Reading { headings: sheet.headings_used(source) }
+  for done, line in sheet.titles {
+    invariant every title in sheet.titles[..done] { has_remark(reading.remarks, title) }
 
     reading.remark(line, "It’s above the headings, so it’s left out.")
   }
 
-  if places_columns(heading.cells).size > 1 and picks.places is some(used) {
-    reading.remark(heading, "Several columns could hold the places, and “{used}” is the one used.")
+  if places_columns(sheet.heading.cells).size > 1 and picks.places is some(used) {
+    reading.remark(
+      sheet.heading,
+      "Several columns could hold the places, and “{used}” is the one used.",
+    )
   }
 
-  if question.pick is some(pick) { reading.remark(heading, pick.remark()) }
-  reading.add_all(source, body, columns, picks.places, today, meanings)
+  if sheet.question.pick is some(pick) { reading.remark(sheet.heading, pick.remark()) }
+  reading.add_all(source, sheet.body, sheet.columns, picks.places, today, meanings)
   if reading.rows.is_empty() {
     fail Unreadable { why: "There are no rows under the headings." }
   }
 
   reading
+}
+
+// Reads a survey without refusing it, since an earlier version may have saved one that `read_list`
+// no longer takes.
+pub fn survey_rows(text: Str, today: Date, picks: Picks, meanings: Meanings) -> List<Row> {
+  claim every row in result { row.record is none }
+  claim if lines_to_read(:survey, text, picks) is some((columns, body)) {
+    comes_from(result, :survey, body, columns, today, meanings) and any reading: Reading {
+      reading.rows == result and accounts_for(reading, :survey, body, columns, today, meanings)
+    }
+  }
+
+  sheet = Sheet.of(:survey, text, picks) catch _ { return [] }
+  var reading = Reading { headings: [] }
+  reading.add_all(:survey, sheet.body, sheet.columns, picks.places, today, meanings)
+  reading.rows
 }
 
 // The places and the status come from the picked columns, no status is overlooked unless she was
@@ -243,36 +218,6 @@ spec fn has_row(rows: [Row], source: Source, line: Line) -> Bool {
 
 spec fn has_remark(remarks: [Remark], line: Line) -> Bool {
   any remark in remarks { remark.line == line.number }
-}
-
-fn headings_used(source: Source, heading: Line, columns: Columns) -> List<Text> {
-  used = match source {
-    :plan => columns.positions.filter((column, _) => column is not :status | :visit_detail).values()
-    :survey => columns.taken() + (columns.notes + columns.opposites + columns.sign_offs).filter(
-      at => not columns.taken().has(at)
-    )
-  }
-
-  used.sorted().map(at => heading_at(heading.cells, at))
-}
-
-// Without this, a capacity of 1,200 that has no quotes would be read as 1.
-fn has_stray_comma(line: Line, heading: Line, columns: Columns) -> Bool {
-  if line.cells[min(heading.cells.size, line.cells.size)..].any(cell => not cell.is_empty()) {
-    return true
-  }
-
-  after_places = (columns.positions.get(:places) else return false) + 1
-  cell = line.cells.get(after_places) else return false
-
-  // Each comma too many could have pushed the number, or its end, one cell along.
-  for pushed in 0..line.cells.size - heading.cells.size {
-    if findings.read_places(line.cells[after_places + pushed]) is not none { return true }
-  }
-
-  holds_words =
-    [Column.status, :note, :address].any(column => columns.positions.get(column) == after_places)
-  holds_words and cell.size == 3 and cell.parse_digits(10) is not none
 }
 
 fn Reading.remark(edit self, line: Line, text: Str, is_about_name: Bool = false) {

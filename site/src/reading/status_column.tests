@@ -2,7 +2,8 @@
 import ../rules/rows { Finding }
 import ./fixtures { one_of, today }
 import ./lines { Unreadable }
-import ./paste { read_list, status_question }
+import ./paste { read_list }
+import ./sheet { status_question }
 
 // The best of these that a survey has is read unasked.
 const status_headings: List<Str> = [

@@ -2,8 +2,8 @@
 import ../rules/rows { Row }
 import ./findings { is_known_status }
 import ./meanings { Meanings, can_have_meaning, status_key }
-import ./paste { survey_cells }
 import ./status_column { Picks }
+import ./survey_cells { survey_cells }
 
 // `text` is how its first line spells it. It has no rows if all of its lines are left out.
 pub data Status { key id: Text, text: Text, rows: Int, is_unclear: Bool, takes_meaning: Bool }
