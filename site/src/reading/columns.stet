@@ -1,5 +1,5 @@
 // Works out what each column of a pasted list holds, from its heading.
-import ./findings { is_plain_status }
+import ./status_words { is_plain_status }
 import ./visit_cells { no_visit_phrases }
 import ./visit_headings {
   asks_the_opposite, asks_who_was_present, is_about_later_visit, is_sign_off, rank_as_visit,

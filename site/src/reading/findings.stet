@@ -3,36 +3,12 @@
 import time { Date }
 import ../rules/rows { Finding, Places }
 import ../wording { count_of }
+import ./status_words {
+  casts_doubt, closed_statuses, is_no_visit, is_plain_no, open_statuses, says_closed,
+  suggests_hearsay,
+}
 import ./visit_cells { denies_outright, is_booking, is_marked, no_visit_phrases, shows_visit }
-import ./words { first_clause, is_one_of, mentions, words_of }
-
-// Beside a closure, these suggest that the surveyor didn't see it.
-const hearsay_phrases: List<Str> = [
-  "reported", "reportedly", "presumed", "assumed", "rumor", "rumored", "told", "says", "phone",
-  "phoned", "website", "nobody", "no one", "could not", "couldnt", "unable", "inaccessible",
-]
-
-const missed_visits: List<Str> = [
-  "not yet", "nobody", "no one", "cancelled", "canceled", "postponed", "skipped", "unassigned",
-]
-
-const plain_noes: List<Str> = missed_visits + ["no", "n", "false", "0", "none", "never"]
-
-const waiting_statuses: List<Str> = ["pending", "scheduled", "locked", "unknown", "tbd", "n a"]
-
-// These have to be the whole status, since "road closed" and "closed for lunch" aren't closures.
-const closed_statuses: List<Str> = [
-  "closed", "permanently closed", "closed permanently", "demolished", "condemned", "sold",
-  "destroyed", "torn down", "decommissioned",
-]
-
-const plain_statuses: List<Str> = closed_statuses + ["open", "no access", "not visited"]
-
-const open_statuses: List<Str> = [
-  "", "ok", "open", "visited", "revisited", "surveyed", "inspected", "verified", "confirmed",
-  "complete", "completed", "done", "usable", "ready", "active", "available", "new", "reduced",
-  "good", "fair", "yes", "y",
-]
+import ./words { is_one_of, mentions, words_of }
 
 // `doubt` is a sentence for the planner, if the row couldn't be taken at its word.
 pub data Verdict { finding: Finding, doubt: Text? = none }
@@ -71,13 +47,6 @@ pub spec fn is_borne_out(finding: Finding, places_cell: Str, status_cell: Str, n
     :closed => says_closed(places_cell) or says_closed(note)
     :unvisited => true
   }
-}
-
-spec fn says_closed(cell: Str) -> Bool { is_one_of(cell, closed_statuses) }
-
-// The note says that nobody went, or that the surveyor only heard of it.
-pub spec fn casts_doubt(note: Str) -> Bool {
-  mentions(note, no_visit_phrases) or mentions(note, hearsay_phrases)
 }
 
 pub fn read_visit(places_cell: Str, status_cell: Str, note: Str) -> Verdict {
@@ -201,35 +170,6 @@ pub fn Verdict.given_note(self, status_cell: Str, note: Str) -> Verdict {
   } else {
     self
   }
-}
-
-// Such a cell looks like a status in any column, where "OK" or "Yes" could be about anything.
-pub fn is_plain_status(cell: Str) -> Bool { is_one_of(cell, plain_statuses) }
-
-// Any other status "isn’t a clear finding".
-pub fn is_known_status(status: Str) -> Bool {
-  is_no_visit(status) or is_one_of(status, closed_statuses) or is_one_of(status, open_statuses)
-}
-
-// "Pending?", "Skipped - road out" and "Reportedly sold" do. A bare "No" may just mean unfit.
-pub fn tells_of_no_visit(status: Str) -> Bool {
-  opening = words_of(first_clause(status)).join(" ")
-  suggests_hearsay(status)
-    or denies_outright(status)
-    or waiting_statuses.has(opening)
-    or missed_visits.has(opening)
-}
-
-fn suggests_hearsay(text: Str) -> Bool {
-  mentions(text, no_visit_phrases) or mentions(text, hearsay_phrases)
-}
-
-fn is_plain_no(cell: Str) -> Bool {
-  is_no_visit(cell) or is_one_of(first_clause(cell), plain_noes)
-}
-
-fn is_no_visit(status: Str) -> Bool {
-  mentions(status, no_visit_phrases) or is_one_of(status, waiting_statuses)
 }
 
 // People often write the status where the number would go, or explain a zero in the notes.

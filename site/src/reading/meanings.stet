@@ -1,7 +1,7 @@
 // What the planner says that the survey's statuses mean.
 import json { Json }
 import unicode
-import ./findings { casts_doubt, tells_of_no_visit }
+import ./status_words { casts_doubt, tells_of_no_visit }
 
 pub table Meaning | word: Str {
   open            | "Open"

@@ -11,6 +11,7 @@ import ./meanings { Meanings, as_meant }
 import ./refusals { refusal_of }
 import ./sheet { Sheet, lines_to_read }
 import ./status_column { Picks, columns_as_picked, heeds_the_status }
+import ./status_words { casts_doubt }
 import ./totals { mentions_total, plain_title, says_total }
 import ./visit_cells { is_marked, no_visit_phrases, shows_visit }
 import ./words { mentions }
@@ -382,7 +383,7 @@ spec fn is_read_from(
 }
 
 spec fn denies_closure(cells: [Text], columns: Columns, today: Date) -> Bool {
-  (any at in columns.notes { at < cells.size and findings.casts_doubt(cells[at]) })
+  (any at in columns.notes { at < cells.size and casts_doubt(cells[at]) })
     or (any at in columns.sign_offs { not shows_visit(cells.get(at) else "", today) })
     or (columns.visit is none and any cell in cells { mentions(cell, no_visit_phrases) })
 }
@@ -472,6 +473,6 @@ fn heed_denials(
   prove verdict.finding != :closed
     or every at in columns.sign_offs { shows_visit(cells.get(at) else "", today) }
   prove verdict.finding != :closed
-    or every at in columns.notes { at >= cells.size or not findings.casts_doubt(cells[at]) }
+    or every at in columns.notes { at >= cells.size or not casts_doubt(cells[at]) }
   if columns.visit is not none { verdict } else { verdict.given_cells(cells) }
 }

@@ -3,9 +3,9 @@
 import json { Json }
 import ../rules/row_ids { Source }
 import ./columns { Columns, heading_at, is_about_something_else, label_of }
-import ./findings { is_plain_status }
 import ./headings { starts_again }
 import ./lines { Line }
+import ./status_words { is_plain_status }
 
 // `no_column` has the choices that she turned down, sorted so that it's no change to move one.
 pub type StatusPick = column(Text) | no_column(List<Text>)

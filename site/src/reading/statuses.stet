@@ -1,8 +1,8 @@
 // The statuses that a survey's lines have.
 import ../rules/rows { Row }
-import ./findings { is_known_status }
 import ./meanings { Meanings, can_have_meaning, status_key }
 import ./status_column { Picks }
+import ./status_words { is_known_status }
 import ./survey_cells { survey_cells }
 
 // `text` is how its first line spells it. It has no rows if all of its lines are left out.
