@@ -1,8 +1,11 @@
 // Reads what a row found from the words that people typed. Anything doubtful is read as unvisited,
 // so that it shows as unconfirmed and never as closed.
 import time { Date }
+import ../rules/row_ids { Source }
 import ../rules/rows { Finding, Places }
 import ../wording { count_of }
+import ./columns { Columns }
+import ./meanings { Meanings, as_meant }
 import ./status_words {
   casts_doubt, closed_statuses, is_no_visit, is_plain_no, open_statuses, says_closed,
   suggests_hearsay,
@@ -12,6 +15,97 @@ import ./words { is_one_of, mentions, words_of }
 
 // `doubt` is a sentence for the planner, if the row couldn't be taken at its word.
 pub data Verdict { finding: Finding, doubt: Text? = none }
+
+// All that decides what one list's lines are read as having found.
+pub data Reader { source: Source, columns: Columns, today: Date, meanings: Meanings }
+
+pub fn Reader.verdict_on(self, cells: [Text]) -> Verdict {
+  claim @bears_out(result.finding, cells)
+
+  match @source {
+    :plan => read_promise(@columns.cell(cells, :places))
+    :survey => @read_finding(cells)
+  }
+}
+
+fn Reader.read_finding(self, cells: [Text]) -> Verdict {
+  proved require @source == :survey
+
+  // A row whose visit column doesn't show a visit is never a closure, and never a count.
+  claim if @columns.visit is some(visit) and not shows_visit(cells.get(visit) else "", @today) {
+    result.finding is not :closed | :counted(_)
+  }
+
+  claim @bears_out(result.finding, cells)
+
+  (places, note) = (@columns.cell(cells, :places), @columns.cell(cells, :note))
+  status = as_meant(@columns.cell(cells, :status), @meanings)
+  verdict = if @columns.visit is some(visit) {
+    read_recorded_visit(places, status, note, cells.get(visit) else "", @today)
+  } else if @columns.positions.has(:visit_detail) {
+    read_visit(places, status, note).given_visit_detail(@columns.cell(cells, :visit_detail), @today)
+  } else {
+    read_visit(places, status, note)
+  }
+
+  @heed_denials(verdict, cells)
+}
+
+// The line's other cells can set a finding aside, but can't make one.
+fn Reader.heed_denials(self, found: Verdict, cells: [Text]) -> Verdict {
+  claim result == found or result.finding == :unvisited
+  claim if any at in @columns.opposites { at < cells.size and is_marked(cells[at]) } {
+    result.finding == :unvisited
+  }
+
+  claim result.finding != :closed or not @denies_closure(cells)
+
+  status = @columns.cell(cells, :status)
+  var verdict = found
+  for at in @columns.opposites {
+    if cells.get(at) is some(cell) { verdict = verdict.given_opposite(cell) }
+  }
+
+  for at in @columns.notes {
+    if cells.get(at) is some(cell) { verdict = verdict.given_note(status, cell) }
+  }
+
+  for at in @columns.sign_offs {
+    verdict = verdict.given_sign_off(cells.get(at) else "", @today)
+  }
+
+  prove verdict.finding != :closed
+    or every at in @columns.sign_offs { shows_visit(cells.get(at) else "", @today) }
+  prove verdict.finding != :closed
+    or every at in @columns.notes { at >= cells.size or not casts_doubt(cells[at]) }
+  if @columns.visit is not none { verdict } else { verdict.given_cells(cells) }
+}
+
+// What a line's cells have to say, for its row to have this finding.
+pub spec fn Reader.bears_out(self, finding: Finding, cells: [Text]) -> Bool {
+  opaque
+
+  places = @columns.cell(cells, :places)
+  if @source == :plan { return finding == :promised(read_places(places) else 0) }
+
+  if @columns.visit is some(visit) and not shows_visit(cells.get(visit) else "", @today) {
+    return finding == :unvisited
+  }
+
+  if any at in @columns.opposites { at < cells.size and is_marked(cells[at]) } {
+    return finding == :unvisited
+  }
+
+  status = as_meant(@columns.cell(cells, :status), @meanings)
+  is_borne_out(finding, places, status, @columns.cell(cells, :note))
+    and (finding != :closed or not @denies_closure(cells))
+}
+
+spec fn Reader.denies_closure(self, cells: [Text]) -> Bool {
+  (any at in @columns.notes { at < cells.size and casts_doubt(cells[at]) })
+    or (any at in @columns.sign_offs { not shows_visit(cells.get(at) else "", @today) })
+    or (@columns.visit is none and any cell in cells { mentions(cell, no_visit_phrases) })
+}
 
 // Reads a whole number such as "1,200", "~350" or "80 cots". A range or a sum isn't one.
 pub fn read_places(cell: Str) -> Places? {
@@ -25,7 +119,7 @@ pub fn read_places(cell: Str) -> Places? {
   Places.of(try groups.join("").parse_digits(10))
 }
 
-pub fn read_promise(places_cell: Str) -> Verdict {
+fn read_promise(places_cell: Str) -> Verdict {
   claim result.finding == :promised(read_places(places_cell) else 0)
   claim (result.doubt is none) == (read_places(places_cell) is not none)
 
@@ -39,7 +133,7 @@ fn no_number(cell: Str) -> Text {
 
 // A count is the number in its cell. A closure needs a status that says so and nothing more, or
 // else no status, and such a word in place of the number or as the note.
-pub spec fn is_borne_out(finding: Finding, places_cell: Str, status_cell: Str, note: Str) -> Bool {
+spec fn is_borne_out(finding: Finding, places_cell: Str, status_cell: Str, note: Str) -> Bool {
   match finding {
     :promised(_) => false
     :counted(places) => read_places(places_cell) == places
@@ -49,7 +143,7 @@ pub spec fn is_borne_out(finding: Finding, places_cell: Str, status_cell: Str, n
   }
 }
 
-pub fn read_visit(places_cell: Str, status_cell: Str, note: Str) -> Verdict {
+fn read_visit(places_cell: Str, status_cell: Str, note: Str) -> Verdict {
   claim is_borne_out(result.finding, places_cell, status_cell, note)
 
   // A status that says nobody went is believed, whatever the number is.
@@ -75,7 +169,7 @@ pub fn read_visit(places_cell: Str, status_cell: Str, note: Str) -> Verdict {
 }
 
 // For a survey that says in a column of its own whether anyone went, or when.
-pub fn read_recorded_visit(
+fn read_recorded_visit(
   places_cell: Str,
   status_cell: Str,
   note: Str,
@@ -107,7 +201,7 @@ pub fn read_recorded_visit(
 }
 
 // For a column such as "Visited by". Any name or detail will do, so the cell has to deny the visit.
-pub fn Verdict.given_visit_detail(self, cell: Str, today: Date) -> Verdict {
+fn Verdict.given_visit_detail(self, cell: Str, today: Date) -> Verdict {
   claim result == self or (result.finding == :unvisited and result.doubt is not none)
   claim if is_plain_no(cell) { result.finding is not :closed | :counted(_) }
   claim if casts_doubt(cell) or is_booking(cell, today) { result.finding != :closed }
@@ -124,7 +218,7 @@ pub fn Verdict.given_visit_detail(self, cell: Str, today: Date) -> Verdict {
 }
 
 // With no column for whether or when, any cell may say that nobody went.
-pub fn Verdict.given_cells(self, cells: [Text]) -> Verdict {
+fn Verdict.given_cells(self, cells: [Text]) -> Verdict {
   claim result == self or (result.finding == :unvisited and result.doubt is not none)
   claim if any cell in cells { mentions(cell, no_visit_phrases) } { result.finding != :closed }
   claim if any cell in cells { denies_outright(cell) } { result.finding is not :counted(_) }
@@ -139,7 +233,7 @@ pub fn Verdict.given_cells(self, cells: [Text]) -> Verdict {
 }
 
 // For a column that asks the opposite, such as "Not visited".
-pub fn Verdict.given_opposite(self, cell: Str) -> Verdict {
+fn Verdict.given_opposite(self, cell: Str) -> Verdict {
   claim if is_marked(cell) { result.finding == :unvisited } else { result == self }
 
   if @finding == :unvisited or not is_marked(cell) { return self }
@@ -147,7 +241,7 @@ pub fn Verdict.given_opposite(self, cell: Str) -> Verdict {
 }
 
 // For a column such as "Verified", which can deny a closure but never a number.
-pub fn Verdict.given_sign_off(self, cell: Str, today: Date) -> Verdict {
+fn Verdict.given_sign_off(self, cell: Str, today: Date) -> Verdict {
   claim if @finding == :closed and not shows_visit(cell, today) {
     result.finding == :unvisited and result.doubt is not none
   } else {
@@ -158,7 +252,7 @@ pub fn Verdict.given_sign_off(self, cell: Str, today: Date) -> Verdict {
 }
 
 // A note can deny a closure, or a number that has no status.
-pub fn Verdict.given_note(self, status_cell: Str, note: Str) -> Verdict {
+fn Verdict.given_note(self, status_cell: Str, note: Str) -> Verdict {
   claim result == self or result.finding == :unvisited
   claim if casts_doubt(note) { result.finding != :closed }
 

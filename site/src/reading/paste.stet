@@ -2,19 +2,16 @@
 import csv
 import time { Date }
 import ../rules/row_ids { Source, id_of, row_id }
-import ../rules/rows { Finding, Row, have_distinct_ids, unnamed_site }
+import ../rules/rows { Row, have_distinct_ids, unnamed_site }
 import ./columns { Columns, holds_the_places, places_columns }
-import ./findings
+import ./findings { Reader, read_places }
 import ./headings { find_headings, starts_again }
 import ./lines { Line, Unreadable, are_in_order, split_lines }
-import ./meanings { Meanings, as_meant }
+import ./meanings { Meanings }
 import ./refusals { refusal_of }
 import ./sheet { Sheet, lines_to_read }
 import ./status_column { Picks, columns_as_picked, heeds_the_status }
-import ./status_words { casts_doubt }
 import ./totals { mentions_total, plain_title, says_total }
-import ./visit_cells { is_marked, no_visit_phrases, shows_visit }
-import ./words { mentions }
 
 // A record on its line overrules a remark, unless that's only about the row's name.
 pub data Remark { line: Int, text: Text, is_about_name: Bool = false }
@@ -68,7 +65,8 @@ pub fn read_list(
   }
 
   if sheet.question.pick is some(pick) { reading.remark(sheet.heading, pick.remark()) }
-  reading.add_all(source, sheet.body, sheet.columns, picks.places, today, meanings)
+  reader = Reader { source, columns: sheet.columns, today, meanings }
+  reading.add_all(reader, sheet.body, picks.places)
   if reading.rows.is_empty() {
     fail Unreadable { why: "There are no rows under the headings." }
   }
@@ -81,14 +79,16 @@ pub fn read_list(
 pub fn survey_rows(text: Str, today: Date, picks: Picks, meanings: Meanings) -> List<Row> {
   claim every row in result { row.record is none }
   claim if lines_to_read(:survey, text, picks) is some((columns, body)) {
-    comes_from(result, :survey, body, columns, today, meanings) and any reading: Reading {
-      reading.rows == result and accounts_for(reading, :survey, body, columns, today, meanings)
+    any reading: Reading {
+      reading.rows == result
+        and is_true_to(reading, Reader { source: :survey, columns, today, meanings }, body)
     }
   }
 
   sheet = Sheet.of(:survey, text, picks) catch _ { return [] }
   var reading = Reading { headings: [] }
-  reading.add_all(:survey, sheet.body, sheet.columns, picks.places, today, meanings)
+  reader = Reader { source: :survey, columns: sheet.columns, today, meanings }
+  reading.add_all(reader, sheet.body, picks.places)
   reading.rows
 }
 
@@ -110,42 +110,32 @@ spec fn is_reading_of(
     and holds_the_places(lines[at].cells, picks.places, places)
     and (source == :plan or heeds_the_status(columns, lines[at].cells, lines[at + 1..], picks))
     and (every line in lines[..at] { has_remark(reading.remarks, line) })
-    and comes_from(reading.rows, source, lines[at + 1..], columns, today, meanings)
-    and accounts_for(reading, source, lines[at + 1..], columns, today, meanings)
+    and is_true_to(reading, Reader { source, columns, today, meanings }, lines[at + 1..])
+}
+
+spec fn is_true_to(reading: Reading, reader: Reader, body: [Line]) -> Bool {
+  comes_from(reading.rows, reader, body) and accounts_for(reading, reader, body)
 }
 
 // No row is made up.
-spec fn comes_from(
-  rows: [Row],
-  source: Source,
-  lines: [Line],
-  columns: Columns,
-  today: Date,
-  meanings: Meanings,
-) -> Bool {
+spec fn comes_from(rows: [Row], reader: Reader, lines: [Line]) -> Bool {
   every row in rows {
-    any line in lines { is_row_of(row, source, line, columns, today, meanings) }
+    any line in lines { is_row_of(row, reader, line) }
   }
 }
 
 // Each line becomes a row, unless there's a reason to leave it out, and then it has a remark.
-spec fn accounts_for(
-  reading: Reading,
-  source: Source,
-  lines: [Line],
-  columns: Columns,
-  today: Date,
-  meanings: Meanings,
-) -> Bool {
+spec fn accounts_for(reading: Reading, reader: Reader, lines: [Line]) -> Bool {
   every at, line in lines {
-    has_row(reading.rows, source, line)
+    has_row(reading.rows, reader.source, line)
       or (has_remark(reading.remarks, line)
-        and (is_no_building(line, columns)
+        and (is_no_building(line, reader.columns)
           or (any above in 0..=reading.rows.size {
-            comes_from(reading.rows[..above], source, lines[..at], columns, today, meanings)
-              and is_campus_total(line, columns, reading.rows[..above])
+            comes_from(reading.rows[..above], reader, lines[..at])
+              and is_campus_total(line, reader.columns, reading.rows[..above])
           })
-          or (source == :survey and any earlier in 0..at { lines[earlier].cells == line.cells })))
+          or (reader.source == :survey
+            and any earlier in 0..at { lines[earlier].cells == line.cells })))
   }
 }
 
@@ -159,7 +149,7 @@ spec fn is_no_building(line: Line, columns: Columns) -> Bool {
     or (name.is_empty() and mentions_total(columns.cell(line.cells, :room)))
     or says_total(name)
     or (address.is_empty() and mentions_total(name))
-    or (findings.read_places(columns.cell(line.cells, :places)) is none
+    or (read_places(columns.cell(line.cells, :places)) is none
       and any _, at in places_columns(line.cells) { columns.positions.get(:places) == at })
 }
 
@@ -167,7 +157,7 @@ spec fn is_no_building(line: Line, columns: Columns) -> Bool {
 spec fn is_campus_total(line: Line, columns: Columns, above: [Row]) -> Bool {
   opaque
 
-  findings.read_places(columns.cell(line.cells, :places)) is some(places)
+  read_places(columns.cell(line.cells, :places)) is some(places)
     and 0
       < places
       <= campus_places(above, title_on(line, columns), columns.cell(line.cells, :address))
@@ -190,18 +180,11 @@ spec fn campus_places(rows: [Row], title: Str, address: Str) -> Int {
   )
 }
 
-spec fn is_row_of(
-  row: Row,
-  source: Source,
-  line: Line,
-  columns: Columns,
-  today: Date,
-  meanings: Meanings,
-) -> Bool {
-  row.id == id_of(source, line.number)
+spec fn is_row_of(row: Row, reader: Reader, line: Line) -> Bool {
+  row.id == id_of(reader.source, line.number)
     and row.record is none
-    and is_named_from(row, line.cells, columns)
-    and is_read_from(row.finding, source, line.cells, columns, today, meanings)
+    and is_named_from(row, line.cells, reader.columns)
+    and reader.bears_out(row.finding, line.cells)
 }
 
 // Only a line with no name may take its name and its address from elsewhere.
@@ -225,68 +208,50 @@ fn Reading.remark(edit self, line: Line, text: Str, is_about_name: Bool = false)
   @remarks.push(Remark { line: line.number, text, is_about_name })
 }
 
-fn Reading.add_all(
-  edit self,
-  source: Source,
-  lines: [Line],
-  columns: Columns,
-  pick: Text?,
-  today: Date,
-  meanings: Meanings,
-) {
+fn Reading.add_all(edit self, reader: Reader, lines: [Line], places_pick: Text?) {
   proved require are_in_order(lines) and @rows.is_empty() and @first_lines.is_empty()
   claim (old @remarks).is_prefix_of(@remarks)
-  claim comes_from(@rows, source, lines, columns, today, meanings) and have_distinct_ids(@rows)
-  claim accounts_for(self, source, lines, columns, today, meanings)
+  claim comes_from(@rows, reader, lines) and have_distinct_ids(@rows)
+  claim accounts_for(self, reader, lines)
 
   for at, line in lines {
-    invariant comes_from(@rows, source, lines[..at], columns, today, meanings)
-      and have_distinct_ids(@rows)
-    invariant accounts_for(self, source, lines[..at], columns, today, meanings)
+    invariant comes_from(@rows, reader, lines[..at]) and have_distinct_ids(@rows)
+    invariant accounts_for(self, reader, lines[..at])
     invariant every seen, _ in @first_lines {
       any earlier in 0..at { lines[earlier].cells == seen.1 }
     }
 
     prove every earlier in lines[..at] {
-      id_of(source, earlier.number) != id_of(source, line.number)
+      id_of(reader.source, earlier.number) != id_of(reader.source, line.number)
     }
 
-    @add(source, line, columns, pick, today, meanings)
+    @add(reader, line, places_pick)
   }
 }
 
-fn Reading.add(
-  edit self,
-  source: Source,
-  line: Line,
-  columns: Columns,
-  pick: Text?,
-  today: Date,
-  meanings: Meanings,
-) {
+fn Reading.add(edit self, reader: Reader, line: Line, places_pick: Text?) {
   claim (old @rows).is_prefix_of(@rows) and (old @remarks).is_prefix_of(@remarks)
   claim @rows.size <= (old @rows).size + 1
-  claim every row in @rows[(old @rows).size..] {
-    is_row_of(row, source, line, columns, today, meanings)
-  }
+  claim every row in @rows[(old @rows).size..] { is_row_of(row, reader, line) }
 
   claim if @rows.size == (old @rows).size {
     has_remark(@remarks, line)
-      and (is_no_building(line, columns)
-        or is_campus_total(line, columns, old @rows)
-        or (source == :survey and any seen, _ in old @first_lines { seen.1 == line.cells }))
+      and (is_no_building(line, reader.columns)
+        or is_campus_total(line, reader.columns, old @rows)
+        or (reader.source == :survey and any seen, _ in old @first_lines { seen.1 == line.cells }))
   }
 
   claim every seen, _ in @first_lines { (old @first_lines).has(seen) or seen.1 == line.cells }
 
+  columns = reader.columns
   if is_total(line, columns) { return @remark(line, "It’s a total, so it’s left out.") }
   if starts_again(line, columns, @headings)
-      and Columns.of(line.cells, pick) is some(again)
+      and Columns.of(line.cells, places_pick) is some(again)
       and again.positions.get(:places) == columns.positions.get(:places) {
     return @remark(line, "It repeats the headings, so it’s left out.")
   }
 
-  var (row, doubt) = read_row(source, line, columns, today, meanings)
+  var (row, doubt) = read_row(reader, line)
   if mentions_total(title_on(line, columns)) and @has_rooms_summed_by(row) {
     return @remark(line, "It’s the total of rooms that are listed above, so it’s left out.")
   }
@@ -297,7 +262,7 @@ fn Reading.add(
 
   // The plan's repeats stay, since they're part of the total that it promised.
   first = copy @first_lines.get_or_insert((building, copy line.cells), line.number)
-  if source == :survey and first != line.number {
+  if reader.source == :survey and first != line.number {
     return @remark(
       line,
       "It repeats line {first} word for word, so it counts once. If it’s another room, name it differently.",
@@ -306,6 +271,25 @@ fn Reading.add(
 
   if doubt is some(text) { @remark(line, text) }
   @rows.push(row)
+}
+
+// The row, and any doubt about its finding.
+fn read_row(reader: Reader, line: Line) -> (Row, Text?) {
+  claim reader.bears_out(result.0.finding, line.cells)
+
+  columns = reader.columns
+  cells = line.cells
+  verdict = reader.verdict_on(cells)
+  row = Row {
+    id: row_id(reader.source, line.number),
+    name: columns.cell(cells, :name),
+    room: columns.cell(cells, :room),
+    address: columns.cell(cells, :address),
+    note: columns.cell(cells, :note),
+    finding: verdict.finding,
+  }
+
+  (row, verdict.doubt)
 }
 
 // A spreadsheet often names a campus once, and leaves the name blank beside its other rooms.
@@ -351,128 +335,4 @@ fn Reading.has_rooms_summed_by(self, total: Row) -> Bool {
       and not mentions_total(room.title())
   )
   0 < total.promised() + total.counted() <= rooms.sum(room => room.promised() + room.counted())
-}
-
-// What a line's cells have to say, for its row to have this finding.
-spec fn is_read_from(
-  finding: Finding,
-  source: Source,
-  cells: [Text],
-  columns: Columns,
-  today: Date,
-  meanings: Meanings,
-) -> Bool {
-  opaque
-
-  places = columns.cell(cells, :places)
-  if source == :plan {
-    return finding == :promised(findings.read_places(places) else 0)
-  }
-
-  if columns.visit is some(visit) and not shows_visit(cells.get(visit) else "", today) {
-    return finding == :unvisited
-  }
-
-  if any at in columns.opposites { at < cells.size and is_marked(cells[at]) } {
-    return finding == :unvisited
-  }
-
-  status = as_meant(columns.cell(cells, :status), meanings)
-  findings.is_borne_out(finding, places, status, columns.cell(cells, :note))
-    and (finding != :closed or not denies_closure(cells, columns, today))
-}
-
-spec fn denies_closure(cells: [Text], columns: Columns, today: Date) -> Bool {
-  (any at in columns.notes { at < cells.size and casts_doubt(cells[at]) })
-    or (any at in columns.sign_offs { not shows_visit(cells.get(at) else "", today) })
-    or (columns.visit is none and any cell in cells { mentions(cell, no_visit_phrases) })
-}
-
-fn read_row(
-  source: Source,
-  line: Line,
-  columns: Columns,
-  today: Date,
-  meanings: Meanings,
-) -> (Row, Text?) {
-  claim is_read_from(result.0.finding, source, line.cells, columns, today, meanings)
-
-  cells = line.cells
-  verdict = match source {
-    :plan => findings.read_promise(columns.cell(cells, :places))
-    :survey => read_finding(cells, columns, today, meanings)
-  }
-
-  row = Row {
-    id: row_id(source, line.number),
-    name: columns.cell(cells, :name),
-    room: columns.cell(cells, :room),
-    address: columns.cell(cells, :address),
-    note: columns.cell(cells, :note),
-    finding: verdict.finding,
-  }
-
-  (row, verdict.doubt)
-}
-
-fn read_finding(
-  cells: [Text],
-  columns: Columns,
-  today: Date,
-  meanings: Meanings,
-) -> findings.Verdict {
-  // A row whose visit column doesn't show a visit is never a closure, and never a count.
-  claim if columns.visit is some(visit) and not shows_visit(cells.get(visit) else "", today) {
-    result.finding is not :closed | :counted(_)
-  }
-
-  claim is_read_from(result.finding, :survey, cells, columns, today, meanings)
-
-  (places, note) = (columns.cell(cells, :places), columns.cell(cells, :note))
-  status = as_meant(columns.cell(cells, :status), meanings)
-  verdict = if columns.visit is some(visit) {
-    findings.read_recorded_visit(places, status, note, cells.get(visit) else "", today)
-  } else if columns.positions.has(:visit_detail) {
-    findings.read_visit(places, status, note)
-      .given_visit_detail(columns.cell(cells, :visit_detail), today)
-  } else {
-    findings.read_visit(places, status, note)
-  }
-
-  heed_denials(verdict, cells, columns, today)
-}
-
-// The line's other cells can set a finding aside, but can't make one.
-fn heed_denials(
-  found: findings.Verdict,
-  cells: [Text],
-  columns: Columns,
-  today: Date,
-) -> findings.Verdict {
-  claim result == found or result.finding == :unvisited
-  claim if any at in columns.opposites { at < cells.size and is_marked(cells[at]) } {
-    result.finding == :unvisited
-  }
-
-  claim result.finding != :closed or not denies_closure(cells, columns, today)
-
-  status = columns.cell(cells, :status)
-  var verdict = found
-  for at in columns.opposites {
-    if cells.get(at) is some(cell) { verdict = verdict.given_opposite(cell) }
-  }
-
-  for at in columns.notes {
-    if cells.get(at) is some(cell) { verdict = verdict.given_note(status, cell) }
-  }
-
-  for at in columns.sign_offs {
-    verdict = verdict.given_sign_off(cells.get(at) else "", today)
-  }
-
-  prove verdict.finding != :closed
-    or every at in columns.sign_offs { shows_visit(cells.get(at) else "", today) }
-  prove verdict.finding != :closed
-    or every at in columns.notes { at >= cells.size or not casts_doubt(cells[at]) }
-  if columns.visit is not none { verdict } else { verdict.given_cells(cells) }
 }
