@@ -43,3 +43,10 @@ pub fn starts_again(line: Line, columns: Columns, known: [Text]) -> Bool {
   read_places(columns.cell(line.cells, :places)) is none
     and columns.are_headed_by(line.cells, known)
 }
+
+// Such a line can be left out, since its places are where the first sheet has them.
+pub fn repeats_headings(line: Line, columns: Columns, known: [Text], places_pick: Text?) -> Bool {
+  starts_again(line, columns, known)
+    and Columns.of(line.cells, places_pick) is some(again)
+    and again.positions.get(:places) == columns.positions.get(:places)
+}

@@ -5,13 +5,15 @@ import ../rules/row_ids { Source, id_of, row_id }
 import ../rules/rows { Row, have_distinct_ids, unnamed_site }
 import ./columns { Columns, holds_the_places, places_columns }
 import ./findings { Reader, read_places }
-import ./headings { find_headings, starts_again }
+import ./headings { find_headings, repeats_headings }
 import ./lines { Line, Unreadable, are_in_order, split_lines }
 import ./meanings { Meanings }
 import ./refusals { refusal_of }
 import ./sheet { Sheet, lines_to_read }
 import ./status_column { Picks, columns_as_picked, heeds_the_status }
-import ./totals { mentions_total, plain_title, says_total }
+import ./totals { is_bare_total, is_campus_total, is_total, is_total_of_rooms }
+
+part accounting
 
 // A record on its line overrules a remark, unless that's only about the row's name.
 pub data Remark { line: Int, text: Text, is_about_name: Bool = false }
@@ -92,118 +94,6 @@ pub fn survey_rows(text: Str, today: Date, picks: Picks, meanings: Meanings) -> 
   reading.rows
 }
 
-// The places and the status come from the picked columns, no status is overlooked unless she was
-// asked, and every line but the headings is accounted for.
-spec fn is_reading_of(
-  reading: Reading,
-  source: Source,
-  text: Str,
-  picks: Picks,
-  today: Date,
-  meanings: Meanings,
-) -> Bool {
-  split_lines(text, csv.guess_separator(text)) returns lines
-    and find_headings(lines) is some(at)
-    and at < lines.size
-    and columns_as_picked(source, lines[at].cells, lines[at + 1..], picks) is some(columns)
-    and columns.positions.get(:places) is some(places)
-    and holds_the_places(lines[at].cells, picks.places, places)
-    and (source == :plan or heeds_the_status(columns, lines[at].cells, lines[at + 1..], picks))
-    and (every line in lines[..at] { has_remark(reading.remarks, line) })
-    and is_true_to(reading, Reader { source, columns, today, meanings }, lines[at + 1..])
-}
-
-spec fn is_true_to(reading: Reading, reader: Reader, body: [Line]) -> Bool {
-  comes_from(reading.rows, reader, body) and accounts_for(reading, reader, body)
-}
-
-// No row is made up.
-spec fn comes_from(rows: [Row], reader: Reader, lines: [Line]) -> Bool {
-  every row in rows {
-    any line in lines { is_row_of(row, reader, line) }
-  }
-}
-
-// Each line becomes a row, unless there's a reason to leave it out, and then it has a remark.
-spec fn accounts_for(reading: Reading, reader: Reader, lines: [Line]) -> Bool {
-  every at, line in lines {
-    has_row(reading.rows, reader.source, line)
-      or (has_remark(reading.remarks, line)
-        and (is_no_building(line, reader.columns)
-          or (any above in 0..=reading.rows.size {
-            comes_from(reading.rows[..above], reader, lines[..at])
-              and is_campus_total(line, reader.columns, reading.rows[..above])
-          })
-          or (reader.source == :survey
-            and any earlier in 0..at { lines[earlier].cells == line.cells })))
-  }
-}
-
-// It's a total that gives no name of its own or no address, or it has a heading where its number
-// would be. This and `is_campus_total` don't call the code that decides, so that they can judge it.
-spec fn is_no_building(line: Line, columns: Columns) -> Bool {
-  opaque
-
-  (name, address) = (columns.cell(line.cells, :name), columns.cell(line.cells, :address))
-  (name.is_empty() and any cell in line.cells { says_total(cell) })
-    or (name.is_empty() and mentions_total(columns.cell(line.cells, :room)))
-    or says_total(name)
-    or (address.is_empty() and mentions_total(name))
-    or (read_places(columns.cell(line.cells, :places)) is none
-      and any _, at in places_columns(line.cells) { columns.positions.get(:places) == at })
-}
-
-// Its own campus's rooms, among the rows `above`, have at least as many places.
-spec fn is_campus_total(line: Line, columns: Columns, above: [Row]) -> Bool {
-  opaque
-
-  read_places(columns.cell(line.cells, :places)) is some(places)
-    and 0
-      < places
-      <= campus_places(above, title_on(line, columns), columns.cell(line.cells, :address))
-}
-
-// A total's title is its rooms' name and then a word for a total. Any address it gives is theirs.
-spec fn campus_places(rows: [Row], title: Str, address: Str) -> Int {
-  opaque
-
-  rows.sum(
-    row => if (address.is_empty() or row.address == address)
-        and title.strip_prefix(row.name) is some(rest)
-        and says_total(rest)
-        and not mentions_total(row.title())
-        and row.finding is :promised(places) | :counted(places) {
-      places
-    } else {
-      0
-    }
-  )
-}
-
-spec fn is_row_of(row: Row, reader: Reader, line: Line) -> Bool {
-  row.id == id_of(reader.source, line.number)
-    and row.record is none
-    and is_named_from(row, line.cells, reader.columns)
-    and reader.bears_out(row.finding, line.cells)
-}
-
-// Only a line with no name may take its name and its address from elsewhere.
-spec fn is_named_from(row: Row, cells: [Text], columns: Columns) -> Bool {
-  opaque
-
-  name = columns.cell(cells, :name)
-  row.room == columns.cell(cells, :room)
-    and (name.is_empty() or (row.name == name and row.address == columns.cell(cells, :address)))
-}
-
-spec fn has_row(rows: [Row], source: Source, line: Line) -> Bool {
-  any row in rows { row.id == id_of(source, line.number) }
-}
-
-spec fn has_remark(remarks: [Remark], line: Line) -> Bool {
-  any remark in remarks { remark.line == line.number }
-}
-
 fn Reading.remark(edit self, line: Line, text: Str, is_about_name: Bool = false) {
   @remarks.push(Remark { line: line.number, text, is_about_name })
 }
@@ -237,22 +127,22 @@ fn Reading.add(edit self, reader: Reader, line: Line, places_pick: Text?) {
   claim if @rows.size == (old @rows).size {
     has_remark(@remarks, line)
       and (is_no_building(line, reader.columns)
-        or is_campus_total(line, reader.columns, old @rows)
+        or is_campus_total(line.cells, reader.columns, old @rows)
         or (reader.source == :survey and any seen, _ in old @first_lines { seen.1 == line.cells }))
   }
 
   claim every seen, _ in @first_lines { (old @first_lines).has(seen) or seen.1 == line.cells }
 
-  columns = reader.columns
-  if is_total(line, columns) { return @remark(line, "It’s a total, so it’s left out.") }
-  if starts_again(line, columns, @headings)
-      and Columns.of(line.cells, places_pick) is some(again)
-      and again.positions.get(:places) == columns.positions.get(:places) {
+  if is_total(line.cells, reader.columns) {
+    return @remark(line, "It’s a total, so it’s left out.")
+  }
+
+  if repeats_headings(line, reader.columns, @headings, places_pick) {
     return @remark(line, "It repeats the headings, so it’s left out.")
   }
 
   var (row, doubt) = read_row(reader, line)
-  if mentions_total(title_on(line, columns)) and @has_rooms_summed_by(row) {
+  if is_total_of_rooms(row, @rows) {
     return @remark(line, "It’s the total of rooms that are listed above, so it’s left out.")
   }
 
@@ -302,37 +192,4 @@ fn Reading.name_after_last(edit self, edit row: Row, line: Line) {
   }
 
   @remark(line, "It has no name, so it’s listed under “{row.name}”.", is_about_name: true)
-}
-
-// A building such as "Total Fitness" is told from a total by having an address.
-fn is_total(line: Line, columns: Columns) -> Bool {
-  name = columns.cell(line.cells, :name)
-  if name.is_empty() {
-    return mentions_total(columns.cell(line.cells, :room))
-      or line.cells.any(cell => says_total(cell))
-  }
-
-  says_total(name) or (mentions_total(name) and columns.cell(line.cells, :address).is_empty())
-}
-
-fn title_on(line: Line, columns: Columns) -> Text {
-  plain_title(columns.cell(line.cells, :name), columns.cell(line.cells, :room))
-}
-
-// "Elm High, Total" can only be left out if the rooms above have all of its places.
-fn Reading.has_rooms_summed_by(self, total: Row) -> Bool {
-  claim if result {
-    0
-      < total.promised() + total.counted()
-      <= campus_places(@rows, plain_title(total.name, total.room), total.address)
-  }
-
-  title = plain_title(total.name, total.room)
-  rooms = @rows.filter(
-    room => (total.address.is_empty() or total.address == room.address)
-      and title.strip_prefix(room.name) is some(rest)
-      and says_total(rest)
-      and not mentions_total(room.title())
-  )
-  0 < total.promised() + total.counted() <= rooms.sum(room => room.promised() + room.counted())
 }
