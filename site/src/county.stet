@@ -5,7 +5,7 @@ import time
 import ./chart/bands { lay_out, redrawn }
 import ./matching/profile { Profile }
 import ./matching/suggestions { suggest }
-import ./project/project { Lists }
+import ./project/two_lists { Lists }
 import ./reading/lines { Unreadable }
 import ./rules/ledger { Ledger, Match }
 import ./rules/records { Objection, Report }

@@ -1,7 +1,7 @@
 import widgets/dialog
 import ../county
 import ../desk/draft
-import ../project/project { Lists }
+import ../project/two_lists { Lists }
 import ../records/provenance { Provenance }
 import ../rules/rows { Row }
 import ../sample/sample
@@ -88,15 +88,15 @@ view Form() {
       <ListField
         source={:plan}
         text={edit @typed.plan}
-        pick={edit @typed.plan_pick}
-        status_pick={edit @typed.status_pick}
+        pick={edit @typed.plan_picks.places}
+        status_pick={edit @typed.survey_picks.status}
         meanings={edit @typed.meanings}
       />
       <ListField
         source={:survey}
         text={edit @typed.survey}
-        pick={edit @typed.survey_pick}
-        status_pick={edit @typed.status_pick}
+        pick={edit @typed.survey_picks.places}
+        status_pick={edit @typed.survey_picks.status}
         meanings={edit @typed.meanings}
         recorded={@recorded}
       />

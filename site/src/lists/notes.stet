@@ -2,7 +2,7 @@
 // version of the page may have saved those, with no pick and a looser rule for visits. Or a
 // booked day may have come since they were read.
 import time { Date }
-import ../project/project { Lists }
+import ../project/two_lists { Lists }
 import ../reading/paste { Reading, Remark, read_list }
 import ../reading/sheet { places_choices, status_question }
 import ../reading/status_column { Picks }
@@ -36,7 +36,7 @@ pub fn notes_on(source: Source, lists: Lists, charted_rows: [Row], today: Date) 
   var warnings = rows.map(row => warning(row, "read as “{finding_text(row)}”"))
     + left_out.map(row => warning(row, "left out"))
 
-  if source == :survey and status_question(lists.survey, lists.survey_picks()).is_unanswered() {
+  if source == :survey and status_question(lists.survey, lists.survey_picks).is_unanswered() {
     warnings.push(refused)
   }
 
@@ -57,12 +57,8 @@ pub fn not_overruled(remarks: [Remark], source: Source, charted_rows: [Row]) -> 
 }
 
 fn possible_readings(source: Source, lists: Lists, today: Date) -> List<Reading> {
-  (text, saved) = if source == :plan {
-    (lists.plan, Picks { places: lists.plan_pick })
-  } else {
-    (lists.survey, lists.survey_picks())
-  }
-
+  text = if source == :plan { lists.plan } else { lists.survey }
+  saved = if source == :plan { lists.plan_picks } else { lists.survey_picks }
   var readings = List<Reading>()
   for picks in possible_picks(source, text, saved) {
     readings.push(read_list(source, text, today, picks: picks, meanings: lists.meanings) catch _ {
@@ -99,7 +95,7 @@ pub fn rounding_line(rounding: Rounding) -> Text? {
 // Returns none if no meaning is in use.
 pub fn meanings_line(lists: Lists) -> Text? {
   if lists.meanings.is_empty() { return none }
-  given = statuses_in(lists.survey, lists.survey_picks()).filter_map(
+  given = statuses_in(lists.survey, lists.survey_picks).filter_map(
     status => lists.meanings.get(status.id).map(meaning => "“{status.text}” as {meaning.word}")
   )
   "The planner reads the survey’s {given.join(", ")}."

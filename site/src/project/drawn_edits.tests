@@ -5,7 +5,8 @@ import ../rules/ledger { Ledger }
 import ../rules/rows { Finding }
 import ../rules/sites { Role }
 import ./fixtures { decided, decisions, headings, plan, record, records_in, retype, with_meaning }
-import ./project { Lists, Project }
+import ./project { Project }
+import ./two_lists { Lists }
 
 type Few = Int where 0 <= it < 4
 type Drawn { place: Few, places: Few, status: Few, is_visited: Bool, site: Few, is_repeat: Bool }

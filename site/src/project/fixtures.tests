@@ -6,7 +6,8 @@ import ../rules/ledger { Ledger }
 import ../rules/records { Report, set_record }
 import ../rules/rows { Finding }
 import ../rules/sites { Role }
-import ./project { Lists, Project }
+import ./project { Project }
+import ./two_lists { Lists }
 
 pub const plan = "Name,Capacity\nElm High,600"
 pub const headings = "Name,Room,Address,Capacity,Status,Visited"

@@ -1,8 +1,9 @@
 // What a change of meanings keeps, alone or with an edit of the survey.
 import time { Date }
 import ../reading/fixtures as reading_fixtures { today }
+import ../reading/status_column { Picks }
 import ./fixtures { decided, decisions, findings_and_sites, record, survey_of, with_meaning }
-import ./project { Lists }
+import ./two_lists { Lists }
 
 test "a meaning lasts through edits until no line has its status" {
   var project = decided(survey_of(["Oak,,,40,Approved,Yes"]))
@@ -66,7 +67,11 @@ test "a meaning keeps the decisions of earlier work that lacks its pick, and wou
   project.lists.survey = "Name,Cots,Status,Beds\nOak,40,Approved,9\nAsh,1,200,OK,9"
   survey = project.lists.survey.replace("1,200", "1200")
   project.use_lists(
-    Lists { ..with_meaning(project.lists, "Approved", :open), survey, survey_pick: "Cots" },
+    Lists {
+      ..with_meaning(project.lists, "Approved", :open),
+      survey,
+      survey_picks: Picks { places: "Cots" },
+    },
     today,
   )
   expect findings_and_sites(project) == [(:counted(40), 1), (:counted(1200), none)]
@@ -98,14 +103,4 @@ test "a decision follows its line's meaning, though a new line reads as that one
   survey = survey_of(["Oak,,,40,Approved,No", "Oak,,,40,Approved,Yes"])
   project.use_lists(Lists { ..with_meaning(project.lists, "Approved", :open), survey }, today)
   expect findings_and_sites(project) == [(:unvisited, none), (:counted(40), 1)]
-}
-
-test "two tabs' meanings are merged status by status" {
-  lists = decided(survey_of(["Oak,,,40,OK,Yes"])).lists
-  base = with_meaning(with_meaning(lists, "a", :open), "b", :open)
-  var mine = with_meaning(base, "c", :closed)
-  mine.meanings.swap_remove("a")
-  merged = mine.applied_to(with_meaning(with_meaning(base, "b", :closed), "d", :open), base)
-  expect merged.meanings.map((status, meaning) => "{status} {meaning.word}").sorted()
-    == ["b Closed", "c Closed", "d Open"]
 }

@@ -2,11 +2,8 @@
 import json { Json }
 import time { Date }
 import ../reading/lines { Unreadable }
-import ../reading/meanings { Meanings }
-import ../reading/paste { read_list, survey_rows }
-import ../reading/sheet { places_choices, status_question }
-import ../reading/status_column { Picks, StatusPick }
-import ../reading/statuses { lasting_meanings }
+import ../reading/paste { survey_rows }
+import ../reading/status_column { Picks }
 import ../reading/survey_cells { survey_cells }
 import ../rules/carry_over { carry_over }
 import ../rules/follow_records { Followed, Line, follow_records, lines_of }
@@ -18,92 +15,7 @@ import ../rules/unchanged {
   is_followed, keeps_records, keeps_sites, records_are_kept, records_stay_put,
   lines_keep_records_put, sites_are_kept,
 }
-
-// A pick is the heading of the column that the planner chose for a list's places, or for the
-// survey's status.
-pub data Lists {
-  county: Text,
-  plan: Text,
-  survey: Text,
-  plan_pick: Text? = none,
-  survey_pick: Text? = none,
-  status_pick: StatusPick? = none,
-  meanings: Meanings = Map(),
-}
-
-pub Lists is Json
-
-pub fn Lists.survey_picks(self) -> Picks { Picks { places: @survey_pick, status: @status_pick } }
-
-pub fn Lists.rows(self, today: Date) -> List<Row> fails Unreadable {
-  claim if succeeds {
-    have_distinct_ids(result) and are_read_from(result, self, today)
-  }
-
-  claim if succeeds {
-    every row in result { row.record is none }
-  }
-
-  read_list(:plan, @plan, today, picks: Picks { places: @plan_pick }).rows
-    + read_list(:survey, @survey, today, picks: @survey_picks(), meanings: @meanings).rows
-}
-
-// Each list is read as what it is, and with its own picks. Only the survey has meanings.
-spec fn are_read_from(rows: [Row], lists: Lists, today: Date) -> Bool {
-  read_list(:plan, lists.plan, today, picks: Picks { places: lists.plan_pick }) returns plan
-    and read_list(
-      :survey,
-      lists.survey,
-      today,
-      picks: lists.survey_picks(),
-      meanings: lists.meanings,
-    ) returns survey
-    and rows == plan.rows + survey.rows
-}
-
-// A pick lasts only as long as its heading does, and a meaning as long as its status.
-pub fn Lists.without_stale_choices(self) -> Lists {
-  claim result.county == @county and result.plan == @plan and result.survey == @survey
-  claim result.plan_pick
-    == if @plan_pick is some(pick) and places_choices(@plan).has(pick) { @plan_pick } else { none }
-  claim result.survey_pick
-    == if @survey_pick is some(pick) and places_choices(@survey).has(pick) {
-      @survey_pick
-    } else {
-      none
-    }
-
-  claim result.status_pick == status_question(@survey, @survey_picks()).pick
-  claim result.meanings == lasting_meanings(@meanings, @survey, @survey_picks())
-
-  Lists {
-    ..self,
-    plan_pick: places_choices(@plan).first_where(choice => choice == @plan_pick),
-    survey_pick: places_choices(@survey).first_where(choice => choice == @survey_pick),
-    status_pick: status_question(@survey, @survey_picks()).pick,
-    meanings: lasting_meanings(@meanings, @survey, @survey_picks()),
-  }
-}
-
-// Takes each part that was edited since `base`, and the rest from `latest`.
-pub fn Lists.applied_to(self, latest: Lists, base: Lists) -> Lists {
-  var merged = latest
-  if @county != base.county { merged.county = @county }
-  if (@plan, @plan_pick) != (base.plan, base.plan_pick) {
-    (merged.plan, merged.plan_pick) = (@plan, @plan_pick)
-  }
-
-  if (@survey, @survey_picks()) != (base.survey, base.survey_picks()) {
-    (merged.survey, merged.survey_pick, merged.status_pick) = (@survey, @survey_pick, @status_pick)
-  }
-
-  merged.meanings.retain((status, _) => @meanings.has(status) or not base.meanings.has(status))
-  for status, meaning in @meanings {
-    if base.meanings.get(status) != meaning { merged.meanings[status] = meaning }
-  }
-
-  merged
-}
+import ./two_lists { Lists, are_read_from }
 
 pub data Project { lists: Lists, ledger: Ledger, rounding: Rounding = :exact }
 pub Project is Json
@@ -189,20 +101,20 @@ spec fn carried_over(followed: Followed, readings: Readings) -> Ledger {
   carry_over(reread(followed.earlier, readings, followed.rows), followed.rows)
 }
 
-spec fn saved_picks(saved: Lists, typed: Lists) -> Picks {
+spec fn saved_picks(saved: Picks, typed: Picks) -> Picks {
   Picks {
-    places: if saved.survey_pick is some(pick) { pick } else { typed.survey_pick },
-    status: if saved.status_pick is some(pick) { pick } else { typed.status_pick },
+    places: if saved.places is some(pick) { pick } else { typed.places },
+    status: if saved.status is some(pick) { pick } else { typed.status },
   }
 }
 
 spec fn Project.saved_lines(self, typed: Lists) -> Map<Text, Line> {
-  cells = survey_cells(@lists.survey, saved_picks(@lists, typed))
+  cells = survey_cells(@lists.survey, saved_picks(@lists.survey_picks, typed.survey_picks))
   lines_of(@ledger.rows(), cells, typed.survey == @lists.survey)
 }
 
 spec fn Project.typed_lines(self, rows: [Row], typed: Lists) -> Map<Text, Line> {
-  lines_of(rows, survey_cells(typed.survey, typed.survey_picks()), typed.survey == @lists.survey)
+  lines_of(rows, survey_cells(typed.survey, typed.survey_picks), typed.survey == @lists.survey)
 }
 
 // `rows` are those of the typed lists.
@@ -220,7 +132,7 @@ fn Project.with_records_on(self, rows: [Row], typed: Lists) -> Followed {
   is_same_survey = typed.survey == @lists.survey
   saved_cells = survey_cells(@lists.survey, @picks_for_saved_survey(typed))
   was = lines_of(@ledger.rows(), saved_cells, is_same_survey)
-  now = lines_of(rows, survey_cells(typed.survey, typed.survey_picks()), is_same_survey)
+  now = lines_of(rows, survey_cells(typed.survey, typed.survey_picks), is_same_survey)
   followed = follow_records(@ledger, was, rows, now)
   proof lines_keep_records_put(@ledger.entries, rows, followed, was, now, is_same_survey)
   followed
@@ -228,7 +140,7 @@ fn Project.with_records_on(self, rows: [Row], typed: Lists) -> Followed {
 
 // The saved survey, with its own meanings and with the typed ones. It's only read if they differ.
 fn Project.readings_with(self, typed: Lists, today: Date) -> Readings {
-  spec picks = saved_picks(@lists, typed)
+  spec picks = saved_picks(@lists.survey_picks, typed.survey_picks)
   claim result.are_as_read()
   claim if typed.meanings == @lists.meanings {
     result.before.is_empty() and result.after.is_empty()
@@ -247,8 +159,8 @@ fn Project.readings_with(self, typed: Lists, today: Date) -> Readings {
 
 // An earlier version may have saved it without a pick that it needs.
 fn Project.picks_for_saved_survey(self, typed: Lists) -> Picks {
-  var picks = @lists.survey_picks()
-  if picks.places is none { picks.places = typed.survey_pick }
-  if picks.status is none { picks.status = typed.status_pick }
+  var picks = @lists.survey_picks
+  if picks.places is none { picks.places = typed.survey_picks.places }
+  if picks.status is none { picks.status = typed.survey_picks.status }
   picks
 }

@@ -1,9 +1,10 @@
 // Which records an edit of the lists keeps, and which decisions with them.
 import ../reading/fixtures as reading_fixtures { today }
+import ../reading/status_column { Picks }
 import ./fixtures {
   decided, findings_and_sites, record, records_in, retype, survey_of, with_meaning,
 }
-import ./project { Lists }
+import ./two_lists { Lists }
 
 const wide = "Name,Room,Address,Cots,Status,Visited,Not visited,Notes,Comments,Team\nElm,Gym,1 Elm St,5,OK,No,X,Wet,Dark,A"
 
@@ -33,7 +34,7 @@ test "a record outlasts the pick that earlier work lacks" {
   var project = decided("Name,Cots,Status\nOak,40,Approved")
   project.lists.survey = "Name,Cots,Status,Beds\nOak,40,Approved,9"
   record(edit project, "S2", 120)
-  project.use_lists(Lists { ..project.lists, survey_pick: "Beds" }, today)
+  project.use_lists(Lists { ..project.lists, survey_picks: Picks { places: "Beds" } }, today)
   expect findings_and_sites(project) == [(:counted(120), 1)]
 }
 

@@ -2,7 +2,8 @@
 import time { Date }
 import ../matching/profile { Profile }
 import ../matching/suggestions { suggest }
-import ../project/project { Lists, Project }
+import ../project/project { Project }
+import ../project/two_lists { Lists }
 import ../rules/ledger { Ledger }
 
 const plan: Str = embed "plan.csv"
