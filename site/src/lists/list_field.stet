@@ -13,7 +13,7 @@ import ./status_list { StatusList }
 
 type Attempt = readable(Reading) | unreadable(Text)
 
-fn attempt(source: Source, text: Str, picks: Picks, meanings: Meanings) -> Attempt {
+fn attempt(source: Source, text: Str, picks: Picks, meanings: Meanings = Map()) -> Attempt {
   lasting = lasting_meanings(meanings, text, picks)
   :readable(read_list(source, text, county.today, picks: picks, meanings: lasting) catch problem {
     return :unreadable(problem.why)
@@ -25,20 +25,34 @@ table example_text(source: Source) -> Str {
   :survey => "Name, Room, Address, Cots, Status\nElm HS, Gym, 12 Elm St, 310, OK\nElm HS, Cafeteria, 12 Elm St, , Not visited"
 }
 
-// A box to paste one list into, which says at once how that was read. Only the survey's
-// has a use for `status_pick`, `meanings` or `recorded`, the rows that would have a record.
-pub view ListField(
-  source: Source,
-  edit text: Text,
-  edit pick: Text?,
-  edit status_pick: StatusPick?,
-  edit meanings: Meanings,
-  recorded: List<Row> = [],
-) {
+pub view PlanField(edit text: Text, edit picks: Picks) {
+  live outcome = attempt(:plan, @text, @picks)
+
+  <ListField source={:plan} text={edit @text} places={edit @picks.places}>
+    <Outcome source={:plan} outcome={@outcome} is_blank={@text.is_blank()}/>
+  </ListField>
+}
+
+// `recorded` has the rows that would have a record.
+pub view SurveyField(edit text: Text, edit picks: Picks, edit meanings: Meanings, recorded: [Row]) {
+  live outcome = attempt(:survey, @text, @picks, meanings: @meanings)
+
+  <ListField source={:survey} text={edit @text} places={edit @picks.places}>
+    <StatusChoices question={status_question(@text, @picks)} on.pick={@picks.status = value}/>
+    <Outcome source={:survey} outcome={@outcome} is_blank={@text.is_blank()} recorded={recorded}/>
+    if @outcome is :readable(reading) {
+      <StatusList
+        statuses={statuses_in(@text, @picks, rows: reading.rows)}
+        meanings={edit @meanings}
+      />
+    }
+  </ListField>
+}
+
+// A box to paste one list into, with any choice of the column that holds its places.
+view ListField(source: Source, edit text: Text, edit places: Text?, children: view()) {
   var is_file_unreadable = false
   live choices = places_choices(@text)
-  live picks = Picks { places: @pick, status: if source == :survey { @status_pick } else { none } }
-  live outcome = attempt(source, @text, @picks, if source == :survey { @meanings } else { Map() })
 
   action open_file(file: File) {
     queue if running
@@ -74,58 +88,59 @@ pub view ListField(
       </p>
     }
     if @choices.size > 1 {
-      <fieldset class="choices">
-        <legend>"Which column holds the {source.name}’s places?"</legend>
-        for choice in @choices {
-          <label>
-            <input
-              type="radio"
-              name="places-{source.name}"
-              checked={@pick == choice}
-              on.change={@pick = choice}
-            />
-            {choice}
-          </label>
-        }
-      </fieldset>
-    }
-    if source == :survey {
-      <StatusChoices question={status_question(@text, @picks)} on.pick={@status_pick = value}/>
-    }
-    match @outcome {
-      :readable(reading) => <Receipt
-        reading={reading}
-        remarks={not_overruled(reading.remarks, source, recorded)}
-      />
-      :unreadable(why) => <p class={if @text.is_blank() { "muted" } else { "danger" }}>
-        {why}
-      </p>
-    }
-    if source == :survey and @outcome is :readable(reading) {
-      <StatusList
-        statuses={statuses_in(@text, @picks, rows: reading.rows)}
-        meanings={edit @meanings}
+      <ColumnChoices
+        name="places-{source.name}"
+        legend="Which column holds the {source.name}’s places?"
+        labels={@choices}
+        chosen={@choices.find_where(choice => choice == @places)}
+        on.choose={@places = @choices[value]}
       />
     }
+    children()
   </div>
 }
 
 view StatusChoices(question: StatusQuestion, on.pick: StatusPick) {
+  live answers = question.answers()
+
   if not question.choices.is_empty() {
-    <fieldset class="choices">
-      <legend>"Which column holds the survey’s status?"</legend>
-      for i, answer in question.answers() key i {
-        <label>
-          <input
-            type="radio"
-            name="status-column"
-            checked={question.pick == answer}
-            on.change={on.pick(answer)}
-          />
-          if answer is :column(label) { {label} } else { "None of these" }
-        </label>
-      }
-    </fieldset>
+    <ColumnChoices
+      name="status-column"
+      legend="Which column holds the survey’s status?"
+      labels={@answers.map(answer => if answer is :column(label) {
+        label
+      } else {
+        "None of these"
+      })}
+      chosen={@answers.find_where(answer => answer == question.pick)}
+      on.choose={on.pick(@answers[value])}
+    />
+  }
+}
+
+// A choice is known by its position, since a column could even be headed "None of these".
+view ColumnChoices(name: HtmlName, legend: Str, labels: [Text], chosen: Size?, on.choose: Size) {
+  <fieldset class="choices">
+    <legend>{legend}</legend>
+    for at, label in labels key at {
+      <label>
+        <input type="radio" name={name} checked={chosen == at} on.change={on.choose(at)}/>
+        {label}
+      </label>
+    }
+  </fieldset>
+}
+
+// Says at once how the list was read, or why it can't be.
+view Outcome(source: Source, outcome: Attempt, is_blank: Bool, recorded: [Row] = []) {
+  match outcome {
+    :readable(reading) => <Receipt
+      reading={reading}
+      remarks={not_overruled(reading.remarks, source, recorded)}
+    />
+    :unreadable(why) => <p class={if is_blank { "muted" } else { "danger" }}>
+      {why}
+    </p>
   }
 }
 

@@ -6,7 +6,7 @@ import ../records/provenance { Provenance }
 import ../rules/rows { Row }
 import ../sample/sample
 import ../wording { count_of }
-import ./list_field { ListField }
+import ./list_field { PlanField, SurveyField }
 
 const blank = Lists { county: "", plan: "", survey: "" }
 
@@ -85,18 +85,10 @@ view Form() {
       "County" <input placeholder="Elm County" value={edit @typed.county}/>
     </label>
     <div class="pair">
-      <ListField
-        source={:plan}
-        text={edit @typed.plan}
-        pick={edit @typed.plan_picks.places}
-        status_pick={edit @typed.survey_picks.status}
-        meanings={edit @typed.meanings}
-      />
-      <ListField
-        source={:survey}
+      <PlanField text={edit @typed.plan} picks={edit @typed.plan_picks}/>
+      <SurveyField
         text={edit @typed.survey}
-        pick={edit @typed.survey_picks.places}
-        status_pick={edit @typed.survey_picks.status}
+        picks={edit @typed.survey_picks}
         meanings={edit @typed.meanings}
         recorded={@recorded}
       />
