@@ -1,7 +1,8 @@
 import ../county
 import ../wording { count_of }
+import ./captions { meanings_line, records_line, rounding_line }
 import ./list_field { Remarks }
-import ./notes { meanings_line, notes_on, records_line, rounding_line }
+import ./notes { notes_on }
 
 // Says where the chart's numbers come from, and which lines weren't taken at their word.
 pub view SmallPrint() {
