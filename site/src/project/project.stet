@@ -6,7 +6,7 @@ import ../reading/paste { survey_rows }
 import ../reading/status_column { Picks }
 import ../reading/survey_cells { survey_cells }
 import ../rules/carry_over { carry_over }
-import ../rules/follow_records { Followed, Line, follow_records, lines_of }
+import ../rules/follow_records { Followed, LineKey, follow_records, line_keys }
 import ../rules/ledger { Ledger }
 import ../rules/reread { Readings, reread }
 import ../rules/rounding { Rounding }
@@ -43,8 +43,8 @@ pub fn Project.use_lists(edit self, typed: Lists, today: Date) -> ignorable List
   // unchanged.
   claim if succeeds
       and @lists.rows(today) returns rows
-      and (old self).saved_lines(typed) returns was
-      and (old self).typed_lines(rows, typed) returns now
+      and (old self).saved_keys(typed) returns was
+      and (old self).typed_keys(rows, typed) returns now
       and (old self).readings_with(typed, today) returns meant {
     keeps_records((old @ledger).entries, @ledger.entries.map(entry => entry.row), result, was, now)
       and keeps_sites((old @ledger).entries, @ledger.entries, result, was, now, meant)
@@ -86,12 +86,12 @@ pub fn Project.use_lists(edit self, typed: Lists, today: Date) -> ignorable List
   earlier = reread(followed.earlier, readings, followed.rows)
   ledger = carry_over(earlier, followed.rows)
 
-  spec old_lines = @saved_lines(typed)
-  spec new_lines = @typed_lines(fresh, typed)
-  proof records_are_kept(@ledger.entries, fresh, followed, dropped, old_lines, new_lines)
+  spec old_keys = @saved_keys(typed)
+  spec new_keys = @typed_keys(fresh, typed)
+  proof records_are_kept(@ledger.entries, fresh, followed, dropped, old_keys, new_keys)
   proof sites_are_kept(
-    @ledger.entries, fresh, followed, earlier.entries, ledger.entries, dropped, old_lines,
-    new_lines, readings,
+    @ledger.entries, fresh, followed, earlier.entries, ledger.entries, dropped, old_keys, new_keys,
+    readings,
   )
   self = Project { ledger, lists, rounding: @rounding }
   dropped
@@ -108,19 +108,19 @@ spec fn saved_picks(saved: Picks, typed: Picks) -> Picks {
   }
 }
 
-spec fn Project.saved_lines(self, typed: Lists) -> Map<Text, Line> {
+spec fn Project.saved_keys(self, typed: Lists) -> Map<Text, LineKey> {
   cells = survey_cells(@lists.survey, saved_picks(@lists.survey_picks, typed.survey_picks))
-  lines_of(@ledger.rows(), cells, typed.survey == @lists.survey)
+  line_keys(@ledger.rows(), cells, typed.survey == @lists.survey)
 }
 
-spec fn Project.typed_lines(self, rows: [Row], typed: Lists) -> Map<Text, Line> {
-  lines_of(rows, survey_cells(typed.survey, typed.survey_picks), typed.survey == @lists.survey)
+spec fn Project.typed_keys(self, rows: [Row], typed: Lists) -> Map<Text, LineKey> {
+  line_keys(rows, survey_cells(typed.survey, typed.survey_picks), typed.survey == @lists.survey)
 }
 
 // `rows` are those of the typed lists.
 fn Project.with_records_on(self, rows: [Row], typed: Lists) -> Followed {
   proved require have_distinct_ids(rows) and every row in rows { row.record is none }
-  claim is_followed(result, @ledger.entries, @saved_lines(typed), rows, @typed_lines(rows, typed))
+  claim is_followed(result, @ledger.entries, @saved_keys(typed), rows, @typed_keys(rows, typed))
   claim records_stay_put(@ledger.entries, result.rows, typed.survey == @lists.survey)
   claim result.rows.size == rows.size
     and every i, row in rows { result.rows[i].without_record() == row.without_record() }
@@ -131,8 +131,8 @@ fn Project.with_records_on(self, rows: [Row], typed: Lists) -> Followed {
 
   is_same_survey = typed.survey == @lists.survey
   saved_cells = survey_cells(@lists.survey, @picks_for_saved_survey(typed))
-  was = lines_of(@ledger.rows(), saved_cells, is_same_survey)
-  now = lines_of(rows, survey_cells(typed.survey, typed.survey_picks), is_same_survey)
+  was = line_keys(@ledger.rows(), saved_cells, is_same_survey)
+  now = line_keys(rows, survey_cells(typed.survey, typed.survey_picks), is_same_survey)
   followed = follow_records(@ledger, was, rows, now)
   proof lines_keep_records_put(@ledger.entries, rows, followed, was, now, is_same_survey)
   followed

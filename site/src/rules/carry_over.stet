@@ -133,14 +133,14 @@ pub fn how_many(counts: Tally, row: Row) -> Int { counts.get(wording(row)) else 
 pub fn tally(rows: [Row]) -> Tally {
   claim every row: Row { how_many(result, row) == copies(rows, row) }
 
-  var spare = Spare()
+  var counts = Tally()
   for at, row in rows {
-    invariant every other: Row { spare_of(spare, other) == copies(rows[..at], other) }
+    invariant every other: Row { how_many(counts, other) == copies(rows[..at], other) }
 
-    spare.get_or_insert(wording(row), 0) += 1
+    counts.get_or_insert(wording(row), 0) += 1
   }
 
-  spare
+  counts
 }
 
 // Takes a row for each entry. If there aren't enough, it takes none and returns false.

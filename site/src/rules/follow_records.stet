@@ -6,22 +6,22 @@ import ./sites { Entry }
 
 part proofs/follow_records
 
-// The rooms of two buildings can have the same cells if they have no name. So a line is unchanged
-// only if it's in the same spot too.
-pub data Line { cells: Cells, spot: Spot }
+// A survey's line is unchanged by an edit if it has the same key. The rooms of two buildings can
+// have the same cells if they have no name, so the key has its spot too.
+pub data LineKey { cells: Cells, spot: Spot }
 
 pub type Spot =
   | number(id: Text)  // The survey is as it was, though a meaning may list the line differently.
   | building(name: Text, address: Text)
   | below(name: Text, address: Text)  // Its row names no building, so this is the one above it.
 
-// The line of each of the survey's rows, by id.
-pub fn lines_of(rows: [Row], cells: Map<Text, Cells>, is_same_survey: Bool) -> Map<Text, Line> {
+// The key of each survey row's line, by id.
+pub fn line_keys(rows: [Row], cells: Map<Text, Cells>, is_same_survey: Bool) -> Map<Text, LineKey> {
   proved require have_distinct_ids(rows)
   claim every row in rows { result.get(row.id)?.cells == cells.get(row.id) }
   claim every row in rows { is_in_its_spot(row, result, is_same_survey) }
 
-  var lines = Map<Text, Line>(), above = ("", "")
+  var keys = Map<Text, LineKey>(), above = ("", "")
   for row in rows {
     written = cells.get(row.id) else continue
     is_nameless = row.name == unnamed_site and row.address.is_empty()
@@ -34,14 +34,14 @@ pub fn lines_of(rows: [Row], cells: Map<Text, Cells>, is_same_survey: Bool) -> M
       :building(row.name, row.address)
     }
 
-    lines[row.id] = Line { cells: written, spot }
+    keys[row.id] = LineKey { cells: written, spot }
   }
 
-  lines
+  keys
 }
 
-pub spec fn is_in_its_spot(row: Row, lines: Map<Text, Line>, is_same_survey: Bool) -> Bool {
-  line = lines.get(row.id) else return true
+pub spec fn is_in_its_spot(row: Row, keys: Map<Text, LineKey>, is_same_survey: Bool) -> Bool {
+  line = keys.get(row.id) else return true
   if is_same_survey {
     line.spot == :number(row.id)
   } else if row.name == unnamed_site and row.address.is_empty() {
@@ -63,12 +63,12 @@ pub fn Followed.dropped_from(self, ledger: Ledger) -> List<Row> {
   ledger.rows().filter(row => row.record is not none and not @survivors.has(row.id))
 }
 
-// `was` and `now` have the lines of the old survey and of the new one, by id.
+// `was` and `now` have the `line_keys` of the old survey and of the new one.
 pub fn follow_records(
   ledger: Ledger,
-  was: Map<Text, Line>,
+  was: Map<Text, LineKey>,
   rows: [Row],
-  now: Map<Text, Line>,
+  now: Map<Text, LineKey>,
 ) -> Followed {
   proved require every row in rows { row.record is none }
 
@@ -112,21 +112,10 @@ pub fn follow_records(
     }
   }
 
-  // A record survives if its line is still there, and no other line was like it.
-  claim every i, entry in ledger.entries {
-    if entry.row.record is not none
-        and (any row in rows { has_same_line(row, now, entry.row, was) })
-        and every j, other in ledger.entries {
-          j == i or not has_same_line(other.row, was, entry.row, was)
-        } {
-      result.survivors.has(entry.row.id)
-    }
-  }
-
-  old_lines = in_order(ledger.rows(), was)
-  new_lines = in_order(rows, now)
-  partners = pair_up(old_lines, new_lines)
-  proof finds_their_lines(ledger, was, rows, now, old_lines, new_lines, partners)
+  old_keys = in_order(ledger.rows(), was)
+  new_keys = in_order(rows, now)
+  partners = pair_up(old_keys, new_keys)
+  proof finds_their_lines(ledger, was, rows, now, old_keys, new_keys, partners)
   var recorded: List<Row> = rows, entries = List<Entry>(), survivors = List<Text>()
   for at, entry in ledger.entries {
     invariant entries.size == at and every i, before in ledger.entries {
@@ -179,9 +168,9 @@ pub fn follow_records(
 pub spec fn has_its_line(
   row: Row,
   saved: [Entry],
-  was: Map<Text, Line>,
+  was: Map<Text, LineKey>,
   rows: [Row],
-  now: Map<Text, Line>,
+  now: Map<Text, LineKey>,
 ) -> Bool {
   was.has(row.id)
     and rows.count(other => has_same_line(other, now, row, was))
@@ -190,9 +179,9 @@ pub spec fn has_its_line(
 
 pub spec fn has_same_line(
   row: Row,
-  now: Map<Text, Line>,
+  now: Map<Text, LineKey>,
   earlier: Row,
-  was: Map<Text, Line>,
+  was: Map<Text, LineKey>,
 ) -> Bool {
   not row.is_plan()
     and not earlier.is_plan()
@@ -200,7 +189,12 @@ pub spec fn has_same_line(
     and now.get(row.id) == was.get(earlier.id)
 }
 
-pub spec fn is_heir(row: Row, now: Map<Text, Line>, earlier: Row, was: Map<Text, Line>) -> Bool {
+pub spec fn is_heir(
+  row: Row,
+  now: Map<Text, LineKey>,
+  earlier: Row,
+  was: Map<Text, LineKey>,
+) -> Bool {
   has_same_line(row, now, earlier, was) and has_record_of(row, earlier)
 }
 
@@ -213,13 +207,13 @@ pub spec fn has_record_of(row: Row, earlier: Row) -> Bool {
 }
 
 // A plan row has no line.
-fn in_order(rows: [Row], lines: Map<Text, Line>) -> List<Line?> {
-  rows.map(row => if row.is_plan() { none } else { lines.get(row.id) })
+fn in_order(rows: [Row], keys: Map<Text, LineKey>) -> List<LineKey?> {
+  rows.map(row => if row.is_plan() { none } else { keys.get(row.id) })
 }
 
 // For each old line, the position of its new one. Lines that are alike pair in order.
-fn pair_up(before: [Line?], after: [Line?]) -> List<Size?> {
-  claim are_pairs(result, before, after) and leaves_no_pair(result, before, after, before.size)
+fn pair_up(before: [LineKey?], after: [LineKey?]) -> List<Size?> {
+  claim are_pairs(result, before, after) and leaves_no_pair(result, before, after)
 
   var partners = List<Size?>.filled(before.size, none)
   for at, line in before { partners[at] = first_free(line, after, partners) }
@@ -227,7 +221,7 @@ fn pair_up(before: [Line?], after: [Line?]) -> List<Size?> {
   partners
 }
 
-fn first_free(line: Line?, after: [Line?], partners: [Size?]) -> Size? {
+fn first_free(line: LineKey?, after: [LineKey?], partners: [Size?]) -> Size? {
   if line is none { return none }
   for at, other in after {
     if other == line and not partners.has(at) { return at }
@@ -237,7 +231,7 @@ fn first_free(line: Line?, after: [Line?], partners: [Size?]) -> Size? {
 }
 
 // Partners are alike, and no new line has two.
-spec fn are_pairs(partners: [Size?], before: [Line?], after: [Line?]) -> Bool {
+spec fn are_pairs(partners: [Size?], before: [LineKey?], after: [LineKey?]) -> Bool {
   partners.size == before.size and every i, partner in partners {
     if partner is some(at) {
       at < after.size
@@ -248,10 +242,10 @@ spec fn are_pairs(partners: [Size?], before: [Line?], after: [Line?]) -> Bool {
   }
 }
 
-// One of the first `count` old lines has no partner only if each new line like it is taken.
-spec fn leaves_no_pair(partners: [Size?], before: [Line?], after: [Line?], count: Int) -> Bool {
+// An old line has no partner only if each new line like it is taken.
+spec fn leaves_no_pair(partners: [Size?], before: [LineKey?], after: [LineKey?]) -> Bool {
   every i, partner in partners {
-    if i < count and i < before.size and partner is none and before[i] is not none {
+    if i < before.size and partner is none and before[i] is not none {
       every at, line in after {
         line != before[i] or any other in partners { other == at }
       }

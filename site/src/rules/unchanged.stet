@@ -2,8 +2,8 @@
 // that it holds however the work between them is done.
 import ./carry_over { is_kept, is_still_there, kept_whole, reads_like }
 import ./follow_records {
-  Followed, Line, are_dropped, count_alike, has_heirs, has_its_line, has_record_of, is_in_its_spot,
-  has_same_line, is_heir,
+  Followed, LineKey, are_dropped, count_alike, has_heirs, has_its_line, has_record_of,
+  is_in_its_spot, has_same_line, is_heir,
 }
 import ./reread {
   Readings, as_meant, is_reread, is_there, is_there_either_way, lines_like, may_read_like,
@@ -14,14 +14,14 @@ import ./sites { Entry }
 
 part proofs/unchanged
 
-// `dropped` has the rows whose records are said to be lost. `was` and `now` have the lines of
+// `dropped` has the rows whose records are said to be lost. `was` and `now` have the `line_keys` of
 // the saved survey and of the new one.
 pub spec fn keeps_records(
   saved: [Entry],
   rows: [Row],
   dropped: [Row],
-  was: Map<Text, Line>,
-  now: Map<Text, Line>,
+  was: Map<Text, LineKey>,
+  now: Map<Text, LineKey>,
 ) -> Bool {
   opaque
 
@@ -66,8 +66,8 @@ pub spec fn keeps_sites(
   saved: [Entry],
   entries: [Entry],
   dropped: [Row],
-  was: Map<Text, Line>,
-  now: Map<Text, Line>,
+  was: Map<Text, LineKey>,
+  now: Map<Text, LineKey>,
   readings: Readings,
 ) -> Bool {
   opaque
@@ -95,8 +95,8 @@ spec fn is_whole(
   site: Int,
   saved: [Entry],
   entries: [Entry],
-  was: Map<Text, Line>,
-  now: Map<Text, Line>,
+  was: Map<Text, LineKey>,
+  now: Map<Text, LineKey>,
   readings: Readings,
 ) -> Bool {
   entries.count(it => it.site == site) == saved.count(it => it.site == site)

@@ -18,16 +18,16 @@ pub spec fn has_heirs(earlier: [Entry], rows: [Row]) -> Bool {
 
 proof fn finds_their_lines(
   ledger: Ledger,
-  was: Map<Text, Line>,
+  was: Map<Text, LineKey>,
   rows: [Row],
-  now: Map<Text, Line>,
-  before: [Line?],
-  after: [Line?],
+  now: Map<Text, LineKey>,
+  before: [LineKey?],
+  after: [LineKey?],
   partners: [Size?],
 ) {
-  require are_lines_of(before, ledger.entries.map(entry => entry.row), was),
-    are_lines_of(after, rows, now)
-  require are_pairs(partners, before, after), leaves_no_pair(partners, before, after, before.size)
+  require are_keys_of(before, ledger.entries.map(entry => entry.row), was),
+    are_keys_of(after, rows, now)
+  require are_pairs(partners, before, after), leaves_no_pair(partners, before, after)
   claim every i, entry in ledger.entries {
     if not entry.row.is_plan() and has_its_line(entry.row, ledger.entries, was, rows, now) {
       partners[i] is not none
@@ -39,14 +39,20 @@ proof fn finds_their_lines(
   }
 }
 
-spec fn are_lines_of(lines: [Line?], rows: [Row], by_id: Map<Text, Line>) -> Bool {
+spec fn are_keys_of(lines: [LineKey?], rows: [Row], by_id: Map<Text, LineKey>) -> Bool {
   lines.size == rows.size and every i, row in rows {
     lines[i] == if row.is_plan() { none } else { by_id.get(row.id) }
   }
 }
 
-proof fn too_few_lines(partners: [Size?], before: [Line?], after: [Line?], at: Int, own: Line?) {
-  require are_pairs(partners, before, after), leaves_no_pair(partners, before, after, before.size)
+proof fn too_few_lines(
+  partners: [Size?],
+  before: [LineKey?],
+  after: [LineKey?],
+  at: Int,
+  own: LineKey?,
+) {
+  require are_pairs(partners, before, after), leaves_no_pair(partners, before, after)
   require 0 <= at < before.size, own is not none, before[at] == own, partners[at] is none
 
   claim after.count(line => line == own) < before.count(line => line == own)

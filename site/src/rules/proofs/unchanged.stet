@@ -5,9 +5,9 @@ part of unchanged
 pub spec fn is_followed(
   followed: Followed,
   saved: [Entry],
-  was: Map<Text, Line>,
+  was: Map<Text, LineKey>,
   rows: [Row],
-  now: Map<Text, Line>,
+  now: Map<Text, LineKey>,
 ) -> Bool {
   (earlier, survivors) = (followed.earlier.entries, followed.survivors)
   followed.rows.size == rows.size
@@ -38,8 +38,8 @@ pub proof fn records_are_kept(
   rows: [Row],
   followed: Followed,
   dropped: [Row],
-  was: Map<Text, Line>,
-  now: Map<Text, Line>,
+  was: Map<Text, LineKey>,
+  now: Map<Text, LineKey>,
 ) {
   require is_followed(followed, saved, was, rows, now),
     are_dropped(dropped, saved, followed.survivors)
@@ -62,8 +62,8 @@ pub proof fn lines_keep_records_put(
   saved: [Entry],
   rows: [Row],
   followed: Followed,
-  was: Map<Text, Line>,
-  now: Map<Text, Line>,
+  was: Map<Text, LineKey>,
+  now: Map<Text, LineKey>,
   is_same_survey: Bool,
 ) {
   require is_followed(followed, saved, was, rows, now)
@@ -79,8 +79,8 @@ pub proof fn sites_are_kept(
   earlier: [Entry],
   entries: [Entry],
   dropped: [Row],
-  was: Map<Text, Line>,
-  now: Map<Text, Line>,
+  was: Map<Text, LineKey>,
+  now: Map<Text, LineKey>,
   readings: Readings,
 ) {
   require is_followed(followed, saved, was, rows, now),
@@ -130,8 +130,8 @@ spec fn stand_for(
   first: [Entry],
   left: [Entry],
   rows: [Row],
-  was: Map<Text, Line>,
-  now: Map<Text, Line>,
+  was: Map<Text, LineKey>,
+  now: Map<Text, LineKey>,
 ) -> Bool {
   first.size == left.size and every i, entry in left {
     first[i].site == entry.site
@@ -151,8 +151,8 @@ proof fn unchanged_rows_are_there(
   left: [Entry],
   first: [Entry],
   rows: [Row],
-  was: Map<Text, Line>,
-  now: Map<Text, Line>,
+  was: Map<Text, LineKey>,
+  now: Map<Text, LineKey>,
   readings: Readings,
 ) {
   require stand_for(first, left, rows, was, now), has_heirs(first, rows), readings.are_as_read()
