@@ -1,4 +1,4 @@
-// Everything that's saved: the two lists as they were pasted, and what has been decided.
+// Everything that's saved, and what a use of the lists does to it.
 import json { Json }
 import time { Date }
 import ../reading/lines { Unreadable }
@@ -6,9 +6,9 @@ import ../reading/paste { survey_rows }
 import ../reading/status_column { Picks }
 import ../reading/survey_cells { survey_cells }
 import ../rules/carry_over { carry_over }
+import ../rules/follow_meanings { MeaningChange, follow_meanings }
 import ../rules/follow_records { Followed, LineKey, follow_records, line_keys }
 import ../rules/ledger { Ledger }
-import ../rules/reread { Readings, reread }
 import ../rules/rounding { Rounding }
 import ../rules/rows { Row, by_id, have_distinct_ids }
 import ../rules/unchanged {
@@ -28,6 +28,10 @@ pub fn Project.set_rounding(edit self, rounding: Rounding) {
   @rounding = rounding
 }
 
+// Reads the typed lists afresh, and keeps what it can of the planner's work. A decision is kept if
+// its rows still read the same. So two stages first restate the old ledger, to hide the differences
+// that mustn't cost her one, and the third compares that with the new rows.
+//
 // Returns the rows whose records it drops.
 pub fn Project.use_lists(edit self, typed: Lists, today: Date) -> ignorable List<Row>
     fails Unreadable {
@@ -45,9 +49,9 @@ pub fn Project.use_lists(edit self, typed: Lists, today: Date) -> ignorable List
       and @lists.rows(today) returns rows
       and (old self).saved_keys(typed) returns was
       and (old self).typed_keys(rows, typed) returns now
-      and (old self).readings_with(typed, today) returns meant {
+      and (old self).change_of_meanings(typed, today) returns change {
     keeps_records((old @ledger).entries, @ledger.entries.map(entry => entry.row), result, was, now)
-      and keeps_sites((old @ledger).entries, @ledger.entries, result, was, now, meant)
+      and keeps_sites((old @ledger).entries, @ledger.entries, result, was, now, change)
   }
 
   // A record never goes to another building's room.
@@ -63,8 +67,8 @@ pub fn Project.use_lists(edit self, typed: Lists, today: Date) -> ignorable List
   claim if succeeds {
     @lists.rows(today) returns rows
       and @ledger == carried_over(
-        (old self).with_records_on(rows, typed),
-        (old self).readings_with(typed, today),
+        (old self).follow_records_to(rows, typed),
+        (old self).change_of_meanings(typed, today),
       )
   }
 
@@ -80,25 +84,31 @@ pub fn Project.use_lists(edit self, typed: Lists, today: Date) -> ignorable List
 
   lists = typed.without_stale_choices()
   fresh = lists.rows(today)
-  followed = @with_records_on(fresh, typed)
+
+  // Each record goes to its line's new row, and its old row is made to read like that one.
+  followed = @follow_records_to(fresh, typed)
   dropped = followed.dropped_from(@ledger)
-  readings = @readings_with(typed, today)
-  earlier = reread(followed.earlier, readings, followed.rows)
-  ledger = carry_over(earlier, followed.rows)
+
+  // The other old rows are made to read as the typed meanings have them.
+  change = @change_of_meanings(typed, today)
+  restated = follow_meanings(followed.earlier, change, followed.rows)
+
+  // Each site whose rows are all still there is tied to the new ones.
+  ledger = carry_over(restated, followed.rows)
 
   spec old_keys = @saved_keys(typed)
   spec new_keys = @typed_keys(fresh, typed)
   proof records_are_kept(@ledger.entries, fresh, followed, dropped, old_keys, new_keys)
   proof sites_are_kept(
-    @ledger.entries, fresh, followed, earlier.entries, ledger.entries, dropped, old_keys, new_keys,
-    readings,
+    @ledger.entries, fresh, followed, restated.entries, ledger.entries, dropped, old_keys, new_keys,
+    change,
   )
   self = Project { ledger, lists, rounding: @rounding }
   dropped
 }
 
-spec fn carried_over(followed: Followed, readings: Readings) -> Ledger {
-  carry_over(reread(followed.earlier, readings, followed.rows), followed.rows)
+spec fn carried_over(followed: Followed, change: MeaningChange) -> Ledger {
+  carry_over(follow_meanings(followed.earlier, change, followed.rows), followed.rows)
 }
 
 spec fn saved_picks(saved: Picks, typed: Picks) -> Picks {
@@ -118,7 +128,7 @@ spec fn Project.typed_keys(self, rows: [Row], typed: Lists) -> Map<Text, LineKey
 }
 
 // `rows` are those of the typed lists.
-fn Project.with_records_on(self, rows: [Row], typed: Lists) -> Followed {
+fn Project.follow_records_to(self, rows: [Row], typed: Lists) -> Followed {
   proved require have_distinct_ids(rows) and every row in rows { row.record is none }
   claim is_followed(result, @ledger.entries, @saved_keys(typed), rows, @typed_keys(rows, typed))
   claim records_stay_put(@ledger.entries, result.rows, typed.survey == @lists.survey)
@@ -139,9 +149,9 @@ fn Project.with_records_on(self, rows: [Row], typed: Lists) -> Followed {
 }
 
 // The saved survey, with its own meanings and with the typed ones. It's only read if they differ.
-fn Project.readings_with(self, typed: Lists, today: Date) -> Readings {
+fn Project.change_of_meanings(self, typed: Lists, today: Date) -> MeaningChange {
   spec picks = saved_picks(@lists.survey_picks, typed.survey_picks)
-  claim result.are_as_read()
+  claim result.is_as_read()
   claim if typed.meanings == @lists.meanings {
     result.before.is_empty() and result.after.is_empty()
   } else {
@@ -149,9 +159,9 @@ fn Project.readings_with(self, typed: Lists, today: Date) -> Readings {
       and result.after == by_id(survey_rows(@lists.survey, today, picks, typed.meanings))
   }
 
-  if typed.meanings == @lists.meanings { return Readings { before: Map(), after: Map() } }
+  if typed.meanings == @lists.meanings { return MeaningChange { before: Map(), after: Map() } }
   saved = @picks_for_saved_survey(typed)
-  Readings {
+  MeaningChange {
     before: by_id(survey_rows(@lists.survey, today, saved, @lists.meanings)),
     after: by_id(survey_rows(@lists.survey, today, saved, typed.meanings)),
   }

@@ -1,4 +1,5 @@
-// Surveyors go back, and lists get corrected. That mustn't cost the planner her other decisions.
+// The last stage of an edit. Surveyors go back, and lists get corrected. That mustn't cost the
+// planner her other decisions.
 import ./ledger { Ledger }
 import ./rows { Row, have_distinct_ids }
 import ./sites { Entry, Role }
@@ -48,7 +49,7 @@ pub fn carry_over(earlier: Ledger, rows: [Row]) -> Ledger {
   spec left_over = spare
   entries = hand_out(line_up(earlier.entries, kept, spare), rows)
 
-  // The three stages together copy the sites that are kept, and nothing else.
+  // The three steps together copy the sites that are kept, and nothing else.
   prove copies_kept_sites(earlier.entries, entries, kept)
   proof only_kept_sites(earlier.entries, entries, kept)
   prove every row: Row { copies_at(entries, row, none) == spare_of(left_over, row) }

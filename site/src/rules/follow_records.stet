@@ -1,4 +1,4 @@
-// Through an edit of the lists, a record follows its line, however that would now be read.
+// The first stage of an edit. A record follows its line, however that would now be read.
 import ./carry_over { copies, reads_like }
 import ./ledger { Ledger }
 import ./rows { Cells, Row, have_distinct_ids, unnamed_site }

@@ -1,13 +1,13 @@
 // What any use of the lists has to keep. It's said of just the ledger before and the one after, so
 // that it holds however the work between them is done.
 import ./carry_over { is_kept, is_still_there, kept_whole, reads_like }
+import ./follow_meanings {
+  MeaningChange, after_change, follows_meanings, is_there, is_there_either_way, lines_like,
+  may_read_like, totals_like,
+}
 import ./follow_records {
   Followed, LineKey, are_dropped, count_alike, has_heirs, has_its_line, has_record_of,
   is_in_its_spot, has_same_line, is_heir,
-}
-import ./reread {
-  Readings, as_meant, is_reread, is_there, is_there_either_way, lines_like, may_read_like,
-  totals_like,
 }
 import ./rows { Row }
 import ./sites { Entry }
@@ -68,25 +68,23 @@ pub spec fn keeps_sites(
   dropped: [Row],
   was: Map<Text, LineKey>,
   now: Map<Text, LineKey>,
-  readings: Readings,
+  change: MeaningChange,
 ) -> Bool {
   opaque
 
   (left, rows) = (without_dropped(saved, dropped), entries.map(entry => entry.row))
   every site: Int {
-    if is_unchanged(site, left, rows, readings) {
-      is_whole(site, left, entries, was, now, readings)
-    }
+    if is_unchanged(site, left, rows, change) { is_whole(site, left, entries, was, now, change) }
   }
 }
 
 // Each of the site's rows has a record that's kept, or is still there as it was, or as the typed
 // meanings have it.
-spec fn is_unchanged(site: Int, saved: [Entry], rows: [Row], readings: Readings) -> Bool {
+spec fn is_unchanged(site: Int, saved: [Entry], rows: [Row], change: MeaningChange) -> Bool {
   every entry in saved {
     entry.site != site
       or entry.row.record is not none
-      or is_there_either_way(entry.row, saved, readings, rows)
+      or is_there_either_way(entry.row, saved, change, rows)
   }
 }
 
@@ -97,7 +95,7 @@ spec fn is_whole(
   entries: [Entry],
   was: Map<Text, LineKey>,
   now: Map<Text, LineKey>,
-  readings: Readings,
+  change: MeaningChange,
 ) -> Bool {
   entries.count(it => it.site == site) == saved.count(it => it.site == site)
     and every entry in saved {
@@ -105,7 +103,7 @@ spec fn is_whole(
         kept.site == site
           and kept.role == entry.role
           and if entry.row.record is none {
-            may_read_like(entry.row, kept.row, readings)
+            may_read_like(entry.row, kept.row, change)
           } else {
             any heir in entries {
               is_heir(heir.row, now, entry.row, was) and reads_like(heir.row, kept.row)

@@ -1,4 +1,4 @@
-// The proof counts the rows that read like any one row, through each stage.
+// The proof counts the rows that read like any one row, through each step.
 part of carry_over
 
 spec fn spare_of(spare: Spare, row: Row) -> Int { spare.get(wording(row)) else 0 }

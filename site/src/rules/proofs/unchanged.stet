@@ -81,12 +81,12 @@ pub proof fn sites_are_kept(
   dropped: [Row],
   was: Map<Text, LineKey>,
   now: Map<Text, LineKey>,
-  readings: Readings,
+  change: MeaningChange,
 ) {
   require is_followed(followed, saved, was, rows, now),
     are_dropped(dropped, saved, followed.survivors)
-  require readings.are_as_read(),
-    is_reread(followed.earlier.entries, earlier, readings, followed.rows)
+  require change.is_as_read(),
+    follows_meanings(followed.earlier.entries, earlier, change, followed.rows)
   require entries.map(entry => entry.row) == followed.rows
   require every site: Int {
     if every entry in earlier {
@@ -96,30 +96,28 @@ pub proof fn sites_are_kept(
     }
   }
 
-  claim keeps_sites(saved, entries, dropped, was, now, readings)
+  claim keeps_sites(saved, entries, dropped, was, now, change)
 
   spec left = without_dropped(saved, dropped)
   spec first = followed.earlier.entries
 
-  // An unchanged site's rows are still there once its records are followed, so `reread` keeps it
-  // whole, and then so does `carry_over`.
+  // An unchanged site's rows are still there once its records are followed, so `follow_meanings`
+  // keeps it whole, and then so does `carry_over`.
   prove stand_for(first, left, followed.rows, was, now)
-  unchanged_rows_are_there(left, first, followed.rows, was, now, readings)
+  unchanged_rows_are_there(left, first, followed.rows, was, now, change)
   prove every site: Int {
-    if is_unchanged(site, left, followed.rows, readings) {
-      is_whole(site, left, entries, was, now, readings)
+    if is_unchanged(site, left, followed.rows, change) {
+      is_whole(site, left, entries, was, now, change)
     }
   } by {
     prove every entry in first {
-      entry.site != site or is_there_either_way(entry.row, first, readings, followed.rows)
+      entry.site != site or is_there_either_way(entry.row, first, change, followed.rows)
     }
 
     kept_whole(earlier, entries, site)
     prove every entry in first {
       entry.site != site or any kept in entries {
-        kept.site == site
-          and kept.role == entry.role
-          and may_read_like(entry.row, kept.row, readings)
+        kept.site == site and kept.role == entry.role and may_read_like(entry.row, kept.row, change)
       }
     }
   }
@@ -153,31 +151,31 @@ proof fn unchanged_rows_are_there(
   rows: [Row],
   was: Map<Text, LineKey>,
   now: Map<Text, LineKey>,
-  readings: Readings,
+  change: MeaningChange,
 ) {
-  require stand_for(first, left, rows, was, now), has_heirs(first, rows), readings.are_as_read()
+  require stand_for(first, left, rows, was, now), has_heirs(first, rows), change.is_as_read()
   claim every i, entry in left {
-    if entry.row.record is not none or is_there_either_way(entry.row, left, readings, rows) {
-      is_there_either_way(first[i].row, first, readings, rows)
+    if entry.row.record is not none or is_there_either_way(entry.row, left, change, rows) {
+      is_there_either_way(first[i].row, first, change, rows)
     }
   }
 
   prove every row: Row {
     if row.record is none {
-      lines_like(row, left, readings) == lines_like(row, first, readings)
+      lines_like(row, left, change) == lines_like(row, first, change)
     }
   } by {
     count_alike(
       left,
-      it => may_read_like(it.row, row, readings),
+      it => may_read_like(it.row, row, change),
       first,
-      it => may_read_like(it.row, row, readings),
+      it => may_read_like(it.row, row, change),
     )
   }
 
   prove every row: Row {
-    if row.record is not none { is_there(row, first, readings, rows) }
+    if row.record is not none { is_there(row, first, change, rows) }
   } by {
-    count_same(first, it => may_read_like(it.row, row, readings), it => reads_like(it.row, row))
+    count_same(first, it => may_read_like(it.row, row, change), it => reads_like(it.row, row))
   }
 }

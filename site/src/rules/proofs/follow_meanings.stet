@@ -1,15 +1,15 @@
-// What each stage of `reread` hands to the next.
-part of reread
+// What each step of `follow_meanings` hands to the next.
+part of follow_meanings
 
-spec fn are_brought_back(returned: [Row], saved: [Entry], readings: Readings) -> Bool {
+spec fn are_brought_back(returned: [Row], saved: [Entry], change: MeaningChange) -> Bool {
   have_distinct_ids(returned)
     and (every row in returned {
-      readings.after.get(row.id) == row and every entry in saved { entry.row.id != row.id }
+      change.after.get(row.id) == row and every entry in saved { entry.row.id != row.id }
     })
-    and (every id, row in readings.after {
-      readings.before.has(id) or returned.has(row) or any entry in saved { entry.row.id == id }
+    and (every id, row in change.after {
+      change.before.has(id) or returned.has(row) or any entry in saved { entry.row.id == id }
     })
-    and every row: Row { copies(returned, row) == totals_like(row, saved, readings) }
+    and every row: Row { copies(returned, row) == totals_like(row, saved, change) }
 }
 
 spec fn is_rebuilt(
@@ -60,16 +60,21 @@ spec fn counts_match(
 }
 
 // A site whose rows are there either way is whole, and has them in the way that's there.
-pub spec fn is_reread(saved: [Entry], entries: [Entry], readings: Readings, rows: [Row]) -> Bool {
+pub spec fn follows_meanings(
+  saved: [Entry],
+  entries: [Entry],
+  change: MeaningChange,
+  rows: [Row],
+) -> Bool {
   every site: Int {
     if every entry in saved {
-      entry.site != site or is_there_either_way(entry.row, saved, readings, rows)
+      entry.site != site or is_there_either_way(entry.row, saved, change, rows)
     } {
       entries.count(it => it.site == site) == saved.count(it => it.site == site)
         and (every now in entries { now.site != site or is_still_there(now.row, entries, rows) })
         and every was in saved {
           was.site != site or any now in entries {
-            now.site == site and now.role == was.role and may_read_like(was.row, now.row, readings)
+            now.site == site and now.role == was.role and may_read_like(was.row, now.row, change)
           }
         }
     }
@@ -81,12 +86,12 @@ proof fn sites_are_there(
   entries: [Entry],
   restated: [Row?],
   returned: [Row],
-  readings: Readings,
+  change: MeaningChange,
   rows: [Row],
 ) {
   require restated.size == saved.size,
-    every i, entry in saved { restated[i] == as_restated(entry.row, saved, readings, rows) }
-  require every row: Row { copies(returned, row) == totals_like(row, saved, readings) }
+    every i, entry in saved { restated[i] == as_restated(entry.row, saved, change, rows) }
+  require every row: Row { copies(returned, row) == totals_like(row, saved, change) }
   require counts_match(entries, saved, restated, returned, saved.size)
   require every now in entries {
     now.site is none or any i, was in saved { restated[i] == now.row and was.site == now.site }
@@ -98,19 +103,19 @@ proof fn sites_are_there(
     }
   }
 
-  claim is_reread(saved, entries, readings, rows)
+  claim follows_meanings(saved, entries, change, rows)
 
   prove every i, was in saved {
-    if restated[i] is some(row) { may_read_like(was.row, row, readings) }
+    if restated[i] is some(row) { may_read_like(was.row, row, change) }
   }
 
   prove every i, was in saved {
-    if is_there_either_way(was.row, saved, readings, rows) {
-      restated[i] is some(row) and is_there(row, saved, readings, rows)
+    if is_there_either_way(was.row, saved, change, rows) {
+      restated[i] is some(row) and is_there(row, saved, change, rows)
     }
   }
 
   prove every row: Row {
-    entries.count(entry => reads_like(entry.row, row)) <= lines_like(row, saved, readings)
+    entries.count(entry => reads_like(entry.row, row)) <= lines_like(row, saved, change)
   }
 }
