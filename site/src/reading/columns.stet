@@ -75,14 +75,18 @@ pub fn Columns.of(headings: [Text], pick: Text?) -> Columns? {
   // "Site address" is an address.
   var columns = Columns { sign_offs }
   columns.positions[:places] = places
-  for column in [Column.address, :note] { columns.assign(column, headings) }
+  columns.assign(:address, headings)
+  columns.assign(:note, headings)
   columns.held_back = best_heading(headings, :visit_detail, columns.taken(), may_be_visit_notes)
   columns.assign_visit(headings)
   columns.assign(:status, headings, except: sign_offs)
   columns.assign_visit_detail(headings)
-  for column in [Column.room, :name] { columns.assign(column, headings, except: sign_offs) }
+  columns.assign(:room, headings, except: sign_offs)
+  columns.assign(:name, headings, except: sign_offs)
 
   for at, heading in headings {
+    invariant columns.positions.get(:places) == places
+
     column = second_meaning(heading.lower_ascii()) else continue
     if not columns.positions.has(column) and not columns.taken().has(at) {
       columns.positions[column] = at
@@ -121,16 +125,22 @@ pub fn Columns.taken(self) -> List<Size> {
 
 // Gives the column the best heading that's still free, if there is one.
 fn Columns.assign(edit self, column: Column, headings: [Text], except: [Size] = []) {
+  claim column == :places or @positions.get(:places) == (old @positions).get(:places)
+
   best = best_heading(headings, column, @taken() + except, heading => may_hold(column, heading))
   if best is some(at) { @positions[column] = at }
 }
 
 fn Columns.assign_visit(edit self, headings: [Text]) {
+  claim @positions.get(:places) == (old @positions).get(:places)
+
   @visit = find_visit(headings, @taken(), has_status: @positions.has(:status))
   if @visit is not none { @sign_offs = [] }
 }
 
 fn Columns.assign_visit_detail(edit self, headings: [Text]) {
+  claim @positions.get(:places) == (old @positions).get(:places)
+
   if @visit is not none { return }
   @assign(:visit_detail, headings)
   if @positions.has(:visit_detail) { return }
