@@ -265,12 +265,12 @@ fn subject_of(heading: Str, ignoring: Hint) -> Str {
 
 // Of the headings that have one of the column's words, and that `fits` allows.
 fn best_heading(headings: [Text], column: Column, taken: [Size], fits: fn(Str) -> Bool) -> Size? {
+  free = List.filled_by(headings.size, at => Size(at)).filter(at => not taken.has(at))
   for word in heading_words(column).words() {
-    fitting = find_all(headings, heading => mentions(heading, [word]) and fits(heading))
-    free = fitting.filter(at => not taken.has(at))
+    fitting = free.filter(at => mentions(headings[at], [word]) and fits(headings[at]))
 
     // Any notes will do, so a row shows the first.
-    best = free.min_by(at => if column == :note { 0 } else { stray_words(headings[at], column) })
+    best = fitting.min_by(at => if column == :note { 0 } else { stray_words(headings[at], column) })
     if best is not none { return best }
   }
 
@@ -302,8 +302,9 @@ fn may_be_visit_notes(heading: Str) -> Bool { is_notes(heading) and not asks_the
 fn find_visit(headings: [Text], taken: [Size], has_status: Bool) -> Size? {
   var ranked = List<(Int, Size, Size)>()
   for at, heading in headings {
+    if taken.has(at) { continue }
     (question, word) = rank_as_visit(heading) else continue
-    if taken.has(at) or holds_something_else(heading, headings, has_status) { continue }
+    if holds_something_else(heading, headings, has_status) { continue }
     ranked.push((question, word, at))
   }
 
